@@ -1,0 +1,20 @@
+// The measurements that the director enters. They're exact decimals, so sums never drift.
+import unicode
+
+pub type Meters = Decimal(2)
+
+// The ranges are far beyond any real parade. They're there to catch a slip of the finger.
+pub type Distance = Meters where 0 <= it <= 10_000, "must be 0 to 10000 m"
+pub type Extent = Meters where 0.01 <= it <= 10_000, "must be 0.01 to 10000 m"
+
+// A name is printed on the cue sheet, where a line break in it could pass for another cue.
+pub type Name = Text where is_name(it), "must be one line, and not blank"
+
+fn is_name(text: Str) -> Bool {
+  not unicode.trim(text).is_empty() and text.chars.all(char => not char.is_unsafe_to_print())
+}
+
+test "a name is one line that isn't blank" {
+  expect is_name("Rue de l'Église")
+  expect not is_name(each("", " ", "two\nlines", "\x1b[2J"))
+}
