@@ -2,10 +2,12 @@
 import unicode
 
 pub type Meters = Decimal(2)
+pub type Seconds = Decimal(1)
 
 // The ranges are far beyond any real parade. They're there to catch a slip of the finger.
 pub type Distance = Meters where 0 <= it <= 10_000, "must be 0 to 10000 m"
 pub type Extent = Meters where 0.01 <= it <= 10_000, "must be 0.01 to 10000 m"
+pub type Period = Seconds where 0.1 <= it <= 3600, "must be 0.1 to 3600 s"
 
 // A name is printed on the cue sheet, where a line break in it could pass for another cue.
 pub type Name = Text where is_name(it), "must be one line, and not blank"

@@ -1,0 +1,32 @@
+// Short ways to write a show in a test. They all use the puppet of `Show.new`.
+import ./clearance { Limit }
+import ./route { Obstacle, Street }
+import ./show { Show, Step }
+import ./units { Distance }
+
+// Reads a walk such as "3 b 2 u r". A number is that many paces, u, b and s are changes to Upright,
+// Bow and Sideways, and r is a rest.
+pub fn steps(walk: Str) -> List<Step> {
+  var found = List<Step>()
+  for word in walk.words() {
+    match word {
+      "u" => found.push(:change(0))
+      "b" => found.push(:change(1))
+      "s" => found.push(:change(2))
+      "r" => found.push(:rest)
+      else => for _ in 0..(word.to_int() else panic("{word} isn't a step")) { found.push(:pace) }
+    }
+  }
+
+  found
+}
+
+pub fn wire(at: Distance, limit: Limit = :headroom(6)) -> Obstacle {
+  Obstacle { name: "wire", at, length: 0, limit }
+}
+
+// A street of 16 m, which is 20 paces.
+pub fn lane(take obstacles: List<Obstacle>, walk: Str) -> Show {
+  street = Street { name: "Lane", length: 16, width: 8, obstacles }
+  Show { ..Show.new(), streets: [street], steps: steps(walk) }
+}
