@@ -5,7 +5,7 @@ import ./show { Show, Step }
 import ./units { Distance }
 
 // Reads a walk such as "3 b 2 u r". A number is that many paces, u, b and s are changes to Upright,
-// Bow and Sideways, and r is a rest.
+// Bow and Sideways, r is a rest, and reds and blues are handovers.
 pub fn steps(walk: Str) -> List<Step> {
   var found = List<Step>()
   for word in walk.words() {
@@ -14,6 +14,8 @@ pub fn steps(walk: Str) -> List<Step> {
       "b" => found.push(:change(1))
       "s" => found.push(:change(2))
       "r" => found.push(:rest)
+      "reds" => found.push(:hand_over(0))
+      "blues" => found.push(:hand_over(1))
       else => for _ in 0..(word.to_int() else panic("{word} isn't a step")) { found.push(:pace) }
     }
   }

@@ -1,15 +1,22 @@
 // Plays a show's steps through, and flags each one that goes wrong.
 import ./clearance { Hazard, Sweep, larger }
 import ./route
-import ./rules { paces_after, pose_after, tenths_after }
+import ./rules { fatigue_after, is_overtired, paces_after, pose_after, team_after, tenths_after }
 import ./show { Show, Step }
 import ./units { Extent, Meters, Seconds }
 
-// How things stand between two steps.
-pub data State { paces: Size, position: Meters, time: Seconds, pose: Size }
+// How things stand between two steps. `fatigue` has each team's.
+pub data State {
+  paces: Size,
+  position: Meters,
+  time: Seconds,
+  pose: Size,
+  team: Size,
+  fatigue: List<Int>,
+}
 
 // `hazard` holds an index into the rehearsal's hazards.
-pub type Flag = hazard(Size) | past_end
+pub type Flag = hazard(Size) | overtired | past_end
 
 // The show can't be changed in here, so the results are never out of date. Step i leads from
 // states[i] to states[i + 1], and flags[i] is what's wrong with it.
@@ -27,6 +34,7 @@ pub type Rehearsal {
   claim every index, flags in @flags {
     flags_hazards(flags, @show, @hazards, @states[index], @states[index + 1])
   }
+  claim every index, flags in @flags { flags.has(:overtired) == is_overtired(@show, index + 1) }
 
 // Whether this is the state that the rules give for the first `count` steps.
 spec fn is_after(show: Show, count: Int, state: State) -> Bool {
@@ -34,6 +42,9 @@ spec fn is_after(show: Show, count: Int, state: State) -> Bool {
     and state.paces == paces_after(show, count)
     and state.position.units == show.settings.pace.units * state.paces
     and state.time.units == tenths_after(show, count)
+    and state.team == team_after(show, count)
+    and state.fatigue.size == show.teams.size
+    and every team, spent in state.fatigue { spent == fatigue_after(show, count, team) }
 }
 
 spec fn flags_hazards(
@@ -52,20 +63,55 @@ spec fn flags_hazards(
 }
 
 pub fn State.first(show: Show) -> State {
-  State { paces: 0, position: 0, time: 0, pose: show.first_pose }
+  fatigue = List.filled(show.teams.size, 0)
+  State { paces: 0, position: 0, time: 0, pose: show.first_pose, team: 0, fatigue }
+}
+
+// What the step costs the team that's carrying. A change is one pace's worth of the harder pose.
+pub fn State.effort(self, step: Step, show: Show) -> Int {
+  match step {
+    :pace => show.poses[@pose].effort
+    :change(pose) => max(show.poses[@pose].effort, show.poses[pose].effort)
+    :rest | :hand_over(_) => 0
+  }
+}
+
+// How much more effort the team can spend. It's negative once they're overtired.
+pub fn State.strength(self, team: Size, show: Show) -> Int {
+  show.teams[team].stamina - @fatigue[team]
 }
 
 pub fn State.after(self, step: Step, show: Show) -> State {
+  var next = copy self
   match step {
-    :pace => State {
-      ..self,
-      paces: @paces + 1,
-      position: @position + show.settings.pace,
-      time: @time + show.poses[@pose].pace_time,
+    :pace => {
+      next.paces += 1
+      next.position += show.settings.pace
+      next.time += show.poses[@pose].pace_time
+      next.fatigue = recovered(@fatigue, show.settings.relief_recovery)
+      next.fatigue[@team] = @fatigue[@team]
     }
-    :change(pose) => State { ..self, pose, time: @time + show.poses[pose].change_time }
-    :rest => State { ..self, time: @time + show.settings.rest_time }
+    :change(pose) => {
+      next.pose = pose
+      next.time += show.poses[pose].change_time
+    }
+    :rest => {
+      next.time += show.settings.rest_time
+      next.fatigue = recovered(@fatigue, show.settings.rest_recovery)
+    }
+    :hand_over(team) => {
+      next.team = team
+      next.time += show.settings.handover_time
+    }
   }
+
+  next.fatigue[@team] += @effort(step, show)
+  next
+}
+
+// Resting when fresh stores nothing up for later.
+fn recovered(fatigue: [Int], recovery: Int) -> List<Int> {
+  fatigue.map(spent => max(spent - recovery, 0))
 }
 
 // Every step is checked the same way. If it isn't a change, the two shapes are the same.
@@ -80,6 +126,8 @@ fn hazard_flags(hazards: [Hazard], swept: Sweep, margin: Extent) -> List<Flag> {
   claim every index, hazard in hazards {
     result.has(:hazard(index)) == swept.is_flagged_by(hazard, margin)
   }
+
+  claim not result.has(:overtired)
 
   var flags = List<Flag>()
   for index, hazard in hazards {
@@ -97,6 +145,7 @@ pub fn Rehearsal.new(take show: Show) -> Rehearsal {
   var states: List<State> = [State.first(show)], flags = List<List<Flag>>()
   for index, step in show.steps {
     invariant states.size == index + 1 and flags.size == index
+    invariant every at, found in flags { found.has(:overtired) == is_overtired(show, at + 1) }
     invariant every count, state in states { is_after(show, count, state) }
     invariant every at, found in flags {
       flags_hazards(found, show, hazards, states[at], states[at + 1])
@@ -105,6 +154,7 @@ pub fn Rehearsal.new(take show: Show) -> Rehearsal {
     before = states[index]
     after = before.after(step, show)
     var found = hazard_flags(hazards, sweep(show, before, after), show.settings.margin)
+    if after.strength(after.team, show) < 0 { found.push(:overtired) }
     if step is :pace and before.position >= length { found.push(:past_end) }
     flags.push(found)
     states.push(after)

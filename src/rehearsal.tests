@@ -37,3 +37,25 @@ test "every step under an unmeasured wire is flagged, even a rest in a bow" {
 test "a pace from the end of the route is flagged" {
   expect Rehearsal(lane([], "21")).flags[19..] == [[], [:past_end]]
 }
+
+fn fatigue(walk: Str) -> List<Int> { Rehearsal(lane([], walk)).last_state().fatigue }
+
+test "paces and changes tire the team that's carrying" {
+  expect fatigue("10") == [20, 0]
+  expect fatigue("b 10 u") == [72, 0]
+}
+
+test "a team recovers while it rests or is relieved, but never past fresh" {
+  expect fatigue("b 10 r") == [26, 0]
+  expect fatigue("b 10 r r 1") == [6, 0]
+  expect fatigue("10 blues 4") == [16, 8]
+}
+
+test "a handover takes time" { expect Rehearsal(lane([], "blues")).last_state().time == 20 }
+
+test "steps are flagged for as long as an overtired team is carrying" {
+  // Ten paces use up exactly what the Reds have.
+  var show = lane([], "12 blues 1 reds r")
+  show.teams[0].stamina = 20
+  expect flagged(show) == [10, 11, 14]
+}

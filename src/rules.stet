@@ -21,6 +21,38 @@ pub spec fn tenths_after(show: Show, count: Int) -> Int {
     some(:pace) => show.poses[pose_after(show, count - 1)].pace_time.units
     some(:change(pose)) => show.poses[pose].change_time.units
     some(:rest) => show.settings.rest_time.units
+    some(:hand_over(_)) => show.settings.handover_time.units
     none => 0
   }
+}
+
+pub spec fn team_after(show: Show, count: Int) -> Int {
+  claim 0 <= result < show.teams.size
+
+  if count <= 0 { return 0 }
+  if show.steps.get(count - 1) is some(:hand_over(team)) {
+    team
+  } else {
+    team_after(show, count - 1)
+  }
+}
+
+// The effort that a team has spent in the first `count` steps, and not yet got back.
+pub spec fn fatigue_after(show: Show, count: Int, team: Int) -> Int {
+  if count <= 0 { return 0 }
+  before = fatigue_after(show, count - 1, team)
+  is_carrying = team == team_after(show, count - 1)
+  effort = show.poses[pose_after(show, count - 1)].effort
+  match show.steps.get(count - 1) {
+    some(:pace) if is_carrying => before + effort
+    some(:pace) => max(before - show.settings.relief_recovery, 0)
+    some(:change(pose)) if is_carrying => before + max(effort, show.poses[pose].effort)
+    some(:rest) => max(before - show.settings.rest_recovery, 0)
+    else => before
+  }
+}
+
+pub spec fn is_overtired(show: Show, count: Int) -> Bool {
+  team = team_after(show, count)
+  fatigue_after(show, count, team) > show.teams[team].stamina
 }
