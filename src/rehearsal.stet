@@ -1,5 +1,5 @@
 // Plays a show's steps through, and flags each one that goes wrong.
-import ./clearance { Hazard, Sweep, larger }
+import ./clearance { Hazard, Shape, Sweep, larger, may_touch }
 import ./route
 import ./rules { fatigue_after, is_overtired, paces_after, pose_after, team_after, tenths_after }
 import ./show { Show, Step }
@@ -164,3 +164,66 @@ pub fn Rehearsal.new(take show: Show) -> Rehearsal {
 }
 
 pub fn Rehearsal.last_state(self) -> State { @states[@show.steps.size] }
+
+// Whether the puppet might touch the hazard during a step, if it's at `position` and has this
+// shape. Halfway through a change, each of its measurements may be that of either pose.
+spec fn may_touch_during(
+  show: Show,
+  index: Int,
+  shape: Shape,
+  position: Meters,
+  hazard: Hazard,
+) -> Bool {
+  before = show.poses[pose_after(show, index)].shape
+  after = show.poses[pose_after(show, index + 1)].shape
+  pace = show.settings.pace.units
+  pace * paces_after(show, index) <= position.units <= pace * paces_after(show, index + 1)
+    and shape.height <= max(before.height, after.height)
+    and shape.width <= max(before.width, after.width)
+    and shape.ahead <= max(before.ahead, after.ahead)
+    and shape.behind <= max(before.behind, after.behind)
+    and may_touch(shape, position, hazard)
+}
+
+pub proof fn every_touch_is_flagged(
+  run: Rehearsal,
+  index: Size,
+  hazard: Size,
+  shape: Shape,
+  position: Meters,
+) {
+  require index < run.show.steps.size and hazard < run.hazards.size
+  claim if may_touch_during(run.show, index, shape, position, run.hazards[hazard]) {
+    run.flags[index].has(:hazard(hazard))
+  }
+}
+
+// These come from the map, so they're listed even if the walk hasn't got to them.
+pub fn Rehearsal.unmeasured(self) -> List<Hazard> {
+  claim every hazard in @hazards { result.has(hazard) == (hazard.limit is :unmeasured) }
+
+  @hazards.filter(hazard => hazard.limit is :unmeasured)
+}
+
+pub fn Rehearsal.is_finished(self) -> Bool {
+  not @show.streets.is_empty() and @last_state().position >= @length
+}
+
+pub fn Rehearsal.is_ready(self) -> Bool {
+  claim result
+    == (@show.streets.size > 0
+      and @show.settings.pace.units * paces_after(@show, @show.steps.size) >= @length.units
+      and (every flags in @flags { flags.size == 0 })
+      and every hazard in @hazards { hazard.limit is not :unmeasured })
+  claim if result {
+    every street in @show.streets {
+      every obstacle in street.obstacles { obstacle.limit is not :unmeasured }
+    }
+  }
+
+  claim if result {
+    every count in 1..=@show.steps.size { not is_overtired(@show, count) }
+  }
+
+  @is_finished() and @flags.all(flags => flags.is_empty()) and @unmeasured().is_empty()
+}

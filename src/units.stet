@@ -24,3 +24,12 @@ test "a name is one line that isn't blank" {
   expect is_name("Rue de l'Église")
   expect not is_name(each("", " ", "two\nlines", "\x1b[2J"))
 }
+
+// A time as a stopwatch shows it, such as 12:05.5. The minutes go on past 60.
+pub fn clock(time: Seconds) -> Text {
+  "{time.units / 600}:{(time.units / 10 % 60).zero_pad(2)}.{time.units % 10}"
+}
+
+test "the clock loses no tenths" {
+  expect clock(0) == "0:00.0" and clock(59.9) == "0:59.9" and clock(3725.5) == "62:05.5"
+}

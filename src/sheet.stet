@@ -1,0 +1,124 @@
+// The cue sheet, in the words that the crew reads.
+import unicode
+import ./clearance { spare_room }
+import ./cues { Cue }
+import ./rehearsal { Flag, Rehearsal }
+import ./route
+import ./show { Step }
+import ./units { Seconds, clock }
+
+// Every warning starts with this, so that it stands out on paper too.
+pub const warning_mark = "!!"
+
+pub fn text(run: Rehearsal) -> Text {
+  settings = run.show.settings
+  all_cues = cues.list(run)
+  var sheet = "CUE SHEET: {verdict(run)}\n"
+  sheet.add("{run.length} m in paces of {settings.pace} m, keeping {settings.margin} m clear.\n")
+  sheet.add("{totals(run, all_cues)}\n")
+  for hazard in run.unmeasured() {
+    place = route.describe(run.show.streets, hazard.start)
+    sheet.add("{warning_mark} UNMEASURED: {hazard.name} at {place}\n")
+  }
+
+  sheet + "\n" + cue_table(run, all_cues)
+}
+
+pub fn verdict(run: Rehearsal) -> Text {
+  if run.is_ready() { return "READY" }
+  var reasons = List<Text>()
+  if run.show.streets.is_empty() {
+    reasons.push("no streets")
+  } else if not run.is_finished() {
+    reasons.push("{run.length - run.last_state().position} m to go")
+  }
+
+  flagged = run.flags.count(flags => not flags.is_empty())
+  if flagged > 0 {
+    reasons.push(flagged.with_noun("step flagged", "steps flagged"))
+  }
+
+  unmeasured = run.unmeasured().size
+  if unmeasured > 0 {
+    reasons.push(unmeasured.with_noun("height", "heights") + " unmeasured")
+  }
+
+  "NOT READY ({reasons.join(", ")})"
+}
+
+fn totals(run: Rehearsal, all_cues: [Cue]) -> Text {
+  var paces: Seconds = 0, changes: Seconds = 0, handovers: Seconds = 0, rests: Seconds = 0
+  for cue in all_cues {
+    match run.show.steps[cue.first] {
+      :pace => paces += cue.to - cue.from
+      :change(_) => changes += cue.to - cue.from
+      :hand_over(_) => handovers += cue.to - cue.from
+      :rest => rests += cue.to - cue.from
+    }
+  }
+
+  "Paces {clock(paces)} + changes {clock(changes)} + handovers {clock(handovers)}"
+    + " + rests {clock(rests)} = {clock(run.last_state().time)}"
+}
+
+fn cue_table(run: Rehearsal, all_cues: [Cue]) -> Text {
+  var rows: List<List<Text>> = [["Cue", "From", "To", "Pace", "Where", "What"]]
+  for index, cue in all_cues {
+    state = run.states[cue.first]
+    place = route.describe(run.show.streets, state.position)
+    what = instruction(run, cue)
+    rows.push(["{index + 1}", clock(cue.from), clock(cue.to), "{state.paces}", place, what])
+  }
+
+  last = run.last_state()
+  ending = "{if run.is_finished() { "Finish" } else { "Stop" }}, {run.show.poses[last.pose].name}"
+  place = route.describe(run.show.streets, last.position)
+  rows.push(["", clock(last.time), "", "{last.paces}", place, ending])
+
+  // The warnings are added afterward, so that they don't widen the columns.
+  aligned = unicode.format_table(rows, [:right, :right, :right, :right])
+  var output = ""
+  for row, line in aligned.lines() {
+    output.add("{line}\n")
+    cue = all_cues.get(row - 1) else continue
+    for flag in cue.flags { output.add("     {warning(run, cue.first, flag)}\n") }
+  }
+
+  output
+}
+
+pub fn instruction(run: Rehearsal, cue: Cue) -> Text {
+  state = run.states[cue.first]
+  pose = run.show.poses[state.pose].name
+  team = run.show.teams[state.team].name
+  count = cue.end - cue.first
+  match run.show.steps[cue.first] {
+    :pace => "{team} walk {count.with_noun("pace", "paces")}, {pose}"
+    // The first pose in the list is the usual one, which goes without saying.
+    :change(next) if state.pose == 0 => "BEGIN {run.show.poses[next].name}"
+    :change(0) => "END {pose}"
+    :change(next) => "END {pose}, BEGIN {run.show.poses[next].name}"
+    :rest => "REST"
+    :hand_over(next) => "HAND OVER to {run.show.teams[next].name}"
+  }
+}
+
+// Explains a flag, given any step of the cue that it's on.
+pub fn warning(run: Rehearsal, step: Size, flag: Flag) -> Text {
+  after = run.states[step + 1]
+  problem = match flag {
+    :hazard(index) => hazard_warning(run, step, index)
+    :overtired => "OVERTIRED: {run.show.teams[after.team].name} are past their stamina"
+    :past_end => "PAST THE END of the route"
+  }
+
+  "{warning_mark} {problem}"
+}
+
+fn hazard_warning(run: Rehearsal, step: Size, index: Size) -> Text {
+  hazard = run.hazards[index]
+  what = "{hazard.name} at {route.describe(run.show.streets, hazard.start)}"
+  shape = rehearsal.sweep(run.show, run.states[step], run.states[step + 1]).shape
+  spare = spare_room(shape, hazard.limit, run.show.settings.margin) else return "UNMEASURED: {what}"
+  "TOO {if hazard.limit is :gap(_) { "WIDE" } else { "TALL" }} by {-spare} m for {what}"
+}

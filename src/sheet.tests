@@ -1,0 +1,53 @@
+import ./helpers { lane, wire }
+import ./show { Show }
+
+test "a clean walk has a sheet that says where the bow begins and ends" {
+  expect text(Rehearsal(lane([wire(8)], "5 b 7 u r blues 8"))) == """
+    CUE SHEET: READY
+    16.00 m in paces of 0.80 m, keeping 0.25 m clear.
+    Paces 0:37.0 + changes 0:14.0 + handovers 0:20.0 + rests 0:30.0 = 1:41.0
+
+    Cue    From      To  Pace  Where         What
+      1  0:00.0  0:07.5     0  Lane 0.00 m   Reds walk 5 paces, Upright
+      2  0:07.5  0:15.5     5  Lane 4.00 m   BEGIN Bow
+      3  0:15.5  0:33.0     5  Lane 4.00 m   Reds walk 7 paces, Bow
+      4  0:33.0  0:39.0    12  Lane 9.60 m   END Bow
+      5  0:39.0  1:09.0    12  Lane 9.60 m   REST
+      6  1:09.0  1:29.0    12  Lane 9.60 m   HAND OVER to Blues
+      7  1:29.0  1:41.0    12  Lane 9.60 m   Blues walk 8 paces, Upright
+         1:41.0            20  Lane 16.00 m  Finish, Upright
+
+    """
+}
+
+test "each warning is under its cue" {
+  var show = lane([wire(8), wire(15, :gap(2))], "6 b 6 s 9")
+  show.teams[0].stamina = 60
+  expect text(Rehearsal(show)).lines()[5..] == [
+    "  1  0:00.0  0:09.0     0  Lane 0.00 m   Reds walk 6 paces, Upright",
+    "  2  0:09.0  0:17.0     6  Lane 4.80 m   BEGIN Bow",
+    "     !! TOO TALL by 1.75 m for wire at Lane 8.00 m",
+    "  3  0:17.0  0:32.0     6  Lane 4.80 m   Reds walk 6 paces, Bow",
+    "  4  0:32.0  0:37.0    12  Lane 9.60 m   END Bow, BEGIN Sideways",
+    "     !! TOO TALL by 1.75 m for wire at Lane 8.00 m",
+    "  5  0:37.0  0:56.8    12  Lane 9.60 m   Reds walk 9 paces, Sideways",
+    "     !! TOO TALL by 1.75 m for wire at Lane 8.00 m",
+    "     !! OVERTIRED: Reds are past their stamina",
+    "     !! TOO WIDE by 0.50 m for wire at Lane 15.00 m",
+    "     !! PAST THE END of the route",
+    "     0:56.8            21  Lane 16.80 m  Finish, Sideways",
+  ]
+}
+
+test "an unmeasured wire is on the sheet, whether or not the walk gets to it" {
+  sheet = text(Rehearsal(lane([wire(8, :unmeasured)], each("", "2", "b 20"))))
+  expect sheet.starts_with("CUE SHEET: NOT READY")
+  expect sheet.lines()[3] == "!! UNMEASURED: wire at Lane 8.00 m"
+}
+
+test "the verdict says what's left to do" {
+  expect verdict(Rehearsal(Show.new())) == "NOT READY (no streets)"
+  expect verdict(Rehearsal(lane([], "19"))) == "NOT READY (0.80 m to go)"
+  expect verdict(Rehearsal(lane([wire(8, :unmeasured)], "20")))
+    == "NOT READY (4 steps flagged, 1 height unmeasured)"
+}
