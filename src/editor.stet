@@ -1,0 +1,120 @@
+// A show that's being worked on, with the director's place in the walk and her undo history.
+import ./cues { Cue }
+import ./rehearsal { Rehearsal, State }
+import ./show { Show, Step }
+
+type Snapshot { show: Show, cursor: Size }
+
+// The large parts are frozen because the event loop copies the app's state at every key.
+pub type Editor {
+  pub readonly run: Frozen<Rehearsal>,
+  pub readonly cues: Frozen<List<Cue>>,
+  // How many of the steps have been taken to get to what's on the screen.
+  pub readonly cursor: Size,
+  // This goes up whenever the show changes, so that it's cheap to see if it needs saving.
+  pub readonly revision: Int = 0,
+  past: List<Frozen<Snapshot>> = [],
+  is_pacing: Bool = false,
+}
+  claim @cursor <= @run.show.steps.size
+
+pub fn Editor.new(take show: Show) -> Editor {
+  run = Rehearsal(show)
+  Editor { cues: Frozen.of(cues.list(run)), cursor: run.show.steps.size, run: Frozen.of(run) }
+}
+
+pub fn Editor.state(self) -> State { @run.states[@cursor] }
+
+pub fn Editor.is_at_end(self) -> Bool { @cursor == @run.show.steps.size }
+
+// The index of the cue that the last step taken belongs to.
+pub fn Editor.current_cue(self) -> Size? { @cues.find_last_where(cue => cue.first < @cursor) }
+
+fn Editor.load(edit self, take show: Show, cursor: Size) {
+  run = Rehearsal(show)
+  @cursor = min(cursor, run.show.steps.size)
+  @cues = Frozen.of(cues.list(run))
+  @run = Frozen.of(run)
+  @revision += 1
+}
+
+// A run of paces is undone in one go, so holding Space doesn't store a copy of the show each time.
+fn Editor.change(edit self, take show: Show, cursor: Size, is_pacing: Bool = false) {
+  if show == @run.show { return }
+  if not (is_pacing and @is_pacing) {
+    @past.push(Frozen.of(Snapshot { show: @run.show, cursor: @cursor }))
+  }
+
+  @is_pacing = is_pacing
+  @load(show, cursor)
+}
+
+pub fn Editor.replace_show(edit self, take show: Show) { @change(show, @cursor) }
+
+// Returns false if there's nothing to undo.
+pub fn Editor.undo(edit self) -> Bool {
+  snapshot = @past.pop() else return false
+  @is_pacing = false
+  @load(snapshot.show, snapshot.cursor)
+  true
+}
+
+// Replays the next step, or takes a new pace if there's none. Returns false at the route's end.
+pub fn Editor.forward(edit self) -> Bool {
+  if not @is_at_end() {
+    @cursor += 1
+  } else if @state().position < @run.length {
+    @insert(:pace)
+  } else {
+    return false
+  }
+
+  true
+}
+
+pub fn Editor.back(edit self) {
+  if @cursor > 0 { @cursor -= 1 }
+}
+
+pub fn Editor.go_to(edit self, cursor: Size) {
+  require cursor <= @run.show.steps.size
+
+  @cursor = cursor
+}
+
+pub fn Editor.next_cue(edit self) {
+  if @cues.first_where(cue => cue.end > @cursor) is some(cue) { @go_to(cue.end) }
+}
+
+pub fn Editor.previous_cue(edit self) {
+  if @current_cue() is some(index) { @go_to(@cues[index].first) }
+}
+
+// Goes to just after the next flagged step, starting again from the top if there's none ahead.
+pub fn Editor.next_flag(edit self) -> Bool {
+  ahead = @run.flags[@cursor..].find_where(flags => not flags.is_empty()).map(at => @cursor + at)
+  index = (ahead else @run.flags.find_where(flags => not flags.is_empty())) else return false
+  @go_to(index + 1)
+  true
+}
+
+pub fn Editor.insert(edit self, step: Step) {
+  var steps = copy @run.show.steps
+  steps.insert(@cursor, step)
+  @change(Show { ..@run.show, steps }, @cursor + 1, is_pacing: step is :pace)
+}
+
+// Takes back the last step. A pace in the middle of the walk is only stepped back over, since
+// removing it would move every later cue.
+pub fn Editor.erase(edit self) {
+  if @cursor == 0 { return }
+  var steps = copy @run.show.steps
+  is_pace = steps.remove(@cursor - 1) is :pace
+  if is_pace and not @is_at_end() { return @back() }
+  @change(Show { ..@run.show, steps }, @cursor - 1, is_pacing: is_pace)
+}
+
+// Replaces all the steps after the cursor.
+pub fn Editor.replace_rest(edit self, rest: [Step]) {
+  @replace_show(Show { ..@run.show, steps: @run.show.steps[..@cursor] + rest })
+}
