@@ -4,7 +4,7 @@ import ./show { Show }
 
 pub fn show() -> Show { Show { ..Show.new(), streets: streets() } }
 
-pub fn streets() -> List<Street> {
+fn streets() -> List<Street> {
   [
     Street {
       name: "Quay Road",

@@ -31,7 +31,7 @@ fn run_on_screen(edit app: App) -> ui.Ending {
 
 fn main() -> u8 {
   _ = cli.read<Options>("giant") catch e { return cli.report(e) }
-  var app = App { streets: example.streets() }
+  var app = App(example.show())
   ending = run_on_screen(edit app) catch e {
     return io.report(1, "giant: can't use the terminal: {e}")
   }

@@ -81,6 +81,18 @@ pub fn State.strength(self, team: Size, show: Show) -> Int {
   show.teams[team].stamina - @fatigue[team]
 }
 
+// The team that has the most left, other than the one that's carrying.
+pub fn State.relief(self, show: Show) -> Size? {
+  var best: Size? = none
+  for team in 0..show.teams.size {
+    if team == @team { continue }
+    if best is some(other) and @strength(other, show) >= @strength(team, show) { continue }
+    best = team
+  }
+
+  best
+}
+
 pub fn State.after(self, step: Step, show: Show) -> State {
   var next = copy self
   match step {

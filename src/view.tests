@@ -1,7 +1,43 @@
+import ./driver { Driver, backspace, down, home, left, screen_after }
 import ./example
+import ./helpers { lane, steps, wire }
+import ./show { Show }
 
-test "the streets are listed" {
-  var app = App { streets: example.streets() }, session = ui.Session.new((80, 24))
-  frame = session.render((edit provider) => with ui.View = edit provider { show(edit app) })
-  expect frame.text().contains("Streets, 200.00 m in all") and frame.text().contains("Rope Walk")
+test "keys add paces, changes, rests and handovers" {
+  var driver = Driver(lane([], ""))
+  screen = driver.press("  2 r{down}{down}\rc  {backspace}")
+  expect driver.app.show().steps == steps("2 b 1 r s blues 1")
+  expect screen.contains("Lane 3.20 m · pace 4 · 1:10.7")
+  expect screen.contains("▸3 Sideways") and screen.contains("▸Blues")
+}
+
+test "walking into a wire is flagged at once" {
+  expect not screen_after(lane([wire(8)], "7"), " ").contains("!!")
+  expect screen_after(lane([wire(8)], "8"), " ").contains("!! TOO TALL by 1.75 m for wire")
+}
+
+test "a bow is put into a walk that's already finished" {
+  screen = screen_after(lane([wire(8)], "20"), "f{left.repeat(4)}2       1")
+  expect screen.lines().last()?.trim() == "READY"
+}
+
+test "the rest of the walk can be cut, and brought back" {
+  var driver = Driver(lane([], "5 b 3"))
+  _ = driver.press("{home}]x")
+  expect driver.app.show().steps == steps("5")
+  _ = driver.press("u")
+  expect driver.app.show().steps == steps("5 b 3")
+}
+
+test "a key that does nothing says why, until the next key" {
+  expect screen_after(Show.new(), " ").contains("Add a street first")
+  expect screen_after(lane([], "20"), " ").contains("end of the route")
+  expect screen_after(lane([], ""), "4").contains("There's no pose 4.")
+  expect screen_after(lane([], ""), "1").contains("already in that pose")
+  expect not screen_after(lane([], ""), "1 ").contains("already in that pose")
+}
+
+test "Tab and Shift-Tab turn the pages" {
+  expect screen_after(example.show(), "\t").contains("Rope Walk")
+  expect screen_after(example.show(), "\x1b[Z").contains("!! UNMEASURED: bunting")
 }

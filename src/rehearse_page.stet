@@ -1,0 +1,110 @@
+// The page where the director walks the puppet through town.
+import extra/term_ui as ui
+import ./app { App }
+import ./editor { Editor }
+import ./route
+import ./sheet
+import ./styles
+import ./units { clock }
+
+pub fn show(edit app: App) {
+  handle_keys(edit app)
+
+  state = app.editor.state()
+  place = route.describe(app.show().streets, state.position)
+  ui.panel("{place} · pace {state.paces} · {clock(state.time)}", height: :fill, () => {
+    ui.spacer()
+    current_cue(app.editor)
+  })
+
+  ui.row(height: :fixed(5), () => {
+    ui.panel("Poses", width: :fill, () => pose_list(edit app))
+    ui.panel("Carriers' strength", width: :fixed(32), () => team_list(app.editor))
+  })
+
+  styles.key_line([
+    ("Space", "pace"),
+    ("1-9 ↑↓Enter", "pose"),
+    ("r", "rest"),
+    ("c", "carriers"),
+    ("Bksp", "erase"),
+  ])
+  styles.key_line([
+    ("←→", "step"),
+    ("[ ]", "cue"),
+    ("Home End", "jump"),
+    ("f", "next flag"),
+    ("x", "cut here"),
+    ("u", "undo"),
+    ("q", "quit"),
+  ])
+}
+
+// These come before the lists, which would otherwise take Home and End.
+fn handle_keys(edit app: App) {
+  if ui.is_pressed(:char(' ')) or ui.is_pressed(:right) { app.walk() }
+  for index, digit in "123456789".bytes {
+    if ui.is_pressed(:char(Char(digit))) { app.change_pose(index) }
+  }
+
+  if ui.is_pressed(:enter) { app.change_pose(app.row) }
+  if ui.is_pressed(:char('r')) { app.editor.insert(:rest) }
+  if ui.is_pressed(:char('c')) { app.change_carriers() }
+  if ui.is_pressed(:backspace) { app.editor.erase() }
+  if ui.is_pressed(:char('x')) { app.editor.replace_rest([]) }
+
+  if ui.is_pressed(:left) { app.editor.back() }
+  if ui.is_pressed(:char('[')) { app.editor.previous_cue() }
+  if ui.is_pressed(:char(']')) { app.editor.next_cue() }
+  if ui.is_pressed(:home) { app.editor.go_to(0) }
+  if ui.is_pressed(:end) { app.editor.go_to(app.show().steps.size) }
+  if ui.is_pressed(:char('f')) { app.next_flag() }
+}
+
+// The cue that the puppet is in, and what's wrong with the step that it has just taken.
+fn current_cue(editor: Editor) {
+  index = editor.current_cue() else return ui.label("At the start", style: styles.faint)
+  instruction = sheet.instruction(editor.run, editor.cues[index])
+  ui.label("Cue {index + 1} of {editor.cues.size}: {instruction}")
+  step = editor.cursor - 1
+  for flag in editor.run.flags[step] {
+    ui.label(sheet.warning(editor.run, step, flag), style: styles.bad)
+  }
+}
+
+fn pose_list(edit app: App) {
+  poses = app.show().poses
+  current = app.editor.state().pose
+  app.row = ui.list("poses", poses.size, app.row, takes_focus: false, index => {
+    ui.label("{marker(index == current)}{index + 1} {poses[index].name}")
+  })
+}
+
+fn team_list(editor: Editor) {
+  state = editor.state()
+  teams = editor.run.show.teams
+
+  // The carrying team comes first, so that it's in sight however many there are.
+  for offset in 0..teams.size {
+    team = (state.team + offset) % teams.size
+    strength = state.strength(team, editor.run.show)
+    stamina = teams[team].stamina
+    style = if strength < 0 {
+      styles.bad
+    } else if strength * 4 < stamina {
+      styles.caution
+    } else {
+      styles.good
+    }
+
+    ui.row(gap: 1, () => {
+      ui.label("{marker(offset == 0)}{teams[team].name}", width: :fixed(11))
+      ui.progress_bar(max(strength, 0), stamina, style: style)
+      ui.label("{strength}", style: style, align: :right, width: :fixed(7))
+    })
+  }
+}
+
+fn marker(is_current: Bool) -> Str {
+  if is_current { "▸" } else { " " }
+}
