@@ -6,6 +6,14 @@ pub data Shape { height: Extent, width: Extent, ahead: Distance, behind: Distanc
 
 pub type Limit = headroom(Extent) | unmeasured | gap(Extent)
 
+pub fn Limit.describe(self) -> Text {
+  match self {
+    :headroom(height) => "{height} m high"
+    :unmeasured => "UNMEASURED"
+    :gap(width) => "{width} m wide"
+  }
+}
+
 // A stretch of the route where there's only so much room: a wire, an arch or a street's own walls.
 pub data Hazard { name: Name, start: Meters, end: Meters, limit: Limit }
 

@@ -1,6 +1,9 @@
 // The page where the director walks the puppet through town.
 import extra/term_ui as ui
+import extra/tui { Style }
+import ./advice { Advice }
 import ./app { App }
+import ./clearance { Hazard }
 import ./editor { Editor }
 import ./route
 import ./sheet
@@ -13,6 +16,7 @@ pub fn show(edit app: App) {
   state = app.editor.state()
   place = route.describe(app.show().streets, state.position)
   ui.panel("{place} · pace {state.paces} · {clock(state.time)}", height: :fill, () => {
+    look_ahead(app.editor)
     ui.spacer()
     current_cue(app.editor)
   })
@@ -61,6 +65,23 @@ fn handle_keys(edit app: App) {
   if ui.is_pressed(:char('f')) { app.next_flag() }
 }
 
+fn look_ahead(editor: Editor) {
+  state = editor.state()
+  if advice.next_obstacle(editor.run, state) is some(hazard) {
+    ui.label("In the way: {hazard_text(editor, hazard)}")
+  }
+
+  if advice.next_unmeasured(editor.run, state) is some(hazard) {
+    ui.label("Take care: {hazard_text(editor, hazard)}", style: styles.caution)
+  }
+}
+
+fn hazard_text(editor: Editor, hazard: Hazard) -> Text {
+  distance = hazard.start - editor.state().position
+  place = if distance > 0 { "{distance} m ahead" } else { "here" }
+  "{hazard.name}, {hazard.limit.describe()}, {place}"
+}
+
 // The cue that the puppet is in, and what's wrong with the step that it has just taken.
 fn current_cue(editor: Editor) {
   index = editor.current_cue() else return ui.label("At the start", style: styles.faint)
@@ -74,10 +95,26 @@ fn current_cue(editor: Editor) {
 
 fn pose_list(edit app: App) {
   poses = app.show().poses
-  current = app.editor.state().pose
+  state = app.editor.state()
   app.row = ui.list("poses", poses.size, app.row, takes_focus: false, index => {
-    ui.label("{marker(index == current)}{index + 1} {poses[index].name}")
+    ui.row(gap: 1, () => {
+      ui.label("{marker(index == state.pose)}{index + 1} {poses[index].name}", width: :fill)
+      if index != state.pose {
+        (hint, style) = advice_text(advice.for_pose(app.editor.run, state, index))
+        ui.label(hint, style: style)
+      }
+    })
   })
+}
+
+fn advice_text(given: Advice) -> (Text, Style) {
+  match given {
+    :begin_by(0) => ("begin now", styles.caution)
+    :begin_by(paces) => ("begin in {paces.with_noun("pace", "paces")} at most", styles.good)
+    :too_late => ("too late: go back", styles.bad)
+    :has_room => ("room to change", styles.faint)
+    :no_room => ("no room here", styles.faint)
+  }
 }
 
 fn team_list(editor: Editor) {

@@ -41,3 +41,10 @@ test "Tab and Shift-Tab turn the pages" {
   expect screen_after(example.show(), "\t").contains("Rope Walk")
   expect screen_after(example.show(), "\x1b[Z").contains("!! UNMEASURED: bunting")
 }
+
+test "the screen says what's ahead, and how soon to bow" {
+  screen = screen_after(example.show(), "")
+  expect screen.contains("In the way: tram wires, 6.20 m high, 20.00 m ahead")
+  expect screen.contains("Take care: bunting, UNMEASURED, 123.00 m ahead")
+  expect screen.contains("begin in 20 paces at most")
+}

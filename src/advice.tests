@@ -1,0 +1,43 @@
+import ./helpers { lane, wire }
+import ./route { Obstacle }
+import ./units { Meters }
+
+const upright = 0
+const bow = 1
+
+fn advice_after(take obstacles: List<Obstacle>, walk: Str, pose: Size) -> Advice {
+  run = Rehearsal(lane(obstacles, walk))
+  for_pose(run, run.last_state(), pose)
+}
+
+test "it counts down to the last place for a bow" {
+  expect advice_after([wire(8)], "", bow) == :begin_by(5)
+  expect advice_after([wire(8)], "5", bow) == :begin_by(0)
+  expect advice_after([wire(8)], "6", bow) == :too_late
+}
+
+test "it says when there's room to rise again" {
+  expect advice_after([wire(8)], "5 b 6", upright) == :no_room
+  expect advice_after([wire(8)], "5 b 7", upright) == :has_room
+}
+
+test "an unmeasured wire doesn't hide the low one behind it" {
+  expect advice_after([wire(8), wire(3, :unmeasured)], "", bow) == :begin_by(5)
+}
+
+type Centimeters = Int where 0 <= it <= 1600
+
+test "a bow on the advised pace is clear, and one pace later it isn't" (at: Centimeters) {
+  obstacles: List<Obstacle> = [wire(Meters.units(at))]
+  last = match advice_after(obstacles, "", bow) {
+    :begin_by(paces) => paces
+    :too_late => -1
+    :has_room | :no_room => panic("a bow clears that wire")
+  }
+
+  if last >= 0 {
+    expect Rehearsal(lane(obstacles, "{last} b {20 - last}")).is_ready()
+  }
+
+  expect not Rehearsal(lane(obstacles, "{last + 1} b {19 - last}")).is_ready()
+}
