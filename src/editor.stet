@@ -1,6 +1,6 @@
 // A show that's being worked on, with the director's place in the walk and her undo history.
 import ./cues { Cue }
-import ./rehearsal { Rehearsal, State }
+import ./rehearsal { Flag, Rehearsal, State }
 import ./show { Show, Step }
 
 type Snapshot { show: Show, cursor: Size }
@@ -24,6 +24,11 @@ pub fn Editor.new(take show: Show) -> Editor {
 }
 
 pub fn Editor.state(self) -> State { @run.states[@cursor] }
+
+// What's wrong with the last step taken.
+pub fn Editor.flags(self) -> List<Flag> {
+  if @cursor == 0 { [] } else { @run.flags[@cursor - 1] }
+}
 
 pub fn Editor.is_at_end(self) -> Bool { @cursor == @run.show.steps.size }
 

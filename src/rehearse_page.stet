@@ -7,6 +7,7 @@ import ./clearance { Hazard }
 import ./editor { Editor }
 import ./route
 import ./sheet
+import ./side_view
 import ./styles
 import ./units { clock }
 
@@ -16,9 +17,13 @@ pub fn show(edit app: App) {
   state = app.editor.state()
   place = route.describe(app.show().streets, state.position)
   ui.panel("{place} · pace {state.paces} · {clock(state.time)}", height: :fill, () => {
-    look_ahead(app.editor)
-    ui.spacer()
-    current_cue(app.editor)
+    // These keep their rows when they're empty, so that the picture doesn't jump.
+    flags = app.editor.flags()
+    ui.column(height: :fixed(2), () => look_ahead(app.editor))
+    ui.canvas(
+      (edit frame) => side_view.draw(edit frame, app.editor.run, state, not flags.is_empty())
+    )
+    ui.column(height: :fixed(1 + max(flags.size, 1)), () => current_cue(app.editor))
   })
 
   ui.row(height: :fixed(5), () => {
@@ -87,9 +92,8 @@ fn current_cue(editor: Editor) {
   index = editor.current_cue() else return ui.label("At the start", style: styles.faint)
   instruction = sheet.instruction(editor.run, editor.cues[index])
   ui.label("Cue {index + 1} of {editor.cues.size}: {instruction}")
-  step = editor.cursor - 1
-  for flag in editor.run.flags[step] {
-    ui.label(sheet.warning(editor.run, step, flag), style: styles.bad)
+  for flag in editor.flags() {
+    ui.label(sheet.warning(editor.run, editor.cursor - 1, flag), style: styles.bad)
   }
 }
 

@@ -1,0 +1,27 @@
+import ./example
+import ./helpers { steps }
+import ./show { Show }
+
+fn picture(take show: Show, size: (Int, Int)) -> Text {
+  run = Rehearsal(show)
+  var frame = Frame.new(size)
+  draw(edit frame, run, run.last_state(), false)
+  frame.text()
+}
+
+fn row_of(walk: Str, wanted: Str) -> Int {
+  lines =
+    picture(Show { ..example.show(), steps: steps(walk) }, (78, 9)).lines().map(line => "{line}")
+  lines.find_where(line => line.contains(wanted)) else panic("{wanted} isn't in the picture")
+}
+
+test "the head is above the tram wires until the puppet bows" {
+  expect row_of("15", "(ö)") <= row_of("15", "▄▄▄")
+  expect row_of("15 b", "(ö)") > row_of("15 b", "▄▄▄")
+}
+
+test "any puppet can be drawn at any size" (shape: Shape, columns: u8, rows: u8) {
+  var show = example.show()
+  show.poses[0].shape = shape
+  _ = picture(show, (columns, rows))
+}
