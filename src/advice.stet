@@ -34,14 +34,17 @@ pub fn next_unmeasured(run: Rehearsal, state: State) -> Hazard? {
 }
 
 // `begin_by` holds the most paces that can be taken before the change that gets past the next
-// obstacle. The last two are for a pose that's no help with that obstacle.
-pub type Advice = begin_by(Size) | too_late | has_room | no_room
+// obstacle, and `begin_later` is the same where there's no room for it yet. The last two are for a
+// pose that's no help with that obstacle.
+pub type Advice = begin_by(Size) | begin_later(Size) | too_late | has_room | no_room
 
 pub fn for_pose(run: Rehearsal, state: State, pose: Size) -> Advice {
   settings = run.show.settings
   current = run.show.poses[state.pose].shape
   wanted = run.show.poses[pose].shape
   shape = larger(current, wanted)
+  here = Sweep { shape, from: state.position, to: state.position }
+  has_room_here = has_room(here, run.hazards, settings.margin)
 
   if next_obstacle(run, state) is some(obstacle)
       and not is_too_large(wanted, obstacle, settings.margin) {
@@ -49,13 +52,12 @@ pub fn for_pose(run: Rehearsal, state: State, pose: Size) -> Advice {
     for paces in reverse 0..distance.units.floor_div(settings.pace.units) + 1 {
       position = state.position + settings.pace * paces
       if has_room(Sweep { shape, from: position, to: position }, run.hazards, settings.margin) {
-        return :begin_by(paces)
+        return if has_room_here { :begin_by(paces) } else { :begin_later(paces) }
       }
     }
 
     return :too_late
   }
 
-  here = Sweep { shape, from: state.position, to: state.position }
-  if has_room(here, run.hazards, settings.margin) { :has_room } else { :no_room }
+  if has_room_here { :has_room } else { :no_room }
 }

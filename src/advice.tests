@@ -21,6 +21,10 @@ test "it says when there's room to rise again" {
   expect advice_after([wire(8)], "5 b 7", upright) == :has_room
 }
 
+test "it doesn't invite a bow while the puppet is still in a gap" {
+  expect advice_after([wire(4, :gap(3)), wire(14)], "s 5", bow) == :begin_later(7)
+}
+
 test "an unmeasured wire doesn't hide the low one behind it" {
   expect advice_after([wire(8), wire(3, :unmeasured)], "", bow) == :begin_by(5)
 }
@@ -32,7 +36,7 @@ test "a bow on the advised pace is clear, and one pace later it isn't" (at: Cent
   last = match advice_after(obstacles, "", bow) {
     :begin_by(paces) => paces
     :too_late => -1
-    :has_room | :no_room => panic("a bow clears that wire")
+    :begin_later(_) | :has_room | :no_room => panic("a bow clears that wire")
   }
 
   if last >= 0 {

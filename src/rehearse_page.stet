@@ -115,6 +115,7 @@ fn advice_text(given: Advice) -> (Text, Style) {
   match given {
     :begin_by(0) => ("begin now", styles.caution)
     :begin_by(paces) => ("begin in {paces.with_noun("pace", "paces")} at most", styles.good)
+    :begin_later(paces) => ("not yet, but in {paces} at most", styles.caution)
     :too_late => ("too late: go back", styles.bad)
     :has_room => ("room to change", styles.faint)
     :no_room => ("no room here", styles.faint)
