@@ -1,0 +1,56 @@
+// Reads what the director types into a form. Nothing is rounded, and ranges are checked here.
+import unicode
+import ./units { Distance, Effort, Extent, Meters, Name, Period, Reserve, Seconds }
+
+pub data Field { label: Text, value: Text = "", hint: Text = "" }
+
+// `field` is the index of the field to correct.
+pub data Invalid { field: Size, message: Text }
+
+fn typed(fields: [Field], index: Size) -> Str { unicode.trim(fields[index].value) }
+
+pub fn is_blank(fields: [Field], index: Size) -> Bool { typed(fields, index).is_empty() }
+
+pub fn name(fields: [Field], index: Size) -> Name {
+  Name.of(typed(fields, index)) else fail Invalid { field: index, message: "Enter a name." }
+}
+
+pub fn distance(fields: [Field], index: Size) -> Distance {
+  if Meters.read(typed(fields, index)) is some(meters) and Distance.of(meters) is some(valid) {
+    return valid
+  }
+
+  fail Invalid { field: index, message: "Enter 0 to 10000 meters, with up to two decimals." }
+}
+
+pub fn extent(fields: [Field], index: Size) -> Extent {
+  if Meters.read(typed(fields, index)) is some(meters) and Extent.of(meters) is some(valid) {
+    return valid
+  }
+
+  fail Invalid { field: index, message: "Enter 0.01 to 10000 meters, with up to two decimals." }
+}
+
+pub fn period(fields: [Field], index: Size) -> Period {
+  if Seconds.read(typed(fields, index)) is some(seconds) and Period.of(seconds) is some(valid) {
+    return valid
+  }
+
+  fail Invalid { field: index, message: "Enter 0.1 to 3600 seconds, with up to one decimal." }
+}
+
+pub fn effort(fields: [Field], index: Size) -> Effort {
+  if typed(fields, index).to_int() is some(points) and Effort.of(points) is some(valid) {
+    return valid
+  }
+
+  fail Invalid { field: index, message: "Enter a whole number from 0 to 100." }
+}
+
+pub fn reserve(fields: [Field], index: Size) -> Reserve {
+  if typed(fields, index).to_int() is some(points) and Reserve.of(points) is some(valid) {
+    return valid
+  }
+
+  fail Invalid { field: index, message: "Enter a whole number from 1 to 1000000." }
+}

@@ -1,0 +1,140 @@
+// The things that the director can add, edit and delete, and the form for each.
+import ./clearance { Limit }
+import ./fields { Field, Invalid }
+import ./route { Obstacle, Street }
+import ./show { Show }
+
+// A row on one of the pages, by its index. An obstacle has its street's index, and then its own.
+pub type Item = street(Size) | overhead(Size, Size) | gap(Size, Size)
+
+// A new item goes in at the index that `item` gives.
+pub data Form { item: Item, is_new: Bool, fields: List<Field>, error: Text = "" }
+
+pub fn map_items(show: Show) -> List<Item> {
+  var items = List<Item>()
+  for index, street in show.streets {
+    items.push(:street(index))
+    for at, obstacle in street.obstacles {
+      items.push(if obstacle.limit is :gap(_) { :gap(index, at) } else { :overhead(index, at) })
+    }
+  }
+
+  items
+}
+
+pub fn Item.title(self) -> Str {
+  match self {
+    :street(_) => "street"
+    :overhead(_, _) => "overhead obstacle"
+    :gap(_, _) => "narrow gap"
+  }
+}
+
+fn blank_fields(item: Item) -> List<Field> {
+  name = Field { label: "Name" }
+  at = Field { label: "Starts at (m)", hint: "from the start of its street" }
+  length = Field { label: "Goes on for (m)", hint: "0 for a single wire" }
+  match item {
+    :street(_) => [name, Field { label: "Length (m)" }, Field { label: "Width (m)" }]
+    :overhead(_, _) => [
+      name,
+      at,
+      length,
+      Field { label: "Height (m)", hint: "blank if unmeasured" },
+    ]
+    :gap(_, _) => [name, at, length, Field { label: "Width (m)" }]
+  }
+}
+
+// In the order of the item's fields.
+pub fn values(show: Show, item: Item) -> List<Text> {
+  match item {
+    :street(index) => {
+      street = show.streets[index]
+      [street.name, "{street.length}", "{street.width}"]
+    }
+    :overhead(street, index) | :gap(street, index) => {
+      obstacle = show.streets[street].obstacles[index]
+      room: Text = match obstacle.limit {
+        :headroom(meters) | :gap(meters) => "{meters}"
+        :unmeasured => ""
+      }
+
+      [obstacle.name, "{obstacle.at}", "{obstacle.length}", room]
+    }
+  }
+}
+
+pub fn Form.adding(item: Item) -> Form { Form { item, is_new: true, fields: blank_fields(item) } }
+
+pub fn Form.editing(item: Item, show: Show) -> Form {
+  var filled = blank_fields(item)
+  for index, value in values(show, item) { filled[index].value = value }
+  Form { item, is_new: false, fields: filled }
+}
+
+// Returns the show as it would be with the form filled in.
+pub fn Form.apply(self, show: Show) -> Show {
+  match @item {
+    :street(index) => Show { ..show, streets: @put(show.streets, index, @street(show, index)) }
+    :overhead(street, index) | :gap(street, index) => {
+      var streets = copy show.streets
+      obstacles = @put(streets[street].obstacles, index, @obstacle(streets[street]))
+      streets[street] = Street {
+        ..streets[street],
+        obstacles: obstacles.sorted_by(each => each.at),
+      }
+
+      Show { ..show, streets }
+    }
+  }
+}
+
+fn Form.put<T: Copy>(self, items: [T], index: Size, take item: T) -> List<T> {
+  var changed = copy items
+  if @is_new { changed.insert(index, item) } else { changed[index] = item }
+  changed
+}
+
+fn Form.street(self, show: Show, index: Size) -> Street {
+  name = fields.name(@fields, 0)
+  length = fields.extent(@fields, 1)
+  width = fields.extent(@fields, 2)
+  obstacles: List<Obstacle> = if @is_new { [] } else { show.streets[index].obstacles }
+  if obstacles.first_where(each => each.at + each.length > length) is some(lost) {
+    fail Invalid { field: 1, message: "That would leave {lost.name} past the end of the street." }
+  }
+
+  Street { name, length, width, obstacles }
+}
+
+fn Form.obstacle(self, street: Street) -> Obstacle {
+  name = fields.name(@fields, 0)
+  at = fields.distance(@fields, 1)
+  length = fields.distance(@fields, 2)
+  if at + length > street.length {
+    field = if at > street.length { 1 } else { 2 }
+    fail Invalid { field, message: "{street.name} ends at {street.length} m." }
+  }
+
+  limit: Limit = if @item is :gap(_, _) {
+    :gap(fields.extent(@fields, 3))
+  } else if fields.is_blank(@fields, 3) {
+    :unmeasured
+  } else {
+    :headroom(fields.extent(@fields, 3))
+  }
+
+  Obstacle { name, at, length, limit }
+}
+
+// Returns the show without the item. A street takes its obstacles with it.
+pub fn delete(show: Show, item: Item) -> Show {
+  var streets = copy show.streets
+  match item {
+    :street(index) => _ = streets.remove(index)
+    :overhead(street, index) | :gap(street, index) => _ = streets[street].obstacles.remove(index)
+  }
+
+  Show { ..show, streets }
+}
