@@ -1,10 +1,11 @@
 // The state of the interface, and what the director can do to it.
 import ./editor { Editor }
+import ./forms { Form, Item }
 import ./show { Show }
 
 pub table Page | title: Str {
   rehearse     | "Rehearse"
-  streets      | "Streets"
+  map          | "Map"
   sheet        | "Cue sheet"
 }
 
@@ -13,6 +14,7 @@ pub data App {
   page: Page = :rehearse,
   // The selected row of the page's list.
   row: Size = 0,
+  form: Form? = none,
   // Why the last key did nothing, or what else it did. The next key clears it.
   notice: Text = "",
 }
@@ -33,7 +35,7 @@ pub fn App.undo(edit self) {
 pub fn App.walk(edit self) {
   if @editor.forward() { return }
   @notice = if @show().streets.is_empty() {
-    "Add a street first, on the Streets page."
+    "Add a street first, on the Map page."
   } else {
     "That's the end of the route."
   }
@@ -60,4 +62,67 @@ pub fn App.change_carriers(edit self) {
 
 pub fn App.next_flag(edit self) {
   if not @editor.next_flag() { @notice = "No step is flagged." }
+}
+
+// The rows of the page's list.
+pub fn App.items(self) -> List<Item> {
+  match @page {
+    :map => forms.map_items(@show())
+    :rehearse | :sheet => []
+  }
+}
+
+fn App.selected(self) -> Item? { @items().get(@row) }
+
+fn App.select(edit self, item: Item) {
+  if @items().find(item) is some(row) { @row = row }
+}
+
+fn App.selected_street(self) -> Size? {
+  (:street(street) | :overhead(street, _) | :gap(street, _)) = try @selected()
+  street
+}
+
+pub fn App.add_street(edit self) {
+  @form = Form.adding(:street(if @selected_street() is some(street) { street + 1 } else { 0 }))
+}
+
+pub fn App.add_obstacle(edit self, is_overhead: Bool) {
+  street = @selected_street() else return @notice.add("Add a street first.")
+  index = @show().streets[street].obstacles.size
+  @form = Form.adding(if is_overhead { :overhead(street, index) } else { :gap(street, index) })
+}
+
+pub fn App.move_street(edit self, by: Int) {
+  street = @selected_street() else return
+  if not (0 <= street + by < @show().streets.size) { return }
+  var streets = copy @show().streets
+  streets.swap(street, street + by)
+  @editor.replace_show(Show { ..@show(), streets })
+  @select(:street(street + by))
+}
+
+pub fn App.edit_selected(edit self) {
+  if @selected() is some(item) { @form = Form.editing(item, @show()) }
+}
+
+pub fn App.delete_selected(edit self) {
+  item = @selected() else return
+  @editor.replace_show(forms.delete(@show(), item))
+  @notice = "Deleted that {item.title()}. Press u to bring it back."
+}
+
+// Saves the form and closes it, or else returns the field that has to be corrected.
+pub fn App.submit_form(edit self) -> Size? {
+  edit form = @form else return none
+  changed = form.apply(@editor.run.show) catch invalid {
+    form.error = invalid.message
+    return invalid.field
+  }
+
+  item = form.item
+  @form = none
+  @editor.replace_show(changed)
+  @select(item)
+  none
 }

@@ -2,8 +2,8 @@
 import extra/term_ui as ui
 import extra/tui { Run, Style }
 import ./app { App, Page }
+import ./entry_pages
 import ./rehearse_page
-import ./route
 import ./sheet
 import ./styles
 
@@ -11,6 +11,7 @@ pub fn show(edit app: App) {
   // Tab is taken here because it would otherwise move the focus.
   ui.intercept_keys(event => {
     app.notice.clear()
+    if app.form is not none { return false }
     match event {
       :key(:tab, :plain) => app.turn_page(1)
       :key(:tab, :shift) => app.turn_page(-1)
@@ -26,11 +27,12 @@ pub fn show(edit app: App) {
   page_titles(app.page)
   ui.component(app.page.name, () => match app.page {
     :rehearse => rehearse_page.show(edit app)
-    :streets => streets_page(edit app)
+    :map => entry_pages.map_page(edit app)
     :sheet => sheet_page(app)
   })
 
   status_line(app)
+  entry_pages.form_dialog(edit app)
 }
 
 fn page_titles(current: Page) {
@@ -47,23 +49,6 @@ fn status_line(app: App) {
   if not app.notice.is_empty() { return ui.label(app.notice, style: styles.caution) }
   run = app.editor.run
   ui.label(sheet.verdict(run), style: if run.is_ready() { styles.good } else { styles.faint })
-}
-
-const street_columns = [
-  ui.TableColumn { title: "Street" },
-  ui.TableColumn { title: "Length", width: :fixed(8), align: :right },
-  ui.TableColumn { title: "Width", width: :fixed(8), align: :right },
-]
-
-fn streets_page(edit app: App) {
-  streets = app.show().streets
-  ui.panel("Streets, {route.length(streets)} m in all", () => {
-    app.row = ui.table_list("streets", street_columns, streets.size, app.row, (row, column) => {
-      street = streets[row]
-      cells: List<Text> = [street.name, "{street.length}", "{street.width}"]
-      ui.label(cells[column], align: street_columns[column].align)
-    })
-  })
 }
 
 fn sheet_page(app: App) {

@@ -1,0 +1,102 @@
+// The pages where the director enters things, and the dialog that they share.
+import extra/term_ui as ui
+import extra/tui { Style }
+import ./app { App }
+import ./forms { Item }
+import ./route
+import ./show { Show }
+import ./styles
+
+const map_columns = [
+  ui.TableColumn { title: "Streets, in order" },
+  ui.TableColumn { title: "At", width: :fixed(8), align: :right },
+  ui.TableColumn { title: "Length", width: :fixed(8), align: :right },
+  ui.TableColumn { title: "Room", width: :fixed(14), align: :right },
+]
+
+pub fn map_page(edit app: App) {
+  ui.panel("Map: {route.length(app.show().streets)} m", () => item_table(edit app, map_columns))
+  if ui.is_pressed(:char('s')) { app.add_street() }
+  if ui.is_pressed(:char('o')) { app.add_obstacle(is_overhead: true) }
+  if ui.is_pressed(:char('g')) { app.add_obstacle(is_overhead: false) }
+  if ui.is_pressed(:char('[')) { app.move_street(-1) }
+  if ui.is_pressed(:char(']')) { app.move_street(1) }
+  styles.key_line([
+    ("s", "add street"),
+    ("o", "add overhead"),
+    ("g", "add narrow gap"),
+    ("[ ]", "move street"),
+  ])
+  shared_keys()
+}
+
+fn shared_keys() {
+  styles.key_line([
+    ("↑↓", "choose"),
+    ("Enter", "edit"),
+    ("d", "delete"),
+    ("u", "undo"),
+    ("q", "quit"),
+  ])
+}
+
+fn item_table(edit app: App, columns: [ui.TableColumn]) {
+  items = app.items()
+  app.row = ui.table_list("items", columns, items.size, app.row, (row, column) => {
+    (texts, style) = cells(app.show(), items[row])
+    ui.label(texts[column], style: style, align: columns[column].align)
+  })
+
+  if ui.is_pressed(:enter) { app.edit_selected() }
+  if ui.is_pressed(:char('d')) { app.delete_selected() }
+}
+
+fn cells(show: Show, item: Item) -> (List<Text>, Style) {
+  match item {
+    :street(index) => {
+      street = show.streets[index]
+      ([street.name, "", "{street.length}", "{street.width} m wide"], Style { bold: true })
+    }
+    :overhead(street, index) | :gap(street, index) => {
+      obstacle = show.streets[street].obstacles[index]
+      style = if obstacle.limit is :unmeasured { styles.caution } else { styles.plain }
+      (
+        ["  {obstacle.name}", "{obstacle.at}", "{obstacle.length}", obstacle.limit.describe()],
+        style,
+      )
+    }
+  }
+}
+
+pub fn form_dialog(edit app: App) {
+  opened = app.form else return
+  title = "{if opened.is_new { "New" } else { "Edit" }} {opened.item.title()}"
+  ui.dialog("form", title, width: :fixed(66), () => {
+    if form_fields(edit app) and app.submit_form() is some(wrong) { ui.focus("field {wrong}") }
+    if ui.is_pressed(:escape) { app.form = none }
+    styles.key_line([
+      ("Enter", "next, or save"),
+      ("↑↓", "move"),
+      ("Ctrl-U", "clear"),
+      ("Esc", "cancel"),
+    ])
+  })
+}
+
+// Returns true when Enter is pressed in the last field.
+fn form_fields(edit app: App) -> Bool {
+  edit form = app.form else return false
+  var is_done = false
+  count = form.fields.size
+  for index, edit field in form.fields {
+    ui.row(gap: 1, () => {
+      ui.label(field.label, align: :right, width: :fixed(26))
+      if ui.text_input("field {index}", edit field.value, placeholder: field.hint) {
+        if index + 1 < count { ui.focus("field {index + 1}") } else { is_done = true }
+      }
+    })
+  }
+
+  ui.text(form.error, style: styles.bad)
+  is_done
+}

@@ -1,0 +1,48 @@
+import ./driver { Driver, down, screen_after }
+import ./example
+import ./helpers { lane, wire }
+
+const clear = "\x15"
+const escape = "\x1b"
+
+test "a map is entered from nothing" {
+  var driver = Driver(Show.new())
+  screen = driver.press("\tsLane\r16\r8\rowire\r8\r0\r6\rowire\r12\r0\r\rgwire\r14\r0\r3\r")
+  expect driver.app.show() == lane([wire(8), wire(12, :unmeasured), wire(14, :gap(3))], "")
+  expect screen.contains("Map: 16.00 m") and screen.contains("UNMEASURED")
+}
+
+test "a mistake keeps the form open, at the field to correct" {
+  var driver = Driver(Show.new())
+  expect driver.press("\tsLane\rlong\r8\r").contains("Enter 0.01 to 10000 meters")
+  _ = driver.press("{clear}16\r\r")
+  expect driver.app.show() == lane([], "") and driver.app.form is none
+}
+
+test "keys that are typed into a form aren't commands, and Esc throws them away" {
+  var driver = Driver(lane([], "3"))
+  _ = driver.press("\t\rquds\t1")
+  _ = driver.press(escape)
+  expect driver.app.show() == lane([], "3") and driver.app.form is none
+  expect driver.app.page == :map and not driver.session.has_quit()
+}
+
+test "measuring the last wire makes the walk ready" {
+  screen = screen_after(lane([wire(8, :unmeasured)], "20"), "\t{down}\r\r\r\r9\r")
+  expect screen.lines().last()?.trim() == "READY"
+}
+
+test "a street moves with its obstacles" {
+  var driver = Driver(example.show())
+  _ = driver.press("\t[]]")
+  streets = example.show().streets
+  expect driver.app.show().streets == [streets[1], streets[2], streets[0], streets[3]]
+}
+
+test "a deleted street can be brought back" {
+  var driver = Driver(lane([wire(8)], "3"))
+  expect not driver.press("\td").contains("Lane")
+  expect driver.press("do").contains("Add a street first.")
+  _ = driver.press("u")
+  expect driver.app.show() == lane([wire(8)], "3")
+}
