@@ -6,6 +6,9 @@ import ./show { Show }
 pub table Page | title: Str {
   rehearse     | "Rehearse"
   map          | "Map"
+  puppet       | "Puppet"
+  crew         | "Crew"
+  settings     | "Settings"
   sheet        | "Cue sheet"
 }
 
@@ -68,6 +71,9 @@ pub fn App.next_flag(edit self) {
 pub fn App.items(self) -> List<Item> {
   match @page {
     :map => forms.map_items(@show())
+    :puppet => List.filled_by(@show().poses.size, index => Item.pose(index))
+    :crew => List.filled_by(@show().teams.size, index => Item.team(index))
+    :settings => [:settings]
     :rehearse | :sheet => []
   }
 }
@@ -79,8 +85,10 @@ fn App.select(edit self, item: Item) {
 }
 
 fn App.selected_street(self) -> Size? {
-  (:street(street) | :overhead(street, _) | :gap(street, _)) = try @selected()
-  street
+  match try @selected() {
+    :street(street) | :overhead(street, _) | :gap(street, _) => street
+    :pose(_) | :team(_) | :settings => none
+  }
 }
 
 pub fn App.add_street(edit self) {
@@ -102,13 +110,23 @@ pub fn App.move_street(edit self, by: Int) {
   @select(:street(street + by))
 }
 
+pub fn App.start_with_selected(edit self) {
+  match @selected() {
+    some(:pose(first_pose)) => @editor.replace_show(Show { ..@show(), first_pose })
+    some(:team(first_team)) => @editor.replace_show(Show { ..@show(), first_team })
+    else => {}
+  }
+}
+
 pub fn App.edit_selected(edit self) {
   if @selected() is some(item) { @form = Form.editing(item, @show()) }
 }
 
 pub fn App.delete_selected(edit self) {
   item = @selected() else return
-  @editor.replace_show(forms.delete(@show(), item))
+  changed =
+    forms.delete(@show(), item) else return @notice.add("The walk uses that {item.title()}.")
+  @editor.replace_show(changed)
   @notice = "Deleted that {item.title()}. Press u to bring it back."
 }
 

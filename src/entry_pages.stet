@@ -2,7 +2,7 @@
 import extra/term_ui as ui
 import extra/tui { Style }
 import ./app { App }
-import ./forms { Item }
+import ./forms { Form, Item }
 import ./route
 import ./show { Show }
 import ./styles
@@ -12,6 +12,22 @@ const map_columns = [
   ui.TableColumn { title: "At", width: :fixed(8), align: :right },
   ui.TableColumn { title: "Length", width: :fixed(8), align: :right },
   ui.TableColumn { title: "Room", width: :fixed(14), align: :right },
+]
+
+const pose_columns = [
+  ui.TableColumn { title: "Pose" },
+  ui.TableColumn { title: "Height", width: :fixed(7), align: :right },
+  ui.TableColumn { title: "Width", width: :fixed(7), align: :right },
+  ui.TableColumn { title: "Ahead", width: :fixed(7), align: :right },
+  ui.TableColumn { title: "Behind", width: :fixed(7), align: :right },
+  ui.TableColumn { title: "Effort", width: :fixed(6), align: :right },
+  ui.TableColumn { title: "Pace", width: :fixed(6), align: :right },
+  ui.TableColumn { title: "Change", width: :fixed(6), align: :right },
+]
+
+const team_columns = [
+  ui.TableColumn { title: "Team" },
+  ui.TableColumn { title: "Stamina", width: :fixed(8), align: :right },
 ]
 
 pub fn map_page(edit app: App) {
@@ -28,6 +44,33 @@ pub fn map_page(edit app: App) {
     ("[ ]", "move street"),
   ])
   shared_keys()
+}
+
+pub fn puppet_page(edit app: App) {
+  ui.panel("Poses, in meters and seconds", () => item_table(edit app, pose_columns))
+  if ui.is_pressed(:char('a')) { app.form = Form.adding(:pose(app.show().poses.size)) }
+  if ui.is_pressed(:char('s')) { app.start_with_selected() }
+  styles.key_line([("a", "add pose"), ("s", "start in this pose")])
+  shared_keys()
+}
+
+pub fn crew_page(edit app: App) {
+  ui.panel("Teams of carriers", () => item_table(edit app, team_columns))
+  if ui.is_pressed(:char('a')) { app.form = Form.adding(:team(app.show().teams.size)) }
+  if ui.is_pressed(:char('s')) { app.start_with_selected() }
+  styles.key_line([("a", "add team"), ("s", "start with this team")])
+  shared_keys()
+}
+
+pub fn settings_page(edit app: App) {
+  ui.panel("Settings", height: :fill, () => {
+    for field in Form.editing(:settings, app.show()).fields {
+      ui.label("{field.label.pad_start(27)}  {field.value}")
+    }
+  })
+
+  if ui.is_pressed(:enter) { app.edit_selected() }
+  styles.key_line([("Enter", "edit"), ("u", "undo"), ("q", "quit")])
 }
 
 fn shared_keys() {
@@ -64,6 +107,14 @@ fn cells(show: Show, item: Item) -> (List<Text>, Style) {
         ["  {obstacle.name}", "{obstacle.at}", "{obstacle.length}", obstacle.limit.describe()],
         style,
       )
+    }
+    :pose(_) | :team(_) | :settings => {
+      var texts = forms.values(show, item)
+      if item == :pose(show.first_pose) or item == :team(show.first_team) {
+        texts[0].add(" (starts)")
+      }
+
+      (texts, styles.plain)
     }
   }
 }

@@ -46,3 +46,26 @@ test "a deleted street can be brought back" {
   _ = driver.press("u")
   expect driver.app.show() == lane([wire(8)], "3")
 }
+
+test "a new pose can be the one that the walk starts in" {
+  var driver = Driver(lane([wire(0, :headroom(4))], "20"))
+  screen = driver.press("\t\taKneel\r3.5\r3\r1.2\r2.4\r9\r4\r12\rs")
+  expect forms.values(driver.app.show(), :pose(3))
+    == ["Kneel", "3.50", "3.00", "1.20", "2.40", "9", "4.0", "12.0"]
+  expect screen.contains("Kneel (starts)") and screen.lines().last()?.trim() == "READY"
+  expect driver.press("d").contains("The walk uses that pose.")
+}
+
+test "a handover goes to the team that has the most left" {
+  screen = screen_after(lane([], ""), "\t\t\taGreens\r500\r\t\t\tc")
+  expect screen.contains("HAND OVER to Greens")
+}
+
+test "a team that's alone can't hand over" {
+  expect screen_after(lane([], ""), "\t\t\t{down}d\t\t\tc").contains("There's no other team")
+}
+
+test "a longer pace is checked against the same map" {
+  screen = screen_after(lane([wire(8)], "8"), "\t\t\t\t\r{clear}1\r\r\r\r\r\r")
+  expect screen.contains("NOT READY (8.00 m to go, 2 steps flagged)")
+}

@@ -1,13 +1,20 @@
 // The things that the director can add, edit and delete, and the form for each.
-import ./clearance { Limit }
+import ./clearance { Limit, Shape }
 import ./fields { Field, Invalid }
 import ./route { Obstacle, Street }
-import ./show { Show }
+import ./show { Pose, Settings, Show, Team }
 
 // A row on one of the pages, by its index. An obstacle has its street's index, and then its own.
-pub type Item = street(Size) | overhead(Size, Size) | gap(Size, Size)
+pub type Item =
+  | street(Size)
+  | overhead(Size, Size)
+  | gap(Size, Size)
+  | pose(Size)
+  | team(Size)
+  | settings
 
-// A new item goes in at the index that `item` gives.
+// A new item goes in at the index that `item` gives. Steps refer to poses and teams by index, so
+// new ones of those have to go last.
 pub data Form { item: Item, is_new: Bool, fields: List<Field>, error: Text = "" }
 
 pub fn map_items(show: Show) -> List<Item> {
@@ -27,6 +34,9 @@ pub fn Item.title(self) -> Str {
     :street(_) => "street"
     :overhead(_, _) => "overhead obstacle"
     :gap(_, _) => "narrow gap"
+    :pose(_) => "pose"
+    :team(_) => "team"
+    :settings => "settings"
   }
 }
 
@@ -43,6 +53,25 @@ fn blank_fields(item: Item) -> List<Field> {
       Field { label: "Height (m)", hint: "blank if unmeasured" },
     ]
     :gap(_, _) => [name, at, length, Field { label: "Width (m)" }]
+    :pose(_) => [
+      name,
+      Field { label: "Height (m)" },
+      Field { label: "Width (m)" },
+      Field { label: "Reach ahead (m)", hint: "from where the carriers stand" },
+      Field { label: "Reach behind (m)" },
+      Field { label: "Effort per pace", hint: "0 to 100 points" },
+      Field { label: "Time per pace (s)" },
+      Field { label: "Time to get into it (s)" },
+    ]
+    :team(_) => [name, Field { label: "Stamina", hint: "the effort that they can spend" }]
+    :settings => [
+      Field { label: "Length of a pace (m)" },
+      Field { label: "Safety margin (m)" },
+      Field { label: "Time for a rest (s)" },
+      Field { label: "Effort regained per rest" },
+      Field { label: "Time for a handover (s)" },
+      Field { label: "Regained per pace off duty" },
+    ]
   }
 }
 
@@ -62,6 +91,28 @@ pub fn values(show: Show, item: Item) -> List<Text> {
 
       [obstacle.name, "{obstacle.at}", "{obstacle.length}", room]
     }
+    :pose(index) => {
+      pose = show.poses[index]
+      [
+        pose.name,
+        "{pose.shape.height}",
+        "{pose.shape.width}",
+        "{pose.shape.ahead}",
+        "{pose.shape.behind}",
+        "{pose.effort}",
+        "{pose.pace_time}",
+        "{pose.change_time}",
+      ]
+    }
+    :team(index) => [show.teams[index].name, "{show.teams[index].stamina}"]
+    :settings => [
+      "{show.settings.pace}",
+      "{show.settings.margin}",
+      "{show.settings.rest_time}",
+      "{show.settings.rest_recovery}",
+      "{show.settings.handover_time}",
+      "{show.settings.relief_recovery}",
+    ]
   }
 }
 
@@ -87,6 +138,9 @@ pub fn Form.apply(self, show: Show) -> Show {
 
       Show { ..show, streets }
     }
+    :pose(index) => Show { ..show, poses: @put(show.poses, index, @pose()) }
+    :team(index) => Show { ..show, teams: @put(show.teams, index, @team()) }
+    :settings => Show { ..show, settings: @settings() }
   }
 }
 
@@ -128,12 +182,46 @@ fn Form.obstacle(self, street: Street) -> Obstacle {
   Obstacle { name, at, length, limit }
 }
 
-// Returns the show without the item. A street takes its obstacles with it.
-pub fn delete(show: Show, item: Item) -> Show {
+fn Form.pose(self) -> Pose {
+  Pose {
+    name: fields.name(@fields, 0),
+    shape: Shape {
+      height: fields.extent(@fields, 1),
+      width: fields.extent(@fields, 2),
+      ahead: fields.distance(@fields, 3),
+      behind: fields.distance(@fields, 4),
+    },
+    effort: fields.effort(@fields, 5),
+    pace_time: fields.period(@fields, 6),
+    change_time: fields.period(@fields, 7),
+  }
+}
+
+fn Form.team(self) -> Team {
+  Team { name: fields.name(@fields, 0), stamina: fields.reserve(@fields, 1) }
+}
+
+fn Form.settings(self) -> Settings {
+  Settings {
+    pace: fields.extent(@fields, 0),
+    margin: fields.extent(@fields, 1),
+    rest_time: fields.period(@fields, 2),
+    rest_recovery: fields.reserve(@fields, 3),
+    handover_time: fields.period(@fields, 4),
+    relief_recovery: fields.effort(@fields, 5),
+  }
+}
+
+// Returns the show without the item, or none if the walk needs it. A street takes its obstacles
+// with it.
+pub fn delete(show: Show, item: Item) -> Show? {
   var streets = copy show.streets
   match item {
     :street(index) => _ = streets.remove(index)
     :overhead(street, index) | :gap(street, index) => _ = streets[street].obstacles.remove(index)
+    :pose(index) => return show.without_pose(index)
+    :team(index) => return show.without_team(index)
+    :settings => return none
   }
 
   Show { ..show, streets }

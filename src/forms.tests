@@ -1,5 +1,7 @@
 import ./example
 import ./helpers { lane, wire }
+import ./rehearsal { Rehearsal }
+import ./sheet
 
 fn filled(take form: Form, values: [Str]) -> Form {
   for index, value in values { form.fields[index].value = value }
@@ -8,7 +10,9 @@ fn filled(take form: Form, values: [Str]) -> Form {
 
 test "a form that's left as it was changes nothing" {
   show = example.show()
-  for item in map_items(show) { expect Form.editing(item, show).apply(show) == show }
+  for item in map_items(show) + [:pose(1), :team(1), :settings] {
+    expect Form.editing(item, show).apply(show) == show
+  }
 }
 
 test "an overhead obstacle with no height is unmeasured, and takes its place along the street" {
@@ -34,4 +38,15 @@ test "deleting an item leaves the others" {
   show = lane([wire(3), wire(8)], "2")
   expect delete(show, :overhead(0, 0)) == lane([wire(8)], "2")
   expect delete(show, :street(0)) == Show { ..show, streets: [] }
+}
+
+test "a pose or a team that the walk uses can't be deleted" {
+  expect delete(lane([], "b blues"), each(:pose(0), :pose(1), :team(0), :team(1))) is none
+}
+
+test "deleting a pose or a team leaves the walk with the same ones as before" {
+  show = Show { ..lane([], "s 1 blues"), first_pose: 2, first_team: 1 }
+  fewer = delete(delete(show, :pose(1)) else panic("unused"), :team(0)) else panic("unused")
+  expect fewer.poses.size == 2 and fewer.teams.size == 1
+  expect sheet.text(Rehearsal(fewer)) == sheet.text(Rehearsal(show))
 }

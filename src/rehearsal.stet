@@ -64,7 +64,7 @@ spec fn flags_hazards(
 
 pub fn State.first(show: Show) -> State {
   fatigue = List.filled(show.teams.size, 0)
-  State { paces: 0, position: 0, time: 0, pose: show.first_pose, team: 0, fatigue }
+  State { paces: 0, position: 0, time: 0, pose: show.first_pose, team: show.first_team, fatigue }
 }
 
 // What the step costs the team that's carrying. A change is one pace's worth of the harder pose.

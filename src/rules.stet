@@ -29,7 +29,7 @@ pub spec fn tenths_after(show: Show, count: Int) -> Int {
 pub spec fn team_after(show: Show, count: Int) -> Int {
   claim 0 <= result < show.teams.size
 
-  if count <= 0 { return 0 }
+  if count <= 0 { return show.first_team }
   if show.steps.get(count - 1) is some(:hand_over(team)) {
     team
   } else {

@@ -27,14 +27,14 @@ pub type Step = pace | change(Size) | rest | hand_over(Size)
 pub data Show {
   streets: List<Street> = [],
   poses: List<Pose>,
-  // The first team starts.
   teams: List<Team>,
   settings: Settings = Settings {},
   first_pose: Size = 0,
+  first_team: Size = 0,
   steps: List<Step> = [],
 }
   where first_pose < poses.size
-      and teams.size > 0
+      and first_team < teams.size
       and steps.all(step => step.is_known(poses.size, teams.size)),
     "the walk uses a pose or a team that isn't listed"
 
@@ -59,4 +59,37 @@ pub fn Show.new() -> Show {
     ],
     teams: [Team { name: "Reds", stamina: 240 }, Team { name: "Blues", stamina: 200 }],
   }
+}
+
+// Where an index points once an earlier or later item has been removed from its list.
+fn renumbered(index: Size, removed: Size) -> Size {
+  if index > removed { index - 1 } else { index }
+}
+
+// Returns none if the walk uses the pose.
+pub fn Show.without_pose(self, removed: Size) -> Show? {
+  if @first_pose == removed or @steps.has(:change(removed)) { return none }
+  var poses = copy @poses
+  _ = poses.remove(removed)
+  steps = @steps.map(step => if step is :change(pose) {
+    Step.change(renumbered(pose, removed))
+  } else {
+    step
+  })
+
+  Show { ..self, poses, steps, first_pose: renumbered(@first_pose, removed) }
+}
+
+// Returns none if the walk uses the team.
+pub fn Show.without_team(self, removed: Size) -> Show? {
+  if @first_team == removed or @steps.has(:hand_over(removed)) { return none }
+  var teams = copy @teams
+  _ = teams.remove(removed)
+  steps = @steps.map(step => if step is :hand_over(team) {
+    Step.hand_over(renumbered(team, removed))
+  } else {
+    step
+  })
+
+  Show { ..self, teams, steps, first_team: renumbered(@first_team, removed) }
 }

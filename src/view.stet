@@ -28,6 +28,9 @@ pub fn show(edit app: App) {
   ui.component(app.page.name, () => match app.page {
     :rehearse => rehearse_page.show(edit app)
     :map => entry_pages.map_page(edit app)
+    :puppet => entry_pages.puppet_page(edit app)
+    :crew => entry_pages.crew_page(edit app)
+    :settings => entry_pages.settings_page(edit app)
     :sheet => sheet_page(app)
   })
 
