@@ -20,6 +20,7 @@ pub data App {
   form: Form? = none,
   // Why the last key did nothing, or what else it did. The next key clears it.
   notice: Text = "",
+  save_error: Text? = none,
 }
 
 pub fn App.new(take show: Show) -> App { App { editor: Editor(show) } }

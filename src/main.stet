@@ -1,26 +1,75 @@
-// giant
+// giant FOLDER [--example]
 //
-// Rehearses a giant puppet's route on the terminal.
+// Rehearses a giant puppet's route on the terminal, and saves the work in FOLDER as it changes.
 import cli
 import io
+import json
 import screen_io { ScreenIo }
 import terminal
 import extra/term_ui as ui
 import ./app { App }
 import ./example
+import ./show { Show }
+import ./storage
 import ./view
 
-// Rehearses a giant puppet's route.
-data Options is cli.Cli {}
+// Rehearses a giant puppet's route, and keeps show.json and cue-sheet.txt in FOLDER.
+data Options {
+  folder: cli.File,
+  example: Bool,  // start a new show with an example town
+}
+
+Options is cli.Cli { folder as "FOLDER" }
+
+const save_interval = 250ms
 
 // How long the program has to finish after a signal such as SIGTERM.
 const time_to_stop = 5s
 
+type Failure { message: LogLine }
+
+// `saved` is the editor's revision that's in the folder. It starts as none, so that the sheet is
+// written afresh even if show.json was edited by hand.
+type State { app: App, saved: Int? = none }
+
+fn opening_show(folder: Path, wants_example: Bool) -> Show {
+  found = storage.load(folder) catch e {
+    reason: LogLine = match e {
+      io.Error(problem) => "{problem}"
+      json.Error(problem) => "{problem}"
+    }
+
+    fail Failure { message: "can't read show.json: {reason}" }
+  }
+
+  show = found else return if wants_example { example.show() } else { Show.new() }
+  if wants_example {
+    fail Failure { message: "that folder already has a show, so leave out --example" }
+  }
+
+  show
+}
+
+fn save_changes(folder: Path, edit state: State) {
+  if state.saved == state.app.editor.revision { return }
+  storage.save(folder, state.app.editor.run)
+  state.saved = state.app.editor.revision
+}
+
+// After a failure the work goes on, and the save is tried again.
+fn autosave(folder: Path, edit state: State) {
+  if ui.every("save", save_interval) {
+    state.app.save_error = none
+    save_changes(folder, edit state) catch e { state.app.save_error = "{e}" }
+  }
+}
+
 // Takes over the terminal, runs the view until it ends, and then puts the terminal back.
-fn run_on_screen(edit app: App) -> ui.Ending {
+fn run_on_screen(folder: Path, edit state: State) -> ui.Ending {
   (ending, received) = terminal.full_screen(time_to_stop, screen => with ScreenIo = screen.io() {
-    ui.run(edit app, (edit draft, edit provider) => with ui.View = edit provider {
-      view.show(edit draft)
+    ui.run(edit state, (edit draft, edit provider) => with ui.View = edit provider {
+      view.show(edit draft.app)
+      autosave(folder, edit draft)
     })
   })
 
@@ -29,14 +78,41 @@ fn run_on_screen(edit app: App) -> ui.Ending {
   ending
 }
 
-fn main() -> u8 {
-  _ = cli.read<Options>("giant") catch e { return cli.report(e) }
-  var app = App(example.show())
-  ending = run_on_screen(edit app) catch e {
-    return io.report(1, "giant: can't use the terminal: {e}")
+fn save_at_exit(folder: Path, edit state: State) {
+  save_changes(folder, edit state) catch e {
+    Console.print(storage.encode(state.app.show()))
+    fail Failure { message: "can't save the show, so it's printed above: {e}" }
+  }
+}
+
+fn run(folder: Path, wants_example: Bool) -> ui.Ending {
+  io.make_folders(folder) catch e { fail Failure { message: "can't make the folder: {e}" } }
+
+  // Two copies would each save over the other's work.
+  _lock = io.lock("{folder}/", 0s) catch e {
+    if e.reason is :busy {
+      fail Failure { message: "that show is already open somewhere else" }
+    }
+
+    fail Failure { message: "can't lock the folder: {e}" }
   }
 
-  // Save the user's work however it ended, but act on what they chose only after a quit.
+  var state = State { app: App(opening_show(folder, wants_example)) }
+  ending = run_on_screen(folder, edit state) catch e {
+    if state.app.editor.revision > 0 { save_at_exit(folder, edit state) }
+    fail Failure { message: "can't use the terminal: {e}" }
+  }
+
+  save_at_exit(folder, edit state)
+  ending
+}
+
+fn main() -> u8 {
+  options = cli.read<Options>("giant") catch e { return cli.report(e) }
+  ending = run(options.folder.path(), options.example) catch failure {
+    return io.report(1, "giant: {failure.message}")
+  }
+
   match ending {
     :quit => 0
     :interrupted => 130  // as a shell reports Ctrl-C

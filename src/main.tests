@@ -1,37 +1,117 @@
-// These tests run the real main on a fake terminal. Time is simulated, so waiting takes no time.
-import sockets { FakeSignals }
-import system { FakeEnv, FakeLog, FakeStdin, FakeStdout }
-import unix { FakeTerminal }
-
-with Env = FakeEnv.new(),
-  Log = FakeLog.new(),
-  Signals = FakeSignals.new(),
-  Stdin = FakeStdin { input: [], stays_open: true },
-  Stdout, Console = FakeStdout.new(),
-  Terminal = FakeTerminal.new()
-
-test "q quits, and the terminal is put back" {
-  // If the q were lost, the program would rightly keep running.
-  run_as_written()
-  Stdin.after(2s, "q")
-  expect main() == 0 and Terminal.mode is :normal
-  expect Stdout.out.contains("Quay Road")
+// These tests run the real main on a simulated machine, so waiting takes no time.
+import tasks
+import extra/tui
+import server/scenarios {
+  HostProcess, becomes_true, main_host, read_file, run_command, start_command, write_file,
 }
 
-test "Ctrl-C isn't a success" {
-  run_as_written()
-  Stdin.after(1s, "\x03")
-  expect main() == 130
+fn screen(running: HostProcess) -> Text {
+  var pane = tui.Pane.new(80, 24, 0)
+  _ = pane.push(running.terminal_output().bytes)
+  pane.frame(0).text()
 }
 
-test "the terminal is put back after SIGTERM" {
-  run_as_written()  // If the signal were lost, the program would rightly keep running.
-  Signals.after(1s, :term)
-  _ = main()
-  expect Terminal.mode is :normal and Signals.exit_signal == :term
+// Types the keys, and waits for the screen to show the text.
+fn press(running: HostProcess, keys: Str, expected: Str) {
+  running.type_text(keys)
+  expect becomes_true(2s, () => screen(running).contains(expected))
 }
 
-test "it says so if there's no terminal" {
-  Terminal.attached = false
-  expect main() == 1 and Log.lines.any(line => line.contains("can't use the terminal"))
+fn start(arguments: Str) -> HostProcess { start_command(arguments, has_terminal: true) }
+
+fn saved_sheet() -> Text {
+  read_file("parade/cue-sheet.txt") else panic("there's no sheet")
+}
+
+test "the walk is saved however the program is ended, and carries on" with scenarios {
+  scenarios.run(main, autostart: false, () => {
+    first = start("parade --example")
+    press(first, "  ", "pace 2")
+    match each("quit", "Ctrl-C", "SIGTERM") {
+      "quit" => {
+        first.type_text(" q")
+        expect first.wait_for_exit(2s) == 0
+      }
+      "Ctrl-C" => {
+        first.type_text(" \x03")
+        expect first.wait_for_exit(2s) == 130
+      }
+      else => {
+        press(first, " ", "pace 3")
+        first.signal(:term)
+        expect first.wait_for_exit(6s) == 143
+      }
+    }
+
+    expect saved_sheet().contains("Reds walk 3 paces")
+    press(start("parade"), " ", "Quay Road 3.20 m")
+  })
+}
+
+test "work is saved as it goes, so a kill doesn't lose it" with scenarios {
+  scenarios.run(main, autostart: false, () => {
+    first = start("parade --example")
+    press(first, "  2", "BEGIN Bow")
+    _ = tasks.sleep(1s)
+    first.signal(:kill)
+    _ = first.wait_for_exit(1s)
+    expect saved_sheet().contains("BEGIN Bow")
+    press(start("parade"), "", "Cue 2 of 2: BEGIN Bow")
+  })
+}
+
+test "of two copies that start together, only one opens the show" with scenarios {
+  scenarios.run(main, autostart: false, () => {
+    copies = [start("parade"), start("parade")]
+    _ = tasks.sleep(1s)
+    expect copies.count(running => screen(running).contains("Rehearse")) == 1
+    expect copies.count(running => screen(running).contains("already open")) == 1
+  })
+}
+
+test "a file that isn't a show is left alone" with scenarios {
+  scenarios.run(main, autostart: false, () => {
+    write_file("parade/show.json", "shopping list")
+    result = run_command(each("parade", "parade --example"))
+    expect result.exit_code == 1 and result.stderr.contains("can't read show.json")
+    expect read_file("parade/show.json") == "shopping list"
+  })
+}
+
+test "the example doesn't replace a show" with scenarios {
+  scenarios.run(main, autostart: false, () => {
+    write_file("parade/show.json", storage.encode(Show.new()))
+    result = run_command("parade --example")
+    expect result.exit_code == 1 and result.stderr.contains("already has a show")
+    expect read_file("parade/show.json") == storage.encode(Show.new())
+  })
+}
+
+test "a full disk is reported until there's room again" with scenarios {
+  scenarios.run(main, autostart: false, () => {
+    running = start("parade --example")
+    press(running, " ", "pace 1")
+    main_host().edit_disk(disk => disk.free_bytes = 0)
+    press(running, " ", "NOT SAVED")
+    main_host().edit_disk(disk => disk.free_bytes = 1_000_000)
+    expect becomes_true(2s, () => not screen(running).contains("NOT SAVED"))
+    expect saved_sheet().contains("Reds walk 2 paces")
+  })
+}
+
+test "a show that can't be saved is printed at the end" with scenarios {
+  scenarios.run(main, autostart: false, () => {
+    running = start("parade --example")
+    press(running, " ", "pace 1")
+    main_host().edit_disk(disk => disk.free_bytes = 0)
+    running.type_text("rq")
+    expect running.wait_for_exit(2s) == 1 and running.terminal_output().contains(`"rest"`)
+  })
+}
+
+test "it says so if there's no terminal" with scenarios {
+  scenarios.run(main, autostart: false, () => {
+    result = run_command("parade")
+    expect result.exit_code == 1 and result.stderr.contains("can't use the terminal")
+  })
 }

@@ -1,4 +1,5 @@
 // All that the director enters: the map, the puppet and the walk. The rest is worked out from this.
+import json { Json }
 import ./clearance { Shape }
 import ./route { Street }
 import ./units { Effort, Extent, Name, Period, Reserve }
@@ -37,6 +38,8 @@ pub data Show {
       and first_team < teams.size
       and steps.all(step => step.is_known(poses.size, teams.size)),
     "the walk uses a pose or a team that isn't listed"
+
+pub Show is Json { is_saved = true }
 
 pub fn Step.is_known(self, pose_count: Size, team_count: Size) -> Bool {
   match self {

@@ -49,6 +49,7 @@ fn page_titles(current: Page) {
 }
 
 fn status_line(app: App) {
+  if app.save_error is some(reason) { ui.label("NOT SAVED: {reason}", style: styles.bad) }
   if not app.notice.is_empty() { return ui.label(app.notice, style: styles.caution) }
   run = app.editor.run
   ui.label(sheet.verdict(run), style: if run.is_ready() { styles.good } else { styles.faint })
