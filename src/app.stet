@@ -1,7 +1,11 @@
 // The state of the interface, and what the director can do to it.
 import ./editor { Editor }
 import ./forms { Form, Item }
+import ./planner
+import ./route
 import ./show { Show }
+
+const no_streets = "Add a street first, on the Map page."
 
 pub table Page | title: Str {
   rehearse     | "Rehearse"
@@ -38,11 +42,7 @@ pub fn App.undo(edit self) {
 
 pub fn App.walk(edit self) {
   if @editor.forward() { return }
-  @notice = if @show().streets.is_empty() {
-    "Add a street first, on the Map page."
-  } else {
-    "That's the end of the route."
-  }
+  @notice = if @show().streets.is_empty() { no_streets } else { "That's the end of the route." }
 }
 
 pub fn App.change_pose(edit self, pose: Size) {
@@ -61,6 +61,18 @@ pub fn App.change_carriers(edit self) {
     @editor.insert(:hand_over(team))
   } else {
     @notice = "There's no other team to hand over to."
+  }
+}
+
+// The cursor stays where it is, so that the director can step through what was planned.
+pub fn App.plan_rest(edit self) {
+  if @show().streets.is_empty() { return @notice.add(no_streets) }
+  @editor.replace_rest(planner.plan(@editor.run, @editor.state()))
+  place = route.describe(@show().streets, @editor.run.last_state().position)
+  @notice = if @editor.run.is_finished() {
+    "Planned to the end. Space steps through it, and u takes it back."
+  } else {
+    "No pose that the crew can carry gets past {place}."
   }
 }
 

@@ -37,6 +37,7 @@ pub fn show(edit app: App) {
     ("r", "rest"),
     ("c", "carriers"),
     ("Bksp", "erase"),
+    ("a", "plan the rest"),
   ])
   styles.key_line([
     ("←→", "step"),
@@ -59,6 +60,7 @@ fn handle_keys(edit app: App) {
   if ui.is_pressed(:enter) { app.change_pose(app.row) }
   if ui.is_pressed(:char('r')) { app.editor.insert(:rest) }
   if ui.is_pressed(:char('c')) { app.change_carriers() }
+  if ui.is_pressed(:char('a')) { app.plan_rest() }
   if ui.is_pressed(:backspace) { app.editor.erase() }
   if ui.is_pressed(:char('x')) { app.editor.replace_rest([]) }
 

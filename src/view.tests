@@ -48,3 +48,10 @@ test "the screen says what's ahead, and how soon to bow" {
   expect screen.contains("Take care: bunting, UNMEASURED, 123.00 m ahead")
   expect screen.contains("begin in 20 paces at most")
 }
+
+test "a key plans the rest of the walk, or says how far it got" {
+  var driver = Driver(lane([wire(8)], "20"))
+  expect driver.press("{home}  a").contains("Planned to the end")
+  expect driver.app.show().steps == steps("5 b 7 u 8") and driver.app.editor.cursor == 2
+  expect screen_after(lane([wire(8, :headroom(4))], ""), "a").contains("gets past Lane 6.40 m")
+}

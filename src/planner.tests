@@ -1,0 +1,132 @@
+import ./clearance { Limit }
+import ./example
+import ./helpers { lane, steps, wire }
+import ./route { Obstacle, Street }
+import ./show { Pose, Settings, Team }
+
+fn planned(take show: Show) -> Rehearsal {
+  run = Rehearsal(show)
+  Rehearsal(Show { ..run.show, steps: run.show.steps + plan(run, run.last_state()) })
+}
+
+test "it bows as late as it can, and rises as soon as it can" {
+  expect planned(lane([wire(8)], "")).show.steps == steps("5 b 7 u 8")
+}
+
+test "it carries on from the director's own steps" {
+  expect planned(lane([wire(8)], "b 6")).show.steps == steps("b 12 u 8")
+}
+
+test "it stops short of a wire that no pose clears" {
+  expect planned(lane([wire(8, :headroom(4))], "")).show.steps == steps("8")
+}
+
+test "it uses a harder pose where no other gets through" {
+  // The wire is too low for Sideways, and the gap just after it is too narrow for Bow.
+  var show = Show { ..lane([wire(0), wire(3.75, :gap(3))], ""), first_pose: 1 }
+  small = Shape { height: 5, width: 2, ahead: 1, behind: 1 }
+  expect not planned(show).is_finished()
+  show.poses.push(Pose { name: "Curl", shape: small, effort: 9, pace_time: 3, change_time: 9 })
+  expect planned(show).is_ready()
+}
+
+test "tired carriers hand over before a bow, and not in the middle of it" {
+  var show = lane([wire(8)], "")
+  show.teams[0].stamina = 40
+  expect planned(show).show.steps == steps("5 blues b 7 u 8")
+}
+
+test "a team that's alone rests, and doesn't stop again at once" {
+  var show = lane([], "")
+  show.teams = [Team { name: "Reds", stamina: 20 }]
+  show.settings.rest_recovery = 2
+  expect planned(show).show.steps == steps("10 r r r r r 5 r r r r r 5")
+}
+
+test "the example town can be walked, but for its unmeasured bunting" {
+  run = planned(example.show())
+  expect run.is_finished() and not run.is_ready()
+  for flag in run.flags.flat_map(flags => copy flags) {
+    expect flag is :hazard(index) and run.hazards[index].name == "bunting"
+  }
+}
+
+// A small world in whole meters, where obstacles often overlap and sizes often tie.
+type Few = Int where 0 <= it <= 3
+type Spot = Int where 0 <= it <= 11
+data SmallPose { height: Few, width: Few, ahead: Few, behind: Few, effort: Few }
+data SmallObstacle { at: Spot, length: Few, is_gap: Bool, room: Few }
+
+const small_length = 14
+
+fn small_show(poses: [SmallPose; 3], obstacles: [SmallObstacle; 3], stamina: [Spot; 2]) -> Show {
+  meters = [Meters.units(0), 1, 2, 3, 4, 5, 6, 7, 8, 9, 10, 11]
+  placed = obstacles.map(each => {
+    room = meters[each.room + 2]
+    limit: Limit = if each.is_gap { :gap(room) } else { :headroom(room) }
+    Obstacle { name: "obstacle", at: meters[each.at], length: meters[each.length], limit }
+  })
+
+  Show {
+    streets: [
+      Street { name: "Lane", length: meters[1] * small_length, width: 9, obstacles: placed },
+    ],
+    poses: poses.map(each => Pose {
+      name: "pose",
+      shape: Shape {
+        height: meters[each.height + 1],
+        width: meters[each.width + 1],
+        ahead: meters[each.ahead],
+        behind: meters[each.behind],
+      },
+      effort: each.effort,
+      pace_time: 1,
+      change_time: 1,
+    }),
+    teams: stamina.map(points => Team { name: "team", stamina: points + 1 }),
+    settings: Settings { pace: 1, rest_recovery: 1, relief_recovery: 0 },
+  }
+}
+
+// The least effort that gets to the end, by trying every move from everywhere until none helps.
+// With whole meters and a small margin, two things are too close exactly when they touch.
+fn model_effort(poses: [SmallPose; 3], obstacles: [SmallObstacle; 3], stamina: Int) -> Int? {
+  var best = Map.of_pairs([((0, 0), 0)]), has_gained = true
+  while has_gained {
+    has_gained = false
+    for (at, pose), spent in copy best {
+      if at == small_length { continue }
+      for (to, next) in [(at + 1, pose), (at, 0), (at, 1), (at, 2)] {
+        (a, b) = (poses[pose], poses[next])
+        is_hit = obstacles.any(each => {
+          size = if each.is_gap { max(a.width, b.width) } else { max(a.height, b.height) }
+          size + 1 >= each.room + 2
+            and each.at <= to + max(a.ahead, b.ahead)
+            and at - max(a.behind, b.behind) <= each.at + each.length
+        })
+
+        effort = max(a.effort, b.effort)
+        if is_hit or effort > stamina { continue }
+        if best.get((to, next)) is some(known) and known <= spent + effort { continue }
+        best[(to, next)] = spent + effort
+        has_gained = true
+      }
+    }
+  }
+
+  [0, 1, 2].filter_map(pose => best.get((small_length, pose))).min()
+}
+
+test "a plan is never flagged, finishes if any walk can, and takes the least effort" (
+  poses: [SmallPose; 3],
+  obstacles: [SmallObstacle; 3],
+  stamina: [Spot; 2],
+) {
+  run = planned(small_show(poses, obstacles, stamina))
+  expect run.flags.all(flags => flags.is_empty())
+
+  var spent = 0
+  for index, step in run.show.steps { spent += run.states[index].effort(step, run.show) }
+  found: Int? = if run.is_ready() { spent } else { none }
+  expect found == model_effort(poses, obstacles, max(stamina[0], stamina[1]) + 1)
+}
