@@ -97,7 +97,7 @@ fn App.select(edit self, item: Item) {
   if @items().find(item) is some(row) { @row = row }
 }
 
-fn App.selected_street(self) -> Size? {
+pub fn App.selected_street(self) -> Size? {
   match try @selected() {
     :street(street) | :overhead(street, _) | :gap(street, _) => street
     :pose(_) | :team(_) | :settings => none

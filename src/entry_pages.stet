@@ -3,6 +3,7 @@ import extra/term_ui as ui
 import extra/tui { Style }
 import ./app { App }
 import ./forms { Form, Item }
+import ./plan_view
 import ./route
 import ./show { Show }
 import ./styles
@@ -31,7 +32,19 @@ const team_columns = [
 ]
 
 pub fn map_page(edit app: App) {
-  ui.panel("Map: {route.length(app.show().streets)} m", () => item_table(edit app, map_columns))
+  ui.row(height: :fill, () => {
+    ui.panel(
+      "Map: {route.length(app.show().streets)} m",
+      width: :fill,
+      () => item_table(edit app, map_columns),
+    )
+    ui.panel("North ↑", width: :percent(28), () => {
+      ui.canvas(
+        (edit frame) => plan_view.draw(edit frame, app.show().streets, app.selected_street())
+      )
+    })
+  })
+
   if ui.is_pressed(:char('s')) { app.add_street() }
   if ui.is_pressed(:char('o')) { app.add_obstacle(is_overhead: true) }
   if ui.is_pressed(:char('g')) { app.add_obstacle(is_overhead: false) }

@@ -7,15 +7,15 @@ const escape = "\x1b"
 
 test "a map is entered from nothing" {
   var driver = Driver(Show.new())
-  screen = driver.press("\tsLane\r16\r8\rowire\r8\r0\r6\rowire\r12\r0\r\rgwire\r14\r0\r3\r")
+  screen = driver.press("\tsLane\r16\r8\re\rowire\r8\r0\r6\rowire\r12\r0\r\rgwire\r14\r0\r3\r")
   expect driver.app.show() == lane([wire(8), wire(12, :unmeasured), wire(14, :gap(3))], "")
   expect screen.contains("Map: 16.00 m") and screen.contains("UNMEASURED")
 }
 
 test "a mistake keeps the form open, at the field to correct" {
   var driver = Driver(Show.new())
-  expect driver.press("\tsLane\rlong\r8\r").contains("Enter 0.01 to 10000 meters")
-  _ = driver.press("{clear}16\r\r")
+  expect driver.press("\tsLane\rlong\r8\re\r").contains("Enter 0.01 to 10000 meters")
+  _ = driver.press("{clear}16\r\r\r")
   expect driver.app.show() == lane([], "") and driver.app.form is none
 }
 

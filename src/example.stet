@@ -19,17 +19,19 @@ fn streets() -> List<Street> {
       name: "Rope Walk",
       length: 45,
       width: 6,
+      heading: :n,
       obstacles: [Obstacle { name: "scaffolding", at: 15, length: 12, limit: :gap(3.4) }],
     },
     Street {
       name: "Market Street",
       length: 70,
       width: 9,
+      heading: :nw,
       obstacles: [
         Obstacle { name: "bunting", at: 18, length: 0, limit: :unmeasured },
         Obstacle { name: "railway bridge", at: 40, length: 9, limit: :headroom(5.8) },
       ],
     },
-    Street { name: "Town Square", length: 25, width: 30 },
+    Street { name: "Town Square", length: 25, width: 30, heading: :n },
   ]
 }

@@ -1,5 +1,6 @@
 // Reads what the director types into a form. Nothing is rounded, and ranges are checked here.
 import unicode
+import ./route { Heading }
 import ./units { Distance, Effort, Extent, Meters, Name, Period, Reserve, Seconds }
 
 pub data Field { label: Text, value: Text = "", hint: Text = "" }
@@ -53,4 +54,9 @@ pub fn reserve(fields: [Field], index: Size) -> Reserve {
   }
 
   fail Invalid { field: index, message: "Enter a whole number from 1 to 1000000." }
+}
+
+pub fn heading(fields: [Field], index: Size) -> Heading {
+  Heading.from_name(typed(fields, index).lower_ascii())
+    else fail Invalid { field: index, message: "Enter N, NE, E, SE, S, SW, W or NW." }
 }

@@ -17,3 +17,8 @@ test "a name is trimmed, and can't be blank" {
   expect name(one(" Quay Road "), 0) == "Quay Road"
   expect name(one(" "), 0) fails Invalid { .. }
 }
+
+test "a heading is a point of the compass, in either case" {
+  expect heading(one(each("NW", "nw")), 0) == :nw
+  expect heading(one("up"), 0) fails Invalid { .. }
+}

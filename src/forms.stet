@@ -45,7 +45,12 @@ fn blank_fields(item: Item) -> List<Field> {
   at = Field { label: "Starts at (m)", hint: "from the start of its street" }
   length = Field { label: "Goes on for (m)", hint: "0 for a single wire" }
   match item {
-    :street(_) => [name, Field { label: "Length (m)" }, Field { label: "Width (m)" }]
+    :street(_) => [
+      name,
+      Field { label: "Length (m)" },
+      Field { label: "Width (m)" },
+      Field { label: "Heading", hint: "N, NE, E and so on" },
+    ]
     :overhead(_, _) => [
       name,
       at,
@@ -80,7 +85,7 @@ pub fn values(show: Show, item: Item) -> List<Text> {
   match item {
     :street(index) => {
       street = show.streets[index]
-      [street.name, "{street.length}", "{street.width}"]
+      [street.name, "{street.length}", "{street.width}", street.heading.name.upper_ascii()]
     }
     :overhead(street, index) | :gap(street, index) => {
       obstacle = show.streets[street].obstacles[index]
@@ -154,12 +159,13 @@ fn Form.street(self, show: Show, index: Size) -> Street {
   name = fields.name(@fields, 0)
   length = fields.extent(@fields, 1)
   width = fields.extent(@fields, 2)
+  heading = fields.heading(@fields, 3)
   obstacles: List<Obstacle> = if @is_new { [] } else { show.streets[index].obstacles }
   if obstacles.first_where(each => each.at + each.length > length) is some(lost) {
     fail Invalid { field: 1, message: "That would leave {lost.name} past the end of the street." }
   }
 
-  Street { name, length, width, obstacles }
+  Street { name, length, width, heading, obstacles }
 }
 
 fn Form.obstacle(self, street: Street) -> Obstacle {

@@ -5,7 +5,16 @@ import ./units { Distance, Extent, Meters, Name }
 // `at` is measured from the start of its street, so it stays put when other streets change.
 pub data Obstacle { name: Name, at: Distance, length: Distance, limit: Limit }
 
-pub data Street { name: Name, length: Extent, width: Extent, obstacles: List<Obstacle> = [] }
+// Clockwise from north. It's only used to draw the map.
+pub type Heading = n | ne | e | se | s | sw | w | nw
+
+pub data Street {
+  name: Name,
+  length: Extent,
+  width: Extent,
+  heading: Heading = :e,
+  obstacles: List<Obstacle> = [],
+}
   where obstacles.all(obstacle => obstacle.at + obstacle.length <= length),
     "an obstacle is past the end of its street"
 

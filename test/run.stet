@@ -30,7 +30,7 @@ fn main() {
   terminal = Exec.stream(child, :input) else panic("it has no terminal")
   var screen = tui.Pane.new(80, 24, 0)
   wait_for(terminal, edit screen, "no streets")
-  terminal.add("\tsQuay Road\r60\r12\r\x1b[Z  ".bytes)
+  terminal.add("\tsQuay Road\r60\r12\re\r\x1b[Z  ".bytes)
   wait_for(terminal, edit screen, "Quay Road 1.60 m")
   terminal.add("q".bytes)
 
