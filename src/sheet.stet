@@ -94,9 +94,9 @@ pub fn instruction(run: Rehearsal, cue: Cue) -> Text {
   count = cue.end - cue.first
   match run.show.steps[cue.first] {
     :pace => "{team} walk {count.with_noun("pace", "paces")}, {pose}"
-    // The first pose in the list is the usual one, which goes without saying.
+    // The first pose in the list is the usual one, which the others begin from and end in.
     :change(next) if state.pose == 0 => "BEGIN {run.show.poses[next].name}"
-    :change(0) => "END {pose}"
+    :change(0) => "END {pose}, back to {run.show.poses[0].name}"
     :change(next) => "END {pose}, BEGIN {run.show.poses[next].name}"
     :rest => "REST"
     :hand_over(next) => "HAND OVER to {run.show.teams[next].name}"

@@ -11,7 +11,7 @@ test "a clean walk has a sheet that says where the bow begins and ends" {
       1  0:00.0  0:07.5     0  Lane 0.00 m   Reds walk 5 paces, Upright
       2  0:07.5  0:15.5     5  Lane 4.00 m   BEGIN Bow
       3  0:15.5  0:33.0     5  Lane 4.00 m   Reds walk 7 paces, Bow
-      4  0:33.0  0:39.0    12  Lane 9.60 m   END Bow
+      4  0:33.0  0:39.0    12  Lane 9.60 m   END Bow, back to Upright
       5  0:39.0  1:09.0    12  Lane 9.60 m   REST
       6  1:09.0  1:29.0    12  Lane 9.60 m   HAND OVER to Blues
       7  1:29.0  1:41.0    12  Lane 9.60 m   Blues walk 8 paces, Upright
