@@ -1,0 +1,67 @@
+#!/usr/bin/env python3
+# Plans a route as long as a marathon in the built program, edits it, and checks the sheet's sums.
+import fcntl, json, os, pty, re, select, struct, subprocess, termios, time
+
+street = {"length": 105, "width": 9, "obstacles": [
+    {"name": "wire", "at": 10, "length": 0, "limit": {"headroom": 6}},
+    {"name": "cable", "at": 30, "length": 0, "limit": {"headroom": 9}},
+    {"name": "gate", "at": 50, "length": 3, "limit": {"gap": 3}},
+    {"name": "bridge", "at": 80, "length": 8, "limit": {"headroom": 5.8}},
+]}
+poses = [("Upright", 7.5, 4, 1, 2), ("Bow", 5.2, 4, 3.5, 6), ("Sideways", 7.5, 2, 2, 4)]
+poses += [(f"Wave {n}", 8 + n, 5, 1, 3) for n in range(6)]
+os.mkdir("parade")
+with open("parade/show.json", "w") as file:
+    json.dump({
+        "streets": [dict(street, name=f"Street {n}") for n in range(400)],
+        "poses": [
+            {"name": name, "effort": effort, "pace_time": 1.7, "change_time": 6.1,
+             "shape": {"height": height, "width": width, "ahead": ahead, "behind": 1}}
+            for name, height, width, ahead, effort in poses
+        ],
+        "teams": [{"name": f"Team {n}", "stamina": 200} for n in range(3)],
+    }, file)
+
+keyboard, terminal = pty.openpty()
+fcntl.ioctl(terminal, termios.TIOCSWINSZ, struct.pack("HHHH", 24, 80, 0, 0))
+mode = termios.tcgetattr(terminal)
+program = subprocess.Popen(
+    [os.environ["PROGRAM"], "parade"], stdin=terminal, stdout=terminal, start_new_session=True
+)
+
+
+def press(keys, expected):
+    started, output = time.monotonic(), b""
+    os.write(keyboard, keys.encode())
+    while expected.encode() not in output:
+        assert select.select([keyboard], [], [], 60)[0], f"{expected} didn't show"
+        output += os.read(keyboard, 65536)
+    print(f"{keys!r}: {time.monotonic() - started:.2f} s")
+
+
+try:
+    press("", "Poses")
+    press("a", "Planned")
+    press("\x1b[F", "pace 52500")
+    press("r", "REST")
+    press("\x1b[Z", "CUE")
+    press("q", "\x1b[?1049l")
+    assert program.wait(60) == 0
+finally:
+    program.kill()
+
+assert termios.tcgetattr(terminal) == mode, "the terminal wasn't put back"
+with open("parade/cue-sheet.txt") as file:
+    sheet = file.read()
+with open("parade/show.json") as file:
+    steps = json.load(file)["steps"]
+
+assert sheet.startswith("CUE SHEET: READY\n")
+assert sheet.count("BEGIN Bow") == sheet.count("END Bow") == 800
+tenths = {"pace": 17, "change": 61, "rest": 300, "hand_over": 200}
+total = sum(tenths[step if isinstance(step, str) else next(iter(step))] for step in steps)
+clock = "0:00.0"
+for start, end in re.findall(r"^ *\d+ +(\d+:\S+) +(\d+:\S+)", sheet, re.MULTILINE):
+    assert start == clock, f"a cue starts at {start}, but the last ended at {clock}"
+    clock = end
+assert clock == f"{total // 600}:{total // 10 % 60:02}.{total % 10}"
