@@ -151,7 +151,7 @@ pub fn App.submit_form(edit self) -> Size? {
     return invalid.field
   }
 
-  item = form.item
+  item = form.item_after(@editor.run.show, changed)
   @form = none
   @editor.replace_show(changed)
   @select(item)

@@ -69,3 +69,9 @@ test "a longer pace is checked against the same map" {
   screen = screen_after(lane([wire(8)], "8"), "\t\t\t\t\r{clear}1\r\r\r\r\r\r")
   expect screen.contains("NOT READY (8.00 m to go, 2 steps flagged)")
 }
+
+test "the selection follows an obstacle to its place along the street" {
+  var driver = Driver(lane([wire(8)], ""))
+  _ = driver.press("\towire\r3\r0\r6\rd")
+  expect driver.app.show() == lane([wire(8)], "")
+}

@@ -149,6 +149,15 @@ pub fn Form.apply(self, show: Show) -> Show {
   }
 }
 
+// Where the form's item is once it's applied. Obstacles are kept in order, so one may have moved.
+pub fn Form.item_after(self, before: Show, after: Show) -> Item {
+  (:overhead(street, _) | :gap(street, _)) = @item else return @item
+  earlier = before.streets[street].obstacles
+  index =
+    after.streets[street].obstacles.find_where(each => not earlier.has(each)) else return @item
+  if @item is :gap(_, _) { :gap(street, index) } else { :overhead(street, index) }
+}
+
 fn Form.put<T: Copy>(self, items: [T], index: Size, take item: T) -> List<T> {
   var changed = copy items
   if @is_new { changed.insert(index, item) } else { changed[index] = item }
