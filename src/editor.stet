@@ -106,6 +106,8 @@ pub fn Editor.next_flag(edit self) -> Bool {
 pub fn Editor.insert(edit self, step: Step) {
   var steps = copy @run.show.steps
   steps.insert(@cursor, step)
+
+  // allow(slow-guard): the whole walk is about to be rehearsed again, which costs far more.
   @change(Show { ..@run.show, steps }, @cursor + 1, is_pacing: step is :pace)
 }
 
@@ -121,5 +123,6 @@ pub fn Editor.erase(edit self) {
 
 // Replaces all the steps after the cursor.
 pub fn Editor.replace_rest(edit self, rest: [Step]) {
+  // allow(slow-guard): the whole walk is about to be rehearsed again, which costs far more.
   @replace_show(Show { ..@run.show, steps: @run.show.steps[..@cursor] + rest })
 }
