@@ -1,10 +1,42 @@
 import sim
 import system { FakeDisk }
 import ./helpers { lane, wire }
+import ./route { Heading, Obstacle, Street }
+import ./show { Pose, Settings, Step, Team }
 
 with Fs, Disk, FileInfo, FileControl = FakeDisk.new()
 
-test "any show reads back as it was saved" (show: Show) {
+// The indexes and lengths are fitted to the rest, since a valid show is slow to find by chance.
+test "any show reads back as it was saved" (
+  obstacles: List<Obstacle>,
+  pose: Pose,
+  team: Team,
+  settings: Settings,
+  steps: List<Step>,
+  heading: Heading,
+) {
+  street = Street {
+    name: team.name,
+    length: 10_000,
+    width: pose.shape.width,
+    heading,
+    obstacles: obstacles.filter(each => each.at + each.length <= 10_000),
+  }
+
+  show = Show {
+    streets: [street],
+    poses: Show.new().poses + [pose],
+    teams: Show.new().teams + [team],
+    settings,
+    first_pose: steps.size % 4,
+    first_team: steps.size % 3,
+    steps: steps.map(step => match step {
+      :change(index) => Step.change(index % 4)
+      :hand_over(index) => Step.hand_over(index % 3)
+      :pace | :rest => step
+    }),
+  }
+
   expect json.decode_saved<Show>(encode(show)) == show
 }
 
