@@ -13,3 +13,21 @@
 5. If carriers are asked for more than they have left, I'm told.
 6. A cue sheet says "ready" only if the walk reaches the end with nothing flagged, on the map as it is now.
 7. What I've entered isn't lost.
+
+## Other rules
+- The safety margin is kept above, on each side, ahead and behind. It's at least 0.01 m. Exactly the margin counts as clear.
+- A step that hits something or overtires the carriers is taken and flagged, not refused.
+- The last pace may overshoot the route's end. If the route is shortened later, paces that start at or past its end are flagged.
+- Cues stay at their pace number when the map or the pace length changes, and the whole walk is checked again.
+- Erasing a pace in the middle of the walk only steps back over it, so later cues don't move.
+- A pace costs the carrying team its pose's effort, and a change costs one pace of the harder pose. Rests and handovers cost nothing, in any pose.
+- A change takes the new pose's time. A handover has its own time, which is added up like a rest's.
+- A rest restores every team, and a pace restores the teams that aren't carrying, but never past fresh.
+- The planner takes the least effort, then the least time for its paces and changes. It changes carriers or rests before a harder pose if it can, and doesn't look for the fewest breaks.
+- The planner and the advice don't bow for an unmeasured obstacle, since no pose is known to clear it.
+- The sheet's BEGIN and END treat the first pose in the list as the usual one.
+- A pose or a team that the walk uses can't be deleted. A street can't be made too short for its obstacles, and deleting it deletes them.
+- Lengths go up to 10,000 m in centimeters, times up to an hour in tenths of a second, effort up to 100 and stamina up to 1,000,000. Anything finer or larger is refused, never rounded.
+- Undo takes back a run of paces at once, and lasts until the program ends.
+- Changes are saved within a quarter of a second. If the last save fails, the show is printed and the exit code is 1.
+- A show opens in one terminal at a time. A `show.json` that can't be read is left alone, and `--example` never replaces one.
