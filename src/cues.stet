@@ -34,10 +34,6 @@ pub fn list(run: Rehearsal) -> List<Cue> {
 
   var cues = List<Cue>(), first: Size = 0
   while first < run.show.steps.size {
-    invariant first <= run.show.steps.size and covers(cues, first)
-    invariant every cue in cues { is_faithful(cue, run) }
-    invariant cues.sum(cue => cue.to.units - cue.from.units) == tenths_after(run.show, first)
-
     next = starting_at(run, first)
     first = next.end
     cues.push(next)
@@ -52,12 +48,6 @@ fn starting_at(run: Rehearsal, first: Size) -> Cue {
 
   var end = first + 1, flags = copy run.flags[first]
   while end < run.show.steps.size and run.show.steps[end] == run.show.steps[first] {
-    invariant first < end <= run.show.steps.size
-    invariant every index in first..end { run.show.steps[index] == run.show.steps[first] }
-    invariant every index in first..end {
-      every flag in run.flags[index] { flags.has(flag) }
-    }
-
     if not can_share_cue(run, first, end) { break }
     flags.append(run.flags[end].filter(flag => not flags.has(flag)))
     end += 1

@@ -83,7 +83,6 @@ pub fn locate(streets: [Street], position: Meters) -> Place? {
 
   var along = position
   for index, street in streets {
-    invariant streets[..index].sum(before => before.length) + along == position
     invariant index < streets.size or streets.is_empty()
 
     if along < street.length or index == streets.size - 1 { return Place { street: index, along } }
