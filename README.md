@@ -43,7 +43,7 @@ Tab and Shift-Tab turn the pages, `u` undoes, and `q` quits. Each page lists its
 - Every step under an unmeasured obstacle is flagged, whatever the pose.
 - A step is flagged as overtired exactly when it leaves the carrying team past its stamina.
 - The cues cover every step once, in order, and carry all of their steps' flags. Each cue's times are the exact sum of the paces, changes, rests and handovers up to there.
-- A walk counts as ready exactly when it reaches the end of a route, no step is flagged and no height on the map is unmeasured.
+- A walk counts as ready only if it reaches the end of a route, no step is flagged and no height on the map is unmeasured.
 
 ## What's only tested
 Turning those results into the sheet's words and the screen, the look-ahead advice, the forms, undo, and saving, including through crashes and a full disk. The planner is compared with a plain search on small routes, and its steps are then checked like your own. Ranges, and that a walk only uses poses and teams that exist, are checked at run time.
