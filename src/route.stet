@@ -1,6 +1,6 @@
 // The street map: the streets in the order that they're walked, and what's in the way on each.
 import ./clearance { Hazard, Limit }
-import ./units { Distance, Extent, Meters, Name }
+import ./units { Distance, Extent, Meters, Name, in_meters }
 
 // `at` is measured from the start of its street, so it stays put when other streets change.
 pub data Obstacle { name: Name, at: Distance, length: Distance, limit: Limit }
@@ -73,12 +73,32 @@ pub fn hazards(streets: [Street]) -> List<Hazard> {
 // A position as the crew would pace it out. `street` is an index.
 pub data Place { street: Size, along: Meters }
 
+// How far along the route a street starts, in centimeters.
+pub spec fn start_of(streets: [Street], index: Int) -> Int {
+  streets[..index.clamp(0, streets.size)].sum(before => before.length.units)
+}
+
 // A corner belongs to the street that starts there. The last street goes on past its end.
+pub spec fn is_on_street(streets: [Street], index: Int, centimeters: Int) -> Bool {
+  0 <= index < streets.size
+    and start_of(streets, index) <= centimeters
+    and (centimeters < start_of(streets, index + 1) or index == streets.size - 1)
+}
+
 pub fn locate(streets: [Street], position: Meters) -> Place? {
   claim (result is none) == streets.is_empty()
   claim if result is some(place) {
     place.street < streets.size
       and streets[..place.street].sum(before => before.length) + place.along == position
+  }
+
+  // It names the street that the position is on, and there's only one.
+  claim if position >= 0 and result is some(place) {
+    is_on_street(streets, place.street, position.units)
+  }
+
+  claim every index in 0..streets.size {
+    if is_on_street(streets, index, position.units) { result?.street == index }
   }
 
   var along = position
@@ -93,6 +113,12 @@ pub fn locate(streets: [Street], position: Meters) -> Place? {
 }
 
 pub fn describe(streets: [Street], position: Meters) -> Text {
+  claim every index, street in streets {
+    if is_on_street(streets, index, position.units) {
+      result == street.name + " " + in_meters(position.units - start_of(streets, index))
+    }
+  }
+
   place = locate(streets, position) else return "{position} m"
   "{streets[place.street].name} {place.along} m"
 }

@@ -25,6 +25,9 @@ test "a name is one line that isn't blank" {
   expect not is_name(each("", " ", "two\nlines", "\x1b[2J"))
 }
 
+// How a length is printed, such as "12.50 m".
+pub spec fn in_meters(centimeters: Int) -> [u8] { fixed_point_text(centimeters, 2) + " m" }
+
 // A time as a stopwatch shows it, such as 12:05.5. The minutes go on past 60.
 pub fn clock(time: Seconds) -> Text {
   "{time.units / 600}:{(time.units / 10 % 60).zero_pad(2)}.{time.units % 10}"
