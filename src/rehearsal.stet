@@ -1,7 +1,10 @@
 // Plays a show's steps through, and flags each one that goes wrong.
 import ./clearance { Hazard, Shape, Sweep, larger, may_touch }
 import ./route
-import ./rules { fatigue_after, is_overtired, paces_after, pose_after, team_after, tenths_after }
+import ./rules {
+  fatigue_after, is_overtired, is_past_end, paces_after, pose_after, route_end, team_after,
+  tenths_after,
+}
 import ./show { Show, Step }
 import ./units { Extent, Meters, Seconds }
 
@@ -28,13 +31,24 @@ pub type Rehearsal {
   pub readonly flags: List<List<Flag>>,
 }
   claim route.is_laid_out(@show.streets, @hazards)
-  claim @length == @show.streets.sum(street => street.length)
+  claim @hazards.count(hazard => hazard.limit is :unmeasured)
+    == route.unmeasured_count(@show.streets)
+  claim @length == @show.streets.sum(street => street.length) and @length.units == route_end(@show)
   claim @states.size == @show.steps.size + 1 and @flags.size == @show.steps.size
   claim every count, state in @states { is_after(@show, count, state) }
   claim every index, flags in @flags {
     flags_hazards(flags, @show, @hazards, @states[index], @states[index + 1])
   }
   claim every index, flags in @flags { flags.has(:overtired) == is_overtired(@show, index + 1) }
+  claim every index, flags in @flags { flags.has(:past_end) == is_past_end(@show, index) }
+  claim every flags in @flags { has_no_strays(flags, @hazards.size) }
+
+// Whether no flag is there twice, or is for a hazard that doesn't exist.
+pub spec fn has_no_strays(flags: [Flag], hazard_count: Int) -> Bool {
+  every at, flag in flags {
+    not flags[..at].has(flag) and if flag is :hazard(index) { index < hazard_count }
+  }
+}
 
 // Whether this is the state that the rules give for the first `count` steps.
 spec fn is_after(show: Show, count: Int, state: State) -> Bool {
@@ -139,7 +153,8 @@ fn hazard_flags(hazards: [Hazard], swept: Sweep, margin: Extent) -> List<Flag> {
     result.has(:hazard(index)) == swept.is_flagged_by(hazard, margin)
   }
 
-  claim not result.has(:overtired)
+  claim not result.has(:overtired) and not result.has(:past_end)
+  claim has_no_strays(result, hazards.size)
 
   var flags = List<Flag>()
   for index, hazard in hazards {
@@ -158,6 +173,8 @@ pub fn Rehearsal.new(take show: Show) -> Rehearsal {
   for index, step in show.steps {
     invariant states.size == index + 1 and flags.size == index
     invariant every at, found in flags { found.has(:overtired) == is_overtired(show, at + 1) }
+    invariant every at, found in flags { found.has(:past_end) == is_past_end(show, at) }
+    invariant every found in flags { has_no_strays(found, hazards.size) }
     invariant every count, state in states { is_after(show, count, state) }
     invariant every at, found in flags {
       flags_hazards(found, show, hazards, states[at], states[at + 1])

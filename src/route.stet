@@ -30,37 +30,66 @@ pub fn Obstacle.hazard(self, street_start: Meters) -> Hazard {
 
 pub fn Street.walls(self, start: Meters) -> Hazard {
   claim result.start == start and result.end == start + @length and result.limit == :gap(@width)
+  claim result.name == @name
 
   Hazard { name: @name, start, end: start + @length, limit: :gap(@width) }
 }
 
+// How far along the route a street starts, in centimeters.
+pub spec fn start_of(streets: [Street], index: Int) -> Int {
+  streets[..index.clamp(0, streets.size)].sum(before => before.length.units)
+}
+
+spec fn is_walls(hazard: Hazard, street: Street, street_start: Int) -> Bool {
+  hazard.name == street.name
+    and hazard.start.units == street_start
+    and hazard.end.units == street_start + street.length.units
+    and hazard.limit == :gap(street.width)
+}
+
+spec fn is_obstacle(hazard: Hazard, obstacle: Obstacle, street_start: Int) -> Bool {
+  hazard.name == obstacle.name
+    and hazard.start.units == street_start + obstacle.at.units
+    and hazard.end.units == street_start + obstacle.at.units + obstacle.length.units
+    and hazard.limit == obstacle.limit
+}
+
 // Whether the hazards include the street's walls and all of its obstacles.
-spec fn covers(hazards: [Hazard], street: Street, start: Meters) -> Bool {
-  hazards.any(hazard => is_at(hazard, start, street.length, :gap(street.width)))
-    and every obstacle in street.obstacles {
-      hazards.any(hazard => is_at(hazard, start + obstacle.at, obstacle.length, obstacle.limit))
+spec fn covers(hazards: [Hazard], street: Street, start: Int) -> Bool {
+  hazards.any(hazard => is_walls(hazard, street, start)) and every obstacle in street.obstacles {
+    hazards.any(hazard => is_obstacle(hazard, obstacle, start))
+  }
+}
+
+spec fn is_part_of(hazard: Hazard, street: Street, start: Int) -> Bool {
+  is_walls(hazard, street, start)
+    or street.obstacles.any(obstacle => is_obstacle(hazard, obstacle, start))
+}
+
+// Whether the hazards are just what's on the map, with nothing missing, misplaced or made up.
+pub spec fn is_laid_out(streets: [Street], hazards: [Hazard]) -> Bool {
+  (every index, street in streets { covers(hazards, street, start_of(streets, index)) })
+    and every hazard in hazards {
+      any index, street in streets { is_part_of(hazard, street, start_of(streets, index)) }
     }
 }
 
-spec fn is_at(hazard: Hazard, start: Meters, extent: Meters, limit: Limit) -> Bool {
-  hazard.start == start and hazard.end == start + extent and hazard.limit == limit
-}
-
-// Whether nothing on the map is missing from the hazards, or is in the wrong place there.
-pub spec fn is_laid_out(streets: [Street], hazards: [Hazard]) -> Bool {
-  every index, street in streets {
-    covers(hazards, street, streets[..index].sum(before => before.length))
-  }
+pub spec fn unmeasured_count(streets: [Street]) -> Int {
+  streets.sum(street => street.obstacles.count(obstacle => obstacle.limit is :unmeasured))
 }
 
 // Lays the streets end to end, and lists everything that limits the puppet's size.
 pub fn hazards(streets: [Street]) -> List<Hazard> {
   claim is_laid_out(streets, result)
+  claim result.count(hazard => hazard.limit is :unmeasured) == unmeasured_count(streets)
 
   var found = List<Hazard>(), start: Meters = 0
   for index, street in streets {
-    invariant start == streets[..index].sum(before => before.length)
-    invariant is_laid_out(streets[..index], found)
+    invariant start.units == start_of(streets, index)
+    invariant every at in 0..index { covers(found, streets[at], start_of(streets, at)) }
+    invariant every hazard in found {
+      any at, each in streets { is_part_of(hazard, each, start_of(streets, at)) }
+    }
 
     found.push(street.walls(start))
     found.append(street.obstacles.map(obstacle => obstacle.hazard(start)))
@@ -72,11 +101,6 @@ pub fn hazards(streets: [Street]) -> List<Hazard> {
 
 // A position as the crew would pace it out. `street` is an index.
 pub data Place { street: Size, along: Meters }
-
-// How far along the route a street starts, in centimeters.
-pub spec fn start_of(streets: [Street], index: Int) -> Int {
-  streets[..index.clamp(0, streets.size)].sum(before => before.length.units)
-}
 
 // A corner belongs to the street that starts there. The last street goes on past its end.
 pub spec fn is_on_street(streets: [Street], index: Int, centimeters: Int) -> Bool {

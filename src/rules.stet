@@ -1,5 +1,6 @@
 // What a list of steps means, in the slowest and plainest terms. Only claims use these, so keep
 // them apart from the code in rehearsal.stet that they check.
+import ./route { start_of }
 import ./show { Show, Step }
 
 pub spec fn pose_after(show: Show, count: Int) -> Int {
@@ -55,4 +56,16 @@ pub spec fn fatigue_after(show: Show, count: Int, team: Int) -> Int {
 pub spec fn is_overtired(show: Show, count: Int) -> Bool {
   team = team_after(show, count)
   fatigue_after(show, count, team) > show.teams[team].stamina
+}
+
+// How far the carriers have come after the first `count` steps, in centimeters.
+pub spec fn position_after(show: Show, count: Int) -> Int {
+  show.settings.pace.units * paces_after(show, count)
+}
+
+pub spec fn route_end(show: Show) -> Int { start_of(show.streets, show.streets.size) }
+
+// Whether the step at `index` is a pace that starts with none of the route left.
+pub spec fn is_past_end(show: Show, index: Int) -> Bool {
+  show.steps.get(index) is some(:pace) and position_after(show, index) >= route_end(show)
 }
