@@ -1,25 +1,57 @@
 // Groups a rehearsal's steps into the cues that the crew is given.
-import ./rehearsal { Flag, Rehearsal }
+import ./rehearsal { Flag, Rehearsal, has_no_strays }
 import ./route
-import ./rules { tenths_after }
+import ./rules { paces_after, pose_after, position_after, team_after, tenths_after }
 import ./units { Seconds }
 
 // One change, one handover, a run of rests or a run of paces along one street. It covers the steps
 // first..end, and has each of their flags once.
 pub data Cue { first: Size, end: Size, from: Seconds, to: Seconds, flags: List<Flag> }
 
-spec fn is_faithful(cue: Cue, run: Rehearsal) -> Bool {
+pub spec fn is_faithful(cue: Cue, run: Rehearsal) -> Bool {
   cue.first < cue.end <= run.show.steps.size
     and cue.from.units == tenths_after(run.show, cue.first)
     and cue.to.units == tenths_after(run.show, cue.end)
-    and every index in cue.first..cue.end {
-      run.show.steps[index] == run.show.steps[cue.first]
-        and every flag in run.flags[index] { cue.flags.has(flag) }
+    and (every index in cue.first..cue.end { run.show.steps[index] == run.show.steps[cue.first] })
+    and (run.show.steps[cue.first] is :pace | :rest or cue.end == cue.first + 1)
+    and has_flags_of_steps(cue.flags, run, cue.first, cue.end)
+}
+
+// Whether these are the flags of the steps first..end, each once, and no others.
+spec fn has_flags_of_steps(flags: [Flag], run: Rehearsal, first: Int, end: Int) -> Bool {
+  0 <= first <= end <= run.flags.size
+    and has_no_strays(flags, run.hazards.size)
+    and (every index in first..end {
+      every flag in run.flags[index] { flags.has(flag) }
+    })
+    and every flag in flags {
+      any index in first..end { run.flags[index].has(flag) }
     }
 }
 
+// A cue names one pose, one team and a number of paces, and they're right for all of its steps.
+pub proof fn cue_is_uniform(run: Rehearsal, cue: Cue, index: Int) {
+  require is_faithful(cue, run) and cue.first <= index <= cue.end
+  require run.show.steps[cue.first] is :pace | :rest
+  claim pose_after(run.show, index) == pose_after(run.show, cue.first)
+  claim team_after(run.show, index) == team_after(run.show, cue.first)
+  claim paces_after(run.show, index) - paces_after(run.show, cue.first)
+    == if run.show.steps[cue.first] is :pace { index - cue.first } else { 0 }
+}
+
+// Whether every step of the cue starts on the street that its first step does.
+spec fn keeps_to_its_street(cue: Cue, run: Rehearsal) -> Bool {
+  every street in 0..run.show.streets.size {
+    if route.is_on_street(run.show.streets, street, position_after(run.show, cue.first)) {
+      every index in cue.first..cue.end {
+        route.is_on_street(run.show.streets, street, position_after(run.show, index))
+      }
+    }
+  }
+}
+
 // Whether the cues cover the first `count` steps in order, with no gap and no overlap.
-spec fn covers(cues: [Cue], count: Int) -> Bool {
+pub spec fn covers(cues: [Cue], count: Int) -> Bool {
   if cues.size == 0 { return count == 0 }
   cues[0].first == 0
     and cues[cues.size - 1].end == count
@@ -29,6 +61,7 @@ spec fn covers(cues: [Cue], count: Int) -> Bool {
 pub fn list(run: Rehearsal) -> List<Cue> {
   claim covers(result, run.show.steps.size)
   claim every cue in result { is_faithful(cue, run) }
+  claim every cue in result { keeps_to_its_street(cue, run) }
   claim result.sum(cue => cue.to.units - cue.from.units)
     == tenths_after(run.show, run.show.steps.size)
 
@@ -45,6 +78,7 @@ pub fn list(run: Rehearsal) -> List<Cue> {
 fn starting_at(run: Rehearsal, first: Size) -> Cue {
   require first < run.show.steps.size
   claim result.first == first and is_faithful(result, run)
+  claim keeps_to_its_street(result, run)
 
   var end = first + 1, flags = copy run.flags[first]
   while end < run.show.steps.size and run.show.steps[end] == run.show.steps[first] {

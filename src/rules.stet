@@ -11,6 +11,8 @@ pub spec fn pose_after(show: Show, count: Int) -> Int {
 }
 
 pub spec fn paces_after(show: Show, count: Int) -> Int {
+  claim result >= 0
+
   if count <= 0 { return 0 }
   paces_after(show, count - 1) + if show.steps.get(count - 1) is some(:pace) { 1 } else { 0 }
 }
