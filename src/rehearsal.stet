@@ -227,18 +227,49 @@ pub proof fn every_touch_is_flagged(
   }
 }
 
+pub proof fn flag_means_too_close(run: Rehearsal, index: Size, at: Size) {
+  require index < run.show.steps.size and at < run.hazards.size
+
+  spec hazard = run.hazards[at]
+  claim run.flags[index].has(:hazard(at))
+    == rules.is_too_close(run.show, index, hazard.start.units, hazard.end.units, hazard.limit)
+  claim if run.flags[index].has(:hazard(at)) { not rules.is_clear(run.show, index) }
+}
+
+// The flags are right for the director's own map, and not just for the hazards made from it.
+pub proof fn flags_follow_the_map(run: Rehearsal, index: Size) {
+  require index < run.show.steps.size
+  claim run.flags[index].any(flag => flag is :hazard(_)) == not rules.is_clear(run.show, index)
+  claim (run.flags[index].size > 0) == rules.is_flagged(run.show, index)
+  claim every shape: Shape, position: Int {
+    if rules.may_be_at(run.show, index, shape, position)
+        and rules.may_touch_map(run.show, shape, position) {
+      run.flags[index].any(flag => flag is :hazard(_))
+    }
+  }
+
+  if run.flags[index].first_where(flag => flag is :hazard(_)) is some(:hazard(at)) {
+    flag_means_too_close(run, index, at)
+  }
+}
+
 // These come from the map, so they're listed even if the walk hasn't got to them.
 pub fn Rehearsal.unmeasured(self) -> List<Hazard> {
   claim every hazard in @hazards { result.has(hazard) == (hazard.limit is :unmeasured) }
+  claim result.size == route.unmeasured_count(@show.streets)
 
   @hazards.filter(hazard => hazard.limit is :unmeasured)
 }
 
 pub fn Rehearsal.is_finished(self) -> Bool {
+  claim result == rules.is_finished(@show)
+
   not @show.streets.is_empty() and @last_state().position >= @length
 }
 
 pub fn Rehearsal.is_ready(self) -> Bool {
+  claim if result { rules.is_safe(@show) }
+  claim result == rules.is_ready(@show)
   claim result
     == (@show.streets.size > 0
       and @show.settings.pace.units * paces_after(@show, @show.steps.size) >= @length.units
@@ -252,6 +283,12 @@ pub fn Rehearsal.is_ready(self) -> Bool {
 
   claim if result {
     every count in 1..=@show.steps.size { not is_overtired(@show, count) }
+  }
+
+  prove every index in 0..@show.steps.size {
+    (@flags[index].size > 0) == rules.is_flagged(@show, index)
+  } by {
+    flags_follow_the_map(self, index)
   }
 
   @is_finished() and @flags.all(flags => flags.is_empty()) and @unmeasured().is_empty()

@@ -1,6 +1,7 @@
 // What a list of steps means, in the slowest and plainest terms. Only claims use these, so keep
 // them apart from the code in rehearsal.stet that they check.
-import ./route { start_of }
+import ./clearance { Limit, Shape }
+import ./route { start_of, unmeasured_count }
 import ./show { Show, Step }
 
 pub spec fn pose_after(show: Show, count: Int) -> Int {
@@ -70,4 +71,102 @@ pub spec fn route_end(show: Show) -> Int { start_of(show.streets, show.streets.s
 // Whether the step at `index` is a pace that starts with none of the route left.
 pub spec fn is_past_end(show: Show, index: Int) -> Bool {
   show.steps.get(index) is some(:pace) and position_after(show, index) >= route_end(show)
+}
+
+// The shape that the step at `index` is checked as. In a change of pose, each measurement is the
+// larger of the two.
+pub spec fn shape_during(show: Show, index: Int) -> Shape {
+  before = show.poses[pose_after(show, index)].shape
+  after = show.poses[pose_after(show, index + 1)].shape
+  Shape {
+    height: max(before.height, after.height),
+    width: max(before.width, after.width),
+    ahead: max(before.ahead, after.ahead),
+    behind: max(before.behind, after.behind),
+  }
+}
+
+// Whether the step at `index` fails to keep the margin from something that's at start..end.
+pub spec fn is_too_close(show: Show, index: Int, start: Int, end: Int, limit: Limit) -> Bool {
+  shape = shape_during(show, index)
+  margin = show.settings.margin.units
+  start - (position_after(show, index + 1) + shape.ahead.units) < margin
+    and position_after(show, index) - shape.behind.units - end < margin
+    and match limit {
+      :headroom(height) => height.units - shape.height.units < margin
+      :unmeasured => true
+      :gap(width) => width.units - shape.width.units < 2 * margin
+    }
+}
+
+// Whether the step at `index` keeps the margin from every wall and obstacle on the map.
+pub spec fn is_clear(show: Show, index: Int) -> Bool {
+  every at, street in show.streets {
+    start = start_of(show.streets, at)
+    not is_too_close(show, index, start, start + street.length.units, :gap(street.width))
+      and every obstacle in street.obstacles {
+        from = start + obstacle.at.units
+        not is_too_close(show, index, from, from + obstacle.length.units, obstacle.limit)
+      }
+  }
+}
+
+pub spec fn is_flagged(show: Show, index: Int) -> Bool {
+  not is_clear(show, index) or is_overtired(show, index + 1) or is_past_end(show, index)
+}
+
+pub spec fn is_finished(show: Show) -> Bool {
+  show.streets.size > 0 and position_after(show, show.steps.size) >= route_end(show)
+}
+
+pub spec fn is_ready(show: Show) -> Bool {
+  is_finished(show)
+    and unmeasured_count(show.streets) == 0
+    and every index in 0..show.steps.size { not is_flagged(show, index) }
+}
+
+// The rest is the harm that must never happen. It knows nothing of margins, hazards or flags.
+
+// Whether the puppet could have this shape and position at some moment of the step at `index`.
+pub spec fn may_be_at(show: Show, index: Int, shape: Shape, position: Int) -> Bool {
+  before = show.poses[pose_after(show, index)].shape
+  after = show.poses[pose_after(show, index + 1)].shape
+  position_after(show, index) <= position <= position_after(show, index + 1)
+    and (shape.height <= before.height or shape.height <= after.height)
+    and (shape.width <= before.width or shape.width <= after.width)
+    and (shape.ahead <= before.ahead or shape.ahead <= after.ahead)
+    and (shape.behind <= before.behind or shape.behind <= after.behind)
+}
+
+// Whether a puppet at `position` is in contact with a wall or an obstacle, or might be because
+// nobody has measured it.
+pub spec fn may_touch_map(show: Show, shape: Shape, position: Int) -> Bool {
+  any at, street in show.streets {
+    back = position - shape.behind.units - start_of(show.streets, at)
+    front = position + shape.ahead.units - start_of(show.streets, at)
+    (0 <= front and back <= street.length.units and shape.width >= street.width)
+      or any obstacle in street.obstacles {
+        obstacle.at.units <= front
+          and back <= obstacle.at.units + obstacle.length.units
+          and match obstacle.limit {
+            :headroom(height) => shape.height >= height
+            :unmeasured => true
+            :gap(width) => shape.width >= width
+          }
+      }
+  }
+}
+
+// Whether the crew can do this walk: it gets to the end, every height is known, nobody is
+// overtired, and the puppet touches nothing on the director's map at any moment.
+pub spec fn is_safe(show: Show) -> Bool {
+  is_finished(show)
+    and (every street in show.streets {
+      every obstacle in street.obstacles { obstacle.limit is not :unmeasured }
+    })
+    and every index in 0..show.steps.size {
+      not is_overtired(show, index + 1) and every shape: Shape, position: Int {
+        if may_be_at(show, index, shape, position) { not may_touch_map(show, shape, position) }
+      }
+    }
 }
