@@ -39,6 +39,17 @@ pub proof fn cue_is_uniform(run: Rehearsal, cue: Cue, index: Int) {
     == if run.show.steps[cue.first] is :pace { index - cue.first } else { 0 }
 }
 
+// All of a cue's time goes on its one kind of step.
+pub proof fn cue_has_one_activity(run: Rehearsal, cue: Cue, activity: rules.Activity, index: Int) {
+  require is_faithful(cue, run) and cue.first <= index <= cue.end
+  claim rules.tenths_on(run.show, activity, index) - rules.tenths_on(run.show, activity, cue.first)
+    == if rules.activity_of(run.show.steps[cue.first]) == activity {
+      tenths_after(run.show, index) - tenths_after(run.show, cue.first)
+    } else {
+      0
+    }
+}
+
 // Whether every step of the cue starts on the street that its first step does.
 spec fn keeps_to_its_street(cue: Cue, run: Rehearsal) -> Bool {
   every street in 0..run.show.streets.size {
@@ -51,16 +62,19 @@ spec fn keeps_to_its_street(cue: Cue, run: Rehearsal) -> Bool {
 }
 
 // Whether the cues cover the first `count` steps in order, with no gap and no overlap.
-pub spec fn covers(cues: [Cue], count: Int) -> Bool {
+spec fn covers(cues: [Cue], count: Int) -> Bool {
   if cues.size == 0 { return count == 0 }
   cues[0].first == 0
     and cues[cues.size - 1].end == count
     and every index in 1..cues.size { cues[index - 1].end == cues[index].first }
 }
 
+pub spec fn are_cues_of(cues: [Cue], run: Rehearsal) -> Bool {
+  covers(cues, run.show.steps.size) and every cue in cues { is_faithful(cue, run) }
+}
+
 pub fn list(run: Rehearsal) -> List<Cue> {
-  claim covers(result, run.show.steps.size)
-  claim every cue in result { is_faithful(cue, run) }
+  claim are_cues_of(result, run)
   claim every cue in result { keeps_to_its_street(cue, run) }
   claim result.sum(cue => cue.to.units - cue.from.units)
     == tenths_after(run.show, run.show.steps.size)

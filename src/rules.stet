@@ -30,6 +30,34 @@ pub spec fn tenths_after(show: Show, count: Int) -> Int {
   }
 }
 
+pub type Activity = paces | changes | handovers | rests
+
+pub spec fn activity_of(step: Step) -> Activity {
+  match step {
+    :pace => :paces
+    :change(_) => :changes
+    :hand_over(_) => :handovers
+    :rest => :rests
+  }
+}
+
+// How much of that time goes on one kind of step.
+pub spec fn tenths_on(show: Show, activity: Activity, count: Int) -> Int {
+  if count <= 0 { return 0 }
+  is_counted = show.steps.get(count - 1) is some(step) and activity_of(step) == activity
+  tenths_on(show, activity, count - 1)
+    + if is_counted { tenths_after(show, count) - tenths_after(show, count - 1) } else { 0 }
+}
+
+// The sheet's four subtotals leave nothing out, and count nothing twice.
+pub proof fn subtotals_add_up(show: Show, count: Int) {
+  claim tenths_on(show, :paces, count)
+      + tenths_on(show, :changes, count)
+      + tenths_on(show, :handovers, count)
+      + tenths_on(show, :rests, count)
+    == tenths_after(show, count)
+}
+
 pub spec fn team_after(show: Show, count: Int) -> Int {
   claim 0 <= result < show.teams.size
 
@@ -169,4 +197,8 @@ pub spec fn is_safe(show: Show) -> Bool {
         if may_be_at(show, index, shape, position) { not may_touch_map(show, shape, position) }
       }
     }
+}
+
+pub proof fn ready_is_safe(show: Show) {
+  claim if is_ready(show) { is_safe(show) }
 }

@@ -4,13 +4,24 @@ import ./clearance { spare_room }
 import ./cues { Cue }
 import ./rehearsal { Flag, Rehearsal }
 import ./route
+import ./rules { tenths_on }
 import ./show { Step }
 import ./units { Seconds, clock }
+import ./wording
 
 // Every warning starts with this, so that it stands out on paper too.
 pub const warning_mark = "!!"
 
 pub fn text(run: Rehearsal) -> Text {
+  claim result.starts_with(wording.heading(run.show))
+
+  // The crew is never told READY about a walk that would harm the puppet or its carriers.
+  claim if result.starts_with("CUE SHEET: READY") { rules.is_safe(run.show) }
+
+  prove wording.heading(run.show).size > 11
+  prove (wording.heading(run.show)[11] == 'R') == rules.is_ready(run.show)
+  proof rules.ready_is_safe(run.show)
+
   settings = run.show.settings
   all_cues = cues.list(run)
   var sheet = "CUE SHEET: {verdict(run)}\n"
@@ -25,6 +36,8 @@ pub fn text(run: Rehearsal) -> Text {
 }
 
 pub fn verdict(run: Rehearsal) -> Text {
+  claim result == wording.verdict(run.show)
+
   if run.is_ready() { return "READY" }
   var reasons = List<Text>()
   if run.show.streets.is_empty() {
@@ -34,6 +47,13 @@ pub fn verdict(run: Rehearsal) -> Text {
   }
 
   flagged = run.flags.count(flags => not flags.is_empty())
+  prove every index in 0..run.show.steps.size {
+    (run.flags[index].size > 0) == rules.is_flagged(run.show, index)
+  } by {
+    rehearsal.flags_follow_the_map(run, index)
+  }
+
+  prove flagged == wording.flagged_count(run.show)
   if flagged > 0 {
     reasons.push(flagged.with_noun("step flagged", "steps flagged"))
   }
@@ -47,8 +67,22 @@ pub fn verdict(run: Rehearsal) -> Text {
 }
 
 fn totals(run: Rehearsal, all_cues: [Cue]) -> Text {
+  proved require cues.are_cues_of(all_cues, run)
+  claim result == wording.totals(run.show)
+
   var paces: Seconds = 0, changes: Seconds = 0, handovers: Seconds = 0, rests: Seconds = 0
-  for cue in all_cues {
+  for at, cue in all_cues {
+    spec done = if at == 0 { 0 } else { all_cues[at - 1].end }
+
+    invariant paces.units == tenths_on(run.show, :paces, done)
+    invariant changes.units == tenths_on(run.show, :changes, done)
+    invariant handovers.units == tenths_on(run.show, :handovers, done)
+    invariant rests.units == tenths_on(run.show, :rests, done)
+
+    proof cues.cue_has_one_activity(run, cue, :paces, cue.end)
+    proof cues.cue_has_one_activity(run, cue, :changes, cue.end)
+    proof cues.cue_has_one_activity(run, cue, :handovers, cue.end)
+    proof cues.cue_has_one_activity(run, cue, :rests, cue.end)
     match run.show.steps[cue.first] {
       :pace => paces += cue.to - cue.from
       :change(_) => changes += cue.to - cue.from

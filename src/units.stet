@@ -29,7 +29,19 @@ test "a name is one line that isn't blank" {
 pub spec fn in_meters(centimeters: Int) -> [u8] { fixed_point_text(centimeters, 2) + " m" }
 
 // A time as a stopwatch shows it, such as 12:05.5. The minutes go on past 60.
+pub spec fn on_stopwatch(tenths: Int) -> [u8] {
+  seconds = tenths / 10
+  minutes = seconds / 60
+  signed_decimal(minutes)
+    + ":"
+    + zero_padded(seconds - minutes * 60, 2)
+    + "."
+    + signed_decimal(tenths - seconds * 10)
+}
+
 pub fn clock(time: Seconds) -> Text {
+  claim result == on_stopwatch(time.units)
+
   "{time.units / 600}:{(time.units / 10 % 60).zero_pad(2)}.{time.units % 10}"
 }
 
