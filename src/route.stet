@@ -136,7 +136,15 @@ pub fn locate(streets: [Street], position: Meters) -> Place? {
   none
 }
 
+// A position in the sheet's words, such as "Quay Road 16.00 m".
+pub spec fn place_name(streets: [Street], centimeters: Int) -> [u8] {
+  index = range_list(0, streets.size).find_where(at => is_on_street(streets, at, centimeters))
+    else return in_meters(centimeters)
+  streets[index].name + " " + in_meters(centimeters - start_of(streets, index))
+}
+
 pub fn describe(streets: [Street], position: Meters) -> Text {
+  claim if position >= 0 { result == place_name(streets, position.units) }
   claim every index, street in streets {
     if is_on_street(streets, index, position.units) {
       result == street.name + " " + in_meters(position.units - start_of(streets, index))
@@ -144,5 +152,12 @@ pub fn describe(streets: [Street], position: Meters) -> Text {
   }
 
   place = locate(streets, position) else return "{position} m"
+  spec indexes = range_list(0, streets.size)
+  prove indexes[place.street] == place.street
+  prove if position >= 0 {
+    indexes.find_where(at => is_on_street(streets, at, position.units)) == place.street
+  }
+
+  prove place.along.units == position.units - start_of(streets, place.street)
   "{streets[place.street].name} {place.along} m"
 }

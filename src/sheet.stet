@@ -95,22 +95,46 @@ fn totals(run: Rehearsal, all_cues: [Cue]) -> Text {
     + " + rests {clock(rests)} = {clock(run.last_state().time)}"
 }
 
-fn cue_table(run: Rehearsal, all_cues: [Cue]) -> Text {
-  var rows: List<List<Text>> = [["Cue", "From", "To", "Pace", "Where", "What"]]
-  for index, cue in all_cues {
-    state = run.states[cue.first]
-    place = route.describe(run.show.streets, state.position)
-    what = instruction(run, cue)
-    rows.push(["{index + 1}", clock(cue.from), clock(cue.to), "{state.paces}", place, what])
-  }
+fn cue_row(run: Rehearsal, number: Int, cue: Cue) -> List<Text> {
+  proved require cues.is_faithful(cue, run)
+  claim wording.is_cue_row(result, run.show, number, cue.first, cue.end)
+
+  state = run.states[cue.first]
+  place = route.describe(run.show.streets, state.position)
+  ["{number}", clock(cue.from), clock(cue.to), "{state.paces}", place, instruction(run, cue)]
+}
+
+fn last_row(run: Rehearsal) -> List<Text> {
+  claim wording.is_last_row(result, run.show)
 
   last = run.last_state()
   ending = "{if run.is_finished() { "Finish" } else { "Stop" }}, {run.show.poses[last.pose].name}"
   place = route.describe(run.show.streets, last.position)
-  rows.push(["", clock(last.time), "", "{last.paces}", place, ending])
+  ["", clock(last.time), "", "{last.paces}", place, ending]
+}
+
+// The table's titles, a row for each cue in order, and a row for the end.
+fn table_rows(run: Rehearsal, all_cues: [Cue]) -> List<List<Text>> {
+  proved require cues.are_cues_of(all_cues, run)
+  claim result.size == all_cues.size + 2
+  claim result[0] == ["Cue", "From", "To", "Pace", "Where", "What"]
+  claim every index, cue in all_cues {
+    wording.is_cue_row(result[index + 1], run.show, index + 1, cue.first, cue.end)
+  }
+
+  claim wording.is_last_row(result[all_cues.size + 1], run.show)
+
+  var rows: List<List<Text>> = [["Cue", "From", "To", "Pace", "Where", "What"]]
+  for index, cue in all_cues { rows.push(cue_row(run, index + 1, cue)) }
+  rows.push(last_row(run))
+  rows
+}
+
+fn cue_table(run: Rehearsal, all_cues: [Cue]) -> Text {
+  proved require cues.are_cues_of(all_cues, run)
 
   // The warnings are added afterward, so that they don't widen the columns.
-  aligned = unicode.format_table(rows, [:right, :right, :right, :right])
+  aligned = unicode.format_table(table_rows(run, all_cues), [:right, :right, :right, :right])
   var output = ""
   for row, line in aligned.lines() {
     output.add("{line}\n")
@@ -122,6 +146,17 @@ fn cue_table(run: Rehearsal, all_cues: [Cue]) -> Text {
 }
 
 pub fn instruction(run: Rehearsal, cue: Cue) -> Text {
+  claim if cues.is_faithful(cue, run) {
+    result == wording.instruction(run.show, cue.first, cue.end)
+  }
+
+  prove if cues.is_faithful(cue, run) and run.show.steps[cue.first] is :pace {
+    rules.paces_after(run.show, cue.end) - rules.paces_after(run.show, cue.first)
+      == cue.end - cue.first
+  } by {
+    cues.cue_is_uniform(run, cue, cue.end)
+  }
+
   state = run.states[cue.first]
   pose = run.show.poses[state.pose].name
   team = run.show.teams[state.team].name

@@ -1,8 +1,9 @@
 // What the cue sheet has to say about a show, word for word. Only claims use these, so keep them
 // apart from the code in sheet.stet that they check.
-import ./route { unmeasured_count }
+import ./route { place_name, unmeasured_count }
 import ./rules {
-  is_finished, is_flagged, is_ready, position_after, route_end, tenths_after, tenths_on,
+  is_finished, is_flagged, is_ready, paces_after, pose_after, position_after, route_end, team_after,
+  tenths_after, tenths_on,
 }
 import ./show { Show }
 import ./units { in_meters, on_stopwatch }
@@ -69,4 +70,51 @@ pub spec fn heading(show: Show) -> [u8] {
     + " clear.\n"
     + totals(show)
     + "\n"
+}
+
+spec fn pose_name(show: Show, count: Int) -> [u8] { show.poses[pose_after(show, count)].name }
+
+spec fn team_name(show: Show, count: Int) -> [u8] { show.teams[team_after(show, count)].name }
+
+// What the crew is told to do in the steps first..end. The number of paces is how many further the
+// puppet gets.
+pub spec fn instruction(show: Show, first: Int, end: Int) -> [u8] {
+  match show.steps.get(first) {
+    some(:pace) => {
+      paces = counted(paces_after(show, end) - paces_after(show, first), "pace", "paces")
+      team_name(show, first) + " walk " + paces + ", " + pose_name(show, first)
+    }
+    some(:change(_)) => {
+      if pose_after(show, first) == 0 { return "BEGIN " + pose_name(show, end) }
+      next: [u8] = if pose_after(show, end) == 0 { ", back to " } else { ", BEGIN " }
+      "END " + pose_name(show, first) + next + pose_name(show, end)
+    }
+    some(:rest) => "REST"
+    some(:hand_over(_)) => "HAND OVER to " + team_name(show, end)
+    none => ""
+  }
+}
+
+// Whether these are the Cue, From, To, Pace, Where and What of the steps first..end.
+pub spec fn is_cue_row(cells: [Text], show: Show, number: Int, first: Int, end: Int) -> Bool {
+  cells.size == 6
+    and cells[0] == signed_decimal(number)
+    and cells[1] == on_stopwatch(tenths_after(show, first))
+    and cells[2] == on_stopwatch(tenths_after(show, end))
+    and cells[3] == signed_decimal(paces_after(show, first))
+    and cells[4] == place_name(show.streets, position_after(show, first))
+    and cells[5] == instruction(show, first, end)
+}
+
+// Whether these cells say when, where and in what pose the walk ends.
+pub spec fn is_last_row(cells: [Text], show: Show) -> Bool {
+  all = show.steps.size
+  ending: [u8] = if is_finished(show) { "Finish, " } else { "Stop, " }
+  cells.size == 6
+    and cells[0] == ""
+    and cells[1] == on_stopwatch(tenths_after(show, all))
+    and cells[2] == ""
+    and cells[3] == signed_decimal(paces_after(show, all))
+    and cells[4] == place_name(show.streets, position_after(show, all))
+    and cells[5] == ending + pose_name(show, all)
 }
