@@ -31,6 +31,7 @@ pub type Rehearsal {
   pub readonly flags: List<List<Flag>>,
 }
   claim route.is_laid_out(@show.streets, @hazards)
+  claim every hazard in @hazards { hazard.start >= 0 }
   claim @hazards.count(hazard => hazard.limit is :unmeasured)
     == route.unmeasured_count(@show.streets)
   claim @length == @show.streets.sum(street => street.length) and @length.units == route_end(@show)

@@ -13,26 +13,48 @@ import ./wording
 pub const warning_mark = "!!"
 
 pub fn text(run: Rehearsal) -> Text {
-  claim result.starts_with(wording.heading(run.show))
-
   // The crew is never told READY about a walk that would harm the puppet or its carriers.
   claim if result.starts_with("CUE SHEET: READY") { rules.is_safe(run.show) }
+
+  spec lines = aligned_rows(run, cues.list(run)).lines()
+  claim result
+    == wording.heading(run.show)
+      + wording.unmeasured_lines(run)
+      + "\n"
+      + wording.with_warnings(lines, lines.size, run, cues.list(run))
 
   prove wording.heading(run.show).size > 11
   prove (wording.heading(run.show)[11] == 'R') == rules.is_ready(run.show)
   proof rules.ready_is_safe(run.show)
 
-  settings = run.show.settings
   all_cues = cues.list(run)
-  var sheet = "CUE SHEET: {verdict(run)}\n"
-  sheet.add("{run.length} m in paces of {settings.pace} m, keeping {settings.margin} m clear.\n")
-  sheet.add("{totals(run, all_cues)}\n")
-  for hazard in run.unmeasured() {
+  heading(run, all_cues) + unmeasured_lines(run) + "\n" + cue_table(run, all_cues)
+}
+
+fn heading(run: Rehearsal, all_cues: [Cue]) -> Text {
+  proved require cues.are_cues_of(all_cues, run)
+  claim result == wording.heading(run.show)
+
+  settings = run.show.settings
+  "CUE SHEET: {verdict(run)}\n"
+    + "{run.length} m in paces of {settings.pace} m, keeping {settings.margin} m clear.\n"
+    + "{totals(run, all_cues)}\n"
+}
+
+fn unmeasured_lines(run: Rehearsal) -> Text {
+  claim result == wording.unmeasured_lines(run)
+
+  unmeasured = run.unmeasured()
+  var output = ""
+  for at, hazard in unmeasured {
+    invariant output == unmeasured[..at].flat_map(each => wording.unmeasured_line(run.show, each))
+
+    prove hazard.start >= 0
     place = route.describe(run.show.streets, hazard.start)
-    sheet.add("{warning_mark} UNMEASURED: {hazard.name} at {place}\n")
+    output.add("{warning_mark} UNMEASURED: {hazard.name} at {place}\n")
   }
 
-  sheet + "\n" + cue_table(run, all_cues)
+  output
 }
 
 pub fn verdict(run: Rehearsal) -> Text {
@@ -130,18 +152,37 @@ fn table_rows(run: Rehearsal, all_cues: [Cue]) -> List<List<Text>> {
   rows
 }
 
-fn cue_table(run: Rehearsal, all_cues: [Cue]) -> Text {
+// The proofs don't see inside `format_table`, so it's only tested that this keeps the cells as they
+// are, with a line for each row.
+fn aligned_rows(run: Rehearsal, all_cues: [Cue]) -> Text {
   proved require cues.are_cues_of(all_cues, run)
 
-  // The warnings are added afterward, so that they don't widen the columns.
-  aligned = unicode.format_table(table_rows(run, all_cues), [:right, :right, :right, :right])
+  unicode.format_table(table_rows(run, all_cues), [:right, :right, :right, :right])
+}
+
+// The warnings are added afterward, so that they don't widen the columns.
+fn cue_table(run: Rehearsal, all_cues: [Cue]) -> Text {
+  proved require cues.are_cues_of(all_cues, run)
+  spec lines = aligned_rows(run, all_cues).lines()
+  claim result == wording.with_warnings(lines, lines.size, run, all_cues)
+
+  aligned = aligned_rows(run, all_cues)
   var output = ""
   for row, line in aligned.lines() {
+    invariant output == wording.with_warnings(lines, row, run, all_cues)
+
     output.add("{line}\n")
-    cue = all_cues.get(row - 1) else continue
-    for flag in cue.flags { output.add("     {warning(run, cue.first, flag)}\n") }
+    if all_cues.get(row - 1) is some(cue) { output.add(warnings(run, cue)) }
   }
 
+  output
+}
+
+fn warnings(run: Rehearsal, cue: Cue) -> Text {
+  claim result == wording.warnings(run, cue)
+
+  var output = ""
+  for flag in cue.flags { output.add("     {warning(run, cue.first, flag)}\n") }
   output
 }
 
@@ -174,6 +215,8 @@ pub fn instruction(run: Rehearsal, cue: Cue) -> Text {
 
 // Explains a flag, given any step of the cue that it's on.
 pub fn warning(run: Rehearsal, step: Size, flag: Flag) -> Text {
+  claim result == wording.warning(run, step, flag)
+
   after = run.states[step + 1]
   problem = match flag {
     :hazard(index) => hazard_warning(run, step, index)
@@ -185,6 +228,8 @@ pub fn warning(run: Rehearsal, step: Size, flag: Flag) -> Text {
 }
 
 fn hazard_warning(run: Rehearsal, step: Size, index: Size) -> Text {
+  claim result == wording.hazard_warning(run.show, step, run.hazards[index])
+
   hazard = run.hazards[index]
   what = "{hazard.name} at {route.describe(run.show.streets, hazard.start)}"
   shape = rehearsal.sweep(run.show, run.states[step], run.states[step + 1]).shape

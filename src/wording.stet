@@ -1,5 +1,8 @@
 // What the cue sheet has to say about a show, word for word. Only claims use these, so keep them
 // apart from the code in sheet.stet that they check.
+import ./clearance { Hazard }
+import ./cues { Cue }
+import ./rehearsal { Flag, Rehearsal }
 import ./route { place_name, unmeasured_count }
 import ./rules {
   is_finished, is_flagged, is_ready, paces_after, pose_after, position_after, route_end, team_after,
@@ -117,4 +120,82 @@ pub spec fn is_last_row(cells: [Text], show: Show) -> Bool {
     and cells[3] == signed_decimal(paces_after(show, all))
     and cells[4] == place_name(show.streets, position_after(show, all))
     and cells[5] == ending + pose_name(show, all)
+}
+
+spec fn hazard_name(show: Show, hazard: Hazard) -> [u8] {
+  hazard.name + " at " + place_name(show.streets, hazard.start.units)
+}
+
+// How many centimeters lower or narrower the puppet would have to be in the step at `index`, to
+// keep the margin from the hazard. It's none if nobody knows.
+spec fn excess(show: Show, index: Int, hazard: Hazard) -> Int? {
+  shape = rules.shape_during(show, index)
+  margin = show.settings.margin.units
+  match hazard.limit {
+    :headroom(height) => shape.height.units + margin - height.units
+    :unmeasured => none
+    :gap(width) => margin + shape.width.units + margin - width.units
+  }
+}
+
+pub spec fn hazard_warning(show: Show, index: Int, hazard: Hazard) -> [u8] {
+  centimeters = excess(show, index, hazard) else return "UNMEASURED: " + hazard_name(show, hazard)
+  problem: [u8] = if hazard.limit is :headroom(_) { "TOO TALL" } else { "TOO WIDE" }
+  problem + " by " + in_meters(centimeters) + " for " + hazard_name(show, hazard)
+}
+
+// The warning for a flag on the step at `index`.
+pub spec fn warning(run: Rehearsal, index: Int, flag: Flag) -> [u8] {
+  match flag {
+    :hazard(at) => {
+      hazard = run.hazards.get(at) else return ""
+      "!! " + hazard_warning(run.show, index, hazard)
+    }
+    :overtired => "!! OVERTIRED: " + team_name(run.show, index + 1) + " are past their stamina"
+    :past_end => "!! PAST THE END of the route"
+  }
+}
+
+// The sheet words a cue's warnings for its first step, which may not be the one that's flagged.
+pub proof fn warning_fits_every_step(run: Rehearsal, cue: Cue, index: Int, flag: Flag) {
+  require cues.is_faithful(cue, run) and cue.first <= index < cue.end
+  claim warning(run, cue.first, flag) == warning(run, index, flag)
+
+  if run.show.steps[cue.first] is :pace | :rest {
+    cues.cue_is_uniform(run, cue, cue.first + 1)
+    cues.cue_is_uniform(run, cue, index)
+    cues.cue_is_uniform(run, cue, index + 1)
+  }
+}
+
+// No warning says that the puppet is too large by nothing, or by less than nothing.
+pub proof fn excess_is_positive(run: Rehearsal, index: Size, at: Size) {
+  require index < run.show.steps.size and at < run.hazards.size
+  claim if run.flags[index].has(:hazard(at))
+      and excess(run.show, index, run.hazards[at]) is some(centimeters) {
+    centimeters > 0
+  }
+
+  rehearsal.flag_means_too_close(run, index, at)
+}
+
+pub spec fn warnings(run: Rehearsal, cue: Cue) -> [u8] {
+  cue.flags.flat_map(flag => "     " + warning(run, cue.first, flag) + "\n")
+}
+
+// The first `count` lines of the table, with each cue's warnings under its line.
+pub spec fn with_warnings(lines: [Str], count: Int, run: Rehearsal, all_cues: [Cue]) -> [u8] {
+  if not (0 < count <= lines.size) { return "" }
+  under: [u8] = if all_cues.get(count - 2) is some(cue) { warnings(run, cue) } else { "" }
+  with_warnings(lines, count - 1, run, all_cues) + lines[count - 1] + "\n" + under
+}
+
+pub spec fn unmeasured_line(show: Show, hazard: Hazard) -> [u8] {
+  "!! UNMEASURED: " + hazard_name(show, hazard) + "\n"
+}
+
+pub spec fn unmeasured_lines(run: Rehearsal) -> [u8] {
+  run.hazards
+    .filter(hazard => hazard.limit is :unmeasured)
+    .flat_map(hazard => unmeasured_line(run.show, hazard))
 }
