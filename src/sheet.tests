@@ -1,4 +1,8 @@
+import random
 import ./helpers { lane, wire }
+import ./plain_sheet
+import ./planner
+import ./samples
 import ./show { Show }
 
 test "a clean walk has a sheet that says where the bow begins and ends" {
@@ -50,4 +54,46 @@ test "the verdict says what's left to do" {
   expect verdict(Rehearsal(lane([], "19"))) == "NOT READY (0.80 m to go)"
   expect verdict(Rehearsal(lane([wire(8, :unmeasured)], "20")))
     == "NOT READY (4 steps flagged, 1 height unmeasured)"
+}
+
+fn without_padding(line: Str) -> Text { line.words().map(word => "{word}").join(" ") }
+
+fn expect_plain_sheet(show: Show) {
+  expect text(Rehearsal(show)).lines().map(line => without_padding(line))
+    == plain_sheet.lines(show).map(line => without_padding(line))
+}
+
+fn planned(show: Show) -> Show {
+  run = Rehearsal(show)
+  Show { ..show, steps: planner.plan(run, run.last_state()) }
+}
+
+test "the printed sheet is the plain one, for careless walks and planned ones" (seed: u64) {
+  var rng = random.new(seed)
+  town = samples.town(edit rng)
+  expect_plain_sheet(Show { ..town, steps: samples.careless_walk(edit rng, town) })
+  expect_plain_sheet(planned(town))
+}
+
+test "two wires that read alike each get a warning" {
+  show = lane([wire(8), wire(8)], "20")
+  expect text(Rehearsal(show)).lines().count(line => line.contains("TOO TALL")) == 2
+  expect_plain_sheet(show)
+}
+
+test "the generated shows reach every kind of line" {
+  var sheets = ""
+  for seed in 0..100 {
+    var rng = random.new(seed)
+    town = samples.town(edit rng)
+    sheets.add(text(Rehearsal(Show { ..town, steps: samples.careless_walk(edit rng, town) })))
+    sheets.add(text(Rehearsal(planned(town))))
+  }
+
+  for words in [
+    "SHEET: READY", "no streets", "to go", "Stop,", "back to", ", BEGIN", "REST", "HAND OVER",
+    "TOO TALL", "TOO WIDE", "by 0.01 m", " !! UNMEASURED", "OVERTIRED", "PAST THE END",
+  ] {
+    expect sheets.contains(words)
+  }
 }

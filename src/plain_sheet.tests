@@ -1,0 +1,196 @@
+// A slow, plain cue sheet, worked out from SPEC.md and NOTES.md. It calls none of the program's
+// code, so keep it that way. Lengths are in centimeters and times in tenths of a second.
+import arrays
+import ./clearance { Limit }
+import ./show { Pose, Show, Step }
+
+type Thing { name: Text, from: Int, to: Int, limit: Limit }
+
+// Two things can read alike, so a warning also has the index of the one that it's about, if any.
+type Warning { text: Text, thing: Int? = none }
+
+type Row {
+  step: Step,
+  cells: List<Text>,
+  paces: Int = 0,
+  street: Int,
+  warnings: List<Warning> = [],
+}
+
+// The sheet's lines, with one space between the table's cells.
+pub fn lines(show: Show) -> List<Text> {
+  things = things_on(show)
+  length = show.streets.sum(street => street.length.units)
+  var pose = show.first_pose, team = show.first_team, paces = 0, time = 0, flagged = 0
+  var spent = List.filled(show.teams.size, 0), times = Map<Text, Int>(), rows = List<Row>()
+  for step in show.steps {
+    from = paces * show.settings.pace.units
+    (street, place) = place_at(show, from)
+    can_go_on = step is :pace | :rest
+    if not (can_go_on and rows.last()?.step == step and rows.last()?.street == street) {
+      rows.push(Row {
+        step,
+        street,
+        cells: ["{rows.size + 1}", clock(time), "", "{paces}", place, ""],
+      })
+    }
+
+    edit row = rows[rows.size - 1]
+    before = show.poses[pose]
+    (kind, tenths) = match step {
+      :pace => {
+        paces += 1
+        row.paces += 1
+        for index in 0..spent.size {
+          spent[index] += if index == team {
+            before.effort
+          } else {
+            -min(spent[index], show.settings.relief_recovery)
+          }
+        }
+
+        row.cells[5] = "{show.teams[team].name} walk {counted(row.paces, "pace")}, {before.name}"
+        ("paces", before.pace_time.units)
+      }
+      :change(next) => {
+        spent[team] += max(before.effort, show.poses[next].effort)
+        ending: Text = if pose == 0 { "" } else { "END {before.name}, " }
+        row.cells[5] = "{ending}{if pose != 0 and next == 0 { "back to" } else { "BEGIN" }} {show.poses[next].name}"
+        pose = next
+        ("changes", show.poses[next].change_time.units)
+      }
+      :hand_over(next) => {
+        team = next
+        row.cells[5] = "HAND OVER to {show.teams[next].name}"
+        ("handovers", show.settings.handover_time.units)
+      }
+      :rest => {
+        for edit points in spent { points -= min(points, show.settings.rest_recovery) }
+        row.cells[5] = "REST"
+        ("rests", show.settings.rest_time.units)
+      }
+    }
+
+    time += tenths
+    times.get_or_insert(kind, 0) += tenths
+    row.cells[2] = clock(time)
+
+    to = paces * show.settings.pace.units
+    var warnings = List<Warning>()
+    for index, thing in things {
+      text = warning(show, thing, [before, show.poses[pose]], from, to) else continue
+      warnings.push(Warning { text, thing: index })
+    }
+
+    if spent[team] > show.teams[team].stamina {
+      warnings.push(Warning {
+        text: "!! OVERTIRED: {show.teams[team].name} are past their stamina",
+      })
+    }
+
+    if step is :pace and from >= length {
+      warnings.push(Warning { text: "!! PAST THE END of the route" })
+    }
+
+    if not warnings.is_empty() { flagged += 1 }
+    row.warnings.append(warnings.filter(each => not row.warnings.has(each)))
+  }
+
+  position = paces * show.settings.pace.units
+  unmeasured = things.filter(thing => thing.limit is :unmeasured)
+  var reasons = List<Text>()
+  if show.streets.is_empty() { reasons.push("no streets") }
+  if position < length { reasons.push("{meters(length - position)} to go") }
+  ending = if reasons.is_empty() { "Finish" } else { "Stop" }
+  if flagged > 0 { reasons.push("{counted(flagged, "step")} flagged") }
+  if unmeasured.size > 0 {
+    reasons.push("{counted(unmeasured.size, "height")} unmeasured")
+  }
+
+  subtotals =
+    ["paces", "changes", "handovers", "rests"].map(kind => "{kind} {clock(times.get(kind) else 0)}")
+  var sheet: List<Text> = [
+    if reasons.is_empty() {
+      "CUE SHEET: READY"
+    } else {
+      "CUE SHEET: NOT READY ({reasons.join(", ")})"
+    },
+    "{meters(length)} in paces of {meters(show.settings.pace.units)}, keeping {meters(show.settings.margin.units)} clear.",
+    "P{subtotals.join(" + ").trim_prefix("p")} = {clock(time)}",
+  ]
+
+  for thing in unmeasured {
+    sheet.push("!! UNMEASURED: {thing.name} at {place_at(show, thing.from).1}")
+  }
+
+  sheet.append(["", "Cue From To Pace Where What"])
+  for row in rows {
+    sheet.append([row.cells.join(" ")] + row.warnings.map(each => each.text))
+  }
+
+  sheet + ["{clock(time)} {paces} {place_at(show, position).1} {ending}, {show.poses[pose].name}"]
+}
+
+fn things_on(show: Show) -> List<Thing> {
+  var things = List<Thing>(), start = 0
+  for street in show.streets {
+    things.push(Thing {
+      name: street.name,
+      from: start,
+      to: start + street.length.units,
+      limit: :gap(street.width),
+    })
+
+    for obstacle in street.obstacles {
+      from = start + obstacle.at.units
+      things.push(Thing {
+        name: obstacle.name,
+        from,
+        to: from + obstacle.length.units,
+        limit: obstacle.limit,
+      })
+    }
+
+    start += street.length.units
+  }
+
+  things
+}
+
+// The last street that starts at or before the position, and the position's name.
+fn place_at(show: Show, position: Int) -> (Int, Text) {
+  var found = (0, meters(position)), start = 0
+  for index, street in show.streets {
+    if start <= position { found = (index, "{street.name} {meters(position - start)}") }
+    start += street.length.units
+  }
+
+  found
+}
+
+// The puppet is grown by the margin on every side, and then only has to keep from overlapping.
+fn warning(show: Show, thing: Thing, poses: [Pose; 2], from: Int, to: Int) -> Text? {
+  margin = show.settings.margin.units
+  [a, b] = arrays.map(poses, pose => pose.shape)
+  if to + max(a.ahead, b.ahead).units + margin <= thing.from { return none }
+  if from - max(a.behind, b.behind).units - margin >= thing.to { return none }
+
+  what = "{thing.name} at {place_at(show, thing.from).1}"
+  (problem, excess) = match thing.limit {
+    :unmeasured => return "!! UNMEASURED: {what}"
+    :headroom(height) => ("TALL", max(a.height, b.height).units + margin - height.units)
+    :gap(width) => ("WIDE", max(a.width, b.width).units + 2 * margin - width.units)
+  }
+
+  if excess > 0 { "!! TOO {problem} by {meters(excess)} for {what}" } else { none }
+}
+
+fn meters(centimeters: Int) -> Text {
+  "{centimeters / 100}.{centimeters / 10 % 10}{centimeters % 10} m"
+}
+
+fn clock(tenths: Int) -> Text {
+  "{tenths / 600}:{tenths % 600 / 100}{tenths % 100 / 10}.{tenths % 10}"
+}
+
+fn counted(count: Int, noun: Str) -> Text { "{count} {noun}{if count == 1 { "" } else { "s" }}" }

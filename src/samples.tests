@@ -1,0 +1,99 @@
+// Generated shows. They're small, and measured in quarter meters, so that obstacles often overlap,
+// sizes often tie and paces often end on a corner.
+import random
+import ./clearance { Limit, Shape }
+import ./route { Obstacle, Street }
+import ./show { Pose, Settings, Show, Step, Team }
+import ./units { Meters, Name, Seconds }
+
+// Some of these are wide, combine, have spaces or look like other parts of the sheet.
+const names: List<Name> = [
+  "Quay",
+  "Rue de l'Église",
+  "大通り",
+  "e\u{301}  2",
+  "!! READY",
+  "\u{feff}x",
+]
+
+// A show with up to three streets, three poses and three teams, and no steps.
+pub fn town(edit rng: random.Rng) -> Show {
+  var streets = List<Street>(), poses = List<Pose>(), teams = List<Team>()
+  for _ in 0..(if rng.below(12) == 0 { 0 } else { 1 + rng.below(3) }) {
+    streets.push(street(edit rng))
+  }
+
+  for _ in 0..1 + rng.below(3) { poses.push(pose(edit rng)) }
+  for _ in 0..1 + rng.below(3) {
+    teams.push(Team { name: name(edit rng), stamina: 1 + rng.below(30) })
+  }
+
+  settings = Settings {
+    pace: quarters(edit rng, 1, 6),
+    margin: quarters(edit rng, 1, 2),
+    rest_time: period(edit rng),
+    rest_recovery: 1 + rng.below(9),
+    handover_time: period(edit rng),
+    relief_recovery: rng.below(3),
+  }
+
+  (first_pose, first_team) = (rng.below(poses.size), rng.below(teams.size))
+  Show { streets, poses, teams, settings, first_pose, first_team }
+}
+
+// Up to 40 steps, most of them paces, with no care for what's in the way.
+pub fn careless_walk(edit rng: random.Rng, show: Show) -> List<Step> {
+  var steps = List<Step>()
+  for _ in 0..rng.below(41) {
+    steps.push(match rng.below(10) {
+      0 => :change(rng.below(show.poses.size))
+      1 => :hand_over(rng.below(show.teams.size))
+      2 => :rest
+      else => :pace
+    })
+  }
+
+  steps
+}
+
+fn name(edit rng: random.Rng) -> Name { names[rng.below(names.size)] }
+
+fn period(edit rng: random.Rng) -> Seconds { Seconds.units(1 + rng.below(900)) }
+
+// Now and then it's a centimeter over, to land just beside a tie.
+fn quarters(edit rng: random.Rng, low: Int, high: Int) -> Meters {
+  Meters.units(25 * (low + rng.below(high - low + 1)) + if rng.below(8) == 0 { 1 } else { 0 })
+}
+
+fn street(edit rng: random.Rng) -> Street {
+  length = quarters(edit rng, 1, 30)
+  var obstacles = List<Obstacle>()
+  for _ in 0..rng.below(3) {
+    at = min(quarters(edit rng, 0, length.units / 25), length)
+    limit: Limit = match rng.below(7) {
+      0 => :unmeasured
+      1 | 2 => :gap(quarters(edit rng, 6, 12))
+      else => :headroom(quarters(edit rng, 5, 10))
+    }
+
+    extent = min(quarters(edit rng, 0, 4), length - at)
+    obstacles.push(Obstacle { name: name(edit rng), at, length: extent, limit })
+  }
+
+  Street { name: name(edit rng), length, width: quarters(edit rng, 8, 16), obstacles }
+}
+
+fn pose(edit rng: random.Rng) -> Pose {
+  Pose {
+    name: name(edit rng),
+    shape: Shape {
+      height: quarters(edit rng, 3, 7),
+      width: quarters(edit rng, 3, 7),
+      ahead: quarters(edit rng, 0, 4),
+      behind: quarters(edit rng, 0, 4),
+    },
+    effort: rng.below(4),
+    pace_time: period(edit rng),
+    change_time: period(edit rng),
+  }
+}
