@@ -1,7 +1,8 @@
 // A show that's being worked on, with the director's place in the walk and her undo history.
 import ./cues { Cue }
 import ./rehearsal { Flag, Rehearsal, State }
-import ./show { Show, Step }
+import ./rules { stay_in_place }
+import ./show { Show, Step, has_same_setup }
 
 type Snapshot { show: Show, cursor: Size }
 
@@ -17,8 +18,17 @@ pub type Editor {
   is_pacing: Bool = false,
 }
   claim @cursor <= @run.show.steps.size
+  claim @cues.value == cues.list(@run)
+  claim every method { @follows(old self) }
+
+// Saving goes by the revision, so the show mustn't change without it, and it mustn't go back.
+pub spec fn Editor.follows(self, earlier: Editor) -> Bool {
+  @revision > earlier.revision or (@revision == earlier.revision and @run.show == earlier.run.show)
+}
 
 pub fn Editor.new(take show: Show) -> Editor {
+  claim result.run.show == old show
+
   run = Rehearsal(show)
   Editor { cues: Frozen.of(cues.list(run)), cursor: run.show.steps.size, run: Frozen.of(run) }
 }
@@ -54,7 +64,11 @@ fn Editor.change(edit self, take show: Show, cursor: Size, is_pacing: Bool = fal
   @load(show, cursor)
 }
 
-pub fn Editor.replace_show(edit self, take show: Show) { @change(show, @cursor) }
+pub fn Editor.replace_show(edit self, take show: Show) {
+  claim @run.show == old show
+
+  @change(show, @cursor)
+}
 
 // Returns false if there's nothing to undo.
 pub fn Editor.undo(edit self) -> Bool {
@@ -103,26 +117,51 @@ pub fn Editor.next_flag(edit self) -> Bool {
   true
 }
 
+// A pace can only go at the end, since anywhere else it would move every later cue.
 pub fn Editor.insert(edit self, step: Step) {
+  proved require step is not :pace or @is_at_end()
+  spec before = old @run.show
+  spec at = old @cursor
+  claim @run.show.steps == before.steps[..at] + [step] + before.steps[at..] and @cursor == at + 1
+  claim has_same_setup(@run.show, before)
+  claim at == before.steps.size or stay_in_place(before, at, @run.show, @cursor)
+
   var steps = copy @run.show.steps
   steps.insert(@cursor, step)
 
   // allow(slow-guard): the whole walk is about to be rehearsed again, which costs far more.
   @change(Show { ..@run.show, steps }, @cursor + 1, is_pacing: step is :pace)
+  prove if step is not :pace { stay_in_place(before, at, @run.show, at + 1) } by {
+    rules.only_paces_move_steps(before, @run.show, at)
+  }
 }
 
 // Takes back the last step. A pace in the middle of the walk is only stepped back over, since
 // removing it would move every later cue.
 pub fn Editor.erase(edit self) {
+  spec before = old @run.show
+  spec at = old @cursor
+  spec is_kept = at == 0 or (at < before.steps.size and before.steps[at - 1] is :pace)
+  claim @run.show.steps == if is_kept { before.steps } else { before.steps.without(at - 1) }
+  claim has_same_setup(@run.show, before) and @cursor == max(at - 1, 0)
+  claim at == before.steps.size
+    or stay_in_place(before, at, @run.show, if is_kept { at } else { at - 1 })
+
   if @cursor == 0 { return }
   var steps = copy @run.show.steps
   is_pace = steps.remove(@cursor - 1) is :pace
   if is_pace and not @is_at_end() { return @back() }
   @change(Show { ..@run.show, steps }, @cursor - 1, is_pacing: is_pace)
+  prove if not is_pace { stay_in_place(before, at, @run.show, at - 1) } by {
+    rules.only_paces_move_steps(@run.show, before, at - 1)
+  }
 }
 
 // Replaces all the steps after the cursor.
 pub fn Editor.replace_rest(edit self, rest: [Step]) {
+  claim @run.show.steps == (old @run.show).steps[..old @cursor] + rest
+  claim has_same_setup(@run.show, old @run.show)
+
   // allow(slow-guard): the whole walk is about to be rehearsed again, which costs far more.
   @replace_show(Show { ..@run.show, steps: @run.show.steps[..@cursor] + rest })
 }

@@ -49,6 +49,11 @@ pub fn Step.is_known(self, pose_count: Size, team_count: Size) -> Bool {
   }
 }
 
+// Whether the two shows differ only in their steps.
+pub spec fn has_same_setup(a: Show, b: Show) -> Bool {
+  Show { ..a, steps: [] } == Show { ..b, steps: [] }
+}
+
 // A show with no streets yet, and a typical puppet and crew for the director to correct.
 pub fn Show.new() -> Show {
   upright = Shape { height: 7.5, width: 4, ahead: 1, behind: 1 }
