@@ -28,9 +28,19 @@ const time_to_stop = 5s
 
 type Failure { message: LogLine }
 
+// Nothing is written but by a save, and no save is made without the lock, or over a show that
+// couldn't be read.
+claim never uses files except [files.read, io.make_folders, io.lock, storage.save]
+claim before storage.save(_, _) { io.lock returned _ and storage.load returned _ }
+
 // `saved` is the editor's revision that's in the folder. It starts as none, so that the sheet is
-// written afresh even if show.json was edited by hand.
-type State { app: App, saved: Int? = none }
+// written afresh even if show.json was edited by hand. `saved_show` is the show at that revision.
+type State { app: App, saved: Int? = none, saved_show: ProofOnly<Show?> = proof_only(none) }
+  // If the revision says that there's nothing to save, then the show is the one last saved.
+  claim if @saved is some(revision) { revision <= @app.editor.revision }
+  claim if @saved == @app.editor.revision { @saved_show == @app.editor.run.show }
+
+spec fn State.is_saved(self) -> Bool { @saved_show == @app.editor.run.show }
 
 fn opening_show(folder: Path, wants_example: Bool) -> Show {
   found = storage.load(folder) catch e {
@@ -51,13 +61,22 @@ fn opening_show(folder: Path, wants_example: Bool) -> Show {
 }
 
 fn save_changes(folder: Path, edit state: State) {
+  claim state.app.editor == old state.app.editor
+  claim if succeeds { state.is_saved() }
+  claim state.saved_show == old state.saved_show
+    or any storage.save(to, saved) returned _ { to == folder and state.saved_show == saved.show }
+
   if state.saved == state.app.editor.revision { return }
   storage.save(folder, state.app.editor.run)
   state.saved = state.app.editor.revision
+  state.saved_show = proof_only(state.app.editor.run.show)
 }
 
 // After a failure the work goes on, and the save is tried again.
 fn autosave(folder: Path, edit state: State) {
+  claim state.app.editor == old state.app.editor
+  claim if ui.every returned true { state.is_saved() or state.app.save_error is not none }
+
   if ui.every("save", save_interval) {
     state.app.save_error = none
     save_changes(folder, edit state) catch e { state.app.save_error = "{e}" }
@@ -79,6 +98,13 @@ fn run_on_screen(folder: Path, edit state: State) -> ui.Ending {
 }
 
 fn save_at_exit(folder: Path, edit state: State) {
+  claim state.app.editor == old state.app.editor
+  claim if succeeds {
+    state.is_saved()
+  } else {
+    any Console.print(printed) returned _ { printed == storage.encode(state.app.editor.run.show) }
+  }
+
   save_changes(folder, edit state) catch e {
     Console.print(storage.encode(state.app.show()))
     fail Failure { message: "can't save the show, so it's printed above: {e}" }
@@ -86,6 +112,9 @@ fn save_at_exit(folder: Path, edit state: State) {
 }
 
 fn run(folder: Path, wants_example: Bool) -> ui.Ending {
+  claim after run_on_screen returned _ { save_at_exit called }
+  claim if succeeds { save_at_exit returned _ }
+
   io.make_folders(folder) catch e { fail Failure { message: "can't make the folder: {e}" } }
 
   // Two copies would each save over the other's work.

@@ -8,6 +8,9 @@ import ./sheet
 import ./styles
 
 pub fn show(edit app: App) {
+  // No key changes the show without main noticing that it needs saving.
+  claim app.editor.follows(old app.editor)
+
   // Tab is taken here because it would otherwise move the focus.
   ui.intercept_keys(event => {
     app.notice.clear()
