@@ -10,6 +10,41 @@ pub const left = "\x1b[D"
 pub const home = "\x1b[H"
 pub const backspace = "\x7f"
 
+// Some of these fill in a whole form, since single keys would seldom get through one.
+pub const commands = [
+  " ",
+  "       ",
+  "1",
+  "2",
+  "3",
+  "4",
+  "r",
+  "c",
+  "a",
+  "x",
+  "f",
+  "u",
+  "[",
+  "]",
+  "d",
+  "s",
+  "\r",
+  "\t",
+  "\x1b[Z",
+  "\x1b",
+  up,
+  down,
+  left,
+  home,
+  backspace,
+  "sAlley\r3\r3\rn\r",
+  "owire\r1\r0\r\r",
+  "owire\r2\r1\r6\r",
+  "ggate\r0\r1\r3\r",
+  "aCurl\r3\r2\r0\r0\r9\r1\r1\r",
+  "aGreens\r5\r",
+]
+
 pub data Driver { app: App, session: ui.Session }
 
 pub fn Driver.new(take show: Show) -> Driver {

@@ -4,6 +4,10 @@ import extra/tui
 import server/scenarios {
   HostProcess, becomes_true, main_host, read_file, run_command, start_command, write_file,
 }
+import ./driver { Driver, commands }
+import ./helpers { lane, wire }
+import ./rehearsal { Rehearsal }
+import ./sheet
 
 fn screen(running: HostProcess) -> Text {
   var pane = tui.Pane.new(80, 24, 0)
@@ -57,6 +61,54 @@ test "work is saved as it goes, so a kill doesn't lose it" with scenarios {
     _ = first.wait_for_exit(1s)
     expect saved_sheet().contains("BEGIN Bow")
     press(start("parade"), "", "Cue 2 of 2: BEGIN Bow")
+  })
+}
+
+fn expect_saved(show: Show) {
+  expect read_file("parade/show.json") == storage.encode(show)
+  expect saved_sheet() == sheet.text(Rehearsal(show))
+}
+
+// A driver is given the same keys, to say what the show should be.
+test "whatever is typed is in the folder a quarter of a second later" (choices: [u8; 12])
+    with scenarios {
+  scenarios.run(main, autostart: false, () => {
+    var driver = Driver(lane([wire(8)], "5 b 3"))
+    write_file("parade/show.json", storage.encode(driver.app.show()))
+    running = start("parade")
+    press(running, "", "Poses")
+    for choice in choices {
+      keys = commands[choice % commands.size]
+      _ = driver.press(keys)
+      running.type_text(keys)
+      _ = tasks.sleep(251ms)
+      expect_saved(driver.app.show())
+    }
+  })
+}
+
+test "a change is saved if a signal comes before the next save is due" with scenarios {
+  scenarios.run(main, autostart: false, () => {
+    write_file("parade/show.json", storage.encode(lane([], "")))
+    running = start("parade")
+    _ = tasks.sleep(300ms)
+    running.type_text("r")
+    _ = tasks.sleep(10ms)
+    expect_saved(lane([], ""))
+    running.signal(each(:term, :hup, :int, :quit))
+    _ = running.wait_for_exit(6s)
+    expect_saved(lane([], "r"))
+  })
+}
+
+test "a sheet that's out of date is replaced, though no key is pressed" with scenarios {
+  scenarios.run(main, autostart: false, () => {
+    show = lane([wire(8)], "20")
+    write_file("parade/show.json", storage.encode(show))
+    write_file("parade/cue-sheet.txt", "CUE SHEET: READY\n")
+    _running = start("parade")
+    _ = tasks.sleep(300ms)
+    expect_saved(show)
   })
 }
 

@@ -1,4 +1,4 @@
-import ./driver { Driver, backspace, down, home, left, screen_after, up }
+import ./driver { Driver, backspace, commands, down, home, left, screen_after }
 import ./example
 import ./helpers { lane, steps, wire }
 import ./show { Show }
@@ -55,41 +55,6 @@ test "a key plans the rest of the walk, or says how far it got" {
   expect driver.app.show().steps == steps("5 b 7 u 8") and driver.app.editor.cursor == 2
   expect screen_after(lane([wire(8, :headroom(4))], ""), "a").contains("gets past Lane 6.40 m")
 }
-
-// Some of these fill in a whole form, since single keys would seldom get through one.
-const commands = [
-  " ",
-  "       ",
-  "1",
-  "2",
-  "3",
-  "4",
-  "r",
-  "c",
-  "a",
-  "x",
-  "f",
-  "u",
-  "[",
-  "]",
-  "d",
-  "s",
-  "\r",
-  "\t",
-  "\x1b[Z",
-  "\x1b",
-  up,
-  down,
-  left,
-  home,
-  backspace,
-  "sAlley\r3\r3\rn\r",
-  "owire\r1\r0\r\r",
-  "owire\r2\r1\r6\r",
-  "ggate\r0\r1\r3\r",
-  "aCurl\r3\r2\r0\r0\r9\r1\r1\r",
-  "aGreens\r5\r",
-]
 
 test "whatever is typed, unmeasured wires are on the sheet, and undo leads back to the start" (
   choices: [u8; 40],
