@@ -131,6 +131,9 @@ pub fn Form.editing(item: Item, show: Show) -> Form {
 
 // Returns the show as it would be with the form filled in.
 pub fn Form.apply(self, show: Show) -> Show {
+  // Every cue stays at its pace number, whatever is changed around it.
+  claim if succeeds { result.steps == show.steps }
+
   match @item {
     :street(index) => Show { ..show, streets: @put(show.streets, index, @street(show, index)) }
     :overhead(street, index) | :gap(street, index) => {

@@ -1,6 +1,8 @@
+import random
 import ./example
 import ./helpers { lane, wire }
 import ./rehearsal { Rehearsal }
+import ./samples
 import ./sheet
 
 fn filled(take form: Form, values: [Str]) -> Form {
@@ -12,6 +14,67 @@ test "a form that's left as it was changes nothing" {
   show = example.show()
   for item in map_items(show) + [:pose(1), :team(1), :settings] {
     expect Form.editing(item, show).apply(show) == show
+  }
+}
+
+test "saving any form as it was loses nothing" (seed: u64) {
+  var rng = random.new(seed)
+  town = samples.town(edit rng)
+  streets = town.streets.map(street => Street {
+    ..street,
+    obstacles: street.obstacles.sorted_by(each => each.at),
+  })
+
+  show = Show { ..town, streets, steps: samples.careless_walk(edit rng, town) }
+  for item in map_items(show) + [:pose(show.first_pose), :team(show.first_team), :settings] {
+    expect Form.editing(item, show).apply(show) == show
+  }
+}
+
+// Fills in a form by its labels, as the director does.
+fn labeled(take form: Form, values: [(Str, Str)]) -> Form {
+  for (label, value) in values {
+    edit field = form.fields.first_where(each => each.label == label) else panic("no {label}")
+    field.value = value
+  }
+
+  form
+}
+
+test "each figure of a pose goes where its label says" {
+  form = labeled(Form.adding(:pose(3)), [
+    ("Name", "Kneel"),
+    ("Height (m)", "1"),
+    ("Width (m)", "2"),
+    ("Reach ahead (m)", "3"),
+    ("Reach behind (m)", "4"),
+    ("Effort per pace", "5"),
+    ("Time per pace (s)", "6"),
+    ("Time to get into it (s)", "7"),
+  ])
+
+  shape = Shape { height: 1, width: 2, ahead: 3, behind: 4 }
+  expect form.apply(Show.new()).poses
+    == Show.new().poses + [Pose { name: "Kneel", shape, effort: 5, pace_time: 6, change_time: 7 }]
+}
+
+test "each setting goes where its label says" {
+  form = labeled(Form.editing(:settings, Show.new()), [
+    ("Length of a pace (m)", "1"),
+    ("Safety margin (m)", "2"),
+    ("Time for a rest (s)", "3"),
+    ("Effort regained per rest", "4"),
+    ("Time for a handover (s)", "5"),
+    ("Regained per pace off duty", "6"),
+  ])
+
+  expect form.apply(Show.new()).settings == Settings {
+    pace: 1,
+    margin: 2,
+    rest_time: 3,
+    rest_recovery: 4,
+    handover_time: 5,
+    relief_recovery: 6,
   }
 }
 

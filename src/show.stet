@@ -74,8 +74,31 @@ fn renumbered(index: Size, removed: Size) -> Size {
   if index > removed { index - 1 } else { index }
 }
 
+// Whether the two shows have the same walk, with the same poses and teams, whatever their indexes.
+spec fn has_same_walk(a: Show, b: Show) -> Bool {
+  a.poses[a.first_pose] == b.poses[b.first_pose]
+    and a.teams[a.first_team] == b.teams[b.first_team]
+    and a.steps.size == b.steps.size
+    and every index, step in a.steps {
+      match step {
+        :change(pose) =>
+          b.steps[index] is :change(other) and b.poses.get(other) == a.poses.get(pose)
+        :hand_over(team) =>
+          b.steps[index] is :hand_over(other) and b.teams.get(other) == a.teams.get(team)
+        :pace | :rest => b.steps[index] == step
+      }
+    }
+}
+
 // Returns none if the walk uses the pose.
 pub fn Show.without_pose(self, removed: Size) -> Show? {
+  claim (result is none) == (@first_pose == removed or @steps.has(:change(removed)))
+  claim if result is some(fewer) {
+    has_same_walk(self, fewer)
+      and fewer.poses == @poses.without(removed)
+      and (fewer.streets, fewer.teams, fewer.settings) == (@streets, @teams, @settings)
+  }
+
   if @first_pose == removed or @steps.has(:change(removed)) { return none }
   var poses = copy @poses
   _ = poses.remove(removed)
@@ -90,6 +113,13 @@ pub fn Show.without_pose(self, removed: Size) -> Show? {
 
 // Returns none if the walk uses the team.
 pub fn Show.without_team(self, removed: Size) -> Show? {
+  claim (result is none) == (@first_team == removed or @steps.has(:hand_over(removed)))
+  claim if result is some(fewer) {
+    has_same_walk(self, fewer)
+      and fewer.teams == @teams.without(removed)
+      and (fewer.streets, fewer.poses, fewer.settings) == (@streets, @poses, @settings)
+  }
+
   if @first_team == removed or @steps.has(:hand_over(removed)) { return none }
   var teams = copy @teams
   _ = teams.remove(removed)
