@@ -1,4 +1,5 @@
 import ./helpers { lane, steps, wire }
+import ./show { Settings }
 
 fn editor_at(cursor: Size, walk: Str) -> Editor {
   var editor = Editor(lane([wire(8)], walk))
@@ -61,4 +62,41 @@ test "a wire that's measured again flags the walk that used to clear it" {
   expect editor.run.is_ready()
   editor.replace_show(lane([wire(8, :headroom(5.3))], "5 b 7 u 8"))
   expect not editor.run.is_ready() and editor.cues[2].flags == [:hazard(1)]
+}
+
+type Command = forward | back | go_home | rest | bow | erase | cut | widen_margin | undo
+
+test "undo goes back through every change in turn, and takes a run of paces as one" (
+  commands: [Command; 30],
+) {
+  var editor = editor_at(2, "3 b 2")
+  var history = List<(Show, Size)>(), was_pacing = false
+  for command in commands {
+    (before, cursor) = (copy editor.run.show, editor.cursor)
+    match command {
+      :forward => _ = editor.forward()
+      :back => editor.back()
+      :go_home => editor.go_to(0)
+      :rest => editor.insert(:rest)
+      :bow => editor.insert(:change(1))
+      :erase => editor.erase()
+      :cut => editor.replace_rest([])
+      :widen_margin => {
+        settings = Settings { ..before.settings, margin: before.settings.margin + 0.01 }
+        editor.replace_show(Show { ..before, settings })
+      }
+      :undo => {
+        expected = history.pop()
+        expect editor.undo() == (expected is not none)
+        expect (editor.run.show, editor.cursor) == (expected else (before, cursor))
+        was_pacing = false
+        continue
+      }
+    }
+
+    if editor.run.show == before { continue }
+    is_pacing = command is :forward or (command is :erase and before.steps[cursor - 1] is :pace)
+    if not (is_pacing and was_pacing) { history.push((before, cursor)) }
+    was_pacing = is_pacing
+  }
 }

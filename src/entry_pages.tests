@@ -61,6 +61,15 @@ test "a handover goes to the team that has the most left" {
   expect screen.contains("HAND OVER to Greens")
 }
 
+test "a handover passes over a later team that has less" {
+  screen = screen_after(lane([], ""), "\t\t\taGreens\r199\r\t\t\tc")
+  expect screen.contains("HAND OVER to Blues")
+}
+
+test "another team can be the one that starts" {
+  expect screen_after(lane([], "2"), "\t\t\t{down}s\t\t\t").contains("Blues walk 2 paces")
+}
+
 test "a team that's alone can't hand over" {
   expect screen_after(lane([], ""), "\t\t\t{down}d\t\t\tc").contains("There's no other team")
 }

@@ -1,7 +1,9 @@
+import random
 import ./clearance { Limit }
 import ./example
 import ./helpers { lane, steps, wire }
 import ./route { Obstacle, Street }
+import ./samples
 import ./show { Pose, Settings, Team }
 
 fn planned(take show: Show) -> Rehearsal {
@@ -129,4 +131,23 @@ test "a plan is never flagged, finishes if any walk can, and takes the least eff
   for index, step in run.show.steps { spent += run.states[index].effort(step, run.show) }
   found: Int? = if run.is_ready() { spent } else { none }
   expect found == model_effort(poses, obstacles, max(stamina[0], stamina[1]) + 1)
+}
+
+test "after any start on any streets, a plan is only flagged for what's unmeasured" (seed: u64) {
+  var rng = random.new(seed)
+  town = samples.town(edit rng)
+  start = samples.careless_walk(edit rng, town).first_items(rng.below(8))
+  run = planned(Show { ..town, steps: start })
+
+  // Carriers who were overtired already may stay so while they rest.
+  for index in start.size..run.show.steps.size {
+    for flag in run.flags[index] {
+      expect match flag {
+        :hazard(at) => run.hazards[at].limit is :unmeasured
+        :overtired =>
+          index > 0 and run.flags[index - 1].has(:overtired) and run.show.steps[index] is :rest
+        :past_end => false
+      }
+    }
+  }
 }

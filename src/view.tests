@@ -1,6 +1,8 @@
+import random
 import ./driver { Driver, backspace, commands, down, home, left, screen_after }
 import ./example
 import ./helpers { lane, steps, wire }
+import ./samples
 import ./show { Show }
 
 test "keys add paces, changes, rests and handovers" {
@@ -14,6 +16,23 @@ test "keys add paces, changes, rests and handovers" {
 test "walking into a wire is flagged at once" {
   expect not screen_after(lane([wire(8)], "7"), " ").contains("!!")
   expect screen_after(lane([wire(8)], "8"), " ").contains("!! TOO TALL by 1.75 m for wire")
+}
+
+test "the screen shows every warning of the step just taken, and the verdict" (seed: u64) {
+  var rng = random.new(seed)
+  town = samples.town(edit rng)
+  var driver = Driver(Show { ..town, steps: samples.careless_walk(edit rng, town) })
+  screen = driver.press(left.repeat(rng.below(4)))
+  editor = driver.app.editor
+  lines = screen.lines().map(line => "{line.trim_prefix("│").trim_suffix("│").trim()}")
+  cue = lines.find_where(line => line.starts_with("Cue ") or line == "At the start")
+    else panic("no cue")
+  shown = lines[cue + 1..].filter(line => line.starts_with("!! "))
+
+  // U+FEFF takes no cell on the screen.
+  expect shown == editor.flags()
+    .map(flag => sheet.warning(editor.run, editor.cursor - 1, flag).replace("\u{feff}", ""))
+  expect screen.lines().last()?.trim() == sheet.verdict(editor.run)
 }
 
 test "a bow is put into a walk that's already finished" {
