@@ -69,6 +69,7 @@ spec fn covers(cues: [Cue], count: Int) -> Bool {
     and every index in 1..cues.size { cues[index - 1].end == cues[index].first }
 }
 
+// Whether the cues tell the whole walk, and nothing else.
 pub spec fn are_cues_of(cues: [Cue], run: Rehearsal) -> Bool {
   covers(cues, run.show.steps.size) and every cue in cues { is_faithful(cue, run) }
 }

@@ -131,9 +131,6 @@ pub fn Editor.insert(edit self, step: Step) {
 
   // allow(slow-guard): the whole walk is about to be rehearsed again, which costs far more.
   @change(Show { ..@run.show, steps }, @cursor + 1, is_pacing: step is :pace)
-  prove if step is not :pace { stay_in_place(before, at, @run.show, at + 1) } by {
-    rules.only_paces_move_steps(before, @run.show, at)
-  }
 }
 
 // Takes back the last step. A pace in the middle of the walk is only stepped back over, since

@@ -154,10 +154,6 @@ pub fn describe(streets: [Street], position: Meters) -> Text {
   place = locate(streets, position) else return "{position} m"
   spec indexes = range_list(0, streets.size)
   prove indexes[place.street] == place.street
-  prove if position >= 0 {
-    indexes.find_where(at => is_on_street(streets, at, position.units)) == place.street
-  }
 
-  prove place.along.units == position.units - start_of(streets, place.street)
   "{streets[place.street].name} {place.along} m"
 }

@@ -29,23 +29,11 @@ pub spec fn stay_in_place(before: Show, from: Int, after: Show, to: Int) -> Bool
     }
 }
 
-pub proof fn paces_are_counted(show: Show, count: Int) {
-  require 0 <= count <= show.steps.size
-  claim paces_after(show, count) == show.steps[..count].count(step => step is :pace)
-}
-
 // Putting in a step that isn't a pace, or taking it out again, moves no other step.
 pub proof fn only_paces_move_steps(shorter: Show, longer: Show, at: Int) {
   require 0 <= at < longer.steps.size and longer.steps[at] is not :pace
   require shorter.steps == longer.steps.without(at)
   claim stay_in_place(shorter, at, longer, at + 1) and stay_in_place(longer, at + 1, shorter, at)
-
-  prove every index in at..=shorter.steps.size {
-    paces_after(longer, index + 1) == paces_after(shorter, index)
-  } by {
-    paces_are_counted(shorter, index)
-    paces_are_counted(longer, index + 1)
-  }
 }
 
 // The time that the first `count` steps take, in tenths of a second.

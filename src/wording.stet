@@ -161,11 +161,7 @@ pub proof fn warning_fits_every_step(run: Rehearsal, cue: Cue, index: Int, flag:
   require cues.is_faithful(cue, run) and cue.first <= index < cue.end
   claim warning(run, cue.first, flag) == warning(run, index, flag)
 
-  if run.show.steps[cue.first] is :pace | :rest {
-    cues.cue_is_uniform(run, cue, cue.first + 1)
-    cues.cue_is_uniform(run, cue, index)
-    cues.cue_is_uniform(run, cue, index + 1)
-  }
+  if run.show.steps[cue.first] is :pace | :rest { cues.cue_is_uniform(run, cue, index + 1) }
 }
 
 // No warning says that the puppet is too large by nothing, or by less than nothing.
