@@ -3,7 +3,7 @@ import ./editor { Editor }
 import ./forms { Form, Item }
 import ./planner
 import ./route
-import ./show { Show }
+import ./show { Show, has_same_walk }
 
 const no_streets = "Add a street first, on the Map page."
 
@@ -136,6 +136,8 @@ pub fn App.edit_selected(edit self) {
 }
 
 pub fn App.delete_selected(edit self) {
+  claim has_same_walk(old @editor.run.show, @editor.run.show)
+
   item = @selected() else return
   changed =
     forms.delete(@show(), item) else return @notice.add("The walk uses that {item.title()}.")
@@ -145,6 +147,8 @@ pub fn App.delete_selected(edit self) {
 
 // Saves the form and closes it, or else returns the field that has to be corrected.
 pub fn App.submit_form(edit self) -> Size? {
+  claim @editor.run.show.steps == (old @editor.run.show).steps
+
   edit form = @form else return none
   changed = form.apply(@editor.run.show) catch invalid {
     form.error = invalid.message

@@ -130,6 +130,16 @@ test "a file that isn't a show is left alone" with scenarios {
   })
 }
 
+test "a show.json that can't be opened isn't taken to be missing" with scenarios {
+  scenarios.run(main, autostart: false, () => {
+    write_file("parade/show.json/notes.txt", "keep")
+    write_file("parade/cue-sheet.txt", "an earlier sheet")
+    result = run_command("parade")
+    expect result.exit_code == 1 and result.stderr.contains("can't read show.json")
+    expect saved_sheet() == "an earlier sheet"
+  })
+}
+
 test "the example doesn't replace a show" with scenarios {
   scenarios.run(main, autostart: false, () => {
     write_file("parade/show.json", storage.encode(Show.new()))

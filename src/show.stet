@@ -75,7 +75,7 @@ fn renumbered(index: Size, removed: Size) -> Size {
 }
 
 // Whether the two shows have the same walk, with the same poses and teams, whatever their indexes.
-spec fn has_same_walk(a: Show, b: Show) -> Bool {
+pub spec fn has_same_walk(a: Show, b: Show) -> Bool {
   a.poses[a.first_pose] == b.poses[b.first_pose]
     and a.teams[a.first_team] == b.teams[b.first_team]
     and a.steps.size == b.steps.size

@@ -12,6 +12,13 @@ fn sheet_file(folder: Path) -> Path { "{folder}/cue-sheet.txt" }
 // Returns none only if the folder has no show. One that can't be read is a failure, so that it's
 // never saved over.
 pub fn load(folder: Path) -> Show? {
+  claim if succeeds and result is none { io.read failed io.Error { reason: :missing, .. } }
+  claim if succeeds and result is some(show) {
+    any io.read(path, _) returned bytes {
+      path == show_file(folder) and json.decode_saved<Show>(bytes) == show
+    }
+  }
+
   bytes = io.read(show_file(folder)) catch io.Error { reason: :missing, .. } { return none }
   json.decode_saved<Show>(bytes)
 }
