@@ -39,13 +39,30 @@ Tab and Shift-Tab turn the pages, `u` undoes, and `q` quits. Each page lists its
 | `x` | Cuts off the rest of the walk |
 
 ## What's proved
-- If the puppet would touch an obstacle or a wall on the map at any point of a step, that step is flagged. In a change of pose, that holds for the larger of the two shapes in every direction.
-- Every step under an unmeasured obstacle is flagged, whatever the pose.
-- A step is flagged as overtired exactly when it leaves the carrying team past its stamina.
-- The cues cover every step once, in order, and carry all of their steps' flags. Each cue's times are the exact sum of the paces, changes, rests and handovers up to there.
-- A walk counts as ready only if it reaches the end of a route, no step is flagged and no height on the map is unmeasured.
+**The walk**
+- The sheet says READY only if the walk reaches the end, every height is measured, nobody is overtired, and the puppet touches no wall or obstacle on your map at any point of any step. It does say READY if the walk reaches the end, every height is measured and no step is flagged.
+- A step is flagged exactly when it doesn't keep the margin from something on the map, passes under something unmeasured, leaves the carrying team past its stamina, or is a pace from the route's end or beyond. A change of pose is checked as the larger of its two shapes in every direction.
+- The cues cover every step once, in order. Each has its own steps' flags, once each, and no others.
+
+**The sheet**
+- The verdict and its reasons, the four subtotals and their total, and the list of unmeasured heights are right, word for word.
+- So is every cell of the table: From and To are the exact sums of the steps up to there, Where names the street that the puppet is on, and What has the right team, pose and number of paces.
+- Each warning names the right obstacle or team. Its "by so many meters" is exactly what's missing to keep the margin, in every step that it's about.
+
+**Editing and saving**
+- The cues that the editor holds are always those of the show as it is now.
+- Inserting or erasing a step leaves every later step at its pace number. No form changes the steps, and deleting a pose or a team leaves the walk with the same ones.
+- No key changes the show without marking it as unsaved. Each autosave then writes the show and its sheet, or notes the failure. So does the save when you quit, which prints the show if it fails.
+- Nothing is saved until the folder has been locked, and any `show.json` in it has been read.
+
+The proofs are about calls that return, so they don't rule out a panic, such as from a sum that overflows. They take the libraries' word for what a file call does.
 
 ## What's only tested
-Turning those results into the sheet's words and the screen, the look-ahead advice, the forms, undo, and saving, including through crashes and a full disk. The planner is compared with a plain search on small routes, and its steps are then checked like your own. Ranges, and that a walk only uses poses and teams that exist, are checked at run time.
+- Lining up the table's cells into lines of text, which also puts each cue's warnings under the right line. The whole printed sheet is compared with a plain version on generated shows, as is where one cue ends and the next begins.
+- That a save comes within a quarter of a second and after a signal, what's left after a crash or on a full disk, that the lock keeps a second copy out, and that a saved show reads back the same.
+- The screen, including its warnings and NOT SAVED, the look-ahead advice, reading the forms, and undo.
+- The planner, which is compared with a plain search on small routes. Its steps are then checked like your own.
+
+Ranges, and that a walk only uses poses and teams that exist, are checked at run time.
 
 The puppet is treated as a box on a straight route, so the room to turn a corner isn't checked. NOTES.md has the finer rules.
