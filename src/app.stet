@@ -137,6 +137,7 @@ pub fn App.edit_selected(edit self) {
 
 pub fn App.delete_selected(edit self) {
   claim has_same_walk(old @editor.run.show, @editor.run.show)
+  claim @editor.follows(old @editor)
 
   item = @selected() else return
   changed =
@@ -148,6 +149,7 @@ pub fn App.delete_selected(edit self) {
 // Saves the form and closes it, or else returns the field that has to be corrected.
 pub fn App.submit_form(edit self) -> Size? {
   claim @editor.run.show.steps == (old @editor.run.show).steps
+  claim @editor.follows(old @editor)
 
   edit form = @form else return none
   changed = form.apply(@editor.run.show) catch invalid {

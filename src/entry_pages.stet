@@ -32,6 +32,8 @@ const team_columns = [
 ]
 
 pub fn map_page(edit app: App) {
+  claim app.editor.follows(old app.editor)
+
   ui.row(height: :fill, () => {
     ui.panel(
       "Map: {route.length(app.show().streets)} m",
@@ -60,6 +62,8 @@ pub fn map_page(edit app: App) {
 }
 
 pub fn puppet_page(edit app: App) {
+  claim app.editor.follows(old app.editor)
+
   ui.panel("Poses, in meters and seconds", () => item_table(edit app, pose_columns))
   if ui.is_pressed(:char('a')) { app.form = Form.adding(:pose(app.show().poses.size)) }
   if ui.is_pressed(:char('s')) { app.start_with_selected() }
@@ -68,6 +72,8 @@ pub fn puppet_page(edit app: App) {
 }
 
 pub fn crew_page(edit app: App) {
+  claim app.editor.follows(old app.editor)
+
   ui.panel("Teams of carriers", () => item_table(edit app, team_columns))
   if ui.is_pressed(:char('a')) { app.form = Form.adding(:team(app.show().teams.size)) }
   if ui.is_pressed(:char('s')) { app.start_with_selected() }
@@ -76,6 +82,8 @@ pub fn crew_page(edit app: App) {
 }
 
 pub fn settings_page(edit app: App) {
+  claim app.editor.follows(old app.editor)
+
   ui.panel("Settings", height: :fill, () => {
     for field in Form.editing(:settings, app.show()).fields {
       ui.label("{field.label.pad_start(27)}  {field.value}")
@@ -97,6 +105,8 @@ fn shared_keys() {
 }
 
 fn item_table(edit app: App, columns: [ui.TableColumn]) {
+  claim app.editor.follows(old app.editor)
+
   items = app.items()
   app.row = ui.table_list("items", columns, items.size, app.row, (row, column) => {
     (texts, style) = cells(app.show(), items[row])
@@ -133,6 +143,8 @@ fn cells(show: Show, item: Item) -> (List<Text>, Style) {
 }
 
 pub fn form_dialog(edit app: App) {
+  claim app.editor.follows(old app.editor)
+
   opened = app.form else return
   title = "{if opened.is_new { "New" } else { "Edit" }} {opened.item.title()}"
   ui.dialog("form", title, width: :fixed(66), () => {
@@ -149,6 +161,8 @@ pub fn form_dialog(edit app: App) {
 
 // Returns true when Enter is pressed in the last field.
 fn form_fields(edit app: App) -> Bool {
+  claim app.editor.follows(old app.editor)
+
   edit form = app.form else return false
   var is_done = false
   count = form.fields.size

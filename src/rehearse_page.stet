@@ -12,6 +12,8 @@ import ./styles
 import ./units { clock }
 
 pub fn show(edit app: App) {
+  claim app.editor.follows(old app.editor)
+
   handle_keys(edit app)
 
   state = app.editor.state()
@@ -52,6 +54,8 @@ pub fn show(edit app: App) {
 
 // These come before the lists, which would otherwise take Home and End.
 fn handle_keys(edit app: App) {
+  claim app.editor.follows(old app.editor)
+
   if ui.is_pressed(:char(' ')) or ui.is_pressed(:right) { app.walk() }
   for index, digit in "123456789".bytes {
     if ui.is_pressed(:char(Char(digit))) { app.change_pose(index) }
@@ -100,6 +104,8 @@ fn current_cue(editor: Editor) {
 }
 
 fn pose_list(edit app: App) {
+  claim app.editor.follows(old app.editor)
+
   poses = app.show().poses
   state = app.editor.state()
   app.row = ui.list("poses", poses.size, app.row, takes_focus: false, index => {
