@@ -1,6 +1,5 @@
 // A slow, plain cue sheet, worked out from SPEC.md and NOTES.md. It calls none of the program's
 // code, so keep it that way. Lengths are in centimeters and times in tenths of a second.
-import arrays
 import ./clearance { Limit }
 import ./show { Pose, Show, Step }
 
@@ -171,7 +170,7 @@ fn place_at(show: Show, position: Int) -> (Int, Text) {
 // The puppet is grown by the margin on every side, and then only has to keep from overlapping.
 fn warning(show: Show, thing: Thing, poses: [Pose; 2], from: Int, to: Int) -> Text? {
   margin = show.settings.margin.units
-  [a, b] = arrays.map(poses, pose => pose.shape)
+  (a, b) = (poses[0].shape, poses[1].shape)
   if to + max(a.ahead, b.ahead).units + margin <= thing.from { return none }
   if from - max(a.behind, b.behind).units - margin >= thing.to { return none }
 
