@@ -40,6 +40,35 @@ test "a bow is put into a walk that's already finished" {
   expect screen.lines().last()?.trim() == "READY"
 }
 
+fn instructions(app: App) -> List<Text> {
+  app.editor.cues.map(cue => sheet.instruction(app.editor.run, cue))
+}
+
+test "a bow that's begun earlier isn't ended where it used to begin" {
+  var driver = Driver(lane([wire(8)], "8 b 4 u 8"))
+  expect driver.press("{home}     2").lines().last()?.trim() == "READY"
+  expect instructions(driver.app)[1..6] == [
+    "BEGIN Bow",
+    "Reds walk 3 paces, Bow",
+    "HOLD Bow",
+    "Reds walk 4 paces, Bow",
+    "END Bow, back to Upright",
+  ]
+}
+
+test "what's left of an erased bow begins nothing" {
+  var driver = Driver(lane([], "b 2 u"))
+  _ = driver.press("{home} {backspace}")
+  expect instructions(driver.app) == ["Reds walk 2 paces, Upright", "HOLD Upright"]
+}
+
+test "a team that took over earlier isn't handed the puppet again" {
+  var driver = Driver(lane([], "2 blues"))
+  _ = driver.press("{home}c")
+  expect instructions(driver.app)
+    == ["HAND OVER to Blues", "Blues walk 2 paces, Upright", "WAIT, Blues keep carrying"]
+}
+
 test "the rest of the walk can be cut, and brought back" {
   var driver = Driver(lane([], "5 b 3"))
   _ = driver.press("{home}]x")
