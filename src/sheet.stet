@@ -4,7 +4,7 @@ import ./clearance { spare_room }
 import ./cues { Cue }
 import ./rehearsal { Flag, Rehearsal }
 import ./route
-import ./rules { tenths_on }
+import ./rules { pose_after, team_after, tenths_on }
 import ./show { Step }
 import ./units { Seconds, clock }
 import ./wording
@@ -188,6 +188,18 @@ fn warnings(run: Rehearsal, cue: Cue) -> Text {
 pub fn instruction(run: Rehearsal, cue: Cue) -> Text {
   claim if cues.is_faithful(cue, run) {
     result == wording.instruction(run.show, cue.first, cue.end)
+  }
+
+  // The crew is told to begin or end a pose just where the change was checked, as two shapes.
+  claim if cues.is_faithful(cue, run) and run.show.steps[cue.first] is :change(_) {
+    (result.starts_with("BEGIN ") or result.starts_with("END "))
+      == (pose_after(run.show, cue.first) != pose_after(run.show, cue.end))
+  }
+
+  // It's told to hand over just where another team takes the puppet.
+  claim if cues.is_faithful(cue, run) and run.show.steps[cue.first] is :hand_over(_) {
+    result.starts_with("HAND OVER ")
+      == (team_after(run.show, cue.first) != team_after(run.show, cue.end))
   }
 
   prove if cues.is_faithful(cue, run) and run.show.steps[cue.first] is :pace {
