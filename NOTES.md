@@ -26,7 +26,7 @@
 - The planner takes the least effort, then the least time for its paces and changes. It changes carriers or rests before a harder pose if it can, and doesn't look for the fewest breaks.
 - The planner and the advice don't bow for an unmeasured obstacle, since no pose is known to clear it.
 - The sheet's BEGIN and END treat the first pose in the list as the usual one.
-- If an edit leaves a change into the pose that the puppet is already in, it stays in the walk, takes its time and effort, and is printed like any other, as in "BEGIN Upright".
+- If an edit leaves a change into the pose that the puppet is already in, or a handover to the team that's already carrying, it stays in the walk and takes its time and effort. The sheet says "HOLD Bow" or "WAIT, Blues keep carrying".
 - A corner is named as the start of the next street, and a place past the route's end as further along the last street.
 - "TOO WIDE by" is for both sides together. Like "TOO TALL by", it includes the margin.
 - A pose or a team that the walk uses can't be deleted. A street can't be made too short for its obstacles, and deleting it deletes them.

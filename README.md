@@ -47,6 +47,7 @@ Tab and Shift-Tab turn the pages, `u` undoes, and `q` quits. Each page lists its
 **The sheet**
 - The verdict and its reasons, the four subtotals and their total, and the list of unmeasured heights are right, word for word.
 - So is every cell of the table: From and To are the exact sums of the steps up to there, Where names the street that the puppet is on, and What has the right team, pose and number of paces.
+- A change says BEGIN or END only if it's into another pose, and a handover says HAND OVER only if it's to another team.
 - Each warning names the right obstacle or team. Its "by so many meters" is exactly what's missing to keep the margin, in every step that it's about.
 
 **Editing and saving**

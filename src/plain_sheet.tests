@@ -55,12 +55,19 @@ pub fn lines(show: Show) -> List<Text> {
         spent[team] += max(before.effort, show.poses[next].effort)
         ending: Text = if pose == 0 { "" } else { "END {before.name}, " }
         row.cells[5] = "{ending}{if pose != 0 and next == 0 { "back to" } else { "BEGIN" }} {show.poses[next].name}"
+        if next == pose { row.cells[5] = "HOLD {before.name}" }
         pose = next
         ("changes", show.poses[next].change_time.units)
       }
       :hand_over(next) => {
+        name = show.teams[next].name
+        row.cells[5] = if next == team {
+          "WAIT, {name} keep carrying"
+        } else {
+          "HAND OVER to {name}"
+        }
+
         team = next
-        row.cells[5] = "HAND OVER to {show.teams[next].name}"
         ("handovers", show.settings.handover_time.units)
       }
       :rest => {

@@ -213,6 +213,9 @@ pub fn instruction(run: Rehearsal, cue: Cue) -> Text {
   count = cue.end - cue.first
   match run.show.steps[cue.first] {
     :pace => "{team} walk {count.with_noun("pace", "paces")}, {pose}"
+    // An edit further back can leave a change or a handover with nothing to do but take its time.
+    :change(next) if next == state.pose => "HOLD {pose}"
+    :hand_over(next) if next == state.team => "WAIT, {team} keep carrying"
     // The first pose in the list is the usual one, which the others begin from and end in.
     :change(next) if state.pose == 0 => "BEGIN {run.show.poses[next].name}"
     :change(0) => "END {pose}, back to {run.show.poses[0].name}"

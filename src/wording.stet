@@ -88,12 +88,19 @@ pub spec fn instruction(show: Show, first: Int, end: Int) -> [u8] {
       team_name(show, first) + " walk " + paces + ", " + pose_name(show, first)
     }
     some(:change(_)) => {
+      if pose_after(show, first) == pose_after(show, end) { return "HOLD " + pose_name(show, end) }
       if pose_after(show, first) == 0 { return "BEGIN " + pose_name(show, end) }
       next: [u8] = if pose_after(show, end) == 0 { ", back to " } else { ", BEGIN " }
       "END " + pose_name(show, first) + next + pose_name(show, end)
     }
     some(:rest) => "REST"
-    some(:hand_over(_)) => "HAND OVER to " + team_name(show, end)
+    some(:hand_over(_)) => {
+      if team_after(show, first) != team_after(show, end) {
+        return "HAND OVER to " + team_name(show, end)
+      }
+
+      "WAIT, " + team_name(show, end) + " keep carrying"
+    }
     none => ""
   }
 }
