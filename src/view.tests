@@ -104,6 +104,13 @@ test "a key plans the rest of the walk, or says how far it got" {
   expect screen_after(lane([wire(8, :headroom(4))], ""), "a").contains("gets past Lane 6.40 m")
 }
 
+test "a plan that changes nothing doesn't offer to take back the edit before it" {
+  var driver = Driver(lane([wire(8, :headroom(9))], ""))
+  screen = driver.press("a\t{down}\r\r\r\r\x158\r\x1b[Za")
+  expect driver.app.show() == lane([wire(8, :headroom(8))], "20")
+  expect screen.lines().last()?.trim() == "The walk already follows the plan, so nothing changed."
+}
+
 test "whatever is typed, unmeasured wires are on the sheet, and undo leads back to the start" (
   choices: [u8; 40],
   columns: u8,
