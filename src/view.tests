@@ -111,6 +111,21 @@ test "a plan that changes nothing doesn't offer to take back the edit before it"
   expect screen.lines().last()?.trim() == "The walk already follows the plan, so nothing changed."
 }
 
+test "whenever a notice offers u, it takes back just what the last key did" (choices: [u8; 20]) {
+  var driver = Driver(lane([wire(8)], "5 b 3"))
+  for choice in choices {
+    // The second time, a command often has nothing left to do.
+    for _ in 0..2 {
+      before = copy driver.app.show()
+      _ = driver.press(commands[choice % commands.size])
+      if not driver.app.notice.words().has("u") { continue }
+      var undone = copy driver.app
+      undone.undo()
+      expect undone.show() == before and driver.app.show() != before
+    }
+  }
+}
+
 test "whatever is typed, unmeasured wires are on the sheet, and undo leads back to the start" (
   choices: [u8; 40],
   columns: u8,
