@@ -67,12 +67,15 @@ pub fn App.change_carriers(edit self) {
 // The cursor stays where it is, so that the director can step through what was planned.
 pub fn App.plan_rest(edit self) {
   if @show().streets.is_empty() { return @notice.add(no_streets) }
+  revision = @editor.revision
   @editor.replace_rest(planner.plan(@editor.run, @editor.state()))
   place = route.describe(@show().streets, @editor.run.last_state().position)
-  @notice = if @editor.run.is_finished() {
-    "Planned to the end. Space steps through it, and u takes it back."
-  } else {
+  @notice = if not @editor.run.is_finished() {
     "No pose that the crew can carry gets past {place}."
+  } else if @editor.revision == revision {
+    "The walk already follows the plan, so nothing changed."
+  } else {
+    "Planned to the end. Space steps through it, and u takes it back."
   }
 }
 
