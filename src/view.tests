@@ -104,6 +104,11 @@ test "a key plans the rest of the walk, or says how far it got" {
   expect screen_after(lane([wire(8, :headroom(4))], ""), "a").contains("gets past Lane 6.40 m")
 }
 
+test "a plan that's begun too late for a bow doesn't blame the route" {
+  expect screen_after(lane([wire(8)], "6"), "a").lines().last()?.trim()
+    == "Plan from further back: it's too late to get past Lane 6.40 m."
+}
+
 test "a plan that changes nothing doesn't offer to take back the edit before it" {
   var driver = Driver(lane([wire(8, :headroom(9))], ""))
   screen = driver.press("a\t{down}\r\r\r\r\x158\r\x1b[Za")
