@@ -1,4 +1,5 @@
 import random
+import ./app { App }
 import ./clearance { Limit }
 import ./example
 import ./helpers { lane, steps, wire }
@@ -131,6 +132,29 @@ test "a plan is never flagged, finishes if any walk can, and takes the least eff
   for index, step in run.show.steps { spent += run.states[index].effort(step, run.show) }
   found: Int? = if run.is_ready() { spent } else { none }
   expect found == model_effort(poses, obstacles, max(stamina[0], stamina[1]) + 1)
+}
+
+test "a plan that stops short blames the route only if no walk finishes" (
+  poses: [SmallPose; 3],
+  obstacles: [SmallObstacle; 3],
+  stamina: [Spot; 2],
+) {
+  can_finish = model_effort(poses, obstacles, max(stamina[0], stamina[1]) + 1) is not none
+  for paces in 0..small_length {
+    var app = App(Show { ..small_show(poses, obstacles, stamina), steps: steps("{paces}") })
+    app.plan_rest()
+    if app.editor.run.is_finished() { continue }
+    if not app.notice.contains("further back") {
+      expect not can_finish
+      continue
+    }
+
+    // If she's told to go back, that gets her further.
+    reached = app.editor.run.last_state().position
+    app.editor.go_to(0)
+    app.plan_rest()
+    expect app.editor.run.last_state().position > reached
+  }
 }
 
 test "after any start on any streets, a plan is only flagged for what's unmeasured" (seed: u64) {
