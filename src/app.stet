@@ -2,6 +2,7 @@
 import ./editor { Editor }
 import ./forms { Form, Item }
 import ./planner
+import ./rehearsal { Rehearsal }
 import ./route
 import ./show { Show, has_same_walk }
 
@@ -69,13 +70,23 @@ pub fn App.plan_rest(edit self) {
   if @show().streets.is_empty() { return @notice.add(no_streets) }
   revision = @editor.revision
   @editor.replace_rest(planner.plan(@editor.run, @editor.state()))
-  place = route.describe(@show().streets, @editor.run.last_state().position)
   @notice = if not @editor.run.is_finished() {
-    "No pose that the crew can carry gets past {place}."
+    why_plan_stops(@editor.run)
   } else if @editor.revision == revision {
     "The walk already follows the plan, so nothing changed."
   } else {
     "Planned to the end. Space steps through it, and u takes it back."
+  }
+}
+
+// It may be the steps before the plan that are at fault, and not the route.
+fn why_plan_stops(run: Rehearsal) -> Text {
+  reached = run.last_state().position
+  place = route.describe(run.show.streets, reached)
+  if planner.furthest_position(run) > reached {
+    "Plan from further back: it's too late to get past {place}."
+  } else {
+    "No walk that the crew can carry gets past {place}."
   }
 }
 

@@ -11,6 +11,11 @@ pub fn plan(run: Rehearsal, start: State) -> List<Step> {
   with_breaks(run.show, start, easiest_moves(run, start))
 }
 
+// How far the puppet can get if the whole walk is planned afresh.
+pub fn furthest_position(run: Rehearsal) -> Meters {
+  run.show.settings.pace * easiest_moves(run, run.states[0]).count(move => move is :pace)
+}
+
 // The easiest way that's known to be in some pose at some position. `came_from` is the pose just
 // before, which is the same one if the last step was a pace.
 type Way { effort: Int, time: Seconds, came_from: Size }
