@@ -41,6 +41,14 @@ test "undo takes back a run of paces, or one other change" {
   expect not editor.undo()
 }
 
+test "undo brings back paces that were erased, and leaves those that were walked" {
+  var editor = editor_at(0, "")
+  for step in steps("10") { editor.insert(step) }
+  editor.erase()
+  editor.erase()
+  expect editor.undo() and editor.run.show.steps == steps("10")
+}
+
 test "the cursor jumps between cues" {
   var editor = editor_at(2, "5 b 7")
   editor.next_cue()
