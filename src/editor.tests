@@ -74,6 +74,39 @@ test "a wire that's measured again flags the walk that used to clear it" {
 
 type Command = forward | back | go_home | rest | bow | erase | cut | widen_margin | undo
 
+fn Editor.perform(edit self, command: Command) {
+  match command {
+    :forward => _ = @forward()
+    :back => @back()
+    :go_home => @go_to(0)
+    :rest => @insert(:rest)
+    :bow => @insert(:change(1))
+    :erase => @erase()
+    :cut => @replace_rest([])
+    :widen_margin => {
+      settings = Settings { ..@run.show.settings, margin: @run.show.settings.margin + 0.01 }
+      @replace_show(Show { ..@run.show, settings })
+    }
+    :undo => _ = @undo()
+  }
+}
+
+test "undo brings back at least what was just removed, or removes what was just added" (
+  commands: [Command; 30],
+) {
+  var editor = editor_at(6, "3 b 2")
+  for command in commands {
+    before = editor.run.show.steps.size
+    editor.perform(command)
+    after = editor.run.show.steps.size
+    if command is :undo or after == before { continue }
+    var undone = copy editor
+    expect undone.undo()
+    restored = undone.run.show.steps.size
+    expect if after < before { restored >= before } else { restored <= before }
+  }
+}
+
 test "undo goes back through every change in turn, and takes a run of paces as one" (
   commands: [Command; 30],
 ) {
@@ -81,27 +114,15 @@ test "undo goes back through every change in turn, and takes a run of paces as o
   var history = List<(Show, Size)>(), was_pacing = false
   for command in commands {
     (before, cursor) = (copy editor.run.show, editor.cursor)
-    match command {
-      :forward => _ = editor.forward()
-      :back => editor.back()
-      :go_home => editor.go_to(0)
-      :rest => editor.insert(:rest)
-      :bow => editor.insert(:change(1))
-      :erase => editor.erase()
-      :cut => editor.replace_rest([])
-      :widen_margin => {
-        settings = Settings { ..before.settings, margin: before.settings.margin + 0.01 }
-        editor.replace_show(Show { ..before, settings })
-      }
-      :undo => {
-        expected = history.pop()
-        expect editor.undo() == (expected is not none)
-        expect (editor.run.show, editor.cursor) == (expected else (before, cursor))
-        was_pacing = false
-        continue
-      }
+    if command is :undo {
+      expected = history.pop()
+      expect editor.undo() == (expected is not none)
+      expect (editor.run.show, editor.cursor) == (expected else (before, cursor))
+      was_pacing = false
+      continue
     }
 
+    editor.perform(command)
     if editor.run.show == before { continue }
     is_pacing = command is :forward or (command is :erase and before.steps[cursor - 1] is :pace)
     if not (is_pacing and was_pacing) { history.push((before, cursor)) }
