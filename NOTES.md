@@ -31,6 +31,6 @@
 - "TOO WIDE by" is for both sides together. Like "TOO TALL by", it includes the margin.
 - A pose or a team that the walk uses can't be deleted. A street can't be made too short for its obstacles, and deleting it deletes them.
 - Lengths go up to 10,000 m in centimeters, times up to an hour in tenths of a second, effort up to 100 and stamina up to 1,000,000. Anything finer or larger is refused, never rounded.
-- Undo takes back a run of paces at once, and lasts until the program ends.
+- Undo takes back a run of new paces at once, or a run of erased ones. It lasts until the program ends, and there's no redo.
 - Changes are saved within a quarter of a second. If the last save fails, the show is printed and the exit code is 1.
 - A show opens in one terminal at a time. A `show.json` that can't be read is left alone, and `--example` never replaces one.

@@ -6,6 +6,9 @@ import ./show { Show, Step, has_same_setup }
 
 type Snapshot { show: Show, cursor: Size }
 
+// A change that comes many times over while a key is held.
+type Streak = adding_paces | erasing_paces
+
 // The large parts are frozen because the event loop copies the app's state at every key.
 pub type Editor {
   pub readonly run: Frozen<Rehearsal>,
@@ -15,7 +18,7 @@ pub type Editor {
   // This goes up whenever the show changes, so that it's cheap to see if it needs saving.
   pub readonly revision: Int = 0,
   past: List<Frozen<Snapshot>> = [],
-  is_pacing: Bool = false,
+  streak: Streak? = none,
 }
   claim @cursor <= @run.show.steps.size
   claim @cues.value == cues.list(@run)
@@ -53,14 +56,14 @@ fn Editor.load(edit self, take show: Show, cursor: Size) {
   @revision += 1
 }
 
-// A run of paces is undone in one go, so holding Space doesn't store a copy of the show each time.
-fn Editor.change(edit self, take show: Show, cursor: Size, is_pacing: Bool = false) {
+// A streak is undone in one go, so holding a key doesn't store a copy of the show each time.
+fn Editor.change(edit self, take show: Show, cursor: Size, streak: Streak? = none) {
   if show == @run.show { return }
-  if not (is_pacing and @is_pacing) {
+  if streak is none or streak != @streak {
     @past.push(Frozen.of(Snapshot { show: @run.show, cursor: @cursor }))
   }
 
-  @is_pacing = is_pacing
+  @streak = streak
   @load(show, cursor)
 }
 
@@ -73,7 +76,7 @@ pub fn Editor.replace_show(edit self, take show: Show) {
 // Returns false if there's nothing to undo.
 pub fn Editor.undo(edit self) -> Bool {
   snapshot = @past.pop() else return false
-  @is_pacing = false
+  @streak = none
   @load(snapshot.show, snapshot.cursor)
   true
 }
@@ -128,9 +131,10 @@ pub fn Editor.insert(edit self, step: Step) {
 
   var steps = copy @run.show.steps
   steps.insert(@cursor, step)
+  streak: Streak? = if step is :pace { :adding_paces } else { none }
 
   // allow(slow-guard): the whole walk is about to be rehearsed again, which costs far more.
-  @change(Show { ..@run.show, steps }, @cursor + 1, is_pacing: step is :pace)
+  @change(Show { ..@run.show, steps }, @cursor + 1, streak)
 }
 
 // Takes back the last step. A pace in the middle of the walk is only stepped back over, since
@@ -148,7 +152,8 @@ pub fn Editor.erase(edit self) {
   var steps = copy @run.show.steps
   is_pace = steps.remove(@cursor - 1) is :pace
   if is_pace and not @is_at_end() { return @back() }
-  @change(Show { ..@run.show, steps }, @cursor - 1, is_pacing: is_pace)
+  streak: Streak? = if is_pace { :erasing_paces } else { none }
+  @change(Show { ..@run.show, steps }, @cursor - 1, streak)
   prove if not is_pace { stay_in_place(before, at, @run.show, at - 1) } by {
     rules.only_paces_move_steps(@run.show, before, at - 1)
   }

@@ -111,21 +111,21 @@ test "undo goes back through every change in turn, and takes a run of paces as o
   commands: [Command; 30],
 ) {
   var editor = editor_at(2, "3 b 2")
-  var history = List<(Show, Size)>(), was_pacing = false
+  var history = List<(Show, Size)>(), repeated: Command? = none
   for command in commands {
     (before, cursor) = (copy editor.run.show, editor.cursor)
     if command is :undo {
       expected = history.pop()
       expect editor.undo() == (expected is not none)
       expect (editor.run.show, editor.cursor) == (expected else (before, cursor))
-      was_pacing = false
+      repeated = none
       continue
     }
 
     editor.perform(command)
     if editor.run.show == before { continue }
     is_pacing = command is :forward or (command is :erase and before.steps[cursor - 1] is :pace)
-    if not (is_pacing and was_pacing) { history.push((before, cursor)) }
-    was_pacing = is_pacing
+    if not (is_pacing and repeated == command) { history.push((before, cursor)) }
+    repeated = if is_pacing { command } else { none }
   }
 }
