@@ -25,6 +25,23 @@ test "it doesn't invite a bow while the puppet is still in a gap" {
   expect advice_after([wire(4, :gap(3)), wire(14)], "s 5", bow) == :begin_later(7)
 }
 
+test "it doesn't invite a bow that would walk into a gap on the way to the wire" {
+  // There's no room to bow between the gap and the wire, so a bow is no help.
+  expect advice_after([wire(9, :gap(3)), wire(12)], "s", bow) == :has_room
+
+  // Here there is, but only once the gap has been passed.
+  expect advice_after([wire(5, :gap(3)), wire(14)], "s", bow) == :begin_later(12)
+}
+
+test "it doesn't invite a bow that's too wide for the arch" {
+  expect advice_after([wire(8), wire(8, :gap(3))], "", bow) == :has_room
+}
+
+test "it doesn't say to go back where that wouldn't help" {
+  expect advice_after([wire(2)], "", bow) == :no_room
+  expect advice_after([wire(9, :gap(3)), wire(12)], "s 11", bow) == :no_room
+}
+
 test "an unmeasured wire doesn't hide the low one behind it" {
   expect advice_after([wire(8), wire(3, :unmeasured)], "", bow) == :begin_by(5)
 }
