@@ -1,5 +1,8 @@
-import ./helpers { lane, wire }
+import random
+import ./helpers { lane, steps, wire }
 import ./route { Obstacle }
+import ./samples
+import ./show { Show, Step }
 import ./units { Meters }
 
 const upright = 0
@@ -61,4 +64,53 @@ test "a bow on the advised pace is clear, and one pace later it isn't" (at: Cent
   }
 
   expect not Rehearsal(lane(obstacles, "{last + 1} b {19 - last}")).is_ready()
+}
+
+fn hits_something(run: Rehearsal, step: Int) -> Bool {
+  run.flags[step].any(flag => flag is :hazard(at) and run.hazards[at].limit is not :unmeasured)
+}
+
+// Rehearses a walk that's in the state's pose until pace `at`, and then in the new one.
+fn changing_at(run: Rehearsal, state: State, pose: Size, at: Int) -> Rehearsal {
+  walk = steps("{at}") + [Step.change(pose)] + steps("{paces_to_end(run)}")
+  Rehearsal(Show { ..run.show, first_pose: state.pose, steps: walk })
+}
+
+fn paces_to_end(run: Rehearsal) -> Int { run.length.units.ceil_div(run.show.settings.pace.units) }
+
+// Whether that walk gets as far as its first pace at the next obstacle, and hits nothing.
+fn gets_through(run: Rehearsal, state: State, pose: Size, at: Int) -> Bool {
+  obstacle = next_obstacle(run, state) else return false
+  tried = changing_at(run, state, pose, at)
+  for step in min(at, state.paces)..tried.show.steps.size {
+    if hits_something(tried, step) { return false }
+    swept = rehearsal.sweep(tried.show, tried.states[step], tried.states[step + 1])
+    if step > at and swept.passes(obstacle, run.show.settings.margin) { return true }
+  }
+
+  false
+}
+
+fn expect_sound_advice(run: Rehearsal, state: State, pose: Size) {
+  works = List.filled_by(paces_to_end(run), at => gets_through(run, state, pose, at))
+  last = works.find_last_where(is_clear => is_clear)
+  now = state.paces
+  match for_pose(run, state, pose) {
+    :begin_by(paces) => expect last == now + paces and not works[now..now + paces].has(false)
+    :begin_later(paces) => expect last == now + paces and not works[now]
+    :too_late => expect last is some(at) and at < now
+    :has_room => expect last is none and not hits_something(changing_at(run, state, pose, now), now)
+    :no_room => expect last is none and hits_something(changing_at(run, state, pose, now), now)
+  }
+}
+
+test "on any streets, the advice is what trying the change at every pace shows" (seed: u64) {
+  var rng = random.new(seed)
+  town = samples.town(edit rng)
+  run = Rehearsal(Show { ..town, steps: samples.careless_walk(edit rng, town) })
+  for state in run.states {
+    for pose in 0..town.poses.size {
+      if pose != state.pose { expect_sound_advice(run, state, pose) }
+    }
+  }
 }
