@@ -24,6 +24,7 @@
 - A change takes the new pose's time. A handover has its own time, which is added up like a rest's.
 - A rest restores every team, and a pace restores the teams that aren't carrying, but never past fresh.
 - The planner takes the least effort, then the least time for its paces and changes. It changes carriers or rests before a harder pose if it can, and doesn't look for the fewest breaks.
+- The advice looks one obstacle ahead. It counts down for a pose only if that pose can then walk up to the obstacle and into it, and says "too late" only if the change would have worked further back.
 - The planner and the advice don't bow for an unmeasured obstacle, since no pose is known to clear it.
 - The sheet's BEGIN and END treat the first pose in the list as the usual one.
 - If an edit leaves a change into the pose that the puppet is already in, or a handover to the team that's already carrying, it stays in the walk and takes its time and effort. The sheet says "HOLD Bow" or "WAIT, Blues keep carrying".

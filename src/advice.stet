@@ -33,31 +33,42 @@ pub fn next_unmeasured(run: Rehearsal, state: State) -> Hazard? {
   nearest(run, state, hazard => hazard.limit is :unmeasured)
 }
 
-// `begin_by` holds the most paces that can be taken before the change that gets past the next
-// obstacle, and `begin_later` is the same where there's no room for it yet. The last two are for a
-// pose that's no help with that obstacle.
+// A change helps if there's room for it, and the new pose can then walk up to the next obstacle and
+// into it. `begin_by` holds the most paces that can be taken before such a change, and
+// `begin_later` is the same where it wouldn't help yet. `too_late` means that it would have helped
+// further back. The last two are for a pose that's no help with that obstacle.
 pub type Advice = begin_by(Size) | begin_later(Size) | too_late | has_room | no_room
 
 pub fn for_pose(run: Rehearsal, state: State, pose: Size) -> Advice {
-  settings = run.show.settings
-  current = run.show.poses[state.pose].shape
   wanted = run.show.poses[pose].shape
-  shape = larger(current, wanted)
-  here = Sweep { shape, from: state.position, to: state.position }
-  has_room_here = has_room(here, run.hazards, settings.margin)
+  changing = larger(run.show.poses[state.pose].shape, wanted)
+  now = state.paces
+  has_room_here = fits(run, changing, now, now)
 
-  if next_obstacle(run, state) is some(obstacle)
-      and not is_too_large(wanted, obstacle, settings.margin) {
-    distance = obstacle.start - settings.margin - shape.ahead - state.position
-    for paces in reverse 0..distance.units.floor_div(settings.pace.units) + 1 {
-      position = state.position + settings.pace * paces
-      if has_room(Sweep { shape, from: position, to: position }, run.hazards, settings.margin) {
-        return if has_room_here { :begin_by(paces) } else { :begin_later(paces) }
-      }
+  if next_obstacle(run, state) is some(obstacle) {
+    arrival = first_pace_at(run, wanted, obstacle)
+    for at in reverse 0..first_pace_at(run, changing, obstacle) {
+      // What stops the new pose from here on would stop it from any earlier pace too.
+      if not fits(run, wanted, at, arrival) { break }
+      if not fits(run, changing, at, at) { continue }
+      if at < now { return :too_late }
+      helps_now = has_room_here and fits(run, wanted, now, arrival)
+      return if helps_now { :begin_by(at - now) } else { :begin_later(at - now) }
     }
-
-    return :too_late
   }
 
   if has_room_here { :has_room } else { :no_room }
+}
+
+// Whether the shape has room all the way from one pace number to another.
+fn fits(run: Rehearsal, shape: Shape, from: Int, to: Int) -> Bool {
+  settings = run.show.settings
+  swept = Sweep { shape, from: settings.pace * from, to: settings.pace * to }
+  has_room(swept, run.hazards, settings.margin)
+}
+
+// The first pace number at which the shape's front is within the margin of the hazard.
+fn first_pace_at(run: Rehearsal, shape: Shape, hazard: Hazard) -> Int {
+  settings = run.show.settings
+  (hazard.start - settings.margin - shape.ahead).units.floor_div(settings.pace.units) + 1
 }

@@ -55,8 +55,9 @@ test "a bow on the advised pace is clear, and one pace later it isn't" (at: Cent
   obstacles: List<Obstacle> = [wire(Meters.units(at))]
   last = match advice_after(obstacles, "", bow) {
     :begin_by(paces) => paces
-    :too_late => -1
-    :begin_later(_) | :has_room | :no_room => panic("a bow clears that wire")
+    :no_room => -1
+    :begin_later(_) | :too_late | :has_room =>
+      panic("a bow clears that wire, and this is the start")
   }
 
   if last >= 0 {
