@@ -35,6 +35,15 @@ test "the screen shows every warning of the step just taken, and the verdict" (s
   expect screen.lines().last()?.trim() == sheet.verdict(editor.run)
 }
 
+test "many warnings at once don't push NOT SAVED or the verdict off the screen" {
+  var driver = Driver(lane(List.filled(13, wire(8, :unmeasured)), "9"))
+  driver.app.save_error = "the disk is full"
+  expect driver.press("").lines().last_items(2).map(line => "{line.trim()}") == [
+    "NOT SAVED: the disk is full",
+    "NOT READY (8.80 m to go, 1 step flagged, 13 heights unmeasured)",
+  ]
+}
+
 test "a bow is put into a walk that's already finished" {
   screen = screen_after(lane([wire(8)], "20"), "f{left.repeat(4)}2       1")
   expect screen.lines().last()?.trim() == "READY"
