@@ -44,6 +44,22 @@ test "many warnings at once don't push NOT SAVED or the verdict off the screen" 
   ]
 }
 
+test "however much a page has to show, the last two rows are NOT SAVED and the verdict" (
+  count: u8,
+  extra_rows: u8,
+) {
+  var crowded = lane(List.filled(count, wire(8)), "9")
+  crowded.poses.grow_by(count, crowded.poses[0])
+  crowded.teams.grow_by(count, crowded.teams[0])
+  var driver = Driver(crowded)
+  driver.session.resize((80, 24 + extra_rows % 16))
+  driver.app.save_error = "the disk is full"
+  for _ in Page.all {
+    expect driver.press("\t").lines().last_items(2).map(line => "{line.trim()}")
+      == ["NOT SAVED: the disk is full", sheet.verdict(driver.app.editor.run)]
+  }
+}
+
 test "a bow is put into a walk that's already finished" {
   screen = screen_after(lane([wire(8)], "20"), "f{left.repeat(4)}2       1")
   expect screen.lines().last()?.trim() == "READY"
