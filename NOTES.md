@@ -16,6 +16,7 @@
 
 ## Other rules
 - The safety margin is kept above, on each side, ahead and behind. It's at least 0.01 m. Exactly the margin counts as clear.
+- If a step has more warnings than fit on the Rehearse page, the list ends in "…". The sheet has them all.
 - A step that hits something or overtires the carriers is taken and flagged, not refused.
 - The last pace may overshoot the route's end. If the route is shortened later, paces that start at or past its end are flagged.
 - Cues stay at their pace number when the map or the pace length changes, and the whole walk is checked again.

@@ -19,13 +19,8 @@ pub fn show(edit app: App) {
   state = app.editor.state()
   place = route.describe(app.show().streets, state.position)
   ui.panel("{place} · pace {state.paces} · {clock(state.time)}", height: :fill, () => {
-    // These keep their rows when they're empty, so that the picture doesn't jump.
-    flags = app.editor.flags()
-    ui.column(height: :fixed(2), () => look_ahead(app.editor))
-    ui.canvas(
-      (edit frame) => side_view.draw(edit frame, app.editor.run, state, not flags.is_empty())
-    )
-    ui.column(height: :fixed(1 + max(flags.size, 1)), () => current_cue(app.editor))
+    // Without this, many warnings would make the panel taller, and push the rest off the screen.
+    ui.with_size((_, _) => street_scene(app.editor))
   })
 
   ui.row(height: :fixed(5), () => {
@@ -74,6 +69,16 @@ fn handle_keys(edit app: App) {
   if ui.is_pressed(:home) { app.editor.go_to(0) }
   if ui.is_pressed(:end) { app.editor.go_to(app.show().steps.size) }
   if ui.is_pressed(:char('f')) { app.next_flag() }
+}
+
+fn street_scene(editor: Editor) {
+  // These keep their rows when they're empty, so that the picture doesn't jump.
+  flags = editor.flags()
+  ui.column(height: :fixed(2), () => look_ahead(editor))
+  ui.canvas(
+    (edit frame) => side_view.draw(edit frame, editor.run, editor.state(), not flags.is_empty())
+  )
+  ui.column(height: :fixed(1 + max(flags.size, 1)), () => current_cue(editor))
 }
 
 fn look_ahead(editor: Editor) {
