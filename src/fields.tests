@@ -18,6 +18,13 @@ test "a name is trimmed, and can't be blank" {
   expect name(one(" "), 0) fails Invalid { .. }
 }
 
+test "a pasted name that has a tab or a direction mark in it is refused with the reason" {
+  expect name(one(each("Quay\tRoad", "Quay Road\u{200e}")), 0) fails Invalid {
+    field: 0,
+    message: "That has a tab or a hidden character. Type the name afresh.",
+  }
+}
+
 test "a heading is a point of the compass, in either case" {
   expect heading(one(each("NW", "nw")), 0) == :nw
   expect heading(one("up"), 0) fails Invalid { .. }
