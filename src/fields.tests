@@ -25,6 +25,12 @@ test "a pasted name that has a tab or a direction mark in it is refused with the
   }
 }
 
+test "the form asks for a name only if there isn't one" (value: Text) {
+  _ = name(one(value), 0) catch invalid {
+    expect (invalid.message == "Enter a name.") == value.chars.all(char => char.is_space())
+  }
+}
+
 test "a heading is a point of the compass, in either case" {
   expect heading(one(each("NW", "nw")), 0) == :nw
   expect heading(one("up"), 0) fails Invalid { .. }
