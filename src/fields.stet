@@ -13,7 +13,11 @@ fn typed(fields: [Field], index: Size) -> Str { unicode.trim(fields[index].value
 pub fn is_blank(fields: [Field], index: Size) -> Bool { typed(fields, index).is_empty() }
 
 pub fn name(fields: [Field], index: Size) -> Name {
-  Name.of(typed(fields, index)) else fail Invalid { field: index, message: "Enter a name." }
+  if is_blank(fields, index) { fail Invalid { field: index, message: "Enter a name." } }
+  Name.of(typed(fields, index)) else fail Invalid {
+    field: index,
+    message: "That has a tab or a hidden character. Type the name afresh.",
+  }
 }
 
 pub fn distance(fields: [Field], index: Size) -> Distance {
