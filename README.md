@@ -54,13 +54,13 @@ Tab and Shift-Tab turn the pages, `u` undoes, and `q` quits. Each page lists its
 - The cues that the editor holds are always those of the show as it is now.
 - Inserting or erasing a step leaves every later step at its pace number. No form changes the steps, and deleting a pose or a team leaves the walk with the same ones.
 - No key changes the show without marking it as unsaved. Each autosave then writes the show and its sheet, or notes the failure. So does the save when you quit, which prints the show if it fails.
-- Nothing is saved until the folder has been locked, and any `show.json` in it has been read.
+- Nothing is saved until a lock has been taken, and any `show.json` in the folder has been read. The work then starts from just that show.
 
 The proofs are about calls that return, so they don't rule out a panic, such as from a sum that overflows. They take the libraries' word for what a file call does.
 
 ## What's only tested
 - Lining up the table's cells into lines of text, which also puts each cue's warnings under the right line. The whole printed sheet is compared with a plain version on generated shows, as is where one cue ends and the next begins.
-- That a save comes within a quarter of a second and after a signal, what's left after a crash or on a full disk, that the lock keeps a second copy out, and that a saved show reads back the same.
+- That the lock and the saves are on the folder that was opened, that a save comes within a quarter of a second and after a signal, what's left after a crash or on a full disk, that the lock keeps a second copy out, and that a saved show reads back the same.
 - The screen, including its warnings and NOT SAVED, the look-ahead advice, reading the forms, and undo.
 - The planner, which is compared with a plain search on small routes. Its steps are then checked like your own.
 

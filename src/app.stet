@@ -28,7 +28,11 @@ pub data App {
   save_error: Text? = none,
 }
 
-pub fn App.new(take show: Show) -> App { App { editor: Editor(show) } }
+pub fn App.new(take show: Show) -> App {
+  claim result.editor.run.show == old show
+
+  App { editor: Editor(show) }
+}
 
 pub fn App.show(self) -> read Show { @editor.run.show }
 

@@ -43,6 +43,10 @@ type State { app: App, saved: Int? = none, saved_show: ProofOnly<Show?> = proof_
 spec fn State.is_saved(self) -> Bool { @saved_show == @app.editor.run.show }
 
 fn opening_show(folder: Path, wants_example: Bool) -> Show {
+  claim if succeeds {
+    any storage.load(from) returned found { from == folder and (found is none or found == result) }
+  }
+
   found = storage.load(folder) catch e {
     reason: LogLine = match e {
       io.Error(problem) => "{problem}"
@@ -112,6 +116,11 @@ fn save_at_exit(folder: Path, edit state: State) {
 }
 
 fn run(folder: Path, wants_example: Bool) -> ui.Ending {
+  // The work starts from the folder's own show, so the first save loses nothing.
+  claim before run_on_screen(_, state) {
+    any opening_show(from, _) returned show { from == folder and show == state.app.editor.run.show }
+  }
+
   claim after run_on_screen returned _ { save_at_exit called }
   claim if succeeds { save_at_exit returned _ }
 
