@@ -1,6 +1,8 @@
+import random
 import ./driver { Driver, down, screen_after }
 import ./example
 import ./helpers { lane, wire }
+import ./samples
 
 const clear = "\x15"
 const escape = "\x1b"
@@ -45,6 +47,22 @@ test "a deleted street can be brought back" {
   expect driver.press("do").contains("Add a street first.")
   _ = driver.press("u")
   expect driver.app.show() == lane([wire(8)], "3")
+}
+
+fn map_rows(show: Show) -> List<List<Text>> {
+  forms.map_items(show).map(item => forms.values(show, item))
+}
+
+test "d deletes the chosen row of the map, with a street's obstacles, and no other" (seed: u64) {
+  var rng = random.new(seed)
+  town = samples.town(edit rng)
+  rows = map_rows(town)
+  for row, item in forms.map_items(town) {
+    var driver = Driver(town)
+    _ = driver.press("\t{down.repeat(row)}d")
+    count = if item is :street(index) { 1 + town.streets[index].obstacles.size } else { 1 }
+    expect map_rows(driver.app.show()) == rows[..row] + rows[row + count..]
+  }
 }
 
 test "a new pose can be the one that the walk starts in" {
