@@ -57,7 +57,17 @@ test "the example town can be walked, but for its unmeasured bunting" {
 // A small world in whole meters, where obstacles often overlap and sizes often tie.
 type Few = Int where 0 <= it <= 3
 type Spot = Int where 0 <= it <= 11
-data SmallPose { height: Few, width: Few, ahead: Few, behind: Few, effort: Few }
+
+data SmallPose {
+  height: Few,
+  width: Few,
+  ahead: Few,
+  behind: Few,
+  effort: Few,
+  pace_time: Few,
+  change_time: Few,
+}
+
 data SmallObstacle { at: Spot, length: Few, is_gap: Bool, room: Few }
 
 const small_length = 14
@@ -83,18 +93,19 @@ fn small_show(poses: [SmallPose; 3], obstacles: [SmallObstacle; 3], stamina: [Sp
         behind: meters[each.behind],
       },
       effort: each.effort,
-      pace_time: 1,
-      change_time: 1,
+      pace_time: Seconds.units(each.pace_time + 1),
+      change_time: Seconds.units(each.change_time + 1),
     }),
     teams: stamina.map(points => Team { name: "team", stamina: points + 1 }),
     settings: Settings { pace: 1, rest_recovery: 1, relief_recovery: 0 },
   }
 }
 
-// The least effort that gets to the end, by trying every move from everywhere until none helps.
+// The least effort that gets to the end, and then the fewest tenths of a second for its moves, by
+// trying every move from everywhere until none helps.
 // With whole meters and a small margin, two things are too close exactly when they touch.
-fn model_effort(poses: [SmallPose; 3], obstacles: [SmallObstacle; 3], stamina: Int) -> Int? {
-  var best = Map.of_pairs([((0, 0), 0)]), has_gained = true
+fn model_cost(poses: [SmallPose; 3], obstacles: [SmallObstacle; 3], stamina: Int) -> (Int, Int)? {
+  var best = Map.of_pairs([((0, 0), (0, 0))]), has_gained = true
   while has_gained {
     has_gained = false
     for (at, pose), spent in copy best {
@@ -110,8 +121,10 @@ fn model_effort(poses: [SmallPose; 3], obstacles: [SmallObstacle; 3], stamina: I
 
         effort = max(a.effort, b.effort)
         if is_hit or effort > stamina { continue }
-        if best.get((to, next)) is some(known) and known <= spent + effort { continue }
-        best[(to, next)] = spent + effort
+        tenths = 1 + if to > at { a.pace_time } else { b.change_time }
+        cost = (spent.0 + effort, spent.1 + tenths)
+        if best.get((to, next)) is some(known) and known <= cost { continue }
+        best[(to, next)] = cost
         has_gained = true
       }
     }
@@ -120,7 +133,7 @@ fn model_effort(poses: [SmallPose; 3], obstacles: [SmallObstacle; 3], stamina: I
   [0, 1, 2].filter_map(pose => best.get((small_length, pose))).min()
 }
 
-test "a plan is never flagged, finishes if any walk can, and takes the least effort" (
+test "a plan is never flagged, finishes if any walk can, and takes the least effort, then time" (
   poses: [SmallPose; 3],
   obstacles: [SmallObstacle; 3],
   stamina: [Spot; 2],
@@ -128,10 +141,15 @@ test "a plan is never flagged, finishes if any walk can, and takes the least eff
   run = planned(small_show(poses, obstacles, stamina))
   expect run.flags.all(flags => flags.is_empty())
 
-  var spent = 0
-  for index, step in run.show.steps { spent += run.states[index].effort(step, run.show) }
-  found: Int? = if run.is_ready() { spent } else { none }
-  expect found == model_effort(poses, obstacles, max(stamina[0], stamina[1]) + 1)
+  var spent = 0, tenths = 0
+  for index, step in run.show.steps {
+    if step is :rest | :hand_over(_) { continue }
+    spent += run.states[index].effort(step, run.show)
+    tenths += (run.states[index + 1].time - run.states[index].time).units
+  }
+
+  found: (Int, Int)? = if run.is_ready() { (spent, tenths) } else { none }
+  expect found == model_cost(poses, obstacles, max(stamina[0], stamina[1]) + 1)
 }
 
 test "a plan that stops short blames the route only if no walk finishes" (
@@ -139,7 +157,7 @@ test "a plan that stops short blames the route only if no walk finishes" (
   obstacles: [SmallObstacle; 3],
   stamina: [Spot; 2],
 ) {
-  can_finish = model_effort(poses, obstacles, max(stamina[0], stamina[1]) + 1) is not none
+  can_finish = model_cost(poses, obstacles, max(stamina[0], stamina[1]) + 1) is not none
   for paces in 0..small_length {
     var app = App(Show { ..small_show(poses, obstacles, stamina), steps: steps("{paces}") })
     app.plan_rest()
