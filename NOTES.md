@@ -1,22 +1,19 @@
 # Notes
 
 ## Open questions
-- **Does the puppet move while it changes pose?** The spec adds up times "from the paces, changes and rests", so a change is taken to be made standing still, in a time of its own.
-- **Which is "the larger of the two shapes"** when one is taller and the other reaches further? Each measurement is taken from whichever pose has more of it, which is the safe reading.
 - **Should corners be checked?** The spec gives no turning circle. The route is checked as if it were laid out straight, and at a corner the puppet has to fit both streets. So a puppet 12 m long gets READY for a right angle between two alleys 3 m wide, which it couldn't turn. The sheet could instead list each corner as unchecked, or flag one that the puppet's box can't turn in.
 - **May two poses or two teams have the same name?** They may, and the sheet only gives names. With two poses called Bow, it can say READY and "BEGIN Bow" where only the lower one clears. The forms could refuse a name that's taken.
 - **Which pose is the usual one?** The sheet's BEGIN and END take it to be the first in the list, which can't be reordered. If Upright is deleted and Bow is left first, a bow reads "END Standing, back to Bow". It could instead be the pose that the walk starts in, or one that the director marks.
-- **Should a HOLD or a WAIT be dropped from the walk?** It's kept until the director erases it, so that no edit removes a step that she didn't choose. Dropping it would save the crew a pointless stop.
-- **May `show.json` be edited while its show is open?** It's only read at the start, so the next save replaces such an edit without a word. The program could notice, and refuse to save.
 
 ## Rules that must always hold
 1. If the puppet would touch a wire or a wall, even in the middle of a pace, I'm told.
-2. While it changes pose, it's checked as the larger of the two shapes.
+2. While it changes pose, it's checked as the larger of the two shapes, taken measurement by measurement.
 3. An overhead obstacle that nobody has measured is always flagged, however low the puppet bows.
 4. The cue times add up exactly from the paces, changes and rests, with nothing left out or counted twice.
 5. If carriers are asked for more than they have left, I'm told.
 6. A cue sheet says "ready" only if the walk reaches the end with nothing flagged, on the map as it is now.
-7. What I've entered isn't lost.
+7. What I've entered isn't lost. Shows that I've already saved still open, with all their steps.
+8. What I save in a form is what the walk is checked against, and nothing else in the show changes.
 
 ## Other rules
 - The safety margin is kept above, on each side, ahead and behind. It's at least 0.01 m. Exactly the margin counts as clear.
@@ -26,16 +23,16 @@
 - Cues stay at their pace number when the map or the pace length changes, and the whole walk is checked again.
 - Erasing a pace in the middle of the walk only steps back over it, so later cues don't move.
 - A pace costs the carrying team its pose's effort, and a change costs one pace of the harder pose. Rests and handovers cost nothing, in any pose.
-- A change takes the new pose's time. A handover has its own time, which is added up like a rest's.
+- A change of pose is made standing still, and takes the new pose's time. A handover has its own time, which is added up like a rest's.
 - A rest restores every team, and a pace restores the teams that aren't carrying, but never past fresh.
 - The planner takes the least effort, then the least time for its paces and changes. It changes carriers or rests before a harder pose if it can, and doesn't look for the fewest breaks.
 - The advice looks one obstacle ahead. It counts down for a pose only if that pose can then walk up to the obstacle and into it, and says "too late" only if the change would have worked further back.
 - The planner and the advice don't bow for an unmeasured obstacle, since no pose is known to clear it.
-- If an edit leaves a change into the pose that the puppet is already in, or a handover to the team that's already carrying, it stays in the walk and takes its time and effort. The sheet says "HOLD Bow" or "WAIT, Blues keep carrying".
+- If an edit leaves a change into the pose that the puppet is already in, or a handover to the team that's already carrying, it stays in the walk until it's erased, and takes its time and effort. The sheet says "HOLD Bow" or "WAIT, Blues keep carrying".
 - A corner is named as the start of the next street, and a place past the route's end as further along the last street.
 - "TOO WIDE by" is for both sides together. Like "TOO TALL by", it includes the margin.
 - A pose or a team that the walk uses can't be deleted. A street can't be made too short for its obstacles, and deleting it deletes them.
 - Lengths go up to 10,000 m in centimeters, times up to an hour in tenths of a second, effort up to 100 and stamina up to 1,000,000. Anything finer or larger is refused, never rounded.
 - Undo takes back a run of new paces at once, or a run of erased ones. It lasts until the program ends, and there's no redo.
 - Changes are saved within a quarter of a second, unless keys are waiting to be handled, as when one is held down on a walk of tens of kilometers. If the last save fails, the show is printed and the exit code is 1.
-- A show opens in one terminal at a time. A `show.json` that can't be read is left alone, and `--example` never replaces one.
+- A show opens in one terminal at a time, and `show.json` is read only at the start. A `show.json` that can't be read is left alone, and `--example` never replaces one.

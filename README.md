@@ -6,7 +6,7 @@ Rehearse a giant street puppet's route in the terminal. Find where it must bow, 
     tmp/main demo              # carry on with it
     tmp/main parade            # start a show of your own
 
-Each show has a folder, and is saved there as you work. `show.json` is what you entered. `cue-sheet.txt` is ready to print, and is rewritten at every change, so make notes on a copy. Use a terminal of at least 80 by 24.
+Each show has a folder, and is saved there as you work. `show.json` is what you entered. It's read only at the start, so don't edit or replace it while its show is open: the next save would write over it. `cue-sheet.txt` is ready to print, and is rewritten at every change, so make notes on a copy. Use a terminal of at least 80 by 24.
 
 In the example, press `a` to plan the walk, and Shift-Tab to read the sheet:
 
