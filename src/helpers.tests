@@ -2,7 +2,7 @@
 import ./clearance { Limit }
 import ./route { Obstacle, Street }
 import ./show { Show, Step }
-import ./units { Distance }
+import ./units { Distance, Extent }
 
 // Reads a walk such as "3 b 2 u r". A number is that many paces, u, b and s are changes to Upright,
 // Bow and Sideways, r is a rest, and reds and blues are handovers.
@@ -31,4 +31,22 @@ pub fn wire(at: Distance, limit: Limit = :headroom(6)) -> Obstacle {
 pub fn lane(take obstacles: List<Obstacle>, walk: Str) -> Show {
   street = Street { name: "Lane", length: 16, width: 8, obstacles }
   Show { ..Show.new(), streets: [street], steps: steps(walk) }
+}
+
+// Two alleys of 20 m, which is 50 paces in all, with a right angle between them.
+pub fn alleys(width: Extent, walk: Str) -> Show {
+  streets = [
+    Street { name: "Rope Alley", length: 20, width, heading: :e },
+    Street { name: "Tar Alley", length: 20, width, heading: :n },
+  ]
+
+  Show { ..Show.new(), streets, steps: steps(walk) }
+}
+
+// The alleys are 3 m wide, and the walk starts in a Sideways that's 12 m long.
+pub fn long_puppet_in_alleys(walk: Str) -> Show {
+  var show = Show { ..alleys(3, walk), first_pose: 2 }
+  show.poses[2].shape.ahead = 6
+  show.poses[2].shape.behind = 6
+  show
 }

@@ -1,5 +1,5 @@
 import random
-import ./helpers { lane, wire }
+import ./helpers { alleys, lane, long_puppet_in_alleys, wire }
 import ./plain_sheet
 import ./planner
 import ./samples
@@ -54,6 +54,51 @@ test "the verdict says what's left to do" {
   expect verdict(Rehearsal(lane([], "19"))) == "NOT READY (0.80 m to go)"
   expect verdict(Rehearsal(lane([wire(8, :unmeasured)], "20")))
     == "NOT READY (4 steps flagged, 1 height unmeasured)"
+}
+
+// The steps that are flagged, counted from 1.
+fn flagged_steps(run: Rehearsal) -> List<Int> {
+  List.filled_by(run.flags.size, index => index + 1).filter(step => run.flags[step - 1].size > 0)
+}
+
+// The warnings under each cue.
+fn cue_warnings(run: Rehearsal) -> List<Text> {
+  cues.list(run).map(cue => "{warnings(run, cue).trim()}")
+}
+
+test "a corner that the puppet can't turn is flagged, whatever its angle" {
+  var show = long_puppet_in_alleys("50")
+  show.streets[1].heading = each(:n, :ne, :w)
+  run = Rehearsal(show)
+  expect text(run).starts_with("CUE SHEET: NOT READY (16 steps flagged)\n")
+  expect flagged_steps(run) == List.filled_by(16, index => 18 + index)
+  too_big = "!! TOO BIG by 9.67 m for the corner at Tar Alley 0.00 m"
+  expect cue_warnings(run) == [too_big, too_big]
+}
+
+test "there's no corner where the heading stays the same" {
+  var show = long_puppet_in_alleys("50")
+  show.streets[1].heading = :e
+  expect verdict(Rehearsal(show)) == "READY"
+}
+
+test "a corner has the room of its wider street, to the centimeter" {
+  var show = long_puppet_in_alleys("50")
+  wider = each(0, 1)
+  show.streets[wider].width = 12.67
+  expect verdict(Rehearsal(show)) == "READY"
+
+  show.streets[wider].width = 12.66
+  run = Rehearsal(show)
+  expect flagged_steps(run) == List.filled_by(16, index => 18 + index)
+  too_big = "!! TOO BIG by 0.01 m for the corner at Tar Alley 0.00 m"
+  expect cue_warnings(run) == [too_big, too_big]
+}
+
+test "a change can be too big for a corner that both of its poses can turn" {
+  run = Rehearsal(alleys(5, "25 s 25"))
+  expect flagged_steps(run) == [26]
+  expect cue_warnings(run) == ["", "!! TOO BIG by 1.16 m for the corner at Tar Alley 0.00 m", ""]
 }
 
 fn without_padding(line: Str) -> Text { line.words().map(word => "{word}").join(" ") }

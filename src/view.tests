@@ -1,7 +1,7 @@
 import random
 import ./driver { Driver, backspace, commands, down, home, left, screen_after }
 import ./example
-import ./helpers { lane, steps, wire }
+import ./helpers { lane, long_puppet_in_alleys, steps, wire }
 import ./samples
 import ./show { Show }
 
@@ -127,6 +127,31 @@ test "a key plans the rest of the walk, or says how far it got" {
   expect driver.press("{home}  a").contains("Planned to the end")
   expect driver.app.show().steps == steps("5 b 7 u 8") and driver.app.editor.cursor == 2
   expect screen_after(lane([wire(8, :headroom(4))], ""), "a").contains("gets past Lane 6.40 m")
+}
+
+test "a tight corner is in the way, and a plan stops short of it" {
+  var driver = Driver(long_puppet_in_alleys(""))
+  expect driver.press("").contains("In the way: the corner, 3.00 m wide, 20.00 m ahead")
+  expect driver.press("a").contains("No walk that the crew can carry gets past Rope Alley 13.60 m.")
+  expect driver.app.show().steps == steps("17")
+}
+
+test "the advice and the plan tuck the puppet in for a tight corner" {
+  var driver = Driver(long_puppet_in_alleys(""))
+  screen = driver.press("\t\taTucked\r7.5\r2\r0.5\r0.5\r5\r2\r4\r\x1b[Z\x1b[Z{down.repeat(3)}")
+  expect screen.lines().any(line => line.contains("Tucked") and line.contains("begin in 17 paces"))
+  _ = driver.press("a")
+  expect instructions(driver.app) == [
+    "Reds walk 17 paces, Sideways",
+    "END Sideways, BEGIN Tucked",
+    "Reds walk 8 paces, Tucked",
+    "Reds walk 8 paces, Tucked",
+    "END Tucked, BEGIN Sideways",
+    "Reds walk 17 paces, Sideways",
+  ]
+
+  printed = sheet.text(driver.app.editor.run)
+  expect printed.starts_with("CUE SHEET: READY\n") and printed.contains(" = 1:55.8\n")
 }
 
 test "a plan that's begun too late for a bow doesn't blame the route" {
