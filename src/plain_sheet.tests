@@ -3,7 +3,8 @@
 import ./clearance { Limit }
 import ./show { Pose, Show, Step }
 
-type Thing { name: Text, from: Int, to: Int, limit: Limit }
+// A corner is a gap that the puppet has to turn in.
+type Thing { name: Text, from: Int, to: Int, limit: Limit, is_corner: Bool = false }
 
 // Two things can read alike, so a warning also has the index of the one that it's about, if any.
 type Warning { text: Text, thing: Int? = none }
@@ -139,7 +140,18 @@ pub fn lines(show: Show) -> List<Text> {
 
 fn things_on(show: Show) -> List<Thing> {
   var things = List<Thing>(), start = 0
-  for street in show.streets {
+  for index, street in show.streets {
+    if show.streets.get(index - 1) is some(before) and before.heading != street.heading {
+      wider = if before.width > street.width { before.width } else { street.width }
+      things.push(Thing {
+        name: "the corner",
+        from: start,
+        to: start,
+        limit: :gap(wider),
+        is_corner: true,
+      })
+    }
+
     things.push(Thing {
       name: street.name,
       from: start,
@@ -185,10 +197,21 @@ fn warning(show: Show, thing: Thing, poses: [Pose; 2], from: Int, to: Int) -> Te
   (problem, excess) = match thing.limit {
     :unmeasured => return "!! UNMEASURED: {what}"
     :headroom(height) => ("TALL", max(a.height, b.height).units + margin - height.units)
+    :gap(room) if thing.is_corner => {
+      length = max(a.ahead, b.ahead).units + max(a.behind, b.behind).units
+      ("BIG", diagonal(max(a.width, b.width).units, length) + 2 * margin - room.units)
+    }
     :gap(width) => ("WIDE", max(a.width, b.width).units + 2 * margin - width.units)
   }
 
   if excess > 0 { "!! TOO {problem} by {meters(excess)} for {what}" } else { none }
+}
+
+// Counts up a centimeter at a time, until it's long enough.
+fn diagonal(width: Int, length: Int) -> Int {
+  var found = max(width, length)
+  while found * found < width * width + length * length { found += 1 }
+  found
 }
 
 fn meters(centimeters: Int) -> Text {

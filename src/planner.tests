@@ -70,19 +70,37 @@ data SmallPose {
 
 data SmallObstacle { at: Spot, length: Few, is_gap: Bool, room: Few }
 
+// The second street starts `at` + 1 m along the route. Both are `room` + 5 m wide.
+data SmallJunction { at: Spot, is_corner: Bool, room: Few }
+
 const small_length = 14
 
-fn small_show(poses: [SmallPose; 3], obstacles: [SmallObstacle; 3], stamina: [Spot; 2]) -> Show {
-  meters = [Meters.units(0), 1, 2, 3, 4, 5, 6, 7, 8, 9, 10, 11]
-  placed = obstacles.map(each => {
-    room = meters[each.room + 2]
+// The stretch from..to of the route, with the part of each obstacle that's on it.
+fn small_street(from: Int, to: Int, width: Int, obstacles: [SmallObstacle; 3]) -> Street {
+  meter: Meters = 1
+  placed = obstacles.filter(each => each.at <= to and from <= each.at + each.length).map(each => {
+    room = meter * (each.room + 2)
     limit: Limit = if each.is_gap { :gap(room) } else { :headroom(room) }
-    Obstacle { name: "obstacle", at: meters[each.at], length: meters[each.length], limit }
+    (start, end) = (max(each.at, from), min(each.at + each.length, to))
+    Obstacle { name: "obstacle", at: meter * (start - from), length: meter * (end - start), limit }
   })
 
+  Street { name: "Lane", length: meter * (to - from), width: meter * width, obstacles: placed }
+}
+
+fn small_show(
+  poses: [SmallPose; 3],
+  obstacles: [SmallObstacle; 3],
+  junction: SmallJunction,
+  stamina: [Spot; 2],
+) -> Show {
+  meters = [Meters.units(0), 1, 2, 3, 4]
+  first = small_street(0, junction.at + 1, junction.room + 5, obstacles)
+  second = small_street(junction.at + 1, small_length, junction.room + 5, obstacles)
   Show {
     streets: [
-      Street { name: "Lane", length: meters[1] * small_length, width: 9, obstacles: placed },
+      first,
+      Street { ..second, heading: if junction.is_corner { :n } else { first.heading } },
     ],
     poses: poses.map(each => Pose {
       name: "pose",
@@ -104,7 +122,12 @@ fn small_show(poses: [SmallPose; 3], obstacles: [SmallObstacle; 3], stamina: [Sp
 // The least effort that gets to the end, and then the fewest tenths of a second for its moves, by
 // trying every move from everywhere until none helps.
 // With whole meters and a small margin, two things are too close exactly when they touch.
-fn model_cost(poses: [SmallPose; 3], obstacles: [SmallObstacle; 3], stamina: Int) -> (Int, Int)? {
+fn model_cost(
+  poses: [SmallPose; 3],
+  obstacles: [SmallObstacle; 3],
+  junction: SmallJunction,
+  stamina: Int,
+) -> (Int, Int)? {
   var best = Map.of_pairs([((0, 0), (0, 0))]), has_gained = true
   while has_gained {
     has_gained = false
@@ -119,8 +142,16 @@ fn model_cost(poses: [SmallPose; 3], obstacles: [SmallObstacle; 3], stamina: Int
             and at - max(a.behind, b.behind) <= each.at + each.length
         })
 
+        // This is in half meters, since the two margins take one of those.
+        (ahead, behind) = (max(a.ahead, b.ahead), max(a.behind, b.behind))
+        (across, along) = (2 * (max(a.width, b.width) + 1), 2 * (ahead + behind))
+        room = 2 * (junction.room + 5) - 1
+        is_jammed = junction.is_corner
+          and at - behind <= junction.at + 1 <= to + ahead
+          and across * across + along * along > room * room
+
         effort = max(a.effort, b.effort)
-        if is_hit or effort > stamina { continue }
+        if is_hit or is_jammed or effort > stamina { continue }
         tenths = 1 + if to > at { a.pace_time } else { b.change_time }
         cost = (spent.0 + effort, spent.1 + tenths)
         if best.get((to, next)) is some(known) and known <= cost { continue }
@@ -136,9 +167,10 @@ fn model_cost(poses: [SmallPose; 3], obstacles: [SmallObstacle; 3], stamina: Int
 test "a plan is never flagged, finishes if any walk can, and takes the least effort, then time" (
   poses: [SmallPose; 3],
   obstacles: [SmallObstacle; 3],
+  junction: SmallJunction,
   stamina: [Spot; 2],
 ) {
-  run = planned(small_show(poses, obstacles, stamina))
+  run = planned(small_show(poses, obstacles, junction, stamina))
   expect run.flags.all(flags => flags.is_empty())
 
   var spent = 0, tenths = 0
@@ -149,17 +181,19 @@ test "a plan is never flagged, finishes if any walk can, and takes the least eff
   }
 
   found: (Int, Int)? = if run.is_ready() { (spent, tenths) } else { none }
-  expect found == model_cost(poses, obstacles, max(stamina[0], stamina[1]) + 1)
+  expect found == model_cost(poses, obstacles, junction, max(stamina[0], stamina[1]) + 1)
 }
 
 test "a plan that stops short blames the route only if no walk finishes" (
   poses: [SmallPose; 3],
   obstacles: [SmallObstacle; 3],
+  junction: SmallJunction,
   stamina: [Spot; 2],
 ) {
-  can_finish = model_cost(poses, obstacles, max(stamina[0], stamina[1]) + 1) is not none
+  can_finish = model_cost(poses, obstacles, junction, max(stamina[0], stamina[1]) + 1) is not none
   for paces in 0..small_length {
-    var app = App(Show { ..small_show(poses, obstacles, stamina), steps: steps("{paces}") })
+    var app =
+      App(Show { ..small_show(poses, obstacles, junction, stamina), steps: steps("{paces}") })
     app.plan_rest()
     if app.editor.run.is_finished() { continue }
     if not app.notice.contains("further back") {

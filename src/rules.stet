@@ -203,8 +203,23 @@ pub spec fn may_touch_map(show: Show, shape: Shape, position: Int) -> Bool {
   }
 }
 
+// Whether a puppet at `position` is across a bend in the route, and its footprint is too large to
+// swing round in either of the two streets.
+pub spec fn may_jam(show: Show, shape: Shape, position: Int) -> Bool {
+  length = shape.ahead.units + shape.behind.units
+  any at in 1..show.streets.size {
+    (from, to) = (show.streets[at - 1], show.streets[at])
+    room = max(from.width.units, to.width.units)
+    from.heading != to.heading
+      and position - shape.behind.units
+        <= start_of(show.streets, at)
+        <= position + shape.ahead.units
+      and shape.width.units * shape.width.units + length * length >= room * room
+  }
+}
+
 // Whether the crew can do this walk: it gets to the end, every height is known, nobody is
-// overtired, and the puppet touches nothing on the director's map at any moment.
+// overtired, and at no moment does the puppet touch anything on the director's map, or jam.
 pub spec fn is_safe(show: Show) -> Bool {
   is_finished(show)
     and (every street in show.streets {
@@ -212,7 +227,9 @@ pub spec fn is_safe(show: Show) -> Bool {
     })
     and every index in 0..show.steps.size {
       not is_overtired(show, index + 1) and every shape: Shape, position: Int {
-        if may_be_at(show, index, shape, position) { not may_touch_map(show, shape, position) }
+        if may_be_at(show, index, shape, position) {
+          not may_touch_map(show, shape, position) and not may_jam(show, shape, position)
+        }
       }
     }
 }

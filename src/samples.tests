@@ -2,7 +2,7 @@
 // sizes often tie and paces often end on a corner.
 import random
 import ./clearance { Limit, Shape }
-import ./route { Obstacle, Street }
+import ./route { Heading, Obstacle, Street }
 import ./show { Pose, Settings, Show, Step, Team }
 import ./units { Meters, Name, Seconds }
 
@@ -80,7 +80,9 @@ fn street(edit rng: random.Rng) -> Street {
     obstacles.push(Obstacle { name: name(edit rng), at, length: extent, limit })
   }
 
-  Street { name: name(edit rng), length, width: quarters(edit rng, 8, 16), obstacles }
+  // Half of them head north, so that streets often run straight on.
+  heading: Heading = if rng.below(2) == 0 { :n } else { Heading.all[rng.below(Heading.all.size)] }
+  Street { name: name(edit rng), length, width: quarters(edit rng, 8, 16), heading, obstacles }
 }
 
 fn pose(edit rng: random.Rng) -> Pose {

@@ -138,7 +138,7 @@ test "the generated shows reach every kind of line" {
   for words in [
     "SHEET: READY", "no streets", "to go", "Stop,", "back to", ", BEGIN", "REST", "HAND OVER",
     "TOO TALL", "TOO WIDE", "by 0.01 m", " !! UNMEASURED", "OVERTIRED", "PAST THE END", "HOLD",
-    "WAIT",
+    "WAIT", "TOO BIG",
   ] {
     expect sheets.contains(words)
   }
