@@ -1,7 +1,6 @@
 # Notes
 
 ## Open questions
-- **Should corners be checked?** The spec gives no turning circle. The route is checked as if it were laid out straight, and at a corner the puppet has to fit both streets. So a puppet 12 m long gets READY for a right angle between two alleys 3 m wide, which it couldn't turn. The sheet could instead list each corner as unchecked, or flag one that the puppet's box can't turn in.
 - **May two poses or two teams have the same name?** They may, and the sheet only gives names. With two poses called Bow, it can say READY and "BEGIN Bow" where only the lower one clears. The forms could refuse a name that's taken.
 - **Which pose is the usual one?** The sheet's BEGIN and END take it to be the first in the list, which can't be reordered. If Upright is deleted and Bow is left first, a bow reads "END Standing, back to Bow". It could instead be the pose that the walk starts in, or one that the director marks.
 
@@ -14,6 +13,7 @@
 6. A cue sheet says "ready" only if the walk reaches the end with nothing flagged, on the map as it is now.
 7. What I've entered isn't lost. Shows that I've already saved still open, with all their steps.
 8. What I save in a form is what the walk is checked against, and nothing else in the show changes.
+9. A sheet never says READY if the puppet lacks the room to turn at a corner, and a corner with enough room is never flagged.
 
 ## Other rules
 - The safety margin is kept above, on each side, ahead and behind. It's at least 0.01 m. Exactly the margin counts as clear.
@@ -27,6 +27,7 @@
 - A rest restores every team, and a pace restores the teams that aren't carrying, but never past fresh.
 - The planner takes the least effort, then the least time for its paces and changes. It changes carriers or rests before a harder pose if it can, and doesn't look for the fewest breaks.
 - The advice looks one obstacle ahead. It counts down for a pose only if that pose can then walk up to the obstacle and into it, and says "too late" only if the change would have worked further back.
+- A corner can be too tight for a change, though not for either pose. A countdown runs on past such a corner, and the advice says "not yet" while the puppet is at it.
 - The planner and the advice don't bow for an unmeasured obstacle, since no pose is known to clear it.
 - If an edit leaves a change into the pose that the puppet is already in, or a handover to the team that's already carrying, it stays in the walk until it's erased, and takes its time and effort. The sheet says "HOLD Bow" or "WAIT, Blues keep carrying".
 - A corner is named as the start of the next street, and a place past the route's end as further along the last street.

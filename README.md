@@ -38,10 +38,19 @@ Tab and Shift-Tab turn the pages, `u` undoes, and `q` quits. Each page lists its
 | `f` | Goes to the next flagged step |
 | `x` | Cuts off the rest of the walk |
 
+## Corners
+The map doesn't give a junction's true shape, so there's one cautious rule. There's a corner at the start of each street whose heading differs from that of the street before, by any angle. Its room is the width of the wider street. The puppet needs the diagonal of its footprint (its width, by its reach ahead plus behind), rounded up to a centimeter, plus twice the margin. A corner is checked in the same steps as a single wire would be, and the planner and the look-ahead treat it as an obstacle.
+
+    !! TOO BIG by 9.67 m for the corner at Tar Alley 0.00 m
+
+- The rule may refuse a turn that's possible, such as a gentle bend.
+- It doesn't count obstacles beside the corner. Those are only checked as if the route ran straight on.
+- If a junction is roomier than its streets, enter it as a short, wide street between them.
+
 ## What's proved
 **The walk**
-- The sheet says READY only if the walk reaches the end, every height is measured, nobody is overtired, and the puppet touches no wall or obstacle on your map at any point of any step. It does say READY if the walk reaches the end, every height is measured and no step is flagged.
-- A step is flagged exactly when it doesn't keep the margin from something on the map, passes under something unmeasured, leaves the carrying team past its stamina, or is a pace from the route's end or beyond. A change of pose is checked as the larger of its two shapes in every direction.
+- The sheet says READY only if the walk reaches the end, every height is measured, nobody is overtired, and at no point of any step does the puppet touch a wall or an obstacle on your map, or lack the room to turn at a corner. It does say READY if the walk reaches the end, every height is measured and no step is flagged.
+- A step is flagged exactly when it doesn't keep the margin from something on the map, is too big for a corner by the rule above, passes under something unmeasured, leaves the carrying team past its stamina, or is a pace from the route's end or beyond. A change of pose is checked as the larger of its two shapes in every direction.
 - The cues cover every step once, in order. Each has its own steps' flags, once each, and no others.
 
 **The sheet**
@@ -67,4 +76,4 @@ The proofs are about calls that return, so they don't rule out a panic, such as 
 
 Ranges, and that a walk only uses poses and teams that exist, are checked at run time.
 
-The puppet is treated as a box on a straight route, so the room to turn a corner isn't checked. NOTES.md has the finer rules.
+The puppet is treated as a box. NOTES.md has the finer rules.

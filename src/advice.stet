@@ -5,7 +5,7 @@ import ./rehearsal { Rehearsal, State }
 import ./units { Extent }
 
 pub fn is_too_large(shape: Shape, hazard: Hazard, margin: Extent) -> Bool {
-  spare_room(shape, hazard.limit, margin) is some(spare) and spare < 0
+  spare_room(shape, hazard, margin) is some(spare) and spare < 0
 }
 
 pub fn has_room(swept: Sweep, hazards: [Hazard], margin: Extent) -> Bool {

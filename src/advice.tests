@@ -1,5 +1,5 @@
 import random
-import ./helpers { lane, steps, wire }
+import ./helpers { alleys, lane, steps, wire }
 import ./route { Obstacle }
 import ./samples
 import ./show { Show, Step }
@@ -7,6 +7,7 @@ import ./units { Meters }
 
 const upright = 0
 const bow = 1
+const sideways = 2
 
 fn advice_after(take obstacles: List<Obstacle>, walk: Str, pose: Size) -> Advice {
   run = Rehearsal(lane(obstacles, walk))
@@ -49,6 +50,15 @@ test "an unmeasured wire doesn't hide the low one behind it" {
   expect advice_after([wire(8), wire(3, :unmeasured)], "", bow) == :begin_by(5)
 }
 
+test "it says not yet at a corner that's too tight for the change, though not for either pose" {
+  (paces, expected) =
+    each((22, Advice.begin_by(18)), (23, Advice.begin_later(17)), (28, Advice.begin_by(12)))
+  var show = alleys(5, "{paces}")
+  show.streets[1].obstacles = [wire(15, :gap(3))]
+  run = Rehearsal(show)
+  expect for_pose(run, run.last_state(), sideways) == expected
+}
+
 type Centimeters = Int where 0 <= it <= 1600
 
 test "a bow on the advised pace is clear, and one pace later it isn't" (at: Centimeters) {
@@ -69,6 +79,14 @@ test "a bow on the advised pace is clear, and one pace later it isn't" (at: Cent
 
 fn hits_something(run: Rehearsal, step: Int) -> Bool {
   run.flags[step].any(flag => flag is :hazard(at) and run.hazards[at].limit is not :unmeasured)
+}
+
+// Whether the step hits a corner, and nothing else.
+fn is_stopped_by_corners(run: Rehearsal, step: Int) -> Bool {
+  hits_something(run, step) and run.flags[step].all(flag => match flag {
+    :hazard(at) => run.hazards[at].is_corner or run.hazards[at].limit is :unmeasured
+    :overtired | :past_end => true
+  })
 }
 
 // Rehearses a walk that's in the state's pose until pace `at`, and then in the new one.
@@ -97,7 +115,14 @@ fn expect_sound_advice(run: Rehearsal, state: State, pose: Size) {
   last = works.find_last_where(is_clear => is_clear)
   now = state.paces
   match for_pose(run, state, pose) {
-    :begin_by(paces) => expect last == now + paces and not works[now..now + paces].has(false)
+    :begin_by(paces) => {
+      expect last == now + paces and works[now]
+
+      // Any pace between will do too, but for a corner that's too tight for the change itself.
+      for at in now..now + paces {
+        expect works[at] != is_stopped_by_corners(changing_at(run, state, pose, at), at)
+      }
+    }
     :begin_later(paces) => expect last == now + paces and not works[now]
     :too_late => expect last is some(at) and at < now
     :has_room => expect last is none and not hits_something(changing_at(run, state, pose, now), now)

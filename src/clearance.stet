@@ -15,7 +15,8 @@ pub fn Limit.describe(self) -> Text {
 }
 
 // A stretch of the route where there's only so much room: a wire, an arch or a street's own walls.
-pub data Hazard { name: Name, start: Meters, end: Meters, limit: Limit }
+// A corner is a gap that the puppet has to turn in.
+pub data Hazard { name: Name, start: Meters, end: Meters, limit: Limit, is_corner: Bool = false }
 
 // The space that a shape passes through while the carriers go from one position to another.
 pub data Sweep { shape: Shape, from: Meters, to: Meters }
@@ -25,6 +26,33 @@ pub spec fn Shape.holds(self, other: Shape) -> Bool {
     and other.width <= @width
     and other.ahead <= @ahead
     and other.behind <= @behind
+}
+
+// Whether the footprint's diagonal is at most this long. It compares squares, so nothing is
+// rounded.
+pub spec fn Shape.turns_within(self, centimeters: Int) -> Bool {
+  claim if result { @width.units <= centimeters }
+
+  length = @ahead.units + @behind.units
+  centimeters >= 0 and @width.units * @width.units + length * length <= centimeters * centimeters
+}
+
+// Where a shape turns with room to spare, so does any shape that it holds.
+pub proof fn smaller_shape_turns(outer: Shape, inner: Shape, enough: Int, room: Int) {
+  spec length = inner.ahead.units + inner.behind.units
+  claim if outer.holds(inner) and outer.turns_within(enough) and enough < room {
+    inner.width.units * inner.width.units + length * length < room * room
+  }
+}
+
+// The distance between opposite corners of the footprint, rounded up to a centimeter.
+pub fn Shape.diagonal(self) -> Meters {
+  claim every centimeters: Int { @turns_within(centimeters) == (result.units <= centimeters) }
+
+  length = (@ahead + @behind).units
+  square = @width.units * @width.units + length * length
+  root = square.isqrt()
+  Meters.units(if root * root == square { root } else { root + 1 })
 }
 
 // A bow is lower than standing, but reaches further, so neither shape need hold the other.
@@ -61,12 +89,24 @@ pub fn Sweep.passes(self, hazard: Hazard, margin: Extent) -> Bool {
 
 // The room that's left above the shape, or on both sides together, once the margin is kept. It's
 // negative if the shape doesn't fit, and none if the height is unknown.
-pub fn spare_room(shape: Shape, limit: Limit, margin: Extent) -> Meters? {
-  match limit {
+pub fn spare_room(shape: Shape, hazard: Hazard, margin: Extent) -> Meters? {
+  match hazard.limit {
     :headroom(height) => height - shape.height - margin
     :unmeasured => none
+    :gap(width) if hazard.is_corner => width - shape.diagonal() - margin * 2
     :gap(width) => width - shape.width - margin * 2
   }
+}
+
+pub spec fn Sweep.lacks_margin(self, hazard: Hazard, margin: Extent) -> Bool {
+  hazard.start - (@to + @shape.ahead) < margin
+    and @from - @shape.behind - hazard.end < margin
+    and match hazard.limit {
+      :headroom(height) => height - @shape.height < margin
+      :unmeasured => true
+      :gap(width) if hazard.is_corner => not @shape.turns_within(width.units - 2 * margin.units)
+      :gap(width) => width - @shape.width < margin + margin
+    }
 }
 
 pub fn Sweep.is_flagged_by(self, hazard: Hazard, margin: Extent) -> Bool {
@@ -78,16 +118,9 @@ pub fn Sweep.is_flagged_by(self, hazard: Hazard, margin: Extent) -> Bool {
   }
 
   // There are no false alarms either: a flag means that the margin isn't kept.
-  claim result
-    == (hazard.start - (@to + @shape.ahead) < margin
-      and @from - @shape.behind - hazard.end < margin
-      and match hazard.limit {
-        :headroom(height) => height - @shape.height < margin
-        :unmeasured => true
-        :gap(width) => width - @shape.width < margin + margin
-      })
+  claim result == @lacks_margin(hazard, margin)
 
   if not @passes(hazard, margin) { return false }
-  spare = spare_room(@shape, hazard.limit, margin) else return true
+  spare = spare_room(@shape, hazard, margin) else return true
   spare < 0
 }

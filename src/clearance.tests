@@ -24,6 +24,12 @@ test "the margin is kept ahead and behind" {
   expect not is_flagged(upright, 11.25, 12, :headroom(6))
 }
 
+test "a diagonal is rounded up, unless it's exact" {
+  expect Shape { height: 1, width: 3, ahead: 1, behind: 3 }.diagonal() == 5
+  expect Shape { height: 1, width: 0.01, ahead: 5, behind: 0 }.diagonal() == 5.01
+  expect Shape { height: 1, width: 10_000, ahead: 10_000, behind: 10_000 }.diagonal() == 22_360.68
+}
+
 test "a long pace can't step over a wire" { expect is_flagged(upright, 5, 15, :headroom(6)) }
 
 test "a change can hit a wire that both of its poses clear" {

@@ -73,7 +73,7 @@ spec fn flags_hazards(
     and after.pose < show.poses.size
     and every index, hazard in hazards {
       flags.has(:hazard(index))
-        == sweep(show, before, after).is_flagged_by(hazard, show.settings.margin)
+        == sweep(show, before, after).lacks_margin(hazard, show.settings.margin)
     }
 }
 
@@ -151,7 +151,7 @@ pub fn sweep(show: Show, before: State, after: State) -> Sweep {
 
 fn hazard_flags(hazards: [Hazard], swept: Sweep, margin: Extent) -> List<Flag> {
   claim every index, hazard in hazards {
-    result.has(:hazard(index)) == swept.is_flagged_by(hazard, margin)
+    result.has(:hazard(index)) == swept.lacks_margin(hazard, margin)
   }
 
   claim not result.has(:overtired) and not result.has(:past_end)
@@ -233,7 +233,12 @@ pub proof fn flag_means_too_close(run: Rehearsal, index: Size, at: Size) {
 
   spec hazard = run.hazards[at]
   claim run.flags[index].has(:hazard(at))
-    == rules.is_too_close(run.show, index, hazard.start.units, hazard.end.units, hazard.limit)
+    == if hazard.is_corner and hazard.limit is :gap(room) {
+      rules.is_too_big(run.show, index, hazard.start.units, room.units)
+    } else {
+      rules.is_too_close(run.show, index, hazard.start.units, hazard.end.units, hazard.limit)
+    }
+
   claim if run.flags[index].has(:hazard(at)) { not rules.is_clear(run.show, index) }
 }
 
@@ -269,7 +274,7 @@ pub fn Rehearsal.is_finished(self) -> Bool {
 }
 
 pub fn Rehearsal.is_ready(self) -> Bool {
-  claim if result { rules.is_safe(@show) }
+  claim if result { rules.is_safe(@show) } by { rules.ready_is_safe(@show) }
   claim result == rules.is_ready(@show)
   claim result
     == (@show.streets.size > 0

@@ -5,7 +5,7 @@ import ./units { Distance, Extent, Meters, Name, in_meters }
 // `at` is measured from the start of its street, so it stays put when other streets change.
 pub data Obstacle { name: Name, at: Distance, length: Distance, limit: Limit }
 
-// Clockwise from north. It's only used to draw the map.
+// Clockwise from north. There's a corner wherever it changes from one street to the next.
 pub type Heading = n | ne | e | se | s | sw | w | nw
 
 pub data Street {
@@ -22,7 +22,7 @@ pub fn length(streets: [Street]) -> Meters { streets.sum(street => street.length
 
 pub fn Obstacle.hazard(self, street_start: Meters) -> Hazard {
   claim result.start == street_start + @at and result.end - result.start == @length
-  claim result.limit == @limit and result.name == @name
+  claim result.limit == @limit and result.name == @name and not result.is_corner
 
   start = street_start + @at
   Hazard { name: @name, start, end: start + @length, limit: @limit }
@@ -30,9 +30,19 @@ pub fn Obstacle.hazard(self, street_start: Meters) -> Hazard {
 
 pub fn Street.walls(self, start: Meters) -> Hazard {
   claim result.start == start and result.end == start + @length and result.limit == :gap(@width)
-  claim result.name == @name
+  claim result.name == @name and not result.is_corner
 
   Hazard { name: @name, start, end: start + @length, limit: :gap(@width) }
+}
+
+// The corner at the start of a street, if it has one. The map doesn't give a junction's shape, so
+// the room is taken to be the width of the wider street.
+fn corner(streets: [Street], index: Size, start: Meters) -> Hazard? {
+  before = try streets.get(index - 1)
+  street = streets[index]
+  if street.heading == before.heading { return none }
+  limit = Limit.gap(max(before.width, street.width))
+  Hazard { name: "the corner", start, end: start, limit, is_corner: true }
 }
 
 // How far along the route a street starts, in centimeters.
@@ -45,6 +55,7 @@ spec fn is_walls(hazard: Hazard, street: Street, street_start: Int) -> Bool {
     and hazard.start.units == street_start
     and hazard.end.units == street_start + street.length.units
     and hazard.limit == :gap(street.width)
+    and not hazard.is_corner
 }
 
 spec fn is_obstacle(hazard: Hazard, obstacle: Obstacle, street_start: Int) -> Bool {
@@ -52,6 +63,29 @@ spec fn is_obstacle(hazard: Hazard, obstacle: Obstacle, street_start: Int) -> Bo
     and hazard.start.units == street_start + obstacle.at.units
     and hazard.end.units == street_start + obstacle.at.units + obstacle.length.units
     and hazard.limit == obstacle.limit
+    and not hazard.is_corner
+}
+
+// The room to turn at the start of a street. It's none if the route doesn't turn there.
+pub spec fn corner_room(streets: [Street], index: Int) -> Extent? {
+  if not (0 < index < streets.size) or streets[index - 1].heading == streets[index].heading {
+    return none
+  }
+
+  max(streets[index - 1].width, streets[index].width)
+}
+
+spec fn is_corner(hazard: Hazard, streets: [Street], index: Int) -> Bool {
+  hazard.name == "the corner"
+    and hazard.start.units == start_of(streets, index)
+    and hazard.end == hazard.start
+    and corner_room(streets, index) is some(room)
+    and hazard.limit == :gap(room)
+    and hazard.is_corner
+}
+
+spec fn has_corner(hazards: [Hazard], streets: [Street], index: Int) -> Bool {
+  corner_room(streets, index) is none or hazards.any(hazard => is_corner(hazard, streets, index))
 }
 
 // Whether the hazards include the street's walls and all of its obstacles.
@@ -69,8 +103,11 @@ spec fn is_part_of(hazard: Hazard, street: Street, start: Int) -> Bool {
 // Whether the hazards are just what's on the map, with nothing missing, misplaced or made up.
 pub spec fn is_laid_out(streets: [Street], hazards: [Hazard]) -> Bool {
   (every index, street in streets { covers(hazards, street, start_of(streets, index)) })
+    and (every index in 0..streets.size { has_corner(hazards, streets, index) })
     and every hazard in hazards {
-      any index, street in streets { is_part_of(hazard, street, start_of(streets, index)) }
+      any index, street in streets {
+        is_part_of(hazard, street, start_of(streets, index)) or is_corner(hazard, streets, index)
+      }
     }
 }
 
@@ -87,10 +124,14 @@ pub fn hazards(streets: [Street]) -> List<Hazard> {
   for index, street in streets {
     invariant start.units == start_of(streets, index)
     invariant every at in 0..index { covers(found, streets[at], start_of(streets, at)) }
+    invariant every at in 0..index { has_corner(found, streets, at) }
     invariant every hazard in found {
-      any at, each in streets { is_part_of(hazard, each, start_of(streets, at)) }
+      any at, each in streets {
+        is_part_of(hazard, each, start_of(streets, at)) or is_corner(hazard, streets, at)
+      }
     }
 
+    if corner(streets, index, start) is some(turn) { found.push(turn) }
     found.push(street.walls(start))
     found.append(street.obstacles.map(obstacle => obstacle.hazard(start)))
     start += street.length

@@ -1,7 +1,7 @@
 // What a list of steps means, in the slowest and plainest terms. Only claims use these, so keep
 // them apart from the code in rehearsal.stet that they check.
 import ./clearance { Limit, Shape }
-import ./route { start_of, unmeasured_count }
+import ./route { corner_room, start_of, unmeasured_count }
 import ./show { Show, Step }
 
 pub spec fn pose_after(show: Show, count: Int) -> Int {
@@ -132,24 +132,39 @@ pub spec fn shape_during(show: Show, index: Int) -> Shape {
   }
 }
 
-// Whether the step at `index` fails to keep the margin from something that's at start..end.
-pub spec fn is_too_close(show: Show, index: Int, start: Int, end: Int, limit: Limit) -> Bool {
+// Whether the step at `index` comes within the margin of start..end, along the route.
+spec fn is_near(show: Show, index: Int, start: Int, end: Int) -> Bool {
   shape = shape_during(show, index)
   margin = show.settings.margin.units
   start - (position_after(show, index + 1) + shape.ahead.units) < margin
     and position_after(show, index) - shape.behind.units - end < margin
-    and match limit {
-      :headroom(height) => height.units - shape.height.units < margin
-      :unmeasured => true
-      :gap(width) => width.units - shape.width.units < 2 * margin
-    }
 }
 
-// Whether the step at `index` keeps the margin from every wall and obstacle on the map.
+// Whether the step at `index` fails to keep the margin from something that's at start..end.
+pub spec fn is_too_close(show: Show, index: Int, start: Int, end: Int, limit: Limit) -> Bool {
+  shape = shape_during(show, index)
+  margin = show.settings.margin.units
+  is_near(show, index, start, end) and match limit {
+    :headroom(height) => height.units - shape.height.units < margin
+    :unmeasured => true
+    :gap(width) => width.units - shape.width.units < 2 * margin
+  }
+}
+
+// Whether the step at `index` is at a corner, and lacks the room to turn there with the margin on
+// both sides.
+pub spec fn is_too_big(show: Show, index: Int, corner: Int, room: Int) -> Bool {
+  left = room - 2 * show.settings.margin.units
+  is_near(show, index, corner, corner) and not shape_during(show, index).turns_within(left)
+}
+
+// Whether the step at `index` keeps the margin from every wall, corner and obstacle on the map.
 pub spec fn is_clear(show: Show, index: Int) -> Bool {
   every at, street in show.streets {
     start = start_of(show.streets, at)
     not is_too_close(show, index, start, start + street.length.units, :gap(street.width))
+      and not (corner_room(show.streets, at) is some(room)
+        and is_too_big(show, index, start, room.units))
       and every obstacle in street.obstacles {
         from = start + obstacle.at.units
         not is_too_close(show, index, from, from + obstacle.length.units, obstacle.limit)
@@ -234,6 +249,36 @@ pub spec fn is_safe(show: Show) -> Bool {
     }
 }
 
+proof fn clear_step_never_jams(show: Show, index: Int, shape: Shape, position: Int) {
+  require is_clear(show, index) and may_be_at(show, index, shape, position)
+  claim not may_jam(show, shape, position)
+
+  spec length = shape.ahead.units + shape.behind.units
+  prove every at in 1..show.streets.size {
+    if corner_room(show.streets, at) is some(room)
+        and is_near(show, index, start_of(show.streets, at), start_of(show.streets, at)) {
+      shape.width.units * shape.width.units + length * length < room.units * room.units
+    }
+  } by {
+    if corner_room(show.streets, at) is some(room) {
+      clearance.smaller_shape_turns(
+        shape_during(show, index),
+        shape,
+        room.units - 2 * show.settings.margin.units,
+        room.units,
+      )
+    }
+  }
+}
+
 pub proof fn ready_is_safe(show: Show) {
   claim if is_ready(show) { is_safe(show) }
+
+  prove every index: Int, shape: Shape, position: Int {
+    if is_clear(show, index) and may_be_at(show, index, shape, position) {
+      not may_jam(show, shape, position)
+    }
+  } by {
+    clear_step_never_jams(show, index, shape, position)
+  }
 }

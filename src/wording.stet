@@ -133,21 +133,29 @@ spec fn hazard_name(show: Show, hazard: Hazard) -> [u8] {
   hazard.name + " at " + place_name(show.streets, hazard.start.units)
 }
 
-// How many centimeters lower or narrower the puppet would have to be in the step at `index`, to
-// keep the margin from the hazard. It's none if nobody knows.
+// How many centimeters lower, narrower or shorter across its diagonal the puppet would have to be
+// in the step at `index`, to keep the margin from the hazard. It's none if nobody knows.
 spec fn excess(show: Show, index: Int, hazard: Hazard) -> Int? {
   shape = rules.shape_during(show, index)
   margin = show.settings.margin.units
   match hazard.limit {
     :headroom(height) => shape.height.units + margin - height.units
     :unmeasured => none
+    :gap(width) if hazard.is_corner => margin + shape.diagonal().units + margin - width.units
     :gap(width) => margin + shape.width.units + margin - width.units
   }
 }
 
 pub spec fn hazard_warning(show: Show, index: Int, hazard: Hazard) -> [u8] {
   centimeters = excess(show, index, hazard) else return "UNMEASURED: " + hazard_name(show, hazard)
-  problem: [u8] = if hazard.limit is :headroom(_) { "TOO TALL" } else { "TOO WIDE" }
+  problem: [u8] = if hazard.limit is :headroom(_) {
+    "TOO TALL"
+  } else if hazard.is_corner {
+    "TOO BIG"
+  } else {
+    "TOO WIDE"
+  }
+
   problem + " by " + in_meters(centimeters) + " for " + hazard_name(show, hazard)
 }
 

@@ -13,7 +13,7 @@ poses += [(f"Wave {n}", 8 + n, 5, 1, 3) for n in range(6)]
 os.mkdir("parade")
 with open("parade/show.json", "w") as file:
     json.dump({
-        "streets": [dict(street, name=f"Street {n}") for n in range(400)],
+        "streets": [dict(street, name=f"Street {n}", heading="en"[n % 2]) for n in range(400)],
         "poses": [
             {"name": name, "effort": effort, "pace_time": 1.7, "change_time": 6.1,
              "shape": {"height": height, "width": width, "ahead": ahead, "behind": 1}}
