@@ -74,6 +74,31 @@ test "a new pose can be the one that the walk starts in" {
   expect driver.press("d").contains("The walk uses that pose.")
 }
 
+test "a new pose can't take another's name, in any capitals" {
+  var driver = Driver(Show.new())
+  screen = driver.press("\t\ta{each("bow", "Bow", " BOW ")}\r3.5\r3\r1\r1\r9\r4\r12\r")
+  expect screen.contains("Another pose has that name.") and driver.app.show() == Show.new()
+
+  // The form is still open, at the name.
+  _ = driver.press("{clear}Kneel{"\r".repeat(8)}")
+  expect driver.app.show().poses.last()?.name == "Kneel"
+}
+
+test "a team can't be renamed to another's name" {
+  var driver = Driver(Show.new())
+  screen = driver.press("\t\t\t{down}\r{clear}REDS\r\r")
+  expect screen.contains("Another team has that name.") and driver.app.show() == Show.new()
+  _ = driver.press("{clear}Bow\r\r")
+  expect driver.app.show().teams.map(team => "{team.name}") == ["Reds", "Bow"]
+}
+
+test "a pose can keep its own name, in any capitals" {
+  var driver = Driver(Show.new())
+  name = each("Bow", "BOW")
+  _ = driver.press("\t\t{down}\r{clear}{name}{"\r".repeat(8)}")
+  expect driver.app.form is none and driver.app.show().poses[1].name == name
+}
+
 test "a handover goes to the team that has the most left" {
   screen = screen_after(lane([], ""), "\t\t\taGreens\r500\r\t\t\tc")
   expect screen.contains("HAND OVER to Greens")

@@ -40,6 +40,33 @@ test "any show reads back as it was saved" (
   expect json.decode_saved<Show>(encode(show)) == show
 }
 
+// This was saved before names had to differ, and before corners were checked.
+const earlier_show = `
+  {
+    "streets": [
+      {"name": "Rope Alley", "length": 20.00, "width": 3.00, "heading": "e", "obstacles": []},
+      {"name": "Tar Alley", "length": 20.00, "width": 3.00, "heading": "n", "obstacles": []}
+    ],
+    "poses": [
+      {"name": "Bow", "effort": 2, "pace_time": 1.5, "change_time": 6.0,
+        "shape": {"height": 7.50, "width": 2.00, "ahead": 6.00, "behind": 6.00}},
+      {"name": "Bow", "effort": 6, "pace_time": 2.5, "change_time": 8.0,
+        "shape": {"height": 5.20, "width": 2.00, "ahead": 6.00, "behind": 6.00}}
+    ],
+    "teams": [{"name": "Reds", "stamina": 240}, {"name": "REDS", "stamina": 200}],
+    "steps": ["pace", {"change": 1}, "rest", {"hand_over": 1}, "pace"]
+  }
+  `
+
+test "a saved show whose poses or teams share a name still opens, with all its steps" {
+  io.make_folders("parade")
+  io.save("parade/show.json", earlier_show)
+  found = load("parade") else panic("the show was lost")
+  expect found.steps == [:pace, :change(1), :rest, :hand_over(1), :pace]
+  expect found.poses.map(pose => "{pose.name}") == ["Bow", "Bow"]
+  expect found.teams.map(team => "{team.name}") == ["Reds", "REDS"]
+}
+
 test "a file that breaks the show's rules is refused" {
   io.make_folders("parade")
   valid = json.encode(lane([wire(8)], "b blues"))
