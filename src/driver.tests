@@ -43,6 +43,8 @@ pub const commands = [
   "ggate\r0\r1\r3\r",
   "aCurl\r3\r2\r0\r0\r9\r1\r1\r",
   "aGreens\r5\r",
+  "\r\x15BOW\r\r\r\r\r\r\r\r",
+  "\r\x15reds\r\r",
 ]
 
 pub data Driver { app: App, session: ui.Session }

@@ -1,4 +1,5 @@
 // The things that the director can add, edit and delete, and the form for each.
+import unicode { name_key }
 import ./clearance { Limit, Shape }
 import ./fields { Field, Invalid }
 import ./route { Obstacle, Street }
@@ -133,6 +134,19 @@ pub fn Form.editing(item: Item, show: Show) -> Form {
 pub fn Form.apply(self, show: Show) -> Show {
   // Every cue stays at its pace number, whatever is changed around it.
   claim if succeeds { result.steps == show.steps }
+
+  // The sheet only gives names, so the crew has to be able to tell this one from all the others.
+  claim if succeeds and @item is :pose(index) {
+    every other, pose in result.poses {
+      other == index or name_key(pose.name) != name_key(result.poses[index].name)
+    }
+  }
+
+  claim if succeeds and @item is :team(index) {
+    every other, team in result.teams {
+      other == index or name_key(team.name) != name_key(result.teams[index].name)
+    }
+  }
 
   match @item {
     :street(index) => Show { ..show, streets: @put(show.streets, index, @street(show, index)) }

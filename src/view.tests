@@ -181,6 +181,17 @@ test "whenever a notice offers u, it takes back just what the last key did" (cho
   }
 }
 
+test "whatever is typed, no two poses or teams come to share a name" (choices: [u8; 30]) {
+  var driver = Driver(lane([], ""))
+  _ = driver.press("\t".repeat(each(2, 3)))
+  for choice in choices {
+    _ = driver.press(commands[choice % commands.size])
+    Show { poses, teams, .. } = driver.app.show()
+    expect Set.of(poses.map(pose => pose.name.upper_ascii())).size == poses.size
+    expect Set.of(teams.map(team => team.name.upper_ascii())).size == teams.size
+  }
+}
+
 test "whatever is typed, unmeasured wires are on the sheet, and undo leads back to the start" (
   choices: [u8; 40],
   columns: u8,
