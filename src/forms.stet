@@ -4,6 +4,7 @@ import ./clearance { Limit, Shape }
 import ./fields { Field, Invalid }
 import ./route { Obstacle, Street }
 import ./show { Pose, Settings, Show, Team }
+import ./units { Name }
 
 // A row on one of the pages, by its index. An obstacle has its street's index, and then its own.
 pub type Item =
@@ -160,8 +161,8 @@ pub fn Form.apply(self, show: Show) -> Show {
 
       Show { ..show, streets }
     }
-    :pose(index) => Show { ..show, poses: @put(show.poses, index, @pose()) }
-    :team(index) => Show { ..show, teams: @put(show.teams, index, @team()) }
+    :pose(index) => Show { ..show, poses: @put(show.poses, index, @pose(show, index)) }
+    :team(index) => Show { ..show, teams: @put(show.teams, index, @team(show, index)) }
     :settings => Show { ..show, settings: @settings() }
   }
 }
@@ -214,9 +215,21 @@ fn Form.obstacle(self, street: Street) -> Obstacle {
   Obstacle { name, at, length, limit }
 }
 
-fn Form.pose(self) -> Pose {
+// `names` are those in the item's list. Unless it's new, the one at `index` is its own.
+fn Form.unused_name(self, names: [Name], index: Size) -> Name {
+  name = fields.name(@fields, 0)
+  for other, taken in names {
+    if (@is_new or other != index) and name_key(taken) == name_key(name) {
+      fail Invalid { field: 0, message: "Another {@item.title()} has that name." }
+    }
+  }
+
+  name
+}
+
+fn Form.pose(self, show: Show, index: Size) -> Pose {
   Pose {
-    name: fields.name(@fields, 0),
+    name: @unused_name(show.poses.map(pose => pose.name), index),
     shape: Shape {
       height: fields.extent(@fields, 1),
       width: fields.extent(@fields, 2),
@@ -229,8 +242,9 @@ fn Form.pose(self) -> Pose {
   }
 }
 
-fn Form.team(self) -> Team {
-  Team { name: fields.name(@fields, 0), stamina: fields.reserve(@fields, 1) }
+fn Form.team(self, show: Show, index: Size) -> Team {
+  name = @unused_name(show.teams.map(team => team.name), index)
+  Team { name, stamina: fields.reserve(@fields, 1) }
 }
 
 fn Form.settings(self) -> Settings {

@@ -17,7 +17,7 @@ test "a form that's left as it was changes nothing" {
   }
 }
 
-test "saving any form as it was loses nothing" (seed: u64) {
+test "saving any form as it was loses nothing, but a shared name has to be changed" (seed: u64) {
   var rng = random.new(seed)
   town = samples.town(edit rng)
   streets = town.streets.map(street => Street {
@@ -27,7 +27,17 @@ test "saving any form as it was loses nothing" (seed: u64) {
 
   show = Show { ..town, streets, steps: samples.careless_walk(edit rng, town) }
   for item in map_items(show) + [:pose(show.first_pose), :team(show.first_team), :settings] {
-    expect Form.editing(item, show).apply(show) == show
+    namesakes = match item {
+      :pose(index) => show.poses.count(pose => pose.name == show.poses[index].name)
+      :team(index) => show.teams.count(team => team.name == show.teams[index].name)
+      else => 1
+    }
+
+    if namesakes > 1 {
+      expect Form.editing(item, show).apply(show) fails Invalid { field: 0, .. }
+    } else {
+      expect Form.editing(item, show).apply(show) == show
+    }
   }
 }
 
@@ -56,6 +66,18 @@ test "each figure of a pose goes where its label says" {
   shape = Shape { height: 1, width: 2, ahead: 3, behind: 4 }
   expect form.apply(Show.new()).poses
     == Show.new().poses + [Pose { name: "Kneel", shape, effort: 5, pace_time: 6, change_time: 7 }]
+}
+
+test "capitals are ignored in any alphabet, but accents count" {
+  var show = Show.new()
+  show.teams[0].name = "Équipe"
+  form = Form.adding(:team(2))
+  expect filled(form, [each("éQUIPE", "E\u{301}quipe"), "5"]).apply(show) fails Invalid {
+    field: 0,
+    ..,
+  }
+
+  expect filled(form, ["Equipe", "5"]).apply(show).teams.size == 3
 }
 
 test "each setting goes where its label says" {
