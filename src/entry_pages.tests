@@ -74,6 +74,22 @@ test "a new pose can be the one that the walk starts in" {
   expect driver.press("d").contains("The walk uses that pose.")
 }
 
+test "the first pose is marked as the usual one" {
+  var driver = Driver(Show.new())
+  expect driver.press("\t\t").contains("Upright (usual, starts)")
+  screen = driver.press("{down}s")
+  expect screen.contains("Upright (usual) ") and screen.contains("Bow (starts)")
+  expect not driver.press("\t").contains("usual")
+}
+
+test "the usual pose can't be deleted, whether or not the walk uses it" {
+  show = Show { ..lane([], each("", "s 2 u")), first_pose: each(1, 0) }
+  var driver = Driver(show)
+  screen = driver.press("\t\td")
+  expect driver.app.show() == show
+  expect screen.lines().last()?.trim() == "That's the usual pose, so edit it instead."
+}
+
 test "a new pose can't take another's name, in any capitals" {
   var driver = Driver(Show.new())
   screen = driver.press("\t\ta{each("bow", "Bow", " BOW ")}\r3.5\r3\r1\r1\r9\r4\r12\r")
