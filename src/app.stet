@@ -157,6 +157,9 @@ pub fn App.delete_selected(edit self) {
   claim has_same_walk(old @editor.run.show, @editor.run.show)
   claim @editor.follows(old @editor)
 
+  // The sheet's BEGIN and END go by the usual pose, so no other may take its place.
+  claim @editor.run.show.poses[0] == (old @editor.run.show).poses[0]
+
   item = @selected() else return
   changed =
     forms.delete(@show(), item) else return @notice.add("The walk uses that {item.title()}.")

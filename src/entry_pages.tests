@@ -3,6 +3,7 @@ import ./driver { Driver, down, screen_after }
 import ./example
 import ./helpers { lane, wire }
 import ./samples
+import ./sheet
 
 const clear = "\x15"
 const escape = "\x1b"
@@ -63,6 +64,15 @@ test "d deletes the chosen row of the map, with a street's obstacles, and no oth
     count = if item is :street(index) { 1 + town.streets[index].obstacles.size } else { 1 }
     expect map_rows(driver.app.show()) == rows[..row] + rows[row + count..]
   }
+}
+
+test "deleting any pose or team leaves the sheet as it was, word for word" (seed: u64) {
+  var rng = random.new(seed)
+  town = samples.town(edit rng)
+  var driver = Driver(Show { ..town, steps: samples.careless_walk(edit rng, town).first_items(12) })
+  before = sheet.text(driver.app.editor.run)
+  _ = driver.press("{"\t".repeat(each(2, 3))}{down.repeat(each(0..3))}d")
+  expect sheet.text(driver.app.editor.run) == before
 }
 
 test "a new pose can be the one that the walk starts in" {
