@@ -2,7 +2,6 @@
 
 ## Open questions
 - **Should a saved show with two poses or teams of one name be READY?** The forms refuse such a pair, but a show that already has one opens, and its sheet can still say READY and "BEGIN Bow" where only one Bow clears. The sheet could instead be NOT READY until one is renamed.
-- **Which pose is the usual one?** The sheet's BEGIN and END take it to be the first in the list, which can't be reordered. If Upright is deleted and Bow is left first, a bow reads "END Standing, back to Bow". It could instead be the pose that the walk starts in, or one that the director marks.
 
 ## Rules that must always hold
 1. If the puppet would touch a wire or a wall, even in the middle of a pace, I'm told.
@@ -33,6 +32,7 @@
 - A corner is named as the start of the next street, and a place past the route's end as further along the last street.
 - "TOO WIDE by" is for both sides together. Like "TOO TALL by", it includes the margin.
 - A pose's form refuses another pose's name, and a team's form another team's. Capitals are ignored, and accents count. If a saved show has such a pair, neither's form saves until it's given a new name.
+- The first pose is the usual one, whichever the walk starts in. The sheet's BEGIN and END go by it. It's marked "(usual)" or "(usual, starts)", and can be edited but never deleted.
 - A pose or a team that the walk uses can't be deleted. A street can't be made too short for its obstacles, and deleting it deletes them.
 - Lengths go up to 10,000 m in centimeters, times up to an hour in tenths of a second, effort up to 100 and stamina up to 1,000,000. Anything finer or larger is refused, never rounded.
 - Undo takes back a run of new paces at once, or a run of erased ones. It lasts until the program ends, and there's no redo.

@@ -61,7 +61,7 @@ The map doesn't give a junction's true shape, so there's one cautious rule. Ther
 
 **Editing and saving**
 - The cues that the editor holds are always those of the show as it is now.
-- Inserting or erasing a step leaves every later step at its pace number. No form changes the steps, and deleting a pose or a team leaves the walk with the same ones.
+- Inserting or erasing a step leaves every later step at its pace number. No form changes the steps, and deleting a pose or a team leaves the walk with the same ones. No deletion changes which pose is the usual one.
 - A form that's saved leaves its pose or team with a name that no other has, ignoring capitals.
 - No key changes the show without marking it as unsaved. Each autosave then writes the show and its sheet, or notes the failure. So does the save when you quit, which prints the show if it fails.
 - Nothing is saved until a lock has been taken, and any `show.json` in the folder has been read. The work then starts from just that show.

@@ -4,7 +4,7 @@ import ./forms { Form, Item }
 import ./planner
 import ./rehearsal { Rehearsal }
 import ./route
-import ./show { Show, has_same_walk }
+import ./show { Show, has_same_walk, usual_pose }
 
 const no_streets = "Add a street first, on the Map page."
 
@@ -161,6 +161,10 @@ pub fn App.delete_selected(edit self) {
   claim @editor.run.show.poses[0] == (old @editor.run.show).poses[0]
 
   item = @selected() else return
+  if item == :pose(usual_pose) {
+    return @notice.add("That's the usual pose, so edit it instead.")
+  }
+
   changed =
     forms.delete(@show(), item) else return @notice.add("The walk uses that {item.title()}.")
   @editor.replace_show(changed)

@@ -5,7 +5,7 @@ import ./app { App }
 import ./forms { Form, Item }
 import ./plan_view
 import ./route
-import ./show { Show }
+import ./show { Show, usual_pose }
 import ./styles
 
 const map_columns = [
@@ -133,9 +133,10 @@ fn cells(show: Show, item: Item) -> (List<Text>, Style) {
     }
     :pose(_) | :team(_) | :settings => {
       var texts = forms.values(show, item)
-      if item == :pose(show.first_pose) or item == :team(show.first_team) {
-        texts[0].add(" (starts)")
-      }
+      var marks = List<Str>()
+      if item == :pose(usual_pose) { marks.push("usual") }
+      if item == :pose(show.first_pose) or item == :team(show.first_team) { marks.push("starts") }
+      if not marks.is_empty() { texts[0].add(" ({marks.join(", ")})") }
 
       (texts, styles.plain)
     }

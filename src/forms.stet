@@ -258,8 +258,8 @@ fn Form.settings(self) -> Settings {
   }
 }
 
-// Returns the show without the item, or none if the walk needs it. A street takes its obstacles
-// with it.
+// Returns the show without the item, or none if the walk or its sheet needs it. A street takes its
+// obstacles with it.
 pub fn delete(show: Show, item: Item) -> Show? {
   var streets = copy show.streets
   match item {

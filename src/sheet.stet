@@ -5,7 +5,7 @@ import ./cues { Cue }
 import ./rehearsal { Flag, Rehearsal }
 import ./route
 import ./rules { pose_after, team_after, tenths_on }
-import ./show { Step }
+import ./show { Step, usual_pose }
 import ./units { Seconds, clock }
 import ./wording
 
@@ -216,9 +216,8 @@ pub fn instruction(run: Rehearsal, cue: Cue) -> Text {
     // An edit further back can leave a change or a handover with nothing to do but take its time.
     :change(next) if next == state.pose => "HOLD {pose}"
     :hand_over(next) if next == state.team => "WAIT, {team} keep carrying"
-    // The first pose in the list is the usual one, which the others begin from and end in.
-    :change(next) if state.pose == 0 => "BEGIN {run.show.poses[next].name}"
-    :change(0) => "END {pose}, back to {run.show.poses[0].name}"
+    :change(next) if state.pose == usual_pose => "BEGIN {run.show.poses[next].name}"
+    :change(next) if next == usual_pose => "END {pose}, back to {run.show.poses[next].name}"
     :change(next) => "END {pose}, BEGIN {run.show.poses[next].name}"
     :rest => "REST"
     :hand_over(next) => "HAND OVER to {run.show.teams[next].name}"

@@ -7,6 +7,9 @@ import ./units { Effort, Extent, Name, Period, Reserve }
 // `effort` is the cost of one pace, and `change_time` is how long it takes to get into the pose.
 pub data Pose { name: Name, shape: Shape, effort: Effort, pace_time: Period, change_time: Period }
 
+// The index of the pose that the others begin from and end in, whichever the walk starts in.
+pub const usual_pose = 0
+
 // One team carries at a time. `stamina` is how much effort it can spend before it's overtired.
 pub data Team { name: Name, stamina: Reserve }
 
@@ -90,16 +93,17 @@ pub spec fn has_same_walk(a: Show, b: Show) -> Bool {
     }
 }
 
-// Returns none if the walk uses the pose.
+// Returns none if it's the usual pose, or the walk uses it.
 pub fn Show.without_pose(self, removed: Size) -> Show? {
-  claim (result is none) == (@first_pose == removed or @steps.has(:change(removed)))
+  claim (result is none)
+    == (removed == usual_pose or @first_pose == removed or @steps.has(:change(removed)))
   claim if result is some(fewer) {
     has_same_walk(self, fewer)
       and fewer.poses == @poses.without(removed)
       and (fewer.streets, fewer.teams, fewer.settings) == (@streets, @teams, @settings)
   }
 
-  if @first_pose == removed or @steps.has(:change(removed)) { return none }
+  if removed == usual_pose or @first_pose == removed or @steps.has(:change(removed)) { return none }
   var poses = copy @poses
   _ = poses.remove(removed)
   steps = @steps.map(step => if step is :change(pose) {
