@@ -87,12 +87,16 @@ fn autosave(folder: Path, edit state: State) {
   }
 }
 
+fn show_and_save(folder: Path, edit state: State) {
+  view.show(edit state.app)
+  autosave(folder, edit state)
+}
+
 // Takes over the terminal, runs the view until it ends, and then puts the terminal back.
 fn run_on_screen(folder: Path, edit state: State) -> ui.Ending {
   (ending, received) = terminal.full_screen(time_to_stop, screen => with ScreenIo = screen.io() {
     ui.run(edit state, (edit draft, edit provider) => with ui.View = edit provider {
-      view.show(edit draft.app)
-      autosave(folder, edit draft)
+      show_and_save(folder, edit draft)
     })
   })
 
