@@ -36,5 +36,5 @@
 - A pose or a team that the walk uses can't be deleted. A street can't be made too short for its obstacles, and deleting it deletes them.
 - Lengths go up to 10,000 m in centimeters, times up to an hour in tenths of a second, effort up to 100 and stamina up to 1,000,000. Anything finer or larger is refused, never rounded.
 - Undo takes back a run of new paces at once, or a run of erased ones. It lasts until the program ends, and there's no redo.
-- Changes are saved within a quarter of a second, unless keys are waiting to be handled, as when one is held down on a walk of tens of kilometers. If the last save fails, the show is printed and the exit code is 1.
+- A change is saved within a quarter of a second of being made, even while more keys wait. If the last save fails, the show is printed and the exit code is 1.
 - A show opens in one terminal at a time, and `show.json` is read only at the start. A `show.json` that can't be read is left alone, and `--example` never replaces one.

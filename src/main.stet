@@ -7,6 +7,7 @@ import json
 import screen_io { ScreenIo }
 import terminal
 import extra/term_ui as ui
+import extra/tui
 import ./app { App }
 import ./example
 import ./show { Show }
@@ -21,7 +22,9 @@ data Options {
 
 Options is cli.Cli { folder as "FOLDER" }
 
-const save_interval = 250ms
+// A change has to be on the disk within a quarter of a second, and the save itself takes some of
+// that.
+const save_interval = 150ms
 
 // How long the program has to finish after a signal such as SIGTERM.
 const time_to_stop = 5s
@@ -35,7 +38,14 @@ claim before storage.save(_, _) { io.lock returned _ and storage.load returned _
 
 // `saved` is the editor's revision that's in the folder. It starts as none, so that the sheet is
 // written afresh even if show.json was edited by hand. `saved_show` is the show at that revision.
-type State { app: App, saved: Int? = none, saved_show: ProofOnly<Show?> = proof_only(none) }
+type State {
+  app: App,
+  saved: Int? = none,
+  saved_show: ProofOnly<Show?> = proof_only(none),
+  last_key: tui.Event? = none,
+  // Until then, the changes that a held key makes can wait.
+  next_save: MonotonicTime = MonotonicTime.distant_past(),
+}
   // If the revision says that there's nothing to save, then the show is the one last saved.
   claim if @saved is some(revision) { revision <= @app.editor.revision }
   claim if @saved == @app.editor.revision { @saved_show == @app.editor.run.show }
@@ -77,19 +87,37 @@ fn save_changes(folder: Path, edit state: State) {
 }
 
 // After a failure the work goes on, and the save is tried again.
+fn save_or_note(folder: Path, edit state: State) {
+  claim state.app.editor == old state.app.editor
+  claim state.is_saved() or state.app.save_error is not none
+
+  state.app.save_error = none
+  save_changes(folder, edit state) catch e { state.app.save_error = "{e}" }
+  state.next_save = Clock.monotonic() + save_interval
+}
+
 fn autosave(folder: Path, edit state: State) {
   claim state.app.editor == old state.app.editor
   claim if ui.every returned true { state.is_saved() or state.app.save_error is not none }
 
-  if ui.every("save", save_interval) {
-    state.app.save_error = none
-    save_changes(folder, edit state) catch e { state.app.save_error = "{e}" }
+  // No timer fires while keys are waiting, and there's no knowing how long the next key will take.
+  // So changes are saved before it, unless it's a quick one that's being held down.
+  ui.intercept_keys(event => {
+    is_held = state.last_key == event and Clock.monotonic() < state.next_save
+    state.last_key = event
+    if not is_held { save_or_note(folder, edit state) }
+    false
+  })
+
+  if state.saved != state.app.editor.revision and ui.every("save", save_interval) {
+    save_or_note(folder, edit state)
   }
 }
 
+// The autosave comes first, so that it sees each key before the view does.
 fn show_and_save(folder: Path, edit state: State) {
-  view.show(edit state.app)
   autosave(folder, edit state)
+  view.show(edit state.app)
 }
 
 // Takes over the terminal, runs the view until it ends, and then puts the terminal back.

@@ -1,7 +1,6 @@
 // These tests run the real main on a simulated machine, so waiting takes no time.
 import system { FakeDisk }
 import tasks
-import extra/tui
 import server/scenarios {
   HostProcess, becomes_true, main_host, read_file, run_command, start_command, write_file,
 }
