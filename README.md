@@ -71,7 +71,8 @@ The proofs are about calls that return, so they don't rule out a panic, such as 
 ## What's only tested
 - Lining up the table's cells into lines of text, which also puts each cue's warnings under the right line. The whole printed sheet is compared with a plain version on generated shows, as is where one cue ends and the next begins.
 - That the lock and the saves are on the folder that was opened, that a save comes within a quarter of a second (even while keys wait) and after a signal, what's left after a crash or on a full disk, that the lock keeps a second copy out, and that a saved show reads back the same.
-- The screen, including its warnings and NOT SAVED, reading the forms, what a form or a deletion does to the map, and undo.
+- The screen, including its warnings and NOT SAVED, what a deletion does to the map, and undo.
+- That a form saves what's typed, where it was put, and changes nothing else. Every field of every form is typed into, and the whole show is compared with a plain list of its rows.
 - The look-ahead advice, which is compared with rehearsing the change at every pace.
 - The planner, which is compared with a plain search on small routes. Its steps are then checked like your own.
 

@@ -1,7 +1,8 @@
 import random
 import ./driver { Driver, down, screen_after }
 import ./example
-import ./helpers { lane, wire }
+import ./helpers { lane, steps, wire }
+import ./plain_forms { Kind, Row, expect_addition, expect_edit, questions, rows }
 import ./samples
 import ./sheet
 
@@ -33,6 +34,95 @@ test "keys that are typed into a form aren't commands, and Esc throws them away"
 test "measuring the last wire makes the walk ready" {
   screen = screen_after(lane([wire(8, :unmeasured)], "20"), "\t{down}\r\r\r\r9\r")
   expect screen.lines().last()?.trim() == "READY"
+}
+
+fn planned_example() -> Driver {
+  var driver = Driver(example.show())
+  _ = driver.press("a\t")
+  expect sheet.verdict(driver.app.editor.run) == "NOT READY (4 steps flagged, 1 height unmeasured)"
+  driver
+}
+
+test "a wire whose height is cleared is unmeasured again" {
+  var driver = planned_example()
+  expect driver.press("{down}\r\r\r\r{clear}\r").lines().last()?.trim()
+    == "NOT READY (14 steps flagged, 2 heights unmeasured)"
+}
+
+test "the walk is checked against a street's new width, and a gap on the selected street" {
+  var driver = planned_example()
+  _ = driver.press("{down.repeat(3)}\r\r\r{clear}3\r\r")
+  narrowed = sheet.text(driver.app.editor.run)
+  expect narrowed.contains("(45 steps flagged,")
+  expect narrowed.contains("!! TOO WIDE by 1.50 m for Rope Walk at Rope Walk 0.00 m\n")
+
+  _ = driver.press("uggate\r5\r0\r3\r")
+  gated = sheet.text(driver.app.editor.run)
+  expect gated.contains("(8 steps flagged,")
+  expect gated.contains("!! TOO WIDE by 1.50 m for gate at Rope Walk 5.00 m\n")
+}
+
+fn example_with_walk() -> Show {
+  Show { ..example.show(), steps: steps("2 u r reds 1"), first_pose: 1, first_team: 1 }
+}
+
+test "each field of each row saves what's typed there, and nothing else changes" {
+  all = rows(example_with_walk())
+  selected = each(0..all.size)
+  for field, question in questions(all[selected].kind) {
+    var driver = Driver(example_with_walk()), cells = copy all[selected].cells
+    for answer in question.answers + [all[selected].cells[field]] {
+      cells[field] = answer
+      expect_edit(edit driver, selected, cells)
+    }
+  }
+}
+
+fn kinds_to_add(selected: Row) -> List<Kind> {
+  Kind.all.filter(kind => kind.page == selected.kind.page and kind is not :settings)
+}
+
+test "whichever row is selected, a new one goes where it's put, and nothing else changes" {
+  all = rows(example_with_walk())
+  selected = each(0..all.size)
+  for kind in kinds_to_add(all[selected]) {
+    var driver = Driver(example_with_walk())
+    cells = questions(kind).map(question => question.answers[1])
+    expect_addition(edit driver, selected, Row { kind, cells })
+  }
+}
+
+test "on any show, one form after another saves just what's typed" (seed: u64) {
+  var rng = random.new(seed)
+  var town = samples.town(edit rng)
+  town.steps = samples.careless_walk(edit rng, town)
+  for edit street in town.streets { street.length += 9 }
+  var driver = Driver(town)
+  for turn in 0..4 {
+    all = rows(driver.app.show())
+    selected = rng.below(all.size)
+    added: Kind? = if rng.below(2) == 0 { rng.choice(kinds_to_add(all[selected])) } else { none }
+    kind = added else all[selected].kind
+    var cells = List<Text>()
+    for field, question in questions(kind) {
+      is_kept = added is none and rng.below(2) == 0
+      cells.push(
+        if is_kept {
+          all[selected].cells[field]
+        } else {
+          question.answers[rng.below(question.answers.size)]
+        }
+      )
+    }
+
+    // A name that's taken would be refused.
+    if kind is :pose | :team { cells[0] = "Name {turn}" }
+    if added is none {
+      expect_edit(edit driver, selected, cells)
+    } else {
+      expect_addition(edit driver, selected, Row { kind, cells })
+    }
+  }
 }
 
 test "a street moves with its obstacles" {

@@ -1,0 +1,172 @@
+// A show as the rows that the director sees, and what a form should do to them. It calls none of
+// the forms' code, so keep it that way.
+import ./driver { Driver, down, home }
+import ./show { Show }
+import ./units { Meters }
+
+pub table Kind | page: Int | add_key: Str {
+  street       | 1         | "s"
+  overhead     | 1         | "o"
+  gap          | 1         | "g"
+  pose         | 2         | "a"
+  team         | 3         | "a"
+  settings     | 4         | ""
+}
+
+// `cells` are in the order of the form's fields.
+pub data Row { kind: Kind, cells: List<Text> }
+
+// A field's label, and some things to type there. These obstacles end within 9 m, and these streets
+// are long enough for the example's, so no mix of them is refused.
+pub data Question { label: Text, answers: List<Text> }
+
+fn ask(label: Str, answers: [Str]) -> Question {
+  Question { label, answers: answers.map(answer => "{answer}") }
+}
+
+pub fn questions(kind: Kind) -> List<Question> {
+  name = ask("Name", ["Pont Neuf", "é"])
+  at = ask("Starts at (m)", ["0.00", "5.01", "7.25"])
+  length = ask("Goes on for (m)", ["0.00", "1.50"])
+  width = ask("Width (m)", ["0.01", "3.00", "9999.99"])
+  match kind {
+    :street => [
+      name,
+      ask("Length (m)", ["59.99", "10000.00"]),
+      width,
+      ask("Heading", ["N", "NE", "E", "SE", "S", "SW", "W", "NW"]),
+    ]
+    :overhead => [name, at, length, ask("Height (m)", ["", "0.01", "9999.99"])]
+    :gap => [name, at, length, width]
+    :pose => [
+      name,
+      ask("Height (m)", ["0.02", "10000.00"]),
+      width,
+      ask("Reach ahead (m)", ["0.00", "6.01"]),
+      ask("Reach behind (m)", ["0.00", "7.02"]),
+      ask("Effort per pace", ["0", "100"]),
+      ask("Time per pace (s)", ["0.1", "3599.9"]),
+      ask("Time to get into it (s)", ["0.2", "3600.0"]),
+    ]
+    :team => [name, ask("Stamina", ["1", "1000000"])]
+    :settings => [
+      ask("Length of a pace (m)", ["0.01", "10000.00"]),
+      ask("Safety margin (m)", ["0.02", "9999.99"]),
+      ask("Time for a rest (s)", ["0.1", "3599.9"]),
+      ask("Effort regained per rest", ["1", "1000000"]),
+      ask("Time for a handover (s)", ["0.2", "3600.0"]),
+      ask("Regained per pace off duty", ["0", "100"]),
+    ]
+  }
+}
+
+// Every row of every page, in order.
+pub fn rows(show: Show) -> List<Row> {
+  var found = List<Row>()
+  for street in show.streets {
+    heading = street.heading.name.upper_ascii()
+    found.push(Row {
+      kind: :street,
+      cells: [street.name, "{street.length}", "{street.width}", heading],
+    })
+
+    for obstacle in street.obstacles {
+      place: List<Text> = [obstacle.name, "{obstacle.at}", "{obstacle.length}"]
+      found.push(match obstacle.limit {
+        :headroom(height) => Row { kind: :overhead, cells: place + ["{height}"] }
+        :unmeasured => Row { kind: :overhead, cells: place + [""] }
+        :gap(width) => Row { kind: :gap, cells: place + ["{width}"] }
+      })
+    }
+  }
+
+  for pose in show.poses {
+    shape = pose.shape
+    size: List<Text> = ["{shape.height}", "{shape.width}", "{shape.ahead}", "{shape.behind}"]
+    cost: List<Text> = ["{pose.effort}", "{pose.pace_time}", "{pose.change_time}"]
+    found.push(Row { kind: :pose, cells: ["{pose.name}"] + size + cost })
+  }
+
+  for team in show.teams {
+    found.push(Row { kind: :team, cells: [team.name, "{team.stamina}"] })
+  }
+
+  settings = show.settings
+  found.push(Row {
+    kind: :settings,
+    cells: [
+      "{settings.pace}",
+      "{settings.margin}",
+      "{settings.rest_time}",
+      "{settings.rest_recovery}",
+      "{settings.handover_time}",
+      "{settings.relief_recovery}",
+    ],
+  })
+
+  found
+}
+
+fn Row.is_obstacle(self) -> Bool { @kind is :overhead | :gap }
+
+// Puts each street's obstacles in order along it.
+fn in_order(take all: List<Row>) -> List<Row> {
+  for last in 1..all.size {
+    for at in reverse 1..=last {
+      if not (all[at].is_obstacle() and all[at - 1].is_obstacle()) { break }
+      if start(all[at - 1]) > start(all[at]) { all.swap(at - 1, at) }
+    }
+  }
+
+  all
+}
+
+fn start(obstacle: Row) -> Meters { Meters.read(obstacle.cells[1]) else panic("it's a distance") }
+
+fn select(edit driver: Driver, selected: Size) {
+  all = rows(driver.app.show())
+  page = all[selected].kind.page
+  while Int(driver.app.page) != page { _ = driver.press("\t") }
+  _ = driver.press("{home}{down.repeat(all[..selected].count(row => row.kind.page == page))}")
+}
+
+// Types into just the fields that are to change, saves the form, and checks the whole show.
+fn expect_saved(edit driver: Driver, from: [Text], wanted: Row, expected: [Row]) {
+  before = copy driver.app.show()
+  form = driver.app.form else panic("no form opened")
+  expect form.fields.map(field => field.label) == questions(wanted.kind).map(each => each.label)
+  var keys = ""
+  for field, cell in wanted.cells {
+    keys.add(if from.get(field) == cell { "\r" } else { "\x15{cell}\r" })
+  }
+
+  _ = driver.press(keys)
+  after = driver.app.editor.run.show
+  expect driver.app.form is none and in_order(rows(after)) == in_order(expected)
+  expect (after.steps, after.first_pose, after.first_team)
+    == (before.steps, before.first_pose, before.first_team)
+}
+
+// Edits a row by its keys. It should then have these cells, and no other row should change.
+pub fn expect_edit(edit driver: Driver, selected: Size, cells: [Text]) {
+  before = rows(driver.app.show())
+  var expected = copy before
+  expected[selected].cells = cells
+  select(edit driver, selected)
+  _ = driver.press("\r")
+  expect_saved(edit driver, before[selected].cells, expected[selected], expected)
+}
+
+// Adds a row by its keys, from a row of the same page. An obstacle goes on the selected street, a
+// street after it, and a pose or a team last.
+pub fn expect_addition(edit driver: Driver, selected: Size, added: Row) {
+  var expected = rows(driver.app.show()), at = selected + 1
+  while expected[at].is_obstacle() or (added.kind.page > 1 and expected[at].kind == added.kind) {
+    at += 1
+  }
+
+  expected.insert(at, added)
+  select(edit driver, selected)
+  _ = driver.press(added.kind.add_key)
+  expect_saved(edit driver, [], added, expected)
+}
