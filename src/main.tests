@@ -91,32 +91,44 @@ const editing_keys = [" ", "r", "c", "2", "a", "x", "u", backspace, "\t"]
 
 type Milliseconds = Int where 0 <= it <= 600
 
-// Each kind of key takes its own time to handle. The session's time stands still, since no timer
-// fires while keys are waiting.
-test "no change waits a quarter of a second to be saved, however slow the keys behind it" (
-  costs: [Milliseconds; 9],
-  bursts: [(u8, u8); 6],
-) with Fs, Disk, FileInfo, FileControl = FakeDisk.new() {
+// Sends each key at once, and has it take that long to handle. The session's time stands still,
+// since no timer fires while keys are waiting.
+fn expect_timely_saves(keys: [(Str, Duration)]) {
   var state = State { app: App(lane([wire(8)], "5 b 3")) }, session = ui.Session.new((80, 24))
   io.make_folders("parade")
   save_changes("parade", edit state)
   var oldest_change: MonotonicTime? = none
+  for (key, cost) in keys {
+    before = copy state.app.show()
+    session.send_keys(key)
+    _ = session.render((edit provider) => with ui.View = edit provider {
+      show_and_save("parade", edit state)
+    })
+
+    saved = storage.load("parade")
+    if saved == before or saved == state.app.show() { oldest_change = none }
+    _ = tasks.sleep(cost)
+    if oldest_change is some(made) { expect Clock.monotonic() - made < 250ms }
+    if oldest_change is none and saved != state.app.show() { oldest_change = Clock.monotonic() }
+  }
+}
+
+test "no change waits a quarter of a second to be saved, however slow the keys behind it" (
+  costs: [Milliseconds; 9],
+  bursts: [(u8, u8); 6],
+) with Fs, Disk, FileInfo, FileControl = FakeDisk.new() {
+  var keys = List<(Str, Duration)>()
   for (choice, repeats) in bursts {
     key = choice % editing_keys.size
-    for _ in 0..=repeats % 8 {
-      before = copy state.app.show()
-      session.send_keys(editing_keys[key])
-      _ = session.render((edit provider) => with ui.View = edit provider {
-        show_and_save("parade", edit state)
-      })
-
-      saved = storage.load("parade")
-      if saved == before or saved == state.app.show() { oldest_change = none }
-      _ = tasks.sleep(Duration.from_ms(costs[key]))
-      if oldest_change is some(made) { expect Clock.monotonic() - made < 250ms }
-      if oldest_change is none and saved != state.app.show() { oldest_change = Clock.monotonic() }
-    }
+    keys.grow_by(1 + repeats % 8, (editing_keys[key], Duration.from_ms(costs[key])))
   }
+
+  expect_timely_saves(keys)
+}
+
+test "a quick rest is saved before a slow plan is begun"
+    with Fs, Disk, FileInfo, FileControl = FakeDisk.new() {
+  expect_timely_saves([("r", 1ms), ("r", 1ms), ("a", 2s)])
 }
 
 test "a change is saved if a signal comes before the next save is due" with scenarios {
