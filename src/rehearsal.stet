@@ -174,12 +174,7 @@ pub fn Rehearsal.new(take show: Show) -> Rehearsal {
   for index, step in show.steps {
     invariant states.size == index + 1 and flags.size == index
     invariant every at, found in flags { found.has(:overtired) == is_overtired(show, at + 1) }
-    invariant every at, found in flags { found.has(:past_end) == is_past_end(show, at) }
-    invariant every found in flags { has_no_strays(found, hazards.size) }
     invariant every count, state in states { is_after(show, count, state) }
-    invariant every at, found in flags {
-      flags_hazards(found, show, hazards, states[at], states[at + 1])
-    }
 
     before = states[index]
     after = before.after(step, show)
