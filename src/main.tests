@@ -87,6 +87,17 @@ test "whatever is typed is in the folder a quarter of a second later" (choices: 
   })
 }
 
+test "a burst of quick keys doesn't wait for a save after each" with scenarios {
+  scenarios.run(main, autostart: false, () => {
+    write_file("parade/show.json", storage.encode(lane([], "")))
+    running = start("parade")
+    press(running, "", "Poses")
+    running.type_text(" r".repeat(20))
+    _ = tasks.sleep(251ms)
+    expect_saved(lane([], "1 r ".repeat(20)))
+  })
+}
+
 const editing_keys = [" ", "r", "c", "2", "a", "x", "u", backspace, "\t"]
 
 type Milliseconds = Int where 0 <= it <= 600
