@@ -7,7 +7,6 @@ import json
 import screen_io { ScreenIo }
 import terminal
 import extra/term_ui as ui
-import extra/tui
 import ./app { App }
 import ./example
 import ./show { Show }
@@ -42,8 +41,7 @@ type State {
   app: App,
   saved: Int? = none,
   saved_show: ProofOnly<Show?> = proof_only(none),
-  last_key: tui.Event? = none,
-  // Until then, the changes that a held key makes can wait.
+  // Until then, changes can wait behind quick keys.
   next_save: MonotonicTime = MonotonicTime.distant_past(),
 }
   // If the revision says that there's nothing to save, then the show is the one last saved.
@@ -100,12 +98,13 @@ fn autosave(folder: Path, edit state: State) {
   claim state.app.editor == old state.app.editor
   claim if ui.every returned true { state.is_saved() or state.app.save_error is not none }
 
-  // No timer fires while keys are waiting, and there's no knowing how long the next key will take.
-  // So changes are saved before it, unless it's a quick one that's being held down.
+  // No timer fires while keys are waiting, so changes are also saved before a key: if it's time, or
+  // if that key could hold them up.
   ui.intercept_keys(event => {
-    is_held = state.last_key == event and Clock.monotonic() < state.next_save
-    state.last_key = event
-    if not is_held { save_or_note(folder, edit state) }
+    if Clock.monotonic() >= state.next_save or view.may_take_long(event) {
+      save_or_note(folder, edit state)
+    }
+
     false
   })
 

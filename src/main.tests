@@ -1,6 +1,7 @@
 // These tests run the real main on a simulated machine, so waiting takes no time.
 import system { FakeDisk }
 import tasks
+import extra/tui
 import server/scenarios {
   HostProcess, becomes_true, main_host, read_file, run_command, start_command, write_file,
 }
@@ -125,21 +126,28 @@ fn expect_timely_saves(keys: [(Str, Duration)]) {
 }
 
 test "no change waits a quarter of a second to be saved, however slow the keys behind it" (
-  costs: [Milliseconds; 9],
-  bursts: [(u8, u8); 6],
+  first_rehearsal: Milliseconds,
+  bursts: [(u8, u8, Milliseconds, Milliseconds); 6],
 ) with Fs, Disk, FileInfo, FileControl = FakeDisk.new() {
-  var keys = List<(Str, Duration)>()
-  for (choice, repeats) in bursts {
-    key = choice % editing_keys.size
-    keys.grow_by(1 + repeats % 8, (editing_keys[key], Duration.from_ms(costs[key])))
+  // A key takes as long as rehearsing the walk. A plan or an undo can make that any time at all,
+  // and take longer still itself.
+  var keys = List<(Str, Duration)>(), rehearsal = first_rehearsal
+  for (choice, repeats, next_rehearsal, extra) in bursts {
+    key = editing_keys[choice % editing_keys.size]
+    is_new_walk = key == "a" or key == "u"
+    if is_new_walk { rehearsal = next_rehearsal }
+    keys.grow_by(
+      1 + repeats % 8,
+      (key, Duration.from_ms(rehearsal + if is_new_walk { extra } else { 0 })),
+    )
   }
 
   expect_timely_saves(keys)
 }
 
-test "a quick rest is saved before a slow plan is begun"
+test "a quick rest is saved before a slow plan or undo is begun"
     with Fs, Disk, FileInfo, FileControl = FakeDisk.new() {
-  expect_timely_saves([("r", 1ms), ("r", 1ms), ("a", 2s)])
+  expect_timely_saves([("r", 1ms), ("r", 1ms), (each("a", "u"), 2s)])
 }
 
 test "a change is saved if a signal comes before the next save is due" with scenarios {

@@ -1,6 +1,6 @@
 // The frame around the pages, and the keys that work on all of them.
 import extra/term_ui as ui
-import extra/tui { Run, Style }
+import extra/tui { Event, Run, Style }
 import ./app { App, Page }
 import ./entry_pages
 import ./rehearse_page
@@ -40,6 +40,10 @@ pub fn show(edit app: App) {
   status_line(app)
   entry_pages.form_dialog(edit app)
 }
+
+// Whether a key may take far longer than the last change did. Planning and undoing can bring in a
+// much longer walk. Any other key rehearses about the same one again, at most.
+pub fn may_take_long(event: Event) -> Bool { event is :key(:char('a' | 'u'), _) }
 
 fn page_titles(current: Page) {
   var runs = Page.all.map(page => Run {
