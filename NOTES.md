@@ -1,21 +1,24 @@
 # Notes
 
 ## Open questions
-- **Should a saved show with two poses or teams of one name be READY?** The forms refuse such a pair, but a show that already has one opens, and its sheet can still say READY and "BEGIN Bow" where only one Bow clears. The sheet could instead be NOT READY until one is renamed.
+- **May the puppet rest or change at the very start or finish, if that's in a stretch?** "The start and finish aren't stops" is taken to mean that a walk may begin or end in a stretch. A rest, change, handover or scene there is still a stop, and is flagged.
+- **Should a plan go on through a stretch that the puppet is already in, and can't leave?** It adds no steps, since each would take it further in. Nor does it enter a stretch at the finish if it can't play a scene that's due there.
 
 ## Rules that must always hold
 1. If the puppet would touch a wire or a wall, even in the middle of a pace, I'm told.
 2. While it changes pose, it's checked as the larger of the two shapes, taken measurement by measurement.
 3. An overhead obstacle that nobody has measured is always flagged, however low the puppet bows.
-4. The cue times add up exactly from the paces, changes and rests, with nothing left out or counted twice.
+4. The cue times add up exactly from the paces, changes, rests and scenes, with nothing left out or counted twice.
 5. If carriers are asked for more than they have left, I'm told.
 6. A cue sheet says "ready" only if the walk reaches the end with nothing flagged, on the map as it is now.
 7. What I've entered isn't lost. Shows that I've already saved still open, with all their steps.
 8. What I save in a form is what the walk is checked against, and nothing else in the show changes.
 9. A sheet never says READY if the puppet lacks the room to turn at a corner, and a corner with enough room is never flagged.
+10. A sheet never says READY unless every scene is played at its place and in its pose, and no stop is in a stretch.
 
 ## Other rules
 - The safety margin is kept above, on each side, ahead and behind. It's at least 0.01 m. Exactly the margin counts as clear.
+- In the side view, a wire that's too low for the puppet is drawn in front of it, with its label.
 - If a step has more warnings than fit on the Rehearse page, the list ends in "…". The sheet has them all.
 - A step that hits something or overtires the carriers is taken and flagged, not refused.
 - The last pace may overshoot the route's end. If the route is shortened later, paces that start at or past its end are flagged.
@@ -24,17 +27,23 @@
 - A pace costs the carrying team its pose's effort, and a change costs one pace of the harder pose. Rests and handovers cost nothing, in any pose.
 - A change of pose is made standing still, and takes the new pose's time. A handover has its own time, which is added up like a rest's.
 - A rest restores every team, and a pace restores the teams that aren't carrying, but never past fresh.
+- Every step but a pace is a stop. It's in a stretch if the puppet's box is within the margin of it, and a change is measured as the larger of its two shapes.
+- A scene is due at the first pace number at or past its place. Scenes at one place go in the order that they were entered. One that has a cue at its pace counts as played, even in the wrong pose.
+- A scene costs the carrying team its effort. The other teams regain what a rest gives for each whole rest's time in it.
+- The planner plays the scenes still ahead, in route order, and never stops in a stretch. It finds a way to the end if there is one. It doesn't go back for a scene that has been passed.
 - The planner takes the least effort, then the least time for its paces and changes. It changes carriers or rests before a harder pose if it can, and doesn't look for the fewest breaks.
+- A plan that can't finish ends at the furthest pace where the puppet may stop, and no later than the pace of a scene that it can't play. Its notice names what's in the way, within 80 columns.
 - The advice looks one obstacle ahead. It counts down for a pose only if that pose can then walk up to the obstacle and into it, and says "too late" only if the change would have worked further back.
-- A corner can be too tight for a change, though not for either pose. A countdown runs on past such a corner, and the advice says "not yet" while the puppet is at it.
+- The advice never offers a change in a stretch, or at a corner that's too tight for the change, though not for either pose. A countdown runs on past either to the last pace that allows the change, and says "not yet" while the puppet is there.
 - The planner and the advice don't bow for an unmeasured obstacle, since no pose is known to clear it.
 - If an edit leaves a change into the pose that the puppet is already in, or a handover to the team that's already carrying, it stays in the walk until it's erased, and takes its time and effort. The sheet says "HOLD Bow" or "WAIT, Blues keep carrying".
 - A corner is named as the start of the next street, and a place past the route's end as further along the last street.
 - "TOO WIDE by" is for both sides together. Like "TOO TALL by", it includes the margin.
-- A pose's form refuses another pose's name, and a team's form another team's. Capitals are ignored, and accents count. If a saved show has such a pair, neither's form saves until it's given a new name.
+- A pose's form refuses another pose's name, and a team's form another team's. Capitals are ignored, and accents count. If a saved show has such a pair, neither's form saves until it's given a new name, no scene can be given that pose, and the verdict's last reason is "names repeated".
 - The first pose is the usual one, whichever the walk starts in. The sheet's BEGIN and END go by it. It's marked "(usual)" or "(usual, starts)", and can be edited but never deleted.
-- A pose or a team that the walk uses can't be deleted. A street can't be made too short for its obstacles, and deleting it deletes them.
-- Lengths go up to 10,000 m in centimeters, times up to an hour in tenths of a second, effort up to 100 and stamina up to 1,000,000. Anything finer or larger is refused, never rounded.
+- A pose or a team that the walk uses can't be deleted, and nor can a scene's pose. A street can't be made too short for its obstacles, stretches and scenes, and deleting it deletes them.
+- Deleting a scene, or its street, erases that scene's cues and no other steps.
+- Lengths go up to 10,000 m in centimeters, times up to an hour in tenths of a second, a pose's effort up to 100, and stamina and a scene's effort up to 1,000,000. Anything finer or larger is refused, never rounded.
 - Undo takes back a run of new paces at once, or a run of erased ones. It lasts until the program ends, and there's no redo.
 - A change is saved within a quarter of a second of being made, even while more keys wait. If the last save fails, the show is printed and the exit code is 1.
 - A show opens in one terminal at a time, and `show.json` is read only at the start. A `show.json` that can't be read is left alone, and `--example` never replaces one.
