@@ -1,7 +1,7 @@
 import random
 import ./driver { Driver, down, screen_after }
 import ./example
-import ./helpers { lane, steps, wire }
+import ./helpers { high_street, lane, steps, wire }
 import ./plain_forms { Kind, Row, expect_addition, expect_edit, questions, rows }
 import ./samples
 import ./sheet
@@ -156,13 +156,21 @@ test "d deletes the chosen row of the map, with a street's obstacles, and no oth
   }
 }
 
-test "deleting any pose or team leaves the sheet as it was, word for word" (seed: u64) {
+fn without_names_repeated(printed: Str) -> Text {
+  printed.replace("NOT READY (names repeated)", "READY").replace(", names repeated)", ")")
+}
+
+test "deleting any pose or team leaves the sheet word for word, but for a repeated name" (
+  seed: u64,
+) {
   var rng = random.new(seed)
   town = samples.town(edit rng)
   var driver = Driver(Show { ..town, steps: samples.careless_walk(edit rng, town).first_items(12) })
   before = sheet.text(driver.app.editor.run)
   _ = driver.press("{"\t".repeat(each(2, 3))}{down.repeat(each(0..3))}d")
-  expect sheet.text(driver.app.editor.run) == before
+  run = driver.app.editor.run
+  expect sheet.text(run)
+    == if run.repeats_a_name() { before } else { without_names_repeated(before) }
 }
 
 test "a new pose can be the one that the walk starts in" {
@@ -213,6 +221,15 @@ test "a pose can keep its own name, in any capitals" {
   name = each("Bow", "BOW")
   _ = driver.press("\t\t{down}\r{clear}{name}{"\r".repeat(8)}")
   expect driver.app.form is none and driver.app.show().poses[1].name == name
+}
+
+test "a saved show with two Bows is ready once one is renamed" {
+  var show = high_street([], "100")
+  show.poses[2].name = "bow"
+  var driver = Driver(show)
+  expect driver.press("").lines().last()?.trim() == "NOT READY (names repeated)"
+  expect driver.press("\t\t{down}{down}\r{clear}Nod{"\r".repeat(8)}").lines().last()?.trim()
+    == "READY"
 }
 
 test "a handover goes to the team that has the most left" {

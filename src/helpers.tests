@@ -33,6 +33,12 @@ pub fn lane(take obstacles: List<Obstacle>, walk: Str) -> Show {
   Show { ..Show.new(), streets: [street], steps: steps(walk) }
 }
 
+// A street of 80 m, which is 100 paces.
+pub fn high_street(take obstacles: List<Obstacle>, walk: Str) -> Show {
+  street = Street { name: "High Street", length: 80, width: 9, obstacles }
+  Show { ..Show.new(), streets: [street], steps: steps(walk) }
+}
+
 // Two alleys of 20 m, which is 50 paces in all, with a right angle between them.
 pub fn alleys(width: Extent, walk: Str) -> Show {
   streets = [

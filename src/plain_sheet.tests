@@ -1,5 +1,6 @@
 // A slow, plain cue sheet, worked out from SPEC.md and NOTES.md. It calls none of the program's
 // code, so keep it that way. Lengths are in centimeters and times in tenths of a second.
+import unicode
 import ./clearance { Limit }
 import ./show { Pose, Show, Step }
 
@@ -114,6 +115,11 @@ pub fn lines(show: Show) -> List<Text> {
     reasons.push("{counted(unmeasured.size, "height")} unmeasured")
   }
 
+  if has_namesakes(show.poses.map(each => "{each.name}"))
+      or has_namesakes(show.teams.map(each => "{each.name}")) {
+    reasons.push("names repeated")
+  }
+
   subtotals =
     ["paces", "changes", "handovers", "rests"].map(kind => "{kind} {clock(times.get(kind) else 0)}")
   var sheet: List<Text> = [
@@ -136,6 +142,10 @@ pub fn lines(show: Show) -> List<Text> {
   }
 
   sheet + ["{clock(time)} {paces} {place_at(show, position).1} {ending}, {show.poses[pose].name}"]
+}
+
+fn has_namesakes(names: [Text]) -> Bool {
+  names.any(name => names.count(other => unicode.lower(other) == unicode.lower(name)) > 1)
 }
 
 fn things_on(show: Show) -> List<Thing> {

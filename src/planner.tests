@@ -97,7 +97,7 @@ fn small_show(
   meters = [Meters.units(0), 1, 2, 3, 4]
   first = small_street(0, junction.at + 1, junction.room + 5, obstacles)
   second = small_street(junction.at + 1, small_length, junction.room + 5, obstacles)
-  Show {
+  var show = Show {
     streets: [
       first,
       Street { ..second, heading: if junction.is_corner { :n } else { first.heading } },
@@ -117,6 +117,10 @@ fn small_show(
     teams: stamina.map(points => Team { name: "team", stamina: points + 1 }),
     settings: Settings { pace: 1, rest_recovery: 1, relief_recovery: 0 },
   }
+
+  for index, edit pose in show.poses { pose.name = "pose {index}" }
+  show.teams[1].name = "other team"
+  show
 }
 
 // The least effort that gets to the end, and then the fewest tenths of a second for its moves, by

@@ -1,4 +1,5 @@
 // Plays a show's steps through, and flags each one that goes wrong.
+import unicode { name_key }
 import ./clearance { Hazard, Shape, Sweep, larger, may_touch }
 import ./route
 import ./rules {
@@ -6,7 +7,7 @@ import ./rules {
   tenths_after,
 }
 import ./show { Show, Step }
-import ./units { Extent, Meters, Seconds }
+import ./units { Extent, Meters, Name, Seconds }
 
 // How things stand between two steps. `fatigue` has each team's.
 pub data State {
@@ -268,12 +269,29 @@ pub fn Rehearsal.is_finished(self) -> Bool {
   not @show.streets.is_empty() and @last_state().position >= @length
 }
 
+// The forms refuse a name that's taken, but a show that was saved earlier may have one.
+pub fn Rehearsal.repeats_a_name(self) -> Bool {
+  claim result == rules.repeats_a_name(@show)
+
+  has_repeat(@show.poses.map(pose => pose.name)) or has_repeat(@show.teams.map(team => team.name))
+}
+
+fn has_repeat(names: [Name]) -> Bool {
+  var keys = Set<Text>()
+  for name in names {
+    if not keys.add(name_key(name)) { return true }
+  }
+
+  false
+}
+
 pub fn Rehearsal.is_ready(self) -> Bool {
   claim if result { rules.is_safe(@show) } by { rules.ready_is_safe(@show) }
   claim result == rules.is_ready(@show)
   claim result
     == (@show.streets.size > 0
       and @show.settings.pace.units * paces_after(@show, @show.steps.size) >= @length.units
+      and not rules.repeats_a_name(@show)
       and (every flags in @flags { flags.size == 0 })
       and every hazard in @hazards { hazard.limit is not :unmeasured })
   claim if result {
@@ -292,5 +310,8 @@ pub fn Rehearsal.is_ready(self) -> Bool {
     flags_follow_the_map(self, index)
   }
 
-  @is_finished() and @flags.all(flags => flags.is_empty()) and @unmeasured().is_empty()
+  @is_finished()
+    and @flags.all(flags => flags.is_empty())
+    and @unmeasured().is_empty()
+    and not @repeats_a_name()
 }

@@ -1,5 +1,6 @@
 // What a list of steps means, in the slowest and plainest terms. Only claims use these, so keep
 // them apart from the code in rehearsal.stet that they check.
+import unicode { name_key }
 import ./clearance { Limit, Shape }
 import ./route { corner_room, start_of, unmeasured_count }
 import ./show { Show, Step }
@@ -180,9 +181,20 @@ pub spec fn is_finished(show: Show) -> Bool {
   show.streets.size > 0 and position_after(show, show.steps.size) >= route_end(show)
 }
 
+// Whether two poses, or two teams, have one name. Capitals are ignored.
+pub spec fn repeats_a_name(show: Show) -> Bool {
+  (any at, pose in show.poses {
+    any earlier in 0..at { name_key(show.poses[earlier].name) == name_key(pose.name) }
+  })
+    or any at, team in show.teams {
+      any earlier in 0..at { name_key(show.teams[earlier].name) == name_key(team.name) }
+    }
+}
+
 pub spec fn is_ready(show: Show) -> Bool {
   is_finished(show)
     and unmeasured_count(show.streets) == 0
+    and not repeats_a_name(show)
     and every index in 0..show.steps.size { not is_flagged(show, index) }
 }
 

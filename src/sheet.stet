@@ -86,6 +86,7 @@ pub fn verdict(run: Rehearsal) -> Text {
     reasons.push(unmeasured.with_noun("height", "heights") + " unmeasured")
   }
 
+  if run.repeats_a_name() { reasons.push("names repeated") }
   "NOT READY ({reasons.join(", ")})"
 }
 

@@ -56,6 +56,24 @@ test "the verdict says what's left to do" {
     == "NOT READY (4 steps flagged, 1 height unmeasured)"
 }
 
+test "two poses or two teams of one name are the verdict's last reason" {
+  var show = lane([wire(8, :unmeasured)], "19")
+  if each(true, false) {
+    show.poses[2].name = each("Bow", "bow")
+  } else {
+    show.teams[1].name = "REDS"
+  }
+
+  expect verdict(Rehearsal(show))
+    == "NOT READY (0.80 m to go, 4 steps flagged, 1 height unmeasured, names repeated)"
+}
+
+test "a pose and a team can have one name" {
+  var show = lane([], "20")
+  show.teams[0].name = "Bow"
+  expect verdict(Rehearsal(show)) == "READY"
+}
+
 // The steps that are flagged, counted from 1.
 fn flagged_steps(run: Rehearsal) -> List<Int> {
   List.filled_by(run.flags.size, index => index + 1).filter(step => run.flags[step - 1].size > 0)
@@ -138,7 +156,7 @@ test "the generated shows reach every kind of line" {
   for words in [
     "SHEET: READY", "no streets", "to go", "Stop,", "back to", ", BEGIN", "REST", "HAND OVER",
     "TOO TALL", "TOO WIDE", "by 0.01 m", " !! UNMEASURED", "OVERTIRED", "PAST THE END", "HOLD",
-    "WAIT", "TOO BIG",
+    "WAIT", "TOO BIG", "names repeated",
   ] {
     expect sheets.contains(words)
   }

@@ -44,7 +44,8 @@ pub spec fn verdict(show: Show) -> [u8] {
     ""
   }
 
-  "NOT READY (" + listed(listed(distance, flags), heights) + ")"
+  names: [u8] = if rules.repeats_a_name(show) { "names repeated" } else { "" }
+  "NOT READY (" + listed(listed(listed(distance, flags), heights), names) + ")"
 }
 
 pub spec fn totals(show: Show) -> [u8] {
