@@ -1,5 +1,6 @@
 // Draws the street from the side, with the puppet in it. Cells are far too coarse to judge
 // clearance by, so the colors come from the exact measurements.
+import unicode
 import extra/tui { Frame, Style }
 import ./advice
 import ./clearance { Hazard, Shape }
@@ -21,6 +22,13 @@ fn Camera.row_above(self, height: Meters) -> Int {
   max(@ground - 1 - height.units / @cell_height, 0)
 }
 
+// The column and the row of the middle of the puppet's head. A pose that reaches further ahead than
+// behind is drawn leaning forward.
+fn Camera.head(self, shape: Shape) -> (Int, Int) {
+  column = @center + @columns(shape.ahead) - @columns(shape.behind)
+  (column, min(@row_above(shape.height) + 1, @ground - 1))
+}
+
 pub fn draw(edit frame: Frame, run: Rehearsal, state: State, is_flagged: Bool) {
   if frame.rows < 5 { return }
   var tallest = 1
@@ -34,11 +42,15 @@ pub fn draw(edit frame: Frame, run: Rehearsal, state: State, is_flagged: Bool) {
   }
 
   shape = run.show.poses[state.pose].shape
+  margin = run.show.settings.margin
   var start: Meters = 0
   for street in run.show.streets {
-    draw_ground(edit frame, camera, street.walls(start), shape, run.show.settings.margin)
+    draw_ground(edit frame, camera, street.walls(start), shape, margin)
     for obstacle in street.obstacles {
-      draw_obstacle(edit frame, camera, obstacle.hazard(start), shape, run.show.settings.margin)
+      hazard = obstacle.hazard(start)
+      if not is_in_front(hazard, shape, margin) {
+        draw_obstacle(edit frame, camera, hazard, shape, margin)
+      }
     }
 
     start += street.length
@@ -47,6 +59,16 @@ pub fn draw(edit frame: Frame, run: Rehearsal, state: State, is_flagged: Bool) {
   frame.put(camera.column(start), camera.ground, "┨ Finish", styles.good)
   style = if is_flagged { styles.bad } else { Style { color: :magenta, bold: true } }
   draw_puppet(edit frame, camera, shape, state.paces, style)
+  for hazard in run.hazards {
+    if is_in_front(hazard, shape, margin) {
+      draw_obstacle(edit frame, camera, hazard, shape, margin)
+    }
+  }
+}
+
+// A wire that's too low is drawn over the puppet, which would otherwise hide it as it hits it.
+fn is_in_front(hazard: Hazard, shape: Shape, margin: Extent) -> Bool {
+  hazard.limit is :headroom(_) and advice.is_too_large(shape, hazard, margin)
 }
 
 // Fills the columns first..=last of a row, as far as they're in sight.
@@ -84,23 +106,25 @@ fn draw_obstacle(edit frame: Frame, camera: Camera, hazard: Hazard, shape: Shape
 
   for row in top..=bottom { fill(edit frame, first, last, row, glyph, style) }
   label = "{hazard.name}, {hazard.limit.describe()}"
-  if top > 0 {
-    frame.put(first, top - 1, label, style)
-  } else {
-    frame.put(last + 2, 0, label, style)
-  }
+  if top == 0 { return frame.put(last + 2, 0, label, style) }
+
+  // A label that's in front of the puppet moves up a row, rather than hide its face.
+  (face, head) = camera.head(shape)
+  is_over_face =
+    top - 1 == head and first <= face + 1 and face - 1 < first + unicode.display_width(label)
+  is_lifted = is_over_face and is_in_front(hazard, shape, margin)
+  frame.put(first, if is_lifted { top - 2 } else { top - 1 }, label, style)
 }
 
 fn draw_puppet(edit frame: Frame, camera: Camera, shape: Shape, paces: Int, style: Style) {
   feet = camera.ground - 1
-  head = min(camera.row_above(shape.height) + 1, feet)
+  (face, head) = camera.head(shape)
   hips = feet - (feet - head + 1) / 3
   center = camera.center
   front = center + camera.columns(shape.ahead)
   back = center - camera.columns(shape.behind)
 
-  // A pose that reaches further ahead than behind is drawn leaning forward.
-  lean = (front - center) - (center - back)
+  lean = face - center
   if lean == 0 {
     fill(edit frame, back, front, head + 1, "▀", style)
     for hand in [back, front] { frame.put(hand, head + 1, "█", style) }
@@ -122,7 +146,7 @@ fn draw_puppet(edit frame: Frame, camera: Camera, shape: Shape, paces: Int, styl
     frame.put(center + stride, row, if paces % 2 == 1 { `\` } else { "┃" }, style)
   }
 
-  frame.put(center + lean - 1, head, "(ö)", style)
+  frame.put(face - 1, head, "(ö)", style)
   for carrier in [back - 3, back - 2, center + 4, center + 5] {
     frame.put(carrier, feet, "i", Style { color: :cyan })
   }

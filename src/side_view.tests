@@ -1,5 +1,5 @@
 import ./example
-import ./helpers { steps }
+import ./helpers { high_street, steps, wire }
 import ./show { Show }
 
 fn picture(take show: Show, size: (Int, Int)) -> Text {
@@ -18,6 +18,14 @@ fn row_of(walk: Str, wanted: Str) -> Int {
 test "the head is above the tram wires until the puppet bows" {
   expect row_of("15", "(ö)") <= row_of("15", "▄▄▄")
   expect row_of("15 b", "(ö)") > row_of("15 b", "▄▄▄")
+}
+
+test "the puppet never hides a low wire or its label, and the label never hides its face" {
+  height: Extent = each(0.5, 2, 4, 5.3, 6.2, 7.6)
+  walk = "{each("", "b", "s")} {each(28..40)}"
+  drawn = picture(high_street([wire(28, :headroom(height))], walk), (78, each(5, 7, 9, 20)))
+  expect drawn.contains("▄") and drawn.contains("wire, {height} m high")
+  expect drawn.contains("ö") or drawn.contains("(▄)")
 }
 
 test "any puppet can be drawn at any size" (shape: Shape, columns: u8, rows: u8) {
