@@ -117,7 +117,7 @@ fn App.select(edit self, item: Item) {
 
 pub fn App.selected_street(self) -> Size? {
   match try @selected() {
-    :street(street) | :overhead(street, _) | :gap(street, _) => street
+    :street(street) | :overhead(street, _) | :gap(street, _) | :stretch(street, _) => street
     :pose(_) | :team(_) | :settings => none
   }
 }
@@ -126,10 +126,10 @@ pub fn App.add_street(edit self) {
   @form = Form.adding(:street(if @selected_street() is some(street) { street + 1 } else { 0 }))
 }
 
-pub fn App.add_obstacle(edit self, is_overhead: Bool) {
+// `item` is given the street's index, and then the new obstacle's.
+pub fn App.add_obstacle(edit self, item: fn(Size, Size) -> Item) {
   street = @selected_street() else return @notice.add("Add a street first.")
-  index = @show().streets[street].obstacles.size
-  @form = Form.adding(if is_overhead { :overhead(street, index) } else { :gap(street, index) })
+  @form = Form.adding(item(street, @show().streets[street].obstacles.size))
 }
 
 pub fn App.move_street(edit self, by: Int) {

@@ -4,21 +4,24 @@ import ./units { Distance, Extent, Meters, Name }
 // The box around the puppet. `ahead` and `behind` are measured from where the carriers stand.
 pub data Shape { height: Extent, width: Extent, ahead: Distance, behind: Distance }
 
-pub type Limit = headroom(Extent) | unmeasured | gap(Extent)
+// `no_stopping` is for a stretch that a puppet of any size can walk through, but mustn't stop in.
+pub type Limit = headroom(Extent) | unmeasured | gap(Extent) | no_stopping
 
 pub fn Limit.describe(self) -> Text {
   match self {
     :headroom(height) => "{height} m high"
     :unmeasured => "UNMEASURED"
     :gap(width) => "{width} m wide"
+    :no_stopping => "no stopping"
   }
 }
 
-// A stretch of the route where there's only so much room: a wire, an arch or a street's own walls.
+// A part of the route that limits the puppet: a wire, an arch, a crossing or a street's own walls.
 // A corner is a gap that the puppet has to turn in.
 pub data Hazard { name: Name, start: Meters, end: Meters, limit: Limit, is_corner: Bool = false }
 
-// The space that a shape passes through while the carriers go from one position to another.
+// The space that a shape passes through while the carriers go from one position to another. If the
+// two are the same, it's a stop.
 pub data Sweep { shape: Shape, from: Meters, to: Meters }
 
 pub spec fn Shape.holds(self, other: Shape) -> Bool {
@@ -79,6 +82,7 @@ pub spec fn may_touch(shape: Shape, position: Meters, hazard: Hazard) -> Bool {
       :headroom(height) => shape.height >= height
       :unmeasured => true
       :gap(width) => shape.width >= width
+      :no_stopping => false
     }
 }
 
@@ -88,11 +92,11 @@ pub fn Sweep.passes(self, hazard: Hazard, margin: Extent) -> Bool {
 }
 
 // The room that's left above the shape, or on both sides together, once the margin is kept. It's
-// negative if the shape doesn't fit, and none if the height is unknown.
+// negative if the shape doesn't fit, and none if there's no measurement to compare it with.
 pub fn spare_room(shape: Shape, hazard: Hazard, margin: Extent) -> Meters? {
   match hazard.limit {
     :headroom(height) => height - shape.height - margin
-    :unmeasured => none
+    :unmeasured | :no_stopping => none
     :gap(width) if hazard.is_corner => width - shape.diagonal() - margin * 2
     :gap(width) => width - shape.width - margin * 2
   }
@@ -106,6 +110,7 @@ pub spec fn Sweep.lacks_margin(self, hazard: Hazard, margin: Extent) -> Bool {
       :unmeasured => true
       :gap(width) if hazard.is_corner => not @shape.turns_within(width.units - 2 * margin.units)
       :gap(width) => width - @shape.width < margin + margin
+      :no_stopping => @from == @to
     }
 }
 
@@ -121,6 +126,7 @@ pub fn Sweep.is_flagged_by(self, hazard: Hazard, margin: Extent) -> Bool {
   claim result == @lacks_margin(hazard, margin)
 
   if not @passes(hazard, margin) { return false }
+  if hazard.limit is :no_stopping { return @from == @to }
   spare = spare_room(@shape, hazard, margin) else return true
   spare < 0
 }

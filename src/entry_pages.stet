@@ -48,17 +48,18 @@ pub fn map_page(edit app: App) {
   })
 
   if ui.is_pressed(:char('s')) { app.add_street() }
-  if ui.is_pressed(:char('o')) { app.add_obstacle(is_overhead: true) }
-  if ui.is_pressed(:char('g')) { app.add_obstacle(is_overhead: false) }
+  if ui.is_pressed(:char('o')) { app.add_obstacle((street, at) => :overhead(street, at)) }
+  if ui.is_pressed(:char('g')) { app.add_obstacle((street, at) => :gap(street, at)) }
+  if ui.is_pressed(:char('n')) { app.add_obstacle((street, at) => :stretch(street, at)) }
   if ui.is_pressed(:char('[')) { app.move_street(-1) }
   if ui.is_pressed(:char(']')) { app.move_street(1) }
   styles.key_line([
     ("s", "add street"),
     ("o", "add overhead"),
     ("g", "add narrow gap"),
-    ("[ ]", "move street"),
+    ("n", "add stretch"),
   ])
-  shared_keys()
+  shared_keys([("[ ]", "move street")])
 }
 
 pub fn puppet_page(edit app: App) {
@@ -94,14 +95,10 @@ pub fn settings_page(edit app: App) {
   styles.key_line([("Enter", "edit"), ("u", "undo"), ("q", "quit")])
 }
 
-fn shared_keys() {
-  styles.key_line([
-    ("↑↓", "choose"),
-    ("Enter", "edit"),
-    ("d", "delete"),
-    ("u", "undo"),
-    ("q", "quit"),
-  ])
+fn shared_keys(first: [(Str, Str)] = []) {
+  styles.key_line(
+    first + [("↑↓", "choose"), ("Enter", "edit"), ("d", "delete"), ("u", "undo"), ("q", "quit")]
+  )
 }
 
 fn item_table(edit app: App, columns: [ui.TableColumn]) {
@@ -123,7 +120,7 @@ fn cells(show: Show, item: Item) -> (List<Text>, Style) {
       street = show.streets[index]
       ([street.name, "", "{street.length}", "{street.width} m wide"], Style { bold: true })
     }
-    :overhead(street, index) | :gap(street, index) => {
+    :overhead(street, index) | :gap(street, index) | :stretch(street, index) => {
       obstacle = show.streets[street].obstacles[index]
       style = if obstacle.limit is :unmeasured { styles.caution } else { styles.plain }
       (

@@ -1,7 +1,7 @@
 import random
-import ./driver { Driver, down, screen_after }
+import ./driver { Driver, down, home, screen_after }
 import ./example
-import ./helpers { high_street, lane, steps, wire }
+import ./helpers { crossing, high_street, lane, steps, stretch, wire }
 import ./plain_forms { Kind, Row, expect_addition, expect_edit, questions, rows }
 import ./samples
 import ./sheet
@@ -14,6 +14,18 @@ test "a map is entered from nothing" {
   screen = driver.press("\tsLane\r16\r8\re\rowire\r8\r0\r6\rowire\r12\r0\r\rgwire\r14\r0\r3\r")
   expect driver.app.show() == lane([wire(8), wire(12, :unmeasured), wire(14, :gap(3))], "")
   expect screen.contains("Map: 16.00 m") and screen.contains("UNMEASURED")
+}
+
+test "a stretch is added, keeps its street from being too short, and is undone" {
+  var driver = Driver(high_street([], "26 r 74"))
+  screen = driver.press("\tncrossing\r21.25\r9.5\r")
+  expect driver.app.show() == high_street([crossing()], "26 r 74")
+  expect screen.lines().any(line => line.contains("crossing") and line.contains("no stopping"))
+  expect screen.lines().last()?.trim() == "NOT READY (1 step flagged)"
+  expect driver.press("{home}\r\r{clear}30.74\r\r\r")
+    .contains("That would leave crossing past the end")
+  _ = driver.press(escape)
+  expect driver.press("u").contains("Undone.") and driver.app.show() == high_street([], "26 r 74")
 }
 
 test "a mistake keeps the form open, at the field to correct" {
@@ -63,7 +75,9 @@ test "the walk is checked against a street's new width, and a gap on the selecte
 }
 
 fn example_with_walk() -> Show {
-  Show { ..example.show(), steps: steps("2 u r reds 1"), first_pose: 1, first_team: 1 }
+  var show = Show { ..example.show(), steps: steps("2 u r reds 1"), first_pose: 1, first_team: 1 }
+  show.streets[3].obstacles.push(stretch("tram tracks", 3, 2))
+  show
 }
 
 test "each field of each row saves what's typed there, and nothing else changes" {

@@ -11,6 +11,7 @@ pub type Item =
   | street(Size)
   | overhead(Size, Size)
   | gap(Size, Size)
+  | stretch(Size, Size)
   | pose(Size)
   | team(Size)
   | settings
@@ -23,12 +24,18 @@ pub fn map_items(show: Show) -> List<Item> {
   var items = List<Item>()
   for index, street in show.streets {
     items.push(:street(index))
-    for at, obstacle in street.obstacles {
-      items.push(if obstacle.limit is :gap(_) { :gap(index, at) } else { :overhead(index, at) })
-    }
+    for at, obstacle in street.obstacles { items.push(obstacle_item(obstacle, index, at)) }
   }
 
   items
+}
+
+fn obstacle_item(obstacle: Obstacle, street: Size, index: Size) -> Item {
+  match obstacle.limit {
+    :headroom(_) | :unmeasured => :overhead(street, index)
+    :gap(_) => :gap(street, index)
+    :no_stopping => :stretch(street, index)
+  }
 }
 
 pub fn Item.title(self) -> Str {
@@ -36,6 +43,7 @@ pub fn Item.title(self) -> Str {
     :street(_) => "street"
     :overhead(_, _) => "overhead obstacle"
     :gap(_, _) => "narrow gap"
+    :stretch(_, _) => "no-stopping stretch"
     :pose(_) => "pose"
     :team(_) => "team"
     :settings => "settings"
@@ -60,6 +68,7 @@ fn blank_fields(item: Item) -> List<Field> {
       Field { label: "Height (m)", hint: "blank if unmeasured" },
     ]
     :gap(_, _) => [name, at, length, Field { label: "Width (m)" }]
+    :stretch(_, _) => [name, at, Field { label: length.label }]
     :pose(_) => [
       name,
       Field { label: "Height (m)" },
@@ -89,14 +98,14 @@ pub fn values(show: Show, item: Item) -> List<Text> {
       street = show.streets[index]
       [street.name, "{street.length}", "{street.width}", street.heading.name.upper_ascii()]
     }
-    :overhead(street, index) | :gap(street, index) => {
+    :overhead(street, index) | :gap(street, index) | :stretch(street, index) => {
       obstacle = show.streets[street].obstacles[index]
-      room: Text = match obstacle.limit {
-        :headroom(meters) | :gap(meters) => "{meters}"
-        :unmeasured => ""
+      place: List<Text> = [obstacle.name, "{obstacle.at}", "{obstacle.length}"]
+      match obstacle.limit {
+        :headroom(meters) | :gap(meters) => place + ["{meters}"]
+        :unmeasured => place + [""]
+        :no_stopping => place
       }
-
-      [obstacle.name, "{obstacle.at}", "{obstacle.length}", room]
     }
     :pose(index) => {
       pose = show.poses[index]
@@ -151,7 +160,7 @@ pub fn Form.apply(self, show: Show) -> Show {
 
   match @item {
     :street(index) => Show { ..show, streets: @put(show.streets, index, @street(show, index)) }
-    :overhead(street, index) | :gap(street, index) => {
+    :overhead(street, index) | :gap(street, index) | :stretch(street, index) => {
       var streets = copy show.streets
       obstacles = @put(streets[street].obstacles, index, @obstacle(streets[street]))
       streets[street] = Street {
@@ -169,11 +178,11 @@ pub fn Form.apply(self, show: Show) -> Show {
 
 // Where the form's item is once it's applied. Obstacles are kept in order, so one may have moved.
 pub fn Form.item_after(self, before: Show, after: Show) -> Item {
-  (:overhead(street, _) | :gap(street, _)) = @item else return @item
+  (:overhead(street, _) | :gap(street, _) | :stretch(street, _)) = @item else return @item
   earlier = before.streets[street].obstacles
   index =
     after.streets[street].obstacles.find_where(each => not earlier.has(each)) else return @item
-  if @item is :gap(_, _) { :gap(street, index) } else { :overhead(street, index) }
+  obstacle_item(after.streets[street].obstacles[index], street, index)
 }
 
 fn Form.put<T: Copy>(self, items: [T], index: Size, take item: T) -> List<T> {
@@ -206,6 +215,8 @@ fn Form.obstacle(self, street: Street) -> Obstacle {
 
   limit: Limit = if @item is :gap(_, _) {
     :gap(fields.extent(@fields, 3))
+  } else if @item is :stretch(_, _) {
+    :no_stopping
   } else if fields.is_blank(@fields, 3) {
     :unmeasured
   } else {
@@ -264,7 +275,8 @@ pub fn delete(show: Show, item: Item) -> Show? {
   var streets = copy show.streets
   match item {
     :street(index) => _ = streets.remove(index)
-    :overhead(street, index) | :gap(street, index) => _ = streets[street].obstacles.remove(index)
+    :overhead(street, index) | :gap(street, index) | :stretch(street, index) =>
+      _ = streets[street].obstacles.remove(index)
     :pose(index) => return show.without_pose(index)
     :team(index) => return show.without_team(index)
     :settings => return none

@@ -2,7 +2,7 @@
 import ./clearance { Limit }
 import ./route { Obstacle, Street }
 import ./show { Show, Step }
-import ./units { Distance, Extent }
+import ./units { Distance, Extent, Name }
 
 // Reads a walk such as "3 b 2 u r". A number is that many paces, u, b and s are changes to Upright,
 // Bow and Sideways, r is a rest, and reds and blues are handovers.
@@ -26,6 +26,13 @@ pub fn steps(walk: Str) -> List<Step> {
 pub fn wire(at: Distance, limit: Limit = :headroom(6)) -> Obstacle {
   Obstacle { name: "wire", at, length: 0, limit }
 }
+
+pub fn stretch(name: Name, at: Distance, length: Distance) -> Obstacle {
+  Obstacle { name, at, length, limit: :no_stopping }
+}
+
+// On High Street, an upright puppet may stop up to pace 25, and again from pace 40.
+pub fn crossing() -> Obstacle { stretch("crossing", 21.25, 9.5) }
 
 // A street of 16 m, which is 20 paces.
 pub fn lane(take obstacles: List<Obstacle>, walk: Str) -> Show {

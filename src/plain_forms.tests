@@ -8,6 +8,7 @@ pub table Kind | page: Int | add_key: Str {
   street       | 1         | "s"
   overhead     | 1         | "o"
   gap          | 1         | "g"
+  stretch      | 1         | "n"
   pose         | 2         | "a"
   team         | 3         | "a"
   settings     | 4         | ""
@@ -38,6 +39,7 @@ pub fn questions(kind: Kind) -> List<Question> {
     ]
     :overhead => [name, at, length, ask("Height (m)", ["", "0.01", "9999.99"])]
     :gap => [name, at, length, width]
+    :stretch => [name, at, length]
     :pose => [
       name,
       ask("Height (m)", ["0.02", "10000.00"]),
@@ -76,6 +78,7 @@ pub fn rows(show: Show) -> List<Row> {
         :headroom(height) => Row { kind: :overhead, cells: place + ["{height}"] }
         :unmeasured => Row { kind: :overhead, cells: place + [""] }
         :gap(width) => Row { kind: :gap, cells: place + ["{width}"] }
+        :no_stopping => Row { kind: :stretch, cells: place }
       })
     }
   }
@@ -107,7 +110,7 @@ pub fn rows(show: Show) -> List<Row> {
   found
 }
 
-fn Row.is_obstacle(self) -> Bool { @kind is :overhead | :gap }
+fn Row.is_obstacle(self) -> Bool { @kind is :overhead | :gap | :stretch }
 
 // Puts each street's obstacles in order along it.
 fn in_order(take all: List<Row>) -> List<Row> {

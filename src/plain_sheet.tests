@@ -86,7 +86,7 @@ pub fn lines(show: Show) -> List<Text> {
     to = paces * show.settings.pace.units
     var warnings = List<Warning>()
     for index, thing in things {
-      text = warning(show, thing, [before, show.poses[pose]], from, to) else continue
+      text = warning(show, thing, step, [before, show.poses[pose]], from, to) else continue
       warnings.push(Warning { text, thing: index })
     }
 
@@ -197,7 +197,7 @@ fn place_at(show: Show, position: Int) -> (Int, Text) {
 }
 
 // The puppet is grown by the margin on every side, and then only has to keep from overlapping.
-fn warning(show: Show, thing: Thing, poses: [Pose; 2], from: Int, to: Int) -> Text? {
+fn warning(show: Show, thing: Thing, step: Step, poses: [Pose; 2], from: Int, to: Int) -> Text? {
   margin = show.settings.margin.units
   (a, b) = (poses[0].shape, poses[1].shape)
   if to + max(a.ahead, b.ahead).units + margin <= thing.from { return none }
@@ -206,6 +206,7 @@ fn warning(show: Show, thing: Thing, poses: [Pose; 2], from: Int, to: Int) -> Te
   what = "{thing.name} at {place_at(show, thing.from).1}"
   (problem, excess) = match thing.limit {
     :unmeasured => return "!! UNMEASURED: {what}"
+    :no_stopping => return if step is :pace { none } else { "!! NO STOPPING for {what}" }
     :headroom(height) => ("TALL", max(a.height, b.height).units + margin - height.units)
     :gap(room) if thing.is_corner => {
       length = max(a.ahead, b.ahead).units + max(a.behind, b.behind).units

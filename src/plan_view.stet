@@ -80,6 +80,7 @@ pub fn draw(edit frame: Frame, streets: [Street], selected: Size?) {
         (glyph, style) = match obstacle.limit {
           :headroom(_) => ("o", styles.plain)
           :gap(_) => ("g", styles.plain)
+          :no_stopping => ("n", styles.plain)
           :unmeasured => ("?", styles.caution)
         }
 

@@ -2,7 +2,8 @@
 import ./clearance { Hazard, Limit }
 import ./units { Distance, Extent, Meters, Name, in_meters }
 
-// `at` is measured from the start of its street, so it stays put when other streets change.
+// `at` is measured from the start of its street, so it stays put when other streets change. A
+// no-stopping stretch is one of these too.
 pub data Obstacle { name: Name, at: Distance, length: Distance, limit: Limit }
 
 // Clockwise from north. There's a corner wherever it changes from one street to the next.
@@ -115,7 +116,8 @@ pub spec fn unmeasured_count(streets: [Street]) -> Int {
   streets.sum(street => street.obstacles.count(obstacle => obstacle.limit is :unmeasured))
 }
 
-// Lays the streets end to end, and lists everything that limits the puppet's size.
+// Lays the streets end to end, and lists everything that limits the puppet's size, or where it
+// stops.
 pub fn hazards(streets: [Street]) -> List<Hazard> {
   claim is_laid_out(streets, result)
   claim result.count(hazard => hazard.limit is :unmeasured) == unmeasured_count(streets)

@@ -141,7 +141,8 @@ spec fn is_near(show: Show, index: Int, start: Int, end: Int) -> Bool {
     and position_after(show, index) - shape.behind.units - end < margin
 }
 
-// Whether the step at `index` fails to keep the margin from something that's at start..end.
+// Whether the step at `index` fails to keep the margin from something that's at start..end. Only
+// a stop has to keep it from a stretch, and every step but a pace is a stop.
 pub spec fn is_too_close(show: Show, index: Int, start: Int, end: Int, limit: Limit) -> Bool {
   shape = shape_during(show, index)
   margin = show.settings.margin.units
@@ -149,6 +150,7 @@ pub spec fn is_too_close(show: Show, index: Int, start: Int, end: Int, limit: Li
     :headroom(height) => height.units - shape.height.units < margin
     :unmeasured => true
     :gap(width) => width.units - shape.width.units < 2 * margin
+    :no_stopping => show.steps.get(index) is not some(:pace)
   }
 }
 
@@ -225,6 +227,7 @@ pub spec fn may_touch_map(show: Show, shape: Shape, position: Int) -> Bool {
             :headroom(height) => shape.height >= height
             :unmeasured => true
             :gap(width) => shape.width >= width
+            :no_stopping => false
           }
       }
   }

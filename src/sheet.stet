@@ -244,13 +244,14 @@ fn hazard_warning(run: Rehearsal, step: Size, index: Size) -> Text {
 
   hazard = run.hazards[index]
   what = "{hazard.name} at {route.describe(run.show.streets, hazard.start)}"
-  shape = rehearsal.sweep(run.show, run.states[step], run.states[step + 1]).shape
-  spare = spare_room(shape, hazard, run.show.settings.margin) else return "UNMEASURED: {what}"
   problem = match hazard.limit {
     :gap(_) if hazard.is_corner => "BIG"
     :gap(_) => "WIDE"
     :headroom(_) | :unmeasured => "TALL"
+    :no_stopping => return "NO STOPPING for {what}"
   }
 
+  shape = rehearsal.sweep(run.show, run.states[step], run.states[step + 1]).shape
+  spare = spare_room(shape, hazard, run.show.settings.margin) else return "UNMEASURED: {what}"
   "TOO {problem} by {-spare} m for {what}"
 }

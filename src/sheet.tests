@@ -1,5 +1,5 @@
 import random
-import ./helpers { alleys, lane, long_puppet_in_alleys, wire }
+import ./helpers { alleys, crossing, high_street, lane, long_puppet_in_alleys, stretch, wire }
 import ./plain_sheet
 import ./planner
 import ./samples
@@ -117,6 +117,31 @@ test "a change can be too big for a corner that both of its poses can turn" {
   run = Rehearsal(alleys(5, "25 s 25"))
   expect flagged_steps(run) == [26]
   expect cue_warnings(run) == ["", "!! TOO BIG by 1.16 m for the corner at Tar Alley 0.00 m", ""]
+}
+
+test "the puppet walks through a stretch, and may stop just the margin away from it" {
+  expect text(Rehearsal(high_street([crossing()], "100"))).lines()[..3] == [
+    "CUE SHEET: READY",
+    "80.00 m in paces of 0.80 m, keeping 0.25 m clear.",
+    "Paces 2:30.0 + changes 0:00.0 + handovers 0:00.0 + rests 0:00.0 = 2:30.0",
+  ]
+
+  expect flagged_steps(Rehearsal(high_street([crossing()], each("25 r", "40 blues", "21 b"))))
+    .is_empty()
+}
+
+test "a stop within the margin of a stretch is flagged, and a change as its larger shape" {
+  show = high_street([crossing()], each("26 r", "39 blues", "22 b", "b 22 u"))
+  run = Rehearsal(show)
+  expect flagged_steps(run) == [show.steps.size]
+  expect cue_warnings(run).last() == "!! NO STOPPING for crossing at High Street 21.25 m"
+  expect_plain_sheet(show)
+}
+
+test "a walk can start and finish in a stretch, but not rest there" {
+  tunnel = stretch("tunnel", 0, 16)
+  expect verdict(Rehearsal(lane([tunnel], "20"))) == "READY"
+  expect verdict(Rehearsal(lane([tunnel], each("r 20", "20 r")))) == "NOT READY (1 step flagged)"
 }
 
 fn without_padding(line: Str) -> Text { line.words().map(word => "{word}").join(" ") }

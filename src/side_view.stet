@@ -77,7 +77,7 @@ fn fill(edit frame: Frame, first: Int, last: Int, row: Int, glyph: Str, style: S
 }
 
 fn hazard_style(hazard: Hazard, shape: Shape, margin: Extent) -> Style {
-  if hazard.limit is :unmeasured { return styles.caution }
+  if hazard.limit is :unmeasured | :no_stopping { return styles.caution }
   if advice.is_too_large(shape, hazard, margin) { styles.bad } else { Style { color: :green } }
 }
 
@@ -102,6 +102,7 @@ fn draw_obstacle(edit frame: Frame, camera: Camera, hazard: Hazard, shape: Shape
     :headroom(height) => (camera.row_above(height), camera.row_above(height), "▄")
     :unmeasured => (0, camera.ground / 2, "?")
     :gap(_) => (camera.ground / 2, camera.ground - 1, "░")
+    :no_stopping => (camera.ground - 1, camera.ground - 1, "╳")
   }
 
   for row in top..=bottom { fill(edit frame, first, last, row, glyph, style) }

@@ -135,19 +135,21 @@ spec fn hazard_name(show: Show, hazard: Hazard) -> [u8] {
 }
 
 // How many centimeters lower, narrower or shorter across its diagonal the puppet would have to be
-// in the step at `index`, to keep the margin from the hazard. It's none if nobody knows.
+// in the step at `index`, to keep the margin from the hazard. It's none if nobody knows, or no
+// size would help.
 spec fn excess(show: Show, index: Int, hazard: Hazard) -> Int? {
   shape = rules.shape_during(show, index)
   margin = show.settings.margin.units
   match hazard.limit {
     :headroom(height) => shape.height.units + margin - height.units
-    :unmeasured => none
+    :unmeasured | :no_stopping => none
     :gap(width) if hazard.is_corner => margin + shape.diagonal().units + margin - width.units
     :gap(width) => margin + shape.width.units + margin - width.units
   }
 }
 
 pub spec fn hazard_warning(show: Show, index: Int, hazard: Hazard) -> [u8] {
+  if hazard.limit is :no_stopping { return "NO STOPPING for " + hazard_name(show, hazard) }
   centimeters = excess(show, index, hazard) else return "UNMEASURED: " + hazard_name(show, hazard)
   problem: [u8] = if hazard.limit is :headroom(_) {
     "TOO TALL"
