@@ -2,7 +2,7 @@
 // way here, since no pose is known to clear it. It's flagged whatever the director does.
 import ./clearance { Hazard, Shape, Sweep, larger, spare_room }
 import ./rehearsal { Rehearsal, State }
-import ./units { Extent }
+import ./units { Extent, Meters }
 
 pub fn is_too_large(shape: Shape, hazard: Hazard, margin: Extent) -> Bool {
   spare_room(shape, hazard, margin) is some(spare) and spare < 0
@@ -12,6 +12,12 @@ pub fn has_room(swept: Sweep, hazards: [Hazard], margin: Extent) -> Bool {
   not hazards.any(
     hazard => swept.passes(hazard, margin) and is_too_large(swept.shape, hazard, margin)
   )
+}
+
+// A stretch that keeps the shape from stopping at this position, if there's one.
+pub fn stretch_at(shape: Shape, position: Meters, hazards: [Hazard], margin: Extent) -> Hazard? {
+  stop = Sweep { shape, from: position, to: position }
+  hazards.first_where(hazard => hazard.limit is :no_stopping and stop.passes(hazard, margin))
 }
 
 // The nearest hazard that `is_wanted`, of those that the puppet hasn't yet left behind.
@@ -33,31 +39,48 @@ pub fn next_unmeasured(run: Rehearsal, state: State) -> Hazard? {
   nearest(run, state, hazard => hazard.limit is :unmeasured)
 }
 
-// A change helps if there's room for it, and the new pose can then walk up to the next obstacle and
-// into it. `begin_by` holds the most paces that can be taken before such a change, and
-// `begin_later` is the same where it wouldn't help yet. `too_late` means that it would have helped
-// further back. The last two are for a pose that's no help with that obstacle.
-pub type Advice = begin_by(Size) | begin_later(Size) | too_late | has_room | no_room
+pub fn next_stretch(run: Rehearsal, state: State) -> Hazard? {
+  nearest(run, state, hazard => hazard.limit is :no_stopping)
+}
+
+// A change helps if it's in no stretch, there's room for it, and the new pose can then walk up to
+// the next obstacle and into it. `begin_by` holds the most paces that can be taken before such a
+// change, and `begin_later` is the same where it wouldn't help yet. `too_late` means that it would
+// have helped further back. The last three are for a pose that's no help with that obstacle.
+pub type Advice = begin_by(Size) | begin_later(Size) | too_late | has_room | no_room | no_stopping
 
 pub fn for_pose(run: Rehearsal, state: State, pose: Size) -> Advice {
   wanted = run.show.poses[pose].shape
   changing = larger(run.show.poses[state.pose].shape, wanted)
   now = state.paces
   has_room_here = fits(run, changing, now, now)
+  may_stop_here = stretch_at_pace(run, changing, now) is none
 
   if next_obstacle(run, state) is some(obstacle) {
     arrival = first_pace_at(run, wanted, obstacle)
-    for at in reverse 0..first_pace_at(run, changing, obstacle) {
+    var at = first_pace_at(run, changing, obstacle)
+    while at > 0 {
+      at -= 1
+
       // What stops the new pose from here on would stop it from any earlier pace too.
       if not fits(run, wanted, at, arrival) { break }
+      if stretch_at_pace(run, changing, at) is some(stretch) {
+        at = first_pace_at(run, changing, stretch)
+        continue
+      }
+
       if not fits(run, changing, at, at) { continue }
       if at < now { return :too_late }
-      helps_now = has_room_here and fits(run, wanted, now, arrival)
+      helps_now = may_stop_here and has_room_here and fits(run, wanted, now, arrival)
       return if helps_now { :begin_by(at - now) } else { :begin_later(at - now) }
     }
   }
 
-  if has_room_here { :has_room } else { :no_room }
+  if not may_stop_here { :no_stopping } else if has_room_here { :has_room } else { :no_room }
+}
+
+fn stretch_at_pace(run: Rehearsal, shape: Shape, at: Int) -> Hazard? {
+  stretch_at(shape, run.show.settings.pace * at, run.hazards, run.show.settings.margin)
 }
 
 // Whether the shape has room all the way from one pace number to another.

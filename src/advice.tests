@@ -1,5 +1,5 @@
 import random
-import ./helpers { alleys, lane, steps, wire }
+import ./helpers { alleys, crossing, high_street, lane, steps, stretch, wire }
 import ./route { Obstacle }
 import ./samples
 import ./show { Show, Step }
@@ -59,6 +59,30 @@ test "it says not yet at a corner that's too tight for the change, though not fo
   expect for_pose(run, run.last_state(), sideways) == expected
 }
 
+fn bow_advice(take obstacles: List<Obstacle>, walk: Str) -> Advice {
+  run = Rehearsal(high_street(obstacles, walk))
+  for_pose(run, run.last_state(), bow)
+}
+
+test "it counts down to the last pace before a stretch, if the wire is in it" {
+  obstacles = [crossing(), wire(28, :headroom(6.2))]
+  expect bow_advice(obstacles, "") == :begin_by(21) and bow_advice(obstacles, "21") == :begin_by(0)
+  expect bow_advice(obstacles, each("22", "30")) == :too_late
+}
+
+test "it says not yet in a stretch that ends before the wire" {
+  obstacles = [crossing(), wire(60)]
+  expect bow_advice(obstacles, "21") == :begin_by(49)
+    and bow_advice(obstacles, "40") == :begin_by(30)
+  expect bow_advice(obstacles, "22") == :begin_later(48)
+}
+
+test "it doesn't offer a change in a stretch, though there's room" {
+  expect bow_advice([crossing()], each("22", "39")) == :no_stopping
+  expect bow_advice([crossing()], each("21", "40")) == :has_room
+  expect bow_advice([stretch("tunnel", 0, 40), wire(28)], "") == :no_stopping
+}
+
 type Centimeters = Int where 0 <= it <= 1600
 
 test "a bow on the advised pace is clear, and one pace later it isn't" (at: Centimeters) {
@@ -66,7 +90,7 @@ test "a bow on the advised pace is clear, and one pace later it isn't" (at: Cent
   last = match advice_after(obstacles, "", bow) {
     :begin_by(paces) => paces
     :no_room => -1
-    :begin_later(_) | :too_late | :has_room =>
+    :begin_later(_) | :too_late | :has_room | :no_stopping =>
       panic("a bow clears that wire, and this is the start")
   }
 
@@ -81,10 +105,14 @@ fn hits_something(run: Rehearsal, step: Int) -> Bool {
   run.flags[step].any(flag => flag is :hazard(at) and run.hazards[at].limit is not :unmeasured)
 }
 
-// Whether the step hits a corner, and nothing else.
-fn is_stopped_by_corners(run: Rehearsal, step: Int) -> Bool {
+fn is_in_stretch(run: Rehearsal, step: Int) -> Bool {
+  run.flags[step].any(flag => flag is :hazard(at) and run.hazards[at].limit is :no_stopping)
+}
+
+// Whether the step hits a corner or stops in a stretch, and hits nothing else.
+fn is_stopped_by_corners_or_stretches(run: Rehearsal, step: Int) -> Bool {
   hits_something(run, step) and run.flags[step].all(flag => match flag {
-    :hazard(at) => run.hazards[at].is_corner or run.hazards[at].limit is :unmeasured
+    :hazard(at) => run.hazards[at].is_corner or run.hazards[at].limit is :unmeasured | :no_stopping
     :overtired | :past_end => true
   })
 }
@@ -118,15 +146,21 @@ fn expect_sound_advice(run: Rehearsal, state: State, pose: Size) {
     :begin_by(paces) => {
       expect last == now + paces and works[now]
 
-      // Any pace between will do too, but for a corner that's too tight for the change itself.
+      // Any pace between will do too, but for a stretch, or a corner that's too tight for the
+      // change.
       for at in now..now + paces {
-        expect works[at] != is_stopped_by_corners(changing_at(run, state, pose, at), at)
+        expect works[at]
+          != is_stopped_by_corners_or_stretches(changing_at(run, state, pose, at), at)
       }
     }
     :begin_later(paces) => expect last == now + paces and not works[now]
     :too_late => expect last is some(at) and at < now
     :has_room => expect last is none and not hits_something(changing_at(run, state, pose, now), now)
-    :no_room => expect last is none and hits_something(changing_at(run, state, pose, now), now)
+    :no_room => {
+      tried = changing_at(run, state, pose, now)
+      expect last is none and hits_something(tried, now) and not is_in_stretch(tried, now)
+    }
+    :no_stopping => expect last is none and is_in_stretch(changing_at(run, state, pose, now), now)
   }
 }
 

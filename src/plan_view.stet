@@ -39,6 +39,22 @@ fn Projection.put(self, edit frame: Frame, point: Point, glyph: Str, style: Styl
   )
 }
 
+// Draws so many centimeters in the street's direction.
+fn Projection.put_line(
+  self,
+  edit frame: Frame,
+  start: Point,
+  street: Street,
+  length: Int,
+  glyph: Str,
+  style: Style,
+) {
+  dots = (F64(length) / 100 / @scale).to_int_clamped(0, frame.columns + frame.rows * 2) + 1
+  for dot in 0..=dots {
+    @put(edit frame, start.moved(street, length * dot / dots), glyph, style)
+  }
+}
+
 pub fn draw(edit frame: Frame, streets: [Street], selected: Size?) {
   if streets.is_empty() or frame.columns < 3 or frame.rows < 3 { return }
   var corners: List<Point> = [Point { east: 0, south: 0 }]
@@ -55,17 +71,14 @@ pub fn draw(edit frame: Frame, streets: [Street], selected: Size?) {
       ("░", styles.plain)
     }
 
-    dots = (F64(street.length.units) / 100 / projection.scale).to_int_clamped(
-      0,
-      frame.columns + frame.rows * 2,
-    ) + 1
-    for dot in 0..=dots {
-      projection.put(
-        edit frame,
-        corners[index].moved(street, street.length.units * dot / dots),
-        glyph,
-        style,
-      )
+    projection.put_line(edit frame, corners[index], street, street.length.units, glyph, style)
+  }
+
+  for index, street in streets {
+    for stretch in street.obstacles {
+      if stretch.limit is not :no_stopping { continue }
+      start = corners[index].moved(street, stretch.at.units)
+      projection.put_line(edit frame, start, street, stretch.length.units, "n", styles.plain)
     }
   }
 
@@ -80,7 +93,7 @@ pub fn draw(edit frame: Frame, streets: [Street], selected: Size?) {
         (glyph, style) = match obstacle.limit {
           :headroom(_) => ("o", styles.plain)
           :gap(_) => ("g", styles.plain)
-          :no_stopping => ("n", styles.plain)
+          :no_stopping => continue
           :unmeasured => ("?", styles.caution)
         }
 

@@ -1,4 +1,5 @@
 // The page where the director walks the puppet through town.
+import unicode
 import extra/term_ui as ui
 import extra/tui { Style }
 import ./advice { Advice }
@@ -9,7 +10,7 @@ import ./route
 import ./sheet
 import ./side_view
 import ./styles
-import ./units { clock }
+import ./units { Meters, clock }
 
 pub fn show(edit app: App) {
   claim app.editor.follows(old app.editor)
@@ -75,6 +76,7 @@ fn street_scene(editor: Editor) {
   // These keep their rows when they're empty, so that the picture doesn't jump.
   flags = editor.flags()
   ui.column(height: :fixed(2), () => look_ahead(editor))
+  if editor.run.hazards.any(hazard => hazard.limit is :no_stopping) { next_stretch(editor) }
   ui.canvas(
     (edit frame) => side_view.draw(edit frame, editor.run, editor.state(), not flags.is_empty())
   )
@@ -93,10 +95,21 @@ fn look_ahead(editor: Editor) {
 }
 
 fn hazard_text(editor: Editor, hazard: Hazard) -> Text {
-  distance = hazard.start - editor.state().position
-  place = if distance > 0 { "{distance} m ahead" } else { "here" }
-  "{hazard.name}, {hazard.limit.describe()}, {place}"
+  "{hazard.name}, {hazard.limit.describe()}, {how_far(editor, hazard.start)}"
 }
+
+fn how_far(editor: Editor, position: Meters) -> Text {
+  distance = position - editor.state().position
+  if distance > 0 { "{distance} m ahead" } else { "here" }
+}
+
+fn next_stretch(editor: Editor) {
+  stretch = advice.next_stretch(editor.run, editor.state()) else return ui.label("")
+  next_line("No stopping: {stretch.name}", how_far(editor, stretch.start))
+}
+
+// A long name is cut short, so that the distance stays in sight at 80 columns.
+fn next_line(what: Str, distance: Str) { ui.label("{unicode.truncate(what, 56)}, {distance}") }
 
 // The cue that the puppet is in, and what's wrong with the step that it has just taken.
 fn current_cue(editor: Editor) {
@@ -132,6 +145,7 @@ fn advice_text(given: Advice) -> (Text, Style) {
     :too_late => ("too late: go back", styles.bad)
     :has_room => ("room to change", styles.faint)
     :no_room => ("no room here", styles.faint)
+    :no_stopping => ("no stopping here", styles.faint)
   }
 }
 

@@ -1,5 +1,5 @@
 import ./example
-import ./helpers { high_street, steps, wire }
+import ./helpers { crossing, high_street, steps, wire }
 import ./show { Show }
 
 fn picture(take show: Show, size: (Int, Int)) -> Text {
@@ -26,6 +26,11 @@ test "the puppet never hides a low wire or its label, and the label never hides 
   drawn = picture(high_street([wire(28, :headroom(height))], walk), (78, each(5, 7, 9, 20)))
   expect drawn.contains("▄") and drawn.contains("wire, {height} m high")
   expect drawn.contains("ö") or drawn.contains("(▄)")
+}
+
+test "a stretch is drawn on the road, with its name" {
+  lines = picture(high_street([crossing()], "20"), (78, 9)).lines().map(line => "{line}")
+  expect lines[6].contains("crossing, no stopping") and lines[7].count("╳") == 26
 }
 
 test "any puppet can be drawn at any size" (shape: Shape, columns: u8, rows: u8) {

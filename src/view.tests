@@ -1,7 +1,7 @@
 import random
 import ./driver { Driver, backspace, commands, down, home, left, screen_after }
 import ./example
-import ./helpers { lane, long_puppet_in_alleys, steps, wire }
+import ./helpers { crossing, high_street, lane, long_puppet_in_alleys, steps, stretch, wire }
 import ./samples
 import ./show { Show }
 
@@ -120,6 +120,17 @@ test "the screen says what's ahead, and how soon to bow" {
   expect screen.contains("In the way: tram wires, 6.20 m high, 20.00 m ahead")
   expect screen.contains("Take care: bunting, UNMEASURED, 123.00 m ahead")
   expect screen.contains("begin in 20 paces at most")
+}
+
+test "the screen has the next stretch until it's left behind, and how soon to bow before it" {
+  obstacles = [crossing(), wire(28, :headroom(6.2)), stretch("tunnel ".repeat(20), 70, 5)]
+  screen = screen_after(high_street(obstacles, ""), "")
+  expect screen.contains("No stopping: crossing, 21.25 m ahead")
+  expect screen.lines()
+    .any(line => line.contains("Bow") and line.contains("begin in 21 paces at most"))
+  inside = screen_after(high_street(obstacles, "39"), "")
+  expect inside.contains("No stopping: crossing, here") and inside.contains("no stopping here")
+  expect screen_after(high_street(obstacles, "40"), "").contains("…, 38.00 m ahead")
 }
 
 test "a key plans the rest of the walk, or says how far it got" {
