@@ -46,6 +46,14 @@ pub fn high_street(take obstacles: List<Obstacle>, walk: Str) -> Show {
   Show { ..Show.new(), streets: [street], steps: steps(walk) }
 }
 
+// High Street is 160 m long, with a long stretch where the crossing would be.
+pub fn avenue(length: Distance) -> Show {
+  var show = high_street([], "")
+  show.streets[0].length = 160
+  show.streets[0].obstacles = [stretch("avenue", 21.25, length)]
+  show
+}
+
 // Two alleys of 20 m, which is 50 paces in all, with a right angle between them.
 pub fn alleys(width: Extent, walk: Str) -> Show {
   streets = [

@@ -2,7 +2,7 @@ import random
 import ./app { App }
 import ./clearance { Limit }
 import ./example
-import ./helpers { lane, steps, wire }
+import ./helpers { avenue, crossing, high_street, lane, steps, stretch, wire }
 import ./route { Obstacle, Street }
 import ./samples
 import ./show { Pose, Settings, Team }
@@ -54,6 +54,36 @@ test "the example town can be walked, but for its unmeasured bunting" {
   }
 }
 
+test "it bows before a stretch that has a wire in it, and rises after it" {
+  low = wire(28, :headroom(6.2))
+  expect planned(high_street([low], "")).show.steps == steps("30 b 7 u 63")
+  run = planned(high_street([crossing(), low], ""))
+  expect run.is_ready() and run.show.steps == steps("21 b 19 u 36 blues 24")
+}
+
+test "it rests before a stretch that takes all of a team's stamina" {
+  run = planned(avenue(93.5))
+  expect run.is_ready() and run.show.steps == steps("25 r r 120 blues 55")
+}
+
+test "it doesn't walk into a stretch that it can't leave, or further into one" {
+  expect planned(avenue(93.51)).show.steps == steps("25")
+  expect planned(Show { ..avenue(93.5), steps: steps("26") }).show.steps == steps("26")
+}
+
+test "it makes the puppet shorter, if that gets it from one stop to the next" {
+  var show = avenue(93.51)
+  shape = Shape { height: 7.5, width: 2, ahead: 0.1, behind: 0.1 }
+  show.poses.push(Pose { name: "Tucked", shape, effort: 2, pace_time: 2, change_time: 4 })
+  run = planned(show)
+  expect run.is_ready()
+    and run.show.steps == steps("25") + [:change(3)] + steps("1 r r 120 blues 54")
+}
+
+test "it finishes in a stretch" {
+  expect planned(lane([stretch("square", 8, 8)], "")).show.steps == steps("20")
+}
+
 // A small world in whole meters, where obstacles often overlap and sizes often tie.
 type Few = Int where 0 <= it <= 3
 type Spot = Int where 0 <= it <= 11
@@ -73,36 +103,60 @@ data SmallObstacle { at: Spot, length: Few, is_gap: Bool, room: Few }
 // The second street starts `at` + 1 m along the route. Both are `room` + 5 m wide.
 data SmallJunction { at: Spot, is_corner: Bool, room: Few }
 
-const small_length = 14
+data SmallStretch { at: Spot, length: Few }
 
-// The stretch from..to of the route, with the part of each obstacle that's on it.
-fn small_street(from: Int, to: Int, width: Int, obstacles: [SmallObstacle; 3]) -> Street {
-  meter: Meters = 1
-  placed = obstacles.filter(each => each.at <= to and from <= each.at + each.length).map(each => {
-    room = meter * (each.room + 2)
-    limit: Limit = if each.is_gap { :gap(room) } else { :headroom(room) }
-    (start, end) = (max(each.at, from), min(each.at + each.length, to))
-    Obstacle { name: "obstacle", at: meter * (start - from), length: meter * (end - start), limit }
-  })
-
-  Street { name: "Lane", length: meter * (to - from), width: meter * width, obstacles: placed }
-}
-
-fn small_show(
+data SmallWorld {
   poses: [SmallPose; 3],
   obstacles: [SmallObstacle; 3],
+  stretches: [SmallStretch?; 2],
   junction: SmallJunction,
   stamina: [Spot; 2],
-) -> Show {
+}
+
+const small_length = 14
+
+// The part from..to of the route, with the part of each obstacle and stretch that's on it.
+fn SmallWorld.street(self, from: Int, to: Int) -> Street {
+  meter: Meters = 1
+  var things = List<(Int, Int, Limit)>(), obstacles = List<Obstacle>()
+  for each in @obstacles {
+    room = meter * (each.room + 2)
+    things.push((each.at, each.length, if each.is_gap { :gap(room) } else { :headroom(room) }))
+  }
+
+  for each in @stretches.filter_map(each => each) {
+    things.push((each.at, each.length, :no_stopping))
+  }
+
+  for (at, length, limit) in things {
+    (start, end) = (max(at, from), min(at + length, to))
+    if start > end { continue }
+    obstacles.push(Obstacle {
+      name: "obstacle",
+      at: meter * (start - from),
+      length: meter * (end - start),
+      limit,
+    })
+  }
+
+  Street {
+    name: "Lane",
+    length: meter * (to - from),
+    width: meter * (@junction.room + 5),
+    obstacles,
+  }
+}
+
+fn SmallWorld.show(self, paces: Int) -> Show {
   meters = [Meters.units(0), 1, 2, 3, 4]
-  first = small_street(0, junction.at + 1, junction.room + 5, obstacles)
-  second = small_street(junction.at + 1, small_length, junction.room + 5, obstacles)
+  first = @street(0, @junction.at + 1)
+  second = @street(@junction.at + 1, small_length)
   var show = Show {
     streets: [
       first,
-      Street { ..second, heading: if junction.is_corner { :n } else { first.heading } },
+      Street { ..second, heading: if @junction.is_corner { :n } else { first.heading } },
     ],
-    poses: poses.map(each => Pose {
+    poses: @poses.map(each => Pose {
       name: "pose",
       shape: Shape {
         height: meters[each.height + 1],
@@ -114,8 +168,9 @@ fn small_show(
       pace_time: Seconds.units(each.pace_time + 1),
       change_time: Seconds.units(each.change_time + 1),
     }),
-    teams: stamina.map(points => Team { name: "team", stamina: points + 1 }),
+    teams: @stamina.map(points => Team { name: "team", stamina: points + 1 }),
     settings: Settings { pace: 1, rest_recovery: 1, relief_recovery: 0 },
+    steps: steps("{paces}"),
   }
 
   for index, edit pose in show.poses { pose.name = "pose {index}" }
@@ -123,81 +178,115 @@ fn small_show(
   show
 }
 
-// The least effort that gets to the end, and then the fewest tenths of a second for its moves, by
-// trying every move from everywhere until none helps.
+// Whether a step from one pose to another, over at..to, hits an obstacle or jams at the corner.
 // With whole meters and a small margin, two things are too close exactly when they touch.
-fn model_cost(
-  poses: [SmallPose; 3],
-  obstacles: [SmallObstacle; 3],
-  junction: SmallJunction,
-  stamina: Int,
-) -> (Int, Int)? {
-  var best = Map.of_pairs([((0, 0), (0, 0))]), has_gained = true
-  while has_gained {
-    has_gained = false
-    for (at, pose), spent in copy best {
-      if at == small_length { continue }
-      for (to, next) in [(at + 1, pose), (at, 0), (at, 1), (at, 2)] {
-        (a, b) = (poses[pose], poses[next])
-        is_hit = obstacles.any(each => {
-          size = if each.is_gap { max(a.width, b.width) } else { max(a.height, b.height) }
-          size + 1 >= each.room + 2
-            and each.at <= to + max(a.ahead, b.ahead)
-            and at - max(a.behind, b.behind) <= each.at + each.length
-        })
+fn SmallWorld.is_hit(self, a: SmallPose, b: SmallPose, at: Int, to: Int) -> Bool {
+  (ahead, behind) = (max(a.ahead, b.ahead), max(a.behind, b.behind))
+  is_hit = @obstacles.any(each => {
+    size = if each.is_gap { max(a.width, b.width) } else { max(a.height, b.height) }
+    size + 1 >= each.room + 2 and each.at <= to + ahead and at - behind <= each.at + each.length
+  })
 
-        // This is in half meters, since the two margins take one of those.
-        (ahead, behind) = (max(a.ahead, b.ahead), max(a.behind, b.behind))
-        (across, along) = (2 * (max(a.width, b.width) + 1), 2 * (ahead + behind))
-        room = 2 * (junction.room + 5) - 1
-        is_jammed = junction.is_corner
-          and at - behind <= junction.at + 1 <= to + ahead
-          and across * across + along * along > room * room
+  // This is in half meters, since the two margins take one of those.
+  (across, along) = (2 * (max(a.width, b.width) + 1), 2 * (ahead + behind))
+  room = 2 * (@junction.room + 5) - 1
+  is_jammed = @junction.is_corner
+    and at - behind <= @junction.at + 1 <= to + ahead
+    and across * across + along * along > room * room
+  is_hit or is_jammed
+}
 
-        effort = max(a.effort, b.effort)
-        if is_hit or is_jammed or effort > stamina { continue }
-        tenths = 1 + if to > at { a.pace_time } else { b.change_time }
-        cost = (spent.0 + effort, spent.1 + tenths)
-        if best.get((to, next)) is some(known) and known <= cost { continue }
-        best[(to, next)] = cost
-        has_gained = true
-      }
+fn SmallWorld.is_in_stretch(self, a: SmallPose, b: SmallPose, at: Int) -> Bool {
+  @stretches.any(
+    stretch => stretch is some(each)
+      and each.at <= at + max(a.ahead, b.ahead)
+      and at - max(a.behind, b.behind) <= each.at + each.length
+  )
+}
+
+// `left` is the strength of the team that's carrying.
+data Situation { at: Int, pose: Int, left: Int }
+
+// Each step that isn't flagged, as where it leads, its effort and its tenths of a second. Rests and
+// handovers are one step, which takes no time and leaves the strongest team carrying, fresh.
+fn SmallWorld.moves(self, from: Situation) -> List<(Situation, Int, Int)> {
+  Situation { at, pose, left } = from
+  a = @poses[pose]
+  var found = List<(Situation, Int, Int)>()
+  if at < small_length and not @is_hit(a, a, at, at + 1) {
+    found.push((Situation { ..from, at: at + 1, left: left - a.effort }, a.effort, a.pace_time + 1))
+  }
+
+  for next, b in @poses {
+    if @is_hit(a, b, at, at) or @is_in_stretch(a, b, at) { continue }
+    effort = max(a.effort, b.effort)
+    found.push((Situation { ..from, pose: next, left: left - effort }, effort, b.change_time + 1))
+    if next == pose {
+      found.push((Situation { ..from, left: max(@stamina[0], @stamina[1]) + 1 }, 0, 0))
     }
   }
 
-  [0, 1, 2].filter_map(pose => best.get((small_length, pose))).min()
+  found.filter(((to, _, _)) => to.left >= 0)
 }
 
-test "a plan is never flagged, finishes if any walk can, and takes the least effort, then time" (
-  poses: [SmallPose; 3],
-  obstacles: [SmallObstacle; 3],
-  junction: SmallJunction,
-  stamina: [Spot; 2],
-) {
-  run = planned(small_show(poses, obstacles, junction, stamina))
-  expect run.flags.all(flags => flags.is_empty())
+// How many paces a walk ends at, and the effort and the tenths of a second of its moves.
+data Outcome { paces: Int, effort: Int, tenths: Int }
 
-  var spent = 0, tenths = 0
-  for index, step in run.show.steps {
-    if step is :rest | :hand_over(_) { continue }
-    spent += run.states[index].effort(step, run.show)
-    tenths += (run.states[index + 1].time - run.states[index].time).units
+// The best walk after so many paces, by trying every move from everywhere until none helps.
+fn SmallWorld.best_walk(self, paces: Int) -> Outcome {
+  start = Situation { at: paces, pose: 0, left: @stamina[0] + 1 - paces * @poses[0].effort }
+  var best = Map.of_pairs([(start, (0, 0))]), waiting = Deque<Situation>()
+  waiting.push_back(start)
+  while waiting.pop_front() is some(from) {
+    spent = best.get(from) else panic("it was reached")
+    for (to, effort, tenths) in @moves(from) {
+      cost = (spent.0 + effort, spent.1 + tenths)
+      if best.get(to) is some(known) and known <= cost { continue }
+      best[to] = cost
+      waiting.push_back(to)
+    }
   }
 
-  found: (Int, Int)? = if run.is_ready() { (spent, tenths) } else { none }
-  expect found == model_cost(poses, obstacles, junction, max(stamina[0], stamina[1]) + 1)
+  var endings = List<Outcome>()
+  for end, (effort, tenths) in best {
+    is_stranded = @is_in_stretch(@poses[end.pose], @poses[end.pose], end.at)
+    if end == start or end.at == small_length or not is_stranded {
+      endings.push(Outcome { paces: end.at, effort, tenths })
+    }
+  }
+
+  endings.min_by(each => (-each.paces, each.effort, each.tenths)) else panic("the start is one")
 }
 
-test "a plan that stops short blames the route only if no walk finishes" (
-  poses: [SmallPose; 3],
-  obstacles: [SmallObstacle; 3],
-  junction: SmallJunction,
-  stamina: [Spot; 2],
+// The plan starts after each number of paces that can be walked with no flag.
+fn expect_best_plans(world: SmallWorld) {
+  for paces in 0..=small_length {
+    if Rehearsal(world.show(paces)).flags.any(flags => not flags.is_empty()) { break }
+    run = planned(world.show(paces))
+    expect run.flags.all(flags => flags.is_empty())
+
+    var found = Outcome { paces: run.last_state().paces, effort: 0, tenths: 0 }
+    for index in paces..run.show.steps.size {
+      step = run.show.steps[index]
+      if step is :rest | :hand_over(_) { continue }
+      found.effort += run.states[index].effort(step, run.show)
+      found.tenths += (run.states[index + 1].time - run.states[index].time).units
+    }
+
+    expect found == world.best_walk(paces) and run.is_ready() == (found.paces == small_length)
+  }
+}
+
+test "a plan is never flagged, gets as far as any walk can, and takes the least effort, then time" (
+  world: SmallWorld,
 ) {
-  can_finish = model_cost(poses, obstacles, junction, max(stamina[0], stamina[1]) + 1) is not none
+  expect_best_plans(world)
+}
+
+test "a plan that stops short blames the route only if no walk finishes" (world: SmallWorld) {
+  can_finish = world.best_walk(0).paces == small_length
   for paces in 0..small_length {
-    var app =
-      App(Show { ..small_show(poses, obstacles, junction, stamina), steps: steps("{paces}") })
+    var app = App(world.show(paces))
     app.plan_rest()
     if app.editor.run.is_finished() { continue }
     if not app.notice.contains("further back") {

@@ -80,6 +80,12 @@ fn street(edit rng: random.Rng) -> Street {
     obstacles.push(Obstacle { name: name(edit rng), at, length: extent, limit })
   }
 
+  if rng.below(3) == 0 {
+    at = min(quarters(edit rng, 0, length.units / 25), length)
+    extent = min(quarters(edit rng, 0, 12), length - at)
+    obstacles.push(Obstacle { name: name(edit rng), at, length: extent, limit: :no_stopping })
+  }
+
   // Half of them head north, so that streets often run straight on.
   heading: Heading = if rng.below(2) == 0 { :n } else { Heading.all[rng.below(Heading.all.size)] }
   Street { name: name(edit rng), length, width: quarters(edit rng, 8, 16), heading, obstacles }

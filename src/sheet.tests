@@ -181,7 +181,7 @@ test "the generated shows reach every kind of line" {
   for words in [
     "SHEET: READY", "no streets", "to go", "Stop,", "back to", ", BEGIN", "REST", "HAND OVER",
     "TOO TALL", "TOO WIDE", "by 0.01 m", " !! UNMEASURED", "OVERTIRED", "PAST THE END", "HOLD",
-    "WAIT", "TOO BIG", "names repeated",
+    "WAIT", "TOO BIG", "names repeated", "NO STOPPING",
   ] {
     expect sheets.contains(words)
   }
