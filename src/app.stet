@@ -117,7 +117,11 @@ fn App.select(edit self, item: Item) {
 
 pub fn App.selected_street(self) -> Size? {
   match try @selected() {
-    :street(street) | :overhead(street, _) | :gap(street, _) | :stretch(street, _) => street
+    :street(street)
+      | :overhead(street, _)
+      | :gap(street, _)
+      | :stretch(street, _)
+      | :scene(street, _) => street
     :pose(_) | :team(_) | :settings => none
   }
 }
@@ -130,6 +134,11 @@ pub fn App.add_street(edit self) {
 pub fn App.add_obstacle(edit self, item: fn(Size, Size) -> Item) {
   street = @selected_street() else return @notice.add("Add a street first.")
   @form = Form.adding(item(street, @show().streets[street].obstacles.size))
+}
+
+pub fn App.add_scene(edit self) {
+  street = @selected_street() else return @notice.add("Add a street first.")
+  @form = Form.adding(:scene(street, @show().streets[street].scenes.size))
 }
 
 pub fn App.move_street(edit self, by: Int) {
@@ -163,6 +172,10 @@ pub fn App.delete_selected(edit self) {
   item = @selected() else return
   if item == :pose(usual_pose) {
     return @notice.add("That's the usual pose, so edit it instead.")
+  }
+
+  if item is :pose(pose) and @show().has_scene_in(pose) {
+    return @notice.add("A scene uses that pose.")
   }
 
   changed =

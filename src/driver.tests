@@ -42,6 +42,7 @@ pub const commands = [
   "owire\r2\r1\r6\r",
   "ggate\r0\r1\r3\r",
   "ntracks\r1\r2\r",
+  "pDance\r2\rUpright\r9\r5\r",
   "aCurl\r3\r2\r0\r0\r9\r1\r1\r",
   "aGreens\r5\r",
   "\r\x15BOW\r\r\r\r\r\r\r\r",

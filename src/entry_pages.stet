@@ -51,6 +51,7 @@ pub fn map_page(edit app: App) {
   if ui.is_pressed(:char('o')) { app.add_obstacle((street, at) => :overhead(street, at)) }
   if ui.is_pressed(:char('g')) { app.add_obstacle((street, at) => :gap(street, at)) }
   if ui.is_pressed(:char('n')) { app.add_obstacle((street, at) => :stretch(street, at)) }
+  if ui.is_pressed(:char('p')) { app.add_scene() }
   if ui.is_pressed(:char('[')) { app.move_street(-1) }
   if ui.is_pressed(:char(']')) { app.move_street(1) }
   styles.key_line([
@@ -58,6 +59,7 @@ pub fn map_page(edit app: App) {
     ("o", "add overhead"),
     ("g", "add narrow gap"),
     ("n", "add stretch"),
+    ("p", "add scene"),
   ])
   shared_keys([("[ ]", "move street")])
 }
@@ -127,6 +129,10 @@ fn cells(show: Show, item: Item) -> (List<Text>, Style) {
         ["  {obstacle.name}", "{obstacle.at}", "{obstacle.length}", obstacle.limit.describe()],
         style,
       )
+    }
+    :scene(street, index) => {
+      scene = show.streets[street].scenes[index]
+      (["  {scene.name}", "{scene.at}", "", "scene, {show.poses[scene.pose].name}"], styles.scene)
     }
     :pose(_) | :team(_) | :settings => {
       var texts = forms.values(show, item)

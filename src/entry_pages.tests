@@ -1,8 +1,9 @@
 import random
 import ./driver { Driver, down, home, screen_after }
 import ./example
-import ./helpers { crossing, high_street, lane, steps, stretch, wire }
+import ./helpers { crossing, finale, high_street, lane, staged, steps, stretch, waking, wire }
 import ./plain_forms { Kind, Row, expect_addition, expect_edit, questions, rows }
+import ./route { Scene }
 import ./samples
 import ./sheet
 
@@ -26,6 +27,27 @@ test "a stretch is added, keeps its street from being too short, and is undone" 
     .contains("That would leave crossing past the end")
   _ = driver.press(escape)
   expect driver.press("u").contains("Undone.") and driver.app.show() == high_street([], "26 r 74")
+}
+
+test "scenes are added, listed by their places, and undone" {
+  var driver = Driver(high_street([wire(50)], ""))
+  screen = driver.press("\tpWaking\r30\rbow\r100\r20\rpFinale\r80\rSideways\r60\r0\r")
+  expect driver.app.show() == staged([waking(), finale()], "", [wire(50)])
+  expect driver.app.items() == [:street(0), :scene(0, 0), :overhead(0, 0), :scene(0, 1)]
+  expect screen.lines()
+    .any(line => line.contains("Waking") and line.contains("30.00") and line.contains("scene, Bow"))
+  _ = driver.press("u")
+  expect driver.app.show() == staged([waking()], "", [wire(50)])
+}
+
+test "a scene's pose can't be deleted, even with no steps, and it's kept when another pose goes" {
+  var driver = Driver(staged([finale()], ""))
+  expect driver.press("\t\t{down}{down}d").contains("A scene uses that pose.")
+  expect driver.app.show() == staged([finale()], "")
+  _ = driver.press("{home}{down}d")
+  expect driver.app.show().poses.size == 2
+  expect forms.values(driver.app.show(), :scene(0, 0))
+    == ["Finale", "80.00", "Sideways", "60.0", "0"]
 }
 
 test "a mistake keeps the form open, at the field to correct" {
@@ -77,17 +99,20 @@ test "the walk is checked against a street's new width, and a gap on the selecte
 fn example_with_walk() -> Show {
   var show = Show { ..example.show(), steps: steps("2 u r reds 1"), first_pose: 1, first_team: 1 }
   show.streets[3].obstacles.push(stretch("tram tracks", 3, 2))
+  show.streets[0].scenes.push(Scene { ..waking(), at: 10 })
   show
 }
 
 test "each field of each row saves what's typed there, and nothing else changes" {
   all = rows(example_with_walk())
   selected = each(0..all.size)
-  for field, question in questions(all[selected].kind) {
+  for field, question in questions(all[selected].kind, example_with_walk()) {
     var driver = Driver(example_with_walk()), cells = copy all[selected].cells
     for answer in question.answers + [all[selected].cells[field]] {
+      // A new place can move the row.
+      row = rows(driver.app.show()).find(Row { ..all[selected], cells }) else panic("it's gone")
       cells[field] = answer
-      expect_edit(edit driver, selected, cells)
+      expect_edit(edit driver, row, cells)
     }
   }
 }
@@ -101,7 +126,7 @@ test "whichever row is selected, a new one goes where it's put, and nothing else
   selected = each(0..all.size)
   for kind in kinds_to_add(all[selected]) {
     var driver = Driver(example_with_walk())
-    cells = questions(kind).map(question => question.answers[1])
+    cells = questions(kind, example_with_walk()).map(question => question.answers[1])
     expect_addition(edit driver, selected, Row { kind, cells })
   }
 }
@@ -117,8 +142,11 @@ test "on any show, one form after another saves just what's typed" (seed: u64) {
     selected = rng.below(all.size)
     added: Kind? = if rng.below(2) == 0 { rng.choice(kinds_to_add(all[selected])) } else { none }
     kind = added else all[selected].kind
+
+    // A scene can't be given a pose whose name is shared.
+    if questions(kind, driver.app.show()).any(question => question.answers.is_empty()) { continue }
     var cells = List<Text>()
-    for field, question in questions(kind) {
+    for field, question in questions(kind, driver.app.show()) {
       is_kept = added is none and rng.below(2) == 0
       cells.push(
         if is_kept {

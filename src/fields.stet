@@ -1,7 +1,7 @@
 // Reads what the director types into a form. Nothing is rounded, and ranges are checked here.
 import unicode
 import ./route { Heading }
-import ./units { Distance, Effort, Extent, Meters, Name, Period, Reserve, Seconds }
+import ./units { Distance, Effort, Extent, Meters, Name, Period, Reserve, SceneEffort, Seconds }
 
 pub data Field { label: Text, value: Text = "", hint: Text = "" }
 
@@ -50,6 +50,26 @@ pub fn effort(fields: [Field], index: Size) -> Effort {
   }
 
   fail Invalid { field: index, message: "Enter a whole number from 0 to 100." }
+}
+
+pub fn scene_effort(fields: [Field], index: Size) -> SceneEffort {
+  if typed(fields, index).to_int() is some(points) and SceneEffort.of(points) is some(valid) {
+    return valid
+  }
+
+  fail Invalid { field: index, message: "Enter a whole number from 0 to 1000000." }
+}
+
+// Returns the index of the pose that's named, in any capitals.
+pub fn pose(fields: [Field], index: Size, names: [Name]) -> Size {
+  wanted = unicode.name_key(typed(fields, index))
+  keys = names.map(each => unicode.name_key(each))
+  if keys.count(key => key == wanted) > 1 {
+    fail Invalid { field: index, message: "Two poses have that name. Rename one first." }
+  }
+
+  keys.find(wanted)
+    else fail Invalid { field: index, message: "Enter the name of a pose on the Puppet page." }
 }
 
 pub fn reserve(fields: [Field], index: Size) -> Reserve {

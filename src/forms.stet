@@ -2,16 +2,18 @@
 import unicode { name_key }
 import ./clearance { Limit, Shape }
 import ./fields { Field, Invalid }
-import ./route { Obstacle, Street }
+import ./route { Obstacle, Scene, Street }
 import ./show { Pose, Settings, Show, Team }
 import ./units { Name }
 
-// A row on one of the pages, by its index. An obstacle has its street's index, and then its own.
+// A row on one of the pages, by its index. What's on a street has the street's index, and then its
+// own.
 pub type Item =
   | street(Size)
   | overhead(Size, Size)
   | gap(Size, Size)
   | stretch(Size, Size)
+  | scene(Size, Size)
   | pose(Size)
   | team(Size)
   | settings
@@ -20,11 +22,23 @@ pub type Item =
 // new ones of those have to go last.
 pub data Form { item: Item, is_new: Bool, fields: List<Field>, error: Text = "" }
 
+// Each scene goes among its street's obstacles, by its place.
 pub fn map_items(show: Show) -> List<Item> {
   var items = List<Item>()
   for index, street in show.streets {
     items.push(:street(index))
-    for at, obstacle in street.obstacles { items.push(obstacle_item(obstacle, index, at)) }
+    scenes = List.filled_by(street.scenes.size, at => at).sorted_by(at => street.scenes[at].at)
+    var listed: Size = 0
+    for at, obstacle in street.obstacles {
+      while scenes.get(listed) is some(next) and street.scenes[next].at < obstacle.at {
+        items.push(:scene(index, next))
+        listed += 1
+      }
+
+      items.push(obstacle_item(obstacle, index, at))
+    }
+
+    for next in scenes[listed..] { items.push(:scene(index, next)) }
   }
 
   items
@@ -44,6 +58,7 @@ pub fn Item.title(self) -> Str {
     :overhead(_, _) => "overhead obstacle"
     :gap(_, _) => "narrow gap"
     :stretch(_, _) => "no-stopping stretch"
+    :scene(_, _) => "scene"
     :pose(_) => "pose"
     :team(_) => "team"
     :settings => "settings"
@@ -69,6 +84,13 @@ fn blank_fields(item: Item) -> List<Field> {
     ]
     :gap(_, _) => [name, at, length, Field { label: "Width (m)" }]
     :stretch(_, _) => [name, at, Field { label: length.label }]
+    :scene(_, _) => [
+      name,
+      Field { label: "Place (m)", hint: at.hint },
+      Field { label: "Pose", hint: "its name on the Puppet page" },
+      Field { label: "Time (s)" },
+      Field { label: "Effort", hint: "0 to 1000000 points" },
+    ]
     :pose(_) => [
       name,
       Field { label: "Height (m)" },
@@ -106,6 +128,10 @@ pub fn values(show: Show, item: Item) -> List<Text> {
         :unmeasured => place + [""]
         :no_stopping => place
       }
+    }
+    :scene(street, index) => {
+      scene = show.streets[street].scenes[index]
+      [scene.name, "{scene.at}", show.poses[scene.pose].name, "{scene.time}", "{scene.effort}"]
     }
     :pose(index) => {
       pose = show.poses[index]
@@ -164,10 +190,16 @@ pub fn Form.apply(self, show: Show) -> Show {
       var streets = copy show.streets
       obstacles = @put(streets[street].obstacles, index, @obstacle(streets[street]))
       streets[street] = Street {
-        ..streets[street],
+        ..show.streets[street],
         obstacles: obstacles.sorted_by(each => each.at),
       }
 
+      Show { ..show, streets }
+    }
+    :scene(street, index) => {
+      var streets = copy show.streets
+      scenes = @put(streets[street].scenes, index, @scene(show, street, index))
+      streets[street] = Street { ..show.streets[street], scenes }
       Show { ..show, streets }
     }
     :pose(index) => Show { ..show, poses: @put(show.poses, index, @pose(show, index)) }
@@ -196,12 +228,15 @@ fn Form.street(self, show: Show, index: Size) -> Street {
   length = fields.extent(@fields, 1)
   width = fields.extent(@fields, 2)
   heading = fields.heading(@fields, 3)
-  obstacles: List<Obstacle> = if @is_new { [] } else { show.streets[index].obstacles }
-  if obstacles.first_where(each => each.at + each.length > length) is some(lost) {
-    fail Invalid { field: 1, message: "That would leave {lost.name} past the end of the street." }
+  if @is_new { return Street { name, length, width, heading } }
+  Street { obstacles, scenes, .. } = show.streets[index]
+  outside = obstacles.first_where(each => each.at + each.length > length)?.name
+    else scenes.first_where(each => each.at > length)?.name
+  if outside is some(lost) {
+    fail Invalid { field: 1, message: "That would leave {lost} past the end of the street." }
   }
 
-  Street { name, length, width, heading, obstacles }
+  Street { name, length, width, heading, obstacles, scenes }
 }
 
 fn Form.obstacle(self, street: Street) -> Obstacle {
@@ -224,6 +259,24 @@ fn Form.obstacle(self, street: Street) -> Obstacle {
   }
 
   Obstacle { name, at, length, limit }
+}
+
+fn Form.scene(self, show: Show, street_index: Size, index: Size) -> Scene {
+  street = show.streets[street_index]
+  name = fields.name(@fields, 0)
+  at = fields.distance(@fields, 1)
+  if at > street.length {
+    fail Invalid { field: 1, message: "{street.name} ends at {street.length} m." }
+  }
+
+  Scene {
+    id: if @is_new { route.unused_scene_id(show.streets) } else { street.scenes[index].id },
+    name,
+    at,
+    pose: fields.pose(@fields, 2, show.poses.map(pose => pose.name)),
+    time: fields.period(@fields, 3),
+    effort: fields.scene_effort(@fields, 4),
+  }
 }
 
 // `names` are those in the item's list. Unless it's new, the one at `index` is its own.
@@ -269,14 +322,15 @@ fn Form.settings(self) -> Settings {
   }
 }
 
-// Returns the show without the item, or none if the walk or its sheet needs it. A street takes its
-// obstacles with it.
+// Returns the show without the item, or none if the walk, a scene or the sheet needs it. A street
+// takes all that's on it.
 pub fn delete(show: Show, item: Item) -> Show? {
   var streets = copy show.streets
   match item {
     :street(index) => _ = streets.remove(index)
     :overhead(street, index) | :gap(street, index) | :stretch(street, index) =>
       _ = streets[street].obstacles.remove(index)
+    :scene(street, index) => _ = streets[street].scenes.remove(index)
     :pose(index) => return show.without_pose(index)
     :team(index) => return show.without_team(index)
     :settings => return none

@@ -1,6 +1,6 @@
 import random
 import ./example
-import ./helpers { lane, wire }
+import ./helpers { lane, staged, waking, wire }
 import ./rehearsal { Rehearsal }
 import ./samples
 import ./sheet
@@ -117,6 +117,27 @@ test "an obstacle can't end up off its street" {
   expect filled(form, ["wire", "15", "1.01"]).apply(show) fails Invalid { field: 2, .. }
   street = Form.editing(:street(0), show)
   expect filled(street, ["Lane", "7.99"]).apply(show) fails Invalid { field: 1, .. }
+}
+
+test "a scene has to be on its street, in a pose that's known, and within the ranges" {
+  show = staged([waking()], "")
+  (field, typed) = each((1, "80.01"), (2, "Kneel"), (2, ""), (3, "0"), (4, "1000001"), (4, "-1"))
+  var form = Form.editing(:scene(0, 0), show)
+  form.fields[field].value = typed
+  expect form.apply(show) fails Invalid { field: wrong, .. } and wrong == field
+}
+
+test "a street can't be made too short for a scene" {
+  show = staged([waking()], "")
+  form = Form.editing(:street(0), show)
+  expect filled(form, ["High Street", "29.99"]).apply(show) fails Invalid { field: 1, .. }
+  expect filled(form, ["High Street", "30"]).apply(show).streets[0].scenes == [waking()]
+}
+
+test "a scene isn't given one of two poses that share a name" {
+  var show = staged([waking()], "")
+  show.poses[0].name = "bow"
+  expect Form.editing(:scene(0, 0), show).apply(show) fails Invalid { field: 2, .. }
 }
 
 test "deleting an item leaves the others" {

@@ -1,6 +1,6 @@
 // Short ways to write a show in a test. They all use the puppet of `Show.new`.
 import ./clearance { Limit }
-import ./route { Obstacle, Street }
+import ./route { Obstacle, Scene, Street }
 import ./show { Show, Step }
 import ./units { Distance, Extent, Name }
 
@@ -43,6 +43,20 @@ pub fn lane(take obstacles: List<Obstacle>, walk: Str) -> Show {
 // A street of 80 m, which is 100 paces.
 pub fn high_street(take obstacles: List<Obstacle>, walk: Str) -> Show {
   street = Street { name: "High Street", length: 80, width: 9, obstacles }
+  Show { ..Show.new(), streets: [street], steps: steps(walk) }
+}
+
+// On High Street, these are due at paces 38 and 100.
+pub fn waking() -> Scene {
+  Scene { id: 0, name: "Waking", at: 30, pose: 1, time: 100, effort: 20 }
+}
+
+pub fn finale() -> Scene {
+  Scene { id: 1, name: "Finale", at: 80, pose: 2, time: 60, effort: 0 }
+}
+
+pub fn staged(take scenes: List<Scene>, walk: Str, take obstacles: List<Obstacle> = []) -> Show {
+  street = Street { ..high_street(obstacles, "").streets[0], scenes }
   Show { ..Show.new(), streets: [street], steps: steps(walk) }
 }
 

@@ -9,6 +9,7 @@ pub table Kind | page: Int | add_key: Str {
   overhead     | 1         | "o"
   gap          | 1         | "g"
   stretch      | 1         | "n"
+  scene        | 1         | "p"
   pose         | 2         | "a"
   team         | 3         | "a"
   settings     | 4         | ""
@@ -25,11 +26,12 @@ fn ask(label: Str, answers: [Str]) -> Question {
   Question { label, answers: answers.map(answer => "{answer}") }
 }
 
-pub fn questions(kind: Kind) -> List<Question> {
+pub fn questions(kind: Kind, show: Show) -> List<Question> {
   name = ask("Name", ["Pont Neuf", "é"])
   at = ask("Starts at (m)", ["0.00", "5.01", "7.25"])
   length = ask("Goes on for (m)", ["0.00", "1.50"])
   width = ask("Width (m)", ["0.01", "3.00", "9999.99"])
+  poses = show.poses.map(pose => "{pose.name}")
   match kind {
     :street => [
       name,
@@ -40,6 +42,16 @@ pub fn questions(kind: Kind) -> List<Question> {
     :overhead => [name, at, length, ask("Height (m)", ["", "0.01", "9999.99"])]
     :gap => [name, at, length, width]
     :stretch => [name, at, length]
+    :scene => [
+      name,
+      ask("Place (m)", ["0.00", "5.01", "9.00"]),
+      Question {
+        label: "Pose",
+        answers: poses.filter(pose => poses.count(each => each == pose) == 1),
+      },
+      ask("Time (s)", ["0.1", "3600.0"]),
+      ask("Effort", ["0", "1000000"]),
+    ]
     :pose => [
       name,
       ask("Height (m)", ["0.02", "10000.00"]),
@@ -72,6 +84,7 @@ pub fn rows(show: Show) -> List<Row> {
       cells: [street.name, "{street.length}", "{street.width}", heading],
     })
 
+    first = found.size
     for obstacle in street.obstacles {
       place: List<Text> = [obstacle.name, "{obstacle.at}", "{obstacle.length}"]
       found.push(match obstacle.limit {
@@ -80,6 +93,14 @@ pub fn rows(show: Show) -> List<Row> {
         :gap(width) => Row { kind: :gap, cells: place + ["{width}"] }
         :no_stopping => Row { kind: :stretch, cells: place }
       })
+    }
+
+    // A scene is listed before the first obstacle that's further along.
+    for scene in street.scenes.sorted_by(each => each.at) {
+      further = found[first..].find_where(row => start(row) > scene.at) else found.size - first
+      pose = show.poses[scene.pose].name
+      cells: List<Text> = [scene.name, "{scene.at}", pose, "{scene.time}", "{scene.effort}"]
+      found.insert(first + further, Row { kind: :scene, cells })
     }
   }
 
@@ -110,18 +131,23 @@ pub fn rows(show: Show) -> List<Row> {
   found
 }
 
-fn Row.is_obstacle(self) -> Bool { @kind is :overhead | :gap | :stretch }
+fn Row.is_on_street(self) -> Bool { @kind is :overhead | :gap | :stretch | :scene }
 
-// Puts each street's obstacles in order along it.
+// Puts what's on each street in order along it. At one place, obstacles come before scenes, and
+// scenes go by their cells.
 fn in_order(take all: List<Row>) -> List<Row> {
   for last in 1..all.size {
     for at in reverse 1..=last {
-      if not (all[at].is_obstacle() and all[at - 1].is_obstacle()) { break }
-      if start(all[at - 1]) > start(all[at]) { all.swap(at - 1, at) }
+      if not (all[at].is_on_street() and all[at - 1].is_on_street()) { break }
+      if rank(all[at - 1]) > rank(all[at]) { all.swap(at - 1, at) }
     }
   }
 
   all
+}
+
+fn rank(row: Row) -> (Meters, List<Text>) {
+  (start(row), if row.kind is :scene { row.cells } else { [] })
 }
 
 fn start(obstacle: Row) -> Meters { Meters.read(obstacle.cells[1]) else panic("it's a distance") }
@@ -137,7 +163,8 @@ fn select(edit driver: Driver, selected: Size) {
 fn expect_saved(edit driver: Driver, from: [Text], wanted: Row, expected: [Row]) {
   before = copy driver.app.show()
   form = driver.app.form else panic("no form opened")
-  expect form.fields.map(field => field.label) == questions(wanted.kind).map(each => each.label)
+  expect form.fields.map(field => field.label)
+    == questions(wanted.kind, before).map(each => each.label)
   var keys = ""
   for field, cell in wanted.cells {
     keys.add(if from.get(field) == cell { "\r" } else { "\x15{cell}\r" })
@@ -150,21 +177,30 @@ fn expect_saved(edit driver: Driver, from: [Text], wanted: Row, expected: [Row])
     == (before.steps, before.first_pose, before.first_team)
 }
 
-// Edits a row by its keys. It should then have these cells, and no other row should change.
+// Edits a row by its keys. It should then have these cells, and no other row should change, but
+// that a scene shows its pose's new name.
 pub fn expect_edit(edit driver: Driver, selected: Size, cells: [Text]) {
   before = rows(driver.app.show())
   var expected = copy before
   expected[selected].cells = cells
+  if before[selected].kind is :pose {
+    for edit row in expected {
+      if row.kind is :scene and row.cells[2] == before[selected].cells[0] {
+        row.cells[2] = cells[0]
+      }
+    }
+  }
+
   select(edit driver, selected)
   _ = driver.press("\r")
   expect_saved(edit driver, before[selected].cells, expected[selected], expected)
 }
 
-// Adds a row by its keys, from a row of the same page. An obstacle goes on the selected street, a
-// street after it, and a pose or a team last.
+// Adds a row by its keys, from a row of the same page. An obstacle or a scene goes on the selected
+// street, a street after it, and a pose or a team last.
 pub fn expect_addition(edit driver: Driver, selected: Size, added: Row) {
   var expected = rows(driver.app.show()), at = selected + 1
-  while expected[at].is_obstacle() or (added.kind.page > 1 and expected[at].kind == added.kind) {
+  while expected[at].is_on_street() or (added.kind.page > 1 and expected[at].kind == added.kind) {
     at += 1
   }
 

@@ -1,10 +1,14 @@
 // The street map: the streets in the order that they're walked, and what's in the way on each.
 import ./clearance { Hazard, Limit }
-import ./units { Distance, Extent, Meters, Name, in_meters }
+import ./units { Distance, Extent, Meters, Name, Period, SceneEffort, in_meters }
 
 // `at` is measured from the start of its street, so it stays put when other streets change. A
 // no-stopping stretch is one of these too.
 pub data Obstacle { name: Name, at: Distance, length: Distance, limit: Limit }
+
+// A cue names its scene by `id`, which stays the same wherever the scene or its street is moved.
+// `pose` is an index into the show's poses.
+pub data Scene { id: Size, name: Name, at: Distance, pose: Size, time: Period, effort: SceneEffort }
 
 // Clockwise from north. There's a corner wherever it changes from one street to the next.
 pub type Heading = n | ne | e | se | s | sw | w | nw
@@ -15,11 +19,39 @@ pub data Street {
   width: Extent,
   heading: Heading = :e,
   obstacles: List<Obstacle> = [],
+  // In the order that they were entered.
+  scenes: List<Scene> = [],
 }
   where obstacles.all(obstacle => obstacle.at + obstacle.length <= length),
-    "an obstacle is past the end of its street"
+    "an obstacle is past the end of its street",
+    scenes.all(scene => scene.at <= length), "a scene is past the end of its street"
 
 pub fn length(streets: [Street]) -> Meters { streets.sum(street => street.length) }
+
+// The index of the scene's street, and then its own.
+pub fn find_scene(streets: [Street], id: Size) -> (Size, Size)? {
+  claim (result is none) == every street in streets {
+    every scene in street.scenes { scene.id != id }
+  }
+
+  claim if result is some((street, index)) {
+    street < streets.size
+      and index < streets[street].scenes.size
+      and streets[street].scenes[index].id == id
+  }
+
+  for at, street in streets {
+    if street.scenes.find_where(scene => scene.id == id) is some(index) { return (at, index) }
+  }
+
+  none
+}
+
+pub fn unused_scene_id(streets: [Street]) -> Size {
+  var id: Size = 0
+  while find_scene(streets, id) is not none { id += 1 }
+  id
+}
 
 pub fn Obstacle.hazard(self, street_start: Meters) -> Hazard {
   claim result.start == street_start + @at and result.end - result.start == @length

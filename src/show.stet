@@ -1,7 +1,7 @@
 // All that the director enters: the map, the puppet and the walk. The rest is worked out from this.
 import json { Json }
 import ./clearance { Shape }
-import ./route { Street }
+import ./route { Scene, Street, find_scene }
 import ./units { Effort, Extent, Name, Period, Reserve }
 
 // `effort` is the cost of one pace, and `change_time` is how long it takes to get into the pose.
@@ -40,7 +40,12 @@ pub data Show {
   where first_pose < poses.size
       and first_team < teams.size
       and steps.all(step => step.is_known(poses.size, teams.size)),
-    "the walk uses a pose or a team that isn't listed"
+    "the walk uses a pose or a team that isn't listed",
+    streets.all(street => street.scenes.all(scene => scene.pose < poses.size)),
+    "a scene needs a pose that isn't listed",
+    every at, street in streets {
+      every index, scene in street.scenes { find_scene(streets, scene.id) == (at, index) }
+    }, "two scenes have one id"
 
 pub Show is Json { is_saved = true }
 
@@ -93,17 +98,42 @@ pub spec fn has_same_walk(a: Show, b: Show) -> Bool {
     }
 }
 
-// Returns none if it's the usual pose, or the walk uses it.
+// Whether the two shows have the same map, and each scene the same pose, whatever its index.
+spec fn has_same_map(a: Show, b: Show) -> Bool {
+  a.streets.size == b.streets.size and every at, street in a.streets {
+    other = b.streets[at]
+    Street { ..street, scenes: [] } == Street { ..other, scenes: [] }
+      and street.scenes.size == other.scenes.size
+      and every index, scene in street.scenes {
+        Scene { ..other.scenes[index], pose: scene.pose } == scene
+          and b.poses.get(other.scenes[index].pose) == a.poses.get(scene.pose)
+      }
+  }
+}
+
+pub fn Show.has_scene_in(self, pose: Size) -> Bool {
+  @streets.any(street => street.scenes.any(scene => scene.pose == pose))
+}
+
+// Returns none if it's the usual pose, or the walk or a scene uses it.
 pub fn Show.without_pose(self, removed: Size) -> Show? {
   claim (result is none)
-    == (removed == usual_pose or @first_pose == removed or @steps.has(:change(removed)))
+    == (removed == usual_pose
+      or @first_pose == removed
+      or @steps.has(:change(removed))
+      or any street in @streets {
+        any scene in street.scenes { scene.pose == removed }
+      })
+
   claim if result is some(fewer) {
     has_same_walk(self, fewer)
       and fewer.poses == @poses.without(removed)
-      and (fewer.streets, fewer.teams, fewer.settings) == (@streets, @teams, @settings)
+      and has_same_map(self, fewer)
+      and (fewer.teams, fewer.settings) == (@teams, @settings)
   }
 
   if removed == usual_pose or @first_pose == removed or @steps.has(:change(removed)) { return none }
+  if @has_scene_in(removed) { return none }
   var poses = copy @poses
   _ = poses.remove(removed)
   steps = @steps.map(step => if step is :change(pose) {
@@ -112,7 +142,12 @@ pub fn Show.without_pose(self, removed: Size) -> Show? {
     step
   })
 
-  Show { ..self, poses, steps, first_pose: renumbered(@first_pose, removed) }
+  streets = @streets.map(street => Street {
+    ..street,
+    scenes: street.scenes.map(scene => Scene { ..scene, pose: renumbered(scene.pose, removed) }),
+  })
+
+  Show { ..self, streets, poses, steps, first_pose: renumbered(@first_pose, removed) }
 }
 
 // Returns none if the walk uses the team.

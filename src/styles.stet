@@ -7,6 +7,7 @@ pub const faint = Style { dim: true }
 pub const good = Style { color: :green, bold: true }
 pub const caution = Style { color: :yellow, bold: true }
 pub const bad = Style { color: :red, bold: true }
+pub const scene = Style { color: :cyan, bold: true }
 
 // One line of help, from pairs of a key and what it does.
 pub fn key_line(keys: [(Str, Str)]) {

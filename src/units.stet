@@ -11,6 +11,7 @@ pub type Period = Seconds where 0.1 <= it <= 3600, "must be 0.1 to 3600 s"
 
 // These are all in the same points, whose size is up to the director.
 pub type Effort = Int where 0 <= it <= 100, "must be 0 to 100"
+pub type SceneEffort = Int where 0 <= it <= 1_000_000, "must be 0 to 1000000"
 pub type Reserve = Int where 1 <= it <= 1_000_000, "must be 1 to 1000000"
 
 // A name is printed on the cue sheet, where a line break in it could pass for another cue.
