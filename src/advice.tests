@@ -113,7 +113,7 @@ fn is_in_stretch(run: Rehearsal, step: Int) -> Bool {
 fn is_stopped_by_corners_or_stretches(run: Rehearsal, step: Int) -> Bool {
   hits_something(run, step) and run.flags[step].all(flag => match flag {
     :hazard(at) => run.hazards[at].is_corner or run.hazards[at].limit is :unmeasured | :no_stopping
-    :overtired | :past_end => true
+    :overtired | :past_end | :wrong_pose | :wrong_place => true
   })
 }
 

@@ -163,7 +163,17 @@ pub fn App.edit_selected(edit self) {
 }
 
 pub fn App.delete_selected(edit self) {
-  claim has_same_walk(old @editor.run.show, @editor.run.show)
+  spec before = old @editor.run.show
+
+  // A scene that goes takes its own cues, and no other steps.
+  claim if (old self).page is :map {
+    @editor.run.show
+        == Show { ..before, streets: @editor.run.show.streets, steps: @editor.run.show.steps }
+      and @editor.run.show.steps == before.steps.filter(step => step.fits(@editor.run.show.streets))
+  } else {
+    has_same_walk(before, @editor.run.show)
+  }
+
   claim @editor.follows(old @editor)
 
   // The sheet's BEGIN and END go by the usual pose, so no other may take its place.

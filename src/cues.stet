@@ -4,8 +4,8 @@ import ./route
 import ./rules { paces_after, pose_after, position_after, team_after, tenths_after }
 import ./units { Seconds }
 
-// One change, one handover, a run of rests or a run of paces along one street. It covers the steps
-// first..end, and has each of their flags once.
+// One change, handover or scene, a run of rests or a run of paces along one street. It covers the
+// steps first..end, and has each of their flags once.
 pub data Cue { first: Size, end: Size, from: Seconds, to: Seconds, flags: List<Flag> }
 
 pub spec fn is_faithful(cue: Cue, run: Rehearsal) -> Bool {
@@ -110,7 +110,7 @@ fn can_share_cue(run: Rehearsal, first: Size, later: Size) -> Bool {
   match run.show.steps[first] {
     :pace => street_at(run, first) == street_at(run, later)
     :rest => true
-    :change(_) | :hand_over(_) => false
+    :change(_) | :hand_over(_) | :play(_) => false
   }
 }
 

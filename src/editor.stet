@@ -67,10 +67,12 @@ fn Editor.change(edit self, take show: Show, cursor: Size, streak: Streak? = non
   @load(show, cursor)
 }
 
+// The director keeps her place in the walk, even if a scene behind her has gone with its cues.
 pub fn Editor.replace_show(edit self, take show: Show) {
   claim @run.show == old show
 
-  @change(show, @cursor)
+  cursor = @run.show.steps[..@cursor].count(step => step.fits(show.streets))
+  @change(show, cursor)
 }
 
 // Returns false if there's nothing to undo.

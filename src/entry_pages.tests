@@ -50,6 +50,25 @@ test "a scene's pose can't be deleted, even with no steps, and it's kept when an
     == ["Finale", "80.00", "Sideways", "60.0", "0"]
 }
 
+test "deleting a scene erases just its cues, keeps the director's place, and is undone at once" {
+  show = staged([waking(), finale()], "3 waking 35 b waking u 62 s finale")
+  var driver = Driver(show)
+  driver.app.editor.go_to(42)
+  _ = driver.press("\t{down}d")
+  expect driver.app.show() == staged([finale()], "38 b u 62 s finale")
+  expect driver.app.editor.cursor == 40
+  _ = driver.press("u")
+  expect driver.app.show() == show and driver.app.editor.cursor == 42
+}
+
+test "a scene's cues follow its street, and go with it" {
+  var driver = Driver(staged([waking()], "38 b waking u"))
+  _ = driver.press("\tsSquare\r8\r9\re\rpDance\r0\rUpright\r5\r0\r[")
+  expect sheet.text(driver.app.editor.run).contains("WRONG PLACE: Waking is at High Street 30.00 m")
+  _ = driver.press("{down}{down}d")
+  expect driver.app.show().steps == steps("38 b u")
+}
+
 test "a mistake keeps the form open, at the field to correct" {
   var driver = Driver(Show.new())
   expect driver.press("\tsLane\rlong\r8\re\r").contains("Enter 0.01 to 10000 meters")

@@ -323,7 +323,7 @@ fn Form.settings(self) -> Settings {
 }
 
 // Returns the show without the item, or none if the walk, a scene or the sheet needs it. A street
-// takes all that's on it.
+// takes all that's on it, and a scene its cues.
 pub fn delete(show: Show, item: Item) -> Show? {
   var streets = copy show.streets
   match item {
@@ -336,5 +336,5 @@ pub fn delete(show: Show, item: Item) -> Show? {
     :settings => return none
   }
 
-  Show { ..show, streets }
+  show.with_streets(streets)
 }

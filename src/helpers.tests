@@ -5,7 +5,7 @@ import ./show { Show, Step }
 import ./units { Distance, Extent, Name }
 
 // Reads a walk such as "3 b 2 u r". A number is that many paces, u, b and s are changes to Upright,
-// Bow and Sideways, r is a rest, and reds and blues are handovers.
+// Bow and Sideways, r is a rest, reds and blues are handovers, and waking and finale are scenes.
 pub fn steps(walk: Str) -> List<Step> {
   var found = List<Step>()
   for word in walk.words() {
@@ -16,6 +16,8 @@ pub fn steps(walk: Str) -> List<Step> {
       "r" => found.push(:rest)
       "reds" => found.push(:hand_over(0))
       "blues" => found.push(:hand_over(1))
+      "waking" => found.push(:play(0))
+      "finale" => found.push(:play(1))
       else => for _ in 0..(word.to_int() else panic("{word} isn't a step")) { found.push(:pace) }
     }
   }

@@ -2,6 +2,7 @@
 // code, so keep it that way. Lengths are in centimeters and times in tenths of a second.
 import unicode
 import ./clearance { Limit }
+import ./route { Scene }
 import ./show { Pose, Show, Step }
 
 // A corner is a gap that the puppet has to turn in.
@@ -77,6 +78,20 @@ pub fn lines(show: Show) -> List<Text> {
         row.cells[5] = "REST"
         ("rests", show.settings.rest_time.units)
       }
+      :play(id) => {
+        (scene, _) = scene_of(show, id)
+        var left = scene.time.units
+        while left >= show.settings.rest_time.units {
+          left -= show.settings.rest_time.units
+          for index, edit points in spent {
+            if index != team { points -= min(points, show.settings.rest_recovery) }
+          }
+        }
+
+        spent[team] += scene.effort
+        row.cells[5] = "PLAY {scene.name}"
+        ("scenes", scene.time.units)
+      }
     }
 
     time += tenths
@@ -88,6 +103,19 @@ pub fn lines(show: Show) -> List<Text> {
     for index, thing in things {
       text = warning(show, thing, step, [before, show.poses[pose]], from, to) else continue
       warnings.push(Warning { text, thing: index })
+    }
+
+    if step is :play(id) {
+      (scene, at) = scene_of(show, id)
+      if scene.pose != pose {
+        warnings.push(Warning {
+          text: "!! WRONG POSE: {scene.name} needs {show.poses[scene.pose].name}",
+        })
+      }
+
+      if paces != due_pace(show, at) {
+        warnings.push(Warning { text: "!! WRONG PLACE: {scene.name} is at {place_at(show, at).1}" })
+      }
     }
 
     if spent[team] > show.teams[team].stamina {
@@ -129,8 +157,11 @@ pub fn lines(show: Show) -> List<Text> {
       "CUE SHEET: NOT READY ({reasons.join(", ")})"
     },
     "{meters(length)} in paces of {meters(show.settings.pace.units)}, keeping {meters(show.settings.margin.units)} clear.",
-    "P{subtotals.join(" + ").trim_prefix("p")} = {clock(time)}",
+    "P{subtotals.join(" + ").trim_prefix("p")}",
   ]
+
+  if not scenes_on(show).is_empty() { sheet.push("+ scenes {clock(times.get("scenes") else 0)}") }
+  sheet[sheet.size - 1].add(" = {clock(time)}")
 
   for thing in unmeasured {
     sheet.push("!! UNMEASURED: {thing.name} at {place_at(show, thing.from).1}")
@@ -183,6 +214,27 @@ fn things_on(show: Show) -> List<Thing> {
   }
 
   things
+}
+
+// Each scene, and how far along the route it is.
+fn scenes_on(show: Show) -> List<(Scene, Int)> {
+  var scenes = List<(Scene, Int)>(), start = 0
+  for street in show.streets {
+    for scene in street.scenes { scenes.push((scene, start + scene.at.units)) }
+    start += street.length.units
+  }
+
+  scenes
+}
+
+fn scene_of(show: Show, id: Size) -> (Scene, Int) {
+  scenes_on(show).first_where(((scene, _)) => scene.id == id) else panic("it's on the map")
+}
+
+fn due_pace(show: Show, place: Int) -> Int {
+  var paces = 0
+  while paces * show.settings.pace.units < place { paces += 1 }
+  paces
 }
 
 // The last street that starts at or before the position, and the position's name.

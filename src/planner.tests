@@ -315,7 +315,7 @@ test "after any start on any streets, a plan is only flagged for what's unmeasur
         :hazard(at) => run.hazards[at].limit is :unmeasured
         :overtired =>
           index > 0 and run.flags[index - 1].has(:overtired) and run.show.steps[index] is :rest
-        :past_end => false
+        :past_end | :wrong_pose | :wrong_place => false
       }
     }
   }

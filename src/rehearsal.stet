@@ -20,7 +20,7 @@ pub data State {
 }
 
 // `hazard` holds an index into the rehearsal's hazards.
-pub type Flag = hazard(Size) | overtired | past_end
+pub type Flag = hazard(Size) | wrong_pose | wrong_place | overtired | past_end
 
 // The show can't be changed in here, so the results are never out of date. Step i leads from
 // states[i] to states[i + 1], and flags[i] is what's wrong with it.
@@ -43,6 +43,12 @@ pub type Rehearsal {
   }
   claim every index, flags in @flags { flags.has(:overtired) == is_overtired(@show, index + 1) }
   claim every index, flags in @flags { flags.has(:past_end) == is_past_end(@show, index) }
+  claim every index, flags in @flags {
+    flags.has(:wrong_pose) == rules.is_in_wrong_pose(@show, index)
+  }
+  claim every index, flags in @flags {
+    flags.has(:wrong_place) == rules.is_in_wrong_place(@show, index)
+  }
   claim every flags in @flags { has_no_strays(flags, @hazards.size) }
 
 // Whether no flag is there twice, or is for a hazard that doesn't exist.
@@ -88,6 +94,7 @@ pub fn State.effort(self, step: Step, show: Show) -> Int {
   match step {
     :pace => show.poses[@pose].effort
     :change(pose) => max(show.poses[@pose].effort, show.poses[pose].effort)
+    :play(id) => route.scene(show.streets, id).effort
     :rest | :hand_over(_) => 0
   }
 }
@@ -131,10 +138,22 @@ pub fn State.after(self, step: Step, show: Show) -> State {
       next.team = team
       next.time += show.settings.handover_time
     }
+    :play(id) => {
+      time = route.scene(show.streets, id).time
+      whole_rests = time.units / show.settings.rest_time.units
+      next.time += time
+      next.fatigue = recovered(@fatigue, whole_rests * show.settings.rest_recovery)
+      next.fatigue[@team] = @fatigue[@team]
+    }
   }
 
   next.fatigue[@team] += @effort(step, show)
   next
+}
+
+// Whether this is the first pace number that's at or past the place.
+pub fn State.is_at(self, place: Meters, show: Show) -> Bool {
+  @position - show.settings.pace < place <= @position
 }
 
 // Resting when fresh stores nothing up for later.
@@ -156,6 +175,7 @@ fn hazard_flags(hazards: [Hazard], swept: Sweep, margin: Extent) -> List<Flag> {
   }
 
   claim not result.has(:overtired) and not result.has(:past_end)
+  claim not result.has(:wrong_pose) and not result.has(:wrong_place)
   claim has_no_strays(result, hazards.size)
 
   var flags = List<Flag>()
@@ -180,6 +200,11 @@ pub fn Rehearsal.new(take show: Show) -> Rehearsal {
     before = states[index]
     after = before.after(step, show)
     var found = hazard_flags(hazards, sweep(show, before, after), show.settings.margin)
+    if step is :play(id) {
+      if route.scene(show.streets, id).pose != before.pose { found.push(:wrong_pose) }
+      if not before.is_at(route.scene_position(show.streets, id), show) { found.push(:wrong_place) }
+    }
+
     if after.strength(after.team, show) < 0 { found.push(:overtired) }
     if step is :pace and before.position >= length { found.push(:past_end) }
     flags.push(found)

@@ -1,4 +1,5 @@
-import ./helpers { lane, wire }
+import ./helpers { crossing, lane, staged, waking, wire }
+import ./route { Scene }
 
 // The indexes of the steps that are flagged.
 fn flagged(show: Show) -> List<Int> {
@@ -58,4 +59,32 @@ test "steps are flagged for as long as an overtired team is carrying" {
   var show = lane([], "12 blues 1 reds r")
   show.teams[0].stamina = 20
   expect flagged(show) == [10, 11, 14]
+}
+
+test "a scene tires its carriers, and the others regain a rest's worth for each whole rest's time" {
+  (time, reds) = each((Seconds.units(599), 204), (Seconds.units(600), 240))
+  show = staged([Scene { ..waking(), time }], "38 blues b waking")
+  last = Rehearsal(show).last_state()
+  expect last.strength(1, show) == 174 and last.strength(0, show) == reds
+}
+
+test "a scene is checked like a rest, and can overtire its carriers" {
+  obstacle = each(wire(30, :headroom(5)), wire(30, :unmeasured), crossing())
+  expect Rehearsal(staged([waking()], "b 38 r waking", [obstacle])).flags[39..]
+    == [[:hazard(1)], [:hazard(1)]]
+  expect flagged(staged([Scene { ..waking(), effort: 158 }], "38 b waking")).is_empty()
+  expect flagged(staged([Scene { ..waking(), effort: 159 }], "38 b waking")) == [39]
+}
+
+test "a scene is due at the first pace at or past its place" {
+  (at, due) = each(
+    (Meters.units(0), 0),
+    (Meters.units(1), 1),
+    (Meters.units(3040), 38),
+    (Meters.units(3041), 39),
+  )
+  for paces in 0..41 {
+    show = staged([Scene { ..waking(), at }], "{paces} b waking")
+    expect Rehearsal(show).flags.last() == if paces == due { [] } else { [:wrong_place] }
+  }
 }

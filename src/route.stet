@@ -31,7 +31,7 @@ pub fn length(streets: [Street]) -> Meters { streets.sum(street => street.length
 // The index of the scene's street, and then its own.
 pub fn find_scene(streets: [Street], id: Size) -> (Size, Size)? {
   claim (result is none) == every street in streets {
-    every scene in street.scenes { scene.id != id }
+    every each in street.scenes { each.id != id }
   }
 
   claim if result is some((street, index)) {
@@ -41,10 +41,35 @@ pub fn find_scene(streets: [Street], id: Size) -> (Size, Size)? {
   }
 
   for at, street in streets {
-    if street.scenes.find_where(scene => scene.id == id) is some(index) { return (at, index) }
+    if street.scenes.find_where(each => each.id == id) is some(index) { return (at, index) }
   }
 
   none
+}
+
+pub spec fn scene_with(streets: [Street], id: Size) -> Scene? {
+  (street, index) = try find_scene(streets, id)
+  streets[street].scenes[index]
+}
+
+// How far along the route a scene is, in centimeters.
+pub spec fn place_of(streets: [Street], id: Size) -> Int {
+  (street, index) = find_scene(streets, id) else return 0
+  start_of(streets, street) + streets[street].scenes[index].at.units
+}
+
+pub fn scene(streets: [Street], id: Size) -> read Scene {
+  claim scene_with(streets, id) == result
+
+  (street, index) = find_scene(streets, id) else panic("a cue's scene is on the map")
+  streets[street].scenes[index]
+}
+
+pub fn scene_position(streets: [Street], id: Size) -> Meters {
+  claim result.units == place_of(streets, id) and result >= 0
+
+  (street, index) = find_scene(streets, id) else panic("a cue's scene is on the map")
+  length(streets[..street]) + streets[street].scenes[index].at
 }
 
 pub fn unused_scene_id(streets: [Street]) -> Size {

@@ -2,7 +2,7 @@
 // them apart from the code in rehearsal.stet that they check.
 import unicode { name_key }
 import ./clearance { Limit, Shape }
-import ./route { corner_room, start_of, unmeasured_count }
+import ./route { Scene, corner_room, place_of, scene_with, start_of, unmeasured_count }
 import ./show { Show, Step }
 
 pub spec fn pose_after(show: Show, count: Int) -> Int {
@@ -37,6 +37,12 @@ pub proof fn only_paces_move_steps(shorter: Show, longer: Show, at: Int) {
   claim stay_in_place(shorter, at, longer, at + 1) and stay_in_place(longer, at + 1, shorter, at)
 }
 
+// The scene that the step at `index` plays, if it plays one.
+pub spec fn scene_played(show: Show, index: Int) -> Scene? {
+  some(:play(id)) = show.steps.get(index) else return none
+  scene_with(show.streets, id)
+}
+
 // The time that the first `count` steps take, in tenths of a second.
 pub spec fn tenths_after(show: Show, count: Int) -> Int {
   if count <= 0 { return 0 }
@@ -45,11 +51,16 @@ pub spec fn tenths_after(show: Show, count: Int) -> Int {
     some(:change(pose)) => show.poses[pose].change_time.units
     some(:rest) => show.settings.rest_time.units
     some(:hand_over(_)) => show.settings.handover_time.units
+    some(:play(_)) => if scene_played(show, count - 1) is some(scene) {
+      scene.time.units
+    } else {
+      0
+    }
     none => 0
   }
 }
 
-pub type Activity = paces | changes | handovers | rests
+pub type Activity = paces | changes | handovers | rests | scenes
 
 pub spec fn activity_of(step: Step) -> Activity {
   match step {
@@ -57,6 +68,7 @@ pub spec fn activity_of(step: Step) -> Activity {
     :change(_) => :changes
     :hand_over(_) => :handovers
     :rest => :rests
+    :play(_) => :scenes
   }
 }
 
@@ -68,12 +80,13 @@ pub spec fn tenths_on(show: Show, activity: Activity, count: Int) -> Int {
     + if is_counted { tenths_after(show, count) - tenths_after(show, count - 1) } else { 0 }
 }
 
-// The sheet's four subtotals leave nothing out, and count nothing twice.
+// The sheet's subtotals leave nothing out, and count nothing twice.
 pub proof fn subtotals_add_up(show: Show, count: Int) {
   claim tenths_on(show, :paces, count)
       + tenths_on(show, :changes, count)
       + tenths_on(show, :handovers, count)
       + tenths_on(show, :rests, count)
+      + tenths_on(show, :scenes, count)
     == tenths_after(show, count)
 }
 
@@ -94,6 +107,12 @@ pub spec fn fatigue_after(show: Show, count: Int, team: Int) -> Int {
   before = fatigue_after(show, count - 1, team)
   is_carrying = team == team_after(show, count - 1)
   effort = show.poses[pose_after(show, count - 1)].effort
+  if scene_played(show, count - 1) is some(scene) {
+    if is_carrying { return before + scene.effort }
+    whole_rests = scene.time.units / show.settings.rest_time.units
+    return max(before - whole_rests * show.settings.rest_recovery, 0)
+  }
+
   match show.steps.get(count - 1) {
     some(:pace) if is_carrying => before + effort
     some(:pace) => max(before - show.settings.relief_recovery, 0)
@@ -118,6 +137,19 @@ pub spec fn route_end(show: Show) -> Int { start_of(show.streets, show.streets.s
 // Whether the step at `index` is a pace that starts with none of the route left.
 pub spec fn is_past_end(show: Show, index: Int) -> Bool {
   show.steps.get(index) is some(:pace) and position_after(show, index) >= route_end(show)
+}
+
+// Whether the first `count` steps end at the first pace number that's at or past the place.
+pub spec fn is_due(show: Show, count: Int, place: Int) -> Bool {
+  position_after(show, count) - show.settings.pace.units < place <= position_after(show, count)
+}
+
+pub spec fn is_in_wrong_pose(show: Show, index: Int) -> Bool {
+  scene_played(show, index) is some(scene) and scene.pose != pose_after(show, index)
+}
+
+pub spec fn is_in_wrong_place(show: Show, index: Int) -> Bool {
+  show.steps.get(index) is some(:play(id)) and not is_due(show, index, place_of(show.streets, id))
 }
 
 // The shape that the step at `index` is checked as. In a change of pose, each measurement is the
@@ -176,7 +208,11 @@ pub spec fn is_clear(show: Show, index: Int) -> Bool {
 }
 
 pub spec fn is_flagged(show: Show, index: Int) -> Bool {
-  not is_clear(show, index) or is_overtired(show, index + 1) or is_past_end(show, index)
+  not is_clear(show, index)
+    or is_overtired(show, index + 1)
+    or is_past_end(show, index)
+    or is_in_wrong_pose(show, index)
+    or is_in_wrong_place(show, index)
 }
 
 pub spec fn is_finished(show: Show) -> Bool {

@@ -95,6 +95,7 @@ fn totals(run: Rehearsal, all_cues: [Cue]) -> Text {
   claim result == wording.totals(run.show)
 
   var paces: Seconds = 0, changes: Seconds = 0, handovers: Seconds = 0, rests: Seconds = 0
+  var scenes: Seconds = 0
   for at, cue in all_cues {
     spec done = if at == 0 { 0 } else { all_cues[at - 1].end }
 
@@ -102,21 +103,26 @@ fn totals(run: Rehearsal, all_cues: [Cue]) -> Text {
     invariant changes.units == tenths_on(run.show, :changes, done)
     invariant handovers.units == tenths_on(run.show, :handovers, done)
     invariant rests.units == tenths_on(run.show, :rests, done)
+    invariant scenes.units == tenths_on(run.show, :scenes, done)
 
     proof cues.cue_has_one_activity(run, cue, :paces, cue.end)
     proof cues.cue_has_one_activity(run, cue, :changes, cue.end)
     proof cues.cue_has_one_activity(run, cue, :handovers, cue.end)
     proof cues.cue_has_one_activity(run, cue, :rests, cue.end)
+    proof cues.cue_has_one_activity(run, cue, :scenes, cue.end)
     match run.show.steps[cue.first] {
       :pace => paces += cue.to - cue.from
       :change(_) => changes += cue.to - cue.from
       :hand_over(_) => handovers += cue.to - cue.from
       :rest => rests += cue.to - cue.from
+      :play(_) => scenes += cue.to - cue.from
     }
   }
 
+  has_scenes = run.show.streets.any(street => not street.scenes.is_empty())
+  second_line: Text = if has_scenes { "\n+ scenes {clock(scenes)}" } else { "" }
   "Paces {clock(paces)} + changes {clock(changes)} + handovers {clock(handovers)}"
-    + " + rests {clock(rests)} = {clock(run.last_state().time)}"
+    + " + rests {clock(rests)}{second_line} = {clock(run.last_state().time)}"
 }
 
 fn cue_row(run: Rehearsal, number: Int, cue: Cue) -> List<Text> {
@@ -221,6 +227,7 @@ pub fn instruction(run: Rehearsal, cue: Cue) -> Text {
     :change(next) if next == usual_pose => "END {pose}, back to {run.show.poses[next].name}"
     :change(next) => "END {pose}, BEGIN {run.show.poses[next].name}"
     :rest => "REST"
+    :play(id) => "PLAY {route.scene(run.show.streets, id).name}"
     :hand_over(next) => "HAND OVER to {run.show.teams[next].name}"
   }
 }
@@ -232,11 +239,25 @@ pub fn warning(run: Rehearsal, step: Size, flag: Flag) -> Text {
   after = run.states[step + 1]
   problem = match flag {
     :hazard(index) => hazard_warning(run, step, index)
+    :wrong_pose => {
+      scene = route.scene(run.show.streets, scene_id(run, step))
+      "WRONG POSE: {scene.name} needs {run.show.poses[scene.pose].name}"
+    }
+    :wrong_place => {
+      (streets, id) = (run.show.streets[..], scene_id(run, step))
+      place = route.describe(streets, route.scene_position(streets, id))
+      "WRONG PLACE: {route.scene(streets, id).name} is at {place}"
+    }
     :overtired => "OVERTIRED: {run.show.teams[after.team].name} are past their stamina"
     :past_end => "PAST THE END of the route"
   }
 
   "{warning_mark} {problem}"
+}
+
+fn scene_id(run: Rehearsal, step: Size) -> Size {
+  :play(id) = run.show.steps[step] else panic("only a scene is in the wrong pose or place")
+  id
 }
 
 fn hazard_warning(run: Rehearsal, step: Size, index: Size) -> Text {

@@ -1,5 +1,7 @@
 import random
-import ./helpers { alleys, crossing, high_street, lane, long_puppet_in_alleys, stretch, wire }
+import ./helpers {
+  alleys, crossing, finale, high_street, lane, long_puppet_in_alleys, staged, stretch, waking, wire,
+}
 import ./plain_sheet
 import ./planner
 import ./samples
@@ -142,6 +144,34 @@ test "a walk can start and finish in a stretch, but not rest there" {
   tunnel = stretch("tunnel", 0, 16)
   expect verdict(Rehearsal(lane([tunnel], "20"))) == "READY"
   expect verdict(Rehearsal(lane([tunnel], each("r 20", "20 r")))) == "NOT READY (1 step flagged)"
+}
+
+test "a scene is a cue of its own, and its time is on a second line of the sum" {
+  show = staged([waking(), finale()], "38 b waking u 62 s finale")
+  expect text(Rehearsal(show)) == """
+    CUE SHEET: READY
+    80.00 m in paces of 0.80 m, keeping 0.25 m clear.
+    Paces 2:30.0 + changes 0:19.0 + handovers 0:00.0 + rests 0:00.0
+    + scenes 2:40.0 = 5:29.0
+
+    Cue    From      To  Pace  Where                What
+      1  0:00.0  0:57.0     0  High Street 0.00 m   Reds walk 38 paces, Upright
+      2  0:57.0  1:05.0    38  High Street 30.40 m  BEGIN Bow
+      3  1:05.0  2:45.0    38  High Street 30.40 m  PLAY Waking
+      4  2:45.0  2:51.0    38  High Street 30.40 m  END Bow, back to Upright
+      5  2:51.0  4:24.0    38  High Street 30.40 m  Reds walk 62 paces, Upright
+      6  4:24.0  4:29.0   100  High Street 80.00 m  BEGIN Sideways
+      7  4:29.0  5:29.0   100  High Street 80.00 m  PLAY Finale
+         5:29.0           100  High Street 80.00 m  Finish, Sideways
+
+    """
+}
+
+test "a scene in the wrong pose and the wrong place has both warnings" {
+  show = staged([waking()], "37 waking")
+  expect cue_warnings(Rehearsal(show))[1].lines().map(line => line.trim())
+    == ["!! WRONG POSE: Waking needs Bow", "!! WRONG PLACE: Waking is at High Street 30.00 m"]
+  expect_plain_sheet(show)
 }
 
 fn without_padding(line: Str) -> Text { line.words().map(word => "{word}").join(" ") }

@@ -25,8 +25,9 @@ pub data Settings {
   relief_recovery: Effort = 1,
 }
 
-// `change` and `hand_over` hold the index of the new pose or team. Only a pace moves the puppet.
-pub type Step = pace | change(Size) | rest | hand_over(Size)
+// `change` and `hand_over` hold the index of the new pose or team, and `play` a scene's id. Only a
+// pace moves the puppet.
+pub type Step = pace | change(Size) | rest | hand_over(Size) | play(Size)
 
 pub data Show {
   streets: List<Street> = [],
@@ -41,6 +42,7 @@ pub data Show {
       and first_team < teams.size
       and steps.all(step => step.is_known(poses.size, teams.size)),
     "the walk uses a pose or a team that isn't listed",
+    steps.all(step => step.fits(streets)), "the walk plays a scene that isn't on the map",
     streets.all(street => street.scenes.all(scene => scene.pose < poses.size)),
     "a scene needs a pose that isn't listed",
     every at, street in streets {
@@ -53,8 +55,14 @@ pub fn Step.is_known(self, pose_count: Size, team_count: Size) -> Bool {
   match self {
     :change(pose) => pose < pose_count
     :hand_over(team) => team < team_count
-    :pace | :rest => true
+    :pace | :rest | :play(_) => true
   }
+}
+
+// Whether the step can be taken on this map, which it can unless its scene isn't there.
+pub fn Step.fits(self, streets: [Street]) -> Bool {
+  :play(id) = self else return true
+  find_scene(streets, id) is not none
 }
 
 // Whether the two shows differ only in their steps.
@@ -77,6 +85,12 @@ pub fn Show.new() -> Show {
   }
 }
 
+// The show on another map. It loses the cues of any scenes that aren't on that one.
+pub fn Show.with_streets(self, take streets: List<Street>) -> Show {
+  steps = @steps.filter(step => step.fits(streets))
+  Show { ..self, streets, steps }
+}
+
 // Where an index points once an earlier or later item has been removed from its list.
 fn renumbered(index: Size, removed: Size) -> Size {
   if index > removed { index - 1 } else { index }
@@ -93,7 +107,7 @@ pub spec fn has_same_walk(a: Show, b: Show) -> Bool {
           b.steps[index] is :change(other) and b.poses.get(other) == a.poses.get(pose)
         :hand_over(team) =>
           b.steps[index] is :hand_over(other) and b.teams.get(other) == a.teams.get(team)
-        :pace | :rest => b.steps[index] == step
+        :pace | :rest | :play(_) => b.steps[index] == step
       }
     }
 }

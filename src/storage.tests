@@ -1,7 +1,7 @@
 import sim
 import system { FakeDisk }
-import ./helpers { lane, wire }
-import ./route { Heading, Obstacle, Street }
+import ./helpers { finale, lane, staged, waking, wire }
+import ./route { Heading, Obstacle, Scene, Street }
 import ./show { Pose, Settings, Step, Team }
 
 with Fs, Disk, FileInfo, FileControl = FakeDisk.new()
@@ -14,6 +14,7 @@ test "any show reads back as it was saved" (
   settings: Settings,
   steps: List<Step>,
   heading: Heading,
+  scene: Scene,
 ) {
   street = Street {
     name: team.name,
@@ -21,6 +22,7 @@ test "any show reads back as it was saved" (
     width: pose.shape.width,
     heading,
     obstacles: obstacles.filter(each => each.at + each.length <= 10_000),
+    scenes: [Scene { ..scene, pose: scene.pose % 4 }],
   }
 
   show = Show {
@@ -33,6 +35,7 @@ test "any show reads back as it was saved" (
     steps: steps.map(step => match step {
       :change(index) => Step.change(index % 4)
       :hand_over(index) => Step.hand_over(index % 3)
+      :play(_) => Step.play(scene.id)
       :pace | :rest => step
     }),
   }
@@ -77,6 +80,19 @@ test "a file that breaks the show's rules is refused" {
     (`"margin":0.25`, `"margin":0.00`),
     (`"Lane"`, `"La\nne"`),
     (`"obstacles"`, `"obstacle"`),
+  )
+  io.save("parade/show.json", valid.replace(before, after))
+  expect load("parade") fails json.Error { .. }
+}
+
+test "a file whose scenes don't fit the show is refused" {
+  io.make_folders("parade")
+  valid = json.encode(staged([waking(), finale()], "waking"))
+  (before, after) = each(
+    (`"play":0`, `"play":2`),
+    (`"id":1`, `"id":0`),
+    (`"pose":2`, `"pose":3`),
+    (`"at":80.00`, `"at":80.01`),
   )
   io.save("parade/show.json", valid.replace(before, after))
   expect load("parade") fails json.Error { .. }

@@ -3,7 +3,7 @@
 import ./clearance { Hazard }
 import ./cues { Cue }
 import ./rehearsal { Flag, Rehearsal }
-import ./route { place_name, unmeasured_count }
+import ./route { place_name, place_of, unmeasured_count }
 import ./rules {
   is_finished, is_flagged, is_ready, paces_after, pose_after, position_after, route_end, team_after,
   tenths_after, tenths_on,
@@ -50,6 +50,12 @@ pub spec fn verdict(show: Show) -> [u8] {
 
 pub spec fn totals(show: Show) -> [u8] {
   all = show.steps.size
+  scenes: [u8] = if show.streets.any(street => street.scenes.size > 0) {
+    "\n+ scenes " + on_stopwatch(tenths_on(show, :scenes, all))
+  } else {
+    ""
+  }
+
   "Paces "
     + on_stopwatch(tenths_on(show, :paces, all))
     + " + changes "
@@ -58,6 +64,7 @@ pub spec fn totals(show: Show) -> [u8] {
     + on_stopwatch(tenths_on(show, :handovers, all))
     + " + rests "
     + on_stopwatch(tenths_on(show, :rests, all))
+    + scenes
     + " = "
     + on_stopwatch(tenths_after(show, all))
 }
@@ -80,6 +87,10 @@ spec fn pose_name(show: Show, count: Int) -> [u8] { show.poses[pose_after(show, 
 
 spec fn team_name(show: Show, count: Int) -> [u8] { show.teams[team_after(show, count)].name }
 
+spec fn scene_name(show: Show, index: Int) -> [u8] {
+  if rules.scene_played(show, index) is some(scene) { scene.name } else { "" }
+}
+
 // What the crew is told to do in the steps first..end. The number of paces is how many further the
 // puppet gets.
 pub spec fn instruction(show: Show, first: Int, end: Int) -> [u8] {
@@ -95,6 +106,7 @@ pub spec fn instruction(show: Show, first: Int, end: Int) -> [u8] {
       "END " + pose_name(show, first) + next + pose_name(show, end)
     }
     some(:rest) => "REST"
+    some(:play(_)) => "PLAY " + scene_name(show, first)
     some(:hand_over(_)) => {
       if team_after(show, first) != team_after(show, end) {
         return "HAND OVER to " + team_name(show, end)
@@ -168,6 +180,16 @@ pub spec fn warning(run: Rehearsal, index: Int, flag: Flag) -> [u8] {
     :hazard(at) => {
       hazard = run.hazards.get(at) else return ""
       "!! " + hazard_warning(run.show, index, hazard)
+    }
+    :wrong_pose => {
+      scene = rules.scene_played(run.show, index) else return ""
+      pose = run.show.poses.get(scene.pose) else return ""
+      "!! WRONG POSE: " + scene.name + " needs " + pose.name
+    }
+    :wrong_place => {
+      some(:play(id)) = run.show.steps.get(index) else return ""
+      place = place_name(run.show.streets, place_of(run.show.streets, id))
+      "!! WRONG PLACE: " + scene_name(run.show, index) + " is at " + place
     }
     :overtired => "!! OVERTIRED: " + team_name(run.show, index + 1) + " are past their stamina"
     :past_end => "!! PAST THE END of the route"
