@@ -69,6 +69,16 @@ pub fn App.change_carriers(edit self) {
   }
 }
 
+// Plays the first scene that's due here and has no cue here, whether before the cursor or after it.
+pub fn App.play_scene(edit self) {
+  state = @editor.state()
+  if @editor.run.unplayed.first_where(each => state.is_at(each.position, @show())) is some(due) {
+    @editor.insert(:play(due.scene.id))
+  } else {
+    @notice = "No scene is due here."
+  }
+}
+
 // The cursor stays where it is, so that the director can step through what was planned.
 pub fn App.plan_rest(edit self) {
   if @show().streets.is_empty() { return @notice.add(no_streets) }

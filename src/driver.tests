@@ -21,6 +21,7 @@ pub const commands = [
   "r",
   "c",
   "a",
+  "p",
   "x",
   "f",
   "u",

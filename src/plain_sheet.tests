@@ -24,6 +24,7 @@ pub fn lines(show: Show) -> List<Text> {
   things = things_on(show)
   length = show.streets.sum(street => street.length.units)
   var pose = show.first_pose, team = show.first_team, paces = 0, time = 0, flagged = 0
+  var unplayed = scenes_on(show).sorted_by(((_, at)) => at)
   var spent = List.filled(show.teams.size, 0), times = Map<Text, Int>(), rows = List<Row>()
   for step in show.steps {
     from = paces * show.settings.pace.units
@@ -113,7 +114,9 @@ pub fn lines(show: Show) -> List<Text> {
         })
       }
 
-      if paces != due_pace(show, at) {
+      if paces == due_pace(show, at) {
+        unplayed.retain(((each, _)) => each.id != id)
+      } else {
         warnings.push(Warning { text: "!! WRONG PLACE: {scene.name} is at {place_at(show, at).1}" })
       }
     }
@@ -143,6 +146,7 @@ pub fn lines(show: Show) -> List<Text> {
     reasons.push("{counted(unmeasured.size, "height")} unmeasured")
   }
 
+  if unplayed.size > 0 { reasons.push("{counted(unplayed.size, "scene")} not played") }
   if has_namesakes(show.poses.map(each => "{each.name}"))
       or has_namesakes(show.teams.map(each => "{each.name}")) {
     reasons.push("names repeated")
@@ -165,6 +169,10 @@ pub fn lines(show: Show) -> List<Text> {
 
   for thing in unmeasured {
     sheet.push("!! UNMEASURED: {thing.name} at {place_at(show, thing.from).1}")
+  }
+
+  for (scene, at) in unplayed {
+    sheet.push("!! NOT PLAYED: {scene.name} at {place_at(show, at).1}")
   }
 
   sheet.append(["", "Cue From To Pace Where What"])

@@ -1,7 +1,7 @@
 // Plays a show's steps through, and flags each one that goes wrong.
 import unicode { name_key }
 import ./clearance { Hazard, Shape, Sweep, larger, may_touch }
-import ./route
+import ./route { Staging }
 import ./rules {
   fatigue_after, is_overtired, is_past_end, paces_after, pose_after, route_end, team_after,
   tenths_after,
@@ -23,13 +23,16 @@ pub data State {
 pub type Flag = hazard(Size) | wrong_pose | wrong_place | overtired | past_end
 
 // The show can't be changed in here, so the results are never out of date. Step i leads from
-// states[i] to states[i + 1], and flags[i] is what's wrong with it.
+// states[i] to states[i + 1], and flags[i] is what's wrong with it. `unplayed` has those of the
+// scenes that have no cue where they're due.
 pub type Rehearsal {
   pub readonly show: Show,
   pub readonly hazards: List<Hazard>,
   pub readonly length: Meters,
   pub readonly states: List<State>,
   pub readonly flags: List<List<Flag>>,
+  pub readonly scenes: List<Staging>,
+  pub readonly unplayed: List<Staging>,
 }
   claim route.is_laid_out(@show.streets, @hazards)
   claim every hazard in @hazards { hazard.start >= 0 }
@@ -50,6 +53,9 @@ pub type Rehearsal {
     flags.has(:wrong_place) == rules.is_in_wrong_place(@show, index)
   }
   claim every flags in @flags { has_no_strays(flags, @hazards.size) }
+  claim route.is_staged(@show.streets, @scenes)
+  claim @unplayed == @scenes.filter(each => not rules.is_played(@show, each.scene.id))
+  claim @unplayed.size == rules.unplayed_count(@show)
 
 // Whether no flag is there twice, or is for a hazard that doesn't exist.
 pub spec fn has_no_strays(flags: [Flag], hazard_count: Int) -> Bool {
@@ -211,7 +217,20 @@ pub fn Rehearsal.new(take show: Show) -> Rehearsal {
     states.push(after)
   }
 
-  Rehearsal { show, hazards, length, states, flags }
+  scenes = route.stagings(show.streets)
+  played = played_scenes(show.steps, flags)
+  unplayed = scenes.filter(each => not played.has(each.scene.id))
+  Rehearsal { show, hazards, length, states, flags, scenes, unplayed }
+}
+
+// The ids of the scenes that have a cue where they're due.
+fn played_scenes(steps: [Step], flags: [List<Flag>]) -> Set<Size> {
+  var ids = Set<Size>()
+  for index, step in steps {
+    if step is :play(id) and not flags[index].has(:wrong_place) { _ = ids.add(id) }
+  }
+
+  ids
 }
 
 pub fn Rehearsal.last_state(self) -> State { @states[@show.steps.size] }
@@ -312,10 +331,17 @@ fn has_repeat(names: [Name]) -> Bool {
 
 pub fn Rehearsal.is_ready(self) -> Bool {
   claim if result { rules.is_safe(@show) } by { rules.ready_is_safe(@show) }
+  claim if result {
+    rules.plays_every_scene(@show) and rules.never_blocks_a_stretch(@show)
+  } by {
+    rules.ready_stops_where_it_should(@show)
+  }
+
   claim result == rules.is_ready(@show)
   claim result
     == (@show.streets.size > 0
       and @show.settings.pace.units * paces_after(@show, @show.steps.size) >= @length.units
+      and rules.unplayed_count(@show) == 0
       and not rules.repeats_a_name(@show)
       and (every flags in @flags { flags.size == 0 })
       and every hazard in @hazards { hazard.limit is not :unmeasured })
@@ -338,5 +364,6 @@ pub fn Rehearsal.is_ready(self) -> Bool {
   @is_finished()
     and @flags.all(flags => flags.is_empty())
     and @unmeasured().is_empty()
+    and @unplayed.is_empty()
     and not @repeats_a_name()
 }

@@ -38,6 +38,7 @@ pub fn show(edit app: App) {
     ("a", "plan the rest"),
   ])
   styles.key_line([
+    ("p", "play"),
     ("←→", "step"),
     ("[ ]", "cue"),
     ("Home End", "jump"),
@@ -60,6 +61,7 @@ fn handle_keys(edit app: App) {
   if ui.is_pressed(:enter) { app.change_pose(app.row) }
   if ui.is_pressed(:char('r')) { app.editor.insert(:rest) }
   if ui.is_pressed(:char('c')) { app.change_carriers() }
+  if ui.is_pressed(:char('p')) { app.play_scene() }
   if ui.is_pressed(:char('a')) { app.plan_rest() }
   if ui.is_pressed(:backspace) { app.editor.erase() }
   if ui.is_pressed(:char('x')) { app.editor.replace_rest([]) }

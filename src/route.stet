@@ -72,6 +72,41 @@ pub fn scene_position(streets: [Street], id: Size) -> Meters {
   length(streets[..street]) + streets[street].scenes[index].at
 }
 
+// A scene, and how far along the route it is.
+pub data Staging { scene: Scene, position: Meters }
+
+// Whether these are just the scenes on the map, each at its place, in route order.
+pub spec fn is_staged(streets: [Street], stagings: [Staging]) -> Bool {
+  (every at, street in streets {
+    every each in street.scenes {
+      stagings.any(staging => is_staging_of(staging, each, start_of(streets, at)))
+    }
+  })
+    and (every staging in stagings {
+      any at, street in streets {
+        street.scenes.any(each => is_staging_of(staging, each, start_of(streets, at)))
+      }
+    })
+    and every index in 1..stagings.size { stagings[index - 1].position <= stagings[index].position }
+}
+
+spec fn is_staging_of(staging: Staging, staged: Scene, street_start: Int) -> Bool {
+  staging.scene == staged and staging.position.units == street_start + staged.at.units
+}
+
+// The scenes in route order. Those at one place are in the order that they were entered.
+pub fn stagings(streets: [Street]) -> List<Staging> {
+  claim is_staged(streets, result)
+
+  var found = List<Staging>(), start: Meters = 0
+  for street in streets {
+    found.append(street.scenes.map(each => Staging { scene: each, position: start + each.at }))
+    start += street.length
+  }
+
+  found.sorted_by(staging => staging.position)
+}
+
 pub fn unused_scene_id(streets: [Street]) -> Size {
   var id: Size = 0
   while find_scene(streets, id) is not none { id += 1 }

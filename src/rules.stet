@@ -229,9 +229,21 @@ pub spec fn repeats_a_name(show: Show) -> Bool {
     }
 }
 
+// Whether the scene has a cue at the pace where it's due.
+pub spec fn is_played(show: Show, id: Size) -> Bool {
+  any index, step in show.steps {
+    step == :play(id) and is_due(show, index, place_of(show.streets, id))
+  }
+}
+
+pub spec fn unplayed_count(show: Show) -> Int {
+  show.streets.sum(street => street.scenes.count(scene => not is_played(show, scene.id)))
+}
+
 pub spec fn is_ready(show: Show) -> Bool {
   is_finished(show)
     and unmeasured_count(show.streets) == 0
+    and unplayed_count(show) == 0
     and not repeats_a_name(show)
     and every index in 0..show.steps.size { not is_flagged(show, index) }
 }
@@ -284,6 +296,43 @@ pub spec fn may_jam(show: Show, shape: Shape, position: Int) -> Bool {
   }
 }
 
+// Whether any part of a puppet at `position` is in a no-stopping stretch.
+pub spec fn is_in_stretch(show: Show, shape: Shape, position: Int) -> Bool {
+  any at, street in show.streets {
+    any obstacle in street.obstacles {
+      start = start_of(show.streets, at) + obstacle.at.units
+      obstacle.limit is :no_stopping
+        and start <= position + shape.ahead.units
+        and position - shape.behind.units <= start + obstacle.length.units
+    }
+  }
+}
+
+// Whether the puppet never stands still with any part of it in a stretch.
+pub spec fn never_blocks_a_stretch(show: Show) -> Bool {
+  every index, step in show.steps {
+    every shape: Shape, position: Int {
+      if step is not :pace and may_be_at(show, index, shape, position) {
+        not is_in_stretch(show, shape, position)
+      }
+    }
+  }
+}
+
+// Whether each scene on the director's map is played in its pose, less than a pace past its place.
+pub spec fn plays_every_scene(show: Show) -> Bool {
+  every at, street in show.streets {
+    every scene in street.scenes {
+      place = start_of(show.streets, at) + scene.at.units
+      any index, step in show.steps {
+        step == :play(scene.id)
+          and pose_after(show, index) == scene.pose
+          and place <= position_after(show, index) < place + show.settings.pace.units
+      }
+    }
+  }
+}
+
 // Whether the crew can do this walk: it gets to the end, every height is known, nobody is
 // overtired, and at no moment does the puppet touch anything on the director's map, or jam.
 pub spec fn is_safe(show: Show) -> Bool {
@@ -332,4 +381,8 @@ pub proof fn ready_is_safe(show: Show) {
   } by {
     clear_step_never_jams(show, index, shape, position)
   }
+}
+
+pub proof fn ready_stops_where_it_should(show: Show) {
+  claim if is_ready(show) { plays_every_scene(show) and never_blocks_a_stretch(show) }
 }

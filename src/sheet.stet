@@ -16,20 +16,31 @@ pub fn text(run: Rehearsal) -> Text {
   // The crew is never told READY about a walk that would harm the puppet or its carriers.
   claim if result.starts_with("CUE SHEET: READY") { rules.is_safe(run.show) }
 
+  // Nor about one that misses a scene, or stops where it mustn't.
+  claim if result.starts_with("CUE SHEET: READY") {
+    rules.plays_every_scene(run.show) and rules.never_blocks_a_stretch(run.show)
+  }
+
   // This is the whole sheet. The claims on `table_rows` say what's in the table's cells.
   spec lines = aligned_rows(run, cues.list(run)).lines()
   claim result
     == wording.heading(run.show)
       + wording.unmeasured_lines(run)
+      + wording.unplayed_lines(run)
       + "\n"
       + wording.with_warnings(lines, lines.size, run, cues.list(run))
 
   // The verdict starts just after "CUE SHEET: ", and its first letter gives it away.
   prove (wording.heading(run.show)[11] == 'R') == rules.is_ready(run.show)
   proof rules.ready_is_safe(run.show)
+  proof rules.ready_stops_where_it_should(run.show)
 
   all_cues = cues.list(run)
-  heading(run, all_cues) + unmeasured_lines(run) + "\n" + cue_table(run, all_cues)
+  heading(run, all_cues)
+    + unmeasured_lines(run)
+    + unplayed_lines(run)
+    + "\n"
+    + cue_table(run, all_cues)
 }
 
 fn heading(run: Rehearsal, all_cues: [Cue]) -> Text {
@@ -53,6 +64,18 @@ fn unmeasured_lines(run: Rehearsal) -> Text {
     prove hazard.start >= 0
     place = route.describe(run.show.streets, hazard.start)
     output.add("{warning_mark} UNMEASURED: {hazard.name} at {place}\n")
+  }
+
+  output
+}
+
+fn unplayed_lines(run: Rehearsal) -> Text {
+  claim result == wording.unplayed_lines(run)
+
+  var output = ""
+  for staging in run.unplayed {
+    place = route.describe(run.show.streets, staging.position)
+    output.add("{warning_mark} NOT PLAYED: {staging.scene.name} at {place}\n")
   }
 
   output
@@ -84,6 +107,10 @@ pub fn verdict(run: Rehearsal) -> Text {
   unmeasured = run.unmeasured().size
   if unmeasured > 0 {
     reasons.push(unmeasured.with_noun("height", "heights") + " unmeasured")
+  }
+
+  if not run.unplayed.is_empty() {
+    reasons.push(run.unplayed.size.with_noun("scene", "scenes") + " not played")
   }
 
   if run.repeats_a_name() { reasons.push("names repeated") }

@@ -174,6 +174,21 @@ test "a scene in the wrong pose and the wrong place has both warnings" {
   expect_plain_sheet(show)
 }
 
+test "scenes that aren't played are listed in route order, after the unmeasured heights" {
+  var show = staged([finale(), waking()], "37 waking", [wire(70, :unmeasured)])
+  show.teams[1].name = "reds"
+  expect text(Rehearsal(show)).lines()[..8] == [
+    "CUE SHEET: NOT READY (50.40 m to go, 1 step flagged, 1 height unmeasured, 2 scenes not played, names repeated)",
+    "80.00 m in paces of 0.80 m, keeping 0.25 m clear.",
+    "Paces 0:55.5 + changes 0:00.0 + handovers 0:00.0 + rests 0:00.0",
+    "+ scenes 1:40.0 = 2:35.5",
+    "!! UNMEASURED: wire at High Street 70.00 m",
+    "!! NOT PLAYED: Waking at High Street 30.00 m",
+    "!! NOT PLAYED: Finale at High Street 80.00 m",
+    "",
+  ]
+}
+
 fn without_padding(line: Str) -> Text { line.words().map(word => "{word}").join(" ") }
 
 fn expect_plain_sheet(show: Show) {

@@ -1,7 +1,10 @@
 import random
 import ./driver { Driver, backspace, commands, down, home, left, screen_after }
 import ./example
-import ./helpers { crossing, high_street, lane, long_puppet_in_alleys, steps, stretch, wire }
+import ./helpers {
+  crossing, finale, high_street, lane, long_puppet_in_alleys, staged, steps, stretch, waking, wire,
+}
+import ./route { Scene }
 import ./samples
 import ./show { Show }
 
@@ -92,6 +95,50 @@ test "a team that took over earlier isn't handed the puppet again" {
   _ = driver.press("{home}c")
   expect instructions(driver.app)
     == ["HAND OVER to Blues", "Blues walk 2 paces, Upright", "WAIT, Blues keep carrying"]
+}
+
+fn last_line(screen: Str) -> Text { "{screen.lines().last()?.trim() else ""}" }
+
+test "p plays a scene just where it's due, and just once" {
+  var driver = Driver(staged([waking()], "100"))
+  expect last_line(driver.press("")) == "NOT READY (1 scene not played)"
+  expect sheet.text(driver.app.editor.run)
+    .contains("\n!! NOT PLAYED: Waking at High Street 30.00 m\n")
+  expect last_line(driver.press("{home}{" ".repeat(37)}p")) == "No scene is due here."
+
+  screen = driver.press(" p")
+  expect screen.contains("PLAY Waking") and screen.contains("!! WRONG POSE: Waking needs Bow")
+  expect last_line(screen) == "NOT READY (1 step flagged)"
+  expect sheet.text(driver.app.editor.run)
+    .contains("0:57.0  2:37.0    38  High Street 30.40 m  PLAY Waking")
+
+  expect last_line(driver.press(each("p", "{left}p", " p"))) == "No scene is due here."
+  expect driver.app.show().steps == steps("38 waking 62")
+}
+
+test "p plays the scenes of one pace in route order, even one that has a cue elsewhere" {
+  var driver = Driver(staged([waking(), Scene { ..finale(), at: 29.61 }], "3 waking 35"))
+  _ = driver.press("ppp")
+  expect driver.app.show().steps == steps("3 waking 35 finale waking")
+}
+
+test "a scene's cue keeps its pace number when the scene is moved, and goes when it's deleted" {
+  var driver = Driver(staged([waking(), finale()], "38 b waking u 62 s finale"))
+  expect last_line(driver.press("\t{down}\r\r\x1530.4\r\r\r\r")) == "READY"
+  expect last_line(driver.press("\r\r\x1530.41\r\r\r\r"))
+    == "NOT READY (1 step flagged, 1 scene not played)"
+  moved = sheet.text(driver.app.editor.run)
+  expect moved.contains(
+    "38  High Street 30.40 m  PLAY Waking\n     !! WRONG PLACE: Waking is at High Street 30.41 m\n"
+  )
+  expect moved.contains(" = 5:29.0\n")
+
+  _ = driver.press("d")
+  deleted = sheet.text(driver.app.editor.run)
+  expect deleted.starts_with("CUE SHEET: READY\n") and deleted.contains(" = 3:49.0\n")
+  expect deleted.contains("BEGIN Bow") and not deleted.contains("Waking")
+  _ = driver.press("u")
+  expect sheet.text(driver.app.editor.run) == moved
 }
 
 test "the rest of the walk can be cut, and brought back" {

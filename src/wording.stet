@@ -3,7 +3,7 @@
 import ./clearance { Hazard }
 import ./cues { Cue }
 import ./rehearsal { Flag, Rehearsal }
-import ./route { place_name, place_of, unmeasured_count }
+import ./route { Staging, place_name, place_of, unmeasured_count }
 import ./rules {
   is_finished, is_flagged, is_ready, paces_after, pose_after, position_after, route_end, team_after,
   tenths_after, tenths_on,
@@ -44,8 +44,15 @@ pub spec fn verdict(show: Show) -> [u8] {
     ""
   }
 
+  unplayed = rules.unplayed_count(show)
+  scenes: [u8] = if unplayed > 0 {
+    counted(unplayed, "scene", "scenes") + " not played"
+  } else {
+    ""
+  }
+
   names: [u8] = if rules.repeats_a_name(show) { "names repeated" } else { "" }
-  "NOT READY (" + listed(listed(listed(distance, flags), heights), names) + ")"
+  "NOT READY (" + listed(listed(listed(listed(distance, flags), heights), scenes), names) + ")"
 }
 
 pub spec fn totals(show: Show) -> [u8] {
@@ -234,4 +241,16 @@ pub spec fn unmeasured_lines(run: Rehearsal) -> [u8] {
   run.hazards
     .filter(hazard => hazard.limit is :unmeasured)
     .flat_map(hazard => unmeasured_line(run.show, hazard))
+}
+
+pub spec fn unplayed_line(show: Show, staging: Staging) -> [u8] {
+  "!! NOT PLAYED: "
+    + staging.scene.name
+    + " at "
+    + place_name(show.streets, staging.position.units)
+    + "\n"
+}
+
+pub spec fn unplayed_lines(run: Rehearsal) -> [u8] {
+  run.unplayed.flat_map(staging => unplayed_line(run.show, staging))
 }
