@@ -83,8 +83,9 @@ pub fn App.play_scene(edit self) {
 pub fn App.plan_rest(edit self) {
   if @show().streets.is_empty() { return @notice.add(no_streets) }
   revision = @editor.revision
-  @editor.replace_rest(planner.plan(@editor.run, @editor.state()))
-  @notice = if not @editor.run.is_finished() {
+  @editor.replace_rest(planner.plan(@editor.run, @editor.cursor))
+  scenes_left = @editor.run.scenes_ahead(@show().steps.size)
+  @notice = if not (@editor.run.is_finished() and scenes_left.is_empty()) {
     why_plan_stops(@editor.run)
   } else if @editor.revision == revision {
     "The walk already follows the plan, so nothing changed."
@@ -95,9 +96,8 @@ pub fn App.plan_rest(edit self) {
 
 // It may be the steps before the plan that are at fault, and not the route.
 fn why_plan_stops(run: Rehearsal) -> Text {
-  reached = run.last_state().position
-  place = route.describe(run.show.streets, reached)
-  if planner.furthest_position(run) > reached {
+  place = route.describe(run.show.streets, run.last_state().position)
+  if planner.gets_further_afresh(run) {
     "Plan from further back: it's too late to get past {place}."
   } else {
     "No walk that the crew can carry gets past {place}."

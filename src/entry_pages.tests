@@ -201,19 +201,29 @@ test "a deleted street can be brought back" {
   expect driver.app.show() == lane([wire(8)], "3")
 }
 
-fn map_rows(show: Show) -> List<List<Text>> {
-  forms.map_items(show).map(item => forms.values(show, item))
+// The rows of these items but for the scenes, and then but for the obstacles. Where a scene is
+// listed among obstacles that are out of order depends on which of them are left.
+fn map_rows(show: Show, items: [Item]) -> List<List<Text>> {
+  obstacles = items.filter(item => item is not :scene(_, _))
+  scenes = items.filter(item => item is :street(_) | :scene(_, _))
+  (obstacles + scenes).map(item => forms.values(show, item))
 }
 
-test "d deletes the chosen row of the map, with a street's obstacles, and no other" (seed: u64) {
+test "d deletes the chosen row of the map, with all that's on a street, and no other" (seed: u64) {
   var rng = random.new(seed)
   town = samples.town(edit rng)
-  rows = map_rows(town)
-  for row, item in forms.map_items(town) {
+  items = forms.map_items(town)
+  for row, item in items {
     var driver = Driver(town)
     _ = driver.press("\t{down.repeat(row)}d")
-    count = if item is :street(index) { 1 + town.streets[index].obstacles.size } else { 1 }
-    expect map_rows(driver.app.show()) == rows[..row] + rows[row + count..]
+    count = if item is :street(index) {
+      1 + town.streets[index].obstacles.size + town.streets[index].scenes.size
+    } else {
+      1
+    }
+
+    expect map_rows(driver.app.show(), driver.app.items())
+      == map_rows(town, items[..row] + items[row + count..])
   }
 }
 

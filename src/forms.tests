@@ -30,11 +30,16 @@ test "saving any form as it was loses nothing, but a shared name has to be chang
     namesakes = match item {
       :pose(index) => show.poses.count(pose => pose.name == show.poses[index].name)
       :team(index) => show.teams.count(team => team.name == show.teams[index].name)
+      :scene(street, index) => {
+        name = show.poses[show.streets[street].scenes[index].pose].name
+        show.poses.count(pose => pose.name == name)
+      }
       else => 1
     }
 
     if namesakes > 1 {
-      expect Form.editing(item, show).apply(show) fails Invalid { field: 0, .. }
+      expect Form.editing(item, show).apply(show) fails Invalid { field, .. }
+        and field == if item is :scene(_, _) { 2 } else { 0 }
     } else {
       expect Form.editing(item, show).apply(show) == show
     }

@@ -3,18 +3,22 @@
 import ./advice { has_room, stretch_at }
 import ./clearance { Hazard, Shape, Sweep, larger }
 import ./rehearsal { Rehearsal, State }
+import ./route { Scene }
 import ./show { Show, Step }
 import ./units { Meters, Seconds }
 
-// Goes to the end of the route, or else as far as the puppet can get.
-pub fn plan(run: Rehearsal, start: State) -> List<Step> {
+// Goes on from the first `count` steps to the end of the route, or else as far as the puppet can.
+pub fn plan(run: Rehearsal, count: Size) -> List<Step> {
   course = Course(run)
-  with_breaks(course, start, easiest_moves(course, start))
+  with_breaks(course, run.states[count], easiest_moves(course, count))
 }
 
-// How far the puppet can get if the whole walk is planned afresh.
-pub fn furthest_position(run: Rehearsal) -> Meters {
-  run.show.settings.pace * easiest_moves(Course(run), run.states[0]).count(move => move is :pace)
+// Whether planning the whole walk afresh gets further than it does now, by a pace or by a scene.
+pub fn gets_further_afresh(run: Rehearsal) -> Bool {
+  moves = easiest_moves(Course(run), 0)
+  scenes_left = run.scenes.size - moves.count(move => move is :play(_))
+  (moves.count(move => move is :pace), -scenes_left)
+    > (run.last_state().paces, -run.scenes_ahead(run.show.steps.size).size)
 }
 
 // `stamina` is that of the strongest team.
@@ -35,7 +39,7 @@ fn Course.has_room(self, shape: Shape, from: Meters, to: Meters) -> Bool {
 }
 
 // The easiest way that's known to be in some pose at some position. `came_from` is the pose just
-// before, which is the same one if the last step was a pace.
+// before, which is the same one if the last step wasn't a change.
 //
 // `strength` is the most that the carriers can have left. Wherever the puppet may stop, the
 // strongest team can take over fresh. Anywhere else, the only way there is to have walked from the
@@ -47,44 +51,57 @@ fn Way.is_easier(self, other: Way?) -> Bool {
   (@effort, @time) < (known.effort, known.time)
 }
 
-// The paces and changes that cost the least effort, and of those the least time.
-fn easiest_moves(course: Course, start: State) -> List<Step> {
-  run = course.run
-  may_stop = course.may_stop(run.show.poses[start.pose].shape, start.position)
-  strength = if may_stop { course.stamina } else { start.strength(start.team, run.show) }
-  var ways = List<Way?>.filled(run.show.poses.size, none)
-  ways[start.pose] = Way { effort: 0, time: 0, came_from: start.pose, strength }
+// Every walk takes the same paces and scenes in the same order, and only differs in its changes
+// between them. A stage has the way to each pose after one of those steps, or at the start.
+type Stage { arrival: Step?, position: Meters, ways: List<Way?> }
 
-  // This has the ways to each pose, at each pace from the start.
-  var reached = List<List<Way?>>(), position = start.position
-  while ways.any(way => way is not none) {
-    if position >= run.length {
-      reached.push(ways)
-      return trace_back(reached)
+// The paces, changes and scenes that cost the least effort, and of those the least time.
+fn easiest_moves(course: Course, count: Size) -> List<Step> {
+  run = course.run
+  scenes = run.scenes_ahead(count)
+  var stages = List<Stage>(), stage = first_stage(course, run.states[count]), played: Size = 0
+  while stage.ways.any(way => way is not none) {
+    is_scene_due = scenes.get(played) is some(next) and next.position <= stage.position
+    if stage.position >= run.length and not is_scene_due {
+      stages.push(stage)
+      return trace_back(stages)
     }
 
-    add_changes(edit ways, course, position)
-    next = after_pace(ways, course, position)
-    reached.push(ways)
-    ways = next
-    position += run.show.settings.pace
+    add_changes(edit stage.ways, course, stage.position)
+    next = if is_scene_due {
+      after_scene(stage, course, scenes[played].scene)
+    } else {
+      after_pace(stage, course)
+    }
+
+    if is_scene_due { played += 1 }
+    stages.push(stage)
+    stage = next
   }
 
-  back_out_of_stretch(edit reached, course, start)
-  trace_back(reached)
+  back_out_of_stretch(edit stages, course)
+  trace_back(stages)
+}
+
+fn first_stage(course: Course, start: State) -> Stage {
+  show = course.run.show
+  may_stop = course.may_stop(show.poses[start.pose].shape, start.position)
+  strength = if may_stop { course.stamina } else { start.strength(start.team, show) }
+  var ways = List<Way?>.filled(show.poses.size, none)
+  ways[start.pose] = Way { effort: 0, time: 0, came_from: start.pose, strength }
+  Stage { arrival: none, position: start.position, ways }
 }
 
 // A walk that can't finish has to end where the puppet may stop, unless it doesn't move at all.
-fn back_out_of_stretch(edit reached: List<List<Way?>>, course: Course, start: State) {
-  show = course.run.show
-  for paces in reverse 1..reached.size {
-    position = start.position + show.settings.pace * paces
-    for index, edit way in reached[paces] {
-      if not course.may_stop(show.poses[index].shape, position) { way = none }
+fn back_out_of_stretch(edit stages: List<Stage>, course: Course) {
+  for last in reverse 1..stages.size {
+    position = stages[last].position
+    for pose, edit way in stages[last].ways {
+      if not course.may_stop(course.run.show.poses[pose].shape, position) { way = none }
     }
 
-    if reached[paces].any(way => way is not none) { return }
-    reached.truncate(paces)
+    if stages[last].ways.any(way => way is not none) { return }
+    stages.truncate(last)
   }
 }
 
@@ -116,7 +133,8 @@ fn add_changes(edit ways: List<Way?>, course: Course, position: Meters) {
   }
 }
 
-fn after_pace(ways: [Way?], course: Course, position: Meters) -> List<Way?> {
+fn after_pace(stage: Stage, course: Course) -> Stage {
+  Stage { position, ways, .. } = stage
   to = position + course.run.show.settings.pace
   var next = List<Way?>.filled(ways.size, none)
   for index, pose in course.run.show.poses {
@@ -135,24 +153,42 @@ fn after_pace(ways: [Way?], course: Course, position: Meters) -> List<Way?> {
     }
   }
 
-  next
+  Stage { arrival: :pace, position: to, ways: next }
 }
 
-fn trace_back(reached: [List<Way?>]) -> List<Step> {
-  furthest = reached.last() else panic("the start is always reached")
+fn after_scene(stage: Stage, course: Course, scene: Scene) -> Stage {
+  (shape, position) = (course.run.show.poses[scene.pose].shape, stage.position)
+  var ways = List<Way?>.filled(stage.ways.size, none)
+  if stage.ways[scene.pose] is some(way)
+      and scene.effort <= course.stamina
+      and course.may_stop(shape, position)
+      and course.has_room(shape, position, position) {
+    ways[scene.pose] = Way {
+      effort: way.effort + scene.effort,
+      time: way.time + scene.time,
+      came_from: scene.pose,
+      strength: course.stamina,
+    }
+  }
+
+  Stage { arrival: :play(scene.id), position, ways }
+}
+
+fn trace_back(stages: [Stage]) -> List<Step> {
+  furthest = stages.last()?.ways else panic("the start is always reached")
   var pose: Size = 0
   for index, way in furthest {
     if way is some(found) and found.is_easier(furthest[pose]) { pose = index }
   }
 
   var moves = List<Step>()
-  for paces, ways in reverse reached {
-    while ways[pose] is some(way) and way.came_from != pose {
+  for stage in reverse stages {
+    while stage.ways[pose] is some(way) and way.came_from != pose {
       moves.push(:change(pose))
       pose = way.came_from
     }
 
-    if paces > 0 { moves.push(:pace) }
+    if stage.arrival is some(step) { moves.push(step) }
   }
 
   moves.reversed()

@@ -2,14 +2,16 @@ import random
 import ./app { App }
 import ./clearance { Limit }
 import ./example
-import ./helpers { avenue, crossing, high_street, lane, steps, stretch, wire }
-import ./route { Obstacle, Street }
+import ./helpers {
+  avenue, crossing, finale, high_street, lane, staged, steps, stretch, waking, wire,
+}
+import ./route { Obstacle, Scene, Street }
 import ./samples
 import ./show { Pose, Settings, Team }
 
 fn planned(take show: Show) -> Rehearsal {
   run = Rehearsal(show)
-  Rehearsal(Show { ..run.show, steps: run.show.steps + plan(run, run.last_state()) })
+  Rehearsal(Show { ..run.show, steps: run.show.steps + plan(run, run.show.steps.size) })
 }
 
 test "it bows as late as it can, and rises as soon as it can" {
@@ -84,6 +86,33 @@ test "it finishes in a stretch" {
   expect planned(lane([stretch("square", 8, 8)], "")).show.steps == steps("20")
 }
 
+test "it plays each scene in its pose, even at the finish" {
+  run = planned(staged([finale(), waking()], ""))
+  expect run.is_ready() and run.show.steps == steps("38 b waking u 62 s finale")
+}
+
+test "it plays a scene that's due here, but none that has been played or passed" {
+  expect planned(staged([waking()], "38")).show.steps == steps("38 b waking u 62")
+  expect planned(staged([waking()], "38 b waking")).show.steps == steps("38 b waking u 62")
+  expect planned(staged([waking()], "37 waking 1")).show.steps
+    == steps("37 waking 1 b waking u 56 blues 6")
+  expect planned(staged([waking()], "39")).show.steps == steps("100")
+
+  // A cue that the plan replaces doesn't count.
+  expect plan(Rehearsal(staged([waking()], "38 b waking")), 39) == steps("waking u 62")
+}
+
+test "it rests before a scene that takes all of a team's stamina, and doesn't pass a harder one" {
+  expect planned(staged([Scene { ..waking(), effort: 240 }], "")).is_ready()
+  expect planned(staged([Scene { ..waking(), effort: 241 }], "")).show.steps == steps("38")
+}
+
+test "it stays out of a stretch that has a scene in it, even at the finish" {
+  expect planned(staged([waking()], "", [crossing()])).show.steps == steps("25")
+  expect planned(staged([finale()], "", [stretch("square", 21.25, 58.75)])).show.steps
+    == steps("25")
+}
+
 // A small world in whole meters, where obstacles often overlap and sizes often tie.
 type Few = Int where 0 <= it <= 3
 type Spot = Int where 0 <= it <= 11
@@ -105,10 +134,16 @@ data SmallJunction { at: Spot, is_corner: Bool, room: Few }
 
 data SmallStretch { at: Spot, length: Few }
 
+type Place = Int where 0 <= it <= 28
+type PoseIndex = Int where 0 <= it <= 2
+
+data SmallScene { half_meters: Place, pose: PoseIndex, effort: Spot }
+
 data SmallWorld {
   poses: [SmallPose; 3],
   obstacles: [SmallObstacle; 3],
   stretches: [SmallStretch?; 2],
+  scenes: [SmallScene?; 2],
   junction: SmallJunction,
   stamina: [Spot; 2],
 }
@@ -139,11 +174,21 @@ fn SmallWorld.street(self, from: Int, to: Int) -> Street {
     })
   }
 
+  // A scene at the junction is on the first street.
+  var scenes = List<Scene>()
+  for id, scene in @scenes {
+    each = scene else continue
+    if each.half_meters > 2 * to or (from > 0 and each.half_meters <= 2 * from) { continue }
+    at = Meters.units(50 * each.half_meters) - meter * from
+    scenes.push(Scene { id, name: "scene", at, pose: each.pose, time: 0.1, effort: each.effort })
+  }
+
   Street {
     name: "Lane",
     length: meter * (to - from),
     width: meter * (@junction.room + 5),
     obstacles,
+    scenes,
   }
 }
 
@@ -204,16 +249,27 @@ fn SmallWorld.is_in_stretch(self, a: SmallPose, b: SmallPose, at: Int) -> Bool {
   )
 }
 
-// `left` is the strength of the team that's carrying.
-data Situation { at: Int, pose: Int, left: Int }
+// `left` is the strength of the team that's carrying, and `behind` counts the scenes played or
+// passed.
+data Situation { at: Int, pose: Int, left: Int, behind: Int }
+
+fn SmallWorld.script(self) -> List<SmallScene> {
+  @scenes.filter_map(each => each).sorted_by(each => each.half_meters)
+}
 
 // Each step that isn't flagged, as where it leads, its effort and its tenths of a second. Rests and
 // handovers are one step, which takes no time and leaves the strongest team carrying, fresh.
 fn SmallWorld.moves(self, from: Situation) -> List<(Situation, Int, Int)> {
-  Situation { at, pose, left } = from
+  Situation { at, pose, left, behind } = from
   a = @poses[pose]
   var found = List<(Situation, Int, Int)>()
-  if at < small_length and not @is_hit(a, a, at, at + 1) {
+  if @script().get(behind) is some(scene) and scene.half_meters <= 2 * at {
+    if scene.pose == pose and not @is_hit(a, a, at, at) and not @is_in_stretch(a, a, at) {
+      found.push(
+        (Situation { ..from, left: left - scene.effort, behind: behind + 1 }, scene.effort, 1)
+      )
+    }
+  } else if at < small_length and not @is_hit(a, a, at, at + 1) {
     found.push((Situation { ..from, at: at + 1, left: left - a.effort }, a.effort, a.pace_time + 1))
   }
 
@@ -229,12 +285,17 @@ fn SmallWorld.moves(self, from: Situation) -> List<(Situation, Int, Int)> {
   found.filter(((to, _, _)) => to.left >= 0)
 }
 
-// How many paces a walk ends at, and the effort and the tenths of a second of its moves.
-data Outcome { paces: Int, effort: Int, tenths: Int }
+// How many paces a walk ends at, how many scenes are then ahead of it, and the effort and the
+// tenths of a second of its moves.
+data Outcome { paces: Int, scenes_left: Int, effort: Int, tenths: Int }
+
+fn Outcome.is_complete(self) -> Bool { @paces == small_length and @scenes_left == 0 }
 
 // The best walk after so many paces, by trying every move from everywhere until none helps.
 fn SmallWorld.best_walk(self, paces: Int) -> Outcome {
-  start = Situation { at: paces, pose: 0, left: @stamina[0] + 1 - paces * @poses[0].effort }
+  passed = @script().count(each => each.half_meters <= 2 * (paces - 1))
+  left = @stamina[0] + 1 - paces * @poses[0].effort
+  start = Situation { at: paces, pose: 0, left, behind: passed }
   var best = Map.of_pairs([(start, (0, 0))]), waiting = Deque<Situation>()
   waiting.push_back(start)
   while waiting.pop_front() is some(from) {
@@ -250,12 +311,12 @@ fn SmallWorld.best_walk(self, paces: Int) -> Outcome {
   var endings = List<Outcome>()
   for end, (effort, tenths) in best {
     is_stranded = @is_in_stretch(@poses[end.pose], @poses[end.pose], end.at)
-    if end == start or end.at == small_length or not is_stranded {
-      endings.push(Outcome { paces: end.at, effort, tenths })
-    }
+    outcome = Outcome { paces: end.at, scenes_left: @script().size - end.behind, effort, tenths }
+    if end == start or outcome.is_complete() or not is_stranded { endings.push(outcome) }
   }
 
-  endings.min_by(each => (-each.paces, each.effort, each.tenths)) else panic("the start is one")
+  endings.min_by(each => (-each.paces, each.scenes_left, each.effort, each.tenths))
+    else panic("the start is one")
 }
 
 // The plan starts after each number of paces that can be walked with no flag.
@@ -265,7 +326,9 @@ fn expect_best_plans(world: SmallWorld) {
     run = planned(world.show(paces))
     expect run.flags.all(flags => flags.is_empty())
 
-    var found = Outcome { paces: run.last_state().paces, effort: 0, tenths: 0 }
+    passed = world.script().count(each => each.half_meters <= 2 * (paces - 1))
+    scenes_left = run.unplayed.size - passed
+    var found = Outcome { paces: run.last_state().paces, scenes_left, effort: 0, tenths: 0 }
     for index in paces..run.show.steps.size {
       step = run.show.steps[index]
       if step is :rest | :hand_over(_) { continue }
@@ -273,7 +336,8 @@ fn expect_best_plans(world: SmallWorld) {
       found.tenths += (run.states[index + 1].time - run.states[index].time).units
     }
 
-    expect found == world.best_walk(paces) and run.is_ready() == (found.paces == small_length)
+    expect found == world.best_walk(paces)
+      and run.is_ready() == (found.is_complete() and passed == 0)
   }
 }
 
@@ -283,22 +347,24 @@ test "a plan is never flagged, gets as far as any walk can, and takes the least 
   expect_best_plans(world)
 }
 
+fn progress(run: Rehearsal) -> (Int, Int) { (run.last_state().paces, -run.unplayed.size) }
+
 test "a plan that stops short blames the route only if no walk finishes" (world: SmallWorld) {
-  can_finish = world.best_walk(0).paces == small_length
+  can_finish = world.best_walk(0).is_complete()
   for paces in 0..small_length {
     var app = App(world.show(paces))
     app.plan_rest()
-    if app.editor.run.is_finished() { continue }
+    if world.best_walk(paces).is_complete() { continue }
     if not app.notice.contains("further back") {
       expect not can_finish
       continue
     }
 
     // If she's told to go back, that gets her further.
-    reached = app.editor.run.last_state().position
+    reached = progress(app.editor.run)
     app.editor.go_to(0)
     app.plan_rest()
-    expect app.editor.run.last_state().position > reached
+    expect progress(app.editor.run) > reached
   }
 }
 

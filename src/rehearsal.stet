@@ -307,6 +307,17 @@ pub fn Rehearsal.unmeasured(self) -> List<Hazard> {
   @hazards.filter(hazard => hazard.limit is :unmeasured)
 }
 
+// The scenes that are still to come after the first `count` steps, in route order.
+pub fn Rehearsal.scenes_ahead(self, count: Size) -> List<Staging> {
+  state = @states[count]
+  arrival = @show.steps[..count].find_last_where(step => step is :pace) else 0
+  @scenes.filter(each => if state.is_at(each.position, @show) {
+    not @show.steps[arrival..count].has(:play(each.scene.id))
+  } else {
+    each.position > state.position
+  })
+}
+
 pub fn Rehearsal.is_finished(self) -> Bool {
   claim result == rules.is_finished(@show)
 

@@ -2,7 +2,7 @@
 // sizes often tie and paces often end on a corner.
 import random
 import ./clearance { Limit, Shape }
-import ./route { Heading, Obstacle, Street }
+import ./route { Heading, Obstacle, Scene, Street }
 import ./show { Pose, Settings, Show, Step, Team }
 import ./units { Meters, Name, Seconds }
 
@@ -24,6 +24,13 @@ pub fn town(edit rng: random.Rng) -> Show {
   }
 
   for _ in 0..1 + rng.below(3) { poses.push(pose(edit rng)) }
+  for index, edit each in streets {
+    for number in 0..(if rng.below(3) == 0 { 1 + rng.below(2) } else { 0 }) {
+      scenes = each.scenes + [scene(edit rng, 9 - 3 * index - number, each.length, poses.size)]
+      each = Street { ..each, scenes }
+    }
+  }
+
   for _ in 0..1 + rng.below(3) {
     teams.push(Team { name: name(edit rng), stamina: 1 + rng.below(30) })
   }
@@ -41,10 +48,18 @@ pub fn town(edit rng: random.Rng) -> Show {
   Show { streets, poses, teams, settings, first_pose, first_team }
 }
 
-// Up to 40 steps, most of them paces, with no care for what's in the way.
+// Up to 40 steps or so, most of them paces, with no care for what's in the way. Half of the time, a
+// scene is played when it's due, in whatever pose.
 pub fn careless_walk(edit rng: random.Rng, show: Show) -> List<Step> {
   var steps = List<Step>()
+  scenes = route.stagings(show.streets)
   for _ in 0..rng.below(41) {
+    position = show.settings.pace * steps.count(step => step is :pace)
+    for each in scenes {
+      is_due = position - show.settings.pace < each.position <= position
+      if rng.below(if is_due { 2 } else { 60 }) == 0 { steps.push(:play(each.scene.id)) }
+    }
+
     steps.push(match rng.below(10) {
       0 => :change(rng.below(show.poses.size))
       1 => :hand_over(rng.below(show.teams.size))
@@ -89,6 +104,17 @@ fn street(edit rng: random.Rng) -> Street {
   // Half of them head north, so that streets often run straight on.
   heading: Heading = if rng.below(2) == 0 { :n } else { Heading.all[rng.below(Heading.all.size)] }
   Street { name: name(edit rng), length, width: quarters(edit rng, 8, 16), heading, obstacles }
+}
+
+fn scene(edit rng: random.Rng, id: Size, street_length: Meters, pose_count: Size) -> Scene {
+  Scene {
+    id,
+    name: name(edit rng),
+    at: min(quarters(edit rng, 0, street_length.units / 25 + 1), street_length),
+    pose: rng.below(pose_count),
+    time: period(edit rng),
+    effort: rng.below(12),
+  }
 }
 
 fn pose(edit rng: random.Rng) -> Pose {

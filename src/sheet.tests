@@ -198,7 +198,7 @@ fn expect_plain_sheet(show: Show) {
 
 fn planned(show: Show) -> Show {
   run = Rehearsal(show)
-  Show { ..show, steps: planner.plan(run, run.last_state()) }
+  Show { ..show, steps: planner.plan(run, show.steps.size) }
 }
 
 test "the printed sheet is the plain one, for careless walks and planned ones" (seed: u64) {
@@ -226,7 +226,8 @@ test "the generated shows reach every kind of line" {
   for words in [
     "SHEET: READY", "no streets", "to go", "Stop,", "back to", ", BEGIN", "REST", "HAND OVER",
     "TOO TALL", "TOO WIDE", "by 0.01 m", " !! UNMEASURED", "OVERTIRED", "PAST THE END", "HOLD",
-    "WAIT", "TOO BIG", "names repeated", "NO STOPPING",
+    "WAIT", "TOO BIG", "names repeated", "NO STOPPING", "PLAY", "+ scenes", "WRONG POSE",
+    "WRONG PLACE", "NOT PLAYED",
   ] {
     expect sheets.contains(words)
   }
