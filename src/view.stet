@@ -59,7 +59,9 @@ fn status_line(app: App) {
   if app.save_error is some(reason) { ui.label("NOT SAVED: {reason}", style: styles.bad) }
   if not app.notice.is_empty() { return ui.label(app.notice, style: styles.caution) }
   run = app.editor.run
-  ui.label(sheet.verdict(run), style: if run.is_ready() { styles.good } else { styles.faint })
+
+  // With many reasons, this takes a second row.
+  ui.text(sheet.verdict(run), style: if run.is_ready() { styles.good } else { styles.faint })
 }
 
 fn sheet_page(app: App) {

@@ -35,7 +35,19 @@ test "the screen shows every warning of the step just taken, and the verdict" (s
   // U+FEFF takes no cell on the screen.
   expect shown == editor.flags()
     .map(flag => sheet.warning(editor.run, editor.cursor - 1, flag).replace("\u{feff}", ""))
-  expect screen.lines().last()?.trim() == sheet.verdict(editor.run)
+  verdict = sheet.verdict(editor.run)
+  expect last_rows(screen, verdict.size.ceil_div(80)) == verdict
+}
+
+fn last_rows(screen: Str, count: Size) -> Text {
+  screen.lines().last_items(count).map(line => "{line.trim()}").join(" ")
+}
+
+test "a verdict that's too long for one row has all of its reasons on every page" {
+  var show = staged([waking()], "9", List.filled(13, wire(8, :unmeasured)))
+  show.teams[1].name = "reds"
+  expect last_rows(screen_after(show, "\t".repeat(each(0..6))), 2)
+    == "NOT READY (72.80 m to go, 1 step flagged, 13 heights unmeasured, 1 scene not played, names repeated)"
 }
 
 test "many warnings at once don't push NOT SAVED or the verdict off the screen" {
