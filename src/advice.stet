@@ -8,10 +8,12 @@ pub fn is_too_large(shape: Shape, hazard: Hazard, margin: Extent) -> Bool {
   spare_room(shape, hazard, margin) is some(spare) and spare < 0
 }
 
+pub fn is_hit(swept: Sweep, hazard: Hazard, margin: Extent) -> Bool {
+  swept.passes(hazard, margin) and is_too_large(swept.shape, hazard, margin)
+}
+
 pub fn has_room(swept: Sweep, hazards: [Hazard], margin: Extent) -> Bool {
-  not hazards.any(
-    hazard => swept.passes(hazard, margin) and is_too_large(swept.shape, hazard, margin)
-  )
+  not hazards.any(hazard => is_hit(swept, hazard, margin))
 }
 
 // A stretch that keeps the shape from stopping at this position, if there's one.

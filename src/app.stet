@@ -1,11 +1,14 @@
 // The state of the interface, and what the director can do to it.
+import unicode
 import ./editor { Editor }
 import ./forms { Form, Item }
 import ./planner
 import ./rehearsal { Rehearsal }
 import ./route
 import ./show { Show, has_same_walk, usual_pose }
+import ./units { Name }
 
+const notice_columns = 80
 const no_streets = "Add a street first, on the Map page."
 
 pub table Page | title: Str {
@@ -83,10 +86,10 @@ pub fn App.play_scene(edit self) {
 pub fn App.plan_rest(edit self) {
   if @show().streets.is_empty() { return @notice.add(no_streets) }
   revision = @editor.revision
-  @editor.replace_rest(planner.plan(@editor.run, @editor.cursor))
-  scenes_left = @editor.run.scenes_ahead(@show().steps.size)
-  @notice = if not (@editor.run.is_finished() and scenes_left.is_empty()) {
-    why_plan_stops(@editor.run)
+  plan = planner.plan(@editor.run, @editor.cursor)
+  @editor.replace_rest(plan.steps)
+  @notice = if not plan.is_complete {
+    why_plan_stops(@editor.run, plan.in_the_way)
   } else if @editor.revision == revision {
     "The walk already follows the plan, so nothing changed."
   } else {
@@ -95,13 +98,23 @@ pub fn App.plan_rest(edit self) {
 }
 
 // It may be the steps before the plan that are at fault, and not the route.
-fn why_plan_stops(run: Rehearsal) -> Text {
+fn why_plan_stops(run: Rehearsal, in_the_way: [Name]) -> Text {
   place = route.describe(run.show.streets, run.last_state().position)
-  if planner.gets_further_afresh(run) {
-    "Plan from further back: it's too late to get past {place}."
+  is_too_late = planner.gets_further_afresh(run)
+  reason: Text = if is_too_late {
+    "Plan from further back: it's too late to get past {place}"
   } else {
-    "No walk that the crew can carry gets past {place}."
+    "No walk that the crew can carry gets past {place}"
   }
+
+  if in_the_way.is_empty() { return unicode.truncate("{reason}.", notice_columns) }
+  names = in_the_way.join(", ")
+  whole = "{reason} ({names})."
+  if unicode.display_width(whole) <= notice_columns { return whole }
+
+  // The sheet has the place, so it's the names that have to be kept.
+  advice = if is_too_late { "Plan from further back." } else { "No walk finishes." }
+  unicode.truncate("{advice} In the way: {names}.", notice_columns)
 }
 
 pub fn App.next_flag(edit self) {

@@ -1,21 +1,26 @@
 // Proposes the rest of a walk. Its steps are rehearsed like any others, so a slip here is flagged
 // and can't reach the crew unnoticed.
-import ./advice { has_room, stretch_at }
+import ./advice { has_room, is_hit, stretch_at }
 import ./clearance { Hazard, Shape, Sweep, larger }
 import ./rehearsal { Rehearsal, State }
 import ./route { Scene }
 import ./show { Show, Step }
-import ./units { Meters, Seconds }
+import ./units { Meters, Name, Seconds }
+
+// A plan is complete if it reaches the end and plays every scene ahead. Otherwise `in_the_way` has
+// what stops it, unless the carriers can't even take a pace.
+pub data Plan { steps: List<Step>, is_complete: Bool = false, in_the_way: List<Name> = [] }
 
 // Goes on from the first `count` steps to the end of the route, or else as far as the puppet can.
-pub fn plan(run: Rehearsal, count: Size) -> List<Step> {
+pub fn plan(run: Rehearsal, count: Size) -> Plan {
   course = Course(run)
-  with_breaks(course, run.states[count], easiest_moves(course, count))
+  moves = easiest_moves(course, count)
+  Plan { ..moves, steps: with_breaks(course, run.states[count], moves.steps) }
 }
 
 // Whether planning the whole walk afresh gets further than it does now, by a pace or by a scene.
 pub fn gets_further_afresh(run: Rehearsal) -> Bool {
-  moves = easiest_moves(Course(run), 0)
+  moves = easiest_moves(Course(run), 0).steps
   scenes_left = run.scenes.size - moves.count(move => move is :play(_))
   (moves.count(move => move is :pace), -scenes_left)
     > (run.last_state().paces, -run.scenes_ahead(run.show.steps.size).size)
@@ -30,8 +35,12 @@ fn Course.new(run: Rehearsal) -> Course {
   Course { run, stretches, stamina }
 }
 
+fn Course.stretch_at(self, shape: Shape, position: Meters) -> Hazard? {
+  stretch_at(shape, position, @stretches, @run.show.settings.margin)
+}
+
 fn Course.may_stop(self, shape: Shape, position: Meters) -> Bool {
-  stretch_at(shape, position, @stretches, @run.show.settings.margin) is none
+  @stretch_at(shape, position) is none
 }
 
 fn Course.has_room(self, shape: Shape, from: Meters, to: Meters) -> Bool {
@@ -56,7 +65,7 @@ fn Way.is_easier(self, other: Way?) -> Bool {
 type Stage { arrival: Step?, position: Meters, ways: List<Way?> }
 
 // The paces, changes and scenes that cost the least effort, and of those the least time.
-fn easiest_moves(course: Course, count: Size) -> List<Step> {
+fn easiest_moves(course: Course, count: Size) -> Plan {
   run = course.run
   scenes = run.scenes_ahead(count)
   var stages = List<Stage>(), stage = first_stage(course, run.states[count]), played: Size = 0
@@ -64,7 +73,7 @@ fn easiest_moves(course: Course, count: Size) -> List<Step> {
     is_scene_due = scenes.get(played) is some(next) and next.position <= stage.position
     if stage.position >= run.length and not is_scene_due {
       stages.push(stage)
-      return trace_back(stages)
+      return Plan { steps: trace_back(stages), is_complete: true }
     }
 
     add_changes(edit stage.ways, course, stage.position)
@@ -79,8 +88,9 @@ fn easiest_moves(course: Course, count: Size) -> List<Step> {
     stage = next
   }
 
+  in_the_way = what_stops(stages, stage.arrival, course)
   back_out_of_stretch(edit stages, course)
-  trace_back(stages)
+  Plan { steps: trace_back(stages), in_the_way }
 }
 
 fn first_stage(course: Course, start: State) -> Stage {
@@ -90,6 +100,38 @@ fn first_stage(course: Course, start: State) -> Stage {
   var ways = List<Way?>.filled(show.poses.size, none)
   ways[start.pose] = Way { effort: 0, time: 0, came_from: start.pose, strength }
   Stage { arrival: none, position: start.position, ways }
+}
+
+// The scene or the obstacle that keeps every way from taking the next step, and then the stretch
+// that they're all stranded in. Either may be missing.
+fn what_stops(stages: [Stage], next: Step?, course: Course) -> List<Name> {
+  show = course.run.show
+  last = stages.last() else panic("the start is always reached")
+  poses = List.filled_by(show.poses.size, pose => pose)
+  arrived = poses.filter(pose => last.ways[pose] is not none)
+  var names = List<Name>()
+  if next is some(:play(id)) {
+    names.push(route.scene(show.streets, id).name)
+  } else if arrived.any(pose => last_obstacle(stages, course, pose) is not none) {
+    // A pose that clears the nearest obstacle can be stopped sooner by one beyond it, if it
+    // reaches further ahead. That one is then to blame.
+    hit = poses.filter_map(pose => last_obstacle(stages, course, pose))
+    if hit.max_by(hazard => hazard.start) is some(furthest) { names.push(furthest.name) }
+  }
+
+  stranding = arrived.filter_map(pose => course.stretch_at(show.poses[pose].shape, last.position))
+  if stranding.size == arrived.size { names.push(stranding[0].name) }
+  names
+}
+
+// What the pose would hit first in a pace from the furthest that it gets.
+fn last_obstacle(stages: [Stage], course: Course, pose: Size) -> Hazard? {
+  show = course.run.show
+  from = try stages.last_where(stage => stage.ways[pose] is not none)?.position
+  swept = Sweep { shape: show.poses[pose].shape, from, to: from + show.settings.pace }
+  course.run.hazards
+    .filter(hazard => is_hit(swept, hazard, show.settings.margin))
+    .min_by(hazard => hazard.start)
 }
 
 // A walk that can't finish has to end where the puppet may stop, unless it doesn't move at all.

@@ -1,4 +1,5 @@
 import random
+import unicode
 import ./app { App }
 import ./clearance { Limit }
 import ./example
@@ -11,7 +12,7 @@ import ./show { Pose, Settings, Team }
 
 fn planned(take show: Show) -> Rehearsal {
   run = Rehearsal(show)
-  Rehearsal(Show { ..run.show, steps: run.show.steps + plan(run, run.show.steps.size) })
+  Rehearsal(Show { ..run.show, steps: run.show.steps + plan(run, run.show.steps.size).steps })
 }
 
 test "it bows as late as it can, and rises as soon as it can" {
@@ -99,7 +100,7 @@ test "it plays a scene that's due here, but none that has been played or passed"
   expect planned(staged([waking()], "39")).show.steps == steps("100")
 
   // A cue that the plan replaces doesn't count.
-  expect plan(Rehearsal(staged([waking()], "38 b waking")), 39) == steps("waking u 62")
+  expect plan(Rehearsal(staged([waking()], "38 b waking")), 39).steps == steps("waking u 62")
 }
 
 test "it rests before a scene that takes all of a team's stamina, and doesn't pass a harder one" {
@@ -354,7 +355,10 @@ test "a plan that stops short blames the route only if no walk finishes" (world:
   for paces in 0..small_length {
     var app = App(world.show(paces))
     app.plan_rest()
-    if world.best_walk(paces).is_complete() { continue }
+    is_complete = world.best_walk(paces).is_complete()
+    expect (app.notice.starts_with("Planned") or app.notice.contains("already follows"))
+      == is_complete
+    if is_complete { continue }
     if not app.notice.contains("further back") {
       expect not can_finish
       continue
@@ -366,6 +370,22 @@ test "a plan that stops short blames the route only if no walk finishes" (world:
     app.plan_rest()
     expect progress(app.editor.run) > reached
   }
+}
+
+test "a plan that stops short names something on the map, unless a pace is too much effort" (
+  seed: u64,
+) {
+  var rng = random.new(seed)
+  town = samples.town(edit rng)
+  var app = App(town)
+  found = plan(app.editor.run, 0)
+  if found.is_complete { return }
+  is_too_hard = town.teams.all(team => team.stamina < town.poses[town.first_pose].effort)
+  expect is_too_hard or not found.in_the_way.is_empty()
+
+  app.plan_rest()
+  expect unicode.display_width(app.notice) <= 80
+  for name in found.in_the_way { expect app.notice.contains(name) }
 }
 
 test "after any start on any streets, a plan is only flagged for what's unmeasured" (seed: u64) {

@@ -198,7 +198,7 @@ fn expect_plain_sheet(show: Show) {
 
 fn planned(show: Show) -> Show {
   run = Rehearsal(show)
-  Show { ..show, steps: planner.plan(run, show.steps.size) }
+  Show { ..show, steps: planner.plan(run, show.steps.size).steps }
 }
 
 test "the printed sheet is the plain one, for careless walks and planned ones" (seed: u64) {

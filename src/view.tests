@@ -1,10 +1,12 @@
 import random
+import unicode
 import ./driver { Driver, backspace, commands, down, home, left, screen_after }
 import ./example
 import ./helpers {
-  crossing, finale, high_street, lane, long_puppet_in_alleys, staged, steps, stretch, waking, wire,
+  avenue, crossing, finale, high_street, lane, long_puppet_in_alleys, staged, steps, stretch,
+  waking, wire,
 }
-import ./route { Scene }
+import ./route { Obstacle, Scene }
 import ./samples
 import ./show { Show }
 
@@ -202,7 +204,8 @@ test "a key plans the rest of the walk, or says how far it got" {
 test "a tight corner is in the way, and a plan stops short of it" {
   var driver = Driver(long_puppet_in_alleys(""))
   expect driver.press("").contains("In the way: the corner, 3.00 m wide, 20.00 m ahead")
-  expect driver.press("a").contains("No walk that the crew can carry gets past Rope Alley 13.60 m.")
+  expect driver.press("a")
+    .contains("No walk that the crew can carry gets past Rope Alley 13.60 m (the corner).")
   expect driver.app.show().steps == steps("17")
 }
 
@@ -226,7 +229,44 @@ test "the advice and the plan tuck the puppet in for a tight corner" {
 
 test "a plan that's begun too late for a bow doesn't blame the route" {
   expect screen_after(lane([wire(8)], "6"), "a").lines().last()?.trim()
-    == "Plan from further back: it's too late to get past Lane 6.40 m."
+    == "Plan from further back: it's too late to get past Lane 6.40 m (wire)."
+}
+
+test "a plan that stops before a stretch or a scene names it" {
+  var driver = Driver(avenue(93.51))
+  expect last_line(driver.press("a"))
+    == "No walk that the crew can carry gets past High Street 20.00 m (avenue)."
+  expect last_line(driver.press(home)) == "NOT READY (140.00 m to go)"
+
+  driver = Driver(staged([waking()], "", [crossing()]))
+  expect last_line(driver.press("a")) == "No walk finishes. In the way: Waking, crossing."
+  expect last_line(driver.press(home)) == "NOT READY (60.00 m to go, 1 scene not played)"
+}
+
+test "a plan that reaches the finish, but can't play the scene there, says so" {
+  expect last_line(screen_after(staged([Scene { ..finale(), effort: 241 }], ""), "a"))
+    == "No walk that the crew can carry gets past High Street 80.00 m (Finale)."
+}
+
+test "a plan that's begun too late to bow for a scene says to go back" {
+  // A bow may stop at the finish, but an upright puppet is still in the gate.
+  var show = staged([Scene { ..finale(), pose: 1 }], "100", [stretch("gate", 76, 2.9)])
+  show.poses[0].shape.behind = 2
+  show.poses[1].shape.behind = 0
+  expect last_line(screen_after(show, "a")) == "Plan from further back. In the way: Finale, gate."
+}
+
+test "a plan blames the bridge that no pose clears, and not the wire just before it" {
+  bridge = Obstacle { ..wire(9, :headroom(4)), name: "bridge" }
+  expect last_line(screen_after(lane([wire(8), bridge], ""), "a")).ends_with("6.40 m (bridge).")
+}
+
+test "however long the names are, a plan's notice has what's in the way within 80 columns" {
+  var show = lane([Obstacle { ..wire(8), name: "大".repeat(each(1..60)) }], each("6", "9"))
+  show.streets[0].name = "Lane ".repeat(each(1, 20))
+  var app = App(show)
+  app.plan_rest()
+  expect unicode.display_width(app.notice) <= 80 and app.notice.contains("大")
 }
 
 test "a plan that changes nothing doesn't offer to take back the edit before it" {
