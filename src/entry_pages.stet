@@ -132,7 +132,7 @@ fn cells(show: Show, item: Item) -> (List<Text>, Style) {
     }
     :scene(street, index) => {
       scene = show.streets[street].scenes[index]
-      (["  {scene.name}", "{scene.at}", "", "scene, {show.poses[scene.pose].name}"], styles.scene)
+      (["  {scene.name}", "{scene.at}", "scene", "in {show.poses[scene.pose].name}"], styles.scene)
     }
     :pose(_) | :team(_) | :settings => {
       var texts = forms.values(show, item)

@@ -35,7 +35,7 @@ test "scenes are added, listed by their places, and undone" {
   expect driver.app.show() == staged([waking(), finale()], "", [wire(50)])
   expect driver.app.items() == [:street(0), :scene(0, 0), :overhead(0, 0), :scene(0, 1)]
   expect screen.lines()
-    .any(line => line.contains("Waking") and line.contains("30.00") and line.contains("scene, Bow"))
+    .any(line => line.contains("Waking") and line.contains("30.00") and line.contains("in Bow"))
   _ = driver.press("u")
   expect driver.app.show() == staged([waking()], "", [wire(50)])
 }

@@ -85,6 +85,12 @@ pub fn draw(edit frame: Frame, streets: [Street], selected: Size?) {
   projection.put(edit frame, corners[streets.size], "F", styles.good)
   projection.put(edit frame, corners[0], "S", styles.good)
 
+  for index, street in streets {
+    for scene in street.scenes {
+      projection.put(edit frame, corners[index].moved(street, scene.at.units), "★", styles.scene)
+    }
+  }
+
   // The unmeasured obstacles go on last, so that nothing is drawn over one.
   for is_last_layer in [false, true] {
     for index, street in streets {

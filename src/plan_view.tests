@@ -1,4 +1,4 @@
-import ./helpers { stretch, wire }
+import ./helpers { staged, stretch, waking, wire }
 
 test "a route that goes east and then north is drawn that way" {
   var frame = Frame.new((11, 5))
@@ -17,6 +17,12 @@ test "a stretch is drawn along its length, under what's in it" {
   obstacles = [wire(5), stretch("tunnel", 3, 4)]
   draw(edit frame, [Street { name: "Quay", length: 10, width: 8, obstacles }], none)
   expect frame.text().trim() == "S░░nnonn░░F"
+}
+
+test "a scene is drawn at its place" {
+  var frame = Frame.new((10, 3))
+  draw(edit frame, staged([waking()], "").streets, none)
+  expect frame.text().trim() == "S░░★░░░░F"
 }
 
 test "any route can be drawn at any size" (streets: List<Street>, columns: u8, rows: u8) {

@@ -79,6 +79,7 @@ fn street_scene(editor: Editor) {
   flags = editor.flags()
   ui.column(height: :fixed(2), () => look_ahead(editor))
   if editor.run.hazards.any(hazard => hazard.limit is :no_stopping) { next_stretch(editor) }
+  if not editor.run.scenes.is_empty() { next_scene(editor) }
   ui.canvas(
     (edit frame) => side_view.draw(edit frame, editor.run, editor.state(), not flags.is_empty())
   )
@@ -108,6 +109,12 @@ fn how_far(editor: Editor, position: Meters) -> Text {
 fn next_stretch(editor: Editor) {
   stretch = advice.next_stretch(editor.run, editor.state()) else return ui.label("")
   next_line("No stopping: {stretch.name}", how_far(editor, stretch.start))
+}
+
+fn next_scene(editor: Editor) {
+  next = editor.run.scenes_ahead(editor.cursor).first() else return ui.label("")
+  pose = editor.run.show.poses[next.scene.pose].name
+  next_line("Next scene: {next.scene.name}, in {pose}", how_far(editor, next.position))
 }
 
 // A long name is cut short, so that the distance stays in sight at 80 columns.

@@ -59,6 +59,12 @@ pub fn draw(edit frame: Frame, run: Rehearsal, state: State, is_flagged: Bool) {
   frame.put(camera.column(start), camera.ground, "┨ Finish", styles.good)
   style = if is_flagged { styles.bad } else { Style { color: :magenta, bold: true } }
   draw_puppet(edit frame, camera, shape, state.paces, style)
+
+  // These are in front of the puppet too, since it stands right on one to play it.
+  for each in run.scenes {
+    frame.put(camera.column(each.position), camera.ground - 1, "★ {each.scene.name}", styles.scene)
+  }
+
   for hazard in run.hazards {
     if is_in_front(hazard, shape, margin) {
       draw_obstacle(edit frame, camera, hazard, shape, margin)

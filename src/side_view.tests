@@ -1,5 +1,5 @@
 import ./example
-import ./helpers { crossing, high_street, steps, wire }
+import ./helpers { crossing, high_street, staged, steps, waking, wire }
 import ./show { Show }
 
 fn picture(take show: Show, size: (Int, Int)) -> Text {
@@ -31,6 +31,11 @@ test "the puppet never hides a low wire or its label, and the label never hides 
 test "a stretch is drawn on the road, with its name" {
   lines = picture(high_street([crossing()], "20"), (78, 9)).lines().map(line => "{line}")
   expect lines[6].contains("crossing, no stopping") and lines[7].count("╳") == 26
+}
+
+test "a scene is drawn with its name, even while the puppet stands on it" {
+  drawn = picture(staged([waking()], each("20", "37", "38 b waking")), (78, 7))
+  expect drawn.contains("★ Waking") and drawn.contains("(ö)")
 }
 
 test "any puppet can be drawn at any size" (shape: Shape, columns: u8, rows: u8) {

@@ -194,6 +194,17 @@ test "the screen has the next stretch until it's left behind, and how soon to bo
   expect screen_after(high_street(obstacles, "40"), "").contains("…, 38.00 m ahead")
 }
 
+test "the screen has the next scene until it's played or passed" {
+  (walk, expected) = each(
+    ("", "Waking, in Bow, 30.00 m ahead"),
+    ("38", "Waking, in Bow, here"),
+    ("38 b waking", "Finale, in Sideways, 49.60 m ahead"),
+    ("39", "Finale, in Sideways, 48.80 m ahead"),
+  )
+  expect screen_after(staged([finale(), waking()], walk), "").contains("Next scene: {expected}")
+  expect not screen_after(staged([waking()], "39"), "").contains("Next scene")
+}
+
 test "a key plans the rest of the walk, or says how far it got" {
   var driver = Driver(lane([wire(8)], "20"))
   expect driver.press("{home}  a").contains("Planned to the end")
