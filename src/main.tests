@@ -6,7 +6,7 @@ import server/scenarios {
   HostProcess, becomes_true, main_host, read_file, run_command, start_command, write_file,
 }
 import ./driver { Driver, backspace, commands }
-import ./helpers { lane, wire }
+import ./helpers { finale, lane, staged, waking, wire }
 import ./rehearsal { Rehearsal }
 import ./sheet
 
@@ -68,6 +68,26 @@ test "work is saved as it goes, so a kill doesn't lose it" with scenarios {
 fn expect_saved(show: Show) {
   expect read_file("parade/show.json") == storage.encode(show)
   expect saved_sheet() == sheet.text(Rehearsal(show))
+}
+
+test "scenes are entered and planned, and are the same after quitting and opening the show again"
+    with scenarios {
+  scenarios.run(main, autostart: false, () => {
+    first = start("parade")
+    press(first, "\tsHigh Street\r80\r9\re\r", "Map: 80.00 m")
+    press(first, "pWaking\r30\rBow\r100\r20\rpFinale\r80\rSideways\r60\r0\r", "2 scenes not played")
+    press(first, "\x1b[Za", "Planned to the end")
+    first.type_text("q")
+    expect first.wait_for_exit(2s) == 0
+    planned = staged([waking(), finale()], "38 b waking u 62 s finale")
+    expect_saved(planned)
+
+    second = start("parade")
+    press(second, "\x1b[Z", "+ scenes 2:40.0 = 5:29.0")
+    second.type_text("q")
+    expect second.wait_for_exit(2s) == 0 and saved_sheet().starts_with("CUE SHEET: READY\n")
+    expect_saved(planned)
+  })
 }
 
 // A driver is given the same keys, to say what the show should be.

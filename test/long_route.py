@@ -1,5 +1,6 @@
 #!/usr/bin/env python3
 # Plans a route as long as a marathon in the built program, edits it, and checks the sheet's sums.
+# Each street has a scene, and a tunnel that the puppet has to bow before.
 import fcntl, json, os, pty, re, select, struct, subprocess, termios, time
 
 street = {"length": 105, "width": 9, "obstacles": [
@@ -7,13 +8,18 @@ street = {"length": 105, "width": 9, "obstacles": [
     {"name": "cable", "at": 30, "length": 0, "limit": {"headroom": 9}},
     {"name": "gate", "at": 50, "length": 3, "limit": {"gap": 3}},
     {"name": "bridge", "at": 80, "length": 8, "limit": {"headroom": 5.8}},
+    {"name": "tunnel", "at": 76, "length": 16, "limit": "no_stopping"},
 ]}
+scene = {"name": "Greeting", "at": 65, "pose": 3, "time": 45.3, "effort": 150}
 poses = [("Upright", 7.5, 4, 1, 2), ("Bow", 5.2, 4, 3.5, 6), ("Sideways", 7.5, 2, 2, 4)]
 poses += [(f"Wave {n}", 8 + n, 5, 1, 3) for n in range(6)]
 os.mkdir("parade")
 with open("parade/show.json", "w") as file:
     json.dump({
-        "streets": [dict(street, name=f"Street {n}", heading="en"[n % 2]) for n in range(400)],
+        "streets": [
+            dict(street, name=f"Street {n}", heading="en"[n % 2], scenes=[dict(scene, id=n)])
+            for n in range(400)
+        ],
         "poses": [
             {"name": name, "effort": effort, "pace_time": 1.7, "change_time": 6.1,
              "shape": {"height": height, "width": width, "ahead": ahead, "behind": 1}}
@@ -58,7 +64,8 @@ with open("parade/show.json") as file:
 
 assert sheet.startswith("CUE SHEET: READY\n")
 assert sheet.count("BEGIN Bow") == sheet.count("END Bow") == 800
-tenths = {"pace": 17, "change": 61, "rest": 300, "hand_over": 200}
+assert sheet.count("PLAY Greeting") == 400
+tenths = {"pace": 17, "change": 61, "rest": 300, "hand_over": 200, "play": 453}
 total = sum(tenths[step if isinstance(step, str) else next(iter(step))] for step in steps)
 clock = "0:00.0"
 for start, end in re.findall(r"^ *\d+ +(\d+:\S+) +(\d+:\S+)", sheet, re.MULTILINE):
