@@ -190,9 +190,7 @@ pub fn App.delete_selected(edit self) {
 
   // A scene that goes takes its own cues, and no other steps.
   claim if (old self).page is :map {
-    @editor.run.show
-        == Show { ..before, streets: @editor.run.show.streets, steps: @editor.run.show.steps }
-      and @editor.run.show.steps == before.steps.filter(step => step.fits(@editor.run.show.streets))
+    before.is_remapped_to(@editor.run.show)
   } else {
     has_same_walk(before, @editor.run.show)
   }
@@ -202,7 +200,15 @@ pub fn App.delete_selected(edit self) {
   // The sheet's BEGIN and END go by the usual pose, so no other may take its place.
   claim @editor.run.show.poses[0] == (old @editor.run.show).poses[0]
 
+  prove before.steps.filter(step => step.fits(before.streets)) == before.steps
+  prove before.is_remapped_to(before)
   item = @selected() else return
+  prove if @page is :map {
+    item is not :pose(_) | :team(_)
+  } else {
+    item is :pose(_) | :team(_) | :settings
+  }
+
   if item == :pose(usual_pose) {
     return @notice.add("That's the usual pose, so edit it instead.")
   }

@@ -24,6 +24,8 @@ pub data Form { item: Item, is_new: Bool, fields: List<Field>, error: Text = "" 
 
 // Each scene goes among its street's obstacles, by its place.
 pub fn map_items(show: Show) -> List<Item> {
+  claim every item in result { item is not :pose(_) | :team(_) }
+
   var items = List<Item>()
   for index, street in show.streets {
     items.push(:street(index))
@@ -325,6 +327,8 @@ fn Form.settings(self) -> Settings {
 // Returns the show without the item, or none if the walk, a scene or the sheet needs it. A street
 // takes all that's on it, and a scene its cues.
 pub fn delete(show: Show, item: Item) -> Show? {
+  claim if item is not :pose(_) | :team(_) and result is some(fewer) { show.is_remapped_to(fewer) }
+
   var streets = copy show.streets
   match item {
     :street(index) => _ = streets.remove(index)

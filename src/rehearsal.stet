@@ -218,19 +218,43 @@ pub fn Rehearsal.new(take show: Show) -> Rehearsal {
   }
 
   scenes = route.stagings(show.streets)
-  played = played_scenes(show.steps, flags)
-  unplayed = scenes.filter(each => not played.has(each.scene.id))
+  unplayed = unplayed_scenes(show, scenes, flags)
   Rehearsal { show, hazards, length, states, flags, scenes, unplayed }
 }
 
-// The ids of the scenes that have a cue where they're due.
-fn played_scenes(steps: [Step], flags: [List<Flag>]) -> Set<Size> {
-  var ids = Set<Size>()
-  for index, step in steps {
-    if step is :play(id) and not flags[index].has(:wrong_place) { _ = ids.add(id) }
+fn unplayed_scenes(show: Show, scenes: [Staging], flags: [List<Flag>]) -> List<Staging> {
+  proved require route.has_each_once(show.streets, scenes) and flags.size == show.steps.size
+  proved require every index, found in flags {
+    found.has(:wrong_place) == rules.is_in_wrong_place(show, index)
   }
 
-  ids
+  claim result == scenes.filter(each => not rules.is_played(show, each.scene.id))
+  claim result.size == rules.unplayed_count(show)
+
+  var played = Set<Size>()
+  for index, step in show.steps {
+    invariant every id: Size {
+      played.has(id) == any at in 0..index {
+        show.steps[at] == :play(id) and not rules.is_in_wrong_place(show, at)
+      }
+    }
+
+    if step is :play(id) and not flags[index].has(:wrong_place) { _ = played.add(id) }
+  }
+
+  prove every id: Size { played.has(id) == rules.is_played(show, id) }
+  prove scenes.count(each => not played.has(each.scene.id))
+    == show.streets.sum(street => street.scenes.count(each => not played.has(each.id)))
+  prove every street in show.streets {
+    street.scenes.count(each => not played.has(each.id))
+      == street.scenes.count(each => not rules.is_played(show, each.id))
+  }
+
+  prove show.streets.sum(street => street.scenes.count(each => not played.has(each.id)))
+    == rules.unplayed_count(show)
+  prove scenes.filter(each => not played.has(each.scene.id)).size
+    == scenes.count(each => not played.has(each.scene.id))
+  scenes.filter(each => not played.has(each.scene.id))
 }
 
 pub fn Rehearsal.last_state(self) -> State { @states[@show.steps.size] }
@@ -296,6 +320,18 @@ pub proof fn flags_follow_the_map(run: Rehearsal, index: Size) {
 
   if run.flags[index].first_where(flag => flag is :hazard(_)) is some(:hazard(at)) {
     flag_means_too_close(run, index, at)
+  } else {
+    prove every at, hazard in run.hazards {
+      not if hazard.is_corner and hazard.limit is :gap(room) {
+        rules.is_too_big(run.show, index, hazard.start.units, room.units)
+      } else {
+        rules.is_too_close(run.show, index, hazard.start.units, hazard.end.units, hazard.limit)
+      }
+    } by {
+      flag_means_too_close(run, index, at)
+    }
+
+    prove rules.is_clear(run.show, index)
   }
 }
 
@@ -332,8 +368,16 @@ pub fn Rehearsal.repeats_a_name(self) -> Bool {
 }
 
 fn has_repeat(names: [Name]) -> Bool {
+  claim result == any at, name in names {
+    any earlier in 0..at { name_key(names[earlier]) == name_key(name) }
+  }
+
   var keys = Set<Text>()
-  for name in names {
+  for at, name in names {
+    invariant every key: Text {
+      keys.has(key) == any earlier in 0..at { name_key(names[earlier]) == key }
+    }
+
     if not keys.add(name_key(name)) { return true }
   }
 

@@ -90,13 +90,21 @@ pub spec fn is_staged(streets: [Street], stagings: [Staging]) -> Bool {
     and every index in 1..stagings.size { stagings[index - 1].position <= stagings[index].position }
 }
 
+// Whether there are as many stagings as scenes on the map, whichever of them are left out.
+pub spec fn has_each_once(streets: [Street], stagings: [Staging]) -> Bool {
+  every left_out: Set<Size> {
+    stagings.count(staging => not left_out.has(staging.scene.id))
+      == streets.sum(street => street.scenes.count(each => not left_out.has(each.id)))
+  }
+}
+
 spec fn is_staging_of(staging: Staging, staged: Scene, street_start: Int) -> Bool {
   staging.scene == staged and staging.position.units == street_start + staged.at.units
 }
 
 // The scenes in route order. Those at one place are in the order that they were entered.
 pub fn stagings(streets: [Street]) -> List<Staging> {
-  claim is_staged(streets, result)
+  claim is_staged(streets, result) and has_each_once(streets, result)
 
   var found = List<Staging>(), start: Meters = 0
   for street in streets {

@@ -319,16 +319,20 @@ pub spec fn never_blocks_a_stretch(show: Show) -> Bool {
   }
 }
 
-// Whether each scene on the director's map is played in its pose, less than a pace past its place.
+// Whether the scene is played in its pose, at its place or less than a pace past it.
+spec fn is_played_as_written(show: Show, scene: Scene, street_start: Int) -> Bool {
+  place = street_start + scene.at.units
+  any index, step in show.steps {
+    step == :play(scene.id)
+      and pose_after(show, index) == scene.pose
+      and place <= position_after(show, index) < place + show.settings.pace.units
+  }
+}
+
 pub spec fn plays_every_scene(show: Show) -> Bool {
   every at, street in show.streets {
     every scene in street.scenes {
-      place = start_of(show.streets, at) + scene.at.units
-      any index, step in show.steps {
-        step == :play(scene.id)
-          and pose_after(show, index) == scene.pose
-          and place <= position_after(show, index) < place + show.settings.pace.units
-      }
+      is_played_as_written(show, scene, start_of(show.streets, at))
     }
   }
 }
@@ -383,6 +387,36 @@ pub proof fn ready_is_safe(show: Show) {
   }
 }
 
+proof fn ready_plays_scene(show: Show, at: Int, number: Int) {
+  require is_ready(show) and 0 <= at < show.streets.size
+  require 0 <= number < show.streets[at].scenes.size
+  claim is_played_as_written(show, show.streets[at].scenes[number], start_of(show.streets, at))
+
+  spec scene = show.streets[at].scenes[number]
+  prove route.find_scene(show.streets, scene.id) is some((street, index))
+    and street == at
+    and index == number
+  prove scene_with(show.streets, scene.id) == scene
+  prove place_of(show.streets, scene.id) == start_of(show.streets, at) + scene.at.units
+  prove show.streets[at].scenes.count(each => not is_played(show, each.id)) == 0
+  prove is_played(show, scene.id)
+  prove every index, step in show.steps {
+    if step == :play(scene.id) { pose_after(show, index) == scene.pose }
+  } by {
+    prove not is_flagged(show, index)
+  }
+}
+
 pub proof fn ready_stops_where_it_should(show: Show) {
   claim if is_ready(show) { plays_every_scene(show) and never_blocks_a_stretch(show) }
+
+  if is_ready(show) {
+    prove every at, street in show.streets {
+      every number, scene in street.scenes {
+        is_played_as_written(show, scene, start_of(show.streets, at))
+      }
+    } by {
+      ready_plays_scene(show, at, number)
+    }
+  }
 }

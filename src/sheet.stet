@@ -109,10 +109,13 @@ pub fn verdict(run: Rehearsal) -> Text {
     reasons.push(unmeasured.with_noun("height", "heights") + " unmeasured")
   }
 
+  prove reasons.join(", ") == wording.walk_reasons(run.show)
   if not run.unplayed.is_empty() {
     reasons.push(run.unplayed.size.with_noun("scene", "scenes") + " not played")
   }
 
+  prove reasons.join(", ")
+    == wording.listed(wording.walk_reasons(run.show), wording.scene_reason(run.show))
   if run.repeats_a_name() { reasons.push("names repeated") }
   "NOT READY ({reasons.join(", ")})"
 }
@@ -215,7 +218,13 @@ fn warnings(run: Rehearsal, cue: Cue) -> Text {
   claim result == wording.warnings(run, cue)
 
   var output = ""
-  for flag in cue.flags { output.add("     {warning(run, cue.first, flag)}\n") }
+  for at, flag in cue.flags {
+    invariant output
+      == cue.flags[..at].flat_map(each => "     " + wording.warning(run, cue.first, each) + "\n")
+
+    output.add("     {warning(run, cue.first, flag)}\n")
+  }
+
   output
 }
 

@@ -85,8 +85,17 @@ pub fn Show.new() -> Show {
   }
 }
 
+// Whether the other show only differs in its map, and in lacking the cues of scenes that have gone.
+pub spec fn Show.is_remapped_to(self, other: Show) -> Bool {
+  other.steps == @steps.filter(step => step.fits(other.streets))
+    and (other.poses, other.teams, other.settings) == (@poses, @teams, @settings)
+    and (other.first_pose, other.first_team) == (@first_pose, @first_team)
+}
+
 // The show on another map. It loses the cues of any scenes that aren't on that one.
 pub fn Show.with_streets(self, take streets: List<Street>) -> Show {
+  claim result.streets == old streets and @is_remapped_to(result)
+
   steps = @steps.filter(step => step.fits(streets))
   Show { ..self, streets, steps }
 }

@@ -16,7 +16,7 @@ spec fn counted(count: Int, one: [u8], many: [u8]) -> [u8] {
 }
 
 // Joins two parts of a list, either of which may be empty.
-spec fn listed(first: [u8], second: [u8]) -> [u8] {
+pub spec fn listed(first: [u8], second: [u8]) -> [u8] {
   if first.size > 0 and second.size > 0 { first + ", " + second } else { first + second }
 }
 
@@ -24,8 +24,8 @@ pub spec fn flagged_count(show: Show) -> Int {
   range_list(0, show.steps.size).count(index => is_flagged(show, index))
 }
 
-pub spec fn verdict(show: Show) -> [u8] {
-  if is_ready(show) { return "READY" }
+// The verdict's first three reasons.
+pub spec fn walk_reasons(show: Show) -> [u8] {
   left = route_end(show) - position_after(show, show.steps.size)
   distance: [u8] = if show.streets.size == 0 {
     "no streets"
@@ -44,15 +44,18 @@ pub spec fn verdict(show: Show) -> [u8] {
     ""
   }
 
-  unplayed = rules.unplayed_count(show)
-  scenes: [u8] = if unplayed > 0 {
-    counted(unplayed, "scene", "scenes") + " not played"
-  } else {
-    ""
-  }
+  listed(listed(distance, flags), heights)
+}
 
+pub spec fn scene_reason(show: Show) -> [u8] {
+  unplayed = rules.unplayed_count(show)
+  if unplayed > 0 { counted(unplayed, "scene", "scenes") + " not played" } else { "" }
+}
+
+pub spec fn verdict(show: Show) -> [u8] {
+  if is_ready(show) { return "READY" }
   names: [u8] = if rules.repeats_a_name(show) { "names repeated" } else { "" }
-  "NOT READY (" + listed(listed(listed(listed(distance, flags), heights), scenes), names) + ")"
+  "NOT READY (" + listed(listed(walk_reasons(show), scene_reason(show)), names) + ")"
 }
 
 pub spec fn totals(show: Show) -> [u8] {
