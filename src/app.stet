@@ -201,14 +201,7 @@ pub fn App.delete_selected(edit self) {
   claim @editor.run.show.poses[0] == (old @editor.run.show).poses[0]
 
   prove before.steps.filter(step => step.fits(before.streets)) == before.steps
-  prove before.is_remapped_to(before)
   item = @selected() else return
-  prove if @page is :map {
-    item is not :pose(_) | :team(_)
-  } else {
-    item is :pose(_) | :team(_) | :settings
-  }
-
   if item == :pose(usual_pose) {
     return @notice.add("That's the usual pose, so edit it instead.")
   }

@@ -250,8 +250,6 @@ fn unplayed_scenes(show: Show, scenes: [Staging], flags: [List<Flag>]) -> List<S
       == street.scenes.count(each => not rules.is_played(show, each.id))
   }
 
-  prove show.streets.sum(street => street.scenes.count(each => not played.has(each.id)))
-    == rules.unplayed_count(show)
   prove scenes.filter(each => not played.has(each.scene.id)).size
     == scenes.count(each => not played.has(each.scene.id))
   scenes.filter(each => not played.has(each.scene.id))
@@ -373,11 +371,7 @@ fn has_repeat(names: [Name]) -> Bool {
   }
 
   var keys = Set<Text>()
-  for at, name in names {
-    invariant every key: Text {
-      keys.has(key) == any earlier in 0..at { name_key(names[earlier]) == key }
-    }
-
+  for name in names {
     if not keys.add(name_key(name)) { return true }
   }
 

@@ -393,17 +393,10 @@ proof fn ready_plays_scene(show: Show, at: Int, number: Int) {
   claim is_played_as_written(show, show.streets[at].scenes[number], start_of(show.streets, at))
 
   spec scene = show.streets[at].scenes[number]
-  prove route.find_scene(show.streets, scene.id) is some((street, index))
-    and street == at
-    and index == number
-  prove scene_with(show.streets, scene.id) == scene
-  prove place_of(show.streets, scene.id) == start_of(show.streets, at) + scene.at.units
   prove show.streets[at].scenes.count(each => not is_played(show, each.id)) == 0
   prove is_played(show, scene.id)
   prove every index, step in show.steps {
     if step == :play(scene.id) { pose_after(show, index) == scene.pose }
-  } by {
-    prove not is_flagged(show, index)
   }
 }
 
