@@ -184,10 +184,13 @@ pub fn expect_edit(edit driver: Driver, selected: Size, cells: [Text]) {
   var expected = copy before
   expected[selected].cells = cells
   if before[selected].kind is :pose {
+    renamed = before[..selected].count(row => row.kind is :pose)
+    scenes = driver.app.show().streets.flat_map(street => street.scenes.sorted_by(each => each.at))
+    var listed = 0
     for edit row in expected {
-      if row.kind is :scene and row.cells[2] == before[selected].cells[0] {
-        row.cells[2] = cells[0]
-      }
+      if row.kind is not :scene { continue }
+      if scenes[listed].pose == renamed { row.cells[2] = cells[0] }
+      listed += 1
     }
   }
 
