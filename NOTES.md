@@ -18,6 +18,8 @@
 
 ## Other rules
 - The safety margin is kept above, on each side, ahead and behind. It's at least 0.01 m. Exactly the margin counts as clear.
+- On Map, a scene is listed among its street's obstacles by its place. Its pose is typed by name, in any capitals.
+- A verdict that's too long for one row of the screen takes two.
 - In the side view, a wire that's too low for the puppet is drawn in front of it, with its label.
 - If a step has more warnings than fit on the Rehearse page, the list ends in "…". The sheet has them all.
 - A step that hits something or overtires the carriers is taken and flagged, not refused.

@@ -24,7 +24,7 @@ In the example, press `a` to plan the walk, and Shift-Tab to read the sheet:
 Give the bunting a height of 9 on the Map page, and the sheet says READY.
 
 ## Keys
-Tab and Shift-Tab turn the pages, `u` undoes, and `q` quits. Each page lists its own keys. Enter your streets, wires and narrow gaps on **Map**, and replace the sample figures on **Puppet**, **Crew** and **Settings** with your own. Then, on **Rehearse**:
+Tab and Shift-Tab turn the pages, `u` undoes, and `q` quits. Each page lists its own keys. Enter your streets, wires, narrow gaps, stretches and scenes on **Map**, and replace the sample figures on **Puppet**, **Crew** and **Settings** with your own. Then, on **Rehearse**:
 
 | Key | What it does |
 |-|-|
@@ -32,11 +32,26 @@ Tab and Shift-Tab turn the pages, `u` undoes, and `q` quits. Each page lists its
 | 1 to 9, or ↑ ↓ and Enter | Changes pose. The list says how soon each has to begin |
 | `r` | Rests |
 | `c` | Hands over to the other team that has the most strength left |
+| `p` | Plays the first scene that's due here and has no cue here yet |
 | Backspace | Erases the last step |
 | `a` | Plans the rest of the walk from here, replacing what was there |
 | ←, `[`, `]`, Home, End | Moves through the walk by a step, by a cue or to either end. New steps go in there |
 | `f` | Goes to the next flagged step |
 | `x` | Cuts off the rest of the walk |
+
+## Scenes and no-stopping stretches
+On Map, `n` adds a stretch where the puppet mustn't stop, such as tram tracks or a tunnel. `p` adds a scene, with its place, the name of its pose, its time and its effort. Rehearse shows the next of each, with its distance. A scene is drawn as `★`, and a stretch as `n` from above and `╳` from the side.
+
+Every step but a pace is a stop, so it has to keep the margin from a stretch. A scene is due at the first pace at or past its place, and the sheet isn't READY until it's played there, in its pose.
+
+    !! NO STOPPING for crossing at High Street 21.25 m
+    !! WRONG POSE: Waking needs Bow
+    !! WRONG PLACE: Waking is at High Street 30.41 m
+    !! NOT PLAYED: Waking at High Street 30.00 m
+
+- `a` plays the scenes still ahead, and changes pose, rests and hands over before a stretch. If it can't finish, it says what's in the way.
+- A cue keeps its pace number. If you move a scene, erase its old cue and play it again, or plan from before both.
+- Deleting a scene, or its street, erases its cues. Any changes of pose that were made for it stay.
 
 ## Corners
 The map doesn't give a junction's true shape, so there's one cautious rule. There's a corner at the start of each street whose heading differs from that of the street before, by any angle. Its room is the width of the wider street. The puppet needs the diagonal of its footprint (its width, by its reach ahead plus behind), rounded up to a centimeter, plus twice the margin. A corner is checked in the same steps as a single wire would be, and the planner and the look-ahead treat it as an obstacle.
@@ -49,19 +64,21 @@ The map doesn't give a junction's true shape, so there's one cautious rule. Ther
 
 ## What's proved
 **The walk**
-- The sheet says READY only if the walk reaches the end, every height is measured, nobody is overtired, and at no point of any step does the puppet touch a wall or an obstacle on your map, or lack the room to turn at a corner. It does say READY if the walk reaches the end, every height is measured and no step is flagged.
-- A step is flagged exactly when it doesn't keep the margin from something on the map, is too big for a corner by the rule above, passes under something unmeasured, leaves the carrying team past its stamina, or is a pace from the route's end or beyond. A change of pose is checked as the larger of its two shapes in every direction.
+- The sheet says READY only if the walk reaches the end, every height is measured, nobody is overtired, and at no point of any step does the puppet touch a wall or an obstacle on your map, or lack the room to turn at a corner.
+- It says READY only if every scene on your map is played at its place and in its pose, no stop has any part of the puppet in a stretch, and no two poses or teams share a name.
+- It does say READY if the walk reaches the end, every height is measured, every scene is played, no name is repeated and no step is flagged.
+- A step is flagged exactly when it doesn't keep the margin from a wall or an obstacle, is too big for a corner by the rule above, passes under something unmeasured, is a stop within the margin of a stretch, plays a scene in another pose or where it isn't due, leaves the carrying team past its stamina, or is a pace from the route's end or beyond. A change of pose is checked as the larger of its two shapes in every direction.
 - The cues cover every step once, in order. Each has its own steps' flags, once each, and no others.
 
 **The sheet**
-- The verdict and its reasons, the four subtotals and their total, and the list of unmeasured heights are right, word for word.
-- So is every cell of the table: From and To are the exact sums of the steps up to there, Where names the street that the puppet is on, and What has the right team, pose and number of paces.
+- The verdict and its reasons, the subtotals and their total, scenes included, and the lists of unmeasured heights and of scenes not played are right, word for word.
+- So is every cell of the table: From and To are the exact sums of the steps up to there, Where names the street that the puppet is on, and What has the right team, pose, scene and number of paces.
 - A change says BEGIN or END only if it's into another pose, and a handover says HAND OVER only if it's to another team.
-- Each warning names the right obstacle or team. Its "by so many meters" is exactly what's missing to keep the margin, in every step that it's about.
+- Each warning names the right obstacle, stretch, scene or team. Its "by so many meters" is exactly what's missing to keep the margin, in every step that it's about.
 
 **Editing and saving**
 - The cues that the editor holds are always those of the show as it is now.
-- Inserting or erasing a step leaves every later step at its pace number. No form changes the steps, and deleting a pose or a team leaves the walk with the same ones. No deletion changes which pose is the usual one.
+- Inserting or erasing a step leaves every later step at its pace number. No form changes the steps, and deleting a pose or a team leaves the walk with the same ones. No deletion changes which pose is the usual one. A deletion on the map erases the cues of the scenes that have gone, and no other steps.
 - A form that's saved leaves its pose or team with a name that no other has, ignoring capitals.
 - No key changes the show without marking it as unsaved. Each autosave then writes the show and its sheet, or notes the failure. So does the save when you quit, which prints the show if it fails.
 - Nothing is saved until a lock has been taken, and any `show.json` in the folder has been read. The work then starts from just that show.
@@ -71,11 +88,12 @@ The proofs are about calls that return, so they don't rule out a panic, such as 
 ## What's only tested
 - Lining up the table's cells into lines of text, which also puts each cue's warnings under the right line. The whole printed sheet is compared with a plain version on generated shows, as is where one cue ends and the next begins.
 - That the lock and the saves are on the folder that was opened, that a save comes within a quarter of a second (even while keys wait) and after a signal, what's left after a crash or on a full disk, that the lock keeps a second copy out, and that a saved show reads back the same.
+- Which scene `p` plays, and the order of scenes that are at one place.
 - The screen, including its warnings and NOT SAVED, what a deletion does to the map, and undo.
 - That a form saves what's typed, where it was put, and changes nothing else. Every field of every form is typed into, and the whole show is compared with a plain list of its rows.
 - The look-ahead advice, which is compared with rehearsing the change at every pace.
-- The planner, which is compared with a plain search on small routes. Its steps are then checked like your own.
+- The planner and its notice. Plans are compared with a plain search on small routes with stretches and scenes. Their steps are then checked like your own.
 
-Ranges, and that a walk only uses poses and teams that exist, are checked at run time.
+Ranges, and that a walk only uses poses, teams and scenes that exist, are checked at run time.
 
 The puppet is treated as a box. NOTES.md has the finer rules.
