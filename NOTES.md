@@ -1,20 +1,20 @@
 # Notes
 
 ## Open questions
-- **May the puppet rest or change at the very start or finish, if that's in a stretch?** "The start and finish aren't stops" is taken to mean that a walk may begin or end in a stretch. A rest, change, handover or scene there is still a stop, and is flagged.
-- **Should a plan go on through a stretch that the puppet is already in, and can't leave?** It adds no steps, since each would take it further in. Nor does it enter a stretch at the finish if it can't play a scene that's due there.
+- **With a start time, may a part of the sum be rounded the other way, so that the sum adds up?** Paces of 1.5 s and a rest of 30.5 s, each taken to the nearest second, would read 0:02 + 0:31 = 0:32, which breaks rule 4. So the total goes to the nearest second, as the finish does, and so do the parts whenever they then add up to it. Otherwise as few of them as possible go the other way: those with the most tenths go up, and of two with the same, the earlier. That sheet reads 0:02 + 0:30 = 0:32.
 
 ## Rules that must always hold
 1. If the puppet would touch a wire or a wall, even in the middle of a pace, I'm told.
 2. While it changes pose, it's checked as the larger of the two shapes, taken measurement by measurement.
 3. An overhead obstacle that nobody has measured is always flagged, however low the puppet bows.
-4. The cue times add up exactly from the paces, changes, rests and scenes, with nothing left out or counted twice.
+4. The cue times add up exactly from the paces, changes, rests and scenes, with nothing left out or counted twice. In whole seconds too, the sum adds up as it's printed.
 5. If carriers are asked for more than they have left, I'm told.
 6. A cue sheet says "ready" only if the walk reaches the end with nothing flagged, on the map as it is now.
 7. What I've entered isn't lost. Shows that I've already saved still open, with all their steps.
 8. What I save in a form is what the walk is checked against, and nothing else in the show changes.
 9. A sheet never says READY if the puppet lacks the room to turn at a corner, and a corner with enough room is never flagged.
 10. A sheet never says READY unless every scene is played at its place and in its pose, and no stop is in a stretch.
+11. Setting or clearing the start time changes no step, plan, warning or verdict.
 
 ## Other rules
 - The safety margin is kept above, on each side, ahead and behind. It's at least 0.01 m. Exactly the margin counts as clear.
@@ -29,11 +29,12 @@
 - A pace costs the carrying team its pose's effort, and a change costs one pace of the harder pose. Rests and handovers cost nothing, in any pose.
 - A change of pose is made standing still, and takes the new pose's time. A handover has its own time, which is added up like a rest's.
 - A rest restores every team, and a pace restores the teams that aren't carrying, but never past fresh.
-- Every step but a pace is a stop. It's in a stretch if the puppet's box is within the margin of it, and a change is measured as the larger of its two shapes.
+- Every step but a pace is a stop. It's in a stretch if the puppet's box is within the margin of it, and a change is measured as the larger of its two shapes. A walk may start or finish in a stretch, but a stop there is still flagged.
 - A scene is due at the first pace number at or past its place. Scenes at one place go in the order that they were entered. One that has a cue at its pace counts as played, even in the wrong pose.
 - A scene costs the carrying team its effort. The other teams regain what a rest gives for each whole rest's time in it.
 - The planner plays the scenes still ahead, in route order, and never stops in a stretch. It finds a way to the end if there is one. It doesn't go back for a scene that has been passed.
 - The planner takes the least effort, then the least time for its paces and changes. It changes carriers or rests before a harder pose if it can, and doesn't look for the fewest breaks.
+- A plan adds no steps in a stretch that the puppet can't leave, and stays out of one at the finish if it can't play a scene there.
 - A plan that can't finish ends at the furthest pace where the puppet may stop, and no later than the pace of a scene that it can't play. Its notice names what's in the way, within 80 columns.
 - The advice looks one obstacle ahead. It counts down for a pose only if that pose can then walk up to the obstacle and into it, and says "too late" only if the change would have worked further back.
 - The advice never offers a change in a stretch, or at a corner that's too tight for the change, though not for either pose. A countdown runs on past either to the last pace that allows the change, and says "not yet" while the puppet is there.
@@ -45,6 +46,9 @@
 - The first pose is the usual one, whichever the walk starts in. The sheet's BEGIN and END go by it. It's marked "(usual)" or "(usual, starts)", and can be edited but never deleted.
 - A pose or a team that the walk uses can't be deleted, and nor can a scene's pose. A street can't be made too short for its obstacles, stretches and scenes, and deleting it deletes them.
 - Deleting a scene, or its street, erases that scene's cues and no other steps.
+- The start time is blank, or from 0:00 to 23:59:59, with one or two digits of hours, two of minutes and optionally two of seconds. Spaces around it are ignored, as in any field.
+- With a start time, each time of day is the start plus the exact time so far, to the nearest second, and a half goes up. So rounding never builds up, and a cue of less than a second may have the same From and To.
+- After 23:59:59 comes 00:00:00, with no mark for the new day. The sum is a length of time, so its minutes go on past 60, and past a day.
 - Lengths go up to 10,000 m in centimeters, times up to an hour in tenths of a second, a pose's effort up to 100, and stamina and a scene's effort up to 1,000,000. Anything finer or larger is refused, never rounded.
 - Undo takes back a run of new paces at once, or a run of erased ones. It lasts until the program ends, and there's no redo.
 - A change is saved within a quarter of a second of being made, even while more keys wait. If the last save fails, the show is printed and the exit code is 1.
