@@ -10,6 +10,9 @@ pub const left = "\x1b[D"
 pub const home = "\x1b[H"
 pub const backspace = "\x7f"
 
+// The keys that save a start time, from the Settings page.
+pub fn set_start_time(typed: Str) -> Text { "{"\r".repeat(7)}\x15{typed}\r" }
+
 // Some of these fill in a whole form, since single keys would seldom get through one.
 pub const commands = [
   " ",

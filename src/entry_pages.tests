@@ -1,11 +1,12 @@
 import random
-import ./driver { Driver, down, home, screen_after }
+import ./driver { Driver, down, home, screen_after, set_start_time }
 import ./example
 import ./helpers { crossing, finale, high_street, lane, staged, steps, stretch, waking, wire }
 import ./plain_forms { Kind, Row, expect_addition, expect_edit, questions, rows }
 import ./route { Scene }
 import ./samples
 import ./sheet
+import ./show { Settings }
 
 const clear = "\x15"
 const escape = "\x1b"
@@ -322,8 +323,34 @@ test "a team that's alone can't hand over" {
 }
 
 test "a longer pace is checked against the same map" {
-  screen = screen_after(lane([wire(8)], "8"), "\t\t\t\t\r{clear}1\r\r\r\r\r\r")
+  screen = screen_after(lane([wire(8)], "8"), "\t\t\t\t\r{clear}1\r\r\r\r\r\r\r")
   expect screen.contains("NOT READY (8.00 m to go, 2 steps flagged)")
+}
+
+fn shown_start_time(screen: Str) -> Text {
+  line = screen.lines().first_where(each => each.contains("Start time")) else panic("no field")
+  "{line.replace("│", "").replace("Start time", "").trim()}"
+}
+
+test "the start time is blank at first, is shown back in full, and is cleared and undone" {
+  var driver = Driver(high_street([], "100"))
+  expect shown_start_time(driver.press("\t\t\t\t")) == ""
+  expect shown_start_time(driver.press(set_start_time("9:05"))) == "09:05:00"
+  expect shown_start_time(driver.press(set_start_time(each("", " ")))) == ""
+  expect shown_start_time(driver.press("u")) == "09:05:00"
+  expect shown_start_time(driver.press("u")) == "" and driver.app.show() == high_street([], "100")
+}
+
+test "a start time that's refused keeps the form open there, and none of its fields is saved" {
+  typed = each("24:00", "14:60", "14:30:60", "14:5", "14", "14.30", "2pm", "-1:00", "14:30:00.5")
+  var driver = Driver(high_street([], "100"))
+  screen = driver.press("\t\t\t\t\r{clear}1{"\r".repeat(6)}{typed}\r")
+  expect screen.contains("Enter 0:00 to 23:59:59, such as 14:30, or leave it blank.")
+  expect driver.app.form is not none and driver.app.show() == high_street([], "100")
+
+  // What's typed next goes in Start time.
+  _ = driver.press("{clear}0:01\r")
+  expect driver.app.show().settings == Settings { pace: 1, start_time: 60 }
 }
 
 test "the selection follows an obstacle to its place along the street" {

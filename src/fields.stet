@@ -1,7 +1,9 @@
 // Reads what the director types into a form. Nothing is rounded, and ranges are checked here.
 import unicode
 import ./route { Heading }
-import ./units { Distance, Effort, Extent, Meters, Name, Period, Reserve, SceneEffort, Seconds }
+import ./units {
+  Distance, Effort, Extent, Meters, Name, Period, Reserve, SceneEffort, Seconds, TimeOfDay,
+}
 
 pub data Field { label: Text, value: Text = "", hint: Text = "" }
 
@@ -42,6 +44,28 @@ pub fn period(fields: [Field], index: Size) -> Period {
   }
 
   fail Invalid { field: index, message: "Enter 0.1 to 3600 seconds, with up to one decimal." }
+}
+
+pub fn time_of_day(fields: [Field], index: Size) -> TimeOfDay {
+  read_time_of_day(typed(fields, index)) else fail Invalid {
+    field: index,
+    message: "Enter 0:00 to 23:59:59, such as 14:30, or leave it blank.",
+  }
+}
+
+fn read_time_of_day(text: Str) -> TimeOfDay? {
+  (hours, some(rest)) = text.cut(':') else return none
+  (minutes, given_seconds) = rest.cut(':')
+  seconds = given_seconds else "00"
+  if hours.size > 2 or minutes.size != 2 or seconds.size != 2 { return none }
+  (try number_below(hours, 24)) * 3600
+    + (try number_below(minutes, 60)) * 60
+    + (try number_below(seconds, 60))
+}
+
+fn number_below(digits: Str, limit: Int) -> Int? {
+  number = try digits.parse_digits(10)
+  if number < limit { number } else { none }
 }
 
 pub fn effort(fields: [Field], index: Size) -> Effort {

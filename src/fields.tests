@@ -1,3 +1,5 @@
+import ./units
+
 fn one(value: Str) -> List<Field> { [Field { label: "Field", value }] }
 
 test "a measurement is read exactly" {
@@ -11,6 +13,42 @@ test "a measurement that's out of range, or would have to be rounded, is refused
   expect period(one(each("0", "1.25")), 0) fails Invalid { .. }
   expect effort(one(each("101", "1.5")), 0) fails Invalid { .. }
   expect reserve(one("0"), 0) fails Invalid { .. }
+}
+
+test "a time of day has one or two digits of hours, two of minutes, and maybe two of seconds" {
+  expect time_of_day(one(each("0:00", "00:00", "0:00:00")), 0) == 0
+  expect time_of_day(one(each("9:05", "09:05", " 9:05:00 ")), 0) == 9 * 3600 + 5 * 60
+  expect time_of_day(one("23:59:59"), 0) == 86_399
+}
+
+test "anything else isn't a time of day" {
+  text = each(
+    "",
+    ":",
+    ":30",
+    "14:",
+    "14:30:",
+    "14::00",
+    "14:30:5",
+    "014:30",
+    "14:030",
+    "14:30:000",
+    "14:30:00:00",
+    "+1:00",
+    "1:+5",
+    "1:05:-0",
+    "14: 5",
+    "14 :30",
+    "1_:00",
+    "a:00",
+    "٣:00",
+    "99:99",
+  )
+  expect time_of_day(one(text), 0) fails Invalid { .. }
+}
+
+test "every time of day reads back as it's shown" {
+  for time in 0..86_400 { expect time_of_day(one(units.watch(time)), 0) == time }
 }
 
 test "a name is trimmed, and can't be blank" {

@@ -4,7 +4,7 @@ import ./clearance { Limit, Shape }
 import ./fields { Field, Invalid }
 import ./route { Obstacle, Scene, Street }
 import ./show { Pose, Settings, Show, Team }
-import ./units { Name }
+import ./units { Name, watch }
 
 // A row on one of the pages, by its index. What's on a street has the street's index, and then its
 // own.
@@ -111,6 +111,7 @@ fn blank_fields(item: Item) -> List<Field> {
       Field { label: "Effort regained per rest" },
       Field { label: "Time for a handover (s)" },
       Field { label: "Regained per pace off duty" },
+      Field { label: "Start time", hint: "such as 14:30, or blank" },
     ]
   }
 }
@@ -156,6 +157,7 @@ pub fn values(show: Show, item: Item) -> List<Text> {
       "{show.settings.rest_recovery}",
       "{show.settings.handover_time}",
       "{show.settings.relief_recovery}",
+      if show.settings.start_time is some(time) { watch(time) } else { "" },
     ]
   }
 }
@@ -321,6 +323,7 @@ fn Form.settings(self) -> Settings {
     rest_recovery: fields.reserve(@fields, 3),
     handover_time: fields.period(@fields, 4),
     relief_recovery: fields.effort(@fields, 5),
+    start_time: if fields.is_blank(@fields, 6) { none } else { fields.time_of_day(@fields, 6) },
   }
 }
 

@@ -93,6 +93,7 @@ test "each setting goes where its label says" {
     ("Effort regained per rest", "4"),
     ("Time for a handover (s)", "5"),
     ("Regained per pace off duty", "6"),
+    ("Start time", "0:07"),
   ])
 
   expect form.apply(Show.new()).settings == Settings {
@@ -102,6 +103,7 @@ test "each setting goes where its label says" {
     rest_recovery: 4,
     handover_time: 5,
     relief_recovery: 6,
+    start_time: 7 * 60,
   }
 }
 

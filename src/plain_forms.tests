@@ -70,6 +70,7 @@ pub fn questions(kind: Kind, show: Show) -> List<Question> {
       ask("Effort regained per rest", ["1", "1000000"]),
       ask("Time for a handover (s)", ["0.2", "3600.0"]),
       ask("Regained per pace off duty", ["0", "100"]),
+      ask("Start time", ["00:00:00", "09:05:07", "", "23:59:59"]),
     ]
   }
 }
@@ -125,10 +126,18 @@ pub fn rows(show: Show) -> List<Row> {
       "{settings.rest_recovery}",
       "{settings.handover_time}",
       "{settings.relief_recovery}",
+      start_time(show),
     ],
   })
 
   found
+}
+
+fn start_time(show: Show) -> Text {
+  seconds = show.settings.start_time else return ""
+  [seconds / 3600, seconds % 3600 / 60, seconds % 60]
+    .map(part => "{part / 10}{part % 10}")
+    .join(":")
 }
 
 fn Row.is_on_street(self) -> Bool { @kind is :overhead | :gap | :stretch | :scene }

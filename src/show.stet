@@ -2,7 +2,7 @@
 import json { Json }
 import ./clearance { Shape }
 import ./route { Scene, Street, find_scene }
-import ./units { Effort, Extent, Name, Period, Reserve }
+import ./units { Effort, Extent, Name, Period, Reserve, TimeOfDay }
 
 // `effort` is the cost of one pace, and `change_time` is how long it takes to get into the pose.
 pub data Pose { name: Name, shape: Shape, effort: Effort, pace_time: Period, change_time: Period }
@@ -23,6 +23,8 @@ pub data Settings {
   handover_time: Period = 20,
   // What a team gets back in each pace that another team carries.
   relief_recovery: Effort = 1,
+  // When the walk begins. It only changes how times are written.
+  start_time: TimeOfDay? = none,
 }
 
 // `change` and `hand_over` hold the index of the new pose or team, and `play` a scene's id. Only a

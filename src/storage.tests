@@ -70,6 +70,18 @@ test "a saved show whose poses or teams share a name still opens, with all its s
   expect found.teams.map(team => "{team.name}") == ["Reds", "REDS"]
 }
 
+test "a show that was saved before there were start times opens with none" {
+  settings = `
+    "settings": {"pace": 0.70, "margin": 0.25, "rest_time": 30.0, "rest_recovery": 40,
+      "handover_time": 20.0, "relief_recovery": 1},
+    "steps"
+    `
+  io.make_folders("parade")
+  io.save("parade/show.json", earlier_show.replace(`"steps"`, settings))
+  found = load("parade") else panic("the show was lost")
+  expect found.settings == Settings { pace: 0.7, start_time: none } and found.steps.size == 5
+}
+
 test "a file that breaks the show's rules is refused" {
   io.make_folders("parade")
   valid = json.encode(lane([wire(8)], "b blues"))
@@ -78,6 +90,7 @@ test "a file that breaks the show's rules is refused" {
     (`"hand_over":1`, `"hand_over":2`),
     (`"at":8.00`, `"at":17.00`),
     (`"margin":0.25`, `"margin":0.00`),
+    (`"margin":0.25`, `"margin":0.25,"start_time":86400`),
     (`"Lane"`, `"La\nne"`),
     (`"obstacles"`, `"obstacle"`),
   )

@@ -9,6 +9,11 @@ pub type Distance = Meters where 0 <= it <= 10_000, "must be 0 to 10000 m"
 pub type Extent = Meters where 0.01 <= it <= 10_000, "must be 0.01 to 10000 m"
 pub type Period = Seconds where 0.1 <= it <= 3600, "must be 0.1 to 3600 s"
 
+const seconds_per_day = 24 * 60 * 60
+
+// In whole seconds since midnight.
+pub type TimeOfDay = Int where 0 <= it < seconds_per_day, "must be 0 to 86399 s after midnight"
+
 // These are all in the same points, whose size is up to the director.
 pub type Effort = Int where 0 <= it <= 100, "must be 0 to 100"
 pub type SceneEffort = Int where 0 <= it <= 1_000_000, "must be 0 to 1000000"
@@ -48,4 +53,9 @@ pub fn clock(time: Seconds) -> Text {
 
 test "the clock loses no tenths" {
   expect clock(0) == "0:00.0" and clock(59.9) == "0:59.9" and clock(3725.5) == "62:05.5"
+}
+
+// A time of day as a wristwatch shows it, such as 09:05:00.
+pub fn watch(time: TimeOfDay) -> Text {
+  "{(time / 3600).zero_pad(2)}:{(time / 60 % 60).zero_pad(2)}:{(time % 60).zero_pad(2)}"
 }
