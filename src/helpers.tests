@@ -1,8 +1,8 @@
 // Short ways to write a show in a test. They all use the puppet of `Show.new`.
 import ./clearance { Limit }
 import ./route { Obstacle, Scene, Street }
-import ./show { Show, Step }
-import ./units { Distance, Extent, Name }
+import ./show { Settings, Show, Step }
+import ./units { Distance, Extent, Name, TimeOfDay }
 
 // Reads a walk such as "3 b 2 u r". A number is that many paces, u, b and s are changes to Upright,
 // Bow and Sideways, r is a rest, reds and blues are handovers, and waking and finale are scenes.
@@ -46,6 +46,14 @@ pub fn lane(take obstacles: List<Obstacle>, walk: Str) -> Show {
 pub fn high_street(take obstacles: List<Obstacle>, walk: Str) -> Show {
   street = Street { name: "High Street", length: 80, width: 9, obstacles }
   Show { ..Show.new(), streets: [street], steps: steps(walk) }
+}
+
+pub fn starting_at(start_time: TimeOfDay?, show: Show) -> Show {
+  Show { ..show, settings: Settings { ..show.settings, start_time } }
+}
+
+pub fn at_time(hours: Int, minutes: Int, seconds: Int = 0) -> TimeOfDay {
+  hours * 3600 + minutes * 60 + seconds
 }
 
 // On High Street, these are due at paces 38 and 100.

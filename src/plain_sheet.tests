@@ -34,7 +34,7 @@ pub fn lines(show: Show) -> List<Text> {
       rows.push(Row {
         step,
         street,
-        cells: ["{rows.size + 1}", clock(time), "", "{paces}", place, ""],
+        cells: ["{rows.size + 1}", cell_time(show, time), "", "{paces}", place, ""],
       })
     }
 
@@ -97,7 +97,7 @@ pub fn lines(show: Show) -> List<Text> {
 
     time += tenths
     times.get_or_insert(kind, 0) += tenths
-    row.cells[2] = clock(time)
+    row.cells[2] = cell_time(show, time)
 
     to = paces * show.settings.pace.units
     var warnings = List<Warning>()
@@ -180,7 +180,9 @@ pub fn lines(show: Show) -> List<Text> {
     sheet.append([row.cells.join(" ")] + row.warnings.map(each => each.text))
   }
 
-  sheet + ["{clock(time)} {paces} {place_at(show, position).1} {ending}, {show.poses[pose].name}"]
+  sheet + [
+    "{cell_time(show, time)} {paces} {place_at(show, position).1} {ending}, {show.poses[pose].name}",
+  ]
 }
 
 fn has_namesakes(names: [Text]) -> Bool {
@@ -291,6 +293,21 @@ fn meters(centimeters: Int) -> Text {
 
 fn clock(tenths: Int) -> Text {
   "{tenths / 600}:{tenths % 600 / 100}{tenths % 100 / 10}.{tenths % 10}"
+}
+
+fn nearest_second(tenths: Int) -> Int { (tenths + 5) / 10 }
+
+// With a start time, this winds a watch on from midnight, carrying as it goes.
+fn cell_time(show: Show, tenths: Int) -> Text {
+  start = show.settings.start_time else return clock(tenths)
+  var hours = 0, minutes = 0, seconds = start + nearest_second(tenths)
+  while seconds >= 60 {
+    seconds -= 60
+    minutes = (minutes + 1) % 60
+    if minutes == 0 { hours = (hours + 1) % 24 }
+  }
+
+  [hours, minutes, seconds].map(part => "{part / 10}{part % 10}").join(":")
 }
 
 fn counted(count: Int, noun: Str) -> Text { "{count} {noun}{if count == 1 { "" } else { "s" }}" }

@@ -10,7 +10,7 @@ import ./route
 import ./sheet
 import ./side_view
 import ./styles
-import ./units { Meters, clock }
+import ./units { Meters, moment }
 
 pub fn show(edit app: App) {
   claim app.editor.follows(old app.editor)
@@ -19,7 +19,8 @@ pub fn show(edit app: App) {
 
   state = app.editor.state()
   place = route.describe(app.show().streets, state.position)
-  ui.panel("{place} · pace {state.paces} · {clock(state.time)}", height: :fill, () => {
+  time = moment(app.show().settings.start_time, state.time)
+  ui.panel("{place} · pace {state.paces} · {time}", height: :fill, () => {
     // Without this, many warnings would make the panel taller, and push the rest off the screen.
     ui.with_size((_, _) => street_scene(app.editor))
   })

@@ -4,7 +4,7 @@ import random
 import ./clearance { Limit, Shape }
 import ./route { Heading, Obstacle, Scene, Street }
 import ./show { Pose, Settings, Show, Step, Team }
-import ./units { Meters, Name, Seconds }
+import ./units { Meters, Name, Seconds, TimeOfDay }
 
 // Some of these are wide, combine, have spaces or look like other parts of the sheet.
 const names: List<Name> = [
@@ -69,6 +69,11 @@ pub fn careless_walk(edit rng: random.Rng, show: Show) -> List<Step> {
   }
 
   steps
+}
+
+// Half of these are in the last five minutes of the day, so that walks often pass midnight.
+pub fn start_time(edit rng: random.Rng) -> TimeOfDay {
+  86_399 - rng.below(if rng.below(2) == 0 { 300 } else { 86_400 })
 }
 
 fn name(edit rng: random.Rng) -> Name { names[rng.below(names.size)] }

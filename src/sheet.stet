@@ -6,7 +6,7 @@ import ./rehearsal { Flag, Rehearsal }
 import ./route
 import ./rules { pose_after, team_after, tenths_on }
 import ./show { Step, usual_pose }
-import ./units { Seconds, clock }
+import ./units { Seconds, clock, moment }
 import ./wording
 
 // Every warning starts with this, so that it stands out on paper too.
@@ -161,7 +161,9 @@ fn cue_row(run: Rehearsal, number: Int, cue: Cue) -> List<Text> {
 
   state = run.states[cue.first]
   place = route.describe(run.show.streets, state.position)
-  ["{number}", clock(cue.from), clock(cue.to), "{state.paces}", place, instruction(run, cue)]
+  start = run.show.settings.start_time
+  (from, to) = (moment(start, cue.from), moment(start, cue.to))
+  ["{number}", from, to, "{state.paces}", place, instruction(run, cue)]
 }
 
 fn last_row(run: Rehearsal) -> List<Text> {
@@ -170,7 +172,7 @@ fn last_row(run: Rehearsal) -> List<Text> {
   last = run.last_state()
   ending = "{if run.is_finished() { "Finish" } else { "Stop" }}, {run.show.poses[last.pose].name}"
   place = route.describe(run.show.streets, last.position)
-  ["", clock(last.time), "", "{last.paces}", place, ending]
+  ["", moment(run.show.settings.start_time, last.time), "", "{last.paces}", place, ending]
 }
 
 // The table's titles, a row for each cue in order, and a row for the end.

@@ -1,6 +1,7 @@
 import random
 import ./helpers {
-  alleys, crossing, finale, high_street, lane, long_puppet_in_alleys, staged, stretch, waking, wire,
+  alleys, at_time, crossing, finale, high_street, lane, long_puppet_in_alleys, staged, starting_at,
+  stretch, waking, wire,
 }
 import ./plain_sheet
 import ./planner
@@ -189,6 +190,32 @@ test "scenes that aren't played are listed in route order, after the unmeasured 
   ]
 }
 
+// Each cue's From and To.
+fn cue_times(show: Show) -> List<Text> {
+  lines = text(Rehearsal(show)).lines().map(line => line.words().map(word => "{word}"))
+  lines
+    .filter(words => words.size > 5 and words[0].to_int() is not none)
+    .map(words => words[1..3].join("-"))
+}
+
+test "with a start time, each cue ends at the nearest second, and rounding doesn't build up" {
+  expect cue_times(starting_at(at_time(14, 30), high_street([], "1 r 1 r 1"))) == [
+    "14:30:00-14:30:02",
+    "14:30:02-14:30:32",
+    "14:30:32-14:30:33",
+    "14:30:33-14:31:03",
+    "14:31:03-14:31:05",
+  ]
+
+  expect cue_times(starting_at(at_time(9, 5), high_street([], "s 2 r 2")))
+    == ["09:05:00-09:05:05", "09:05:05-09:05:09", "09:05:09-09:05:39", "09:05:39-09:05:44"]
+}
+
+test "a cue can end at midnight, or start there" {
+  expect cue_times(starting_at(at_time(23, 59, 58), high_street([], "1"))) == ["23:59:58-00:00:00"]
+  expect cue_times(starting_at(at_time(0, 0), high_street([], "1"))) == ["00:00:00-00:00:02"]
+}
+
 fn without_padding(line: Str) -> Text { line.words().map(word => "{word}").join(" ") }
 
 fn expect_plain_sheet(show: Show) {
@@ -204,6 +231,13 @@ fn planned(show: Show) -> Show {
 test "the printed sheet is the plain one, for careless walks and planned ones" (seed: u64) {
   var rng = random.new(seed)
   town = samples.town(edit rng)
+  expect_plain_sheet(Show { ..town, steps: samples.careless_walk(edit rng, town) })
+  expect_plain_sheet(planned(town))
+}
+
+test "the printed sheet is the plain one, whatever the start time" (seed: u64) {
+  var rng = random.new(seed)
+  town = starting_at(samples.start_time(edit rng), samples.town(edit rng))
   expect_plain_sheet(Show { ..town, steps: samples.careless_walk(edit rng, town) })
   expect_plain_sheet(planned(town))
 }

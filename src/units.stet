@@ -55,7 +55,49 @@ test "the clock loses no tenths" {
   expect clock(0) == "0:00.0" and clock(59.9) == "0:59.9" and clock(3725.5) == "62:05.5"
 }
 
-// A time of day as a wristwatch shows it, such as 09:05:00.
+// A time of day as a wristwatch shows it, such as 09:05:00, so many seconds after some midnight.
+pub spec fn on_watch(seconds: Int) -> [u8] {
+  minutes = seconds / 60
+  hours = minutes / 60
+  zero_padded(hours % 24, 2)
+    + ":"
+    + zero_padded(minutes - hours * 60, 2)
+    + ":"
+    + zero_padded(seconds - minutes * 60, 2)
+}
+
 pub fn watch(time: TimeOfDay) -> Text {
+  claim result == on_watch(time)
+
   "{(time / 3600).zero_pad(2)}:{(time / 60 % 60).zero_pad(2)}:{(time % 60).zero_pad(2)}"
+}
+
+// A half goes up.
+pub spec fn nearest_second(tenths: Int) -> Int {
+  tenths / 10 + if tenths % 10 >= 5 { 1 } else { 0 }
+}
+
+// How a moment so many tenths into the walk is written.
+pub spec fn at_moment(start: TimeOfDay?, tenths: Int) -> [u8] {
+  if start is some(time) {
+    on_watch(nearest_second(10 * time + tenths))
+  } else {
+    on_stopwatch(tenths)
+  }
+}
+
+// A moment of the walk, by the time of day if there's a start time, and otherwise by the stopwatch.
+pub fn moment(start: TimeOfDay?, elapsed: Seconds) -> Text {
+  claim if elapsed >= 0 { result == at_moment(start, elapsed.units) }
+
+  time = start else return clock(elapsed)
+  watch((time + elapsed.to_int(:half_up)) % seconds_per_day)
+}
+
+test "a moment is the time of day to the nearest second, on whichever day" {
+  expect moment(none, 1.5) == "0:01.5"
+  expect moment(0, 0.4) == "00:00:00" and moment(0, 0.5) == "00:00:01"
+  expect moment(0, 2.5) == "00:00:03" and moment(3599, 0.5) == "01:00:00"
+  expect moment(86_399, 0.4) == "23:59:59" and moment(86_399, 0.5) == "00:00:00"
+  expect moment(60, 864_000.5) == "00:01:01"
 }

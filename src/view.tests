@@ -3,8 +3,8 @@ import unicode
 import ./driver { Driver, backspace, commands, down, home, left, screen_after }
 import ./example
 import ./helpers {
-  avenue, crossing, finale, high_street, lane, long_puppet_in_alleys, staged, steps, stretch,
-  waking, wire,
+  at_time, avenue, crossing, finale, high_street, lane, long_puppet_in_alleys, staged, starting_at,
+  steps, stretch, waking, wire,
 }
 import ./route { Obstacle, Scene }
 import ./samples
@@ -16,6 +16,13 @@ test "keys add paces, changes, rests and handovers" {
   expect driver.app.show().steps == steps("2 b 1 r s blues 1")
   expect screen.contains("Lane 3.20 m · pace 4 · 1:10.7")
   expect screen.contains("▸3 Sideways") and screen.contains("▸Blues")
+}
+
+test "with a start time, the title has the time of day where the director is in the walk" {
+  var driver = Driver(starting_at(at_time(14, 30), high_street([], "")))
+  expect driver.press("").contains("pace 0 · 14:30:00 ")
+  expect driver.press(" r r ").contains("pace 3 · 14:31:05 ")
+  expect driver.press(left.repeat(2)).contains("pace 2 · 14:30:33 ")
 }
 
 test "walking into a wire is flagged at once" {

@@ -9,7 +9,7 @@ import ./rules {
   tenths_after, tenths_on,
 }
 import ./show { Show }
-import ./units { in_meters, on_stopwatch }
+import ./units { at_moment, in_meters, on_stopwatch }
 
 spec fn counted(count: Int, one: [u8], many: [u8]) -> [u8] {
   decimal_with_commas(count) + " " + if count == 1 { one } else { many }
@@ -128,12 +128,16 @@ pub spec fn instruction(show: Show, first: Int, end: Int) -> [u8] {
   }
 }
 
+spec fn time_after(show: Show, count: Int) -> [u8] {
+  at_moment(show.settings.start_time, tenths_after(show, count))
+}
+
 // Whether these are the Cue, From, To, Pace, Where and What of the steps first..end.
 pub spec fn is_cue_row(cells: [Text], show: Show, number: Int, first: Int, end: Int) -> Bool {
   cells.size == 6
     and cells[0] == signed_decimal(number)
-    and cells[1] == on_stopwatch(tenths_after(show, first))
-    and cells[2] == on_stopwatch(tenths_after(show, end))
+    and cells[1] == time_after(show, first)
+    and cells[2] == time_after(show, end)
     and cells[3] == signed_decimal(paces_after(show, first))
     and cells[4] == place_name(show.streets, position_after(show, first))
     and cells[5] == instruction(show, first, end)
@@ -145,7 +149,7 @@ pub spec fn is_last_row(cells: [Text], show: Show) -> Bool {
   ending: [u8] = if is_finished(show) { "Finish, " } else { "Stop, " }
   cells.size == 6
     and cells[0] == ""
-    and cells[1] == on_stopwatch(tenths_after(show, all))
+    and cells[1] == time_after(show, all)
     and cells[2] == ""
     and cells[3] == signed_decimal(paces_after(show, all))
     and cells[4] == place_name(show.streets, position_after(show, all))
