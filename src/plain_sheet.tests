@@ -152,8 +152,13 @@ pub fn lines(show: Show) -> List<Text> {
     reasons.push("names repeated")
   }
 
-  subtotals =
-    ["paces", "changes", "handovers", "rests"].map(kind => "{kind} {clock(times.get(kind) else 0)}")
+  parts = ["paces", "changes", "handovers", "rests", "scenes"].map(kind => times.get(kind) else 0)
+  sum = if show.settings.start_time is none {
+    (parts + [time]).map(tenths => clock(tenths))
+  } else {
+    (adding_up(parts, time) + [nearest_second(time)]).map(seconds => whole_clock(seconds))
+  }
+
   var sheet: List<Text> = [
     if reasons.is_empty() {
       "CUE SHEET: READY"
@@ -161,11 +166,11 @@ pub fn lines(show: Show) -> List<Text> {
       "CUE SHEET: NOT READY ({reasons.join(", ")})"
     },
     "{meters(length)} in paces of {meters(show.settings.pace.units)}, keeping {meters(show.settings.margin.units)} clear.",
-    "P{subtotals.join(" + ").trim_prefix("p")}",
+    "Paces {sum[0]} + changes {sum[1]} + handovers {sum[2]} + rests {sum[3]}",
   ]
 
-  if not scenes_on(show).is_empty() { sheet.push("+ scenes {clock(times.get("scenes") else 0)}") }
-  sheet[sheet.size - 1].add(" = {clock(time)}")
+  if not scenes_on(show).is_empty() { sheet.push("+ scenes {sum[4]}") }
+  sheet[sheet.size - 1].add(" = {sum[5]}")
 
   for thing in unmeasured {
     sheet.push("!! UNMEASURED: {thing.name} at {place_at(show, thing.from).1}")
@@ -296,6 +301,21 @@ fn clock(tenths: Int) -> Text {
 }
 
 fn nearest_second(tenths: Int) -> Int { (tenths + 5) / 10 }
+
+fn whole_clock(seconds: Int) -> Text { "{seconds / 60}:{seconds % 60 / 10}{seconds % 10}" }
+
+// Takes each part to the nearest second. Then, until they add up, it moves the one that's furthest
+// out by a second. In a tie, that's the first if it's going up, and the last if it's going down.
+fn adding_up(parts: [Int], total: Int) -> List<Int> {
+  var seconds = parts.map(tenths => nearest_second(tenths))
+  while seconds.sum() != nearest_second(total) {
+    by = if seconds.sum() < nearest_second(total) { 1 } else { -1 }
+    ranks = List.filled_by(parts.size, at => (by * (10 * seconds[at] - parts[at]), by * at))
+    seconds[ranks.find_min_by(rank => rank) else panic("there are five parts")] += by
+  }
+
+  seconds
+}
 
 // With a start time, this winds a watch on from midnight, carrying as it goes.
 fn cell_time(show: Show, tenths: Int) -> Text {

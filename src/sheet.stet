@@ -1,12 +1,14 @@
 // The cue sheet, in the words that the crew reads.
+import arrays
 import unicode
 import ./clearance { spare_room }
 import ./cues { Cue }
 import ./rehearsal { Flag, Rehearsal }
+import ./rounding { Subtotals }
 import ./route
 import ./rules { pose_after, team_after, tenths_on }
 import ./show { Step, usual_pose }
-import ./units { Seconds, clock, moment }
+import ./units { Seconds, clock, moment, whole_clock }
 import ./wording
 
 // Every warning starts with this, so that it stands out on paper too.
@@ -149,10 +151,22 @@ fn totals(run: Rehearsal, all_cues: [Cue]) -> Text {
     }
   }
 
+  (terms, total) = sum_times(run, [paces, changes, handovers, rests, scenes])
   has_scenes = run.show.streets.any(street => not street.scenes.is_empty())
-  second_line: Text = if has_scenes { "\n+ scenes {clock(scenes)}" } else { "" }
-  "Paces {clock(paces)} + changes {clock(changes)} + handovers {clock(handovers)}"
-    + " + rests {clock(rests)}{second_line} = {clock(run.last_state().time)}"
+  second_line: Text = if has_scenes { "\n+ scenes {terms[4]}" } else { "" }
+  "Paces {terms[0]} + changes {terms[1]} + handovers {terms[2]}"
+    + " + rests {terms[3]}{second_line} = {total}"
+}
+
+// The sum's parts and its total, which are in whole seconds if there's a start time.
+fn sum_times(run: Rehearsal, parts: Subtotals) -> ([Text; 5], Text) {
+  total = run.last_state().time
+  if run.show.settings.start_time is none {
+    return (arrays.map(parts, part => clock(part)), clock(total))
+  }
+
+  rounded = rounding.whole_seconds(parts)
+  (arrays.map(rounded, part => whole_clock(part)), whole_clock(total.to_int(:half_up)))
 }
 
 fn cue_row(run: Rehearsal, number: Int, cue: Cue) -> List<Text> {

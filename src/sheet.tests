@@ -7,6 +7,7 @@ import ./plain_sheet
 import ./planner
 import ./samples
 import ./show { Show }
+import ./units
 
 test "a clean walk has a sheet that says where the bow begins and ends" {
   expect text(Rehearsal(lane([wire(8)], "5 b 7 u r blues 8"))) == """
@@ -209,6 +210,70 @@ test "with a start time, each cue ends at the nearest second, and rounding doesn
 
   expect cue_times(starting_at(at_time(9, 5), high_street([], "s 2 r 2")))
     == ["09:05:00-09:05:05", "09:05:05-09:05:09", "09:05:09-09:05:39", "09:05:39-09:05:44"]
+}
+
+test "with a start time, the sheet goes on past midnight, and its sum is in whole seconds" {
+  show = planned(starting_at(at_time(23, 58, 30), staged([waking(), finale()], "")))
+  expect text(Rehearsal(show)) == """
+    CUE SHEET: READY
+    80.00 m in paces of 0.80 m, keeping 0.25 m clear.
+    Paces 2:30 + changes 0:19 + handovers 0:00 + rests 0:00
+    + scenes 2:40 = 5:29
+
+    Cue      From        To  Pace  Where                What
+      1  23:58:30  23:59:27     0  High Street 0.00 m   Reds walk 38 paces, Upright
+      2  23:59:27  23:59:35    38  High Street 30.40 m  BEGIN Bow
+      3  23:59:35  00:01:15    38  High Street 30.40 m  PLAY Waking
+      4  00:01:15  00:01:21    38  High Street 30.40 m  END Bow, back to Upright
+      5  00:01:21  00:02:54    38  High Street 30.40 m  Reds walk 62 paces, Upright
+      6  00:02:54  00:02:59   100  High Street 80.00 m  BEGIN Sideways
+      7  00:02:59  00:03:59   100  High Street 80.00 m  PLAY Finale
+         00:03:59             100  High Street 80.00 m  Finish, Sideways
+
+    """
+}
+
+fn sum_from_half_past_two(walk: Str, rest_time: units.Period) -> Text {
+  var show = starting_at(at_time(14, 30), high_street([], walk))
+  show.settings.rest_time = rest_time
+  "{text(Rehearsal(show)).lines()[2]}"
+}
+
+test "the sum is rounded to the nearest second, and its minutes go on past a day" {
+  expect sum_from_half_past_two("1 r 1 r 1", 30)
+    == "Paces 0:05 + changes 0:00 + handovers 0:00 + rests 1:00 = 1:05"
+  expect sum_from_half_past_two("r ".repeat(25), 3600)
+    == "Paces 0:00 + changes 0:00 + handovers 0:00 + rests 1500:00 = 1500:00"
+}
+
+test "the sum still adds up where the nearest seconds of its parts wouldn't" {
+  expect sum_from_half_past_two("1 r", 30.5)
+    == "Paces 0:02 + changes 0:00 + handovers 0:00 + rests 0:30 = 0:32"
+  expect sum_from_half_past_two("s 2 r", 30.3)
+    == "Paces 0:05 + changes 0:05 + handovers 0:00 + rests 0:30 = 0:40"
+}
+
+// Reads a time such as 2:30 or 14:30:02.
+fn seconds_in(word: Str) -> Int {
+  var seconds = 0
+  for part in word.split(':') {
+    seconds = seconds * 60 + (part.to_int() else panic("{word}"))
+  }
+
+  seconds
+}
+
+test "as it's printed, the sum adds up, and leads from the start to the finish" (seed: u64) {
+  var rng = random.new(seed)
+  start = samples.start_time(edit rng)
+  town = starting_at(start, samples.town(edit rng))
+  printed = text(Rehearsal(Show { ..town, steps: samples.careless_walk(edit rng, town) }))
+  lines = printed.lines()
+  sum = lines.filter(line => line.starts_with("Paces ") or line.starts_with("+ scenes ")).join(" ")
+  times = sum.words().filter(word => word.has(':')).map(word => seconds_in(word))
+  total = times[times.size - 1]
+  finish = lines[lines.size - 1].words().first() else panic("there's no last row")
+  expect times[..times.size - 1].sum() == total and (start + total) % 86_400 == seconds_in(finish)
 }
 
 test "a cue can end at midnight, or start there" {

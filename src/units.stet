@@ -55,6 +55,18 @@ test "the clock loses no tenths" {
   expect clock(0) == "0:00.0" and clock(59.9) == "0:59.9" and clock(3725.5) == "62:05.5"
 }
 
+// A length of time in whole seconds, such as 12:06. The minutes go on past 60.
+pub spec fn in_minutes(seconds: Int) -> [u8] {
+  minutes = seconds / 60
+  signed_decimal(minutes) + ":" + zero_padded(seconds - minutes * 60, 2)
+}
+
+pub fn whole_clock(seconds: Int) -> Text {
+  claim result == in_minutes(seconds)
+
+  "{seconds / 60}:{(seconds % 60).zero_pad(2)}"
+}
+
 // A time of day as a wristwatch shows it, such as 09:05:00, so many seconds after some midnight.
 pub spec fn on_watch(seconds: Int) -> [u8] {
   minutes = seconds / 60

@@ -9,7 +9,7 @@ import ./rules {
   tenths_after, tenths_on,
 }
 import ./show { Show }
-import ./units { at_moment, in_meters, on_stopwatch }
+import ./units { at_moment, in_meters, in_minutes, nearest_second, on_stopwatch }
 
 spec fn counted(count: Int, one: [u8], many: [u8]) -> [u8] {
   decimal_with_commas(count) + " " + if count == 1 { one } else { many }
@@ -58,25 +58,59 @@ pub spec fn verdict(show: Show) -> [u8] {
   "NOT READY (" + listed(listed(walk_reasons(show), scene_reason(show)), names) + ")"
 }
 
-pub spec fn totals(show: Show) -> [u8] {
+// The sum's parts in tenths, in the order that they're printed.
+pub spec fn subtotals(show: Show) -> [Int] {
   all = show.steps.size
+  [
+    tenths_on(show, :paces, all),
+    tenths_on(show, :changes, all),
+    tenths_on(show, :handovers, all),
+    tenths_on(show, :rests, all),
+    tenths_on(show, :scenes, all),
+  ]
+}
+
+// A part of the sum in whole seconds. It goes up only if the total is still short once all those
+// that have more tenths have, and the earlier ones that have the same.
+pub spec fn rounded_part(parts: [Int], index: Int) -> Int {
+  own = parts.get(index) else return 0
+  so_far = range_list(0, parts.size).sum(at => {
+    is_first = parts[at] % 10 > own % 10 or (parts[at] % 10 == own % 10 and at < index)
+    parts[at] / 10 + if is_first { 1 } else { 0 }
+  })
+
+  own / 10 + if so_far < nearest_second(parts.sum()) { 1 } else { 0 }
+}
+
+pub spec fn subtotal(show: Show, index: Int) -> [u8] {
+  if show.settings.start_time is none { return on_stopwatch(subtotals(show).get(index) else 0) }
+  in_minutes(rounded_part(subtotals(show), index))
+}
+
+pub spec fn total(show: Show) -> [u8] {
+  tenths = tenths_after(show, show.steps.size)
+  if show.settings.start_time is none { return on_stopwatch(tenths) }
+  in_minutes(nearest_second(tenths))
+}
+
+pub spec fn totals(show: Show) -> [u8] {
   scenes: [u8] = if show.streets.any(street => street.scenes.size > 0) {
-    "\n+ scenes " + on_stopwatch(tenths_on(show, :scenes, all))
+    "\n+ scenes " + subtotal(show, 4)
   } else {
     ""
   }
 
   "Paces "
-    + on_stopwatch(tenths_on(show, :paces, all))
+    + subtotal(show, 0)
     + " + changes "
-    + on_stopwatch(tenths_on(show, :changes, all))
+    + subtotal(show, 1)
     + " + handovers "
-    + on_stopwatch(tenths_on(show, :handovers, all))
+    + subtotal(show, 2)
     + " + rests "
-    + on_stopwatch(tenths_on(show, :rests, all))
+    + subtotal(show, 3)
     + scenes
     + " = "
-    + on_stopwatch(tenths_after(show, all))
+    + total(show)
 }
 
 pub spec fn heading(show: Show) -> [u8] {
