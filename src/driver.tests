@@ -51,6 +51,7 @@ pub const commands = [
   "aGreens\r5\r",
   "\r\x15BOW\r\r\r\r\r\r\r\r",
   "\r\x15reds\r\r",
+  set_start_time("23:59:50"),
 ]
 
 pub data Driver { app: App, session: ui.Session }

@@ -1,12 +1,16 @@
 import random
 import ./driver { Driver, down, home, screen_after, set_start_time }
 import ./example
-import ./helpers { crossing, finale, high_street, lane, staged, steps, stretch, waking, wire }
+import ./helpers {
+  crossing, finale, high_street, lane, staged, starting_at, steps, stretch, waking, wire,
+}
 import ./plain_forms { Kind, Row, expect_addition, expect_edit, questions, rows }
+import ./planner
 import ./route { Scene }
 import ./samples
 import ./sheet
 import ./show { Settings }
+import ./units
 
 const clear = "\x15"
 const escape = "\x1b"
@@ -351,6 +355,28 @@ test "a start time that's refused keeps the form open there, and none of its fie
   // What's typed next goes in Start time.
   _ = driver.press("{clear}0:01\r")
   expect driver.app.show().settings == Settings { pace: 1, start_time: 60 }
+}
+
+// The sheet's words, but for its times. No name that's generated has a colon.
+fn without_times(printed: Str) -> List<Text> {
+  printed.words().filter(word => not word.has(':') or word.ends_with(":")).map(word => "{word}")
+}
+
+test "setting or clearing the start time changes no step, plan, warning or verdict" (seed: u64) {
+  var rng = random.new(seed)
+  town = samples.town(edit rng)
+  var driver = Driver(Show { ..town, steps: samples.careless_walk(edit rng, town) })
+  cursor = rng.below(driver.app.show().steps.size + 1)
+  driver.app.editor.go_to(cursor)
+  before = copy driver.app.editor.run
+  _ = driver.press("\t\t\t\t")
+  for start in [samples.start_time(edit rng), none] {
+    _ = driver.press(set_start_time(start.map(time => units.watch(time)) else ""))
+    after = driver.app.editor.run
+    expect after.show == starting_at(start, before.show) and driver.app.editor.cursor == cursor
+    expect planner.plan(after, cursor) == planner.plan(before, cursor)
+    expect without_times(sheet.text(after)) == without_times(sheet.text(before))
+  }
 }
 
 test "the selection follows an obstacle to its place along the street" {

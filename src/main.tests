@@ -5,8 +5,8 @@ import extra/tui
 import server/scenarios {
   HostProcess, becomes_true, main_host, read_file, run_command, start_command, write_file,
 }
-import ./driver { Driver, backspace, commands }
-import ./helpers { finale, lane, staged, waking, wire }
+import ./driver { Driver, backspace, commands, set_start_time }
+import ./helpers { at_time, finale, high_street, lane, staged, starting_at, waking, wire }
 import ./rehearsal { Rehearsal }
 import ./sheet
 
@@ -87,6 +87,36 @@ test "scenes are entered and planned, and are the same after quitting and openin
     second.type_text("q")
     expect second.wait_for_exit(2s) == 0 and saved_sheet().starts_with("CUE SHEET: READY\n")
     expect_saved(planned)
+  })
+}
+
+test "a start time is the same after quitting, and is cleared and brought back" with scenarios {
+  scenarios.run(main, autostart: false, () => {
+    walked = high_street([], "100")
+    write_file("parade/show.json", storage.encode(high_street([], "")))
+    first = start("parade")
+    press(first, "{" ".repeat(100)}\t\t\t\t{set_start_time("14:30")}", "14:30:00")
+    first.type_text("q")
+    expect first.wait_for_exit(2s) == 0
+    expect saved_sheet() == """
+      CUE SHEET: READY
+      80.00 m in paces of 0.80 m, keeping 0.25 m clear.
+      Paces 2:30 + changes 0:00 + handovers 0:00 + rests 0:00 = 2:30
+
+      Cue      From        To  Pace  Where                What
+        1  14:30:00  14:32:30     0  High Street 0.00 m   Reds walk 100 paces, Upright
+           14:32:30             100  High Street 80.00 m  Finish, Upright
+
+      """
+
+    second = start("parade")
+    press(second, "\x1b[Z", "1  14:30:00  14:32:30")
+    press(second, "\x1b[Z{set_start_time("")}\t", "1  0:00.0  2:30.0")
+    _ = tasks.sleep(251ms)
+    expect_saved(walked)
+    press(second, "u", "1  14:30:00  14:32:30")
+    _ = tasks.sleep(251ms)
+    expect_saved(starting_at(at_time(14, 30), walked))
   })
 }
 

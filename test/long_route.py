@@ -1,7 +1,8 @@
 #!/usr/bin/env python3
 # Plans a route as long as a marathon in the built program, edits it, and checks the sheet's sums.
-# Each street has a scene, and a tunnel that the puppet has to bow before.
-import fcntl, json, os, pty, re, select, struct, subprocess, termios, time
+# Each street has a scene, and a tunnel that the puppet has to bow before. It then gives the
+# walk, which lasts more than a day, a start time.
+import datetime, fcntl, json, os, pty, re, select, struct, subprocess, termios, time
 
 street = {"length": 105, "width": 9, "obstacles": [
     {"name": "wire", "at": 10, "length": 0, "limit": {"headroom": 6}},
@@ -31,9 +32,6 @@ with open("parade/show.json", "w") as file:
 keyboard, terminal = pty.openpty()
 fcntl.ioctl(terminal, termios.TIOCSWINSZ, struct.pack("HHHH", 24, 80, 0, 0))
 mode = termios.tcgetattr(terminal)
-program = subprocess.Popen(
-    [os.environ["PROGRAM"], "parade"], stdin=terminal, stdout=terminal, start_new_session=True
-)
 
 
 def press(keys, expected):
@@ -45,20 +43,28 @@ def press(keys, expected):
     print(f"{keys!r}: {time.monotonic() - started:.2f} s")
 
 
-try:
-    press("", "Poses")
-    press("a", "Planned")
-    press("\x1b[F", "pace 52500")
-    press("r", "REST")
-    press("\x1b[Z", "CUE")
-    press("q", "\x1b[?1049l")
-    assert program.wait(60) == 0
-finally:
-    program.kill()
+# Opens the show, presses the keys and quits. Returns the sheet that's left.
+def sheet_after(*presses):
+    program = subprocess.Popen(
+        [os.environ["PROGRAM"], "parade"], stdin=terminal, stdout=terminal, start_new_session=True
+    )
+    try:
+        for keys, expected in [("", "Poses"), *presses, ("q", "\x1b[?1049l")]:
+            press(keys, expected)
+        assert program.wait(60) == 0
+    finally:
+        program.kill()
 
-assert termios.tcgetattr(terminal) == mode, "the terminal wasn't put back"
-with open("parade/cue-sheet.txt") as file:
-    sheet = file.read()
+    assert termios.tcgetattr(terminal) == mode, "the terminal wasn't put back"
+    with open("parade/cue-sheet.txt") as file:
+        return file.read()
+
+
+def cue_times(sheet):
+    return re.findall(r"^ *\d+ +(\d+:\S+) +(\d+:\S+)", sheet, re.MULTILINE)
+
+
+sheet = sheet_after(("a", "Planned"), ("\x1b[F", "pace 52500"), ("r", "REST"), ("\x1b[Z", "CUE"))
 with open("parade/show.json") as file:
     steps = json.load(file)["steps"]
 
@@ -68,7 +74,21 @@ assert sheet.count("PLAY Greeting") == 400
 tenths = {"pace": 17, "change": 61, "rest": 300, "hand_over": 200, "play": 453}
 total = sum(tenths[step if isinstance(step, str) else next(iter(step))] for step in steps)
 clock = "0:00.0"
-for start, end in re.findall(r"^ *\d+ +(\d+:\S+) +(\d+:\S+)", sheet, re.MULTILINE):
+for start, end in cue_times(sheet):
     assert start == clock, f"a cue starts at {start}, but the last ended at {clock}"
     clock = end
 assert clock == f"{total // 600}:{total // 10 % 60:02}.{total % 10}"
+
+
+def time_of_day(stopwatch):
+    minutes, seconds = stopwatch.split(":")
+    elapsed = datetime.timedelta(minutes=int(minutes), seconds=float(seconds) + 0.5)
+    return f"{datetime.datetime(2027, 1, 1, 23, 58, 30) + elapsed:%H:%M:%S}"
+
+
+timed = sheet_after(("\t" * 4 + "\r" * 7, "such"), ("23:58:30\r\t", "CUE"))
+assert timed.startswith("CUE SHEET: READY\n") and total > 24 * 36_000
+assert cue_times(timed) == [tuple(map(time_of_day, times)) for times in cue_times(sheet)]
+sum_times = re.findall(r"(\d+):(\d\d)\s", timed.split("\n\n")[0] + "\n")
+*parts, whole = [int(minutes) * 60 + int(seconds) for minutes, seconds in sum_times]
+assert len(parts) == 5 and sum(parts) == whole == (total + 5) // 10
