@@ -1,6 +1,7 @@
 // Rounds the parts of the sheet's sum to whole seconds, so that it still adds up.
 import arrays
-import ./units { Seconds }
+import ./units { Seconds, nearest_second }
+import ./wording
 
 // The time for paces, changes, handovers, rests and scenes.
 pub type Subtotals = [Seconds; 5]
@@ -8,11 +9,25 @@ pub type Subtotals = [Seconds; 5]
 // Each part loses its tenths. The seconds that the total then lacks go one each to the parts that
 // lost the most, and of two that lost the same, to the earlier.
 pub fn whole_seconds(parts: Subtotals) -> [Int; 5] {
+  proved require every part in parts { part >= 0 }
+  spec tenths = parts.map(part => part.units)
+  claim every index in 0..5 { result[index] == wording.rounded_part(tenths, index) }
+
   lost = arrays.map(parts, part => part.units % 10)
   lacking = (lost.sum() + 5) / 10
   var rounded = arrays.map(parts, part => part.units / 10)
+  prove lacking + rounded.sum() == nearest_second(tenths.sum())
   for index, own in lost {
+    invariant every at in 0..5 {
+      rounded[at] == if at < index { wording.rounded_part(tenths, at) } else { tenths[at] / 10 }
+    }
+
     ahead = lost[..index].count(other => other >= own) + lost[index..].count(other => other > own)
+    prove wording.rounded_part(tenths, index)
+        == tenths[index] / 10 + if ahead < lacking { 1 } else { 0 } by {
+      cases index
+    }
+
     if ahead < lacking { rounded[index] += 1 }
   }
 

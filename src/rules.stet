@@ -45,6 +45,8 @@ pub spec fn scene_played(show: Show, index: Int) -> Scene? {
 
 // The time that the first `count` steps take, in tenths of a second.
 pub spec fn tenths_after(show: Show, count: Int) -> Int {
+  claim result >= 0
+
   if count <= 0 { return 0 }
   tenths_after(show, count - 1) + match show.steps.get(count - 1) {
     some(:pace) => show.poses[pose_after(show, count - 1)].pace_time.units
@@ -74,6 +76,8 @@ pub spec fn activity_of(step: Step) -> Activity {
 
 // How much of that time goes on one kind of step.
 pub spec fn tenths_on(show: Show, activity: Activity, count: Int) -> Int {
+  claim result >= 0
+
   if count <= 0 { return 0 }
   is_counted = show.steps.get(count - 1) is some(step) and activity_of(step) == activity
   tenths_on(show, activity, count - 1)

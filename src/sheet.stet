@@ -160,6 +160,10 @@ fn totals(run: Rehearsal, all_cues: [Cue]) -> Text {
 
 // The sum's parts and its total, which are in whole seconds if there's a start time.
 fn sum_times(run: Rehearsal, parts: Subtotals) -> ([Text; 5], Text) {
+  proved require every index in 0..5 { parts[index].units == wording.subtotals(run.show)[index] }
+  claim every index in 0..5 { result.0[index] == wording.subtotal(run.show, index) }
+  claim result.1 == wording.total(run.show)
+
   total = run.last_state().time
   if run.show.settings.start_time is none {
     return (arrays.map(parts, part => clock(part)), clock(total))

@@ -70,16 +70,53 @@ pub spec fn subtotals(show: Show) -> [Int] {
   ]
 }
 
-// A part of the sum in whole seconds. It goes up only if the total is still short once all those
-// that have more tenths have, and the earlier ones that have the same.
+// How many parts go up before this one: those with more tenths, and earlier ones with the same.
+spec fn turn_of(parts: [Int], index: Int) -> Int {
+  own = parts.get(index) else return 0
+  range_list(0, parts.size)
+    .count(at => parts[at] % 10 > own % 10 or (parts[at] % 10 == own % 10 and at < index))
+}
+
+// A part of the sum in whole seconds. It goes up only if the total is still short at its turn.
 pub spec fn rounded_part(parts: [Int], index: Int) -> Int {
   own = parts.get(index) else return 0
-  so_far = range_list(0, parts.size).sum(at => {
-    is_first = parts[at] % 10 > own % 10 or (parts[at] % 10 == own % 10 and at < index)
-    parts[at] / 10 + if is_first { 1 } else { 0 }
-  })
-
+  so_far = parts.sum(part => part / 10) + turn_of(parts, index)
   own / 10 + if so_far < nearest_second(parts.sum()) { 1 } else { 0 }
+}
+
+// Whoever adds up the printed parts gets the printed total.
+pub proof fn rounded_sum_adds_up(show: Show) {
+  claim range_list(0, 5).sum(index => rounded_part(subtotals(show), index))
+    == nearest_second(tenths_after(show, show.steps.size))
+
+  rules.subtotals_add_up(show, show.steps.size)
+  rounded_parts_add_up(subtotals(show))
+}
+
+proof fn rounded_parts_add_up(parts: [Int]) {
+  require parts.size == 5 and every part in parts { part >= 0 }
+  claim range_list(0, 5).sum(index => rounded_part(parts, index)) == nearest_second(parts.sum())
+
+  spec short = nearest_second(parts.sum()) - parts.sum(part => part / 10)
+  prove 0 <= short <= 5
+  turns_are_shared_out(parts, short)
+}
+
+// No two parts have the same turn.
+proof fn turns_are_shared_out(parts: [Int], count: Int) {
+  require parts.size == 5 and 0 <= count <= 5
+  claim range_list(0, 5).count(index => turn_of(parts, index) < count) == count by { cases count }
+}
+
+// No part is a whole second out, and each is at its nearest second if that adds up.
+pub proof fn rounded_part_is_close(parts: [Int], index: Int) {
+  require parts.size == 5 and 0 <= index < 5 and every part in parts { part >= 0 }
+  claim -10 < 10 * rounded_part(parts, index) - parts[index] < 10 by { cases index }
+  claim if parts.sum(part => nearest_second(part)) == nearest_second(parts.sum()) {
+    rounded_part(parts, index) == nearest_second(parts[index])
+  } by {
+    cases index
+  }
 }
 
 pub spec fn subtotal(show: Show, index: Int) -> [u8] {
