@@ -3,7 +3,7 @@
 import unicode { name_key }
 import ./clearance { Limit, Shape }
 import ./route { Scene, corner_room, place_of, scene_with, start_of, unmeasured_count }
-import ./show { Show, Step }
+import ./show { Show, Step, is_same_but_for_start }
 
 pub spec fn pose_after(show: Show, count: Int) -> Int {
   claim 0 <= result < show.poses.size
@@ -250,6 +250,26 @@ pub spec fn is_ready(show: Show) -> Bool {
     and unplayed_count(show) == 0
     and not repeats_a_name(show)
     and every index in 0..show.steps.size { not is_flagged(show, index) }
+}
+
+pub proof fn start_time_moves_nothing(a: Show, b: Show, count: Int) {
+  require is_same_but_for_start(a, b)
+  claim pose_after(a, count) == pose_after(b, count)
+  claim paces_after(a, count) == paces_after(b, count)
+  claim team_after(a, count) == team_after(b, count)
+  claim every team: Int {
+    fatigue_after(a, count, team) == fatigue_after(b, count, team)
+  }
+
+  if count > 0 { start_time_moves_nothing(a, b, count - 1) }
+}
+
+pub proof fn start_time_flags_nothing(a: Show, b: Show, index: Int) {
+  require is_same_but_for_start(a, b)
+  claim is_flagged(a, index) == is_flagged(b, index)
+
+  start_time_moves_nothing(a, b, index)
+  start_time_moves_nothing(a, b, index + 1)
 }
 
 // The rest is the harm that must never happen. It knows nothing of margins, hazards or flags.

@@ -72,6 +72,11 @@ pub spec fn has_same_setup(a: Show, b: Show) -> Bool {
   Show { ..a, steps: [] } == Show { ..b, steps: [] }
 }
 
+// Whether the two shows differ only in their start time.
+pub spec fn is_same_but_for_start(a: Show, b: Show) -> Bool {
+  b == Show { ..a, settings: Settings { ..a.settings, start_time: b.settings.start_time } }
+}
+
 // A show with no streets yet, and a typical puppet and crew for the director to correct.
 pub fn Show.new() -> Show {
   upright = Shape { height: 7.5, width: 4, ahead: 1, behind: 1 }

@@ -8,7 +8,7 @@ import ./rules {
   is_finished, is_flagged, is_ready, paces_after, pose_after, position_after, route_end, team_after,
   tenths_after, tenths_on,
 }
-import ./show { Show }
+import ./show { Show, is_same_but_for_start }
 import ./units { at_moment, in_meters, in_minutes, nearest_second, on_stopwatch }
 
 spec fn counted(count: Int, one: [u8], many: [u8]) -> [u8] {
@@ -56,6 +56,28 @@ pub spec fn verdict(show: Show) -> [u8] {
   if is_ready(show) { return "READY" }
   names: [u8] = if rules.repeats_a_name(show) { "names repeated" } else { "" }
   "NOT READY (" + listed(listed(walk_reasons(show), scene_reason(show)), names) + ")"
+}
+
+pub proof fn start_time_keeps_the_verdict(a: Show, b: Show) {
+  require is_same_but_for_start(a, b)
+  claim verdict(a) == verdict(b)
+
+  prove every count: Int { paces_after(a, count) == paces_after(b, count) } by {
+    rules.start_time_moves_nothing(a, b, count)
+  }
+
+  prove every index: Int { is_flagged(a, index) == is_flagged(b, index) } by {
+    rules.start_time_flags_nothing(a, b, index)
+  }
+
+  prove every id: Size { rules.is_played(a, id) == rules.is_played(b, id) }
+  prove every street in a.streets {
+    street.scenes.count(each => not rules.is_played(a, each.id))
+      == street.scenes.count(each => not rules.is_played(b, each.id))
+  }
+
+  prove rules.unplayed_count(a) == rules.unplayed_count(b)
+  prove flagged_count(a) == flagged_count(b)
 }
 
 // The sum's parts in tenths, in the order that they're printed.
