@@ -267,9 +267,6 @@ pub proof fn start_time_moves_nothing(a: Show, b: Show, count: Int) {
 pub proof fn start_time_flags_nothing(a: Show, b: Show, index: Int) {
   require is_same_but_for_start(a, b)
   claim is_flagged(a, index) == is_flagged(b, index)
-
-  start_time_moves_nothing(a, b, index)
-  start_time_moves_nothing(a, b, index + 1)
 }
 
 // The rest is the harm that must never happen. It knows nothing of margins, hazards or flags.

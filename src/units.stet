@@ -78,18 +78,6 @@ pub spec fn on_watch(seconds: Int) -> [u8] {
     + zero_padded(seconds - minutes * 60, 2)
 }
 
-proof fn watch_repeats_daily(seconds: Int) {
-  claim if seconds >= 0 { on_watch(seconds % seconds_per_day) == on_watch(seconds) }
-
-  if seconds >= 0 {
-    spec today = seconds % seconds_per_day
-    spec days = seconds / seconds_per_day
-    prove seconds / 60 == today / 60 + 1440 * days
-    prove seconds / 60 / 60 == today / 60 / 60 + 24 * days
-    prove seconds / 60 / 60 % 24 == today / 60 / 60 % 24
-  }
-}
-
 pub fn watch(time: TimeOfDay) -> Text {
   claim result == on_watch(time)
 
@@ -117,7 +105,6 @@ pub fn moment(start: TimeOfDay?, elapsed: Seconds) -> Text {
   time = start else return clock(elapsed)
   seconds = time + elapsed.to_int(:half_up)
   prove if elapsed >= 0 { seconds == nearest_second(10 * time + elapsed.units) }
-  proof watch_repeats_daily(seconds)
   watch(seconds % seconds_per_day)
 }
 

@@ -66,9 +66,7 @@ pub proof fn start_time_keeps_the_verdict(a: Show, b: Show) {
     rules.start_time_moves_nothing(a, b, count)
   }
 
-  prove every index: Int { is_flagged(a, index) == is_flagged(b, index) } by {
-    rules.start_time_flags_nothing(a, b, index)
-  }
+  prove every index: Int { is_flagged(a, index) == is_flagged(b, index) }
 
   prove every id: Size { rules.is_played(a, id) == rules.is_played(b, id) }
   prove every street in a.streets {
@@ -120,7 +118,6 @@ proof fn rounded_parts_add_up(parts: [Int]) {
   claim range_list(0, 5).sum(index => rounded_part(parts, index)) == nearest_second(parts.sum())
 
   spec short = nearest_second(parts.sum()) - parts.sum(part => part / 10)
-  prove 0 <= short <= 5
   turns_are_shared_out(parts, short)
 }
 
