@@ -39,6 +39,17 @@ Tab and Shift-Tab turn the pages, `u` undoes, and `q` quits. Each page lists its
 | `f` | Goes to the next flagged step |
 | `x` | Cuts off the rest of the walk |
 
+## The time of day
+Give **Settings** a start time, such as `14:30` or `9:05:30`, and the sheet and Rehearse's title go by the 24-hour clock, to the nearest second. Clear it to get the stopwatch back. You still enter the times of paces, changes and the rest in tenths.
+
+    Paces 6:59 + changes 0:39 + handovers 1:00 + rests 1:00 = 9:38
+
+    Cue      From        To  Pace  Where                  What
+      1  14:30:00  14:30:30     0  Quay Road 0.00 m       Reds walk 20 paces, Upright
+      2  14:30:30  14:30:38    20  Quay Road 16.00 m      BEGIN Bow
+
+The sum always adds up as it's printed. If the nearest seconds of its parts wouldn't, one or two of them are rounded the other way.
+
 ## Scenes and no-stopping stretches
 On Map, `n` adds a stretch where the puppet mustn't stop, such as tram tracks or a tunnel. `p` adds a scene, with its place, the name of its pose, its time and its effort. Rehearse shows the next of each, with its distance. A scene is drawn as `★`, and a stretch as `n` from above and `╳` from the side.
 
@@ -68,11 +79,13 @@ The map doesn't give a junction's true shape, so there's one cautious rule. Ther
 - It says READY only if every scene on your map is played at its place and in its pose, no stop has any part of the puppet in a stretch, and no two poses or teams share a name.
 - It does say READY if the walk reaches the end, every height is measured, every scene is played, no name is repeated and no step is flagged.
 - A step is flagged exactly when it doesn't keep the margin from a wall or an obstacle, is too big for a corner by the rule above, passes under something unmeasured, is a stop within the margin of a stretch, plays a scene in another pose or where it isn't due, leaves the carrying team past its stamina, or is a pace from the route's end or beyond. A change of pose is checked as the larger of its two shapes in every direction.
+- The start time has no effect on which steps are flagged, or on the verdict.
 - The cues cover every step once, in order. Each has its own steps' flags, once each, and no others.
 
 **The sheet**
 - The verdict and its reasons, the subtotals and their total, scenes included, and the lists of unmeasured heights and of scenes not played are right, word for word.
 - So is every cell of the table: From and To are the exact sums of the steps up to there, Where names the street that the puppet is on, and What has the right team, pose, scene and number of paces.
+- With a start time, From, To and the last row are the start plus those exact sums, to the nearest second, and go round at midnight. The total is at its nearest second, and the printed subtotals add up to it. Each is less than a second out, and all are at their nearest second whenever that adds up.
 - A change says BEGIN or END only if it's into another pose, and a handover says HAND OVER only if it's to another team.
 - Each warning names the right obstacle, stretch, scene or team. Its "by so many meters" is exactly what's missing to keep the margin, in every step that it's about.
 
@@ -88,8 +101,9 @@ The proofs are about calls that return, so they don't rule out a panic, such as 
 ## What's only tested
 - Lining up the table's cells into lines of text, which also puts each cue's warnings under the right line. The whole printed sheet is compared with a plain version on generated shows, as is where one cue ends and the next begins.
 - That the lock and the saves are on the folder that was opened, that a save comes within a quarter of a second (even while keys wait) and after a signal, what's left after a crash or on a full disk, that the lock keeps a second copy out, and that a saved show reads back the same.
+- Which start times the form accepts, and that setting or clearing one changes no plan, nor the words of any warning.
 - Which scene `p` plays, and the order of scenes that are at one place.
-- The screen, including its warnings and NOT SAVED, what a deletion does to the map, and undo.
+- The screen, including its warnings, the time in Rehearse's title and NOT SAVED, what a deletion does to the map, and undo.
 - That a form saves what's typed, where it was put, and changes nothing else. Every field of every form is typed into, and the whole show is compared with a plain list of its rows.
 - The look-ahead advice, which is compared with rehearsing the change at every pace.
 - The planner and its notice. Plans are compared with a plain search on small routes with stretches and scenes. Their steps are then checked like your own.
