@@ -4,7 +4,7 @@ import ./example
 import ./helpers {
   crossing, finale, high_street, lane, staged, starting_at, steps, stretch, waking, wire,
 }
-import ./plain_forms { Kind, Row, expect_addition, expect_edit, questions, rows }
+import ./plain_forms { Kind, Row, expect_addition, expect_edit, expect_refusal, questions, rows }
 import ./planner
 import ./route { Scene }
 import ./samples
@@ -155,7 +155,7 @@ test "whichever row is selected, a new one goes where it's put, and nothing else
   }
 }
 
-test "on any show, one form after another saves just what's typed" (seed: u64) {
+fn fill_in_forms(seed: u64) {
   var rng = random.new(seed)
   var town = samples.town(edit rng)
   town.steps = samples.careless_walk(edit rng, town)
@@ -183,12 +183,22 @@ test "on any show, one form after another saves just what's typed" (seed: u64) {
 
     // A name that's taken would be refused.
     if kind is :pose | :team { cells[0] = "Name {turn}" }
-    if added is none {
+    if kind is :scene and driver.app.show().poses.count(pose => pose.name == cells[2]) > 1 {
+      expect_refusal(edit driver, selected, cells, "Two poses have that name. Rename one first.")
+    } else if added is none {
       expect_edit(edit driver, selected, cells)
     } else {
       expect_addition(edit driver, selected, Row { kind, cells })
     }
   }
+}
+
+test "on any show, one form after another saves just what's typed" (seed: u64) {
+  fill_in_forms(seed)
+}
+
+test "among those forms, a scene that keeps a pose whose name is shared is refused" {
+  fill_in_forms(24)
 }
 
 test "a street moves with its obstacles" {

@@ -208,6 +208,16 @@ pub fn expect_edit(edit driver: Driver, selected: Size, cells: [Text]) {
   expect_saved(edit driver, before[selected].cells, expected[selected], expected)
 }
 
+// Edits a row by its keys. The form should refuse these cells, and the show be as it was.
+pub fn expect_refusal(edit driver: Driver, selected: Size, cells: [Text], error: Str) {
+  before = copy driver.app.show()
+  select(edit driver, selected)
+  _ = driver.press("\r{cells.map(cell => "\x15{cell}\r").join("")}")
+  expect driver.app.form?.error == error
+  _ = driver.press("\x1b")
+  expect driver.app.form is none and driver.app.show() == before
+}
+
 // Adds a row by its keys, from a row of the same page. An obstacle or a scene goes on the selected
 // street, a street after it, and a pose or a team last.
 pub fn expect_addition(edit driver: Driver, selected: Size, added: Row) {
