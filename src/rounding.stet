@@ -1,5 +1,4 @@
 // Rounds the parts of the sheet's sum to whole seconds, so that it still adds up.
-import arrays
 import ./units { Seconds, nearest_second }
 import ./wording
 
@@ -8,14 +7,15 @@ pub type Subtotals = [Seconds; 5]
 
 // Each part loses its tenths. The seconds that the total then lacks go one each to the parts that
 // lost the most, and of two that lost the same, to the earlier.
-pub fn whole_seconds(parts: Subtotals) -> [Int; 5] {
+pub fn whole_seconds(parts: Subtotals) -> List<Int> {
   proved require every part in parts { part >= 0 }
   spec tenths = parts.map(part => part.units)
+  claim result.size == 5
   claim every index in 0..5 { result[index] == wording.rounded_part(tenths, index) }
 
-  lost = arrays.map(parts, part => part.units % 10)
+  lost = parts.map(part => part.units % 10)
   lacking = (lost.sum() + 5) / 10
-  var rounded = arrays.map(parts, part => part.units / 10)
+  var rounded = parts.map(part => part.units / 10)
   prove lacking + rounded.sum() == nearest_second(tenths.sum())
   for index, own in lost {
     invariant every at in 0..5 {

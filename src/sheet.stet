@@ -1,5 +1,4 @@
 // The cue sheet, in the words that the crew reads.
-import arrays
 import unicode
 import ./clearance { spare_room }
 import ./cues { Cue }
@@ -159,18 +158,17 @@ fn totals(run: Rehearsal, all_cues: [Cue]) -> Text {
 }
 
 // The sum's parts and its total, which are in whole seconds if there's a start time.
-fn sum_times(run: Rehearsal, parts: Subtotals) -> ([Text; 5], Text) {
+fn sum_times(run: Rehearsal, parts: Subtotals) -> (List<Text>, Text) {
   proved require every index in 0..5 { parts[index].units == wording.subtotals(run.show)[index] }
+  claim result.0.size == 5
   claim every index in 0..5 { result.0[index] == wording.subtotal(run.show, index) }
   claim result.1 == wording.total(run.show)
 
   total = run.last_state().time
-  if run.show.settings.start_time is none {
-    return (arrays.map(parts, part => clock(part)), clock(total))
-  }
+  if run.show.settings.start_time is none { return (parts.map(part => clock(part)), clock(total)) }
 
   rounded = rounding.whole_seconds(parts)
-  (arrays.map(rounded, part => whole_clock(part)), whole_clock(total.to_int(:half_up)))
+  (rounded.map(part => whole_clock(part)), whole_clock(total.to_int(:half_up)))
 }
 
 fn cue_row(run: Rehearsal, number: Int, cue: Cue) -> List<Text> {
