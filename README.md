@@ -65,35 +65,46 @@ Every step but a pace is a stop, so it has to keep the margin from a stretch. A 
 - Deleting a scene, or its street, erases its cues. Any changes of pose that were made for it stay.
 
 ## Corners
-The map doesn't give a junction's true shape, so there's one cautious rule. There's a corner at the start of each street whose heading differs from that of the street before, by any angle. Its room is the width of the wider street. The puppet needs the diagonal of its footprint (its width, by its reach ahead plus behind), rounded up to a centimeter, plus twice the margin. A corner is checked in the same steps as a single wire would be, and the planner and the look-ahead treat it as an obstacle.
+The map doesn't give a junction's true shape, so there's one simple rule. There's a corner at the start of each street whose heading differs from that of the street before, by any angle. Its room is the width of the wider street. The puppet needs the diagonal of its footprint (its width, by its reach ahead plus behind), rounded up to a centimeter, plus twice the margin. A corner is checked in the same steps as a single wire would be, and the planner and the look-ahead treat it as an obstacle.
 
     !! TOO BIG by 9.67 m for the corner at Tar Alley 0.00 m
 
 - The rule may refuse a turn that's possible, such as a gentle bend.
-- It doesn't count obstacles beside the corner. Those are only checked as if the route ran straight on.
-- If a junction is roomier than its streets, enter it as a short, wide street between them.
+- It may also pass a turn that isn't possible. It doesn't count obstacles beside the corner, which are only checked as if the route ran straight on. Nor does it count how short the wider street is.
+- If a junction is roomier than its streets, enter it as a short, wide street between them. Give it the width that's clear in every direction.
 
 ## What's proved
+The proofs treat the puppet as a box, and the route as a straight line. At a corner they prove only the rule under Corners, so **a READY walk can still jam at a corner** that scaffolding or a van has narrowed.
+
 **The walk**
-- The sheet says READY only if the walk reaches the end, every height is measured, nobody is overtired, and at no point of any step does the puppet touch a wall or an obstacle on your map, or lack the room to turn at a corner.
-- It says READY only if every scene on your map is played at its place and in its pose, no stop has any part of the puppet in a stretch, and no two poses or teams share a name.
-- It does say READY if the walk reaches the end, every height is measured, every scene is played, no name is repeated and no step is flagged.
-- A step is flagged exactly when it doesn't keep the margin from a wall or an obstacle, is too big for a corner by the rule above, passes under something unmeasured, is a stop within the margin of a stretch, plays a scene in another pose or where it isn't due, leaves the carrying team past its stamina, or is a pace from the route's end or beyond. A change of pose is checked as the larger of its two shapes in every direction.
+- The sheet says READY exactly when the walk reaches the end, no step is flagged, every height is measured, every scene is played, and no two poses or two teams share a name.
+- A step is flagged exactly when it:
+  - doesn't keep the margin from a wall or an obstacle, or is too big for a corner
+  - passes under something unmeasured, or within the margin of it
+  - is a stop within the margin of a stretch
+  - plays a scene in the wrong pose, or where it isn't due
+  - leaves the carrying team past its stamina
+  - is a pace that starts at or past the route's end.
+- A change of pose is checked as the larger of its two shapes in every direction.
+- On a READY walk, the puppet never touches a wall or an obstacle on your map, even in the middle of a step. It never stops with any part of it in a stretch, and nobody is overtired.
+- On a READY walk, every scene is played in its pose, at its place or less than a pace past it. READY doesn't check the order of scenes that are due at the same pace.
 - The start time has no effect on which steps are flagged, or on the verdict.
-- The cues cover every step once, in order. Each has its own steps' flags, once each, and no others.
+- The cues cover every step once, in order. A cue has all the warnings of its steps, with none repeated or made up.
 
 **The sheet**
 - The verdict and its reasons, the subtotals and their total, scenes included, and the lists of unmeasured heights and of scenes not played are right, word for word.
-- So is every cell of the table: From and To are the exact sums of the steps up to there, Where names the street that the puppet is on, and What has the right team, pose, scene and number of paces.
-- With a start time, From, To and the last row are the start plus those exact sums, to the nearest second, and go round at midnight. The total is at its nearest second, and the printed subtotals add up to it. Each is less than a second out, and all are at their nearest second whenever that adds up.
+- Each cue's From and To are the exact sums of the steps up to there. Where is the place at which the cue begins, and What has the right team, pose, scene and number of paces. Printing these as a table is only tested.
+- With a start time, From, To and the last row are the start plus those exact sums, to the nearest second, and go round at midnight.
+- With a start time, the total is rounded to the nearest second, and the printed subtotals add up to it. They're rounded to the nearest second too, unless they then wouldn't add up. None is ever a whole second out.
 - A change says BEGIN or END only if it's into another pose, and a handover says HAND OVER only if it's to another team.
 - Each warning names the right obstacle, stretch, scene or team. Its "by so many meters" is exactly what's missing to keep the margin, in every step that it's about.
 
 **Editing and saving**
-- The cues that the editor holds are always those of the show as it is now.
-- Inserting or erasing a step leaves every later step at its pace number. No form changes the steps, and deleting a pose or a team leaves the walk with the same ones. No deletion changes which pose is the usual one. A deletion on the map erases the cues of the scenes that have gone, and no other steps.
+- After every edit or undo, the cues are those of the show as it is now.
+- Inserting or erasing a step leaves every later step at its pace number. No form changes the steps.
+- Deleting a pose or a team changes neither the walk nor which pose is the usual one. A deletion on the map erases the cues of the scenes that have gone, and no other steps.
 - A form that's saved leaves its pose or team with a name that no other has, ignoring capitals.
-- No key changes the show without marking it as unsaved. Each autosave then writes the show and its sheet, or notes the failure. So does the save when you quit, which prints the show if it fails.
+- No key changes the show without marking it as unsaved. An autosave writes the show and its sheet, or notes the failure. When you quit, any unsaved change is saved, or else the show is printed. When autosaves happen is only tested.
 - Nothing is saved until a lock has been taken, and any `show.json` in the folder has been read. The work then starts from just that show.
 
 The proofs are about calls that return, so they don't rule out a panic, such as from a sum that overflows. They take the libraries' word for what a file call does.
@@ -102,7 +113,7 @@ The proofs are about calls that return, so they don't rule out a panic, such as 
 - Lining up the table's cells into lines of text, which also puts each cue's warnings under the right line. The whole printed sheet is compared with a plain version on generated shows, as is where one cue ends and the next begins.
 - That the lock and the saves are on the folder that was opened, that a save comes within a quarter of a second (even while keys wait) and after a signal, what's left after a crash or on a full disk, that the lock keeps a second copy out, and that a saved show reads back the same.
 - Which start times the form accepts, and that setting or clearing one changes no plan, nor the words of any warning.
-- Which scene `p` plays, and the order of scenes that are at one place.
+- Which scene `p` plays, and the order in which `p` and `a` take scenes that are at one place.
 - The screen, including its warnings, the time in Rehearse's title and NOT SAVED, what a deletion does to the map, and undo.
 - That a form saves what's typed, where it was put, and changes nothing else. Every field of every form is typed into, and the whole show is compared with a plain list of its rows.
 - The look-ahead advice, which is compared with rehearsing the change at every pace.
@@ -110,4 +121,4 @@ The proofs are about calls that return, so they don't rule out a panic, such as 
 
 Ranges, and that a walk only uses poses, teams and scenes that exist, are checked at run time.
 
-The puppet is treated as a box. NOTES.md has the finer rules.
+NOTES.md has the finer rules.
