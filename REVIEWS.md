@@ -32,3 +32,36 @@ All of it was in the built program, on a terminal.
 - Odd start times, numbers and names, a pasted line break, and a form canceled and another opened.
 - A `show.json` that's cut short, empty, doubled, out of range or a link to another folder's: each is refused. A second copy through a link to the folder is kept out. Moving the folder away and back, or closing the terminal, lost nothing.
 - Sizes, times and efforts at their limits, and 10 km with 300 obstacles and stretches and 99 scenes. Planning 10 km in a million paces took 0.6 s.
+
+## 2027-01-09, second review, at 216aa74
+Three more bugs: one loses a show in a rare case, and two are small. I found no panic or wrong time. The code is the same as in the review above, so its bugs and gaps stand. The cases use the same samples.
+
+### Bugs
+1. **Renaming an open show's folder can destroy another show.** Run `tmp/main parade --example`, and leave it open. In a second terminal, run `mv parade parade-old` and `tmp/main parade`. Add High Street with a wire, and quit. Then press `r` in the first terminal.
+   - `parade` now holds the example town. High Street and its wire are gone for good, and `parade-old` doesn't get the rest. Neither copy warns, and both exit with 0.
+   - The first copy should save to its own show, or say NOT SAVED. NOTES.md says "What I've entered isn't lost" and "A show opens in one terminal at a time". This is close to gap 3 above, but here nobody edits or replaces a file by hand.
+2. **Entering an obstacle twice selects a different one.** On High Street, 80 m long, add the overheads "tram wire" (at 10 m, 0 m long, 9 m high) and "low cable" (at 50 m, 0 m long, 6 m high). Add the same tram wire again, and press `d` to take the repeat away.
+   - The selection has gone to the low cable, so that's deleted, and both tram wires stay. The notice only says `Deleted that overhead obstacle.` A walk of 100 paces in Upright goes from NOT READY to READY. `u` brings the cable back.
+   - The obstacle that was just entered should be selected, as it is when it's not a repeat.
+3. **`p` says that no scene is due, at a scene that's due.** On High Street, add Waking (at 30 m, in Bow, 100 s, effort 20). Press `a`, `]`, `]` and `p`.
+   - The screen has both `Next scene: Waking, in Bow, here` and `No scene is due here.`
+   - It's right to add no second cue, but it should say that the scene has one already. README.md says that a scene is due at the first pace at or past its place.
+   - It misleads most after a mistake. Walk 38 paces, and press `p` (WRONG POSE), `2` and `p`. The notice is the same, with no hint that the first cue has to be erased.
+
+### For the owner to decide
+I tried each of these. The first three are gaps that README.md or NOTES.md names.
+1. **One key can drop the whole walk.** After 100 paces, `u` on the Map page removes them all, says only `Undone.`, and there's no redo. Home and `x` do it with no notice, and `q` then makes it final. Home and `a`, with an arch that no pose clears at 10 m, cut 101 steps to 10, and the notice speaks only of the arch.
+2. **A plan walks in any pose, even one that's meant for a scene.** Add Sitting, with effort 0 and 60 s a pace. `a` then goes all 80 m in it, taking 100 minutes, and is READY. Should a pose be able to say that it can't walk?
+3. **The advice says "room to change" under an unmeasured obstacle.** In Bow, right under bunting, it says that of Upright. `Take care` is on the screen too, but nobody knows that there's room.
+4. **A link to the cue sheet is cut.** I made `cue-sheet.txt` a link to a file for the crew, opened the show and added a low wire. The link was replaced by a plain file, with no warning, and the crew's file still says READY. A linked `show.json` is refused instead.
+5. **`a` sounds content with a flagged walk.** With 100 paces on a street of 60 m, `a` at the end says `The walk already follows the plan, so nothing changed.` The last 25 paces are past the end.
+6. **Ordinary names are cut short at 80 columns.** The teams Lilliputians A and Lilliputians B are both `Lilliputi…` under Carriers' strength. A first pose named Standing tall is marked `(usual, s…`. An obstacle's name of over 50 letters pushes its distance out of `In the way` and `Take care`.
+7. **With more than three poses, the useful advice can be out of sight.** With Bow fourth and a low wire ahead, the list shows only "room to change" until it's scrolled.
+
+### What I tried
+All of it was in the built program, on a terminal.
+- Shows saved by four earlier versions (8581c53, efba06c, 8274654 and eeac73d). Each opens with the same steps, times and verdict.
+- Saves that fail: a limit on file size standing in for a full disk, a folder in the sheet's place, and the show's folder deleted. Each says NOT SAVED, and then either recovers or prints the show and exits with 1. I couldn't try a read-only folder, since I ran as root.
+- 150 runs of 250 random keys and edits, resizing between 1 by 1 and 300 by 70, with Japanese, Arabic, emoji and very long names. Undoing everything always gave back the same show and sheet, byte for byte.
+- A show inside another's folder, odd folder arguments, no terminal, 12 poses, 6 teams, and heights such as `5,8`, `5.800` and `1e1`.
+- Held keys. On 4 km with 160 obstacles and stretches, a key takes under 3 ms. On 40 km with 1,600, a rest takes 0.2 s and a line of scrolling on the sheet 0.1 s.
