@@ -234,6 +234,76 @@ test "of two copies that start together, only one opens the show" with scenarios
   })
 }
 
+fn rename_folder(from: Path, to: Path) { main_host().run_function(() => io.rename(from, to)) }
+
+fn delete_folder(path: Path) { main_host().run_function(() => io.remove_tree(path)) }
+
+fn files_in(folder: Str) -> (Text?, Text?) {
+  (read_file("{folder}/show.json"), read_file("{folder}/cue-sheet.txt"))
+}
+
+fn files_of(show: Show) -> (Text?, Text?) { (storage.encode(show), sheet.text(Rehearsal(show))) }
+
+fn example_with_rest() -> Show { Show { ..example.show(), steps: [:rest] } }
+
+fn start_example() -> HostProcess {
+  running = start("parade --example")
+  expect becomes_true(2s, () => files_in("parade") == files_of(example.show()))
+  running
+}
+
+fn quit(running: HostProcess) -> Int? {
+  running.type_text("q")
+  running.wait_for_exit(2s)
+}
+
+// Makes a new show that's called parade, and leaves it open or quits.
+fn make_new_parade(stays_open: Bool) {
+  running = start("parade")
+  press(running, "\tsHigh Street\r80\r9\re\r", "Map: 80.00 m")
+  if stays_open { _ = tasks.sleep(251ms) } else { expect quit(running) == 0 }
+  expect_saved(high_street([], ""))
+}
+
+test "a show whose folder is renamed is saved there, and not over a new show of its old name"
+    with scenarios {
+  scenarios.run(main, autostart: false, () => {
+    first = start_example()
+    rename_folder("parade", "parade-old")
+    make_new_parade(stays_open: each(false, true))
+    press(first, "r", "REST")
+    expect quit(first) == 0
+    expect_saved(high_street([], ""))
+    expect files_in("parade-old") == files_of(example_with_rest())
+  })
+}
+
+test "a show whose folder is deleted is printed, and not saved over a new show of its name"
+    with scenarios {
+  scenarios.run(main, autostart: false, () => {
+    first = start_example()
+    delete_folder("parade")
+    make_new_parade(stays_open: each(false, true))
+    press(first, "r", "NOT SAVED")
+    expect quit(first) == 1
+    expect first.terminal_output().replace("\r", "").contains(storage.encode(example_with_rest()))
+    expect_saved(high_street([], ""))
+  })
+}
+
+test "a folder that's renamed and renamed back has what was done meanwhile" with scenarios {
+  scenarios.run(main, autostart: false, () => {
+    running = start_example()
+    rename_folder("parade", "parade-old")
+    press(running, "r", "REST")
+    _ = tasks.sleep(1s)
+    rename_folder("parade-old", "parade")
+    _ = tasks.sleep(251ms)
+    expect not screen(running).contains("NOT SAVED") and quit(running) == 0
+    expect_saved(example_with_rest())
+  })
+}
+
 test "a file that isn't a show is left alone" with scenarios {
   scenarios.run(main, autostart: false, () => {
     write_file("parade/show.json", "shopping list")
