@@ -35,6 +35,13 @@ type Failure { message: LogLine }
 claim never uses files except [files.read, io.make_folders, io.lock, storage.save]
 claim before storage.save(_, _) { io.lock returned _ and storage.load returned _ }
 
+// A path can come to name another show's folder. So the folder is opened just once, and whatever is
+// locked, written or removed is in that one.
+claim never uses files except [
+  files.read, io.make_folders, io.Folder.open_to_edit, io.Folder.lock, io.Folder.remove,
+  io.Folder.save,
+]
+
 // `saved` is the editor's revision that's in the folder. It starts as none, so that the sheet is
 // written afresh even if show.json was edited by hand. `saved_show` is the show at that revision.
 type State {

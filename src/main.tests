@@ -1,4 +1,5 @@
 // These tests run the real main on a simulated machine, so waiting takes no time.
+import sim
 import system { FakeDisk }
 import tasks
 import extra/tui
@@ -301,6 +302,48 @@ test "a folder that's renamed and renamed back has what was done meanwhile" with
     _ = tasks.sleep(251ms)
     expect not screen(running).contains("NOT SAVED") and quit(running) == 0
     expect_saved(example_with_rest())
+  })
+}
+
+fn write_show(folder: Str, show: Show) {
+  write_file("{folder}/show.json", storage.encode(show))
+  write_file("{folder}/cue-sheet.txt", sheet.text(Rehearsal(show)))
+}
+
+// One rest is saved by the autosave, and the other on quitting.
+fn rest_twice_and_quit() -> HostProcess {
+  running = start("parade")
+  press(running, "", "Poses")
+  running.type_text("r")
+  _ = tasks.sleep(251ms)
+  running.type_text("r")
+  expect quit(running) == 0
+  running
+}
+
+const most_file_operations = 120
+
+test "whenever two shows' folders change places, only the show on the screen is changed"
+    with scenarios {
+  scenarios.run(main, autostart: false, () => {
+    write_show("parade", lane([], ""))
+    write_show("other", high_street([], ""))
+    operation = each(1..=most_file_operations)
+    (running, swapped) = sim.pause_at_file_operation(operation, 1m, rest_twice_and_quit, _ => {
+      rename_folder("parade", "moved")
+      rename_folder("other", "parade")
+    })
+
+    if operation == most_file_operations { expect swapped is none }
+    if swapped is none { return }
+    (lane_walk, high_street_walk) = if running.terminal_output().contains("Lane") {
+      ("r r", "")
+    } else {
+      ("", "r r")
+    }
+
+    expect files_in("moved") == files_of(lane([], lane_walk))
+    expect files_in("parade") == files_of(high_street([], high_street_walk))
   })
 }
 
