@@ -15,6 +15,7 @@
 9. A sheet never says READY if the puppet lacks the room to turn at a corner, and a corner with enough room is never flagged.
 10. A sheet never says READY unless every scene is played at its place and in its pose, and no stop is in a stretch.
 11. Setting or clearing the start time changes no step, plan, warning or verdict.
+12. Working on one show never changes another show's files.
 
 ## Other rules
 - The safety margin is kept above, on each side, ahead and behind. It's at least 0.01 m. Exactly the margin counts as clear.
@@ -53,3 +54,5 @@
 - Undo takes back a run of new paces at once, or a run of erased ones. It lasts until the program ends, and there's no redo.
 - A change is saved within a quarter of a second of being made, even while more keys wait. If the last save fails, the show is printed and the exit code is 1.
 - A show opens in one terminal at a time, and `show.json` is read only at the start. A `show.json` that can't be read is left alone, and `--example` never replaces one.
+- An open show goes on saving to its own folder if that's renamed or moved. If the folder is deleted, or moved to another disk, the next change is NOT SAVED, and a new folder of that name doesn't count as its own.
+- `show.json` may be a link to another file in its folder. A link that leads out of the folder, to nothing or to another `show.json` can't be read.

@@ -6,7 +6,7 @@ Rehearse a giant street puppet's route in the terminal. Find where it must bow, 
     tmp/main demo              # carry on with it
     tmp/main parade            # start a show of your own
 
-Each show has a folder, and is saved there as you work. `show.json` is what you entered. It's read only at the start, so don't edit or replace it while its show is open: the next save would write over it. `cue-sheet.txt` is ready to print, and is rewritten at every change, so make notes on a copy. Use a terminal of at least 80 by 24.
+Each show has a folder, and is saved there as you work, even if you rename the folder meanwhile. `show.json` is what you entered. It's read only at the start, so don't edit or replace it while its show is open: the next save would write over it. `cue-sheet.txt` is ready to print, and is rewritten at every change, so make notes on a copy. Use a terminal of at least 80 by 24.
 
 In the example, press `a` to plan the walk, and Shift-Tab to read the sheet:
 
@@ -106,12 +106,13 @@ The proofs treat the puppet as a box, and the route as a straight line. At a cor
 - A form that's saved leaves its pose or team with a name that no other has, ignoring capitals.
 - No key changes the show without marking it as unsaved. An autosave writes the show and its sheet, or notes the failure. When you quit, any unsaved change is saved, or else the show is printed. When autosaves happen is only tested.
 - Nothing is saved until a lock has been taken, and any `show.json` in the folder has been read. The work then starts from just that show.
+- Only one folder is ever opened for writing, and only once. No file is written or removed by a path, which might have come to name another show.
 
 The proofs are about calls that return, so they don't rule out a panic, such as from a sum that overflows. They take the libraries' word for what a file call does.
 
 ## What's only tested
 - Lining up the table's cells into lines of text, which also puts each cue's warnings under the right line. The whole printed sheet is compared with a plain version on generated shows, as is where one cue ends and the next begins.
-- That the lock and the saves are on the folder that was opened, that a save comes within a quarter of a second (even while keys wait) and after a signal, what's left after a crash or on a full disk, that the lock keeps a second copy out, and that a saved show reads back the same.
+- That the lock and the saves are on the folder that was opened, even once it's renamed or another has its name, that a save comes within a quarter of a second (even while keys wait) and after a signal, what's left after a crash or on a full disk, that the lock keeps a second copy out, and that a saved show reads back the same.
 - Which start times the form accepts, and that setting or clearing one changes no plan, nor the words of any warning.
 - Which scene `p` plays, and the order in which `p` and `a` take scenes that are at one place.
 - The screen, including its warnings, the time in Rehearse's title and NOT SAVED, what a deletion does to the map, and undo.

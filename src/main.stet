@@ -10,7 +10,7 @@ import extra/term_ui as ui
 import ./app { App }
 import ./example
 import ./show { Show }
-import ./storage
+import ./storage { ShowFolder }
 import ./view
 
 // Rehearses a giant puppet's route, and keeps show.json and cue-sheet.txt in FOLDER.
@@ -32,15 +32,28 @@ type Failure { message: LogLine }
 
 // Nothing is written but by a save, and no save is made without the lock, or over a show that
 // couldn't be read.
-claim never uses files except [files.read, io.make_folders, io.lock, storage.save]
-claim before storage.save(_, _) { io.lock returned _ and storage.load returned _ }
+claim never uses files except [
+  files.read,
+  io.make_folders,
+  storage.open,
+  io.Folder.lock,
+  storage.save,
+]
+
+claim before storage.save(_, _) { io.Folder.lock returned _ and storage.load returned _ }
 
 // A path can come to name another show's folder. So the folder is opened just once, and whatever is
 // locked, written or removed is in that one.
 claim never uses files except [
-  files.read, io.make_folders, io.Folder.open_to_edit, io.Folder.lock, io.Folder.remove,
+  files.read,
+  io.make_folders,
+  io.Folder.open_to_edit,
+  io.Folder.lock,
+  io.Folder.remove,
   io.Folder.save,
 ]
+
+claim before io.Folder.open_to_edit(_) { io.Folder.open_to_edit never called }
 
 // `saved` is the editor's revision that's in the folder. It starts as none, so that the sheet is
 // written afresh even if show.json was edited by hand. `saved_show` is the show at that revision.
@@ -57,7 +70,7 @@ type State {
 
 spec fn State.is_saved(self) -> Bool { @saved_show == @app.editor.run.show }
 
-fn opening_show(folder: Path, wants_example: Bool) -> Show {
+fn opening_show(folder: ShowFolder, wants_example: Bool) -> Show {
   claim if succeeds {
     any storage.load(from) returned found { from == folder and (found is none or found == result) }
   }
@@ -79,7 +92,7 @@ fn opening_show(folder: Path, wants_example: Bool) -> Show {
   show
 }
 
-fn save_changes(folder: Path, edit state: State) {
+fn save_changes(folder: ShowFolder, edit state: State) {
   claim state.app.editor == old state.app.editor
   claim if succeeds { state.is_saved() }
   claim state.saved_show == old state.saved_show
@@ -92,7 +105,7 @@ fn save_changes(folder: Path, edit state: State) {
 }
 
 // After a failure the work goes on, and the save is tried again.
-fn save_or_note(folder: Path, edit state: State) {
+fn save_or_note(folder: ShowFolder, edit state: State) {
   claim state.app.editor == old state.app.editor
   claim state.is_saved() or state.app.save_error is not none
 
@@ -101,7 +114,7 @@ fn save_or_note(folder: Path, edit state: State) {
   state.next_save = Clock.monotonic() + save_interval
 }
 
-fn autosave(folder: Path, edit state: State) {
+fn autosave(folder: ShowFolder, edit state: State) {
   claim state.app.editor == old state.app.editor
   claim if ui.every returned true { state.is_saved() or state.app.save_error is not none }
 
@@ -121,13 +134,13 @@ fn autosave(folder: Path, edit state: State) {
 }
 
 // The autosave comes first, so that it sees each key before the view does.
-fn show_and_save(folder: Path, edit state: State) {
+fn show_and_save(folder: ShowFolder, edit state: State) {
   autosave(folder, edit state)
   view.show(edit state.app)
 }
 
 // Takes over the terminal, runs the view until it ends, and then puts the terminal back.
-fn run_on_screen(folder: Path, edit state: State) -> ui.Ending {
+fn run_on_screen(folder: ShowFolder, edit state: State) -> ui.Ending {
   (ending, received) = terminal.full_screen(time_to_stop, screen => with ScreenIo = screen.io() {
     ui.run(edit state, (edit draft, edit provider) => with ui.View = edit provider {
       show_and_save(folder, edit draft)
@@ -139,7 +152,7 @@ fn run_on_screen(folder: Path, edit state: State) -> ui.Ending {
   ending
 }
 
-fn save_at_exit(folder: Path, edit state: State) {
+fn save_at_exit(folder: ShowFolder, edit state: State) {
   claim state.app.editor == old state.app.editor
   claim if succeeds {
     state.is_saved()
@@ -153,19 +166,23 @@ fn save_at_exit(folder: Path, edit state: State) {
   }
 }
 
-fn run(folder: Path, wants_example: Bool) -> ui.Ending {
+fn run(path: Path, wants_example: Bool) -> ui.Ending {
   // The work starts from the folder's own show, so the first save loses nothing.
-  claim before run_on_screen(_, state) {
-    any opening_show(from, _) returned show { from == folder and show == state.app.editor.run.show }
+  claim before run_on_screen(folder, state) {
+    (any storage.open(named) returned opened { named == path and opened == folder })
+      and any opening_show(from, _) returned show {
+        from == folder and show == state.app.editor.run.show
+      }
   }
 
   claim after run_on_screen returned _ { save_at_exit called }
   claim if succeeds { save_at_exit returned _ }
 
-  io.make_folders(folder) catch e { fail Failure { message: "can't make the folder: {e}" } }
+  io.make_folders(path) catch e { fail Failure { message: "can't make the folder: {e}" } }
+  folder = storage.open(path) catch e { fail Failure { message: "can't open the folder: {e}" } }
 
   // Two copies would each save over the other's work.
-  _lock = io.lock("{folder}/", 0s) catch e {
+  _lock = folder.files.lock(0s) catch e {
     if e.reason is :busy {
       fail Failure { message: "that show is already open somewhere else" }
     }

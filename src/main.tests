@@ -159,16 +159,17 @@ type Milliseconds = Int where 0 <= it <= 600
 fn expect_timely_saves(keys: [(Str, Duration)]) {
   var state = State { app: App(lane([wire(8)], "5 b 3")) }, session = ui.Session.new((80, 24))
   io.make_folders("parade")
-  save_changes("parade", edit state)
+  folder = storage.open("parade")
+  save_changes(folder, edit state)
   var oldest_change: MonotonicTime? = none
   for (key, cost) in keys {
     before = copy state.app.show()
     session.send_keys(key)
     _ = session.render((edit provider) => with ui.View = edit provider {
-      show_and_save("parade", edit state)
+      show_and_save(folder, edit state)
     })
 
-    saved = storage.load("parade")
+    saved = storage.load(folder)
     if saved == before or saved == state.app.show() { oldest_change = none }
     _ = tasks.sleep(cost)
     if oldest_change is some(made) { expect Clock.monotonic() - made < 250ms }

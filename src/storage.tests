@@ -64,7 +64,7 @@ const earlier_show = `
 test "a saved show whose poses or teams share a name still opens, with all its steps" {
   io.make_folders("parade")
   io.save("parade/show.json", earlier_show)
-  found = load("parade") else panic("the show was lost")
+  found = load(open("parade")) else panic("the show was lost")
   expect found.steps == [:pace, :change(1), :rest, :hand_over(1), :pace]
   expect found.poses.map(pose => "{pose.name}") == ["Bow", "Bow"]
   expect found.teams.map(team => "{team.name}") == ["Reds", "REDS"]
@@ -78,7 +78,7 @@ test "a show that was saved before there were start times opens with none" {
     `
   io.make_folders("parade")
   io.save("parade/show.json", earlier_show.replace(`"steps"`, settings))
-  found = load("parade") else panic("the show was lost")
+  found = load(open("parade")) else panic("the show was lost")
   expect found.settings == Settings { pace: 0.7, start_time: none } and found.steps.size == 5
 }
 
@@ -95,7 +95,7 @@ test "a file that breaks the show's rules is refused" {
     (`"obstacles"`, `"obstacle"`),
   )
   io.save("parade/show.json", valid.replace(before, after))
-  expect load("parade") fails json.Error { .. }
+  expect load(open("parade")) fails json.Error { .. }
 }
 
 test "a file whose scenes don't fit the show is refused" {
@@ -108,20 +108,40 @@ test "a file whose scenes don't fit the show is refused" {
     (`"at":80.00`, `"at":80.01`),
   )
   io.save("parade/show.json", valid.replace(before, after))
-  expect load("parade") fails json.Error { .. }
+  expect load(open("parade")) fails json.Error { .. }
+}
+
+test "a show.json that's a link to another file in its folder is read and saved through it" {
+  io.make_folders("parade")
+  io.save("parade/draft.json", encode(lane([], "")))
+  file_details.make_symlink("draft.json", "parade/show.json")
+  folder = open("parade")
+  expect load(folder) == lane([], "")
+  save(folder, Rehearsal(lane([], "r")))
+  expect io.read_text("parade/draft.json") == encode(lane([], "r"))
+}
+
+test "a show.json that's a link to another folder's show, or to nothing, is refused" {
+  io.make_folders("parade/inner")
+  io.make_folders("outer")
+  io.save("parade/inner/show.json", encode(lane([], "")))
+  io.save("outer/show.json", encode(lane([], "")))
+  targets: [Path; 3] = ["inner/show.json", "../outer/show.json", "missing.json"]
+  file_details.make_symlink(targets[each(0..3)], "parade/show.json")
+  expect load(open("parade")) fails io.Error { reason: :link, .. }
 }
 
 test "whatever goes wrong in a save, a whole show is left, and no sheet but its own" {
   first = lane([wire(8)], "5 b 7 u 8")
   second = lane([wire(8, :headroom(5))], "5 b 7 u 8")
   io.make_folders("parade")
-  save("parade", Rehearsal(first))
+  save(open("parade"), Rehearsal(first))
   simulate(() => sim.with_crashes(() => {
-    save("parade", Rehearsal(second)) catch _ {}
+    save(open("parade"), Rehearsal(second)) catch _ {}
   }))
 
   Disk.restart(Sim.below(9))
-  found = load("parade") else panic("the show was lost")
+  found = load(open("parade")) else panic("the show was lost")
   expect found == first or found == second
   if io.exists("parade/cue-sheet.txt") {
     expect io.read_text("parade/cue-sheet.txt") == sheet.text(Rehearsal(found))
