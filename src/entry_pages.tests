@@ -6,7 +6,8 @@ import ./helpers {
 }
 import ./plain_forms { Kind, Row, expect_addition, expect_edit, expect_refusal, questions, rows }
 import ./planner
-import ./route { Scene }
+import ./clearance { Limit }
+import ./route { Obstacle, Scene }
 import ./samples
 import ./sheet
 import ./show { Settings }
@@ -393,4 +394,27 @@ test "the selection follows an obstacle to its place along the street" {
   var driver = Driver(lane([wire(8)], ""))
   _ = driver.press("\towire\r3\r0\r6\rd")
   expect driver.app.show() == lane([wire(8)], "")
+}
+
+test "d removes an obstacle that was just entered again, or edited into a repeat" {
+  (key, first_room, second_room, first_limit, second_limit, verdict) = each(
+    ("o", "9\r", "6\r", Limit.headroom(9), Limit.headroom(6), "NOT READY (5 steps flagged)"),
+    ("g", "9\r", "3\r", Limit.gap(9), Limit.gap(3), "NOT READY (5 steps flagged)"),
+    ("n", "", "", Limit.no_stopping, Limit.no_stopping, "READY"),
+  )
+  var driver = Driver(high_street([], "100"))
+  _ = driver.press("\t{key}tram wire\r10\r0\r{first_room}{key}low cable\r50\r0\r{second_room}")
+  is_edited = each(false, true)
+  _ = driver.press("{key}tram wire\r{if is_edited { 70 } else { 10 }}\r0\r{first_room}")
+  if is_edited {
+    _ = driver.press("\r\r{clear}10\r\r{if key == "n" { "" } else { "\r" }}")
+  }
+
+  _ = driver.press("d")
+  expect driver.app.show().streets[0].obstacles == [
+    Obstacle { name: "tram wire", at: 10, length: 0, limit: first_limit },
+    Obstacle { name: "low cable", at: 50, length: 0, limit: second_limit },
+  ]
+
+  expect sheet.verdict(driver.app.editor.run) == verdict
 }
