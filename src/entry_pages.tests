@@ -2,7 +2,7 @@ import random
 import ./driver { Driver, down, home, screen_after, set_start_time }
 import ./example
 import ./helpers {
-  crossing, finale, high_street, lane, staged, starting_at, steps, stretch, waking, wire,
+  alleys, crossing, finale, high_street, lane, staged, starting_at, steps, stretch, waking, wire,
 }
 import ./plain_forms { Kind, Row, expect_addition, expect_edit, expect_refusal, questions, rows }
 import ./planner
@@ -200,6 +200,26 @@ test "on any show, one form after another saves just what's typed" (seed: u64) {
 
 test "among those forms, a scene that keeps a pose whose name is shared is refused" {
   fill_in_forms(24)
+}
+
+// With so few answers, most rows are repeats, or differ only in their kind or their street.
+test "however alike the rows are, the one that's saved is selected" (
+  choices: [(u8, u8, u8, Bool); 10],
+) {
+  var driver = Driver(alleys(9, ""))
+  for (row_choice, kind_choice, place_choice, is_new) in choices {
+    map = rows(driver.app.show()).filter(row => row.kind.page == 1)
+    selected = row_choice % map.size
+    kinds = kinds_to_add(map[selected])
+    kind = if is_new { kinds[kind_choice % kinds.size] } else { map[selected].kind }
+    var cells = questions(kind, driver.app.show()).map(question => question.answers[1])
+    if kind is not :street { cells[1] = ["0.00", "5.01", "7.25"][place_choice % 3] }
+    if is_new {
+      expect_addition(edit driver, selected, Row { kind, cells })
+    } else {
+      expect_edit(edit driver, selected, cells)
+    }
+  }
 }
 
 test "a street moves with its obstacles" {

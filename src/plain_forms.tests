@@ -168,7 +168,8 @@ fn select(edit driver: Driver, selected: Size) {
   _ = driver.press("{home}{down.repeat(all[..selected].count(row => row.kind.page == page))}")
 }
 
-// Types into just the fields that are to change, saves the form, and checks the whole show.
+// Types into just the fields that are to change, saves the form, and checks the whole show and
+// the selection.
 fn expect_saved(edit driver: Driver, from: [Text], wanted: Row, expected: [Row]) {
   before = copy driver.app.show()
   form = driver.app.form else panic("no form opened")
@@ -184,6 +185,22 @@ fn expect_saved(edit driver: Driver, from: [Text], wanted: Row, expected: [Row])
   expect driver.app.form is none and in_order(rows(after)) == in_order(expected)
   expect (after.steps, after.first_pose, after.first_team)
     == (before.steps, before.first_pose, before.first_team)
+  expect_selected(edit driver, wanted)
+}
+
+// Enter should open the row. If it's on a street, d should delete it too, which is then undone.
+fn expect_selected(edit driver: Driver, wanted: Row) {
+  _ = driver.press("\r")
+  expect driver.app.form?.fields.map(field => field.value) == wanted.cells
+  _ = driver.press("\x1b")
+  if not wanted.is_on_street() { return }
+
+  before = rows(driver.app.show())
+  _ = driver.press("d")
+  after = rows(driver.app.show())
+  expect after.size == before.size - 1
+  expect after.count(row => row == wanted) == before.count(row => row == wanted) - 1
+  _ = driver.press("u")
 }
 
 // Edits a row by its keys. It should then have these cells, and no other row should change, but
