@@ -16,10 +16,12 @@
 10. A sheet never says READY unless every scene is played at its place and in its pose, and no stop is in a stretch.
 11. Setting or clearing the start time changes no step, plan, warning or verdict.
 12. Working on one show never changes another show's files.
+13. After I save a form, `d` and Enter act on what I just saved.
 
 ## Other rules
 - The safety margin is kept above, on each side, ahead and behind. It's at least 0.01 m. Exactly the margin counts as clear.
 - On Map, a scene is listed among its street's obstacles by its place. Its pose is typed by name, in any capitals.
+- An obstacle or a stretch may be entered twice. When a repeat is saved, the first of the identical rows is selected.
 - A verdict that's too long for one row of the screen takes two.
 - In the side view, a wire that's too low for the puppet is drawn in front of it, with its label.
 - If a step has more warnings than fit on the Rehearse page, the list ends in "…". The sheet has them all.

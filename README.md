@@ -116,7 +116,7 @@ The proofs are about calls that return, so they don't rule out a panic, such as 
 - Which start times the form accepts, and that setting or clearing one changes no plan, nor the words of any warning.
 - Which scene `p` plays, and the order in which `p` and `a` take scenes that are at one place.
 - The screen, including its warnings, the time in Rehearse's title and NOT SAVED, what a deletion does to the map, and undo.
-- That a form saves what's typed, where it was put, and changes nothing else. Every field of every form is typed into, and the whole show is compared with a plain list of its rows.
+- That a form saves what's typed, where it was put, changes nothing else and leaves its row selected. Every field of every form is typed into, and the whole show is compared with a plain list of its rows.
 - The look-ahead advice, which is compared with rehearsing the change at every pace.
 - The planner and its notice. Plans are compared with a plain search on small routes with stretches and scenes. Their steps are then checked like your own.
 

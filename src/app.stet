@@ -227,7 +227,7 @@ pub fn App.submit_form(edit self) -> Size? {
     return invalid.field
   }
 
-  item = form.item_after(@editor.run.show, changed)
+  item = form.item_in(changed)
   @form = none
   @editor.replace_show(changed)
   @select(item)

@@ -212,13 +212,13 @@ pub fn Form.apply(self, show: Show) -> Show {
   }
 }
 
-// Where the form's item is once it's applied. Obstacles are kept in order, so one may have moved.
-pub fn Form.item_after(self, before: Show, after: Show) -> Item {
+// Where the form's item is in the show that `apply` returned. Obstacles are kept in order, so one
+// may have moved. Of identical ones, this is the first.
+pub fn Form.item_in(self, applied: Show) -> Item {
   (:overhead(street, _) | :gap(street, _) | :stretch(street, _)) = @item else return @item
-  earlier = before.streets[street].obstacles
-  index =
-    after.streets[street].obstacles.find_where(each => not earlier.has(each)) else return @item
-  obstacle_item(after.streets[street].obstacles[index], street, index)
+  saved = @obstacle(applied.streets[street]) catch _ { panic("the form was accepted") }
+  index = applied.streets[street].obstacles.find(saved) else panic("the form was applied")
+  obstacle_item(saved, street, index)
 }
 
 fn Form.put<T: Copy>(self, items: [T], index: Size, take item: T) -> List<T> {
