@@ -190,6 +190,26 @@ test "the screen says what's ahead, and how soon to bow" {
   expect screen.contains("begin in 20 paces at most")
 }
 
+// What the list of poses says of Upright and of Sideways, after so many paces in Bow.
+fn advice_from_bow(take obstacles: List<Obstacle>, paces: Int) -> List<Text> {
+  screen = screen_after(Show { ..high_street(obstacles, "{paces}"), first_pose: 1 }, "")
+  ["1 Upright", "3 Sideways"].map(pose => {
+    (_, some(rest)) = screen.cut_text(pose) else panic("{pose} isn't listed")
+    "{rest.cut_text("│").0.trim()}"
+  })
+}
+
+test "the advice doesn't say that there's room under an unmeasured obstacle" {
+  bunting = Obstacle { ..wire(20, :unmeasured), name: "bunting" }
+  expect advice_from_bow([bunting], each(20, 28)) == ["room to change", "room to change"]
+  expect advice_from_bow([bunting], each(21..=26)) == ["height unmeasured", "height unmeasured"]
+  expect advice_from_bow([bunting], 27) == ["room to change", "height unmeasured"]
+
+  van = Obstacle { name: "van", at: 24, length: 5, limit: :gap(3) }
+  expect advice_from_bow([bunting, van], 25) == ["height unmeasured", "begin now"]
+  expect advice_from_bow([bunting, van], 26)[0] == "no room here"
+}
+
 test "the screen has the next stretch until it's left behind, and how soon to bow before it" {
   obstacles = [crossing(), wire(28, :headroom(6.2)), stretch("tunnel ".repeat(20), 70, 5)]
   screen = screen_after(high_street(obstacles, ""), "")
