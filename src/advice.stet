@@ -52,6 +52,15 @@ pub fn next_stretch(run: Rehearsal, state: State) -> Hazard? {
 pub type Advice = begin_by(Size) | begin_later(Size) | too_late | has_room | no_room | no_stopping
 
 pub fn for_pose(run: Rehearsal, state: State, pose: Size) -> Advice {
+  // If she's told that there's room, nothing on the map flags the change.
+  spec here = run.show.settings.pace * state.paces
+  spec shape = larger(run.show.poses[state.pose].shape, run.show.poses[pose].shape)
+  claim if result is :has_room {
+    every hazard in run.hazards {
+      not Sweep { shape, from: here, to: here }.lacks_margin(hazard, run.show.settings.margin)
+    }
+  }
+
   wanted = run.show.poses[pose].shape
   changing = larger(run.show.poses[state.pose].shape, wanted)
   now = state.paces
