@@ -42,6 +42,7 @@
 - The advice looks one obstacle ahead. It counts down for a pose only if that pose can then walk up to the obstacle and into it, and says "too late" only if the change would have worked further back.
 - The advice never offers a change in a stretch, or at a corner that's too tight for the change, though not for either pose. A countdown runs on past either to the last pace that allows the change, and says "not yet" while the puppet is there.
 - The planner and the advice don't bow for an unmeasured obstacle, since no pose is known to clear it.
+- Where a change would be flagged UNMEASURED, the advice says "height unmeasured" in place of "room to change". A countdown, "no room here" or "no stopping here" comes before either.
 - If an edit leaves a change into the pose that the puppet is already in, or a handover to the team that's already carrying, it stays in the walk until it's erased, and takes its time and effort. The sheet says "HOLD Bow" or "WAIT, Blues keep carrying".
 - A corner is named as the start of the next street, and a place past the route's end as further along the last street.
 - "TOO WIDE by" is for both sides together. Like "TOO TALL by", it includes the margin.

@@ -88,6 +88,7 @@ The proofs treat the puppet as a box, and the route as a straight line. At a cor
 - A change of pose is checked as the larger of its two shapes in every direction.
 - On a READY walk, the puppet never touches a wall or an obstacle on your map, even in the middle of a step. It never stops with any part of it in a stretch, and nobody is overtired.
 - On a READY walk, every scene is played in its pose, at its place or less than a pace past it. READY doesn't check the order of scenes that are due at the same pace.
+- If the advice is "room to change", that change keeps the margin from every wall, obstacle, corner and stretch, and from anything unmeasured.
 - The start time has no effect on which steps are flagged, or on the verdict.
 - The cues cover every step once, in order. A cue has all the warnings of its steps, with none repeated or made up.
 
@@ -117,7 +118,7 @@ The proofs are about calls that return, so they don't rule out a panic, such as 
 - Which scene `p` plays, and the order in which `p` and `a` take scenes that are at one place.
 - The screen, including its warnings, the time in Rehearse's title and NOT SAVED, what a deletion does to the map, and undo.
 - That a form saves what's typed, where it was put, changes nothing else and leaves its row selected. Every field of every form is typed into, and the whole show is compared with a plain list of its rows.
-- The look-ahead advice, which is compared with rehearsing the change at every pace.
+- The rest of the look-ahead advice, and its words. It's compared with rehearsing the change at every pace.
 - The planner and its notice. Plans are compared with a plain search on small routes with stretches and scenes. Their steps are then checked like your own.
 
 Ranges, and that a walk only uses poses, teams and scenes that exist, are checked at run time.

@@ -48,8 +48,15 @@ pub fn next_stretch(run: Rehearsal, state: State) -> Hazard? {
 // A change helps if it's in no stretch, there's room for it, and the new pose can then walk up to
 // the next obstacle and into it. `begin_by` holds the most paces that can be taken before such a
 // change, and `begin_later` is the same where it wouldn't help yet. `too_late` means that it would
-// have helped further back. The last three are for a pose that's no help with that obstacle.
-pub type Advice = begin_by(Size) | begin_later(Size) | too_late | has_room | no_room | no_stopping
+// have helped further back. The last four are for a pose that's no help with that obstacle.
+pub type Advice =
+  | begin_by(Size)
+  | begin_later(Size)
+  | too_late
+  | has_room
+  | unmeasured
+  | no_room
+  | no_stopping
 
 pub fn for_pose(run: Rehearsal, state: State, pose: Size) -> Advice {
   // If she's told that there's room, nothing on the map flags the change.
@@ -87,7 +94,15 @@ pub fn for_pose(run: Rehearsal, state: State, pose: Size) -> Advice {
     }
   }
 
-  if not may_stop_here { :no_stopping } else if has_room_here { :has_room } else { :no_room }
+  if not may_stop_here { return :no_stopping }
+  if not has_room_here { return :no_room }
+  if is_under_unmeasured(run, changing, now) { :unmeasured } else { :has_room }
+}
+
+fn is_under_unmeasured(run: Rehearsal, shape: Shape, at: Int) -> Bool {
+  settings = run.show.settings
+  stop = Sweep { shape, from: settings.pace * at, to: settings.pace * at }
+  run.hazards.any(hazard => hazard.limit is :unmeasured and stop.passes(hazard, settings.margin))
 }
 
 fn stretch_at_pace(run: Rehearsal, shape: Shape, at: Int) -> Hazard? {

@@ -90,7 +90,7 @@ test "a bow on the advised pace is clear, and one pace later it isn't" (at: Cent
   last = match advice_after(obstacles, "", bow) {
     :begin_by(paces) => paces
     :no_room => -1
-    :begin_later(_) | :too_late | :has_room | :no_stopping =>
+    :begin_later(_) | :too_late | :has_room | :unmeasured | :no_stopping =>
       panic("a bow clears that wire, and this is the start")
   }
 
@@ -155,7 +155,15 @@ fn expect_sound_advice(run: Rehearsal, state: State, pose: Size) {
     }
     :begin_later(paces) => expect last == now + paces and not works[now]
     :too_late => expect last is some(at) and at < now
-    :has_room => expect last is none and not hits_something(changing_at(run, state, pose, now), now)
+    :has_room => {
+      flags = changing_at(run, state, pose, now).flags[now]
+      expect last is none and not flags.any(flag => flag is :hazard(_))
+    }
+    :unmeasured => {
+      tried = changing_at(run, state, pose, now)
+      expect last is none and not hits_something(tried, now)
+      expect tried.flags[now].any(flag => flag is :hazard(_))
+    }
     :no_room => {
       tried = changing_at(run, state, pose, now)
       expect last is none and hits_something(tried, now) and not is_in_stretch(tried, now)

@@ -154,6 +154,7 @@ fn advice_text(given: Advice) -> (Text, Style) {
     :begin_later(paces) => ("not yet, but in {paces} at most", styles.caution)
     :too_late => ("too late: go back", styles.bad)
     :has_room => ("room to change", styles.faint)
+    :unmeasured => ("height unmeasured", styles.caution)
     :no_room => ("no room here", styles.faint)
     :no_stopping => ("no stopping here", styles.faint)
   }
