@@ -6,9 +6,10 @@ import ./helpers {
   at_time, avenue, crossing, finale, high_street, lane, long_puppet_in_alleys, staged, starting_at,
   steps, stretch, waking, wire,
 }
-import ./route { Obstacle, Scene }
+import ./route { Obstacle, Scene, Street }
 import ./samples
 import ./show { Show }
+import ./units { Extent }
 
 test "keys add paces, changes, rests and handovers" {
   var driver = Driver(lane([], ""))
@@ -268,6 +269,44 @@ test "the advice and the plan tuck the puppet in for a tight corner" {
 test "a plan that's begun too late for a bow doesn't blame the route" {
   expect screen_after(lane([wire(8)], "6"), "a").lines().last()?.trim()
     == "Plan from further back: it's too late to get past Lane 6.40 m (wire)."
+}
+
+fn depot_door(height: Extent = 6) -> Obstacle {
+  Obstacle { name: "depot door", at: 0, length: 0.5, limit: :headroom(height) }
+}
+
+test "a plan that's stopped by its starting pose names one that gets further" {
+  arch = Obstacle { ..wire(40, :headroom(4)), name: "arch" }
+  show = high_street([depot_door(), arch][..each(1, 2)], "")
+  var driver = Driver(show)
+  expect last_line(driver.press("a")) == "Start in Bow to get past High Street 0.00 m (depot door)."
+  expect driver.app.show() == show
+
+  in_bow = Show { ..high_street([depot_door(), arch], ""), first_pose: 1 }
+  expect last_line(screen_after(in_bow, "a"))
+    == "No walk that the crew can carry gets past High Street 38.40 m (arch)."
+  expect last_line(screen_after(high_street([depot_door(5)], ""), "a"))
+    == "No walk that the crew can carry gets past High Street 0.00 m (depot door)."
+}
+
+// High Street is 120 m long, and Blues start.
+fn with_blues(take obstacles: List<Obstacle>) -> Show {
+  street = Street { name: "High Street", length: 120, width: 9, obstacles }
+  Show { ..Show.new(), streets: [street], first_team: 1 }
+}
+
+test "a plan that's stopped by its starting team names another, with a pose if it needs both" {
+  expect last_line(screen_after(with_blues([stretch("avenue", 0, 85)]), "a"))
+    == "Start with Reds to get past High Street 0.00 m (avenue)."
+
+  show = with_blues([stretch("avenue", 0, 28), depot_door()])
+  var driver = Driver(show)
+  expect last_line(driver.press("a"))
+    == "Start in Bow with Reds to get past High Street 0.00 m (depot door, avenue)."
+  expect driver.app.show() == show
+  _ = driver.press("\t\t{down}s\ts\t\t\ta")
+  printed = sheet.text(driver.app.editor.run)
+  expect printed.starts_with("CUE SHEET: READY\n") and printed.contains(" = 5:38.0\n")
 }
 
 test "a plan that stops before a stretch or a scene names it" {
