@@ -293,10 +293,10 @@ data Outcome { paces: Int, scenes_left: Int, effort: Int, tenths: Int }
 fn Outcome.is_complete(self) -> Bool { @paces == small_length and @scenes_left == 0 }
 
 // The best walk after so many paces, by trying every move from everywhere until none helps.
-fn SmallWorld.best_walk(self, paces: Int) -> Outcome {
+fn SmallWorld.best_walk(self, paces: Int, pose: Size = 0, team: Size = 0) -> Outcome {
   passed = @script().count(each => each.half_meters <= 2 * (paces - 1))
-  left = @stamina[0] + 1 - paces * @poses[0].effort
-  start = Situation { at: paces, pose: 0, left, behind: passed }
+  left = @stamina[team] + 1 - paces * @poses[pose].effort
+  start = Situation { at: paces, pose, left, behind: passed }
   var best = Map.of_pairs([(start, (0, 0))]), waiting = Deque<Situation>()
   waiting.push_back(start)
   while waiting.pop_front() is some(from) {
@@ -369,6 +369,46 @@ test "a plan that stops short blames the route only if no walk finishes" (world:
     app.editor.go_to(0)
     app.plan_rest()
     expect progress(app.editor.run) > reached
+  }
+}
+
+fn Outcome.progress(self) -> (Int, Int) { (@paces, -@scenes_left) }
+
+// How the notice should begin if a plan stops short, by searching from every start in turn.
+fn SmallWorld.what_to_try(self, paces: Int, pose: Size, team: Size) -> Text {
+  reached = @best_walk(paces, pose, team).progress()
+  if @best_walk(0, pose, team).progress() > reached { return "Plan from further back" }
+  for other in 0..3 {
+    if @best_walk(0, other, team).progress() > reached { return "Start in pose {other} to " }
+  }
+
+  relief = ["other team", "team"][team]
+  if @best_walk(0, pose, 1 - team).progress() > reached { return "Start with {relief} to " }
+  for other in 0..3 {
+    if @best_walk(0, other, 1 - team).progress() > reached {
+      return "Start in pose {other} with {relief} to "
+    }
+  }
+
+  "No walk"
+}
+
+test "a plan that stops short names the first start that gets further, and else says that none does" (
+  drawn: SmallWorld,
+  first_pose: PoseIndex,
+  paces: Few,
+  opening_stretch: Few?,
+) {
+  // The starting team only matters if the walk starts in a stretch.
+  var world = copy drawn
+  if opening_stretch is some(length) { world.stretches[0] = SmallStretch { at: 0, length } }
+  first_team = each(0, 1)
+  for walked in [0, paces] {
+    if world.best_walk(walked, first_pose, first_team).is_complete() { continue }
+    var app = App(Show { ..world.show(walked), first_pose, first_team })
+    app.plan_rest()
+    expect app.notice.starts_with(world.what_to_try(walked, first_pose, first_team))
+    expect (app.show().first_pose, app.show().first_team) == (first_pose, first_team)
   }
 }
 
