@@ -17,6 +17,7 @@
 11. Setting or clearing the start time changes no step, plan, warning or verdict.
 12. Working on one show never changes another show's files.
 13. After I save a form, `d` and Enter act on what I just saved.
+14. I'm never told that no walk gets through when one does, from any starting pose and team.
 
 ## Other rules
 - The safety margin is kept above, on each side, ahead and behind. It's at least 0.01 m. Exactly the margin counts as clear.
@@ -39,6 +40,8 @@
 - The planner takes the least effort, then the least time for its paces and changes. It changes carriers or rests before a harder pose if it can, and doesn't look for the fewest breaks.
 - A plan adds no steps in a stretch that the puppet can't leave, and stays out of one at the finish if it can't play a scene there.
 - A plan that can't finish ends at the furthest pace where the puppet may stop, and no later than the pace of a scene that it can't play. Its notice names what's in the way, within 80 columns.
+- If a whole plan would get further, by a pace or a scene, the notice says how: "Plan from further back", else another pose to start in, else another team, else both. It's the first in its list that gets further, and of pairs, the first pose and then its first team. `a` never changes the start.
+- A notice that's too long loses its place first, and then the end of what's in the way. The start to try is only cut if it's over 80 columns by itself, and then a pose and a team share the room.
 - The advice looks one obstacle ahead. It counts down for a pose only if that pose can then walk up to the obstacle and into it, and says "too late" only if the change would have worked further back.
 - The advice never offers a change in a stretch, or at a corner that's too tight for the change, though not for either pose. A countdown runs on past either to the last pace that allows the change, and says "not yet" while the puppet is there.
 - The planner and the advice don't bow for an unmeasured obstacle, since no pose is known to clear it.

@@ -60,7 +60,7 @@ Every step but a pace is a stop, so it has to keep the margin from a stretch. A 
     !! WRONG PLACE: Waking is at High Street 30.41 m
     !! NOT PLAYED: Waking at High Street 30.00 m
 
-- `a` plays the scenes still ahead, and changes pose, rests and hands over before a stretch. If it can't finish, it says what's in the way.
+- `a` plays the scenes still ahead, and changes pose, rests and hands over before a stretch. If it can't finish, it says what's in the way, and names a starting pose or team that would get further, if there's one.
 - A cue keeps its pace number. If you move a scene, erase its old cue and play it again, or plan from before both.
 - Deleting a scene, or its street, erases its cues. Any changes of pose that were made for it stay.
 
@@ -119,7 +119,7 @@ The proofs are about calls that return, so they don't rule out a panic, such as 
 - The screen, including its warnings, the time in Rehearse's title and NOT SAVED, what a deletion does to the map, and undo.
 - That a form saves what's typed, where it was put, changes nothing else and leaves its row selected. Every field of every form is typed into, and the whole show is compared with a plain list of its rows.
 - The rest of the look-ahead advice, and its words. It's compared with rehearsing the change at every pace.
-- The planner and its notice. Plans are compared with a plain search on small routes with stretches and scenes. Their steps are then checked like your own.
+- The planner and its notice. Plans are compared with a plain search on small routes with stretches and scenes, and the notice with that search from every starting pose and team. A plan's steps are then checked like your own.
 
 Ranges, and that a walk only uses poses, teams and scenes that exist, are checked at run time.
 

@@ -2,7 +2,7 @@
 import unicode
 import ./editor { Editor }
 import ./forms { Form, Item }
-import ./planner
+import ./planner { Start }
 import ./rehearsal { Rehearsal }
 import ./route
 import ./show { Show, has_same_walk, usual_pose }
@@ -97,24 +97,42 @@ pub fn App.plan_rest(edit self) {
   }
 }
 
-// It may be the steps before the plan that are at fault, and not the route.
+// It may be the steps before the plan that are at fault, or how the walk starts, and not the route.
 fn why_plan_stops(run: Rehearsal, in_the_way: [Name]) -> Text {
   place = route.describe(run.show.streets, run.last_state().position)
-  is_too_late = planner.gets_further_afresh(run)
-  reason: Text = if is_too_late {
-    "Plan from further back: it's too late to get past {place}"
-  } else {
-    "No walk that the crew can carry gets past {place}"
+  own_start = Start { pose: run.show.first_pose, team: run.show.first_team }
+
+  // If the notice is too long, only what follows its opening is shortened.
+  (opening, in_full, in_brief): (Text, Str, Str) = match planner.better_start(run) {
+    none => ("No walk", " that the crew can carry gets past", " finishes")
+    some(start) if start == own_start =>
+      ("Plan from further back", ": it's too late to get past", "")
+    some(start) => (start_to_try(run.show, start), " to get past", "")
   }
 
-  if in_the_way.is_empty() { return unicode.truncate("{reason}.", notice_columns) }
+  room = notice_columns - unicode.display_width(opening)
+  if in_the_way.is_empty() {
+    return opening + unicode.truncate("{in_full} {place}.", room)
+  }
+
   names = in_the_way.join(", ")
-  whole = "{reason} ({names})."
+  whole = "{opening}{in_full} {place} ({names})."
   if unicode.display_width(whole) <= notice_columns { return whole }
 
   // The sheet has the place, so it's the names that have to be kept.
-  advice = if is_too_late { "Plan from further back." } else { "No walk finishes." }
-  unicode.truncate("{advice} In the way: {names}.", notice_columns)
+  opening + unicode.truncate("{in_brief}. In the way: {names}.", room)
+}
+
+// Names what's different about the start, within a notice's width.
+fn start_to_try(show: Show, start: Start) -> Text {
+  (pose, team) = (show.poses[start.pose].name, show.teams[start.team].name)
+  if start.team == show.first_team { return unicode.truncate("Start in {pose}", notice_columns) }
+  if start.pose == show.first_pose { return unicode.truncate("Start with {team}", notice_columns) }
+
+  // A long pose leaves the team up to half of the room.
+  room = notice_columns - "Start in  with ".size
+  short_pose = unicode.truncate(pose, room - min(unicode.display_width(team), room / 2))
+  unicode.truncate("Start in {short_pose} with {team}", notice_columns)
 }
 
 pub fn App.next_flag(edit self) {

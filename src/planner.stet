@@ -3,7 +3,7 @@
 import ./advice { has_room, is_hit, stretch_at }
 import ./clearance { Hazard, Shape, Sweep, larger }
 import ./rehearsal { Rehearsal, State }
-import ./route { Scene }
+import ./route { Scene, Staging }
 import ./show { Show, Step }
 import ./units { Meters, Name, Seconds }
 
@@ -14,13 +14,34 @@ pub data Plan { steps: List<Step>, is_complete: Bool = false, in_the_way: List<N
 // Goes on from the first `count` steps to the end of the route, or else as far as the puppet can.
 pub fn plan(run: Rehearsal, count: Size) -> Plan {
   course = Course(run)
-  moves = easiest_moves(course, count)
+  moves = easiest_moves(course, [run.states[count]], run.scenes_ahead(count))
   Plan { ..moves, steps: with_breaks(course, run.states[count], moves.steps) }
 }
 
-// Whether planning the whole walk afresh gets further than it does now, by a pace or by a scene.
-pub fn gets_further_afresh(run: Rehearsal) -> Bool {
-  moves = easiest_moves(Course(run), 0).steps
+// How a walk begins, as indexes into the show's poses and teams.
+pub data Start { pose: Size, team: Size }
+
+// The first start from which a whole plan gets further than the walk does now. The show's own comes
+// first, then another pose, then another team, and then both.
+pub fn better_start(run: Rehearsal) -> Start? {
+  Show { poses, teams, first_pose, first_team, .. } = run.show
+  course = Course(run)
+  starts = List
+    .filled_by(poses.size, pose => pose)
+    .flat_map(pose => List.filled_by(teams.size, team => Start { pose, team }))
+    .sorted_by(start => (start.team != first_team, start.pose != first_pose))
+  if gets_further(course, starts[..1]) { return starts[0] }
+
+  // One search from them all saves planning a long route again and again, if none of them helps.
+  if not gets_further(course, starts) { return none }
+  starts[1..].first_where(start => gets_further(course, [start]))
+}
+
+// Whether a whole plan from any of the starts gets further than the walk, by a pace or by a scene.
+fn gets_further(course: Course, starts: [Start]) -> Bool {
+  run = course.run
+  states = starts.map(start => State { ..run.states[0], pose: start.pose, team: start.team })
+  moves = easiest_moves(course, states, run.scenes).steps
   scenes_left = run.scenes.size - moves.count(move => move is :play(_))
   (moves.count(move => move is :pace), -scenes_left)
     > (run.last_state().paces, -run.scenes_ahead(run.show.steps.size).size)
@@ -64,11 +85,11 @@ fn Way.is_easier(self, other: Way?) -> Bool {
 // between them. A stage has the way to each pose after one of those steps, or at the start.
 type Stage { arrival: Step?, position: Meters, ways: List<Way?> }
 
-// The paces, changes and scenes that cost the least effort, and of those the least time.
-fn easiest_moves(course: Course, count: Size) -> Plan {
+// The paces, changes and scenes that cost the least effort, and of those the least time. They
+// may begin from any of the states, which are all at one position.
+fn easiest_moves(course: Course, from: [State], scenes: [Staging]) -> Plan {
   run = course.run
-  scenes = run.scenes_ahead(count)
-  var stages = List<Stage>(), stage = first_stage(course, run.states[count]), played: Size = 0
+  var stages = List<Stage>(), stage = first_stage(course, from), played: Size = 0
   while stage.ways.any(way => way is not none) {
     is_scene_due = scenes.get(played) is some(next) and next.position <= stage.position
     if stage.position >= run.length and not is_scene_due {
@@ -93,13 +114,17 @@ fn easiest_moves(course: Course, count: Size) -> Plan {
   Plan { steps: trace_back(stages), in_the_way }
 }
 
-fn first_stage(course: Course, start: State) -> Stage {
+fn first_stage(course: Course, from: [State]) -> Stage {
   show = course.run.show
-  may_stop = course.may_stop(show.poses[start.pose].shape, start.position)
-  strength = if may_stop { course.stamina } else { start.strength(start.team, show) }
   var ways = List<Way?>.filled(show.poses.size, none)
-  ways[start.pose] = Way { effort: 0, time: 0, came_from: start.pose, strength }
-  Stage { arrival: none, position: start.position, ways }
+  for start in from {
+    may_stop = course.may_stop(show.poses[start.pose].shape, start.position)
+    strength = if may_stop { course.stamina } else { start.strength(start.team, show) }
+    if ways[start.pose] is some(known) and known.strength >= strength { continue }
+    ways[start.pose] = Way { effort: 0, time: 0, came_from: start.pose, strength }
+  }
+
+  Stage { arrival: none, position: from[0].position, ways }
 }
 
 // The scene or the obstacle that keeps every way from taking the next step, and then the stretch

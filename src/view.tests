@@ -8,7 +8,7 @@ import ./helpers {
 }
 import ./route { Obstacle, Scene, Street }
 import ./samples
-import ./show { Show }
+import ./show { Pose, Show, Team }
 import ./units { Extent }
 
 test "keys add paces, changes, rests and handovers" {
@@ -307,6 +307,49 @@ test "a plan that's stopped by its starting team names another, with a pose if i
   _ = driver.press("\t\t{down}s\ts\t\t\ta")
   printed = sheet.text(driver.app.editor.run)
   expect printed.starts_with("CUE SHEET: READY\n") and printed.contains(" = 5:38.0\n")
+}
+
+test "the start that's named is the first pose that helps, else the first team, else the first pair" {
+  var show = with_blues([stretch("avenue", 0, 85)])
+  show.teams.push(Team { name: "Greens", stamina: 1000 })
+  expect last_line(screen_after(show, "a")).starts_with("Start with Reds to ")
+
+  // Blues can carry either of these along the avenue.
+  for name in ["Stroll", "Glide"] { show.poses.push(Pose { ..show.poses[0], name, effort: 1 }) }
+  expect last_line(screen_after(show, "a")).starts_with("Start in Stroll to ")
+
+  // Only Greens can carry a bow that far, though Reds can carry a crouch.
+  show = Show { ..with_blues([stretch("avenue", 0, 85), depot_door()]), teams: show.teams }
+  show.poses.push(Pose { ..show.poses[1], name: "Crouch", effort: 2 })
+  expect last_line(screen_after(show, "a")).starts_with("Start in Bow with Greens to ")
+}
+
+test "a start that gets a scene further is named, though it gets no pace further" {
+  show = staged([Scene { ..waking(), at: 0 }], "", [depot_door(), wire(4, :headroom(4))])
+  expect last_line(screen_after(show, "a"))
+    == "Start in Bow to get past High Street 0.00 m (Waking)."
+}
+
+test "however long the names are, the start to try is kept before all else" {
+  var show = with_blues([stretch("avenue", 0, 28), depot_door()])
+  show.streets[0].name = "Boulevard du Maréchal de Lattre de Tassigny"
+  expect last_line(screen_after(show, "a"))
+    == "Start in Bow with Reds. In the way: depot door, avenue."
+
+  show.poses[1].name = each("B", "大").repeat(each(1, 16, 32, 33, 61, 64, 90))
+  show.teams[0].name = "R".repeat(each(1, 4, 32, 33, 64, 90))
+  (pose, team) = (show.poses[1].name, show.teams[0].name)
+  var app = App(show)
+  app.plan_rest()
+  notice = app.notice
+  expect unicode.display_width(notice) <= 80
+  wanted = "Start in {pose} with {team}"
+  if unicode.display_width(wanted) <= 80 {
+    expect notice.starts_with(wanted)
+  } else {
+    expect notice.starts_with("Start in {pose.first_bytes(30)}")
+    expect notice.contains(" with {team.first_bytes(30)}")
+  }
 }
 
 test "a plan that stops before a stretch or a scene names it" {
