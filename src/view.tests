@@ -138,6 +138,25 @@ test "p plays a scene just where it's due, and just once" {
   expect driver.app.show().steps == steps("38 waking 62")
 }
 
+const already_cued = "Waking already has a cue here. Erase that cue to play it again."
+
+test "p says that a scene in the wrong pose has its cue, and plays it once that's erased" {
+  var driver = Driver(staged([waking()], ""))
+  expect last_line(driver.press("{" ".repeat(37)}p")) == "No scene is due here."
+  expect last_line(driver.press(" p2p")) == already_cued
+  expect driver.app.show().steps == steps("38 waking b")
+
+  expect last_line(driver.press("{backspace}{backspace}2p")) == "NOT READY (49.60 m to go)"
+  expect sheet.text(driver.app.editor.run)
+    .contains("1:05.0  2:45.0    38  High Street 30.40 m  PLAY Waking")
+}
+
+test "p says that a scene has its cue, if that's just ahead" {
+  var driver = Driver(staged([waking()], ""))
+  expect last_line(driver.press("a]]p")) == already_cued
+  expect driver.app.show().steps == steps("38 b waking u 62")
+}
+
 test "p plays the scenes of one pace in route order, even one that has a cue elsewhere" {
   var driver = Driver(staged([waking(), Scene { ..finale(), at: 29.61 }], "3 waking 35"))
   _ = driver.press("ppp")
