@@ -8,7 +8,7 @@ import ./helpers {
 }
 import ./route { Obstacle, Scene, Street }
 import ./samples
-import ./show { Pose, Show, Team }
+import ./show { Pose, Show, Step, Team }
 import ./units { Extent }
 
 test "keys add paces, changes, rests and handovers" {
@@ -155,6 +155,53 @@ test "p says that a scene has its cue, if that's just ahead" {
   var driver = Driver(staged([waking()], ""))
   expect last_line(driver.press("a]]p")) == already_cued
   expect driver.app.show().steps == steps("38 b waking u 62")
+}
+
+// The scenes that are due at a pace number, as Map lists them.
+fn due_at(show: Show, paces: Int) -> List<Scene> {
+  var due = List<Scene>(), start = 0
+  for street in show.streets {
+    due.append(
+      street.scenes
+        .sorted_by(scene => scene.at)
+        .filter(scene => (start + scene.at.units).ceil_div(show.settings.pace.units) == paces)
+    )
+    start += street.length.units
+  }
+
+  due
+}
+
+fn paces_in(walk: [Step]) -> Int { walk.count(step => step is :pace) }
+
+test "anywhere in any walk, p plays the first scene that's due with no cue, or says why not" (
+  seed: u64,
+) {
+  var rng = random.new(seed)
+  town = samples.town(edit rng)
+  walk = samples.careless_walk(edit rng, town)
+  for cursor in 0..=walk.size {
+    paces = paces_in(walk[..cursor])
+    due = due_at(town, paces)
+    var uncued = copy due
+    for at, step in walk {
+      if paces_in(walk[..at]) == paces { uncued.retain(scene => step != :play(scene.id)) }
+    }
+
+    var app = App(Show { ..town, steps: walk })
+    app.editor.go_to(cursor)
+    app.play_scene()
+    added = uncued.first_items(1).map(scene => Step.play(scene.id))
+    expect app.show().steps == walk[..cursor] + added + walk[cursor..]
+    expect app.notice
+      == if due.is_empty() {
+        "No scene is due here."
+      } else if uncued.is_empty() {
+        "{due[0].name} already has a cue here. Erase that cue to play it again."
+      } else {
+        ""
+      }
+  }
 }
 
 test "p plays the scenes of one pace in route order, even one that has a cue elsewhere" {
