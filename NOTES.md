@@ -35,6 +35,7 @@
 - A rest restores every team, and a pace restores the teams that aren't carrying, but never past fresh.
 - Every step but a pace is a stop. It's in a stretch if the puppet's box is within the margin of it, and a change is measured as the larger of its two shapes. A walk may start or finish in a stretch, but a stop there is still flagged.
 - A scene is due at the first pace number at or past its place. Scenes at one place go in the order that they were entered. One that has a cue at its pace counts as played, even in the wrong pose.
+- If every scene that's due here has a cue here, `p` adds nothing, and names the first. With a long name, that notice takes more than one row.
 - A scene costs the carrying team its effort. The other teams regain what a rest gives for each whole rest's time in it.
 - The planner plays the scenes still ahead, in route order, and never stops in a stretch. It finds a way to the end if there is one. It doesn't go back for a scene that has been passed.
 - The planner takes the least effort, then the least time for its paces and changes. It changes carriers or rests before a harder pose if it can, and doesn't look for the fewest breaks.

@@ -115,7 +115,7 @@ The proofs are about calls that return, so they don't rule out a panic, such as 
 - Lining up the table's cells into lines of text, which also puts each cue's warnings under the right line. The whole printed sheet is compared with a plain version on generated shows, as is where one cue ends and the next begins.
 - That the lock and the saves are on the folder that was opened, even once it's renamed or another has its name, that a save comes within a quarter of a second (even while keys wait) and after a signal, what's left after a crash or on a full disk, that the lock keeps a second copy out, and that a saved show reads back the same.
 - Which start times the form accepts, and that setting or clearing one changes no plan, nor the words of any warning.
-- Which scene `p` plays, and the order in which `p` and `a` take scenes that are at one place.
+- Which scene `p` plays or names, and the order in which `p` and `a` take scenes that are at one place.
 - The screen, including its warnings, the time in Rehearse's title and NOT SAVED, what a deletion does to the map, and undo.
 - That a form saves what's typed, where it was put, changes nothing else and leaves its row selected. Every field of every form is typed into, and the whole show is compared with a plain list of its rows.
 - The rest of the look-ahead advice, and its words. It's compared with rehearsing the change at every pace.

@@ -74,9 +74,11 @@ pub fn App.change_carriers(edit self) {
 
 // Plays the first scene that's due here and has no cue here, whether before the cursor or after it.
 pub fn App.play_scene(edit self) {
-  state = @editor.state()
-  if @editor.run.unplayed.first_where(each => state.is_at(each.position, @show())) is some(due) {
+  (run, state) = (@editor.run, @editor.state())
+  if run.unplayed.first_where(each => state.is_at(each.position, run.show)) is some(due) {
     @editor.insert(:play(due.scene.id))
+  } else if run.scenes.first_where(each => state.is_at(each.position, run.show)) is some(cued) {
+    @notice = "{cued.scene.name} already has a cue here. Erase that cue to play it again."
   } else {
     @notice = "No scene is due here."
   }

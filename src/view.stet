@@ -57,10 +57,10 @@ fn page_titles(current: Page) {
 
 fn status_line(app: App) {
   if app.save_error is some(reason) { ui.label("NOT SAVED: {reason}", style: styles.bad) }
-  if not app.notice.is_empty() { return ui.label(app.notice, style: styles.caution) }
-  run = app.editor.run
 
-  // With many reasons, this takes a second row.
+  // A notice with a long name, or a verdict with many reasons, takes another row.
+  if not app.notice.is_empty() { return ui.text(app.notice, style: styles.caution) }
+  run = app.editor.run
   ui.text(sheet.verdict(run), style: if run.is_ready() { styles.good } else { styles.faint })
 }
 

@@ -121,6 +121,8 @@ test "a team that took over earlier isn't handed the puppet again" {
 
 fn last_line(screen: Str) -> Text { "{screen.lines().last()?.trim() else ""}" }
 
+const already_cued = "Waking already has a cue here. Erase that cue to play it again."
+
 test "p plays a scene just where it's due, and just once" {
   var driver = Driver(staged([waking()], "100"))
   expect last_line(driver.press("")) == "NOT READY (1 scene not played)"
@@ -134,11 +136,11 @@ test "p plays a scene just where it's due, and just once" {
   expect sheet.text(driver.app.editor.run)
     .contains("0:57.0  2:37.0    38  High Street 30.40 m  PLAY Waking")
 
-  expect last_line(driver.press(each("p", "{left}p", " p"))) == "No scene is due here."
+  (keys, notice) =
+    each(("p", already_cued), ("{left}p", already_cued), (" p", "No scene is due here."))
+  expect last_line(driver.press(keys)) == notice
   expect driver.app.show().steps == steps("38 waking 62")
 }
-
-const already_cued = "Waking already has a cue here. Erase that cue to play it again."
 
 test "p says that a scene in the wrong pose has its cue, and plays it once that's erased" {
   var driver = Driver(staged([waking()], ""))
@@ -155,6 +157,12 @@ test "p says that a scene has its cue, if that's just ahead" {
   var driver = Driver(staged([waking()], ""))
   expect last_line(driver.press("a]]p")) == already_cued
   expect driver.app.show().steps == steps("38 b waking u 62")
+}
+
+test "a scene's long name doesn't hide what to do about its cue" {
+  name = "The giant wakes on the steps of the town hall"
+  expect last_rows(screen_after(staged([Scene { ..waking(), name }], "38 waking"), "p"), 2)
+    == "{name} already has a cue here. Erase that cue to play it again."
 }
 
 // The scenes that are due at a pace number, as Map lists them.
