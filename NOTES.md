@@ -1,7 +1,7 @@
 # Notes
 
 ## Open questions
-- **With a start time, may a part of the sum be rounded the other way, so that the sum adds up?** Paces of 1.5 s and a rest of 30.5 s, each taken to the nearest second, would read 0:02 + 0:31 = 0:32, which breaks rule 4. So the total goes to the nearest second, as the finish does, and so do the parts whenever they then add up to it. Otherwise as few of them as possible go the other way: those with the most tenths go up, and of two with the same, the earlier. That sheet reads 0:02 + 0:30 = 0:32.
+None.
 
 ## Rules that must always hold
 1. If the puppet would touch a wire or a wall, even in the middle of a pace, I'm told.
@@ -34,7 +34,7 @@
 - A change of pose is made standing still, and takes the new pose's time. A handover has its own time, which is added up like a rest's.
 - A rest restores every team, and a pace restores the teams that aren't carrying, but never past fresh.
 - Every step but a pace is a stop. It's in a stretch if the puppet's box is within the margin of it, and a change is measured as the larger of its two shapes. A walk may start or finish in a stretch, but a stop there is still flagged.
-- A scene is due at the first pace number at or past its place. Scenes at one place go in the order that they were entered. One that has a cue at its pace counts as played, even in the wrong pose.
+- A scene is due at the first pace number at or past its place. Scenes at one place go as Map lists them: those at the end of one street before those at the start of the next, and otherwise in the order that they were entered. One that has a cue at its pace counts as played, even in the wrong pose.
 - If every scene that's due here has a cue here, `p` adds nothing, and names the first. With a long name, that notice takes more than one row.
 - A scene costs the carrying team its effort. The other teams regain what a rest gives for each whole rest's time in it.
 - The planner plays the scenes still ahead, in route order, and never stops in a stretch. It finds a way to the end if there is one. It doesn't go back for a scene that has been passed.
@@ -56,6 +56,7 @@
 - Deleting a scene, or its street, erases that scene's cues and no other steps.
 - The start time is blank, or from 0:00 to 23:59:59, with one or two digits of hours, two of minutes and optionally two of seconds. Spaces around it are ignored, as in any field.
 - With a start time, each time of day is the start plus the exact time so far, to the nearest second, and a half goes up. So rounding never builds up, and a cue of less than a second may have the same From and To.
+- With a start time, the sum's total goes to the nearest second, and so do its parts whenever they then add up to it. Otherwise as few as possible go the other way: those with the most tenths go up, and of two with the same, the earlier. So 1.5 s and 30.5 s read 0:02 + 0:30 = 0:32.
 - After 23:59:59 comes 00:00:00, with no mark for the new day. The sum is a length of time, so its minutes go on past 60, and past a day.
 - Lengths go up to 10,000 m in centimeters, times up to an hour in tenths of a second, a pose's effort up to 100, and stamina and a scene's effort up to 1,000,000. Anything finer or larger is refused, never rounded.
 - Undo takes back a run of new paces at once, or a run of erased ones. It lasts until the program ends, and there's no redo.

@@ -92,6 +92,13 @@ test "it plays each scene in its pose, even at the finish" {
   expect run.is_ready() and run.show.steps == steps("38 b waking u 62 s finale")
 }
 
+test "it plays a scene at the end of a street before one at the start of the next" {
+  var show = staged([finale()], "")
+  scenes: List<Scene> = [Scene { ..waking(), at: 0 }]
+  show.streets.push(Street { name: "Quay Road", length: 8, width: 9, scenes })
+  expect planned(show).show.steps.filter(step => step is :play(_)) == steps("finale waking")
+}
+
 test "it plays a scene that's due here, but none that has been played or passed" {
   expect planned(staged([waking()], "38")).show.steps == steps("38 b waking u 62")
   expect planned(staged([waking()], "38 b waking")).show.steps == steps("38 b waking u 62")

@@ -102,7 +102,7 @@ spec fn is_staging_of(staging: Staging, staged: Scene, street_start: Int) -> Boo
   staging.scene == staged and staging.position.units == street_start + staged.at.units
 }
 
-// The scenes in route order. Those at one place are in the order that they were entered.
+// The scenes in route order. Those at one place go by their streets, and then as they were entered.
 pub fn stagings(streets: [Street]) -> List<Staging> {
   claim is_staged(streets, result) and has_each_once(streets, result)
 
