@@ -107,7 +107,7 @@ The proofs treat the puppet as a box, and the route as a straight line. At a cor
 - A form that's saved leaves its pose or team with a name that no other has, ignoring capitals.
 - No key changes the show without marking it as unsaved. An autosave writes the show and its sheet, or notes the failure. When you quit, any unsaved change is saved, or else the show is printed. When autosaves happen is only tested.
 - Nothing is saved until a lock has been taken, and any `show.json` in the folder has been read. The work then starts from just that show.
-- Only one folder is ever opened for writing, and only once. No file is written or removed by a path, which might have come to name another show.
+- A folder is opened by its path just once for saving. Files are only written or removed through that open folder, and never by a path that might have come to name another show.
 
 The proofs are about calls that return, so they don't rule out a panic, such as from a sum that overflows. They take the libraries' word for what a file call does.
 

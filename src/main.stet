@@ -35,7 +35,7 @@ type Failure { message: LogLine }
 claim never uses files except [
   files.read,
   io.make_folders,
-  storage.open,
+  io.Folder.open_to_edit,
   io.Folder.lock,
   storage.save,
 ]
