@@ -12,7 +12,7 @@ None.
 6. A cue sheet says "ready" only if the walk reaches the end with nothing flagged, on the map as it is now.
 7. What I've entered isn't lost. Shows that I've already saved still open, with all their steps.
 8. What I save in a form is what the walk is checked against, and nothing else in the show changes.
-9. A sheet never says READY if the puppet lacks the room to turn at a corner, and a corner with enough room is never flagged.
+9. A sheet never says READY if the puppet lacks the room to turn at a corner, and a corner with enough room is never flagged. The room that it has and the room that it needs go by the rule under Corners in README.md.
 10. A sheet never says READY unless every scene is played at its place and in its pose, and no stop is in a stretch.
 11. Setting or clearing the start time changes no step, plan, warning or verdict.
 12. Working on one show never changes another show's files.
