@@ -353,6 +353,14 @@ test "another team can be the one that starts" {
   expect screen_after(lane([], "2"), "\t\t\t{down}s\t\t\t").contains("Blues walk 2 paces")
 }
 
+test "a team can be deleted once its handover is undone, and is brought back" {
+  var driver = Driver(high_street([], ""))
+  expect driver.press("c\t\t\t{down}d").lines().last()?.trim() == "The walk uses that team."
+  expect driver.press("ud").lines().last()?.trim() == "Deleted that team. Press u to bring it back."
+  expect driver.app.show().teams.map(team => "{team.name}") == ["Reds"]
+  expect driver.press("u").contains("Blues") and driver.app.show() == high_street([], "")
+}
+
 test "a team that's alone can't hand over" {
   expect screen_after(lane([], ""), "\t\t\t{down}d\t\t\tc").contains("There's no other team")
 }

@@ -293,6 +293,22 @@ test "a show whose folder is deleted is printed, and not saved over a new show o
   })
 }
 
+test "a show whose folder is renamed keeps a second copy out, and opens by its new name afterward"
+    with scenarios {
+  scenarios.run(main, autostart: false, () => {
+    first = start_example()
+    rename_folder("parade", "parade-old")
+    second = run_command("parade-old")
+    expect second.exit_code == 1
+    expect second.stderr == "giant: that show is already open somewhere else\n"
+
+    press(first, "r", "REST")
+    expect quit(first) == 0
+    expect not main_host().run_function(() => io.exists("parade"))
+    press(start("parade-old"), "", "Cue 1 of 1: REST")
+  })
+}
+
 test "a folder that's renamed and renamed back has what was done meanwhile" with scenarios {
   scenarios.run(main, autostart: false, () => {
     running = start_example()

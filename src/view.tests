@@ -218,6 +218,20 @@ test "p plays the scenes of one pace in route order, even one that has a cue els
   expect driver.app.show().steps == steps("3 waking 35 finale waking")
 }
 
+test "at a junction, p plays the scene of the earlier street first, whichever was entered first" {
+  streets = ["High Street", "Quay Road"].map(name => Street { name, length: 40, width: 9 })
+  var driver = Driver(Show { ..Show.new(), streets })
+  _ = driver.press("\t{down}pFirst\r0\rUpright\r60\r0\r{home}pSecond\r40\rUpright\r60\r0\r")
+  _ = driver.press("\x1b[Z{" ".repeat(50)}p")
+  expect sheet.text(driver.app.editor.run)
+    .contains("1:15.0  2:15.0    50  Quay Road 0.00 m    PLAY Second\n")
+  _ = driver.press("p")
+  expect sheet.text(driver.app.editor.run)
+    .contains("2:15.0  3:15.0    50  Quay Road 0.00 m    PLAY First\n")
+  expect last_line(driver.press("p"))
+    == "Second already has a cue here. Erase that cue to play it again."
+}
+
 test "a scene's cue keeps its pace number when the scene is moved, and goes when it's deleted" {
   var driver = Driver(staged([waking(), finale()], "38 b waking u 62 s finale"))
   expect last_line(driver.press("\t{down}\r\r\x1530.4\r\r\r\r")) == "READY"
@@ -253,6 +267,30 @@ test "a key that does nothing says why, until the next key" {
   expect not screen_after(lane([], ""), "1 ").contains("already in that pose")
 }
 
+test "a show that was just opened has nothing to undo, and no flag to go to" {
+  var driver = Driver(high_street([], ""))
+  expect last_line(driver.press("u")) == "There's nothing to undo."
+  expect last_line(driver.press("f")) == "No step is flagged."
+}
+
+// Each row of Carriers' strength, as the team's name and its points.
+fn strengths(screen: Str) -> List<Text> {
+  lines = screen.lines()
+  title = lines.find_where(line => line.contains("Carriers' strength")) else panic("no panel")
+  lines[title + 1..title + 4].map(line => {
+    (_, some(panel)) = line.cut_text("││") else panic("{line} isn't in the panel")
+    words = panel.trim_suffix("│").words().list()
+    "{words[0]} {words[words.size - 1]}"
+  })
+}
+
+test "the team that's carrying is listed first, and the others follow it in turn" {
+  var show = high_street([], "")
+  show.teams.push(Team { name: "Greens", stamina: 100 })
+  expect strengths(screen_after(show, "{" ".repeat(10)}c{" ".repeat(4)}"))
+    == ["▸Blues 192", "Greens 100", "Reds 224"]
+}
+
 test "Tab and Shift-Tab turn the pages" {
   expect screen_after(example.show(), "\t").contains("Rope Walk")
   expect screen_after(example.show(), "\x1b[Z").contains("!! UNMEASURED: bunting")
@@ -265,13 +303,25 @@ test "the screen says what's ahead, and how soon to bow" {
   expect screen.contains("begin in 20 paces at most")
 }
 
+// What the list of poses says beside one of them, such as "2 Bow".
+fn advice_for(pose: Str, take show: Show) -> Text {
+  screen = screen_after(show, "")
+  (_, some(rest)) = screen.cut_text(pose) else panic("{pose} isn't listed")
+  "{rest.cut_text("│").0.trim()}"
+}
+
+test "the advice counts down to the last pace for a bow, and says when it's too late or too soon" {
+  expect advice_for("2 Bow", high_street([wire(20)], "19")) == "begin in 1 pace at most"
+  expect advice_for("2 Bow", high_street([wire(20)], "20")) == "begin now"
+  expect advice_for("2 Bow", high_street([wire(20)], "21")) == "too late: go back"
+  expect advice_for("2 Bow", high_street([crossing(), wire(60)], "22"))
+    == "not yet, but in 48 at most"
+}
+
 // What the list of poses says of Upright and of Sideways, after so many paces in Bow.
 fn advice_from_bow(take obstacles: List<Obstacle>, paces: Int) -> List<Text> {
-  screen = screen_after(Show { ..high_street(obstacles, "{paces}"), first_pose: 1 }, "")
-  ["1 Upright", "3 Sideways"].map(pose => {
-    (_, some(rest)) = screen.cut_text(pose) else panic("{pose} isn't listed")
-    "{rest.cut_text("│").0.trim()}"
-  })
+  show = Show { ..high_street(obstacles, "{paces}"), first_pose: 1 }
+  ["1 Upright", "3 Sideways"].map(pose => advice_for(pose, show))
 }
 
 test "the advice doesn't say that there's room under an unmeasured obstacle" {
@@ -424,6 +474,36 @@ test "however long the names are, the start to try is kept before all else" {
     expect notice.starts_with("Start in {pose.first_bytes(30)}")
     expect notice.contains(" with {team.first_bytes(30)}")
   }
+}
+
+test "a plan names nothing in the way if no team can take a pace, and hands over if one can" {
+  var show = high_street([], "")
+  for edit team in show.teams { team.stamina = 1 }
+  var driver = Driver(show)
+  expect last_line(driver.press("a"))
+    == "No walk that the crew can carry gets past High Street 0.00 m."
+  expect driver.app.show() == show
+
+  show.teams[1].stamina = 200
+  driver = Driver(show)
+  _ = driver.press("a")
+  expect instructions(driver.app) == ["HAND OVER to Blues", "Blues walk 100 paces, Upright"]
+  printed = sheet.text(driver.app.editor.run)
+  expect printed.starts_with("CUE SHEET: READY\n") and printed.contains(" = 2:50.0\n")
+}
+
+test "a narrowed corner stops a plan, if the narrow part is a street of its own" {
+  streets = [
+    Street { name: "High Street", length: 30, width: 9, heading: :e },
+    Street { name: "Scaffolded", length: 10, width: 2.6, heading: :e },
+    Street { name: "Tar Alley", length: 40, width: 3, heading: :n },
+  ]
+
+  var driver = Driver(Show { ..Show.new(), streets })
+  expect last_line(driver.press("a"))
+    == "No walk that the crew can carry gets past Scaffolded 7.60 m (the corner)."
+  expect driver.app.show().steps == steps("34 s 13")
+  expect sheet.text(driver.app.editor.run).starts_with("CUE SHEET: NOT READY (42.40 m to go)\n")
 }
 
 test "a plan that stops before a stretch or a scene names it" {
