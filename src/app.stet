@@ -1,14 +1,10 @@
 // The state of the interface, and what the director can do to it.
-import unicode
 import ./editor { Editor }
 import ./forms { Form, Item }
-import ./planner { Start }
-import ./rehearsal { Rehearsal }
-import ./route
+import ./plan_notice
+import ./planner
 import ./show { Show, has_same_walk, usual_pose }
-import ./units { Name }
 
-const notice_columns = 80
 const no_streets = "Add a street first, on the Map page."
 
 pub table Page | title: Str {
@@ -91,50 +87,12 @@ pub fn App.plan_rest(edit self) {
   plan = planner.plan(@editor.run, @editor.cursor)
   @editor.replace_rest(plan.steps)
   @notice = if not plan.is_complete {
-    why_plan_stops(@editor.run, plan.in_the_way)
+    plan_notice.text(@editor.run, plan.in_the_way)
   } else if @editor.revision == revision {
     "The walk already follows the plan, so nothing changed."
   } else {
     "Planned to the end. Space steps through it, and u takes it back."
   }
-}
-
-// It may be the steps before the plan that are at fault, or how the walk starts, and not the route.
-fn why_plan_stops(run: Rehearsal, in_the_way: [Name]) -> Text {
-  place = route.describe(run.show.streets, run.last_state().position)
-  own_start = Start { pose: run.show.first_pose, team: run.show.first_team }
-
-  // If the notice is too long, only what follows its opening is shortened.
-  (opening, in_full, in_brief): (Text, Str, Str) = match planner.better_start(run) {
-    none => ("No walk", " that the crew can carry gets past", " finishes")
-    some(start) if start == own_start =>
-      ("Plan from further back", ": it's too late to get past", "")
-    some(start) => (start_to_try(run.show, start), " to get past", "")
-  }
-
-  room = notice_columns - unicode.display_width(opening)
-  if in_the_way.is_empty() {
-    return opening + unicode.truncate("{in_full} {place}.", room)
-  }
-
-  names = in_the_way.join(", ")
-  whole = "{opening}{in_full} {place} ({names})."
-  if unicode.display_width(whole) <= notice_columns { return whole }
-
-  // The sheet has the place, so it's the names that have to be kept.
-  opening + unicode.truncate("{in_brief}. In the way: {names}.", room)
-}
-
-// Names what's different about the start, within a notice's width.
-fn start_to_try(show: Show, start: Start) -> Text {
-  (pose, team) = (show.poses[start.pose].name, show.teams[start.team].name)
-  if start.team == show.first_team { return unicode.truncate("Start in {pose}", notice_columns) }
-  if start.pose == show.first_pose { return unicode.truncate("Start with {team}", notice_columns) }
-
-  // A long pose leaves the team up to half of the room.
-  room = notice_columns - "Start in  with ".size
-  short_pose = unicode.truncate(pose, room - min(unicode.display_width(team), room / 2))
-  unicode.truncate("Start in {short_pose} with {team}", notice_columns)
 }
 
 pub fn App.next_flag(edit self) {

@@ -18,29 +18,45 @@ pub fn plan(run: Rehearsal, count: Size) -> Plan {
   Plan { ..moves, steps: with_breaks(course, run.states[count], moves.steps) }
 }
 
-// How a walk begins, as indexes into the show's poses and teams.
-pub data Start { pose: Size, team: Size }
+// How a whole plan could get further than the walk does now. `go_back` keeps the show's own start,
+// and the others hold the index of another pose, another team or both.
+pub type Remedy = go_back | start_in(Size) | start_with(Size) | start_in_with(Size, Size)
 
-// The first start from which a whole plan gets further than the walk does now. The show's own comes
-// first, then another pose, then another team, and then both.
-pub fn better_start(run: Rehearsal) -> Start? {
-  Show { poses, teams, first_pose, first_team, .. } = run.show
+// Returns the first remedy that works, or none if no walk gets further.
+pub fn remedy(run: Rehearsal) -> Remedy? {
   course = Course(run)
-  starts = List
-    .filled_by(poses.size, pose => pose)
-    .flat_map(pose => List.filled_by(teams.size, team => Start { pose, team }))
-    .sorted_by(start => (start.team != first_team, start.pose != first_pose))
-  if gets_further(course, starts[..1]) { return starts[0] }
+  Show { first_pose, first_team, .. } = run.show
+  if gets_further(course, [first_pose], [first_team]) { return :go_back }
 
-  // One search from them all saves planning a long route again and again, if none of them helps.
-  if not gets_further(course, starts) { return none }
-  starts[1..].first_where(start => gets_further(course, [start]))
+  // One search from every start saves planning a long route again and again, if none of them helps.
+  poses = List<Size>.filled_by(run.show.poses.size, pose => pose)
+  teams = List<Size>.filled_by(run.show.teams.size, team => team)
+  if not gets_further(course, poses, teams) { return none }
+
+  other_poses = poses.filter(pose => pose != first_pose)
+  other_teams = teams.filter(team => team != first_team)
+  for pose in other_poses {
+    if gets_further(course, [pose], [first_team]) { return :start_in(pose) }
+  }
+
+  for team in other_teams {
+    if gets_further(course, [first_pose], [team]) { return :start_with(team) }
+  }
+
+  for pose in other_poses {
+    for team in other_teams {
+      if gets_further(course, [pose], [team]) { return :start_in_with(pose, team) }
+    }
+  }
+
+  none
 }
 
-// Whether a whole plan from any of the starts gets further than the walk, by a pace or by a scene.
-fn gets_further(course: Course, starts: [Start]) -> Bool {
+// Whether a whole plan that starts in any of the poses, with any of the teams, gets further than
+// the walk does, by a pace or by a scene.
+fn gets_further(course: Course, poses: [Size], teams: [Size]) -> Bool {
   run = course.run
-  states = starts.map(start => State { ..run.states[0], pose: start.pose, team: start.team })
+  states = poses.flat_map(pose => teams.map(team => State { ..run.states[0], pose, team }))
   moves = easiest_moves(course, states, run.scenes).steps
   scenes_left = run.scenes.size - moves.count(move => move is :play(_))
   (moves.count(move => move is :pace), -scenes_left)
