@@ -86,8 +86,8 @@ pub fn App.plan_rest(edit self) {
   revision = @editor.revision
   plan = planner.plan(@editor.run, @editor.cursor)
   @editor.replace_rest(plan.steps)
-  @notice = if not plan.is_complete {
-    plan_notice.text(@editor.run, plan.in_the_way)
+  @notice = if plan.ending is :stopped_by(in_the_way) {
+    plan_notice.text(@editor.run, in_the_way)
   } else if @editor.revision == revision {
     "The walk already follows the plan, so nothing changed."
   } else {

@@ -7,15 +7,17 @@ import ./route { Scene, Staging }
 import ./show { Show, Step }
 import ./units { Meters, Name, Seconds }
 
-// A plan is complete if it reaches the end and plays every scene ahead. Otherwise `in_the_way` has
-// what stops it, unless the carriers can't even take a pace.
-pub data Plan { steps: List<Step>, is_complete: Bool = false, in_the_way: List<Name> = [] }
+// A plan is complete if it reaches the end and plays every scene ahead. `stopped_by` names what's
+// in the way, which is nothing if the carriers can't even take a pace.
+pub type Ending = complete | stopped_by(List<Name>)
+
+pub data Plan { steps: List<Step>, ending: Ending }
 
 // Goes on from the first `count` steps to the end of the route, or else as far as the puppet can.
 pub fn plan(run: Rehearsal, count: Size) -> Plan {
   course = Course(run)
-  moves = easiest_moves(course, [run.states[count]], run.scenes_ahead(count))
-  Plan { ..moves, steps: with_breaks(course, run.states[count], moves.steps) }
+  (moves, ending) = easiest_moves(course, [run.states[count]], run.scenes_ahead(count))
+  Plan { steps: with_breaks(course, run.states[count], moves), ending }
 }
 
 // How a whole plan could get further than the walk does now. `go_back` keeps the show's own start,
@@ -57,7 +59,7 @@ pub fn remedy(run: Rehearsal) -> Remedy? {
 fn gets_further(course: Course, poses: [Size], teams: [Size]) -> Bool {
   run = course.run
   states = poses.flat_map(pose => teams.map(team => State { ..run.states[0], pose, team }))
-  moves = easiest_moves(course, states, run.scenes).steps
+  (moves, _) = easiest_moves(course, states, run.scenes)
   scenes_left = run.scenes.size - moves.count(move => move is :play(_))
   (moves.count(move => move is :pace), -scenes_left)
     > (run.last_state().paces, -run.scenes_ahead(run.show.steps.size).size)
@@ -101,16 +103,16 @@ fn Way.is_easier(self, other: Way?) -> Bool {
 // between them. A stage has the way to each pose after one of those steps, or at the start.
 type Stage { arrival: Step?, position: Meters, ways: List<Way?> }
 
-// The paces, changes and scenes that cost the least effort, and of those the least time. They
-// may begin from any of the states, which are all at one position.
-fn easiest_moves(course: Course, from: [State], scenes: [Staging]) -> Plan {
+// The paces, changes and scenes that cost the least effort, and of those the least time, with no
+// rests or handovers yet. They may begin from any of the states, which are all at one position.
+fn easiest_moves(course: Course, from: [State], scenes: [Staging]) -> (List<Step>, Ending) {
   run = course.run
   var stages = List<Stage>(), stage = first_stage(course, from), played: Size = 0
   while stage.ways.any(way => way is not none) {
     is_scene_due = scenes.get(played) is some(next) and next.position <= stage.position
     if stage.position >= run.length and not is_scene_due {
       stages.push(stage)
-      return Plan { steps: trace_back(stages), is_complete: true }
+      return (trace_back(stages), :complete)
     }
 
     add_changes(edit stage.ways, course, stage.position)
@@ -127,7 +129,7 @@ fn easiest_moves(course: Course, from: [State], scenes: [Staging]) -> Plan {
 
   in_the_way = what_stops(stages, stage.arrival, course)
   back_out_of_stretch(edit stages, course)
-  Plan { steps: trace_back(stages), in_the_way }
+  (trace_back(stages), :stopped_by(in_the_way))
 }
 
 fn first_stage(course: Course, from: [State]) -> Stage {

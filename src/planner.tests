@@ -425,17 +425,16 @@ test "a plan that stops short names something on the map, unless a pace is too m
   var rng = random.new(seed)
   town = samples.town(edit rng)
   var app = App(town)
-  found = plan(app.editor.run, 0)
-  if found.is_complete { return }
+  :stopped_by(in_the_way) = plan(app.editor.run, 0).ending else return
   is_too_hard = town.teams.all(team => team.stamina < town.poses[town.first_pose].effort)
-  expect is_too_hard or not found.in_the_way.is_empty()
+  expect is_too_hard or not in_the_way.is_empty()
 
   app.plan_rest()
   expect unicode.display_width(app.notice) <= 80
 
   // Only a start to try that has both a pose and a team is long enough to crowd these out.
   if app.notice.contains(" with ") and app.notice.ends_with("…") { return }
-  for name in found.in_the_way { expect app.notice.contains(name) }
+  for name in in_the_way { expect app.notice.contains(name) }
 }
 
 test "after any start on any streets, a plan is only flagged for what's unmeasured" (seed: u64) {
