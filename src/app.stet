@@ -1,6 +1,6 @@
 // The state of the interface, and what the director can do to it.
 import ./editor { Editor }
-import ./forms { Form, Item }
+import ./forms { Form, Item, Kind }
 import ./plan_notice
 import ./planner
 import ./show { Show, has_same_walk, usual_pose }
@@ -118,28 +118,14 @@ fn App.select(edit self, item: Item) {
 
 pub fn App.selected_street(self) -> Size? {
   match try @selected() {
-    :street(street)
-      | :overhead(street, _)
-      | :gap(street, _)
-      | :stretch(street, _)
-      | :scene(street, _) => street
+    :street(street) | :obstacle(street, _) | :scene(street, _) => street
     :pose(_) | :team(_) | :settings => none
   }
 }
 
-pub fn App.add_street(edit self) {
-  @form = Form.adding(:street(if @selected_street() is some(street) { street + 1 } else { 0 }))
-}
-
-// `item` is given the street's index, and then the new obstacle's.
-pub fn App.add_obstacle(edit self, item: fn(Size, Size) -> Item) {
-  street = @selected_street() else return @notice.add("Add a street first.")
-  @form = Form.adding(item(street, @show().streets[street].obstacles.size))
-}
-
-pub fn App.add_scene(edit self) {
-  street = @selected_street() else return @notice.add("Add a street first.")
-  @form = Form.adding(:scene(street, @show().streets[street].scenes.size))
+pub fn App.add(edit self, kind: Kind) {
+  @form = Form.adding(kind, @show(), @selected_street())
+  if @form is none { @notice = "Add a street first." }
 }
 
 pub fn App.move_street(edit self, by: Int) {
@@ -188,10 +174,10 @@ pub fn App.delete_selected(edit self) {
     return @notice.add("A scene uses that pose.")
   }
 
-  changed =
-    forms.delete(@show(), item) else return @notice.add("The walk uses that {item.title()}.")
+  title = item.kind(@show()).title
+  changed = forms.delete(@show(), item) else return @notice.add("The walk uses that {title}.")
   @editor.replace_show(changed)
-  @notice = "Deleted that {item.title()}. Press u to bring it back."
+  @notice = "Deleted that {title}. Press u to bring it back."
 }
 
 // Saves the form and closes it, or else returns the field that has to be corrected.

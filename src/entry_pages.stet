@@ -47,11 +47,11 @@ pub fn map_page(edit app: App) {
     })
   })
 
-  if ui.is_pressed(:char('s')) { app.add_street() }
-  if ui.is_pressed(:char('o')) { app.add_obstacle((street, at) => :overhead(street, at)) }
-  if ui.is_pressed(:char('g')) { app.add_obstacle((street, at) => :gap(street, at)) }
-  if ui.is_pressed(:char('n')) { app.add_obstacle((street, at) => :stretch(street, at)) }
-  if ui.is_pressed(:char('p')) { app.add_scene() }
+  if ui.is_pressed(:char('s')) { app.add(:street) }
+  if ui.is_pressed(:char('o')) { app.add(:overhead) }
+  if ui.is_pressed(:char('g')) { app.add(:gap) }
+  if ui.is_pressed(:char('n')) { app.add(:stretch) }
+  if ui.is_pressed(:char('p')) { app.add(:scene) }
   if ui.is_pressed(:char('[')) { app.move_street(-1) }
   if ui.is_pressed(:char(']')) { app.move_street(1) }
   styles.key_line([
@@ -68,7 +68,7 @@ pub fn puppet_page(edit app: App) {
   claim app.editor.follows(old app.editor)
 
   ui.panel("Poses, in meters and seconds", () => item_table(edit app, pose_columns))
-  if ui.is_pressed(:char('a')) { app.form = Form.adding(:pose(app.show().poses.size)) }
+  if ui.is_pressed(:char('a')) { app.add(:pose) }
   if ui.is_pressed(:char('s')) { app.start_with_selected() }
   styles.key_line([("a", "add pose"), ("s", "start in this pose")])
   shared_keys()
@@ -78,7 +78,7 @@ pub fn crew_page(edit app: App) {
   claim app.editor.follows(old app.editor)
 
   ui.panel("Teams of carriers", () => item_table(edit app, team_columns))
-  if ui.is_pressed(:char('a')) { app.form = Form.adding(:team(app.show().teams.size)) }
+  if ui.is_pressed(:char('a')) { app.add(:team) }
   if ui.is_pressed(:char('s')) { app.start_with_selected() }
   styles.key_line([("a", "add team"), ("s", "start with this team")])
   shared_keys()
@@ -122,7 +122,7 @@ fn cells(show: Show, item: Item) -> (List<Text>, Style) {
       street = show.streets[index]
       ([street.name, "", "{street.length}", "{street.width} m wide"], Style { bold: true })
     }
-    :overhead(street, index) | :gap(street, index) | :stretch(street, index) => {
+    :obstacle(street, index) => {
       obstacle = show.streets[street].obstacles[index]
       style = if obstacle.limit is :unmeasured { styles.caution } else { styles.plain }
       (
@@ -150,7 +150,7 @@ pub fn form_dialog(edit app: App) {
   claim app.editor.follows(old app.editor)
 
   opened = app.form else return
-  title = "{if opened.is_new { "New" } else { "Edit" }} {opened.item.title()}"
+  title = "{if opened.is_new { "New" } else { "Edit" }} {opened.kind.title}"
   ui.dialog("form", title, width: :fixed(66), () => {
     if form_fields(edit app) and app.submit_form() is some(wrong) { ui.focus("field {wrong}") }
     if ui.is_pressed(:escape) { app.form = none }

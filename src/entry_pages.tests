@@ -39,7 +39,7 @@ test "scenes are added, listed by their places, and undone" {
   var driver = Driver(high_street([wire(50)], ""))
   screen = driver.press("\tpWaking\r30\rbow\r100\r20\rpFinale\r80\rSideways\r60\r0\r")
   expect driver.app.show() == staged([waking(), finale()], "", [wire(50)])
-  expect driver.app.items() == [:street(0), :scene(0, 0), :overhead(0, 0), :scene(0, 1)]
+  expect driver.app.items() == [:street(0), :scene(0, 0), :obstacle(0, 0), :scene(0, 1)]
   expect screen.lines()
     .any(line => line.contains("Waking") and line.contains("30.00") and line.contains("in Bow"))
   _ = driver.press("u")

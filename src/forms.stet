@@ -10,17 +10,32 @@ import ./units { Name, watch }
 // own.
 pub type Item =
   | street(Size)
-  | overhead(Size, Size)
-  | gap(Size, Size)
-  | stretch(Size, Size)
+  | obstacle(Size, Size)
   | scene(Size, Size)
   | pose(Size)
   | team(Size)
   | settings
 
-// A new item goes in at the index that `item` gives. Steps refer to poses and teams by index, so
-// new ones of those have to go last.
-pub data Form { item: Item, is_new: Bool, fields: List<Field>, error: Text = "" }
+// Which form an item has. An obstacle has one of three, by its limit.
+pub table Kind | title: Str {
+  street       | "street"
+  overhead     | "overhead obstacle"
+  gap          | "narrow gap"
+  stretch      | "no-stopping stretch"
+  scene        | "scene"
+  pose         | "pose"
+  team         | "team"
+  settings     | "settings"
+}
+
+// A new item goes in at the index that `item` gives.
+pub type Form {
+  item: Item,
+  pub readonly kind: Kind,
+  pub readonly is_new: Bool,
+  pub fields: List<Field>,
+  pub error: Text = "",
+}
 
 // Each scene goes among its street's obstacles, by its place.
 pub fn map_items(show: Show) -> List<Item> {
@@ -37,7 +52,7 @@ pub fn map_items(show: Show) -> List<Item> {
         listed += 1
       }
 
-      items.push(obstacle_item(obstacle, index, at))
+      items.push(:obstacle(index, at))
     }
 
     for next in scenes[listed..] { items.push(:scene(index, next)) }
@@ -46,54 +61,43 @@ pub fn map_items(show: Show) -> List<Item> {
   items
 }
 
-fn obstacle_item(obstacle: Obstacle, street: Size, index: Size) -> Item {
-  match obstacle.limit {
-    :headroom(_) | :unmeasured => :overhead(street, index)
-    :gap(_) => :gap(street, index)
-    :no_stopping => :stretch(street, index)
-  }
-}
-
-pub fn Item.title(self) -> Str {
+pub fn Item.kind(self, show: Show) -> Kind {
   match self {
-    :street(_) => "street"
-    :overhead(_, _) => "overhead obstacle"
-    :gap(_, _) => "narrow gap"
-    :stretch(_, _) => "no-stopping stretch"
-    :scene(_, _) => "scene"
-    :pose(_) => "pose"
-    :team(_) => "team"
-    :settings => "settings"
+    :street(_) => :street
+    :obstacle(street, index) => match show.streets[street].obstacles[index].limit {
+      :headroom(_) | :unmeasured => :overhead
+      :gap(_) => :gap
+      :no_stopping => :stretch
+    }
+    :scene(_, _) => :scene
+    :pose(_) => :pose
+    :team(_) => :team
+    :settings => :settings
   }
 }
 
-fn blank_fields(item: Item) -> List<Field> {
+fn blank_fields(kind: Kind) -> List<Field> {
   name = Field { label: "Name" }
   at = Field { label: "Starts at (m)", hint: "from the start of its street" }
   length = Field { label: "Goes on for (m)", hint: "0 for a single wire" }
-  match item {
-    :street(_) => [
+  match kind {
+    :street => [
       name,
       Field { label: "Length (m)" },
       Field { label: "Width (m)" },
       Field { label: "Heading", hint: "N, NE, E and so on" },
     ]
-    :overhead(_, _) => [
-      name,
-      at,
-      length,
-      Field { label: "Height (m)", hint: "blank if unmeasured" },
-    ]
-    :gap(_, _) => [name, at, length, Field { label: "Width (m)" }]
-    :stretch(_, _) => [name, at, Field { label: length.label }]
-    :scene(_, _) => [
+    :overhead => [name, at, length, Field { label: "Height (m)", hint: "blank if unmeasured" }]
+    :gap => [name, at, length, Field { label: "Width (m)" }]
+    :stretch => [name, at, Field { label: length.label }]
+    :scene => [
       name,
       Field { label: "Place (m)", hint: at.hint },
       Field { label: "Pose", hint: "its name on the Puppet page" },
       Field { label: "Time (s)" },
       Field { label: "Effort", hint: "0 to 1000000 points" },
     ]
-    :pose(_) => [
+    :pose => [
       name,
       Field { label: "Height (m)" },
       Field { label: "Width (m)" },
@@ -103,7 +107,7 @@ fn blank_fields(item: Item) -> List<Field> {
       Field { label: "Time per pace (s)" },
       Field { label: "Time to get into it (s)" },
     ]
-    :team(_) => [name, Field { label: "Stamina", hint: "the effort that they can spend" }]
+    :team => [name, Field { label: "Stamina", hint: "the effort that they can spend" }]
     :settings => [
       Field { label: "Length of a pace (m)" },
       Field { label: "Safety margin (m)" },
@@ -123,7 +127,7 @@ pub fn values(show: Show, item: Item) -> List<Text> {
       street = show.streets[index]
       [street.name, "{street.length}", "{street.width}", street.heading.name.upper_ascii()]
     }
-    :overhead(street, index) | :gap(street, index) | :stretch(street, index) => {
+    :obstacle(street, index) => {
       obstacle = show.streets[street].obstacles[index]
       place: List<Text> = [obstacle.name, "{obstacle.at}", "{obstacle.length}"]
       match obstacle.limit {
@@ -162,12 +166,32 @@ pub fn values(show: Show, item: Item) -> List<Text> {
   }
 }
 
-pub fn Form.adding(item: Item) -> Form { Form { item, is_new: true, fields: blank_fields(item) } }
+// A new street goes after the selected one, and an obstacle or a scene on it, so for those this is
+// none if there's no street. Steps refer to poses and teams by index, so new ones have to go last.
+pub fn Form.adding(kind: Kind, show: Show, selected_street: Size? = none) -> Form? {
+  item: Item = match kind {
+    :street => :street(if selected_street is some(street) { street + 1 } else { 0 })
+    :overhead | :gap | :stretch => {
+      street = try selected_street
+      :obstacle(street, show.streets[street].obstacles.size)
+    }
+    :scene => {
+      street = try selected_street
+      :scene(street, show.streets[street].scenes.size)
+    }
+    :pose => :pose(show.poses.size)
+    :team => :team(show.teams.size)
+    :settings => :settings
+  }
+
+  Form { item, kind, is_new: true, fields: blank_fields(kind) }
+}
 
 pub fn Form.editing(item: Item, show: Show) -> Form {
-  var filled = blank_fields(item)
+  kind = item.kind(show)
+  var filled = blank_fields(kind)
   for index, value in values(show, item) { filled[index].value = value }
-  Form { item, is_new: false, fields: filled }
+  Form { item, kind, is_new: false, fields: filled }
 }
 
 // Returns the show as it would be with the form filled in.
@@ -190,7 +214,7 @@ pub fn Form.apply(self, show: Show) -> Show {
 
   match @item {
     :street(index) => Show { ..show, streets: @put(show.streets, index, @street(show, index)) }
-    :overhead(street, index) | :gap(street, index) | :stretch(street, index) => {
+    :obstacle(street, index) => {
       var streets = copy show.streets
       obstacles = @put(streets[street].obstacles, index, @obstacle(streets[street]))
       streets[street] = Street {
@@ -215,10 +239,10 @@ pub fn Form.apply(self, show: Show) -> Show {
 // Where the form's item is in the show that `apply` returned. Obstacles are kept in order, so one
 // may have moved. Of identical ones, this is the first.
 pub fn Form.item_in(self, applied: Show) -> Item {
-  (:overhead(street, _) | :gap(street, _) | :stretch(street, _)) = @item else return @item
+  :obstacle(street, _) = @item else return @item
   saved = @obstacle(applied.streets[street]) catch _ { panic("the form was accepted") }
   index = applied.streets[street].obstacles.find(saved) else panic("the form was applied")
-  obstacle_item(saved, street, index)
+  :obstacle(street, index)
 }
 
 fn Form.put<T: Copy>(self, items: [T], index: Size, take item: T) -> List<T> {
@@ -252,9 +276,9 @@ fn Form.obstacle(self, street: Street) -> Obstacle {
     fail Invalid { field, message: "{street.name} ends at {street.length} m." }
   }
 
-  limit: Limit = if @item is :gap(_, _) {
+  limit: Limit = if @kind is :gap {
     :gap(fields.extent(@fields, 3))
-  } else if @item is :stretch(_, _) {
+  } else if @kind is :stretch {
     :no_stopping
   } else if fields.is_blank(@fields, 3) {
     :unmeasured
@@ -288,7 +312,7 @@ fn Form.unused_name(self, names: [Name], index: Size) -> Name {
   name = fields.name(@fields, 0)
   for other, taken in names {
     if (@is_new or other != index) and name_key(taken) == name_key(name) {
-      fail Invalid { field: 0, message: "Another {@item.title()} has that name." }
+      fail Invalid { field: 0, message: "Another {@kind.title} has that name." }
     }
   }
 
@@ -335,8 +359,7 @@ pub fn delete(show: Show, item: Item) -> Show? {
   var streets = copy show.streets
   match item {
     :street(index) => _ = streets.remove(index)
-    :overhead(street, index) | :gap(street, index) | :stretch(street, index) =>
-      _ = streets[street].obstacles.remove(index)
+    :obstacle(street, index) => _ = streets[street].obstacles.remove(index)
     :scene(street, index) => _ = streets[street].scenes.remove(index)
     :pose(index) => return show.without_pose(index)
     :team(index) => return show.without_team(index)

@@ -5,6 +5,11 @@ import ./rehearsal { Rehearsal }
 import ./samples
 import ./sheet
 
+// What goes on a street goes on the first.
+fn blank_form(kind: Kind, show: Show) -> Form {
+  Form.adding(kind, show, 0) else panic("a street is selected")
+}
+
 fn filled(take form: Form, values: [Str]) -> Form {
   for index, value in values { form.fields[index].value = value }
   form
@@ -57,7 +62,7 @@ fn labeled(take form: Form, values: [(Str, Str)]) -> Form {
 }
 
 test "each figure of a pose goes where its label says" {
-  form = labeled(Form.adding(:pose(3)), [
+  form = labeled(blank_form(:pose, Show.new()), [
     ("Name", "Kneel"),
     ("Height (m)", "1"),
     ("Width (m)", "2"),
@@ -76,7 +81,7 @@ test "each figure of a pose goes where its label says" {
 test "capitals are ignored in any alphabet, but accents count" {
   var show = Show.new()
   show.teams[0].name = "Équipe"
-  form = Form.adding(:team(2))
+  form = blank_form(:team, show)
   expect filled(form, [each("éQUIPE", "E\u{301}quipe"), "5"]).apply(show) fails Invalid {
     field: 0,
     ..,
@@ -108,18 +113,22 @@ test "each setting goes where its label says" {
 }
 
 test "an overhead obstacle with no height is unmeasured, and takes its place along the street" {
-  form = filled(Form.adding(:overhead(0, 1)), ["wire", "3", "0", " "])
-  expect form.apply(lane([wire(8)], "")) == lane([wire(3, :unmeasured), wire(8)], "")
+  show = lane([wire(8)], "")
+  form = filled(blank_form(:overhead, show), ["wire", "3", "0", " "])
+  expect form.apply(show) == lane([wire(3, :unmeasured), wire(8)], "")
 }
 
 test "a gap has to be measured" {
-  form = filled(Form.adding(:gap(0, 0)), ["gate", "3", "1", ""])
-  expect form.apply(lane([], "")) fails Invalid { field: 3, .. }
+  show = lane([], "")
+  expect filled(blank_form(:gap, show), ["gate", "3", "1", ""]).apply(show) fails Invalid {
+    field: 3,
+    ..,
+  }
 }
 
 test "an obstacle can't end up off its street" {
   show = lane([wire(8)], "")
-  form = Form.editing(:overhead(0, 0), show)
+  form = Form.editing(:obstacle(0, 0), show)
   expect filled(form, ["wire", "16.01"]).apply(show) fails Invalid { field: 1, .. }
   expect filled(form, ["wire", "15", "1.01"]).apply(show) fails Invalid { field: 2, .. }
   street = Form.editing(:street(0), show)
@@ -149,7 +158,7 @@ test "a scene isn't given one of two poses that share a name" {
 
 test "deleting an item leaves the others" {
   show = lane([wire(3), wire(8)], "2")
-  expect delete(show, :overhead(0, 0)) == lane([wire(8)], "2")
+  expect delete(show, :obstacle(0, 0)) == lane([wire(8)], "2")
   expect delete(show, :street(0)) == Show { ..show, streets: [] }
 }
 
