@@ -186,14 +186,13 @@ pub fn App.submit_form(edit self) -> Size? {
   claim @editor.follows(old @editor)
 
   edit form = @form else return none
-  changed = form.apply(@editor.run.show) catch invalid {
+  applied = form.apply(@editor.run.show) catch invalid {
     form.error = invalid.message
     return invalid.field
   }
 
-  item = form.item_in(changed)
   @form = none
-  @editor.replace_show(changed)
-  @select(item)
+  @editor.replace_show(applied.show)
+  @select(applied.item)
   none
 }

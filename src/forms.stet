@@ -194,36 +194,29 @@ pub fn Form.editing(item: Item, show: Show) -> Form {
   Form { item, kind, is_new: false, fields: filled }
 }
 
-// Returns the show as it would be with the form filled in.
-pub fn Form.apply(self, show: Show) -> Show {
+// The show with a form filled in, and where the form's item is in it.
+pub data Applied { show: Show, item: Item }
+
+pub fn Form.apply(self, show: Show) -> Applied {
   // Every cue stays at its pace number, whatever is changed around it.
-  claim if succeeds { result.steps == show.steps }
+  claim if succeeds { result.show.steps == show.steps }
 
   // The sheet only gives names, so the crew has to be able to tell this one from all the others.
   claim if succeeds and @item is :pose(index) {
-    every other, pose in result.poses {
-      other == index or name_key(pose.name) != name_key(result.poses[index].name)
+    every other, pose in result.show.poses {
+      other == index or name_key(pose.name) != name_key(result.show.poses[index].name)
     }
   }
 
   claim if succeeds and @item is :team(index) {
-    every other, team in result.teams {
-      other == index or name_key(team.name) != name_key(result.teams[index].name)
+    every other, team in result.show.teams {
+      other == index or name_key(team.name) != name_key(result.show.teams[index].name)
     }
   }
 
-  match @item {
+  changed = match @item {
     :street(index) => Show { ..show, streets: @put(show.streets, index, @street(show, index)) }
-    :obstacle(street, index) => {
-      var streets = copy show.streets
-      obstacles = @put(streets[street].obstacles, index, @obstacle(streets[street]))
-      streets[street] = Street {
-        ..show.streets[street],
-        obstacles: obstacles.sorted_by(each => each.at),
-      }
-
-      Show { ..show, streets }
-    }
+    :obstacle(street, index) => return @apply_obstacle(show, street, index)
     :scene(street, index) => {
       var streets = copy show.streets
       scenes = @put(streets[street].scenes, index, @scene(show, street, index))
@@ -234,15 +227,19 @@ pub fn Form.apply(self, show: Show) -> Show {
     :team(index) => Show { ..show, teams: @put(show.teams, index, @team(show, index)) }
     :settings => Show { ..show, settings: @settings() }
   }
+
+  Applied { show: changed, item: @item }
 }
 
-// Where the form's item is in the show that `apply` returned. Obstacles are kept in order, so one
-// may have moved. Of identical ones, this is the first.
-pub fn Form.item_in(self, applied: Show) -> Item {
-  :obstacle(street, _) = @item else return @item
-  saved = @obstacle(applied.streets[street]) catch _ { panic("the form was accepted") }
-  index = applied.streets[street].obstacles.find(saved) else panic("the form was applied")
-  :obstacle(street, index)
+// Obstacles are kept in order along their street, so this one may move. Of identical ones, it's
+// taken to be the first.
+fn Form.apply_obstacle(self, show: Show, street: Size, index: Size) -> Applied {
+  obstacle = @obstacle(show.streets[street])
+  obstacles = @put(show.streets[street].obstacles, index, obstacle).sorted_by(each => each.at)
+  moved_to = obstacles.find(obstacle) else panic("it was just put there")
+  var streets = copy show.streets
+  streets[street] = Street { ..show.streets[street], obstacles }
+  Applied { show: Show { ..show, streets }, item: :obstacle(street, moved_to) }
 }
 
 fn Form.put<T: Copy>(self, items: [T], index: Size, take item: T) -> List<T> {

@@ -18,7 +18,7 @@ fn filled(take form: Form, values: [Str]) -> Form {
 test "a form that's left as it was changes nothing" {
   show = example.show()
   for item in map_items(show) + [:pose(1), :team(1), :settings] {
-    expect Form.editing(item, show).apply(show) == show
+    expect Form.editing(item, show).apply(show).show == show
   }
 }
 
@@ -46,7 +46,7 @@ test "saving any form as it was loses nothing, but a shared name has to be chang
       expect Form.editing(item, show).apply(show) fails Invalid { field, .. }
         and field == if item is :scene(_, _) { 2 } else { 0 }
     } else {
-      expect Form.editing(item, show).apply(show) == show
+      expect Form.editing(item, show).apply(show).show == show
     }
   }
 }
@@ -74,7 +74,7 @@ test "each figure of a pose goes where its label says" {
   ])
 
   shape = Shape { height: 1, width: 2, ahead: 3, behind: 4 }
-  expect form.apply(Show.new()).poses
+  expect form.apply(Show.new()).show.poses
     == Show.new().poses + [Pose { name: "Kneel", shape, effort: 5, pace_time: 6, change_time: 7 }]
 }
 
@@ -87,7 +87,7 @@ test "capitals are ignored in any alphabet, but accents count" {
     ..,
   }
 
-  expect filled(form, ["Equipe", "5"]).apply(show).teams.size == 3
+  expect filled(form, ["Equipe", "5"]).apply(show).show.teams.size == 3
 }
 
 test "each setting goes where its label says" {
@@ -101,7 +101,7 @@ test "each setting goes where its label says" {
     ("Start time", "0:07"),
   ])
 
-  expect form.apply(Show.new()).settings == Settings {
+  expect form.apply(Show.new()).show.settings == Settings {
     pace: 1,
     margin: 2,
     rest_time: 3,
@@ -115,7 +115,7 @@ test "each setting goes where its label says" {
 test "an overhead obstacle with no height is unmeasured, and takes its place along the street" {
   show = lane([wire(8)], "")
   form = filled(blank_form(:overhead, show), ["wire", "3", "0", " "])
-  expect form.apply(show) == lane([wire(3, :unmeasured), wire(8)], "")
+  expect form.apply(show).show == lane([wire(3, :unmeasured), wire(8)], "")
 }
 
 test "a gap has to be measured" {
@@ -147,7 +147,7 @@ test "a street can't be made too short for a scene" {
   show = staged([waking()], "")
   form = Form.editing(:street(0), show)
   expect filled(form, ["High Street", "29.99"]).apply(show) fails Invalid { field: 1, .. }
-  expect filled(form, ["High Street", "30"]).apply(show).streets[0].scenes == [waking()]
+  expect filled(form, ["High Street", "30"]).apply(show).show.streets[0].scenes == [waking()]
 }
 
 test "a scene isn't given one of two poses that share a name" {
