@@ -3,7 +3,7 @@ import ./editor { Editor }
 import ./forms { Form, Item, Kind }
 import ./plan_notice
 import ./planner
-import ./show { Show, has_same_walk, usual_pose }
+import ./show { Show, has_same_walk }
 
 const no_streets = "Add a street first, on the Map page."
 
@@ -166,16 +166,17 @@ pub fn App.delete_selected(edit self) {
 
   prove before.steps.filter(step => step.fits(before.streets)) == before.steps
   item = @selected() else return
-  if item == :pose(usual_pose) {
-    return @notice.add("That's the usual pose, so edit it instead.")
-  }
-
-  if item is :pose(pose) and @show().has_scene_in(pose) {
-    return @notice.add("A scene uses that pose.")
-  }
-
   title = item.kind(@show()).title
-  changed = forms.delete(@show(), item) else return @notice.add("The walk uses that {title}.")
+  changed = forms.delete(@show(), item) catch needed {
+    @notice = match needed {
+      :as_usual_pose => "That's the usual pose, so edit it instead."
+      :by_scene => "A scene uses that pose."
+      :by_walk => "The walk uses that {title}."
+    }
+
+    return
+  }
+
   @editor.replace_show(changed)
   @notice = "Deleted that {title}. Press u to bring it back."
 }

@@ -3,7 +3,7 @@ import unicode { name_key }
 import ./clearance { Limit, Shape }
 import ./fields { Field, Invalid }
 import ./route { Obstacle, Scene, Street }
-import ./show { Pose, Settings, Show, Team }
+import ./show { Needed, Pose, Settings, Show, Team }
 import ./units { Name, watch }
 
 // A row on one of the pages, by its index. What's on a street has the street's index, and then its
@@ -348,10 +348,10 @@ fn Form.settings(self) -> Settings {
   }
 }
 
-// Returns the show without the item, or none if the walk, a scene or the sheet needs it. A street
-// takes all that's on it, and a scene its cues.
-pub fn delete(show: Show, item: Item) -> Show? {
-  claim if item is not :pose(_) | :team(_) and result is some(fewer) { show.is_remapped_to(fewer) }
+// Returns the show without the item, or fails with what needs it. A street takes all that's on it,
+// and a scene its cues.
+pub fn delete(show: Show, item: Item) -> Show {
+  claim if item is not :pose(_) | :team(_) and succeeds { show.is_remapped_to(result) }
 
   var streets = copy show.streets
   match item {
@@ -360,7 +360,7 @@ pub fn delete(show: Show, item: Item) -> Show? {
     :scene(street, index) => _ = streets[street].scenes.remove(index)
     :pose(index) => return show.without_pose(index)
     :team(index) => return show.without_team(index)
-    :settings => return none
+    :settings => fail Needed.by_walk
   }
 
   show.with_streets(streets)

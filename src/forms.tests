@@ -1,6 +1,6 @@
 import random
 import ./example
-import ./helpers { lane, staged, waking, wire }
+import ./helpers { finale, lane, staged, waking, wire }
 import ./rehearsal { Rehearsal }
 import ./samples
 import ./sheet
@@ -163,12 +163,18 @@ test "deleting an item leaves the others" {
 }
 
 test "a pose or a team that the walk uses can't be deleted" {
-  expect delete(lane([], "b blues"), each(:pose(0), :pose(1), :team(0), :team(1))) is none
+  expect delete(lane([], "b blues"), each(:pose(1), :team(0), :team(1))) fails :by_walk
+}
+
+test "a pose that's needed for several reasons is kept as the usual one, or else for its scene" {
+  show = staged([Scene { ..waking(), pose: 0 }, Scene { ..finale(), pose: 1 }], "b u")
+  expect delete(each(show, lane([], "b blues")), :pose(0)) fails :as_usual_pose
+  expect delete(show, :pose(1)) fails :by_scene
 }
 
 test "deleting a pose or a team leaves the walk with the same ones as before" {
   show = Show { ..lane([], "s 1 blues"), first_pose: 2, first_team: 1 }
-  fewer = delete(delete(show, :pose(1)) else panic("unused"), :team(0)) else panic("unused")
+  fewer = delete(delete(show, :pose(1)), :team(0))
   expect fewer.poses.size == 2 and fewer.teams.size == 1
   expect sheet.text(Rehearsal(fewer)) == sheet.text(Rehearsal(show))
 }

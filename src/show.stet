@@ -141,13 +141,11 @@ spec fn has_same_map(a: Show, b: Show) -> Bool {
   }
 }
 
-pub fn Show.has_scene_in(self, pose: Size) -> Bool {
-  @streets.any(street => street.scenes.any(scene => scene.pose == pose))
-}
+// Why a pose or a team can't be deleted.
+pub type Needed = as_usual_pose | by_scene | by_walk
 
-// Returns none if it's the usual pose, or the walk or a scene uses it.
-pub fn Show.without_pose(self, removed: Size) -> Show? {
-  claim (result is none)
+pub fn Show.without_pose(self, removed: Size) -> Show {
+  claim fails
     == (removed == usual_pose
       or @first_pose == removed
       or @steps.has(:change(removed))
@@ -155,15 +153,19 @@ pub fn Show.without_pose(self, removed: Size) -> Show? {
         any scene in street.scenes { scene.pose == removed }
       })
 
-  claim if result is some(fewer) {
-    has_same_walk(self, fewer)
-      and fewer.poses == @poses.without(removed)
-      and has_same_map(self, fewer)
-      and (fewer.teams, fewer.settings) == (@teams, @settings)
+  claim if succeeds {
+    has_same_walk(self, result)
+      and result.poses == @poses.without(removed)
+      and has_same_map(self, result)
+      and (result.teams, result.settings) == (@teams, @settings)
   }
 
-  if removed == usual_pose or @first_pose == removed or @steps.has(:change(removed)) { return none }
-  if @has_scene_in(removed) { return none }
+  if removed == usual_pose { fail Needed.as_usual_pose }
+  if @streets.any(street => street.scenes.any(scene => scene.pose == removed)) {
+    fail Needed.by_scene
+  }
+
+  if @first_pose == removed or @steps.has(:change(removed)) { fail Needed.by_walk }
   var poses = copy @poses
   _ = poses.remove(removed)
   steps = @steps.map(step => if step is :change(pose) {
@@ -180,16 +182,15 @@ pub fn Show.without_pose(self, removed: Size) -> Show? {
   Show { ..self, streets, poses, steps, first_pose: renumbered(@first_pose, removed) }
 }
 
-// Returns none if the walk uses the team.
-pub fn Show.without_team(self, removed: Size) -> Show? {
-  claim (result is none) == (@first_team == removed or @steps.has(:hand_over(removed)))
-  claim if result is some(fewer) {
-    has_same_walk(self, fewer)
-      and fewer.teams == @teams.without(removed)
-      and (fewer.streets, fewer.poses, fewer.settings) == (@streets, @poses, @settings)
+pub fn Show.without_team(self, removed: Size) -> Show {
+  claim fails == (@first_team == removed or @steps.has(:hand_over(removed)))
+  claim if succeeds {
+    has_same_walk(self, result)
+      and result.teams == @teams.without(removed)
+      and (result.streets, result.poses, result.settings) == (@streets, @poses, @settings)
   }
 
-  if @first_team == removed or @steps.has(:hand_over(removed)) { return none }
+  if @first_team == removed or @steps.has(:hand_over(removed)) { fail Needed.by_walk }
   var teams = copy @teams
   _ = teams.remove(removed)
   steps = @steps.map(step => if step is :hand_over(team) {
