@@ -22,35 +22,49 @@ pub fn name(fields: [Field], index: Size) -> Name {
   }
 }
 
-pub fn distance(fields: [Field], index: Size) -> Distance {
-  if Meters.read(typed(fields, index)) is some(meters) and Distance.of(meters) is some(valid) {
-    return valid
-  }
+// Returns what `parse` makes of a field. If that's nothing, the director is given the message.
+fn parsed<T>(fields: [Field], index: Size, message: Str, parse: fn(Str) -> T?) -> T {
+  parse(typed(fields, index)) else fail Invalid { field: index, message }
+}
 
-  fail Invalid { field: index, message: "Enter 0 to 10000 meters, with up to two decimals." }
+pub fn distance(fields: [Field], index: Size) -> Distance {
+  message = "Enter 0 to 10000 meters, with up to two decimals."
+  parsed(fields, index, message, text => Distance.of(try Meters.read(text)))
 }
 
 pub fn extent(fields: [Field], index: Size) -> Extent {
-  if Meters.read(typed(fields, index)) is some(meters) and Extent.of(meters) is some(valid) {
-    return valid
-  }
-
-  fail Invalid { field: index, message: "Enter 0.01 to 10000 meters, with up to two decimals." }
+  message = "Enter 0.01 to 10000 meters, with up to two decimals."
+  parsed(fields, index, message, text => Extent.of(try Meters.read(text)))
 }
 
 pub fn period(fields: [Field], index: Size) -> Period {
-  if Seconds.read(typed(fields, index)) is some(seconds) and Period.of(seconds) is some(valid) {
-    return valid
-  }
+  message = "Enter 0.1 to 3600 seconds, with up to one decimal."
+  parsed(fields, index, message, text => Period.of(try Seconds.read(text)))
+}
 
-  fail Invalid { field: index, message: "Enter 0.1 to 3600 seconds, with up to one decimal." }
+pub fn effort(fields: [Field], index: Size) -> Effort {
+  message = "Enter a whole number from 0 to 100."
+  parsed(fields, index, message, text => Effort.of(try text.to_int()))
+}
+
+pub fn scene_effort(fields: [Field], index: Size) -> SceneEffort {
+  message = "Enter a whole number from 0 to 1000000."
+  parsed(fields, index, message, text => SceneEffort.of(try text.to_int()))
+}
+
+pub fn reserve(fields: [Field], index: Size) -> Reserve {
+  message = "Enter a whole number from 1 to 1000000."
+  parsed(fields, index, message, text => Reserve.of(try text.to_int()))
+}
+
+pub fn heading(fields: [Field], index: Size) -> Heading {
+  message = "Enter N, NE, E, SE, S, SW, W or NW."
+  parsed(fields, index, message, text => Heading.from_name(text.lower_ascii()))
 }
 
 pub fn time_of_day(fields: [Field], index: Size) -> TimeOfDay {
-  read_time_of_day(typed(fields, index)) else fail Invalid {
-    field: index,
-    message: "Enter 0:00 to 23:59:59, such as 14:30, or leave it blank.",
-  }
+  message = "Enter 0:00 to 23:59:59, such as 14:30, or leave it blank."
+  parsed(fields, index, message, read_time_of_day)
 }
 
 fn read_time_of_day(text: Str) -> TimeOfDay? {
@@ -68,22 +82,6 @@ fn number_below(digits: Str, limit: Int) -> Int? {
   if number < limit { number } else { none }
 }
 
-pub fn effort(fields: [Field], index: Size) -> Effort {
-  if typed(fields, index).to_int() is some(points) and Effort.of(points) is some(valid) {
-    return valid
-  }
-
-  fail Invalid { field: index, message: "Enter a whole number from 0 to 100." }
-}
-
-pub fn scene_effort(fields: [Field], index: Size) -> SceneEffort {
-  if typed(fields, index).to_int() is some(points) and SceneEffort.of(points) is some(valid) {
-    return valid
-  }
-
-  fail Invalid { field: index, message: "Enter a whole number from 0 to 1000000." }
-}
-
 // Returns the index of the pose that's named, in any capitals.
 pub fn pose(fields: [Field], index: Size, names: [Name]) -> Size {
   wanted = unicode.name_key(typed(fields, index))
@@ -94,17 +92,4 @@ pub fn pose(fields: [Field], index: Size, names: [Name]) -> Size {
 
   keys.find(wanted)
     else fail Invalid { field: index, message: "Enter the name of a pose on the Puppet page." }
-}
-
-pub fn reserve(fields: [Field], index: Size) -> Reserve {
-  if typed(fields, index).to_int() is some(points) and Reserve.of(points) is some(valid) {
-    return valid
-  }
-
-  fail Invalid { field: index, message: "Enter a whole number from 1 to 1000000." }
-}
-
-pub fn heading(fields: [Field], index: Size) -> Heading {
-  Heading.from_name(typed(fields, index).lower_ascii())
-    else fail Invalid { field: index, message: "Enter N, NE, E, SE, S, SW, W or NW." }
 }
