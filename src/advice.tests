@@ -9,45 +9,45 @@ const upright = 0
 const bow = 1
 const sideways = 2
 
-fn advice_after(take obstacles: List<Obstacle>, walk: Str, pose: Size) -> Advice {
-  run = Rehearsal(lane(obstacles, walk))
+fn advice_after(take show: Show, pose: Size) -> Advice {
+  run = Rehearsal(show)
   for_pose(run, run.last_state(), pose)
 }
 
 test "it counts down to the last place for a bow" {
-  expect advice_after([wire(8)], "", bow) == :begin_by(5)
-  expect advice_after([wire(8)], "5", bow) == :begin_by(0)
-  expect advice_after([wire(8)], "6", bow) == :too_late
+  expect advice_after(lane([wire(8)], ""), bow) == :begin_by(5)
+  expect advice_after(lane([wire(8)], "5"), bow) == :begin_by(0)
+  expect advice_after(lane([wire(8)], "6"), bow) == :too_late
 }
 
 test "it says when there's room to rise again" {
-  expect advice_after([wire(8)], "5 b 6", upright) == :no_room
-  expect advice_after([wire(8)], "5 b 7", upright) == :has_room
+  expect advice_after(lane([wire(8)], "5 b 6"), upright) == :no_room
+  expect advice_after(lane([wire(8)], "5 b 7"), upright) == :has_room
 }
 
 test "it doesn't invite a bow while the puppet is still in a gap" {
-  expect advice_after([wire(4, :gap(3)), wire(14)], "s 5", bow) == :begin_later(7)
+  expect advice_after(lane([wire(4, :gap(3)), wire(14)], "s 5"), bow) == :begin_later(7)
 }
 
 test "it doesn't invite a bow that would walk into a gap on the way to the wire" {
   // There's no room to bow between the gap and the wire, so a bow is no help.
-  expect advice_after([wire(9, :gap(3)), wire(12)], "s", bow) == :has_room
+  expect advice_after(lane([wire(9, :gap(3)), wire(12)], "s"), bow) == :has_room
 
   // Here there is, but only once the gap has been passed.
-  expect advice_after([wire(5, :gap(3)), wire(14)], "s", bow) == :begin_later(12)
+  expect advice_after(lane([wire(5, :gap(3)), wire(14)], "s"), bow) == :begin_later(12)
 }
 
 test "it doesn't invite a bow that's too wide for the arch" {
-  expect advice_after([wire(8), wire(8, :gap(3))], "", bow) == :has_room
+  expect advice_after(lane([wire(8), wire(8, :gap(3))], ""), bow) == :has_room
 }
 
 test "it doesn't say to go back where that wouldn't help" {
-  expect advice_after([wire(2)], "", bow) == :no_room
-  expect advice_after([wire(9, :gap(3)), wire(12)], "s 11", bow) == :no_room
+  expect advice_after(lane([wire(2)], ""), bow) == :no_room
+  expect advice_after(lane([wire(9, :gap(3)), wire(12)], "s 11"), bow) == :no_room
 }
 
 test "an unmeasured wire doesn't hide the low one behind it" {
-  expect advice_after([wire(8), wire(3, :unmeasured)], "", bow) == :begin_by(5)
+  expect advice_after(lane([wire(8), wire(3, :unmeasured)], ""), bow) == :begin_by(5)
 }
 
 test "it says not yet at a corner that's too tight for the change, though not for either pose" {
@@ -55,39 +55,34 @@ test "it says not yet at a corner that's too tight for the change, though not fo
     each((22, Advice.begin_by(18)), (23, Advice.begin_later(17)), (28, Advice.begin_by(12)))
   var show = alleys(5, "{paces}")
   show.streets[1].obstacles = [wire(15, :gap(3))]
-  run = Rehearsal(show)
-  expect for_pose(run, run.last_state(), sideways) == expected
-}
-
-fn bow_advice(take obstacles: List<Obstacle>, walk: Str) -> Advice {
-  run = Rehearsal(high_street(obstacles, walk))
-  for_pose(run, run.last_state(), bow)
+  expect advice_after(show, sideways) == expected
 }
 
 test "it counts down to the last pace before a stretch, if the wire is in it" {
   obstacles = [crossing(), wire(28, :headroom(6.2))]
-  expect bow_advice(obstacles, "") == :begin_by(21) and bow_advice(obstacles, "21") == :begin_by(0)
-  expect bow_advice(obstacles, each("22", "30")) == :too_late
+  expect advice_after(high_street(obstacles, ""), bow) == :begin_by(21)
+  expect advice_after(high_street(obstacles, "21"), bow) == :begin_by(0)
+  expect advice_after(high_street(obstacles, each("22", "30")), bow) == :too_late
 }
 
 test "it says not yet in a stretch that ends before the wire" {
   obstacles = [crossing(), wire(60)]
-  expect bow_advice(obstacles, "21") == :begin_by(49)
-    and bow_advice(obstacles, "40") == :begin_by(30)
-  expect bow_advice(obstacles, "22") == :begin_later(48)
+  expect advice_after(high_street(obstacles, "21"), bow) == :begin_by(49)
+  expect advice_after(high_street(obstacles, "40"), bow) == :begin_by(30)
+  expect advice_after(high_street(obstacles, "22"), bow) == :begin_later(48)
 }
 
 test "it doesn't offer a change in a stretch, though there's room" {
-  expect bow_advice([crossing()], each("22", "39")) == :no_stopping
-  expect bow_advice([crossing()], each("21", "40")) == :has_room
-  expect bow_advice([stretch("tunnel", 0, 40), wire(28)], "") == :no_stopping
+  expect advice_after(high_street([crossing()], each("22", "39")), bow) == :no_stopping
+  expect advice_after(high_street([crossing()], each("21", "40")), bow) == :has_room
+  expect advice_after(high_street([stretch("tunnel", 0, 40), wire(28)], ""), bow) == :no_stopping
 }
 
 type Centimeters = Int where 0 <= it <= 1600
 
 test "a bow on the advised pace is clear, and one pace later it isn't" (at: Centimeters) {
   obstacles: List<Obstacle> = [wire(Meters.units(at))]
-  last = match advice_after(obstacles, "", bow) {
+  last = match advice_after(lane(obstacles, ""), bow) {
     :begin_by(paces) => paces
     :no_room => -1
     :begin_later(_) | :too_late | :has_room | :unmeasured | :no_stopping =>

@@ -1,6 +1,7 @@
 // Runs the view with no terminal.
 import extra/term_ui as ui
 import ./app { App }
+import ./sheet
 import ./show { Show }
 import ./view
 
@@ -66,7 +67,21 @@ pub fn Driver.press(edit self, keys: Str) -> Text {
   @session.render((edit provider) => with ui.View = edit provider { view.show(edit @app) }).text()
 }
 
+pub fn Driver.sheet(self) -> Text { sheet.text(@app.editor.run) }
+
+// What the crew is told to do at each cue.
+pub fn Driver.instructions(self) -> List<Text> {
+  @app.editor.cues.map(cue => sheet.instruction(@app.editor.run, cue))
+}
+
 pub fn screen_after(take show: Show, keys: Str) -> Text {
   var driver = Driver(show)
   driver.press(keys)
 }
+
+pub fn last_lines(screen: Str, count: Size) -> List<Text> {
+  screen.lines().last_items(count).map(line => "{line.trim()}")
+}
+
+// This has the notice, or else the verdict.
+pub fn last_line(screen: Str) -> Text { last_lines(screen, 1)[0] }

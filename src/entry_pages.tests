@@ -1,5 +1,5 @@
 import random
-import ./driver { Driver, down, home, screen_after, set_start_time }
+import ./driver { Driver, down, home, last_line, screen_after, set_start_time }
 import ./example
 import ./helpers {
   alleys, crossing, finale, high_street, lane, staged, starting_at, steps, stretch, waking, wire,
@@ -28,7 +28,7 @@ test "a stretch is added, keeps its street from being too short, and is undone" 
   screen = driver.press("\tncrossing\r21.25\r9.5\r")
   expect driver.app.show() == high_street([crossing()], "26 r 74")
   expect screen.lines().any(line => line.contains("crossing") and line.contains("no stopping"))
-  expect screen.lines().last()?.trim() == "NOT READY (1 step flagged)"
+  expect last_line(screen) == "NOT READY (1 step flagged)"
   expect driver.press("{home}\r\r{clear}30.74\r\r\r")
     .contains("That would leave crossing past the end")
   _ = driver.press(escape)
@@ -70,7 +70,7 @@ test "deleting a scene erases just its cues, keeps the director's place, and is 
 test "a scene's cues follow its street, and go with it" {
   var driver = Driver(staged([waking()], "38 b waking u"))
   _ = driver.press("\tsSquare\r8\r9\re\rpDance\r0\rUpright\r5\r0\r[")
-  expect sheet.text(driver.app.editor.run).contains("WRONG PLACE: Waking is at High Street 30.00 m")
+  expect driver.sheet().contains("WRONG PLACE: Waking is at High Street 30.00 m")
   _ = driver.press("{down}{down}d")
   expect driver.app.show().steps == steps("38 b u")
 }
@@ -92,7 +92,7 @@ test "keys that are typed into a form aren't commands, and Esc throws them away"
 
 test "measuring the last wire makes the walk ready" {
   screen = screen_after(lane([wire(8, :unmeasured)], "20"), "\t{down}\r\r\r\r9\r")
-  expect screen.lines().last()?.trim() == "READY"
+  expect last_line(screen) == "READY"
 }
 
 fn planned_example() -> Driver {
@@ -104,19 +104,19 @@ fn planned_example() -> Driver {
 
 test "a wire whose height is cleared is unmeasured again" {
   var driver = planned_example()
-  expect driver.press("{down}\r\r\r\r{clear}\r").lines().last()?.trim()
+  expect last_line(driver.press("{down}\r\r\r\r{clear}\r"))
     == "NOT READY (14 steps flagged, 2 heights unmeasured)"
 }
 
 test "the walk is checked against a street's new width, and a gap on the selected street" {
   var driver = planned_example()
   _ = driver.press("{down.repeat(3)}\r\r\r{clear}3\r\r")
-  narrowed = sheet.text(driver.app.editor.run)
+  narrowed = driver.sheet()
   expect narrowed.contains("(45 steps flagged,")
   expect narrowed.contains("!! TOO WIDE by 1.50 m for Rope Walk at Rope Walk 0.00 m\n")
 
   _ = driver.press("uggate\r5\r0\r3\r")
-  gated = sheet.text(driver.app.editor.run)
+  gated = driver.sheet()
   expect gated.contains("(8 steps flagged,")
   expect gated.contains("!! TOO WIDE by 1.50 m for gate at Rope Walk 5.00 m\n")
 }
@@ -273,7 +273,7 @@ test "deleting any pose or team leaves the sheet word for word, but for a repeat
   var rng = random.new(seed)
   town = samples.town(edit rng)
   var driver = Driver(Show { ..town, steps: samples.careless_walk(edit rng, town).first_items(12) })
-  before = sheet.text(driver.app.editor.run)
+  before = driver.sheet()
   _ = driver.press("{"\t".repeat(each(2, 3))}{down.repeat(each(0..3))}d")
   run = driver.app.editor.run
   expect sheet.text(run)
@@ -285,7 +285,7 @@ test "a new pose can be the one that the walk starts in" {
   screen = driver.press("\t\taKneel\r3.5\r3\r1.2\r2.4\r9\r4\r12\rs")
   expect forms.values(driver.app.show(), :pose(3))
     == ["Kneel", "3.50", "3.00", "1.20", "2.40", "9", "4.0", "12.0"]
-  expect screen.contains("Kneel (starts)") and screen.lines().last()?.trim() == "READY"
+  expect screen.contains("Kneel (starts)") and last_line(screen) == "READY"
   expect driver.press("d").contains("The walk uses that pose.")
 }
 
@@ -302,7 +302,7 @@ test "the usual pose can't be deleted, whether or not the walk uses it" {
   var driver = Driver(show)
   screen = driver.press("\t\td")
   expect driver.app.show() == show
-  expect screen.lines().last()?.trim() == "That's the usual pose, so edit it instead."
+  expect last_line(screen) == "That's the usual pose, so edit it instead."
 }
 
 test "a new pose can't take another's name, in any capitals" {
@@ -334,9 +334,8 @@ test "a saved show with two Bows is ready once one is renamed" {
   var show = high_street([], "100")
   show.poses[2].name = "bow"
   var driver = Driver(show)
-  expect driver.press("").lines().last()?.trim() == "NOT READY (names repeated)"
-  expect driver.press("\t\t{down}{down}\r{clear}Nod{"\r".repeat(8)}").lines().last()?.trim()
-    == "READY"
+  expect last_line(driver.press("")) == "NOT READY (names repeated)"
+  expect last_line(driver.press("\t\t{down}{down}\r{clear}Nod{"\r".repeat(8)}")) == "READY"
 }
 
 test "a handover goes to the team that has the most left" {
@@ -355,8 +354,8 @@ test "another team can be the one that starts" {
 
 test "a team can be deleted once its handover is undone, and is brought back" {
   var driver = Driver(high_street([], ""))
-  expect driver.press("c\t\t\t{down}d").lines().last()?.trim() == "The walk uses that team."
-  expect driver.press("ud").lines().last()?.trim() == "Deleted that team. Press u to bring it back."
+  expect last_line(driver.press("c\t\t\t{down}d")) == "The walk uses that team."
+  expect last_line(driver.press("ud")) == "Deleted that team. Press u to bring it back."
   expect driver.app.show().teams.map(team => "{team.name}") == ["Reds"]
   expect driver.press("u").contains("Blues") and driver.app.show() == high_street([], "")
 }

@@ -1,5 +1,7 @@
-// Short ways to write a show in a test. They all use the puppet of `Show.new`.
+// Short ways to write a show in a test, and to walk it. They all use the puppet of `Show.new`.
 import ./clearance { Limit }
+import ./planner
+import ./rehearsal { Rehearsal }
 import ./route { Obstacle, Scene, Street }
 import ./show { Settings, Show, Step }
 import ./units { Distance, Extent, Name, TimeOfDay }
@@ -94,4 +96,16 @@ pub fn long_puppet_in_alleys(walk: Str) -> Show {
   show.poses[2].shape.ahead = 6
   show.poses[2].shape.behind = 6
   show
+}
+
+// The show's own steps, and then a plan for the rest.
+pub fn planned(show: Show) -> Rehearsal {
+  rest = planner.plan(Rehearsal(show), show.steps.size).steps
+  Rehearsal(Show { ..show, steps: show.steps + rest })
+}
+
+// The indexes of the steps that are flagged.
+pub fn flagged(show: Show) -> List<Int> {
+  flags = Rehearsal(show).flags
+  List.filled_by(flags.size, index => index).filter(index => not flags[index].is_empty())
 }

@@ -25,6 +25,22 @@ fn press(running: HostProcess, keys: Str, expected: Str) {
 
 fn start(arguments: Str) -> HostProcess { start_command(arguments, has_terminal: true) }
 
+fn quit(running: HostProcess) -> Int? {
+  running.type_text("q")
+  running.wait_for_exit(2s)
+}
+
+fn files_in(folder: Str) -> (Text?, Text?) {
+  (read_file("{folder}/show.json"), read_file("{folder}/cue-sheet.txt"))
+}
+
+fn files_of(show: Show) -> (Text?, Text?) { (storage.encode(show), sheet.text(Rehearsal(show))) }
+
+fn expect_saved(show: Show) { expect files_in("parade") == files_of(show) }
+
+// Leaves the folder with no sheet, so that one only appears if the program saves.
+fn write_show(show: Show) { write_file("parade/show.json", storage.encode(show)) }
+
 fn saved_sheet() -> Text {
   read_file("parade/cue-sheet.txt") else panic("there's no sheet")
 }
@@ -35,8 +51,8 @@ test "the walk is saved however the program is ended, and carries on" with scena
     press(first, "  ", "pace 2")
     match each("quit", "Ctrl-C", "SIGTERM") {
       "quit" => {
-        first.type_text(" q")
-        expect first.wait_for_exit(2s) == 0
+        first.type_text(" ")
+        expect quit(first) == 0
       }
       "Ctrl-C" => {
         first.type_text(" \x03")
@@ -66,11 +82,6 @@ test "work is saved as it goes, so a kill doesn't lose it" with scenarios {
   })
 }
 
-fn expect_saved(show: Show) {
-  expect read_file("parade/show.json") == storage.encode(show)
-  expect saved_sheet() == sheet.text(Rehearsal(show))
-}
-
 test "scenes are entered and planned, and are the same after quitting and opening the show again"
     with scenarios {
   scenarios.run(main, autostart: false, () => {
@@ -78,15 +89,13 @@ test "scenes are entered and planned, and are the same after quitting and openin
     press(first, "\tsHigh Street\r80\r9\re\r", "Map: 80.00 m")
     press(first, "pWaking\r30\rBow\r100\r20\rpFinale\r80\rSideways\r60\r0\r", "2 scenes not played")
     press(first, "\x1b[Za", "Planned to the end")
-    first.type_text("q")
-    expect first.wait_for_exit(2s) == 0
+    expect quit(first) == 0
     planned = staged([waking(), finale()], "38 b waking u 62 s finale")
     expect_saved(planned)
 
     second = start("parade")
     press(second, "\x1b[Z", "+ scenes 2:40.0 = 5:29.0")
-    second.type_text("q")
-    expect second.wait_for_exit(2s) == 0 and saved_sheet().starts_with("CUE SHEET: READY\n")
+    expect quit(second) == 0 and saved_sheet().starts_with("CUE SHEET: READY\n")
     expect_saved(planned)
   })
 }
@@ -94,11 +103,10 @@ test "scenes are entered and planned, and are the same after quitting and openin
 test "a start time is the same after quitting, and is cleared and brought back" with scenarios {
   scenarios.run(main, autostart: false, () => {
     walked = high_street([], "100")
-    write_file("parade/show.json", storage.encode(high_street([], "")))
+    write_show(high_street([], ""))
     first = start("parade")
     press(first, "{" ".repeat(100)}\t\t\t\t{set_start_time("14:30")}", "14:30:00")
-    first.type_text("q")
-    expect first.wait_for_exit(2s) == 0
+    expect quit(first) == 0
     expect saved_sheet() == """
       CUE SHEET: READY
       80.00 m in paces of 0.80 m, keeping 0.25 m clear.
@@ -126,7 +134,7 @@ test "whatever is typed is in the folder a quarter of a second later" (choices: 
     with scenarios {
   scenarios.run(main, autostart: false, () => {
     var driver = Driver(lane([wire(8)], "5 b 3"))
-    write_file("parade/show.json", storage.encode(driver.app.show()))
+    write_show(driver.app.show())
     running = start("parade")
     press(running, "", "Poses")
     for choice in choices {
@@ -141,7 +149,7 @@ test "whatever is typed is in the folder a quarter of a second later" (choices: 
 
 test "a burst of quick keys doesn't wait for a save after each" with scenarios {
   scenarios.run(main, autostart: false, () => {
-    write_file("parade/show.json", storage.encode(lane([], "")))
+    write_show(lane([], ""))
     running = start("parade")
     press(running, "", "Poses")
     running.type_text(" r".repeat(20))
@@ -204,7 +212,7 @@ test "a quick rest is saved before a slow plan or undo is begun"
 
 test "a change is saved if a signal comes before the next save is due" with scenarios {
   scenarios.run(main, autostart: false, () => {
-    write_file("parade/show.json", storage.encode(lane([], "")))
+    write_show(lane([], ""))
     running = start("parade")
     _ = tasks.sleep(300ms)
     running.type_text("r")
@@ -219,7 +227,7 @@ test "a change is saved if a signal comes before the next save is due" with scen
 test "a sheet that's out of date is replaced, though no key is pressed" with scenarios {
   scenarios.run(main, autostart: false, () => {
     show = lane([wire(8)], "20")
-    write_file("parade/show.json", storage.encode(show))
+    write_show(show)
     write_file("parade/cue-sheet.txt", "CUE SHEET: READY\n")
     _running = start("parade")
     _ = tasks.sleep(300ms)
@@ -240,23 +248,12 @@ fn rename_folder(from: Path, to: Path) { main_host().run_function(() => io.renam
 
 fn delete_folder(path: Path) { main_host().run_function(() => io.remove_tree(path)) }
 
-fn files_in(folder: Str) -> (Text?, Text?) {
-  (read_file("{folder}/show.json"), read_file("{folder}/cue-sheet.txt"))
-}
-
-fn files_of(show: Show) -> (Text?, Text?) { (storage.encode(show), sheet.text(Rehearsal(show))) }
-
 fn example_with_rest() -> Show { Show { ..example.show(), steps: [:rest] } }
 
 fn start_example() -> HostProcess {
   running = start("parade --example")
   expect becomes_true(2s, () => files_in("parade") == files_of(example.show()))
   running
-}
-
-fn quit(running: HostProcess) -> Int? {
-  running.type_text("q")
-  running.wait_for_exit(2s)
 }
 
 // Makes a new show that's called parade, and leaves it open or quits.
@@ -322,7 +319,7 @@ test "a folder that's renamed and renamed back has what was done meanwhile" with
   })
 }
 
-fn write_show(folder: Str, show: Show) {
+fn write_both_files(folder: Str, show: Show) {
   write_file("{folder}/show.json", storage.encode(show))
   write_file("{folder}/cue-sheet.txt", sheet.text(Rehearsal(show)))
 }
@@ -343,8 +340,8 @@ const most_file_operations = 120
 test "whenever two shows' folders change places, only the show on the screen is changed"
     with scenarios {
   scenarios.run(main, autostart: false, () => {
-    write_show("parade", lane([], ""))
-    write_show("other", high_street([], ""))
+    write_both_files("parade", lane([], ""))
+    write_both_files("other", high_street([], ""))
     operation = each(1..=most_file_operations)
     (running, swapped) = sim.pause_at_file_operation(operation, 1m, rest_twice_and_quit, _ => {
       rename_folder("parade", "moved")
@@ -385,7 +382,7 @@ test "a show.json that can't be opened isn't taken to be missing" with scenarios
 
 test "the example doesn't replace a show" with scenarios {
   scenarios.run(main, autostart: false, () => {
-    write_file("parade/show.json", storage.encode(Show.new()))
+    write_show(Show.new())
     result = run_command("parade --example")
     expect result.exit_code == 1 and result.stderr.contains("already has a show")
     expect read_file("parade/show.json") == storage.encode(Show.new())
@@ -409,8 +406,8 @@ test "a show that can't be saved is printed at the end" with scenarios {
     running = start("parade --example")
     press(running, " ", "pace 1")
     main_host().edit_disk(disk => disk.free_bytes = 0)
-    running.type_text("rq")
-    expect running.wait_for_exit(2s) == 1 and running.terminal_output().contains(`"rest"`)
+    running.type_text("r")
+    expect quit(running) == 1 and running.terminal_output().contains(`"rest"`)
   })
 }
 

@@ -4,16 +4,11 @@ import ./app { App }
 import ./clearance { Limit }
 import ./example
 import ./helpers {
-  avenue, crossing, finale, high_street, lane, staged, steps, stretch, waking, wire,
+  avenue, crossing, finale, high_street, lane, planned, staged, steps, stretch, waking, wire,
 }
 import ./route { Obstacle, Scene, Street }
 import ./samples
 import ./show { Pose, Settings, Team }
-
-fn planned(take show: Show) -> Rehearsal {
-  run = Rehearsal(show)
-  Rehearsal(Show { ..run.show, steps: run.show.steps + plan(run, run.show.steps.size).steps })
-}
 
 test "it bows as late as it can, and rises as soon as it can" {
   expect planned(lane([wire(8)], "")).show.steps == steps("5 b 7 u 8")

@@ -1,15 +1,5 @@
-import ./helpers { crossing, lane, staged, waking, wire }
+import ./helpers { crossing, flagged, lane, staged, waking, wire }
 import ./route { Scene }
-
-// The indexes of the steps that are flagged.
-fn flagged(show: Show) -> List<Int> {
-  var found = List<Int>()
-  for index, flags in Rehearsal(show).flags {
-    if not flags.is_empty() { found.push(index) }
-  }
-
-  found
-}
 
 test "times add up from paces, changes and rests" {
   last = Rehearsal(lane([], "4 b 3 r u 1")).last_state()

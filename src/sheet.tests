@@ -1,10 +1,9 @@
 import random
 import ./helpers {
-  alleys, at_time, crossing, finale, high_street, lane, long_puppet_in_alleys, staged, starting_at,
-  stretch, waking, wire,
+  alleys, at_time, crossing, finale, flagged, high_street, lane, long_puppet_in_alleys, planned,
+  staged, starting_at, stretch, waking, wire,
 }
 import ./plain_sheet
-import ./planner
 import ./samples
 import ./show { Show }
 import ./units
@@ -78,11 +77,6 @@ test "a pose and a team can have one name" {
   expect verdict(Rehearsal(show)) == "READY"
 }
 
-// The steps that are flagged, counted from 1.
-fn flagged_steps(run: Rehearsal) -> List<Int> {
-  List.filled_by(run.flags.size, index => index + 1).filter(step => run.flags[step - 1].size > 0)
-}
-
 // The warnings under each cue.
 fn cue_warnings(run: Rehearsal) -> List<Text> {
   cues.list(run).map(cue => "{warnings(run, cue).trim()}")
@@ -93,7 +87,7 @@ test "a corner that the puppet can't turn is flagged, whatever its angle" {
   show.streets[1].heading = each(:n, :ne, :w)
   run = Rehearsal(show)
   expect text(run).starts_with("CUE SHEET: NOT READY (16 steps flagged)\n")
-  expect flagged_steps(run) == List.filled_by(16, index => 18 + index)
+  expect flagged(show) == List.filled_by(16, index => 17 + index)
   too_big = "!! TOO BIG by 9.67 m for the corner at Tar Alley 0.00 m"
   expect cue_warnings(run) == [too_big, too_big]
 }
@@ -112,14 +106,14 @@ test "a corner has the room of its wider street, to the centimeter" {
 
   show.streets[wider].width = 12.66
   run = Rehearsal(show)
-  expect flagged_steps(run) == List.filled_by(16, index => 18 + index)
+  expect flagged(show) == List.filled_by(16, index => 17 + index)
   too_big = "!! TOO BIG by 0.01 m for the corner at Tar Alley 0.00 m"
   expect cue_warnings(run) == [too_big, too_big]
 }
 
 test "a change can be too big for a corner that both of its poses can turn" {
   run = Rehearsal(alleys(5, "25 s 25"))
-  expect flagged_steps(run) == [26]
+  expect flagged(run.show) == [25]
   expect cue_warnings(run) == ["", "!! TOO BIG by 1.16 m for the corner at Tar Alley 0.00 m", ""]
 }
 
@@ -130,14 +124,13 @@ test "the puppet walks through a stretch, and may stop just the margin away from
     "Paces 2:30.0 + changes 0:00.0 + handovers 0:00.0 + rests 0:00.0 = 2:30.0",
   ]
 
-  expect flagged_steps(Rehearsal(high_street([crossing()], each("25 r", "40 blues", "21 b"))))
-    .is_empty()
+  expect flagged(high_street([crossing()], each("25 r", "40 blues", "21 b"))).is_empty()
 }
 
 test "a stop within the margin of a stretch is flagged, and a change as its larger shape" {
   show = high_street([crossing()], each("26 r", "39 blues", "22 b", "b 22 u"))
   run = Rehearsal(show)
-  expect flagged_steps(run) == [show.steps.size]
+  expect flagged(show) == [show.steps.size - 1]
   expect cue_warnings(run).last() == "!! NO STOPPING for crossing at High Street 21.25 m"
   expect_plain_sheet(show)
 }
@@ -213,8 +206,8 @@ test "with a start time, each cue ends at the nearest second, and rounding doesn
 }
 
 test "with a start time, the sheet goes on past midnight, and its sum is in whole seconds" {
-  show = planned(starting_at(at_time(23, 58, 30), staged([waking(), finale()], "")))
-  expect text(Rehearsal(show)) == """
+  run = planned(starting_at(at_time(23, 58, 30), staged([waking(), finale()], "")))
+  expect text(run) == """
     CUE SHEET: READY
     80.00 m in paces of 0.80 m, keeping 0.25 m clear.
     Paces 2:30 + changes 0:19 + handovers 0:00 + rests 0:00
@@ -288,23 +281,18 @@ fn expect_plain_sheet(show: Show) {
     == plain_sheet.lines(show).map(line => without_padding(line))
 }
 
-fn planned(show: Show) -> Show {
-  run = Rehearsal(show)
-  Show { ..show, steps: planner.plan(run, show.steps.size).steps }
-}
-
 test "the printed sheet is the plain one, for careless walks and planned ones" (seed: u64) {
   var rng = random.new(seed)
   town = samples.town(edit rng)
   expect_plain_sheet(Show { ..town, steps: samples.careless_walk(edit rng, town) })
-  expect_plain_sheet(planned(town))
+  expect_plain_sheet(planned(town).show)
 }
 
 test "the printed sheet is the plain one, whatever the start time" (seed: u64) {
   var rng = random.new(seed)
   town = starting_at(samples.start_time(edit rng), samples.town(edit rng))
   expect_plain_sheet(Show { ..town, steps: samples.careless_walk(edit rng, town) })
-  expect_plain_sheet(planned(town))
+  expect_plain_sheet(planned(town).show)
 }
 
 test "two wires that read alike each get a warning" {
@@ -319,7 +307,7 @@ test "the generated shows reach every kind of line" {
     var rng = random.new(seed)
     town = samples.town(edit rng)
     sheets.add(text(Rehearsal(Show { ..town, steps: samples.careless_walk(edit rng, town) })))
-    sheets.add(text(Rehearsal(planned(town))))
+    sheets.add(text(planned(town)))
   }
 
   for words in [

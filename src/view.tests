@@ -1,6 +1,8 @@
 import random
 import unicode
-import ./driver { Driver, backspace, commands, down, home, left, screen_after }
+import ./driver {
+  Driver, backspace, commands, down, home, last_line, last_lines, left, screen_after,
+}
 import ./example
 import ./helpers {
   at_time, avenue, crossing, finale, high_street, lane, long_puppet_in_alleys, staged, starting_at,
@@ -46,24 +48,20 @@ test "the screen shows every warning of the step just taken, and the verdict" (s
   expect shown == editor.flags()
     .map(flag => sheet.warning(editor.run, editor.cursor - 1, flag).replace("\u{feff}", ""))
   verdict = sheet.verdict(editor.run)
-  expect last_rows(screen, verdict.size.ceil_div(80)) == verdict
-}
-
-fn last_rows(screen: Str, count: Size) -> Text {
-  screen.lines().last_items(count).map(line => "{line.trim()}").join(" ")
+  expect last_lines(screen, verdict.size.ceil_div(80)).join(" ") == verdict
 }
 
 test "a verdict that's too long for one row has all of its reasons on every page" {
   var show = staged([waking()], "9", List.filled(13, wire(8, :unmeasured)))
   show.teams[1].name = "reds"
-  expect last_rows(screen_after(show, "\t".repeat(each(0..6))), 2)
+  expect last_lines(screen_after(show, "\t".repeat(each(0..6))), 2).join(" ")
     == "NOT READY (72.80 m to go, 1 step flagged, 13 heights unmeasured, 1 scene not played, names repeated)"
 }
 
 test "many warnings at once don't push NOT SAVED or the verdict off the screen" {
   var driver = Driver(lane(List.filled(13, wire(8, :unmeasured)), "9"))
   driver.app.save_error = "the disk is full"
-  expect driver.press("").lines().last_items(2).map(line => "{line.trim()}") == [
+  expect last_lines(driver.press(""), 2) == [
     "NOT SAVED: the disk is full",
     "NOT READY (8.80 m to go, 1 step flagged, 13 heights unmeasured)",
   ]
@@ -80,24 +78,20 @@ test "however much a page has to show, the last two rows are NOT SAVED and the v
   driver.session.resize((80, 24 + extra_rows % 16))
   driver.app.save_error = "the disk is full"
   for _ in Page.all {
-    expect driver.press("\t").lines().last_items(2).map(line => "{line.trim()}")
+    expect last_lines(driver.press("\t"), 2)
       == ["NOT SAVED: the disk is full", sheet.verdict(driver.app.editor.run)]
   }
 }
 
 test "a bow is put into a walk that's already finished" {
   screen = screen_after(lane([wire(8)], "20"), "f{left.repeat(4)}2       1")
-  expect screen.lines().last()?.trim() == "READY"
-}
-
-fn instructions(app: App) -> List<Text> {
-  app.editor.cues.map(cue => sheet.instruction(app.editor.run, cue))
+  expect last_line(screen) == "READY"
 }
 
 test "a bow that's begun earlier isn't ended where it used to begin" {
   var driver = Driver(lane([wire(8)], "8 b 4 u 8"))
-  expect driver.press("{home}     2").lines().last()?.trim() == "READY"
-  expect instructions(driver.app)[1..6] == [
+  expect last_line(driver.press("{home}     2")) == "READY"
+  expect driver.instructions()[1..6] == [
     "BEGIN Bow",
     "Reds walk 3 paces, Bow",
     "HOLD Bow",
@@ -109,32 +103,28 @@ test "a bow that's begun earlier isn't ended where it used to begin" {
 test "what's left of an erased bow begins nothing" {
   var driver = Driver(lane([], "b 2 u"))
   _ = driver.press("{home} {backspace}")
-  expect instructions(driver.app) == ["Reds walk 2 paces, Upright", "HOLD Upright"]
+  expect driver.instructions() == ["Reds walk 2 paces, Upright", "HOLD Upright"]
 }
 
 test "a team that took over earlier isn't handed the puppet again" {
   var driver = Driver(lane([], "2 blues"))
   _ = driver.press("{home}c")
-  expect instructions(driver.app)
+  expect driver.instructions()
     == ["HAND OVER to Blues", "Blues walk 2 paces, Upright", "WAIT, Blues keep carrying"]
 }
-
-fn last_line(screen: Str) -> Text { "{screen.lines().last()?.trim() else ""}" }
 
 const already_cued = "Waking already has a cue here. Erase that cue to play it again."
 
 test "p plays a scene just where it's due, and just once" {
   var driver = Driver(staged([waking()], "100"))
   expect last_line(driver.press("")) == "NOT READY (1 scene not played)"
-  expect sheet.text(driver.app.editor.run)
-    .contains("\n!! NOT PLAYED: Waking at High Street 30.00 m\n")
+  expect driver.sheet().contains("\n!! NOT PLAYED: Waking at High Street 30.00 m\n")
   expect last_line(driver.press("{home}{" ".repeat(37)}p")) == "No scene is due here."
 
   screen = driver.press(" p")
   expect screen.contains("PLAY Waking") and screen.contains("!! WRONG POSE: Waking needs Bow")
   expect last_line(screen) == "NOT READY (1 step flagged)"
-  expect sheet.text(driver.app.editor.run)
-    .contains("0:57.0  2:37.0    38  High Street 30.40 m  PLAY Waking")
+  expect driver.sheet().contains("0:57.0  2:37.0    38  High Street 30.40 m  PLAY Waking")
 
   (keys, notice) =
     each(("p", already_cued), ("{left}p", already_cued), (" p", "No scene is due here."))
@@ -149,8 +139,7 @@ test "p says that a scene in the wrong pose has its cue, and plays it once that'
   expect driver.app.show().steps == steps("38 waking b")
 
   expect last_line(driver.press("{backspace}{backspace}2p")) == "NOT READY (49.60 m to go)"
-  expect sheet.text(driver.app.editor.run)
-    .contains("1:05.0  2:45.0    38  High Street 30.40 m  PLAY Waking")
+  expect driver.sheet().contains("1:05.0  2:45.0    38  High Street 30.40 m  PLAY Waking")
 }
 
 test "p says that a scene has its cue, if that's just ahead" {
@@ -161,7 +150,8 @@ test "p says that a scene has its cue, if that's just ahead" {
 
 test "a scene's long name doesn't hide what to do about its cue" {
   name = "The giant wakes on the steps of the town hall"
-  expect last_rows(screen_after(staged([Scene { ..waking(), name }], "38 waking"), "p"), 2)
+  expect last_lines(screen_after(staged([Scene { ..waking(), name }], "38 waking"), "p"), 2)
+      .join(" ")
     == "{name} already has a cue here. Erase that cue to play it again."
 }
 
@@ -223,11 +213,9 @@ test "at a junction, p plays the scene of the earlier street first, whichever wa
   var driver = Driver(Show { ..Show.new(), streets })
   _ = driver.press("\t{down}pFirst\r0\rUpright\r60\r0\r{home}pSecond\r40\rUpright\r60\r0\r")
   _ = driver.press("\x1b[Z{" ".repeat(50)}p")
-  expect sheet.text(driver.app.editor.run)
-    .contains("1:15.0  2:15.0    50  Quay Road 0.00 m    PLAY Second\n")
+  expect driver.sheet().contains("1:15.0  2:15.0    50  Quay Road 0.00 m    PLAY Second\n")
   _ = driver.press("p")
-  expect sheet.text(driver.app.editor.run)
-    .contains("2:15.0  3:15.0    50  Quay Road 0.00 m    PLAY First\n")
+  expect driver.sheet().contains("2:15.0  3:15.0    50  Quay Road 0.00 m    PLAY First\n")
   expect last_line(driver.press("p"))
     == "Second already has a cue here. Erase that cue to play it again."
 }
@@ -237,18 +225,18 @@ test "a scene's cue keeps its pace number when the scene is moved, and goes when
   expect last_line(driver.press("\t{down}\r\r\x1530.4\r\r\r\r")) == "READY"
   expect last_line(driver.press("\r\r\x1530.41\r\r\r\r"))
     == "NOT READY (1 step flagged, 1 scene not played)"
-  moved = sheet.text(driver.app.editor.run)
+  moved = driver.sheet()
   expect moved.contains(
     "38  High Street 30.40 m  PLAY Waking\n     !! WRONG PLACE: Waking is at High Street 30.41 m\n"
   )
   expect moved.contains(" = 5:29.0\n")
 
   _ = driver.press("d")
-  deleted = sheet.text(driver.app.editor.run)
+  deleted = driver.sheet()
   expect deleted.starts_with("CUE SHEET: READY\n") and deleted.contains(" = 3:49.0\n")
   expect deleted.contains("BEGIN Bow") and not deleted.contains("Waking")
   _ = driver.press("u")
-  expect sheet.text(driver.app.editor.run) == moved
+  expect driver.sheet() == moved
 }
 
 test "the rest of the walk can be cut, and brought back" {
@@ -377,7 +365,7 @@ test "the advice and the plan tuck the puppet in for a tight corner" {
   screen = driver.press("\t\taTucked\r7.5\r2\r0.5\r0.5\r5\r2\r4\r\x1b[Z\x1b[Z{down.repeat(3)}")
   expect screen.lines().any(line => line.contains("Tucked") and line.contains("begin in 17 paces"))
   _ = driver.press("a")
-  expect instructions(driver.app) == [
+  expect driver.instructions() == [
     "Reds walk 17 paces, Sideways",
     "END Sideways, BEGIN Tucked",
     "Reds walk 8 paces, Tucked",
@@ -386,12 +374,12 @@ test "the advice and the plan tuck the puppet in for a tight corner" {
     "Reds walk 17 paces, Sideways",
   ]
 
-  printed = sheet.text(driver.app.editor.run)
+  printed = driver.sheet()
   expect printed.starts_with("CUE SHEET: READY\n") and printed.contains(" = 1:55.8\n")
 }
 
 test "a plan that's begun too late for a bow doesn't blame the route" {
-  expect screen_after(lane([wire(8)], "6"), "a").lines().last()?.trim()
+  expect last_line(screen_after(lane([wire(8)], "6"), "a"))
     == "Plan from further back: it's too late to get past Lane 6.40 m (wire)."
 }
 
@@ -429,7 +417,7 @@ test "a plan that's stopped by its starting team names another, with a pose if i
     == "Start in Bow with Reds to get past High Street 0.00 m (depot door, avenue)."
   expect driver.app.show() == show
   _ = driver.press("\t\t{down}s\ts\t\t\ta")
-  printed = sheet.text(driver.app.editor.run)
+  printed = driver.sheet()
   expect printed.starts_with("CUE SHEET: READY\n") and printed.contains(" = 5:38.0\n")
 }
 
@@ -487,8 +475,8 @@ test "a plan names nothing in the way if no team can take a pace, and hands over
   show.teams[1].stamina = 200
   driver = Driver(show)
   _ = driver.press("a")
-  expect instructions(driver.app) == ["HAND OVER to Blues", "Blues walk 100 paces, Upright"]
-  printed = sheet.text(driver.app.editor.run)
+  expect driver.instructions() == ["HAND OVER to Blues", "Blues walk 100 paces, Upright"]
+  printed = driver.sheet()
   expect printed.starts_with("CUE SHEET: READY\n") and printed.contains(" = 2:50.0\n")
 }
 
@@ -503,7 +491,7 @@ test "a narrowed corner stops a plan, if the narrow part is a street of its own"
   expect last_line(driver.press("a"))
     == "No walk that the crew can carry gets past Scaffolded 7.60 m (the corner)."
   expect driver.app.show().steps == steps("34 s 13")
-  expect sheet.text(driver.app.editor.run).starts_with("CUE SHEET: NOT READY (42.40 m to go)\n")
+  expect driver.sheet().starts_with("CUE SHEET: NOT READY (42.40 m to go)\n")
 }
 
 test "a plan that stops before a stretch or a scene names it" {
@@ -547,7 +535,7 @@ test "a plan that changes nothing doesn't offer to take back the edit before it"
   var driver = Driver(lane([wire(8, :headroom(9))], ""))
   screen = driver.press("a\t{down}\r\r\r\r\x158\r\x1b[Za")
   expect driver.app.show() == lane([wire(8, :headroom(8))], "20")
-  expect screen.lines().last()?.trim() == "The walk already follows the plan, so nothing changed."
+  expect last_line(screen) == "The walk already follows the plan, so nothing changed."
 }
 
 test "whenever a notice offers u, it takes back just what the last key did" (choices: [u8; 20]) {
@@ -587,8 +575,7 @@ test "whatever is typed, unmeasured wires are on the sheet, and undo leads back 
   for choice in choices {
     _ = driver.press(commands[choice % commands.size])
     obstacles = driver.app.show().streets.flat_map(street => copy street.obstacles)
-    listed =
-      sheet.text(driver.app.editor.run).lines().count(line => line.starts_with("!! UNMEASURED"))
+    listed = driver.sheet().lines().count(line => line.starts_with("!! UNMEASURED"))
     expect listed == obstacles.count(obstacle => obstacle.limit is :unmeasured)
   }
 
