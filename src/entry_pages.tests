@@ -1,5 +1,5 @@
 import random
-import ./driver { Driver, down, home, last_line, screen_after, set_start_time }
+import ./driver { Driver, clear, down, escape, home, last_line, screen_on, set_start_time, tab }
 import ./example
 import ./helpers {
   alleys, crossing, finale, high_street, lane, staged, starting_at, steps, stretch, waking, wire,
@@ -13,19 +13,17 @@ import ./sheet
 import ./show { Settings }
 import ./units
 
-const clear = "\x15"
-const escape = "\x1b"
-
 test "a map is entered from nothing" {
   var driver = Driver(Show.new())
-  screen = driver.press("\tsLane\r16\r8\re\rowire\r8\r0\r6\rowire\r12\r0\r\rgwire\r14\r0\r3\r")
+  screen =
+    driver.press_on(:map, "sLane\r16\r8\re\rowire\r8\r0\r6\rowire\r12\r0\r\rgwire\r14\r0\r3\r")
   expect driver.app.show() == lane([wire(8), wire(12, :unmeasured), wire(14, :gap(3))], "")
   expect screen.contains("Map: 16.00 m") and screen.contains("UNMEASURED")
 }
 
 test "a stretch is added, keeps its street from being too short, and is undone" {
   var driver = Driver(high_street([], "26 r 74"))
-  screen = driver.press("\tncrossing\r21.25\r9.5\r")
+  screen = driver.press_on(:map, "ncrossing\r21.25\r9.5\r")
   expect driver.app.show() == high_street([crossing()], "26 r 74")
   expect screen.lines().any(line => line.contains("crossing") and line.contains("no stopping"))
   expect last_line(screen) == "NOT READY (1 step flagged)"
@@ -37,7 +35,7 @@ test "a stretch is added, keeps its street from being too short, and is undone" 
 
 test "scenes are added, listed by their places, and undone" {
   var driver = Driver(high_street([wire(50)], ""))
-  screen = driver.press("\tpWaking\r30\rbow\r100\r20\rpFinale\r80\rSideways\r60\r0\r")
+  screen = driver.press_on(:map, "pWaking\r30\rbow\r100\r20\rpFinale\r80\rSideways\r60\r0\r")
   expect driver.app.show() == staged([waking(), finale()], "", [wire(50)])
   expect driver.app.items() == [:street(0), :scene(0, 0), :obstacle(0, 0), :scene(0, 1)]
   expect screen.lines()
@@ -48,7 +46,7 @@ test "scenes are added, listed by their places, and undone" {
 
 test "a scene's pose can't be deleted, even with no steps, and it's kept when another pose goes" {
   var driver = Driver(staged([finale()], ""))
-  expect driver.press("\t\t{down}{down}d").contains("A scene uses that pose.")
+  expect driver.press_on(:puppet, "{down}{down}d").contains("A scene uses that pose.")
   expect driver.app.show() == staged([finale()], "")
   _ = driver.press("{home}{down}d")
   expect driver.app.show().poses.size == 2
@@ -60,7 +58,7 @@ test "deleting a scene erases just its cues, keeps the director's place, and is 
   show = staged([waking(), finale()], "3 waking 35 b waking u 62 s finale")
   var driver = Driver(show)
   driver.app.editor.go_to(42)
-  _ = driver.press("\t{down}d")
+  _ = driver.press_on(:map, "{down}d")
   expect driver.app.show() == staged([finale()], "38 b u 62 s finale")
   expect driver.app.editor.cursor == 40
   _ = driver.press("u")
@@ -69,7 +67,7 @@ test "deleting a scene erases just its cues, keeps the director's place, and is 
 
 test "a scene's cues follow its street, and go with it" {
   var driver = Driver(staged([waking()], "38 b waking u"))
-  _ = driver.press("\tsSquare\r8\r9\re\rpDance\r0\rUpright\r5\r0\r[")
+  _ = driver.press_on(:map, "sSquare\r8\r9\re\rpDance\r0\rUpright\r5\r0\r[")
   expect driver.sheet().contains("WRONG PLACE: Waking is at High Street 30.00 m")
   _ = driver.press("{down}{down}d")
   expect driver.app.show().steps == steps("38 b u")
@@ -77,27 +75,28 @@ test "a scene's cues follow its street, and go with it" {
 
 test "a mistake keeps the form open, at the field to correct" {
   var driver = Driver(Show.new())
-  expect driver.press("\tsLane\rlong\r8\re\r").contains("Enter 0.01 to 10000 meters")
+  expect driver.press_on(:map, "sLane\rlong\r8\re\r").contains("Enter 0.01 to 10000 meters")
   _ = driver.press("{clear}16\r\r\r")
   expect driver.app.show() == lane([], "") and driver.app.form is none
 }
 
 test "keys that are typed into a form aren't commands, and Esc throws them away" {
   var driver = Driver(lane([], "3"))
-  _ = driver.press("\t\rquds\t1")
+  _ = driver.press_on(:map, "\rquds{tab}1")
   _ = driver.press(escape)
   expect driver.app.show() == lane([], "3") and driver.app.form is none
   expect driver.app.page == :map and not driver.session.has_quit()
 }
 
 test "measuring the last wire makes the walk ready" {
-  screen = screen_after(lane([wire(8, :unmeasured)], "20"), "\t{down}\r\r\r\r9\r")
+  screen = screen_on(:map, lane([wire(8, :unmeasured)], "20"), "{down}\r\r\r\r9\r")
   expect last_line(screen) == "READY"
 }
 
 fn planned_example() -> Driver {
   var driver = Driver(example.show())
-  _ = driver.press("a\t")
+  _ = driver.press("a")
+  _ = driver.press_on(:map)
   expect sheet.verdict(driver.app.editor.run) == "NOT READY (4 steps flagged, 1 height unmeasured)"
   driver
 }
@@ -208,7 +207,7 @@ test "however alike the rows are, the one that's saved is selected" (
 ) {
   var driver = Driver(alleys(9, ""))
   for (row_choice, kind_choice, place_choice, is_new) in choices {
-    map = rows(driver.app.show()).filter(row => row.kind.page == 1)
+    map = rows(driver.app.show()).filter(row => row.kind.page is :map)
     selected = row_choice % map.size
     kinds = kinds_to_add(map[selected])
     kind = if is_new { kinds[kind_choice % kinds.size] } else { map[selected].kind }
@@ -224,14 +223,14 @@ test "however alike the rows are, the one that's saved is selected" (
 
 test "a street moves with its obstacles" {
   var driver = Driver(example.show())
-  _ = driver.press("\t[]]")
+  _ = driver.press_on(:map, "[]]")
   streets = example.show().streets
   expect driver.app.show().streets == [streets[1], streets[2], streets[0], streets[3]]
 }
 
 test "a deleted street can be brought back" {
   var driver = Driver(lane([wire(8)], "3"))
-  expect not driver.press("\td").contains("Lane")
+  expect not driver.press_on(:map, "d").contains("Lane")
   expect driver.press("do").contains("Add a street first.")
   _ = driver.press("u")
   expect driver.app.show() == lane([wire(8)], "3")
@@ -251,7 +250,7 @@ test "d deletes the chosen row of the map, with all that's on a street, and no o
   items = forms.map_items(town)
   for row, item in items {
     var driver = Driver(town)
-    _ = driver.press("\t{down.repeat(row)}d")
+    _ = driver.press_on(:map, "{down.repeat(row)}d")
     count = if item is :street(index) {
       1 + town.streets[index].obstacles.size + town.streets[index].scenes.size
     } else {
@@ -274,7 +273,7 @@ test "deleting any pose or team leaves the sheet word for word, but for a repeat
   town = samples.town(edit rng)
   var driver = Driver(Show { ..town, steps: samples.careless_walk(edit rng, town).first_items(12) })
   before = driver.sheet()
-  _ = driver.press("{"\t".repeat(each(2, 3))}{down.repeat(each(0..3))}d")
+  _ = driver.press_on(each(:puppet, :crew), "{down.repeat(each(0..3))}d")
   run = driver.app.editor.run
   expect sheet.text(run)
     == if run.repeats_a_name() { before } else { without_names_repeated(before) }
@@ -282,7 +281,7 @@ test "deleting any pose or team leaves the sheet word for word, but for a repeat
 
 test "a new pose can be the one that the walk starts in" {
   var driver = Driver(lane([wire(0, :headroom(4))], "20"))
-  screen = driver.press("\t\taKneel\r3.5\r3\r1.2\r2.4\r9\r4\r12\rs")
+  screen = driver.press_on(:puppet, "aKneel\r3.5\r3\r1.2\r2.4\r9\r4\r12\rs")
   expect forms.values(driver.app.show(), :pose(3))
     == ["Kneel", "3.50", "3.00", "1.20", "2.40", "9", "4.0", "12.0"]
   expect screen.contains("Kneel (starts)") and last_line(screen) == "READY"
@@ -291,23 +290,23 @@ test "a new pose can be the one that the walk starts in" {
 
 test "the first pose is marked as the usual one" {
   var driver = Driver(Show.new())
-  expect driver.press("\t\t").contains("Upright (usual, starts)")
+  expect driver.press_on(:puppet).contains("Upright (usual, starts)")
   screen = driver.press("{down}s")
   expect screen.contains("Upright (usual) ") and screen.contains("Bow (starts)")
-  expect not driver.press("\t").contains("usual")
+  expect not driver.press_on(:crew).contains("usual")
 }
 
 test "the usual pose can't be deleted, whether or not the walk uses it" {
   show = Show { ..lane([], each("", "s 2 u")), first_pose: each(1, 0) }
   var driver = Driver(show)
-  screen = driver.press("\t\td")
+  screen = driver.press_on(:puppet, "d")
   expect driver.app.show() == show
   expect last_line(screen) == "That's the usual pose, so edit it instead."
 }
 
 test "a new pose can't take another's name, in any capitals" {
   var driver = Driver(Show.new())
-  screen = driver.press("\t\ta{each("bow", "Bow", " BOW ")}\r3.5\r3\r1\r1\r9\r4\r12\r")
+  screen = driver.press_on(:puppet, "a{each("bow", "Bow", " BOW ")}\r3.5\r3\r1\r1\r9\r4\r12\r")
   expect screen.contains("Another pose has that name.") and driver.app.show() == Show.new()
 
   // The form is still open, at the name.
@@ -317,7 +316,7 @@ test "a new pose can't take another's name, in any capitals" {
 
 test "a team can't be renamed to another's name" {
   var driver = Driver(Show.new())
-  screen = driver.press("\t\t\t{down}\r{clear}REDS\r\r")
+  screen = driver.press_on(:crew, "{down}\r{clear}REDS\r\r")
   expect screen.contains("Another team has that name.") and driver.app.show() == Show.new()
   _ = driver.press("{clear}Bow\r\r")
   expect driver.app.show().teams.map(team => "{team.name}") == ["Reds", "Bow"]
@@ -326,7 +325,7 @@ test "a team can't be renamed to another's name" {
 test "a pose can keep its own name, in any capitals" {
   var driver = Driver(Show.new())
   name = each("Bow", "BOW")
-  _ = driver.press("\t\t{down}\r{clear}{name}{"\r".repeat(8)}")
+  _ = driver.press_on(:puppet, "{down}\r{clear}{name}{"\r".repeat(8)}")
   expect driver.app.form is none and driver.app.show().poses[1].name == name
 }
 
@@ -335,37 +334,44 @@ test "a saved show with two Bows is ready once one is renamed" {
   show.poses[2].name = "bow"
   var driver = Driver(show)
   expect last_line(driver.press("")) == "NOT READY (names repeated)"
-  expect last_line(driver.press("\t\t{down}{down}\r{clear}Nod{"\r".repeat(8)}")) == "READY"
+  expect last_line(driver.press_on(:puppet, "{down}{down}\r{clear}Nod{"\r".repeat(8)}")) == "READY"
 }
 
 test "a handover goes to the team that has the most left" {
-  screen = screen_after(lane([], ""), "\t\t\taGreens\r500\r\t\t\tc")
-  expect screen.contains("HAND OVER to Greens")
+  var driver = Driver(lane([], ""))
+  _ = driver.press_on(:crew, "aGreens\r500\r")
+  expect driver.press_on(:rehearse, "c").contains("HAND OVER to Greens")
 }
 
 test "a handover passes over a later team that has less" {
-  screen = screen_after(lane([], ""), "\t\t\taGreens\r199\r\t\t\tc")
-  expect screen.contains("HAND OVER to Blues")
+  var driver = Driver(lane([], ""))
+  _ = driver.press_on(:crew, "aGreens\r199\r")
+  expect driver.press_on(:rehearse, "c").contains("HAND OVER to Blues")
 }
 
 test "another team can be the one that starts" {
-  expect screen_after(lane([], "2"), "\t\t\t{down}s\t\t\t").contains("Blues walk 2 paces")
+  var driver = Driver(lane([], "2"))
+  _ = driver.press_on(:crew, "{down}s")
+  expect driver.press_on(:rehearse).contains("Blues walk 2 paces")
 }
 
 test "a team can be deleted once its handover is undone, and is brought back" {
   var driver = Driver(high_street([], ""))
-  expect last_line(driver.press("c\t\t\t{down}d")) == "The walk uses that team."
+  _ = driver.press("c")
+  expect last_line(driver.press_on(:crew, "{down}d")) == "The walk uses that team."
   expect last_line(driver.press("ud")) == "Deleted that team. Press u to bring it back."
   expect driver.app.show().teams.map(team => "{team.name}") == ["Reds"]
   expect driver.press("u").contains("Blues") and driver.app.show() == high_street([], "")
 }
 
 test "a team that's alone can't hand over" {
-  expect screen_after(lane([], ""), "\t\t\t{down}d\t\t\tc").contains("There's no other team")
+  var driver = Driver(lane([], ""))
+  _ = driver.press_on(:crew, "{down}d")
+  expect driver.press_on(:rehearse, "c").contains("There's no other team")
 }
 
 test "a longer pace is checked against the same map" {
-  screen = screen_after(lane([wire(8)], "8"), "\t\t\t\t\r{clear}1\r\r\r\r\r\r\r")
+  screen = screen_on(:settings, lane([wire(8)], "8"), "\r{clear}1\r\r\r\r\r\r\r")
   expect screen.contains("NOT READY (8.00 m to go, 2 steps flagged)")
 }
 
@@ -376,7 +382,7 @@ fn shown_start_time(screen: Str) -> Text {
 
 test "the start time is blank at first, is shown back in full, and is cleared and undone" {
   var driver = Driver(high_street([], "100"))
-  expect shown_start_time(driver.press("\t\t\t\t")) == ""
+  expect shown_start_time(driver.press_on(:settings)) == ""
   expect shown_start_time(driver.press(set_start_time("9:05"))) == "09:05:00"
   expect shown_start_time(driver.press(set_start_time(each("", " ")))) == ""
   expect shown_start_time(driver.press("u")) == "09:05:00"
@@ -386,7 +392,7 @@ test "the start time is blank at first, is shown back in full, and is cleared an
 test "a start time that's refused keeps the form open there, and none of its fields is saved" {
   typed = each("24:00", "14:60", "14:30:60", "14:5", "14", "14.30", "2pm", "-1:00", "14:30:00.5")
   var driver = Driver(high_street([], "100"))
-  screen = driver.press("\t\t\t\t\r{clear}1{"\r".repeat(6)}{typed}\r")
+  screen = driver.press_on(:settings, "\r{clear}1{"\r".repeat(6)}{typed}\r")
   expect screen.contains("Enter 0:00 to 23:59:59, such as 14:30, or leave it blank.")
   expect driver.app.form is not none and driver.app.show() == high_street([], "100")
 
@@ -407,7 +413,7 @@ test "setting or clearing the start time changes no step, plan, warning or verdi
   cursor = rng.below(driver.app.show().steps.size + 1)
   driver.app.editor.go_to(cursor)
   before = copy driver.app.editor.run
-  _ = driver.press("\t\t\t\t")
+  _ = driver.press_on(:settings)
   for start in [samples.start_time(edit rng), none] {
     _ = driver.press(set_start_time(start.map(time => units.watch(time)) else ""))
     after = driver.app.editor.run
@@ -419,7 +425,7 @@ test "setting or clearing the start time changes no step, plan, warning or verdi
 
 test "the selection follows an obstacle to its place along the street" {
   var driver = Driver(lane([wire(8)], ""))
-  _ = driver.press("\towire\r3\r0\r6\rd")
+  _ = driver.press_on(:map, "owire\r3\r0\r6\rd")
   expect driver.app.show() == lane([wire(8)], "")
 }
 
@@ -430,7 +436,10 @@ test "d removes an obstacle that was just entered again, or edited into a repeat
     ("n", "", "", Limit.no_stopping, Limit.no_stopping, "READY"),
   )
   var driver = Driver(high_street([], "100"))
-  _ = driver.press("\t{key}tram wire\r10\r0\r{first_room}{key}low cable\r50\r0\r{second_room}")
+  _ = driver.press_on(
+    :map,
+    "{key}tram wire\r10\r0\r{first_room}{key}low cable\r50\r0\r{second_room}",
+  )
   is_edited = each(false, true)
   _ = driver.press("{key}tram wire\r{if is_edited { 70 } else { 10 }}\r0\r{first_room}")
   if is_edited {

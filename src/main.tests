@@ -6,7 +6,7 @@ import extra/tui
 import server/scenarios {
   HostProcess, becomes_true, main_host, read_file, run_command, start_command, write_file,
 }
-import ./driver { Driver, backspace, commands, set_start_time }
+import ./driver { Driver, backspace, commands, ctrl_c, set_start_time, tab, turn }
 import ./helpers { at_time, finale, high_street, lane, staged, starting_at, waking, wire }
 import ./rehearsal { Rehearsal }
 import ./sheet
@@ -55,7 +55,7 @@ test "the walk is saved however the program is ended, and carries on" with scena
         expect quit(first) == 0
       }
       "Ctrl-C" => {
-        first.type_text(" \x03")
+        first.type_text(" {ctrl_c}")
         expect first.wait_for_exit(2s) == 130
       }
       else => {
@@ -86,15 +86,15 @@ test "scenes are entered and planned, and are the same after quitting and openin
     with scenarios {
   scenarios.run(main, autostart: false, () => {
     first = start("parade")
-    press(first, "\tsHigh Street\r80\r9\re\r", "Map: 80.00 m")
+    press(first, "{turn(:rehearse, :map)}sHigh Street\r80\r9\re\r", "Map: 80.00 m")
     press(first, "pWaking\r30\rBow\r100\r20\rpFinale\r80\rSideways\r60\r0\r", "2 scenes not played")
-    press(first, "\x1b[Za", "Planned to the end")
+    press(first, "{turn(:map, :rehearse)}a", "Planned to the end")
     expect quit(first) == 0
     planned = staged([waking(), finale()], "38 b waking u 62 s finale")
     expect_saved(planned)
 
     second = start("parade")
-    press(second, "\x1b[Z", "+ scenes 2:40.0 = 5:29.0")
+    press(second, turn(:rehearse, :sheet), "+ scenes 2:40.0 = 5:29.0")
     expect quit(second) == 0 and saved_sheet().starts_with("CUE SHEET: READY\n")
     expect_saved(planned)
   })
@@ -105,7 +105,11 @@ test "a start time is the same after quitting, and is cleared and brought back" 
     walked = high_street([], "100")
     write_show(high_street([], ""))
     first = start("parade")
-    press(first, "{" ".repeat(100)}\t\t\t\t{set_start_time("14:30")}", "14:30:00")
+    press(
+      first,
+      "{" ".repeat(100)}{turn(:rehearse, :settings)}{set_start_time("14:30")}",
+      "14:30:00",
+    )
     expect quit(first) == 0
     expect saved_sheet() == """
       CUE SHEET: READY
@@ -119,8 +123,9 @@ test "a start time is the same after quitting, and is cleared and brought back" 
       """
 
     second = start("parade")
-    press(second, "\x1b[Z", "1  14:30:00  14:32:30")
-    press(second, "\x1b[Z{set_start_time("")}\t", "1  0:00.0  2:30.0")
+    press(second, turn(:rehearse, :sheet), "1  14:30:00  14:32:30")
+    press(second, turn(:sheet, :settings), "Start time")
+    press(second, "{set_start_time("")}{turn(:settings, :sheet)}", "1  0:00.0  2:30.0")
     _ = tasks.sleep(251ms)
     expect_saved(walked)
     press(second, "u", "1  14:30:00  14:32:30")
@@ -158,7 +163,7 @@ test "a burst of quick keys doesn't wait for a save after each" with scenarios {
   })
 }
 
-const editing_keys = [" ", "r", "c", "2", "a", "x", "u", backspace, "\t"]
+const editing_keys = [" ", "r", "c", "2", "a", "x", "u", backspace, tab]
 
 type Milliseconds = Int where 0 <= it <= 600
 
@@ -259,7 +264,7 @@ fn start_example() -> HostProcess {
 // Makes a new show that's called parade, and leaves it open or quits.
 fn make_new_parade(stays_open: Bool) {
   running = start("parade")
-  press(running, "\tsHigh Street\r80\r9\re\r", "Map: 80.00 m")
+  press(running, "{turn(:rehearse, :map)}sHigh Street\r80\r9\re\r", "Map: 80.00 m")
   if stays_open { _ = tasks.sleep(251ms) } else { expect quit(running) == 0 }
   expect_saved(high_street([], ""))
 }

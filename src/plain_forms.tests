@@ -1,18 +1,19 @@
 // A show as the rows that the director sees, and what a form should do to them. It calls none of
 // the forms' code, so keep it that way.
-import ./driver { Driver, down, home }
+import ./app { Page }
+import ./driver { Driver, clear, down, escape, home }
 import ./show { Show }
 import ./units { Meters }
 
-pub table Kind | page: Int | add_key: Str {
-  street       | 1         | "s"
-  overhead     | 1         | "o"
-  gap          | 1         | "g"
-  stretch      | 1         | "n"
-  scene        | 1         | "p"
-  pose         | 2         | "a"
-  team         | 3         | "a"
-  settings     | 4         | ""
+pub table Kind | page: Page | add_key: Str {
+  street       | :map       | "s"
+  overhead     | :map       | "o"
+  gap          | :map       | "g"
+  stretch      | :map       | "n"
+  scene        | :map       | "p"
+  pose         | :puppet    | "a"
+  team         | :crew      | "a"
+  settings     | :settings  | ""
 }
 
 // `cells` are in the order of the form's fields.
@@ -164,8 +165,8 @@ fn start(obstacle: Row) -> Meters { Meters.read(obstacle.cells[1]) else panic("i
 fn select(edit driver: Driver, selected: Size) {
   all = rows(driver.app.show())
   page = all[selected].kind.page
-  while Int(driver.app.page) != page { _ = driver.press("\t") }
-  _ = driver.press("{home}{down.repeat(all[..selected].count(row => row.kind.page == page))}")
+  above = all[..selected].count(row => row.kind.page == page)
+  _ = driver.press_on(page, "{home}{down.repeat(above)}")
 }
 
 // Types into just the fields that are to change, saves the form, and checks the whole show and
@@ -177,7 +178,7 @@ fn expect_saved(edit driver: Driver, from: [Text], wanted: Row, expected: [Row])
     == questions(wanted.kind, before).map(each => each.label)
   var keys = ""
   for field, cell in wanted.cells {
-    keys.add(if from.get(field) == cell { "\r" } else { "\x15{cell}\r" })
+    keys.add(if from.get(field) == cell { "\r" } else { "{clear}{cell}\r" })
   }
 
   _ = driver.press(keys)
@@ -192,7 +193,7 @@ fn expect_saved(edit driver: Driver, from: [Text], wanted: Row, expected: [Row])
 fn expect_selected(edit driver: Driver, wanted: Row) {
   _ = driver.press("\r")
   expect driver.app.form?.fields.map(field => field.value) == wanted.cells
-  _ = driver.press("\x1b")
+  _ = driver.press(escape)
   if not wanted.is_on_street() { return }
 
   before = rows(driver.app.show())
@@ -229,9 +230,9 @@ pub fn expect_edit(edit driver: Driver, selected: Size, cells: [Text]) {
 pub fn expect_refusal(edit driver: Driver, selected: Size, cells: [Text], error: Str) {
   before = copy driver.app.show()
   select(edit driver, selected)
-  _ = driver.press("\r{cells.map(cell => "\x15{cell}\r").join("")}")
+  _ = driver.press("\r{cells.map(cell => "{clear}{cell}\r").join("")}")
   expect driver.app.form?.error == error
-  _ = driver.press("\x1b")
+  _ = driver.press(escape)
   expect driver.app.form is none and driver.app.show() == before
 }
 
@@ -239,7 +240,8 @@ pub fn expect_refusal(edit driver: Driver, selected: Size, cells: [Text], error:
 // street, a street after it, and a pose or a team last.
 pub fn expect_addition(edit driver: Driver, selected: Size, added: Row) {
   var expected = rows(driver.app.show()), at = selected + 1
-  while expected[at].is_on_street() or (added.kind.page > 1 and expected[at].kind == added.kind) {
+  while expected[at].is_on_street()
+      or (added.kind is :pose | :team and expected[at].kind == added.kind) {
     at += 1
   }
 

@@ -1,7 +1,8 @@
 import random
 import unicode
 import ./driver {
-  Driver, backspace, commands, down, home, last_line, last_lines, left, screen_after,
+  Driver, backspace, clear, commands, down, home, last_line, last_lines, left, screen_after,
+  screen_on, shift_tab, tab,
 }
 import ./example
 import ./helpers {
@@ -54,7 +55,7 @@ test "the screen shows every warning of the step just taken, and the verdict" (s
 test "a verdict that's too long for one row has all of its reasons on every page" {
   var show = staged([waking()], "9", List.filled(13, wire(8, :unmeasured)))
   show.teams[1].name = "reds"
-  expect last_lines(screen_after(show, "\t".repeat(each(0..6))), 2).join(" ")
+  expect last_lines(screen_on(each(Page.all), show), 2).join(" ")
     == "NOT READY (72.80 m to go, 1 step flagged, 13 heights unmeasured, 1 scene not played, names repeated)"
 }
 
@@ -78,7 +79,7 @@ test "however much a page has to show, the last two rows are NOT SAVED and the v
   driver.session.resize((80, 24 + extra_rows % 16))
   driver.app.save_error = "the disk is full"
   for _ in Page.all {
-    expect last_lines(driver.press("\t"), 2)
+    expect last_lines(driver.press(tab), 2)
       == ["NOT SAVED: the disk is full", sheet.verdict(driver.app.editor.run)]
   }
 }
@@ -211,8 +212,8 @@ test "p plays the scenes of one pace in route order, even one that has a cue els
 test "at a junction, p plays the scene of the earlier street first, whichever was entered first" {
   streets = ["High Street", "Quay Road"].map(name => Street { name, length: 40, width: 9 })
   var driver = Driver(Show { ..Show.new(), streets })
-  _ = driver.press("\t{down}pFirst\r0\rUpright\r60\r0\r{home}pSecond\r40\rUpright\r60\r0\r")
-  _ = driver.press("\x1b[Z{" ".repeat(50)}p")
+  _ = driver.press_on(:map, "{down}pFirst\r0\rUpright\r60\r0\r{home}pSecond\r40\rUpright\r60\r0\r")
+  _ = driver.press_on(:rehearse, "{" ".repeat(50)}p")
   expect driver.sheet().contains("1:15.0  2:15.0    50  Quay Road 0.00 m    PLAY Second\n")
   _ = driver.press("p")
   expect driver.sheet().contains("2:15.0  3:15.0    50  Quay Road 0.00 m    PLAY First\n")
@@ -222,8 +223,8 @@ test "at a junction, p plays the scene of the earlier street first, whichever wa
 
 test "a scene's cue keeps its pace number when the scene is moved, and goes when it's deleted" {
   var driver = Driver(staged([waking(), finale()], "38 b waking u 62 s finale"))
-  expect last_line(driver.press("\t{down}\r\r\x1530.4\r\r\r\r")) == "READY"
-  expect last_line(driver.press("\r\r\x1530.41\r\r\r\r"))
+  expect last_line(driver.press_on(:map, "{down}\r\r{clear}30.4\r\r\r\r")) == "READY"
+  expect last_line(driver.press("\r\r{clear}30.41\r\r\r\r"))
     == "NOT READY (1 step flagged, 1 scene not played)"
   moved = driver.sheet()
   expect moved.contains(
@@ -280,8 +281,17 @@ test "the team that's carrying is listed first, and the others follow it in turn
 }
 
 test "Tab and Shift-Tab turn the pages" {
-  expect screen_after(example.show(), "\t").contains("Rope Walk")
-  expect screen_after(example.show(), "\x1b[Z").contains("!! UNMEASURED: bunting")
+  expect screen_after(example.show(), tab).contains("Rope Walk")
+  expect screen_after(example.show(), shift_tab).contains("!! UNMEASURED: bunting")
+
+  // The other tests turn to a page by its name, so this is the one that checks their order.
+  pages: List<Page> = [:rehearse, :map, :puppet, :crew, :settings, :sheet, :rehearse]
+  (key, order) = each((tab, pages), (shift_tab, pages.reversed()))
+  var driver = Driver(example.show())
+  for page in order {
+    expect driver.app.page == page
+    _ = driver.press(key)
+  }
 }
 
 test "the screen says what's ahead, and how soon to bow" {
@@ -362,7 +372,8 @@ test "a tight corner is in the way, and a plan stops short of it" {
 
 test "the advice and the plan tuck the puppet in for a tight corner" {
   var driver = Driver(long_puppet_in_alleys(""))
-  screen = driver.press("\t\taTucked\r7.5\r2\r0.5\r0.5\r5\r2\r4\r\x1b[Z\x1b[Z{down.repeat(3)}")
+  _ = driver.press_on(:puppet, "aTucked\r7.5\r2\r0.5\r0.5\r5\r2\r4\r")
+  screen = driver.press_on(:rehearse, down.repeat(3))
   expect screen.lines().any(line => line.contains("Tucked") and line.contains("begin in 17 paces"))
   _ = driver.press("a")
   expect driver.instructions() == [
@@ -416,7 +427,9 @@ test "a plan that's stopped by its starting team names another, with a pose if i
   expect last_line(driver.press("a"))
     == "Start in Bow with Reds to get past High Street 0.00 m (depot door, avenue)."
   expect driver.app.show() == show
-  _ = driver.press("\t\t{down}s\ts\t\t\ta")
+  _ = driver.press_on(:puppet, "{down}s")
+  _ = driver.press_on(:crew, "s")
+  _ = driver.press_on(:rehearse, "a")
   printed = driver.sheet()
   expect printed.starts_with("CUE SHEET: READY\n") and printed.contains(" = 5:38.0\n")
 }
@@ -533,7 +546,9 @@ test "however long the names are, a plan's notice has what's in the way within 8
 
 test "a plan that changes nothing doesn't offer to take back the edit before it" {
   var driver = Driver(lane([wire(8, :headroom(9))], ""))
-  screen = driver.press("a\t{down}\r\r\r\r\x158\r\x1b[Za")
+  _ = driver.press("a")
+  _ = driver.press_on(:map, "{down}\r\r\r\r{clear}8\r")
+  screen = driver.press_on(:rehearse, "a")
   expect driver.app.show() == lane([wire(8, :headroom(8))], "20")
   expect last_line(screen) == "The walk already follows the plan, so nothing changed."
 }
@@ -555,7 +570,7 @@ test "whenever a notice offers u, it takes back just what the last key did" (cho
 
 test "whatever is typed, no two poses or teams come to share a name" (choices: [u8; 30]) {
   var driver = Driver(lane([], ""))
-  _ = driver.press("\t".repeat(each(2, 3)))
+  _ = driver.press_on(each(:puppet, :crew))
   for choice in choices {
     _ = driver.press(commands[choice % commands.size])
     Show { poses, teams, .. } = driver.app.show()
