@@ -155,12 +155,13 @@ test "whichever row is selected, a new one goes where it's put, and nothing else
   }
 }
 
-fn fill_in_forms(seed: u64) {
+// Returns how many of the forms were refused.
+fn fill_in_forms(seed: u64) -> Int {
   var rng = random.new(seed)
   var town = samples.town(edit rng)
   town.steps = samples.careless_walk(edit rng, town)
   for edit street in town.streets { street.length += 9 }
-  var driver = Driver(town)
+  var driver = Driver(town), refused = 0
   for turn in 0..4 {
     all = rows(driver.app.show())
     selected = rng.below(all.size)
@@ -185,20 +186,24 @@ fn fill_in_forms(seed: u64) {
     if kind is :pose | :team { cells[0] = "Name {turn}" }
     if kind is :scene and driver.app.show().poses.count(pose => pose.name == cells[2]) > 1 {
       expect_refusal(edit driver, selected, cells, "Two poses have that name. Rename one first.")
+      refused += 1
     } else if added is none {
       expect_edit(edit driver, selected, cells)
     } else {
       expect_addition(edit driver, selected, Row { kind, cells })
     }
   }
+
+  refused
 }
 
 test "on any show, one form after another saves just what's typed" (seed: u64) {
-  fill_in_forms(seed)
+  _ = fill_in_forms(seed)
 }
 
 test "among those forms, a scene that keeps a pose whose name is shared is refused" {
-  fill_in_forms(24)
+  // Few seeds get there. If a change to the samples fails this, look for another that does.
+  expect fill_in_forms(24) > 0
 }
 
 // With so few answers, most rows are repeats, or differ only in their kind or their street.
