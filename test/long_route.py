@@ -2,7 +2,9 @@
 # Plans a route as long as a marathon in the built program, edits it, and checks the sheet's sums.
 # Each street has a scene, and a tunnel that the puppet has to bow before. It then gives the
 # walk, which lasts more than a day, a start time.
-import datetime, fcntl, json, os, pty, re, select, struct, subprocess, termios, time
+import datetime, re, time
+from terminal import END, REHEARSE_TO_SETTINGS, REHEARSE_TO_SHEET, SETTINGS_TO_SHEET
+from terminal import Terminal, saved_steps, write_show
 
 street = {"length": 105, "width": 9, "obstacles": [
     {"name": "wire", "at": 10, "length": 0, "limit": {"headroom": 6}},
@@ -14,48 +16,29 @@ street = {"length": 105, "width": 9, "obstacles": [
 scene = {"name": "Greeting", "at": 65, "pose": 3, "time": 45.3, "effort": 150}
 poses = [("Upright", 7.5, 4, 1, 2), ("Bow", 5.2, 4, 3.5, 6), ("Sideways", 7.5, 2, 2, 4)]
 poses += [(f"Wave {n}", 8 + n, 5, 1, 3) for n in range(6)]
-os.mkdir("parade")
-with open("parade/show.json", "w") as file:
-    json.dump({
-        "streets": [
-            dict(street, name=f"Street {n}", heading="en"[n % 2], scenes=[dict(scene, id=n)])
-            for n in range(400)
-        ],
-        "poses": [
-            {"name": name, "effort": effort, "pace_time": 1.7, "change_time": 6.1,
-             "shape": {"height": height, "width": width, "ahead": ahead, "behind": 1}}
-            for name, height, width, ahead, effort in poses
-        ],
-        "teams": [{"name": f"Team {n}", "stamina": 200} for n in range(3)],
-    }, file)
-
-keyboard, terminal = pty.openpty()
-fcntl.ioctl(terminal, termios.TIOCSWINSZ, struct.pack("HHHH", 24, 80, 0, 0))
-mode = termios.tcgetattr(terminal)
-
-
-def press(keys, expected):
-    started, output = time.monotonic(), b""
-    os.write(keyboard, keys.encode())
-    while expected.encode() not in output:
-        assert select.select([keyboard], [], [], 60)[0], f"{expected} didn't show"
-        output += os.read(keyboard, 65536)
-    print(f"{keys!r}: {time.monotonic() - started:.2f} s")
+write_show("parade", {
+    "streets": [
+        dict(street, name=f"Street {n}", heading="en"[n % 2], scenes=[dict(scene, id=n)])
+        for n in range(400)
+    ],
+    "poses": [
+        {"name": name, "effort": effort, "pace_time": 1.7, "change_time": 6.1,
+         "shape": {"height": height, "width": width, "ahead": ahead, "behind": 1}}
+        for name, height, width, ahead, effort in poses
+    ],
+    "teams": [{"name": f"Team {n}", "stamina": 200} for n in range(3)],
+})
 
 
 # Opens the show, presses the keys and quits. Returns the sheet that's left.
 def sheet_after(*presses):
-    program = subprocess.Popen(
-        [os.environ["PROGRAM"], "parade"], stdin=terminal, stdout=terminal, start_new_session=True
-    )
-    try:
-        for keys, expected in [("", "Poses"), *presses, ("q", "\x1b[?1049l")]:
-            press(keys, expected)
-        assert program.wait(60) == 0
-    finally:
-        program.kill()
+    with Terminal("parade") as terminal:
+        for keys, expected in [("", "Poses"), *presses]:
+            started = time.monotonic()
+            terminal.press(keys, expected)
+            print(f"{keys!r}: {time.monotonic() - started:.2f} s")
+        assert terminal.quit() == 0
 
-    assert termios.tcgetattr(terminal) == mode, "the terminal wasn't put back"
     with open("parade/cue-sheet.txt") as file:
         return file.read()
 
@@ -64,9 +47,10 @@ def cue_times(sheet):
     return re.findall(r"^ *\d+ +(\d+:\S+) +(\d+:\S+)", sheet, re.MULTILINE)
 
 
-sheet = sheet_after(("a", "Planned"), ("\x1b[F", "pace 52500"), ("r", "REST"), ("\x1b[Z", "CUE"))
-with open("parade/show.json") as file:
-    steps = json.load(file)["steps"]
+sheet = sheet_after(
+    ("a", "Planned"), (END, "pace 52500"), ("r", "REST"), (REHEARSE_TO_SHEET, "CUE")
+)
+steps = saved_steps("parade")
 
 assert sheet.startswith("CUE SHEET: READY\n")
 assert sheet.count("BEGIN Bow") == sheet.count("END Bow") == 800
@@ -86,7 +70,9 @@ def time_of_day(stopwatch):
     return f"{datetime.datetime(2027, 1, 1, 23, 58, 30) + elapsed:%H:%M:%S}"
 
 
-timed = sheet_after(("\t" * 4 + "\r" * 7, "such"), ("23:58:30\r\t", "CUE"))
+timed = sheet_after(
+    (REHEARSE_TO_SETTINGS + "\r" * 7, "such"), ("23:58:30\r" + SETTINGS_TO_SHEET, "CUE")
+)
 assert timed.startswith("CUE SHEET: READY\n") and total > 24 * 36_000
 assert cue_times(timed) == [tuple(map(time_of_day, times)) for times in cue_times(sheet)]
 sum_times = re.findall(r"(\d+):(\d\d)\s", timed.split("\n\n")[0] + "\n")

@@ -1,34 +1,7 @@
 #!/usr/bin/env python3
 # Renames or deletes an open show's folder on a real disk, and starts a new show under its name.
-import fcntl, os, pathlib, pty, select, shutil, struct, subprocess, termios, time
-
-
-class Terminal:
-    def __init__(self, *arguments):
-        self.keyboard, self.terminal = pty.openpty()
-        fcntl.ioctl(self.terminal, termios.TIOCSWINSZ, struct.pack("HHHH", 24, 80, 0, 0))
-        self.program = subprocess.Popen(
-            [os.environ["PROGRAM"], *arguments], start_new_session=True,
-            stdin=self.terminal, stdout=self.terminal, stderr=self.terminal,
-        )
-
-    def __enter__(self):
-        return self
-
-    def __exit__(self, *_):
-        self.program.kill()
-
-    def press(self, keys, expected):
-        os.write(self.keyboard, keys.encode())
-        output = b""
-        while expected.encode() not in output:
-            assert select.select([self.keyboard], [], [], 60)[0], f"{expected} didn't show"
-            output += os.read(self.keyboard, 65536)
-        return output
-
-    def quit(self, expected="\x1b[?1049l"):
-        output = self.press("q", expected)
-        return self.program.wait(60), output
+import os, pathlib, shutil, time
+from terminal import REHEARSE_TO_MAP, Terminal
 
 
 def files_in(folder):
@@ -44,25 +17,28 @@ def wait_for_first_save(folder):
 
 for folder in ["renamed", "deleted"]:
     with Terminal(folder, "--example") as first:
-        first.press("", "Poses")
+        first.wait_for("Poses")
         wait_for_first_save(folder)
         if folder == "renamed":
             os.rename(folder, "old")
+            with Terminal("old") as locked_out:
+                locked_out.wait_for("giant: that show is already open somewhere else")
+                assert locked_out.exit_code() == 1
         else:
             shutil.rmtree(folder)
 
         with Terminal(folder) as second:
-            second.press("", "Poses")
-            second.press("\tsHigh Street\r80\r9\re\r", "80.00")
-            assert second.quit()[0] == 0
+            second.wait_for("Poses")
+            second.press(REHEARSE_TO_MAP + "sHigh Street\r80\r9\re\r", "80.00")
+            assert second.quit() == 0
         new_show = files_in(folder)
 
         if folder == "renamed":
             first.press("r", "REST")
-            assert first.quit()[0] == 0 and b'"rest"' in files_in("old")["show.json"]
+            assert first.quit() == 0 and b'"rest"' in files_in("old")["show.json"]
         else:
             first.press("r", "SAVED")
-            exit_code, printed = first.quit("printed above")
-            assert exit_code == 1 and b'"rest"' in printed
+            printed = first.press("q", "printed above")
+            assert first.exit_code() == 1 and b'"rest"' in printed
 
     assert files_in(folder) == new_show and b"High Street" in new_show["show.json"]
