@@ -102,6 +102,15 @@ pub fn spare_room(shape: Shape, hazard: Hazard, margin: Extent) -> Meters? {
   }
 }
 
+// This is false for an unmeasured obstacle or a stretch, which have no size to be too large for.
+pub fn is_too_large(shape: Shape, hazard: Hazard, margin: Extent) -> Bool {
+  spare_room(shape, hazard, margin) is some(spare) and spare < 0
+}
+
+pub fn Sweep.hits(self, hazard: Hazard, margin: Extent) -> Bool {
+  @passes(hazard, margin) and is_too_large(@shape, hazard, margin)
+}
+
 pub spec fn Sweep.lacks_margin(self, hazard: Hazard, margin: Extent) -> Bool {
   hazard.start - (@to + @shape.ahead) < margin
     and @from - @shape.behind - hazard.end < margin

@@ -1,11 +1,11 @@
 // Proposes the rest of a walk. Its steps are rehearsed like any others, so a slip here is flagged
 // and can't reach the crew unnoticed.
-import ./advice { has_room, is_hit, stretch_at }
-import ./clearance { Hazard, Shape, Sweep, larger }
+import ./clearance { Hazard, larger }
+import ./course { Course }
 import ./rehearsal { Rehearsal, State }
 import ./route { Scene, Staging }
 import ./show { Show, Step }
-import ./units { Meters, Name, Seconds }
+import ./units { Name, Seconds }
 
 // A plan is complete if it reaches the end and plays every scene ahead. `stopped_by` names what's
 // in the way, which is nothing if the carriers can't even take a pace.
@@ -65,28 +65,7 @@ fn gets_further(course: Course, poses: [Size], teams: [Size]) -> Bool {
     > (run.last_state().paces, -run.scenes_ahead(run.show.steps.size).size)
 }
 
-// `stamina` is that of the strongest team.
-type Course { run: read Rehearsal, stretches: List<Hazard>, stamina: Int }
-
-fn Course.new(run: Rehearsal) -> Course {
-  stretches = run.hazards.filter(hazard => hazard.limit is :no_stopping)
-  stamina = run.show.teams.map(team => Int(team.stamina)).max() else panic("a show has a team")
-  Course { run, stretches, stamina }
-}
-
-fn Course.stretch_at(self, shape: Shape, position: Meters) -> Hazard? {
-  stretch_at(shape, position, @stretches, @run.show.settings.margin)
-}
-
-fn Course.may_stop(self, shape: Shape, position: Meters) -> Bool {
-  @stretch_at(shape, position) is none
-}
-
-fn Course.has_room(self, shape: Shape, from: Meters, to: Meters) -> Bool {
-  has_room(Sweep { shape, from, to }, @run.hazards, @run.show.settings.margin)
-}
-
-// The easiest way that's known to be in some pose at some position. `came_from` is the pose just
+// The easiest way that's known to be in some pose at some pace. `came_from` is the pose just
 // before, which is the same one if the last step wasn't a change.
 //
 // `strength` is the most that the carriers can have left. Wherever the puppet may stop, the
@@ -101,21 +80,22 @@ fn Way.is_easier(self, other: Way?) -> Bool {
 
 // Every walk takes the same paces and scenes in the same order, and only differs in its changes
 // between them. A stage has the way to each pose after one of those steps, or at the start.
-type Stage { arrival: Step?, position: Meters, ways: List<Way?> }
+type Stage { arrival: Step?, paces: Size, ways: List<Way?> }
 
 // The paces, changes and scenes that cost the least effort, and of those the least time, with no
-// rests or handovers yet. They may begin from any of the states, which are all at one position.
+// rests or handovers yet. They may begin from any of the states, which are all at one pace.
 fn easiest_moves(course: Course, from: [State], scenes: [Staging]) -> (List<Step>, Ending) {
   run = course.run
   var stages = List<Stage>(), stage = first_stage(course, from), played: Size = 0
   while stage.ways.any(way => way is not none) {
-    is_scene_due = scenes.get(played) is some(next) and next.position <= stage.position
-    if stage.position >= run.length and not is_scene_due {
+    position = course.position(stage.paces)
+    is_scene_due = scenes.get(played) is some(next) and next.position <= position
+    if position >= run.length and not is_scene_due {
       stages.push(stage)
       return (trace_back(stages), :complete)
     }
 
-    add_changes(edit stage.ways, course, stage.position)
+    add_changes(edit stage.ways, course, stage.paces)
     next = if is_scene_due {
       after_scene(stage, course, scenes[played].scene)
     } else {
@@ -136,13 +116,13 @@ fn first_stage(course: Course, from: [State]) -> Stage {
   show = course.run.show
   var ways = List<Way?>.filled(show.poses.size, none)
   for start in from {
-    may_stop = course.may_stop(show.poses[start.pose].shape, start.position)
+    may_stop = course.may_stop(show.poses[start.pose].shape, start.paces)
     strength = if may_stop { course.stamina } else { start.strength(start.team, show) }
     if ways[start.pose] is some(known) and known.strength >= strength { continue }
     ways[start.pose] = Way { effort: 0, time: 0, came_from: start.pose, strength }
   }
 
-  Stage { arrival: none, position: from[0].position, ways }
+  Stage { arrival: none, paces: from[0].paces, ways }
 }
 
 // The scene or the obstacle that keeps every way from taking the next step, and then the stretch
@@ -162,27 +142,23 @@ fn what_stops(stages: [Stage], next: Step?, course: Course) -> List<Name> {
     if hit.max_by(hazard => hazard.start) is some(furthest) { names.push(furthest.name) }
   }
 
-  stranding = arrived.filter_map(pose => course.stretch_at(show.poses[pose].shape, last.position))
+  stranding = arrived.filter_map(pose => course.stretch_at(show.poses[pose].shape, last.paces))
   if stranding.size == arrived.size { names.push(stranding[0].name) }
   names
 }
 
 // What the pose would hit first in a pace from the furthest that it gets.
 fn last_obstacle(stages: [Stage], course: Course, pose: Size) -> Hazard? {
-  show = course.run.show
-  from = try stages.last_where(stage => stage.ways[pose] is not none)?.position
-  swept = Sweep { shape: show.poses[pose].shape, from, to: from + show.settings.pace }
-  course.run.hazards
-    .filter(hazard => is_hit(swept, hazard, show.settings.margin))
-    .min_by(hazard => hazard.start)
+  from = try stages.last_where(stage => stage.ways[pose] is not none)?.paces
+  course.first_hit(course.run.show.poses[pose].shape, from, from + 1)
 }
 
 // A walk that can't finish has to end where the puppet may stop, unless it doesn't move at all.
 fn back_out_of_stretch(edit stages: List<Stage>, course: Course) {
   for last in reverse 1..stages.size {
-    position = stages[last].position
+    paces = stages[last].paces
     for pose, edit way in stages[last].ways {
-      if not course.may_stop(course.run.show.poses[pose].shape, position) { way = none }
+      if not course.may_stop(course.run.show.poses[pose].shape, paces) { way = none }
     }
 
     if stages[last].ways.any(way => way is not none) { return }
@@ -191,7 +167,7 @@ fn back_out_of_stretch(edit stages: List<Stage>, course: Course) {
 }
 
 // Two changes through a small pose can fit where one doesn't, so this repeats until nothing gains.
-fn add_changes(edit ways: List<Way?>, course: Course, position: Meters) {
+fn add_changes(edit ways: List<Way?>, course: Course, paces: Size) {
   poses = course.run.show.poses
   var has_gained = true
   while has_gained {
@@ -208,8 +184,7 @@ fn add_changes(edit ways: List<Way?>, course: Course, position: Meters) {
         }
 
         if effort > course.stamina or not way.is_easier(ways[to]) { continue }
-        shape = larger(before.shape, after.shape)
-        if course.may_stop(shape, position) and course.has_room(shape, position, position) {
+        if course.can_stand(larger(before.shape, after.shape), paces) {
           ways[to] = way
           has_gained = true
         }
@@ -219,12 +194,12 @@ fn add_changes(edit ways: List<Way?>, course: Course, position: Meters) {
 }
 
 fn after_pace(stage: Stage, course: Course) -> Stage {
-  Stage { position, ways, .. } = stage
-  to = position + course.run.show.settings.pace
+  Stage { paces, ways, .. } = stage
+  to = paces + 1
   var next = List<Way?>.filled(ways.size, none)
   for index, pose in course.run.show.poses {
     way = ways[index] else continue
-    if pose.effort <= way.strength and course.has_room(pose.shape, position, to) {
+    if pose.effort <= way.strength and course.fits(pose.shape, paces, to) {
       next[index] = Way {
         effort: way.effort + pose.effort,
         time: way.time + pose.pace_time,
@@ -238,16 +213,15 @@ fn after_pace(stage: Stage, course: Course) -> Stage {
     }
   }
 
-  Stage { arrival: :pace, position: to, ways: next }
+  Stage { arrival: :pace, paces: to, ways: next }
 }
 
 fn after_scene(stage: Stage, course: Course, scene: Scene) -> Stage {
-  (shape, position) = (course.run.show.poses[scene.pose].shape, stage.position)
+  shape = course.run.show.poses[scene.pose].shape
   var ways = List<Way?>.filled(stage.ways.size, none)
   if stage.ways[scene.pose] is some(way)
       and scene.effort <= course.stamina
-      and course.may_stop(shape, position)
-      and course.has_room(shape, position, position) {
+      and course.can_stand(shape, stage.paces) {
     ways[scene.pose] = Way {
       effort: way.effort + scene.effort,
       time: way.time + scene.time,
@@ -256,7 +230,7 @@ fn after_scene(stage: Stage, course: Course, scene: Scene) -> Stage {
     }
   }
 
-  Stage { arrival: :play(scene.id), position, ways }
+  Stage { arrival: :play(scene.id), paces: stage.paces, ways }
 }
 
 fn trace_back(stages: [Stage]) -> List<Step> {
@@ -284,7 +258,7 @@ fn with_breaks(course: Course, start: State, moves: [Step]) -> List<Step> {
   show = course.run.show
   var steps = List<Step>(), state = copy start
   for index, move in moves {
-    if course.may_stop(show.poses[state.pose].shape, state.position) {
+    if course.may_stop(show.poses[state.pose].shape, state.paces) {
       rest = moves[index..]
       needed = max(
         effort_before_next_stop(course, state, rest),
@@ -305,11 +279,11 @@ fn with_breaks(course: Course, start: State, moves: [Step]) -> List<Step> {
 // What the next move costs, with any paces after it that it takes to get out of a stretch.
 fn effort_before_next_stop(course: Course, state: State, moves: [Step]) -> Int {
   show = course.run.show
-  var total = 0, position = state.position
+  var total = 0, paces = state.paces
   for move in moves {
     total += state.effort(move, show)
-    if move is :pace { position += show.settings.pace }
-    if course.may_stop(show.poses[state.pose].shape, position) { break }
+    if move is :pace { paces += 1 }
+    if course.may_stop(show.poses[state.pose].shape, paces) { break }
   }
 
   total

@@ -1,7 +1,7 @@
 import random
 import unicode
 import ./app { App }
-import ./clearance { Limit }
+import ./clearance { Limit, Shape }
 import ./example
 import ./helpers {
   avenue, crossing, finale, high_street, lane, planned, staged, steps, stretch, waking, wire,
@@ -9,6 +9,7 @@ import ./helpers {
 import ./route { Obstacle, Scene, Street }
 import ./samples
 import ./show { Pose, Settings, Team }
+import ./units { Meters }
 
 test "it bows as late as it can, and rises as soon as it can" {
   expect planned(lane([wire(8)], "")).show.steps == steps("5 b 7 u 8")

@@ -2,8 +2,7 @@
 // clearance by, so the colors come from the exact measurements.
 import unicode
 import extra/tui { Frame, Style }
-import ./advice
-import ./clearance { Hazard, Shape }
+import ./clearance { Hazard, Shape, is_too_large }
 import ./rehearsal { Rehearsal, State }
 import ./styles
 import ./units { Extent, Meters }
@@ -74,7 +73,7 @@ pub fn draw(edit frame: Frame, run: Rehearsal, state: State, is_flagged: Bool) {
 
 // A wire that's too low is drawn over the puppet, which would otherwise hide it as it hits it.
 fn is_in_front(hazard: Hazard, shape: Shape, margin: Extent) -> Bool {
-  hazard.limit is :headroom(_) and advice.is_too_large(shape, hazard, margin)
+  hazard.limit is :headroom(_) and is_too_large(shape, hazard, margin)
 }
 
 // Fills the columns first..=last of a row, as far as they're in sight.
@@ -84,13 +83,13 @@ fn fill(edit frame: Frame, first: Int, last: Int, row: Int, glyph: Str, style: S
 
 fn hazard_style(hazard: Hazard, shape: Shape, margin: Extent) -> Style {
   if hazard.limit is :unmeasured | :no_stopping { return styles.caution }
-  if advice.is_too_large(shape, hazard, margin) { styles.bad } else { Style { color: :green } }
+  if is_too_large(shape, hazard, margin) { styles.bad } else { Style { color: :green } }
 }
 
 fn draw_ground(edit frame: Frame, camera: Camera, walls: Hazard, shape: Shape, margin: Extent) {
   first = camera.column(walls.start)
   last = camera.column(walls.end)
-  style = if advice.is_too_large(shape, walls, margin) { styles.bad } else { styles.faint }
+  style = if is_too_large(shape, walls, margin) { styles.bad } else { styles.faint }
   fill(edit frame, first, last, camera.ground, "━", style)
   frame.put(first, camera.ground, "┣", style)
 
