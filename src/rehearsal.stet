@@ -257,26 +257,8 @@ fn unplayed_scenes(show: Show, scenes: [Staging], flags: [List<Flag>]) -> List<S
 
 pub fn Rehearsal.last_state(self) -> State { @states[@show.steps.size] }
 
-// Whether the puppet might touch the hazard during a step, if it's at `position` and has this
-// shape. Halfway through a change, each of its measurements may be that of either pose.
-spec fn may_touch_during(
-  show: Show,
-  index: Int,
-  shape: Shape,
-  position: Meters,
-  hazard: Hazard,
-) -> Bool {
-  before = show.poses[pose_after(show, index)].shape
-  after = show.poses[pose_after(show, index + 1)].shape
-  pace = show.settings.pace.units
-  pace * paces_after(show, index) <= position.units <= pace * paces_after(show, index + 1)
-    and shape.height <= max(before.height, after.height)
-    and shape.width <= max(before.width, after.width)
-    and shape.ahead <= max(before.ahead, after.ahead)
-    and shape.behind <= max(before.behind, after.behind)
-    and may_touch(shape, position, hazard)
-}
-
+// Whatever the puppet might touch has a flag of its own, and so is named in a warning.
+// `flags_follow_the_map` only says that the step has some flag, which could be for something else.
 pub proof fn every_touch_is_flagged(
   run: Rehearsal,
   index: Size,
@@ -285,11 +267,13 @@ pub proof fn every_touch_is_flagged(
   position: Meters,
 ) {
   require index < run.show.steps.size and hazard < run.hazards.size
-  claim if may_touch_during(run.show, index, shape, position, run.hazards[hazard]) {
+  claim if rules.may_be_at(run.show, index, shape, position.units)
+      and may_touch(shape, position, run.hazards[hazard]) {
     run.flags[index].has(:hazard(hazard))
   }
 }
 
+// Each hazard is flagged just where the rules say, margin and all, so no flag is a false alarm.
 pub proof fn flag_means_too_close(run: Rehearsal, index: Size, at: Size) {
   require index < run.show.steps.size and at < run.hazards.size
 
@@ -379,6 +363,7 @@ fn has_repeat(names: [Name]) -> Bool {
 }
 
 pub fn Rehearsal.is_ready(self) -> Bool {
+  // These two rule out the harm itself, so they'd catch a slip in the rule below.
   claim if result { rules.is_safe(@show) } by { rules.ready_is_safe(@show) }
   claim if result {
     rules.plays_every_scene(@show) and rules.never_blocks_a_stretch(@show)
@@ -386,7 +371,11 @@ pub fn Rehearsal.is_ready(self) -> Bool {
     rules.ready_stops_where_it_should(@show)
   }
 
+  // This is the rule. It adds that a walk which keeps to it is never refused.
   claim result == rules.is_ready(@show)
+
+  // `rules.is_ready` works from the show alone. This adds that the verdict agrees with the
+  // rehearsal's own flags and hazards, which the warnings are printed from.
   claim result
     == (@show.streets.size > 0
       and @show.settings.pace.units * paces_after(@show, @show.steps.size) >= @length.units
@@ -394,15 +383,6 @@ pub fn Rehearsal.is_ready(self) -> Bool {
       and not rules.repeats_a_name(@show)
       and (every flags in @flags { flags.size == 0 })
       and every hazard in @hazards { hazard.limit is not :unmeasured })
-  claim if result {
-    every street in @show.streets {
-      every obstacle in street.obstacles { obstacle.limit is not :unmeasured }
-    }
-  }
-
-  claim if result {
-    every count in 1..=@show.steps.size { not is_overtired(@show, count) }
-  }
 
   prove every index in 0..@show.steps.size {
     (@flags[index].size > 0) == rules.is_flagged(@show, index)
