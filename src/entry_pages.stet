@@ -3,7 +3,7 @@ import extra/term_ui as ui
 import extra/tui { Style }
 import ./app { App }
 import ./forms { Form, Item }
-import ./plan_view
+import ./top_view
 import ./route
 import ./show { Show, usual_pose }
 import ./styles
@@ -42,7 +42,7 @@ pub fn map_page(edit app: App) {
     )
     ui.panel("North ↑", width: :percent(28), () => {
       ui.canvas(
-        (edit frame) => plan_view.draw(edit frame, app.show().streets, app.selected_street())
+        (edit frame) => top_view.draw(edit frame, app.show().streets, app.selected_street())
       )
     })
   })

@@ -420,7 +420,7 @@ test "setting or clearing the start time changes no step, plan, warning or verdi
   before = copy driver.app.editor.run
   _ = driver.press_on(:settings)
   for start in [samples.start_time(edit rng), none] {
-    _ = driver.press(set_start_time(start.map(time => units.watch(time)) else ""))
+    _ = driver.press(set_start_time(start.map(time => units.time_of_day_text(time)) else ""))
     after = driver.app.editor.run
     expect after.show == starting_at(start, before.show) and driver.app.editor.cursor == cursor
     expect planner.plan(after, cursor) == planner.plan(before, cursor)

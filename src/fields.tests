@@ -48,7 +48,9 @@ test "anything else isn't a time of day" {
 }
 
 test "every time of day reads back as it's shown" {
-  for time in 0..86_400 { expect time_of_day(one(units.watch(time)), 0) == time }
+  for time in 0..86_400 {
+    expect time_of_day(one(units.time_of_day_text(time)), 0) == time
+  }
 }
 
 test "a name is trimmed, and can't be blank" {

@@ -4,7 +4,7 @@ import ./clearance { Limit, Shape }
 import ./fields { Field, Invalid }
 import ./route { Obstacle, Scene, Street }
 import ./show { Needed, Pose, Settings, Show, Team }
-import ./units { Name, watch }
+import ./units { Name, time_of_day_text }
 
 // A row on one of the pages, by its index. What's on a street has the street's index, and then its
 // own.
@@ -161,7 +161,7 @@ pub fn values(show: Show, item: Item) -> List<Text> {
       "{show.settings.rest_recovery}",
       "{show.settings.handover_time}",
       "{show.settings.relief_recovery}",
-      if show.settings.start_time is some(time) { watch(time) } else { "" },
+      if show.settings.start_time is some(time) { time_of_day_text(time) } else { "" },
     ]
   }
 }

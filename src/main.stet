@@ -55,9 +55,11 @@ claim never uses files except [
 
 claim before io.Folder.open_to_edit(_) { io.Folder.open_to_edit never called }
 
+// The director's work, and how much of it has been saved.
+//
 // `saved` is the editor's revision that's in the folder. It starts as none, so that the sheet is
 // written afresh even if show.json was edited by hand. `saved_show` is the show at that revision.
-type State {
+type Work {
   app: App,
   saved: Int? = none,
   saved_show: ProofOnly<Show?> = proof_only(none),
@@ -68,7 +70,7 @@ type State {
   claim if @saved is some(revision) { revision <= @app.editor.revision }
   claim if @saved == @app.editor.revision { @saved_show == @app.editor.run.show }
 
-spec fn State.is_saved(self) -> Bool { @saved_show == @app.editor.run.show }
+spec fn Work.is_saved(self) -> Bool { @saved_show == @app.editor.run.show }
 
 fn opening_show(folder: ShowFolder, wants_example: Bool) -> Show {
   claim if succeeds {
@@ -92,57 +94,57 @@ fn opening_show(folder: ShowFolder, wants_example: Bool) -> Show {
   show
 }
 
-fn save_changes(folder: ShowFolder, edit state: State) {
-  claim state.app.editor == old state.app.editor
-  claim if succeeds { state.is_saved() }
-  claim state.saved_show == old state.saved_show
-    or any storage.save(to, saved) returned _ { to == folder and state.saved_show == saved.show }
+fn save_changes(folder: ShowFolder, edit work: Work) {
+  claim work.app.editor == old work.app.editor
+  claim if succeeds { work.is_saved() }
+  claim work.saved_show == old work.saved_show
+    or any storage.save(to, saved) returned _ { to == folder and work.saved_show == saved.show }
 
-  if state.saved == state.app.editor.revision { return }
-  storage.save(folder, state.app.editor.run)
-  state.saved = state.app.editor.revision
-  state.saved_show = proof_only(state.app.editor.run.show)
+  if work.saved == work.app.editor.revision { return }
+  storage.save(folder, work.app.editor.run)
+  work.saved = work.app.editor.revision
+  work.saved_show = proof_only(work.app.editor.run.show)
 }
 
 // After a failure the work goes on, and the save is tried again.
-fn save_or_note(folder: ShowFolder, edit state: State) {
-  claim state.app.editor == old state.app.editor
-  claim state.is_saved() or state.app.save_error is not none
+fn save_or_note(folder: ShowFolder, edit work: Work) {
+  claim work.app.editor == old work.app.editor
+  claim work.is_saved() or work.app.save_error is not none
 
-  state.app.save_error = none
-  save_changes(folder, edit state) catch e { state.app.save_error = "{e}" }
-  state.next_save = Clock.monotonic() + save_interval
+  work.app.save_error = none
+  save_changes(folder, edit work) catch e { work.app.save_error = "{e}" }
+  work.next_save = Clock.monotonic() + save_interval
 }
 
-fn autosave(folder: ShowFolder, edit state: State) {
-  claim state.app.editor == old state.app.editor
-  claim if ui.every returned true { state.is_saved() or state.app.save_error is not none }
+fn autosave(folder: ShowFolder, edit work: Work) {
+  claim work.app.editor == old work.app.editor
+  claim if ui.every returned true { work.is_saved() or work.app.save_error is not none }
 
   // No timer fires while keys are waiting, so changes are also saved before a key: if it's time, or
   // if that key could hold them up.
   ui.intercept_keys(event => {
-    if Clock.monotonic() >= state.next_save or view.may_take_long(event) {
-      save_or_note(folder, edit state)
+    if Clock.monotonic() >= work.next_save or view.may_take_long(event) {
+      save_or_note(folder, edit work)
     }
 
     false
   })
 
-  if state.saved != state.app.editor.revision and ui.every("save", save_interval) {
-    save_or_note(folder, edit state)
+  if work.saved != work.app.editor.revision and ui.every("save", save_interval) {
+    save_or_note(folder, edit work)
   }
 }
 
 // The autosave comes first, so that it sees each key before the view does.
-fn show_and_save(folder: ShowFolder, edit state: State) {
-  autosave(folder, edit state)
-  view.show(edit state.app)
+fn show_and_save(folder: ShowFolder, edit work: Work) {
+  autosave(folder, edit work)
+  view.show(edit work.app)
 }
 
 // Takes over the terminal, runs the view until it ends, and then puts the terminal back.
-fn run_on_screen(folder: ShowFolder, edit state: State) -> ui.Ending {
+fn run_on_screen(folder: ShowFolder, edit work: Work) -> ui.Ending {
   (ending, received) = terminal.full_screen(time_to_stop, screen => with ScreenIo = screen.io() {
-    ui.run(edit state, (edit draft, edit provider) => with ui.View = edit provider {
+    ui.run(edit work, (edit draft, edit provider) => with ui.View = edit provider {
       show_and_save(folder, edit draft)
     })
   })
@@ -152,26 +154,26 @@ fn run_on_screen(folder: ShowFolder, edit state: State) -> ui.Ending {
   ending
 }
 
-fn save_at_exit(folder: ShowFolder, edit state: State) {
-  claim state.app.editor == old state.app.editor
+fn save_at_exit(folder: ShowFolder, edit work: Work) {
+  claim work.app.editor == old work.app.editor
   claim if succeeds {
-    state.is_saved()
+    work.is_saved()
   } else {
-    any Console.print(printed) returned _ { printed == storage.encode(state.app.editor.run.show) }
+    any Console.print(printed) returned _ { printed == storage.encode(work.app.editor.run.show) }
   }
 
-  save_changes(folder, edit state) catch e {
-    Console.print(storage.encode(state.app.show()))
+  save_changes(folder, edit work) catch e {
+    Console.print(storage.encode(work.app.show()))
     fail Failure { message: "can't save the show, so it's printed above: {e}" }
   }
 }
 
 fn run(path: Path, wants_example: Bool) -> ui.Ending {
   // The work starts from the folder's own show, so the first save loses nothing.
-  claim before run_on_screen(folder, state) {
+  claim before run_on_screen(folder, work) {
     (any storage.open(named) returned opened { named == path and opened == folder })
       and any opening_show(from, _) returned show {
-        from == folder and show == state.app.editor.run.show
+        from == folder and show == work.app.editor.run.show
       }
   }
 
@@ -190,13 +192,13 @@ fn run(path: Path, wants_example: Bool) -> ui.Ending {
     fail Failure { message: "can't lock the folder: {e}" }
   }
 
-  var state = State { app: App(opening_show(folder, wants_example)) }
-  ending = run_on_screen(folder, edit state) catch e {
-    if state.app.editor.revision > 0 { save_at_exit(folder, edit state) }
+  var work = Work { app: App(opening_show(folder, wants_example)) }
+  ending = run_on_screen(folder, edit work) catch e {
+    if work.app.editor.revision > 0 { save_at_exit(folder, edit work) }
     fail Failure { message: "can't use the terminal: {e}" }
   }
 
-  save_at_exit(folder, edit state)
+  save_at_exit(folder, edit work)
   ending
 }
 

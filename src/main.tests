@@ -170,23 +170,23 @@ type Milliseconds = Int where 0 <= it <= 600
 // Sends each key at once, and has it take that long to handle. The session's time stands still,
 // since no timer fires while keys are waiting.
 fn expect_timely_saves(keys: [(Str, Duration)]) {
-  var state = State { app: App(lane([wire(8)], "5 b 3")) }, session = ui.Session.new((80, 24))
+  var work = Work { app: App(lane([wire(8)], "5 b 3")) }, session = ui.Session.new((80, 24))
   io.make_folders("parade")
   folder = storage.open("parade")
-  save_changes(folder, edit state)
+  save_changes(folder, edit work)
   var oldest_change: MonotonicTime? = none
   for (key, cost) in keys {
-    before = copy state.app.show()
+    before = copy work.app.show()
     session.send_keys(key)
     _ = session.render((edit provider) => with ui.View = edit provider {
-      show_and_save(folder, edit state)
+      show_and_save(folder, edit work)
     })
 
     saved = storage.load(folder)
-    if saved == before or saved == state.app.show() { oldest_change = none }
+    if saved == before or saved == work.app.show() { oldest_change = none }
     _ = tasks.sleep(cost)
     if oldest_change is some(made) { expect Clock.monotonic() - made < 250ms }
-    if oldest_change is none and saved != state.app.show() { oldest_change = Clock.monotonic() }
+    if oldest_change is none and saved != work.app.show() { oldest_change = Clock.monotonic() }
   }
 }
 

@@ -154,9 +154,9 @@ pub fn lines(show: Show) -> List<Text> {
 
   parts = ["paces", "changes", "handovers", "rests", "scenes"].map(kind => times.get(kind) else 0)
   sum = if show.settings.start_time is none {
-    (parts + [time]).map(tenths => clock(tenths))
+    (parts + [time]).map(tenths => in_tenths(tenths))
   } else {
-    (adding_up(parts, time) + [nearest_second(time)]).map(seconds => whole_clock(seconds))
+    (adding_up(parts, time) + [nearest_second(time)]).map(seconds => in_whole_seconds(seconds))
   }
 
   var sheet: List<Text> = [
@@ -296,13 +296,13 @@ fn meters(centimeters: Int) -> Text {
   "{centimeters / 100}.{centimeters / 10 % 10}{centimeters % 10} m"
 }
 
-fn clock(tenths: Int) -> Text {
+fn in_tenths(tenths: Int) -> Text {
   "{tenths / 600}:{tenths % 600 / 100}{tenths % 100 / 10}.{tenths % 10}"
 }
 
 fn nearest_second(tenths: Int) -> Int { (tenths + 5) / 10 }
 
-fn whole_clock(seconds: Int) -> Text { "{seconds / 60}:{seconds % 60 / 10}{seconds % 10}" }
+fn in_whole_seconds(seconds: Int) -> Text { "{seconds / 60}:{seconds % 60 / 10}{seconds % 10}" }
 
 // Takes each part to the nearest second. Then, until they add up, it moves the one that's furthest
 // out by a second. In a tie, that's the first if it's going up, and the last if it's going down.
@@ -319,7 +319,7 @@ fn adding_up(parts: [Int], total: Int) -> List<Int> {
 
 // With a start time, this winds a watch on from midnight, carrying as it goes.
 fn cell_time(show: Show, tenths: Int) -> Text {
-  start = show.settings.start_time else return clock(tenths)
+  start = show.settings.start_time else return in_tenths(tenths)
   var hours = 0, minutes = 0, seconds = start + nearest_second(tenths)
   while seconds >= 60 {
     seconds -= 60

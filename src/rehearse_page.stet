@@ -10,7 +10,7 @@ import ./route
 import ./sheet
 import ./side_view
 import ./styles
-import ./units { Meters, moment }
+import ./units { Meters, moment_text }
 
 pub fn show(edit app: App) {
   claim app.editor.follows(old app.editor)
@@ -19,10 +19,10 @@ pub fn show(edit app: App) {
 
   state = app.editor.state()
   place = route.describe(app.show().streets, state.position)
-  time = moment(app.show().settings.start_time, state.time)
+  time = moment_text(app.show().settings.start_time, state.time)
   ui.panel("{place} · pace {state.paces} · {time}", height: :fill, () => {
     // Without this, many warnings would make the panel taller, and push the rest off the screen.
-    ui.with_size((_, _) => street_scene(app.editor))
+    ui.with_size((_, _) => street_panel(app.editor))
   })
 
   ui.row(height: :fixed(5), () => {
@@ -75,7 +75,7 @@ fn handle_keys(edit app: App) {
   if ui.is_pressed(:char('f')) { app.next_flag() }
 }
 
-fn street_scene(editor: Editor) {
+fn street_panel(editor: Editor) {
   // These keep their rows when they're empty, so that the picture doesn't jump.
   flags = editor.flags()
   ui.column(height: :fixed(2), () => look_ahead(editor))

@@ -7,7 +7,7 @@ import ./rounding { Subtotals }
 import ./route
 import ./rules { pose_after, team_after, tenths_on }
 import ./show { Step, usual_pose }
-import ./units { Seconds, clock, moment, whole_clock }
+import ./units { Seconds, stopwatch_text, moment_text, minutes_text }
 import ./wording
 
 // Every warning starts with this, so that it stands out on paper too.
@@ -165,10 +165,12 @@ fn sum_times(run: Rehearsal, parts: Subtotals) -> (List<Text>, Text) {
   claim result.1 == wording.total(run.show)
 
   total = run.last_state().time
-  if run.show.settings.start_time is none { return (parts.map(part => clock(part)), clock(total)) }
+  if run.show.settings.start_time is none {
+    return (parts.map(part => stopwatch_text(part)), stopwatch_text(total))
+  }
 
   rounded = rounding.whole_seconds(parts)
-  (rounded.map(part => whole_clock(part)), whole_clock(total.to_int(:half_up)))
+  (rounded.map(part => minutes_text(part)), minutes_text(total.to_int(:half_up)))
 }
 
 fn cue_row(run: Rehearsal, number: Int, cue: Cue) -> List<Text> {
@@ -178,7 +180,7 @@ fn cue_row(run: Rehearsal, number: Int, cue: Cue) -> List<Text> {
   state = run.states[cue.first]
   place = route.describe(run.show.streets, state.position)
   start = run.show.settings.start_time
-  (from, to) = (moment(start, cue.from), moment(start, cue.to))
+  (from, to) = (moment_text(start, cue.from), moment_text(start, cue.to))
   ["{number}", from, to, "{state.paces}", place, instruction(run, cue)]
 }
 
@@ -188,7 +190,7 @@ fn last_row(run: Rehearsal) -> List<Text> {
   last = run.last_state()
   ending = "{if run.is_finished() { "Finish" } else { "Stop" }}, {run.show.poses[last.pose].name}"
   place = route.describe(run.show.streets, last.position)
-  ["", moment(run.show.settings.start_time, last.time), "", "{last.paces}", place, ending]
+  ["", moment_text(run.show.settings.start_time, last.time), "", "{last.paces}", place, ending]
 }
 
 // The table's titles, a row for each cue in order, and a row for the end.

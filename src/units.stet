@@ -1,4 +1,7 @@
 // The measurements that the director enters. They're exact decimals, so sums never drift.
+//
+// Each way to write a time has a function that ends in `_text`, and above it the spec function that
+// says what it has to return.
 import unicode
 
 pub type Meters = Decimal(2)
@@ -45,14 +48,16 @@ pub spec fn on_stopwatch(tenths: Int) -> [u8] {
     + signed_decimal(tenths - seconds * 10)
 }
 
-pub fn clock(time: Seconds) -> Text {
+pub fn stopwatch_text(time: Seconds) -> Text {
   claim result == on_stopwatch(time.units)
 
   "{time.units / 600}:{(time.units / 10 % 60).zero_pad(2)}.{time.units % 10}"
 }
 
-test "the clock loses no tenths" {
-  expect clock(0) == "0:00.0" and clock(59.9) == "0:59.9" and clock(3725.5) == "62:05.5"
+test "the stopwatch loses no tenths" {
+  expect stopwatch_text(0) == "0:00.0"
+    and stopwatch_text(59.9) == "0:59.9"
+    and stopwatch_text(3725.5) == "62:05.5"
 }
 
 // A length of time in whole seconds, such as 12:06. The minutes go on past 60.
@@ -61,14 +66,14 @@ pub spec fn in_minutes(seconds: Int) -> [u8] {
   signed_decimal(minutes) + ":" + zero_padded(seconds - minutes * 60, 2)
 }
 
-pub fn whole_clock(seconds: Int) -> Text {
+pub fn minutes_text(seconds: Int) -> Text {
   claim result == in_minutes(seconds)
 
   "{seconds / 60}:{(seconds % 60).zero_pad(2)}"
 }
 
 // A time of day as a wristwatch shows it, such as 09:05:00, so many seconds after some midnight.
-pub spec fn on_watch(seconds: Int) -> [u8] {
+pub spec fn at_time_of_day(seconds: Int) -> [u8] {
   minutes = seconds / 60
   hours = minutes / 60
   zero_padded(hours % 24, 2)
@@ -78,8 +83,8 @@ pub spec fn on_watch(seconds: Int) -> [u8] {
     + zero_padded(seconds - minutes * 60, 2)
 }
 
-pub fn watch(time: TimeOfDay) -> Text {
-  claim result == on_watch(time)
+pub fn time_of_day_text(time: TimeOfDay) -> Text {
+  claim result == at_time_of_day(time)
 
   "{(time / 3600).zero_pad(2)}:{(time / 60 % 60).zero_pad(2)}:{(time % 60).zero_pad(2)}"
 }
@@ -92,26 +97,26 @@ pub spec fn nearest_second(tenths: Int) -> Int {
 // How a moment so many tenths into the walk is written.
 pub spec fn at_moment(start: TimeOfDay?, tenths: Int) -> [u8] {
   if start is some(time) {
-    on_watch(nearest_second(10 * time + tenths))
+    at_time_of_day(nearest_second(10 * time + tenths))
   } else {
     on_stopwatch(tenths)
   }
 }
 
 // A moment of the walk, by the time of day if there's a start time, and otherwise by the stopwatch.
-pub fn moment(start: TimeOfDay?, elapsed: Seconds) -> Text {
+pub fn moment_text(start: TimeOfDay?, elapsed: Seconds) -> Text {
   claim if elapsed >= 0 { result == at_moment(start, elapsed.units) }
 
-  time = start else return clock(elapsed)
+  time = start else return stopwatch_text(elapsed)
   seconds = time + elapsed.to_int(:half_up)
   prove if elapsed >= 0 { seconds == nearest_second(10 * time + elapsed.units) }
-  watch(seconds % seconds_per_day)
+  time_of_day_text(seconds % seconds_per_day)
 }
 
 test "a moment is the time of day to the nearest second, on whichever day" {
-  expect moment(none, 1.5) == "0:01.5"
-  expect moment(0, 0.4) == "00:00:00" and moment(0, 0.5) == "00:00:01"
-  expect moment(0, 2.5) == "00:00:03" and moment(3599, 0.5) == "01:00:00"
-  expect moment(86_399, 0.4) == "23:59:59" and moment(86_399, 0.5) == "00:00:00"
-  expect moment(60, 864_000.5) == "00:01:01"
+  expect moment_text(none, 1.5) == "0:01.5"
+  expect moment_text(0, 0.4) == "00:00:00" and moment_text(0, 0.5) == "00:00:01"
+  expect moment_text(0, 2.5) == "00:00:03" and moment_text(3599, 0.5) == "01:00:00"
+  expect moment_text(86_399, 0.4) == "23:59:59" and moment_text(86_399, 0.5) == "00:00:00"
+  expect moment_text(60, 864_000.5) == "00:01:01"
 }
