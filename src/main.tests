@@ -6,7 +6,7 @@ import extra/tui
 import server/scenarios {
   HostProcess, becomes_true, main_host, read_file, run_command, start_command, write_file,
 }
-import ./driver { Driver, backspace, commands, ctrl_c, set_start_time, tab, turn }
+import ./driver { Driver, backspace, commands, ctrl_c, set_start_time, shift_tab, tab, turn }
 import ./helpers { at_time, finale, high_street, lane, staged, starting_at, waking, wire }
 import ./rehearsal { Rehearsal }
 import ./sheet
@@ -43,6 +43,31 @@ fn write_show(show: Show) { write_file("parade/show.json", storage.encode(show))
 
 fn saved_sheet() -> Text {
   read_file("parade/cue-sheet.txt") else panic("there's no sheet")
+}
+
+test "README.md's first steps lead from an empty folder to the sheet that it shows" with scenarios {
+  scenarios.run(main, autostart: false, () => {
+    running = start("parade")
+    press(running, "{tab}sHigh Street\r80\r9\rE\r", "Map: 80.00 m")
+    press(running, "owire\r20\r0\r6\r", "6.00 m high")
+    press(running, "{shift_tab}a", "Planned to the end")
+    press(running, shift_tab, "CUE SHEET: READY")
+    expect quit(running) == 0
+    expect saved_sheet() == """
+      CUE SHEET: READY
+      80.00 m in paces of 0.80 m, keeping 0.25 m clear.
+      Paces 2:37.0 + changes 0:14.0 + handovers 0:00.0 + rests 0:00.0 = 2:51.0
+
+      Cue    From      To  Pace  Where                What
+        1  0:00.0  0:30.0     0  High Street 0.00 m   Reds walk 20 paces, Upright
+        2  0:30.0  0:38.0    20  High Street 16.00 m  BEGIN Bow
+        3  0:38.0  0:55.5    20  High Street 16.00 m  Reds walk 7 paces, Bow
+        4  0:55.5  1:01.5    27  High Street 21.60 m  END Bow, back to Upright
+        5  1:01.5  2:51.0    27  High Street 21.60 m  Reds walk 73 paces, Upright
+           2:51.0           100  High Street 80.00 m  Finish, Upright
+
+      """
+  })
 }
 
 test "the walk is saved however the program is ended, and carries on" with scenarios {
