@@ -29,7 +29,7 @@ These are the ones that neither SPEC.md nor README.md gives.
 
 ### Effort and time
 - The carrying team spends its pose's effort on a pace, one pace of the harder pose on a change, and a scene's effort on that scene. Rests and handovers cost nothing, in any pose.
-- A rest restores every team, but never past fresh. The teams that aren't carrying also recover at each pace, and in a scene they regain what a rest gives for each whole rest's time in it.
+- A rest restores every team. The teams that aren't carrying also recover at each pace, and in a scene they regain what a rest gives for each whole rest's time in it. No team recovers past fresh.
 - A change of pose is made standing still, and takes the new pose's time. A handover has its own time, which is added up like a rest's.
 
 ### Scenes
